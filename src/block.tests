@@ -1,0 +1,26 @@
+import ./samples { order, stock }
+
+fn sample_block() -> Block {
+  Block.new(1, stock(), [Purchase.new(order("a", 30, 38.50)), Purchase.new(order("b", 10, 38.40))])
+}
+
+test "a block asks for everyone's lots, at the lowest limit" {
+  expect sample_block().ticket == Ticket { id: 1, stock: stock(), lots: 40, limit: 38.40 }
+}
+
+test "each order pays each piece's own price" {
+  var block = sample_block()
+  expect block.allocate(Fill { lots: 8, price: 38.40 })
+    == [Allocation { order_id: "a", shares: 600 }, Allocation { order_id: "b", shares: 200 }]
+  _ = block.allocate(Fill { lots: 4, price: 38.01 })
+
+  expect block.members.map(member => member.cost) == [34_443.00, 11_481.00]
+  expect block.members.map(member => member.unfilled_shares()) == [2100, 700]
+}
+
+test "a fill outside the ticket is refused, and changes nothing" {
+  var block = sample_block()
+  expect block.allocate(Fill { lots: 1, price: 38.41 }) fails :over_limit
+  expect block.allocate(Fill { lots: 41, price: 38.40 }) fails :too_many_lots
+  expect block == sample_block()
+}

@@ -1,0 +1,42 @@
+// An adviser's order, and what has been bought for it so far.
+
+pub type Sgd = Decimal(2)
+
+// The price of one share.
+pub type Price = Sgd where it > 0
+
+pub type Count = Int where it >= 1
+
+pub data Stock { symbol: Text, lot_size: Count }
+
+pub data Order { id: Text, portfolio: Text, stock: Stock, lots: Count, limit: Price }
+
+pub fn Order.shares(self) -> Int { @lots * @stock.lot_size }
+
+pub type Purchase {
+  pub readonly order: Order,
+  pub readonly filled_lots: Int = 0,
+  pub readonly cost: Sgd = 0,
+}
+  // Nobody gets more than they ordered.
+  claim 0 <= @filled_lots <= @order.lots
+  // Nobody is charged more than their limit allows for the shares that they got.
+  claim 0 <= @cost.units <= @order.limit.units * (@filled_lots * @order.stock.lot_size)
+
+pub fn Purchase.new(take order: Order) -> Purchase { Purchase { order } }
+
+pub fn Purchase.unfilled_lots(self) -> Int { @order.lots - @filled_lots }
+
+pub fn Purchase.filled_shares(self) -> Int { @filled_lots * @order.stock.lot_size }
+
+pub fn Purchase.unfilled_shares(self) -> Int { @unfilled_lots() * @order.stock.lot_size }
+
+// This is the only way to charge a portfolio, so a cheap piece can't hide one that's over the
+// limit.
+pub fn Purchase.add(edit self, lots: Int, price: Price) {
+  proved require price <= @order.limit
+  proved require 0 <= lots <= @order.lots - @filled_lots
+
+  @filled_lots += lots
+  @cost += price * (lots * @order.stock.lot_size)
+}
