@@ -1,0 +1,23 @@
+// Orders that are being gathered for one block, and the rule for which may join them.
+import ./orders { Order, Price, Purchase, Stock }
+
+pub type Hundredths = Decimal(2)
+pub type Percent = Hundredths where it >= 0
+
+pub data Batch {
+  stock: Stock,
+  // When its gathering time is over, counted from the start of the run.
+  due: Duration,
+  members: List<Purchase>,
+}
+
+// A block goes out at its lowest limit, so one order far below the others would keep them all from
+// being filled.
+pub fn Batch.is_compatible(self, order: Order, band: Percent) -> Bool {
+  @stock == order.stock and @members.all(member => are_close(member.order.limit, order.limit, band))
+}
+
+fn are_close(a: Price, b: Price, band: Percent) -> Bool {
+  gap = (a.units - b.units).abs()
+  i128(gap) * 10_000 <= i128(min(a.units, b.units)) * band.units
+}

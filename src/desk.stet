@@ -1,0 +1,64 @@
+// The dealing desk: every order of the run, from its arrival to its end. It uses no ports, so the
+// worker tells it the time and carries its answers to the broker.
+//
+// An order is in exactly one place, and moves from a batch to a block.
+import ./batch { Batch, Percent }
+import ./block { Block, BlockId, Ticket }
+import ./orders { Count, Order, Purchase }
+
+pub data Policy { gather_time: Duration, band: Percent, max_blocks: Count }
+
+pub type Refusal = duplicate_id | too_large
+
+pub data Sent { ticket: Ticket, order_ids: List<Text> }
+
+pub type Desk {
+  pub readonly policy: Policy,
+  // They wait here in the order that they'll be sent.
+  pub readonly batches: List<Batch> = [],
+  pub readonly blocks: List<Block> = [],
+  order_ids: Set<Text> = Set(),
+  last_block_id: BlockId = 0,
+  // What every accepted order would cost at its limit. As this fits in an Int, so does every total
+  // of cents, shares or lots in the program.
+  committed_cents: Int = 0,
+}
+
+pub fn Desk.new(policy: Policy) -> Desk { Desk { policy } }
+
+// Adds the order to the oldest batch that suits it, or starts a new one.
+pub fn Desk.submit(edit self, take order: Order, now: Duration) {
+  if @order_ids.has(order.id) { fail Refusal.duplicate_id }
+  @committed_cents = plus_worst_cost(@committed_cents, order) else fail Refusal.too_large
+  @order_ids.add(order.id)
+
+  if @batches.find_where(batch => batch.is_compatible(order, @policy.band)) is some(at) {
+    @batches[at].members.push(Purchase.new(order))
+  } else {
+    due = now + @policy.gather_time
+    @batches.push(Batch { stock: order.stock, due, members: [Purchase.new(order)] })
+  }
+}
+
+fn plus_worst_cost(cents: Int, order: Order) -> Int? {
+  shares = try order.lots.checked_mul(order.stock.lot_size)
+  cents.checked_add(try shares.checked_mul(order.limit.units))
+}
+
+// When the next block can be sent. It's none if nothing is waiting, or if the broker has no room.
+pub fn Desk.next_due(self) -> Duration? {
+  if @blocks.size < @policy.max_blocks { @batches.first()?.due } else { none }
+}
+
+// Turns the next batch into a block, if it can be sent now.
+pub fn Desk.send_next(edit self, now: Duration) -> Sent? {
+  due = try @next_due()
+  if due > now { return none }
+
+  batch = @batches.remove(0)
+  @last_block_id += 1
+  block = Block.new(@last_block_id, batch.stock, batch.members)
+  sent = Sent { ticket: block.ticket, order_ids: block.members.map(member => member.order.id) }
+  @blocks.push(block)
+  sent
+}
