@@ -1,14 +1,17 @@
 // The dealing desk: every order of the run, from its arrival to its end. It uses no ports, so the
 // worker tells it the time and carries its answers to the broker.
 //
-// An order is in exactly one place, and moves from a batch to a block.
+// An order is in exactly one place, and moves from a batch to a block to the finished list.
 import ./batch { Batch, Percent }
-import ./block { Block, BlockId, Ticket }
-import ./orders { Count, Order, Purchase }
+import ./block { Allocation, Block, BlockId, Fill, Ticket }
+import ./orders { Count, Finished, Order, Purchase, Sgd }
 
 pub data Policy { gather_time: Duration, band: Percent, max_blocks: Count }
 
 pub type Refusal = duplicate_id | too_large
+
+// The broker named a block that it doesn't have.
+pub data UnknownBlock {}
 
 pub data Sent { ticket: Ticket, order_ids: List<Text> }
 
@@ -17,6 +20,10 @@ pub type Desk {
   // They wait here in the order that they'll be sent.
   pub readonly batches: List<Batch> = [],
   pub readonly blocks: List<Block> = [],
+  pub readonly finished: List<Finished> = [],
+  // What the broker has reported, added up before any of it is divided.
+  pub readonly broker_shares: Int = 0,
+  pub readonly broker_cost: Sgd = 0,
   order_ids: Set<Text> = Set(),
   last_block_id: BlockId = 0,
   // What every accepted order would cost at its limit. As this fits in an Int, so does every total
@@ -61,4 +68,28 @@ pub fn Desk.send_next(edit self, now: Duration) -> Sent? {
   sent = Sent { ticket: block.ticket, order_ids: block.members.map(member => member.order.id) }
   @blocks.push(block)
   sent
+}
+
+pub fn Desk.record_fill(edit self, id: BlockId, fill: Fill) -> List<Allocation> {
+  at = @find_block(id)
+  allocations = @blocks[at].allocate(fill)
+  shares = fill.lots * @blocks[at].ticket.stock.lot_size
+  @broker_shares += shares
+  @broker_cost += fill.price * shares
+  allocations
+}
+
+// The broker will fill no more of this block, so its orders are finished.
+pub fn Desk.close_block(edit self, id: BlockId) {
+  block = @blocks.remove(@find_block(id))
+  for purchase in block.members {
+    @finished.push(Finished {
+      purchase,
+      outcome: if purchase.unfilled_lots() == 0 { :filled } else { :expired },
+    })
+  }
+}
+
+fn Desk.find_block(self, id: BlockId) -> Int {
+  @blocks.find_where(block => block.ticket.id == id) else fail UnknownBlock {}
 }

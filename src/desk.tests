@@ -14,6 +14,14 @@ fn Desk.send_all(edit self, now: Duration) -> List<Text> {
   blocks
 }
 
+// Each finished order's id, outcome, filled lots and cost.
+fn Desk.results(self) -> List<Text> {
+  @finished.map(done => {
+    purchase = done.purchase
+    "{purchase.order.id} {done.outcome.name} {purchase.filled_lots} {purchase.cost}"
+  })
+}
+
 test "a block is sent when its first order has waited long enough" {
   var desk = desk_with([order("a", 3, 10.05)])
   desk.submit(order("b", 2, 10), 999ms)
@@ -63,4 +71,34 @@ test "an id can't be used twice" {
 test "an order is refused if the totals couldn't be counted" {
   var desk = desk_with([order("a", Int.max_value() / 100, 0.01)])
   expect desk.submit(order("b", each(1, Int.max_value()), 0.01), 0s) fails :too_large
+}
+
+test "a block that expires leaves each order with its part" {
+  var desk = desk_with([order("a", 6, 10), order("b", 3, 10)])
+  _ = desk.send_all(1s)
+  desk.submit(order("late", 9, 10), 1s)
+  _ = desk.record_fill(1, Fill { lots: 3, price: 9.99 })
+  desk.close_block(1)
+
+  expect desk.results() == ["a expired 2 1998.00", "b expired 1 999.00"]
+  expect desk.broker_shares == 300 and desk.broker_cost == 2997
+  expect desk.send_next(2s)?.ticket.lots == 9
+}
+
+test "a batch keeps gathering while it waits for room" {
+  var desk = desk_with([order("a", 1, 10), order("b", 1, 20)], max_blocks: 1)
+  expect desk.send_all(1s) == ["a"]
+  desk.submit(order("c", 1, 20), 5s)
+  _ = desk.record_fill(1, Fill { lots: 1, price: 10 })
+  desk.close_block(1)
+
+  expect desk.results() == ["a filled 1 1000.00"]
+  expect desk.send_all(5s) == ["b+c"]
+}
+
+test "a block takes no fills once it's closed" {
+  var desk = desk_with([order("a", 1, 10)])
+  _ = desk.send_all(1s)
+  desk.close_block(1)
+  expect desk.record_fill(1, Fill { lots: 1, price: 10 }) fails UnknownBlock {}
 }

@@ -23,6 +23,10 @@ pub type Purchase {
   // Nobody is charged more than their limit allows for the shares that they got.
   claim 0 <= @cost.units <= @order.limit.units * (@filled_lots * @order.stock.lot_size)
 
+pub type Outcome = filled | expired
+
+pub data Finished { purchase: Purchase, outcome: Outcome }
+
 pub fn Purchase.new(take order: Order) -> Purchase { Purchase { order } }
 
 pub fn Purchase.unfilled_lots(self) -> Int { @order.lots - @filled_lots }
