@@ -10,6 +10,9 @@ pub data Ticket { id: BlockId, stock: Stock, lots: Count, limit: Price }
 // One piece of a block, as the broker bought it.
 pub data Fill { lots: Count, price: Price }
 
+// Why the broker stopped working on a block.
+pub type Ending = filled | expired | canceled
+
 // What one order got from one fill.
 pub data Allocation { order_id: Text, shares: Int }
 

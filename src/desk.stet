@@ -1,14 +1,18 @@
 // The dealing desk: every order of the run, from its arrival to its end. It uses no ports, so the
 // worker tells it the time and carries its answers to the broker.
 //
-// An order is in exactly one place, and moves from a batch to a block to the finished list.
+// An order is in exactly one place, and moves from a batch to a block to the finished list. The
+// broker can only cancel a whole block, so the orders that are still wanted then move back to a
+// batch.
 import ./batch { Batch, Percent }
-import ./block { Allocation, Block, BlockId, Fill, Ticket }
-import ./orders { Count, Finished, Order, Purchase, Sgd }
+import ./block { Allocation, Block, BlockId, Ending, Fill, Ticket }
+import ./orders { Count, Finished, Order, Outcome, Purchase, Sgd }
 
 pub data Policy { gather_time: Duration, band: Percent, max_blocks: Count }
 
-pub type Refusal = duplicate_id | too_large
+pub type Refusal = duplicate_id | too_large | unknown_id
+
+pub type Cancellation = withdrawn | ask_broker(BlockId) | too_late
 
 // The broker named a block that it doesn't have.
 pub data UnknownBlock {}
@@ -24,7 +28,10 @@ pub type Desk {
   // What the broker has reported, added up before any of it is divided.
   pub readonly broker_shares: Int = 0,
   pub readonly broker_cost: Sgd = 0,
-  order_ids: Set<Text> = Set(),
+  // The ids of orders that were canceled while they were at the broker.
+  pub readonly canceling: Set<Text> = Set(),
+  // Each accepted order's symbol, by its id.
+  symbols: Map<Text, Text> = Map(),
   last_block_id: BlockId = 0,
   // What every accepted order would cost at its limit. As this fits in an Int, so does every total
   // of cents, shares or lots in the program.
@@ -35,9 +42,9 @@ pub fn Desk.new(policy: Policy) -> Desk { Desk { policy } }
 
 // Adds the order to the oldest batch that suits it, or starts a new one.
 pub fn Desk.submit(edit self, take order: Order, now: Duration) {
-  if @order_ids.has(order.id) { fail Refusal.duplicate_id }
+  if @symbols.has(order.id) { fail Refusal.duplicate_id }
   @committed_cents = plus_worst_cost(@committed_cents, order) else fail Refusal.too_large
-  @order_ids.add(order.id)
+  @symbols[order.id] = order.stock.symbol
 
   if @batches.find_where(batch => batch.is_compatible(order, @policy.band)) is some(at) {
     @batches[at].members.push(Purchase.new(order))
@@ -79,15 +86,55 @@ pub fn Desk.record_fill(edit self, id: BlockId, fill: Fill) -> List<Allocation> 
   allocations
 }
 
-// The broker will fill no more of this block, so its orders are finished.
-pub fn Desk.close_block(edit self, id: BlockId) {
-  block = @blocks.remove(@find_block(id))
-  for purchase in block.members {
-    @finished.push(Finished {
-      purchase,
-      outcome: if purchase.unfilled_lots() == 0 { :filled } else { :expired },
-    })
+// An order that has been sent stays in its block, and shares in its fills, until the block closes.
+pub fn Desk.cancel(edit self, order_id: Str) -> Cancellation {
+  symbol = @symbols.get(order_id) else fail Refusal.unknown_id
+
+  for block in @blocks {
+    if block.ticket.stock.symbol == symbol and find_order(block.members, order_id) is not none {
+      @canceling.add(order_id)
+      return :ask_broker(block.ticket.id)
+    }
   }
+
+  for at in 0..@batches.size {
+    if @batches[at].stock.symbol != symbol { continue }
+    place = find_order(@batches[at].members, order_id) else continue
+    @finished.push(Finished { purchase: @batches[at].members.remove(place), outcome: :canceled })
+    if @batches[at].members.is_empty() { _ = @batches.remove(at) }
+    return :withdrawn
+  }
+
+  :too_late
+}
+
+fn find_order(members: [Purchase], order_id: Str) -> Int? {
+  members.find_where(member => member.order.id == order_id)
+}
+
+// The broker will fill no more of this block. Any orders that aren't finished go to the front of
+// the line, so they get the room that it leaves.
+pub fn Desk.close_block(edit self, id: BlockId, ending: Ending) {
+  block = @blocks.remove(@find_block(id))
+  var survivors = List<Purchase>()
+  for purchase in block.members {
+    if outcome_of(purchase, @canceling.has(purchase.order.id), ending) is some(outcome) {
+      @finished.push(Finished { purchase, outcome })
+    } else {
+      survivors.push(purchase)
+    }
+  }
+
+  if survivors.size > 0 {
+    @batches.insert(0, Batch { stock: block.ticket.stock, due: 0s, members: survivors })
+  }
+}
+
+// It's none if the order goes on, because its block was canceled for somebody else.
+fn outcome_of(purchase: Purchase, is_canceling: Bool, ending: Ending) -> Outcome? {
+  if purchase.unfilled_lots() == 0 { return :filled }
+  if is_canceling { return :canceled }
+  if ending is :canceled { none } else { :expired }
 }
 
 fn Desk.find_block(self, id: BlockId) -> Int {

@@ -78,7 +78,7 @@ test "a block that expires leaves each order with its part" {
   _ = desk.send_all(1s)
   desk.submit(order("late", 9, 10), 1s)
   _ = desk.record_fill(1, Fill { lots: 3, price: 9.99 })
-  desk.close_block(1)
+  desk.close_block(1, :expired)
 
   expect desk.results() == ["a expired 2 1998.00", "b expired 1 999.00"]
   expect desk.broker_shares == 300 and desk.broker_cost == 2997
@@ -90,7 +90,7 @@ test "a batch keeps gathering while it waits for room" {
   expect desk.send_all(1s) == ["a"]
   desk.submit(order("c", 1, 20), 5s)
   _ = desk.record_fill(1, Fill { lots: 1, price: 10 })
-  desk.close_block(1)
+  desk.close_block(1, :filled)
 
   expect desk.results() == ["a filled 1 1000.00"]
   expect desk.send_all(5s) == ["b+c"]
@@ -99,6 +99,53 @@ test "a batch keeps gathering while it waits for room" {
 test "a block takes no fills once it's closed" {
   var desk = desk_with([order("a", 1, 10)])
   _ = desk.send_all(1s)
-  desk.close_block(1)
+  desk.close_block(1, :expired)
   expect desk.record_fill(1, Fill { lots: 1, price: 10 }) fails UnknownBlock {}
+}
+
+test "an order that's withdrawn before sending no longer sets the limit" {
+  var desk = desk_with([order("a", 1, 10), order("b", 2, 10.05), order("alone", 1, 20)])
+  expect desk.cancel("a") is :withdrawn
+  expect desk.cancel("alone") is :withdrawn
+
+  expect desk.results() == ["a canceled 0 0.00", "alone canceled 0 0.00"]
+  expect desk.send_next(1s)?.ticket == Ticket { id: 1, stock: stock(), lots: 2, limit: 10.05 }
+  expect desk.next_due() is none
+}
+
+test "a canceled order shares in late fills, and the others are sent again first" {
+  var desk = desk_with([order("a", 4, 10), order("b", 4, 10.05), order("c", 1, 20)], max_blocks: 1)
+  _ = desk.send_all(1s)
+  expect desk.cancel("a") == :ask_broker(1)
+  _ = desk.record_fill(1, Fill { lots: 2, price: 10 })
+  desk.close_block(1, :canceled)
+
+  expect desk.send_next(1s)?.ticket == Ticket { id: 2, stock: stock(), lots: 3, limit: 10.05 }
+  _ = desk.record_fill(2, Fill { lots: 3, price: 10.05 })
+  desk.close_block(2, :filled)
+  expect desk.results() == ["a canceled 1 1000.00", "b filled 4 4015.00"]
+}
+
+test "a block may fill completely before its cancellation arrives" {
+  var desk = desk_with([order("a", 1, 10)])
+  _ = desk.send_all(1s)
+  _ = desk.cancel("a")
+  _ = desk.record_fill(1, Fill { lots: 1, price: 10 })
+  desk.close_block(1, each(Ending.all))
+
+  expect desk.results() == ["a filled 1 1000.00"]
+  expect desk.cancel("a") is :too_late
+}
+
+test "a block may expire before its cancellation arrives" {
+  var desk = desk_with([order("a", 1, 10), order("b", 1, 10)])
+  _ = desk.send_all(1s)
+  _ = desk.cancel("a")
+  desk.close_block(1, :expired)
+  expect desk.results() == ["a canceled 0 0.00", "b expired 0 0.00"]
+}
+
+test "an order that never came can't be canceled" {
+  var desk = desk_with([])
+  expect desk.cancel("a") fails :unknown_id
 }

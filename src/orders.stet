@@ -23,7 +23,7 @@ pub type Purchase {
   // Nobody is charged more than their limit allows for the shares that they got.
   claim 0 <= @cost.units <= @order.limit.units * (@filled_lots * @order.stock.lot_size)
 
-pub type Outcome = filled | expired
+pub type Outcome = filled | expired | canceled
 
 pub data Finished { purchase: Purchase, outcome: Outcome }
 
