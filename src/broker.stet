@@ -1,0 +1,107 @@
+// The simulated broker. Each of its few dealers is a task, which works on one block at a time.
+import queue
+import random { Rng }
+import tasks
+import ./block { BlockId, Ending, Fill, Ticket }
+import ./orders { Count, Sgd }
+
+pub data Settings {
+  dealers: Count,
+  seed: Int,
+  // The average time between a dealer's tries at buying a piece.
+  pace: Pace,
+  // How long a dealer keeps trying before the block expires.
+  block_life: Duration,
+}
+
+pub type Pace = Duration where it > 0s, "must be more than 0s"
+
+// A block's fills are reported in order, and then it's closed, once.
+pub type Report = filled(BlockId, Fill) | closed(BlockId, Ending)
+
+pub shared port Broker = Book { place, cancel, take_ticket, is_canceled, close }
+
+const placed = tasks.Notify.new()
+
+// The blocks that the broker has.
+pub type Book {
+  capacity: Count,
+  unstarted: Deque<Ticket> = Deque(),
+  // Whether each open block has been asked to cancel.
+  open: Map<BlockId, Bool> = Map(),
+}
+
+pub fn Book.new(capacity: Count) -> Book { Book { capacity } }
+
+// Returns false if the broker has no room.
+fn Book.place(edit self, take ticket: Ticket) -> Bool {
+  if @open.size >= @capacity { return false }
+  @open[ticket.id] = false
+  @unstarted.push_back(ticket)
+  placed.wake_all()
+  true
+}
+
+// Does nothing if the block has closed, which the caller may not have heard yet.
+fn Book.cancel(edit self, id: BlockId) {
+  if @open.has(id) { @open[id] = true }
+}
+
+fn Book.take_ticket(edit self) -> Ticket? { @unstarted.pop_front() }
+
+fn Book.is_canceled(self, id: BlockId) -> Bool { @open.get(id) == true }
+
+fn Book.close(edit self, id: BlockId) { _ = @open.swap_remove(id) }
+
+// Works on the blocks that are placed, until the task is canceled.
+pub fn serve(
+  settings: Settings,
+  reports: concurrent fn(take queue.Request<Report>) -> queue.Response<Report>,
+) {
+  tasks.each_index(settings.dealers, _ => {
+    while placed.wait_for_item(() => Broker.take_ticket()) is :ok(ticket) {
+      work_on(ticket, settings, reports)
+    }
+  })
+}
+
+// A dealer sees a cancellation only between tries, so the one that's under way may still fill.
+fn work_on(
+  ticket: Ticket,
+  settings: Settings,
+  reports: concurrent fn(take queue.Request<Report>) -> queue.Response<Report>,
+) {
+  var rng = random.stream(settings.seed, Int(ticket.id))
+  var unfilled: Int = ticket.lots, age = 0s
+  while unfilled > 0 and age < settings.block_life and not Broker.is_canceled(ticket.id) {
+    pause = settings.pace + settings.pace / 100 * rng.between(-50, 50)
+    if tasks.sleep(pause) is not :woke { return }
+    age += pause
+
+    fill = find_piece(edit rng, ticket, unfilled) else continue
+    unfilled -= fill.lots
+    if not queue.put(reports, :filled(ticket.id, fill)) { return }
+  }
+
+  ending = ending_of(unfilled == 0, age >= settings.block_life)
+  Broker.close(ticket.id)  // The room has to be free before the desk hears of it.
+  _ = queue.put(reports, :closed(ticket.id, ending))
+}
+
+table ending_of(is_filled: Bool, is_out_of_time: Bool) -> Ending {
+  true  | _     => :filled
+  false | true  => :expired
+  false | false => :canceled
+}
+
+// One try in three finds no seller. The others buy up to a quarter of the block, for up to about 1%
+// below its limit.
+fn find_piece(edit rng: Rng, ticket: Ticket, unfilled: Count) -> Fill? {
+  claim if result is some(fill) { fill.lots <= unfilled and fill.price <= ticket.limit }
+
+  if rng.below(3) == 0 { return none }
+  lots = rng.between(1, ticket.lots.ceil_div(4))
+  highest = ticket.limit.units
+  cents = rng.between(max(1, highest - highest.ceil_div(100)), highest)
+  Fill { lots: min(lots, unfilled), price: Sgd.units(cents) }
+}

@@ -1,0 +1,71 @@
+import ./samples { stock }
+
+fn ticket(id: BlockId, lots: Count = 40) -> Ticket {
+  Ticket { id, stock: stock(), lots, limit: 10 }
+}
+
+// Places one block, and returns its fills and its ending.
+fn trade(
+  lots: Count,
+  seed: Int,
+  block_life: Duration,
+  cancels: Bool = false,
+) -> (List<Fill>, Ending) {
+  settings = Settings { dealers: 1, seed, pace: 1s, block_life }
+  with Broker = Book.new(1) {
+    queue.Queue<Report>.new(1).with_handle(
+      reports => tasks.cancel_when(
+        () => {
+          expect Broker.place(ticket(1, lots))
+          _ = tasks.sleep(100ms)
+          if cancels { Broker.cancel(1) }
+
+          var fills = List<Fill>()
+          while queue.pop(reports) is :ok(report) {
+            match report {
+              :filled(_, fill) => fills.push(fill)
+              :closed(_, ending) => return (fills, ending)
+            }
+          }
+
+          panic("the block never closed")
+        },
+        () => serve(settings, reports),
+      )
+    )
+  }
+}
+
+test "given time, a block fills exactly, within its limit" (lots: Count, seed: Int) {
+  (fills, ending) = trade(lots, seed, 1h)
+  expect ending is :filled
+  expect fills.sum(fill => fill.lots) == lots
+  expect fills.all(fill => 9.90 <= fill.price <= 10)
+}
+
+test "a block that runs out of time expires with only some pieces" {
+  (fills, ending) = trade(40, 1, 5s)
+  expect ending is :expired
+  expect fills.sum(fill => fill.lots) < 40
+  expect fills.any(fill => fill.price != fills[0].price)
+}
+
+test "a piece sometimes fills after a cancellation" {
+  var late_fill_counts = Set<Int>()
+  for seed in 0..20 {
+    (fills, ending) = trade(40, seed, 1h, cancels: true)
+    expect ending is :canceled
+    late_fill_counts.add(fills.size)
+  }
+
+  expect late_fill_counts == Set.of([0, 1])
+}
+
+test "a full broker refuses a block, and a late cancellation takes no room"
+    with Broker = Book.new(1) {
+  expect Broker.place(ticket(1))
+  expect not Broker.place(ticket(2))
+  Broker.close(1)
+  Broker.cancel(1)
+  expect Broker.place(ticket(2))
+}
