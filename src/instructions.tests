@@ -1,0 +1,30 @@
+import ./samples { order }
+
+test "each kind of line is read" {
+  expect parse("buy a tan D05 300 38.50", 100) == :buy(order("a", 3, 38.50))
+  expect parse("  buy\ta  tan d05 300 38.5 ", 100) == :buy(order("a", 3, 38.50))
+  expect parse("cancel a", 100) == :cancel("a")
+  expect parse("wait 1.5s", 100) == :wait(1500ms)
+  expect parse(each("", "  ", " # buy low"), 100) is none
+}
+
+test "a mistake is named, and nothing is rounded" {
+  expect parse("buy a tan D05 150 38.50", 100) fails :odd_lot
+  for shares in ["0", "-100", "1e3", "100000000000000000000"] {
+    expect parse("buy a tan D05 {shares} 38.50", 100) fails :bad_shares
+  }
+
+  for limit in ["0", "-1", "0.205", "market", "100000000000000000"] {
+    expect parse("buy a tan D05 100 {limit}", 100) fails :bad_limit
+  }
+
+  expect parse(each("wait -1s", "wait soon"), 100) fails :bad_time
+  expect parse(each("sell a tan D05 100 1", "cancel", "cancel a b"), 100) fails :unknown_form
+  expect parse(concat(["cancel ", [each(0xff, 0x1b)]]), 100) fails :not_text
+}
+
+type Lots = Int where 1 <= it <= Int.max_value() / 100
+
+test "an order reads back as it was written" (lots: Lots, limit: Price) {
+  expect parse("buy a tan D05 {lots * 100} {limit}", 100) == :buy(order("a", lots, limit))
+}
