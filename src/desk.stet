@@ -10,7 +10,11 @@ import ./orders { Count, Finished, Order, Outcome, Purchase, Sgd }
 
 pub data Policy { gather_time: Duration, band: Percent, max_blocks: Count }
 
-pub type Refusal = duplicate_id | too_large | unknown_id
+pub table Refusal | message: Str {
+  duplicate_id    | "an earlier order has that id"
+  too_large       | "the run's orders would be worth too much to count in cents"
+  unknown_id      | "no order has that id"
+}
 
 pub type Cancellation = withdrawn | ask_broker(BlockId) | too_late
 
@@ -39,6 +43,8 @@ pub type Desk {
 }
 
 pub fn Desk.new(policy: Policy) -> Desk { Desk { policy } }
+
+pub fn Desk.is_idle(self) -> Bool { @batches.is_empty() and @blocks.is_empty() }
 
 // Adds the order to the oldest batch that suits it, or starts a new one.
 pub fn Desk.submit(edit self, take order: Order, now: Duration) {

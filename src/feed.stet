@@ -1,0 +1,53 @@
+// The task that reads the advisers' lines as they arrive, and passes them to the worker.
+import io
+import queue
+import tasks
+import ./instructions { Mistake }
+import ./orders { Count, Order }
+
+pub type Message =
+  | buy(line_number: Int, Order)
+  | cancel(line_number: Int, order_id: Text)
+  | mistake(line_number: Int, Mistake)
+  | end(End)
+
+// Why no more messages will come.
+pub type End = complete | unreadable(io.Error)
+
+// Reads standard input if there's no path.
+pub fn run(
+  input: Path?,
+  lot_size: Count,
+  inbox: concurrent fn(take queue.Request<Message>) -> queue.Response<Message>,
+) {
+  _ = queue.put(inbox, :end(forward_lines(input, lot_size, inbox) catch NoAnswer {} { return }))
+}
+
+// Fails with NoAnswer if the task is canceled.
+fn forward_lines(
+  input: Path?,
+  lot_size: Count,
+  inbox: concurrent fn(take queue.Request<Message>) -> queue.Response<Message>,
+) -> End {
+  var line_number = 0
+  io.reader_or_stdin(input).each_line(line => {
+    line_number += 1
+    if message_for(line, line_number, lot_size) is some(message) and not queue.put(inbox, message) {
+      fail NoAnswer {}
+    }
+  }) catch io.Error(e) {
+    return :unreadable(e)
+  }
+
+  :complete
+}
+
+// A `wait` is carried out here, so it holds up only the input.
+fn message_for(line: [u8], line_number: Int, lot_size: Count) -> Message? {
+  instruction = instructions.parse(line, lot_size) catch e { return :mistake(line_number, e) }
+  match try instruction {
+    :buy(order) => :buy(line_number, order)
+    :cancel(order_id) => :cancel(line_number, order_id)
+    :wait(pause) => if tasks.sleep(pause) is :woke { none } else { fail NoAnswer {} }
+  }
+}

@@ -1,0 +1,142 @@
+// The task that owns the desk. It handles one event at a time, from the advisers, the broker or the
+// clock, so a fill and a cancellation can come in either order but never overlap.
+import io
+import queue
+import tasks
+import ./block { BlockId, Fill }
+import ./broker { Broker, Report }
+import ./desk { Desk, Policy }
+import ./feed { End, Message }
+import ./orders { Count, Finished, Order }
+
+pub data Settings { lot_size: Count, policy: Policy, broker: broker.Settings }
+
+pub type Worker {
+  pub readonly desk: Desk,
+  pub readonly input_end: End? = none,
+  pub readonly has_refused: Bool = false,
+  started: MonotonicTime,
+}
+
+// A task that gets this far ahead of the worker waits for it.
+const queue_size = 64
+
+// Runs the feed, the broker and the worker together, until the input has ended and every order is
+// finished.
+pub fn run(input: Path?, settings: Settings) -> Worker {
+  var worker = Worker { desk: Desk.new(settings.policy), started: Clock.monotonic() }
+  with Broker = broker.Book.new(settings.broker.dealers) {
+    queue.Queue<Message>.new(queue_size).with_handle(inbox => {
+      queue.Queue<Report>.new(queue_size).with_handle(
+        reports => tasks.cancel_when(
+          () => worker.handle_events(() => queue.pop_either(reports, inbox)),
+          () => {
+            _ = tasks.all(
+              () => feed.run(input, settings.lot_size, inbox),
+              () => broker.serve(settings.broker, reports),
+            )
+          },
+        )
+      )
+    })
+  }
+
+  worker
+}
+
+fn Worker.handle_events(edit self, next: fn() -> tasks.Next<(Report?, Message?)>) {
+  while @input_end is none or not @desk.is_idle() {
+    already_finished = @desk.finished.size
+    time_left = if @desk.next_due() is some(due) { due - @now() } else { forever }
+    if tasks.limit_waits(time_left, next) is :ok((report, message)) {
+      if report is some(one) { @handle_report(one) }
+      if message is some(one) { @handle_message(one) }
+    }
+
+    for finished in @desk.finished[already_finished..] { @announce(finished) }
+    @send_due_blocks()
+  }
+}
+
+fn Worker.handle_message(edit self, message: Message) {
+  match message {
+    :buy(line_number, order) => @submit(order) catch desk.Refusal(e) {
+      @refuse(line_number, e.message)
+    }
+    :cancel(line_number, order_id) => @cancel(order_id) catch desk.Refusal(e) {
+      @refuse(line_number, e.message)
+    }
+    :mistake(line_number, mistake) => @refuse(line_number, mistake.message)
+    :end(end) => @input_end = end
+  }
+}
+
+fn Worker.submit(edit self, order: Order) {
+  @desk.submit(order, @now())
+  terms = "{order.shares()} {order.stock.symbol}, limit {order.limit}"
+  @log("order {order.id} accepted: {terms}, for {order.portfolio}")
+}
+
+fn Worker.cancel(edit self, order_id: Str) {
+  match @desk.cancel(order_id) {
+    :withdrawn => {}  // It's announced with the other finished orders.
+    :ask_broker(id) => {
+      Broker.cancel(id)
+      @log("order {order_id} canceling: waiting for block {id}")
+    }
+    :too_late => @log("order {order_id} not canceled: already finished")
+  }
+}
+
+fn Worker.refuse(edit self, line_number: Int, reason: Str) {
+  @has_refused = true
+  io.print_error("block-orders: line {line_number}: {reason}")
+}
+
+fn Worker.handle_report(edit self, report: Report) {
+  match report {
+    :filled(id, fill) => @record_fill(id, fill)
+    :closed(id, ending) => {
+      @desk.close_block(id, ending) catch _ {
+        panic("the broker closed a block that it didn't have")
+      }
+
+      @log("block {id} closed: {ending.name}")
+    }
+  }
+}
+
+fn Worker.record_fill(edit self, id: BlockId, fill: Fill) {
+  shares_before = @desk.broker_shares
+  allocations = @desk.record_fill(id, fill) catch _ {
+    panic("the broker filled outside its ticket")
+  }
+
+  parts = allocations.filter(part => part.shares > 0).map(part => "{part.order_id} {part.shares}")
+  @log(
+    "block {id} bought: {@desk.broker_shares - shares_before} at {fill.price}, for {parts.join(", ")}"
+  )
+}
+
+fn Worker.send_due_blocks(edit self) {
+  while @desk.send_next(@now()) is some(desk.Sent { ticket, order_ids }) {
+    if not Broker.place(ticket) {
+      panic("the desk sent a block that the broker has no room for")
+    }
+
+    terms = "{ticket.lots * ticket.stock.lot_size} {ticket.stock.symbol}, limit {ticket.limit}"
+    @log("block {ticket.id} sent: {terms}, for {order_ids.join(", ")}")
+  }
+}
+
+fn Worker.announce(self, finished: Finished) {
+  Finished { purchase, outcome } = finished
+  bought = "{purchase.filled_shares()} shares, cost {purchase.cost}"
+  @log("order {purchase.order.id} {outcome.name}: {bought}, {purchase.unfilled_shares()} unfilled")
+}
+
+fn Worker.now(self) -> Duration { Clock.monotonic() - @started }
+
+fn Worker.log(self, event: Str) {
+  io.write_stdout("{@now().float_seconds().to_fixed(3)}s {event}\n")
+}
