@@ -46,6 +46,13 @@ pub fn Desk.new(policy: Policy) -> Desk { Desk { policy } }
 
 pub fn Desk.is_idle(self) -> Bool { @batches.is_empty() and @blocks.is_empty() }
 
+pub fn Desk.open_order_ids(self) -> List<Text> {
+  @blocks.flat_map(block => ids_of(block.members))
+    + @batches.flat_map(batch => ids_of(batch.members))
+}
+
+fn ids_of(members: [Purchase]) -> List<Text> { members.map(member => member.order.id) }
+
 // Adds the order to the oldest batch that suits it, or starts a new one.
 pub fn Desk.submit(edit self, take order: Order, now: Duration) {
   if @symbols.has(order.id) { fail Refusal.duplicate_id }
@@ -78,7 +85,7 @@ pub fn Desk.send_next(edit self, now: Duration) -> Sent? {
   batch = @batches.remove(0)
   @last_block_id += 1
   block = Block.new(@last_block_id, batch.stock, batch.members)
-  sent = Sent { ticket: block.ticket, order_ids: block.members.map(member => member.order.id) }
+  sent = Sent { ticket: block.ticket, order_ids: ids_of(block.members) }
   @blocks.push(block)
   sent
 }

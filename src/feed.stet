@@ -1,7 +1,9 @@
 // The task that reads the advisers' lines as they arrive, and passes them to the worker.
 import io
 import queue
+import sockets { SignalQueue }
 import tasks
+import unix { SignalKind }
 import ./instructions { Mistake }
 import ./orders { Count, Order }
 
@@ -10,17 +12,28 @@ pub type Message =
   | cancel(line_number: Int, order_id: Text)
   | mistake(line_number: Int, Mistake)
   | end(End)
+  | stop(SignalKind)
 
-// Why no more messages will come.
+// Why no more lines will come.
 pub type End = complete | unreadable(io.Error)
 
-// Reads standard input if there's no path.
+// Reads standard input if there's no path. A signal may come after the input's end too, and nothing
+// follows its `stop`.
 pub fn run(
   input: Path?,
   lot_size: Count,
+  signals: SignalQueue,
   inbox: concurrent fn(take queue.Request<Message>) -> queue.Response<Message>,
 ) {
-  _ = queue.put(inbox, :end(forward_lines(input, lot_size, inbox) catch NoAnswer {} { return }))
+  received = tasks.cancel_when(
+    () => signals.next(),
+    () => {
+      end = forward_lines(input, lot_size, inbox) catch NoAnswer {} { return }
+      if queue.put(inbox, :end(end)) { _ = tasks.sleep(forever) }
+    },
+  )
+
+  if received is some(signal) { _ = queue.put(inbox, :stop(signal)) }
 }
 
 // Fails with NoAnswer if the task is canceled.
@@ -36,6 +49,7 @@ fn forward_lines(
       fail NoAnswer {}
     }
   }) catch io.Error(e) {
+    if e.reason is :canceled { fail NoAnswer {} }
     return :unreadable(e)
   }
 

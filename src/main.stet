@@ -1,8 +1,10 @@
 // block-orders [OPTIONS] [FILE]
 //
-// Prints each event as it happens, and a statement once every order is finished.
+// Prints each event as it happens, and a statement once every order is finished. A signal cancels
+// every open order, and the statement still comes, after the broker's last fills.
 import cli
 import io
+import sockets
 import ./batch { Percent }
 import ./broker { Pace }
 import ./desk { Policy }
@@ -47,10 +49,14 @@ fn Options.settings(self) -> worker.Settings {
 
 // Returns the exit code, or fails if output was lost.
 fn run(options: Options) -> u8 {
-  done = worker.run(options.file?.path(), options.settings())
+  done = sockets.receive_signals([:int, :term], signals => {
+    worker.run(options.file?.path(), options.settings(), signals)
+  })
+
   io.write_stdout("\n{statement.format(done.desk)}")
 
   if done.input_end is some(:unreadable(e)) { return io.report(2, "block-orders: {e}") }
+  if done.stopped_by is some(signal) { Signals.exit_with_signal(signal) }
   if done.has_refused { 1 } else { 0 }
 }
 

@@ -1,4 +1,6 @@
 // These tests run the real main on a simulated machine.
+import tasks
+import unix { SignalKind }
 import server/scenarios { CommandResult, becomes_true, run_command, start_command }
 
 fn with_tool(scene: fn()) { scenarios.run(main, autostart: false, scene) }
@@ -103,5 +105,31 @@ test "lost output stops every task, and exits with 3" with scenarios {
     process.close_output()
     process.type_text("buy a tan D05 100 1\n")
     expect process.wait_for_exit(1m) == 3
+  })
+}
+
+test "a signal cancels every order, and the late fill is still reported" with scenarios {
+  with_tool(() => {
+    process = start_command("--slots 1")
+    process.type_text("buy a tan D05 4000 38.40\nbuy b lim Z74 500 3.10\n")
+    match each(0..3) {
+      0 => {}  // The feed is waiting for a line.
+      1 => process.type_text("wait 10s\nbuy unread ong D05 100 1\n")
+      else => process.close_input()
+    }
+
+    _ = tasks.sleep(240ms)
+    (signal, exit_code) = each((SignalKind.int, 130), (SignalKind.term, 143))
+    process.signal(signal)
+    expect process.wait_for_exit(1s) == exit_code
+    expect process.stderr() == ""
+    expect events(process.stdout())[3..] == [
+      "order a canceling: waiting for block 1",
+      "order b canceled: 0 shares, cost 0.00, 500 unfilled",
+      "block 1 bought: 900 at 38.04, for a 900",
+      "block 1 closed: canceled",
+      "order a canceled: 900 shares, cost 34236.00, 3100 unfilled",
+    ]
+    expect process.stdout().ends_with("broker filled              900  34236.00\n")
   })
 }

@@ -2,7 +2,9 @@
 // clock, so a fill and a cancellation can come in either order but never overlap.
 import io
 import queue
+import sockets { SignalQueue }
 import tasks
+import unix { SignalKind }
 import ./block { BlockId, Fill }
 import ./broker { Broker, Report }
 import ./desk { Desk, Policy }
@@ -14,6 +16,7 @@ pub data Settings { lot_size: Count, policy: Policy, broker: broker.Settings }
 pub type Worker {
   pub readonly desk: Desk,
   pub readonly input_end: End? = none,
+  pub readonly stopped_by: SignalKind? = none,
   pub readonly has_refused: Bool = false,
   started: MonotonicTime,
 }
@@ -21,9 +24,9 @@ pub type Worker {
 // A task that gets this far ahead of the worker waits for it.
 const queue_size = 64
 
-// Runs the feed, the broker and the worker together, until the input has ended and every order is
-// finished.
-pub fn run(input: Path?, settings: Settings) -> Worker {
+// Runs the feed, the broker and the worker together, until no more orders can come and every order
+// is finished.
+pub fn run(input: Path?, settings: Settings, signals: SignalQueue) -> Worker {
   var worker = Worker { desk: Desk.new(settings.policy), started: Clock.monotonic() }
   with Broker = broker.Book.new(settings.broker.dealers) {
     queue.Queue<Message>.new(queue_size).with_handle(inbox => {
@@ -32,7 +35,7 @@ pub fn run(input: Path?, settings: Settings) -> Worker {
           () => worker.handle_events(() => queue.pop_either(reports, inbox)),
           () => {
             _ = tasks.all(
-              () => feed.run(input, settings.lot_size, inbox),
+              () => feed.run(input, settings.lot_size, signals, inbox),
               () => broker.serve(settings.broker, reports),
             )
           },
@@ -45,7 +48,7 @@ pub fn run(input: Path?, settings: Settings) -> Worker {
 }
 
 fn Worker.handle_events(edit self, next: fn() -> tasks.Next<(Report?, Message?)>) {
-  while @input_end is none or not @desk.is_idle() {
+  while @expects_orders() or not @desk.is_idle() {
     already_finished = @desk.finished.size
     time_left = if @desk.next_due() is some(due) { due - @now() } else { forever }
     if tasks.limit_waits(time_left, next) is :ok((report, message)) {
@@ -58,6 +61,8 @@ fn Worker.handle_events(edit self, next: fn() -> tasks.Next<(Report?, Message?)>
   }
 }
 
+fn Worker.expects_orders(self) -> Bool { @input_end is none and @stopped_by is none }
+
 fn Worker.handle_message(edit self, message: Message) {
   match message {
     :buy(line_number, order) => @submit(order) catch desk.Refusal(e) {
@@ -68,6 +73,12 @@ fn Worker.handle_message(edit self, message: Message) {
     }
     :mistake(line_number, mistake) => @refuse(line_number, mistake.message)
     :end(end) => @input_end = end
+    :stop(signal) => {
+      @stopped_by = signal
+      for order_id in @desk.open_order_ids() {
+        @cancel(order_id) catch desk.Refusal(_) { panic("the desk knows its open orders") }
+      }
+    }
   }
 }
 
