@@ -33,7 +33,20 @@ pub fn run(
     },
   )
 
-  if received is some(signal) { _ = queue.put(inbox, :stop(signal)) }
+  signal = received else return
+  _ = tasks.all(() => queue.put(inbox, :stop(signal)), () => exit_at_next_signal(signals))
+}
+
+// This is the way out if the broker is slow or nobody is reading the output. One request to stop is
+// sometimes delivered twice, so a quick repeat doesn't count.
+fn exit_at_next_signal(signals: SignalQueue) {
+  tasks.limit_waits(500ms, () => {
+    while signals.next() is not none {}
+  })
+
+  signal = signals.next() else return
+  Signals.exit_with_signal(signal)
+  tasks.quit(signal.exit_code())
 }
 
 // Fails with NoAnswer if the task is canceled.

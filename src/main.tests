@@ -133,3 +133,18 @@ test "a signal cancels every order, and the late fill is still reported" with sc
     expect process.stdout().ends_with("broker filled              900  34236.00\n")
   })
 }
+
+test "a second signal doesn't wait for a slow broker" with scenarios {
+  with_tool(() => {
+    process = start_command("--pace 1h")
+    process.type_text("buy a tan D05 100 1\n")
+    _ = tasks.sleep(1s)
+    process.signal(:int)
+    _ = tasks.sleep(10ms)
+    process.signal(:int)
+    expect process.wait_for_exit(5s) is none
+
+    process.signal(:int)
+    expect process.wait_for_exit(1s) == 130
+  })
+}
