@@ -19,6 +19,7 @@ pub type Worker {
   pub readonly stopped_by: SignalKind? = none,
   pub readonly has_refused: Bool = false,
   started: MonotonicTime,
+  announced_count: Size = 0,
 }
 
 // A task that gets this far ahead of the worker waits for it.
@@ -49,14 +50,14 @@ pub fn run(input: Path?, settings: Settings, signals: SignalQueue) -> Worker {
 
 fn Worker.handle_events(edit self, next: fn() -> tasks.Next<(Report?, Message?)>) {
   while @expects_orders() or not @desk.is_idle() {
-    already_finished = @desk.finished.size
     time_left = if @desk.next_due() is some(due) { due - @now() } else { forever }
     if tasks.limit_waits(time_left, next) is :ok((report, message)) {
       if report is some(one) { @handle_report(one) }
+      @announce_finished()
       if message is some(one) { @handle_message(one) }
+      @announce_finished()
     }
 
-    for finished in @desk.finished[already_finished..] { @announce(finished) }
     @send_due_blocks()
   }
 }
@@ -140,10 +141,14 @@ fn Worker.send_due_blocks(edit self) {
   }
 }
 
-fn Worker.announce(self, finished: Finished) {
-  Finished { purchase, outcome } = finished
-  bought = "{purchase.filled_shares()} shares, cost {purchase.cost}"
-  @log("order {purchase.order.id} {outcome.name}: {bought}, {purchase.unfilled_shares()} unfilled")
+fn Worker.announce_finished(edit self) {
+  for Finished { purchase, outcome } in @desk.finished[@announced_count..] {
+    bought = "{purchase.filled_shares()} shares, cost {purchase.cost}"
+    unfilled = purchase.unfilled_shares()
+    @log("order {purchase.order.id} {outcome.name}: {bought}, {unfilled} unfilled")
+  }
+
+  @announced_count = @desk.finished.size
 }
 
 fn Worker.now(self) -> Duration { Clock.monotonic() - @started }
