@@ -1,5 +1,5 @@
 // A block that has been sent to the broker, and how each of its fills reaches the orders in it.
-import ./orders { Count, Price, Purchase, Sgd, Stock }
+import ./orders { Count, Price, Purchase, Sgd, Stock, cents_in, shares_in }
 import ./split { Split }
 
 pub type BlockId = distinct Int
@@ -25,10 +25,26 @@ pub type Block {
   // It has one part for each member, in the same order.
   pub readonly split: Split,
 }
+  // Any price that the broker may pay is within every member's own limit.
+  claim every member in @members {
+    @ticket.limit <= member.order.limit and member.order.stock == @ticket.stock
+  }
+  // The split gives each member just what it still needs.
+  claim @split.parts.size == @members.size and @split.wanted == @ticket.lots
+  claim every at, member in @members {
+    member.order.lots - member.filled_lots == @split.parts[at].wanted - @split.parts[at].given
+  }
+
+pub spec fn can_form_block(stock: Stock, members: [Purchase]) -> Bool {
+  members.size > 0 and every member in members {
+    member.order.stock == stock and member.filled_lots < member.order.lots
+  }
+}
 
 // Asks for all that the members still need, at the lowest of their limits.
 pub fn Block.new(id: BlockId, take stock: Stock, take members: List<Purchase>) -> Block {
-  require members.size > 0
+  proved require can_form_block(stock, members)
+  claim result.members == old members and result.split.given == 0
 
   strictest = members.min_by(member => member.order.limit) else panic("a block has a member")
   limit = strictest.order.limit
@@ -40,16 +56,68 @@ pub fn Block.unfilled_lots(self) -> Int { @split.wanted - @split.given }
 
 // Divides a fill among the members, and returns what each one got, in their order.
 pub fn Block.allocate(edit self, fill: Fill) -> List<Allocation> {
+  claim fails == (fill.price > (old @ticket).limit or fill.lots > (old self).unfilled_lots())
+  claim if fails { self == old self }
+
+  // The members are those that it was sent with.
+  claim @ticket == old @ticket and @members.size == (old @members).size
+  claim every at, member in @members { member.order == (old @members)[at].order }
+
+  // Together they gain exactly the fill.
+  claim if succeeds {
+    shares_in(@members) == shares_in(old @members) + fill.lots * @ticket.stock.lot_size
+  }
+
+  claim if succeeds {
+    cents_in(@members)
+      == cents_in(old @members) + fill.price.units * (fill.lots * @ticket.stock.lot_size)
+  }
+
+  claim if succeeds { @split.given == (old @split).given + fill.lots }
+
   if fill.price > @ticket.limit { fail BadFill.over_limit }
   if fill.lots > @unfilled_lots() { fail BadFill.too_many_lots }
 
   gains = @split.divide(fill.lots)
+  charge(edit @members, gains, fill.price, @ticket.stock.lot_size)
+}
+
+fn charge(
+  edit members: List<Purchase>,
+  gains: [Int],
+  price: Price,
+  lot_size: Count,
+) -> List<Allocation> {
+  proved require members.size == gains.size
+  proved require every at, member in members {
+    member.order.stock.lot_size == lot_size
+      and price <= member.order.limit
+      and 0 <= gains[at] <= member.order.lots - member.filled_lots
+  }
+
+  claim members.size == gains.size
+  claim every at, member in members { has_gained((old members)[at], member, gains[at]) }
+  claim shares_in(members) == shares_in(old members) + gains.sum() * lot_size
+  claim cents_in(members) == cents_in(old members) + price.units * (gains.sum() * lot_size)
+
   var allocations = List<Allocation>()
   for at, lots in gains {
-    @members[at].add(lots, fill.price)
-    shares = lots * @ticket.stock.lot_size
-    allocations.push(Allocation { order_id: @members[at].order.id, shares })
+    invariant members.size == gains.size
+    invariant every other, member in members {
+      has_gained((old members)[other], member, if other < at { gains[other] } else { 0 })
+    }
+
+    invariant shares_in(members) == shares_in(old members) + gains[..at].sum() * lot_size
+    invariant cents_in(members)
+      == cents_in(old members) + price.units * (gains[..at].sum() * lot_size)
+
+    members[at].add(lots, price)
+    allocations.push(Allocation { order_id: members[at].order.id, shares: lots * lot_size })
   }
 
   allocations
+}
+
+spec fn has_gained(before: Purchase, after: Purchase, lots: Int) -> Bool {
+  after.order == before.order and after.filled_lots == before.filled_lots + lots
 }

@@ -23,6 +23,18 @@ pub type Purchase {
   // Nobody is charged more than their limit allows for the shares that they got.
   claim 0 <= @cost.units <= @order.limit.units * (@filled_lots * @order.stock.lot_size)
 
+pub spec fn shares_of(purchase: Purchase) -> Int {
+  purchase.filled_lots * purchase.order.stock.lot_size
+}
+
+pub spec fn shares_in(purchases: [Purchase]) -> Int {
+  purchases.sum(purchase => shares_of(purchase))
+}
+
+pub spec fn cents_in(purchases: [Purchase]) -> Int {
+  purchases.sum(purchase => purchase.cost.units)
+}
+
 pub type Outcome = filled | expired | canceled
 
 pub data Finished { purchase: Purchase, outcome: Outcome }
@@ -40,6 +52,8 @@ pub fn Purchase.unfilled_shares(self) -> Int { @unfilled_lots() * @order.stock.l
 pub fn Purchase.add(edit self, lots: Int, price: Price) {
   proved require price <= @order.limit
   proved require 0 <= lots <= @order.lots - @filled_lots
+  claim @order == old @order and @filled_lots == old @filled_lots + lots
+  claim @cost.units == (old @cost).units + price.units * (lots * @order.stock.lot_size)
 
   @filled_lots += lots
   @cost += price * (lots * @order.stock.lot_size)
