@@ -1,5 +1,5 @@
 // A block that has been sent to the broker, and how each of its fills reaches the orders in it.
-import ./orders { Count, Price, Purchase, Sgd, Stock, cents_in, shares_in }
+import ./orders { Count, Order, Price, Purchase, Sgd, Stock, cents_in, copies_in, shares_in }
 import ./split { Split }
 
 pub type BlockId = distinct Int
@@ -62,6 +62,8 @@ pub fn Block.allocate(edit self, fill: Fill) -> List<Allocation> {
   // The members are those that it was sent with.
   claim @ticket == old @ticket and @members.size == (old @members).size
   claim every at, member in @members { member.order == (old @members)[at].order }
+
+  claim every order: Order { copies_in(@members, order) == copies_in(old @members, order) }
 
   // Together they gain exactly the fill.
   claim if succeeds {

@@ -5,8 +5,10 @@
 // broker can only cancel a whole block, so the orders that are still wanted then move back to a
 // batch.
 import ./batch { Batch, Percent }
-import ./block { Allocation, Block, BlockId, Ending, Fill, Ticket }
-import ./orders { Count, Finished, Order, Outcome, Purchase, Sgd }
+import ./block { Allocation, Block, BlockId, Ending, Fill, Ticket, can_form_block }
+import ./orders {
+  Count, Finished, Order, Outcome, Purchase, Sgd, cents_in, copies_in, shares_in, shares_of,
+}
 
 pub data Policy { gather_time: Duration, band: Percent, max_blocks: Count }
 
@@ -41,6 +43,26 @@ pub type Desk {
   // of cents, shares or lots in the program.
   committed_cents: Int = 0,
 }
+  // The orders' shares and cents add up to exactly what the broker filled.
+  claim @broker_shares
+    == @batches.sum(batch => shares_in(batch.members))
+      + @blocks.sum(block => shares_in(block.members))
+      + @finished.sum(done => shares_of(done.purchase))
+  claim @broker_cost.units
+    == @batches.sum(batch => cents_in(batch.members))
+      + @blocks.sum(block => cents_in(block.members))
+      + @finished.sum(done => done.purchase.cost.units)
+  // The broker never has more blocks than it can handle.
+  claim @blocks.size <= @policy.max_blocks
+  claim every batch in @batches { can_form_block(batch.stock, batch.members) }
+
+// How many times the desk holds this order. Only submitting it changes that, so none is ever lost
+// or doubled.
+spec fn Desk.copies(self, order: Order) -> Int {
+  @batches.sum(batch => copies_in(batch.members, order))
+    + @blocks.sum(block => copies_in(block.members, order))
+    + @finished.count(done => done.purchase.order == order)
+}
 
 pub fn Desk.new(policy: Policy) -> Desk { Desk { policy } }
 
@@ -55,6 +77,12 @@ fn ids_of(members: [Purchase]) -> List<Text> { members.map(member => member.orde
 
 // Adds the order to the oldest batch that suits it, or starts a new one.
 pub fn Desk.submit(edit self, take order: Order, now: Duration) {
+  // A block that has been sent never takes in a new order.
+  claim @blocks == old @blocks
+  claim every one: Order {
+    @copies(one) == (old self).copies(one) + if succeeds and one == old order { 1 } else { 0 }
+  }
+
   if @symbols.has(order.id) { fail Refusal.duplicate_id }
   @committed_cents = plus_worst_cost(@committed_cents, order) else fail Refusal.too_large
   @symbols[order.id] = order.stock.symbol
@@ -79,6 +107,9 @@ pub fn Desk.next_due(self) -> Duration? {
 
 // Turns the next batch into a block, if it can be sent now.
 pub fn Desk.send_next(edit self, now: Duration) -> Sent? {
+  claim (old @blocks).is_prefix_of(@blocks)
+  claim every one: Order { @copies(one) == (old self).copies(one) }
+
   due = try @next_due()
   if due > now { return none }
 
@@ -91,6 +122,22 @@ pub fn Desk.send_next(edit self, now: Duration) -> Sent? {
 }
 
 pub fn Desk.record_fill(edit self, id: BlockId, fill: Fill) -> List<Allocation> {
+  // A fill reaches only the block that it names, and the broker's totals grow by just that fill.
+  claim @batches == old @batches
+    and @finished == old @finished
+    and @blocks.size == (old @blocks).size
+  claim every place, block in old @blocks { block.ticket.id == id or @blocks[place] == block }
+  claim if succeeds {
+    any block in old @blocks {
+      block.ticket.id == id
+        and @broker_shares == old @broker_shares + fill.lots * block.ticket.stock.lot_size
+    }
+  }
+
+  claim @broker_cost.units
+    == (old @broker_cost).units + fill.price.units * (@broker_shares - old @broker_shares)
+  claim every one: Order { @copies(one) == (old self).copies(one) }
+
   at = @find_block(id)
   allocations = @blocks[at].allocate(fill)
   shares = fill.lots * @blocks[at].ticket.stock.lot_size
@@ -101,6 +148,13 @@ pub fn Desk.record_fill(edit self, id: BlockId, fill: Fill) -> List<Allocation> 
 
 // An order that has been sent stays in its block, and shares in its fills, until the block closes.
 pub fn Desk.cancel(edit self, order_id: Str) -> Cancellation {
+  claim @blocks == old @blocks
+
+  // It touches nobody else's order.
+  claim every done in @finished[(old @finished).size..] { done.purchase.order.id == order_id }
+  claim every id in @canceling { id == order_id or (old @canceling).has(id) }
+  claim every one: Order { @copies(one) == (old self).copies(one) }
+
   symbol = @symbols.get(order_id) else fail Refusal.unknown_id
 
   for block in @blocks {
@@ -128,19 +182,57 @@ fn find_order(members: [Purchase], order_id: Str) -> Int? {
 // The broker will fill no more of this block. Any orders that aren't finished go to the front of
 // the line, so they get the room that it leaves.
 pub fn Desk.close_block(edit self, id: BlockId, ending: Ending) {
+  claim every open in @blocks { (old @blocks).has(open) }
+
+  // Canceling a block ends no order but those that are filled, or whose own adviser asked.
+  claim if ending is :canceled {
+    every done in @finished[(old @finished).size..] { may_end_early(done.purchase, old @canceling) }
+  }
+
+  claim every one: Order { @copies(one) == (old self).copies(one) }
+
   block = @blocks.remove(@find_block(id))
-  var survivors = List<Purchase>()
-  for purchase in block.members {
-    if outcome_of(purchase, @canceling.has(purchase.order.id), ending) is some(outcome) {
-      @finished.push(Finished { purchase, outcome })
+  (ended, survivors) = sort_out(block.members, @canceling, ending)
+  @finished.append(ended)
+  if survivors.size > 0 {
+    @batches.insert(0, Batch { stock: block.ticket.stock, due: 0s, members: survivors })
+  }
+}
+
+// Separates a closed block's members into those that end with it and those that go on.
+fn sort_out(
+  members: [Purchase],
+  canceling: Set<Text>,
+  ending: Ending,
+) -> (List<Finished>, List<Purchase>) {
+  var ended = List<Finished>(), survivors = List<Purchase>()
+  for at, purchase in members {
+    invariant shares_in(members[..at])
+      == shares_in(survivors) + ended.sum(done => shares_of(done.purchase))
+    invariant cents_in(members[..at])
+      == cents_in(survivors) + ended.sum(done => done.purchase.cost.units)
+    invariant every order: Order {
+      copies_in(members[..at], order)
+        == copies_in(survivors, order) + ended.count(done => done.purchase.order == order)
+    }
+
+    invariant every one in survivors { members.has(one) and one.filled_lots < one.order.lots }
+    invariant if ending is :canceled {
+      every done in ended { may_end_early(done.purchase, canceling) }
+    }
+
+    if outcome_of(purchase, canceling.has(purchase.order.id), ending) is some(outcome) {
+      ended.push(Finished { purchase, outcome })
     } else {
       survivors.push(purchase)
     }
   }
 
-  if survivors.size > 0 {
-    @batches.insert(0, Batch { stock: block.ticket.stock, due: 0s, members: survivors })
-  }
+  (ended, survivors)
+}
+
+spec fn may_end_early(purchase: Purchase, canceling: Set<Text>) -> Bool {
+  purchase.filled_lots == purchase.order.lots or canceling.has(purchase.order.id)
 }
 
 // It's none if the order goes on, because its block was canceled for somebody else.

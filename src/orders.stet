@@ -35,6 +35,10 @@ pub spec fn cents_in(purchases: [Purchase]) -> Int {
   purchases.sum(purchase => purchase.cost.units)
 }
 
+pub spec fn copies_in(purchases: [Purchase], order: Order) -> Int {
+  purchases.count(purchase => purchase.order == order)
+}
+
 pub type Outcome = filled | expired | canceled
 
 pub data Finished { purchase: Purchase, outcome: Outcome }
