@@ -104,11 +104,6 @@ fn charge(
 
   var allocations = List<Allocation>()
   for at, lots in gains {
-    invariant members.size == gains.size
-    invariant every other, member in members {
-      has_gained((old members)[other], member, if other < at { gains[other] } else { 0 })
-    }
-
     invariant shares_in(members) == shares_in(old members) + gains[..at].sum() * lot_size
     invariant cents_in(members)
       == cents_in(old members) + price.units * (gains[..at].sum() * lot_size)

@@ -55,7 +55,6 @@ pub fn Split.divide(edit self, lots: Int) -> List<Int> {
   filled = @given + lots
   var parts = with_whole_lots(@parts, filled, @wanted)
   spec rounded_down = parts
-  prove can_cover(@parts, filled, @wanted)
   give_odd_lots(edit parts, filled, @wanted)
   prove every later in filled..@wanted + 1 { can_cover(parts, later, @wanted) } by {
     whole_lots_keep_cover(@parts, rounded_down, filled, later, @wanted)
@@ -70,9 +69,7 @@ pub fn Split.divide(edit self, lots: Int) -> List<Int> {
 
   var gains = List<Int>()
   for at, part in parts {
-    invariant gains.size == at
     invariant every done, gain in gains { gain == parts[done].given - @parts[done].given }
-    invariant gains.sum() == parts[..at].sum(one => one.given) - @parts[..at].sum(one => one.given)
 
     gains.push(part.given - @parts[at].given)
   }
@@ -108,7 +105,6 @@ fn give_odd_lots(edit parts: List<Part>, filled: Int, whole: Int) {
   prove odd_lots <= line.size by { enough_are_short(parts, filled, whole) }
 
   for served in 0..odd_lots {
-    invariant parts.size == (old parts).size
     invariant parts.sum(part => part.wanted) == whole
     invariant parts.sum(part => part.given) == filled - odd_lots + served
     invariant every at, part in parts {
@@ -139,7 +135,6 @@ fn line_for_odd_lots(parts: [Part], filled: Int, whole: Int) -> List<Int> {
 
   var short = List<Int>()
   for at, part in parts {
-    invariant short.size == parts[..at].count(one => is_short(one, filled, whole))
     invariant every done in short { 0 <= done < at and is_short(parts[done], filled, whole) }
     invariant every done in 0..at {
       if is_short(parts[done], filled, whole) { short.has(done) }

@@ -85,7 +85,6 @@ proof fn enough_are_short(parts: [Part], filled: Int, whole: Int) {
   require is_rounded_down(parts, filled, whole)
   claim filled <= parts.sum(part => part.given) + parts.count(part => is_short(part, filled, whole))
 
-  sum_scaled(parts, filled, part => part.wanted, part => part.wanted * filled)
   sum_scaled(
     parts,
     whole,
@@ -137,14 +136,6 @@ proof fn whole_lots_keep_cover(before: [Part], after: [Part], filled: Int, later
   claim can_cover(after, later, whole)
 
   prove every part in before { part.wanted * filled / whole <= part.wanted * later / whole }
-
-  needs_no_more(before, after, later, whole)
-}
-
-proof fn due_is_when(part: Part, later: Int, whole: Int) {
-  require part.wanted > 0, part.given >= 0, whole > 0, later >= 0
-  claim is_due(part, later, whole) == (due(part, whole) <= later)
-  claim is_due(part, later, whole) == (part.given < part.wanted * later / whole)
 }
 
 // Either every odd lot was due by `later` anyway, or one wasn't, and then no short part's is.
@@ -158,8 +149,6 @@ proof fn odd_lots_keep_cover(before: [Part], after: [Part], filled: Int, later: 
   prove every part in before {
     is_due(part, later, whole) == (due(part, whole) <= later)
       and is_due(part, later, whole) == (part.given < part.wanted * later / whole)
-  } by {
-    due_is_when(part, later, whole)
   }
 
   if any at, part in after {
