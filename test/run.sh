@@ -28,3 +28,18 @@ expect_text err 'no such file or folder'
 
 expect_exit 0 "$PROGRAM" --help
 expect_text out usage
+
+# SIGTERM while the input is still open: the order is canceled, and the statement still comes.
+mkfifo live
+"$PROGRAM" --gather 1h < live > stopped &
+worker=$!
+exec 3> live
+echo 'buy a tan D05 300 38.50' >&3
+for _ in $(seq 300); do
+  if grep -qs accepted stopped; then break; fi
+  sleep 0.1
+done
+kill -TERM "$worker"
+expect_exit 143 wait "$worker"
+expect_text stopped 'order a canceled: 0 shares, cost 0.00, 300 unfilled'
+expect_text stopped 'broker filled'

@@ -1,0 +1,35 @@
+#!/bin/sh
+# Runs 100,000 orders and 20,000 cancellations through the built program, and adds up its output.
+set -eu
+
+awk 'BEGIN {
+  for (i = 1; i <= 100000; i++) {
+    printf "buy o%d p%d S%d %d 30.%02d\n", i, i % 61, i % 47, (1 + i * 7 % 499) * 100, i * 13 % 59
+    if (i % 5 == 0) print "cancel o" (i - i * 31 % 3001 % i)
+    if (i % 1000 == 0) print "wait 5ms"
+  }
+}' > in
+
+"$PROGRAM" --gather 2ms --pace 1ms --life 10ms --slots 8 in > out
+
+awk '
+  function cents(word) { gsub(/[.,]/, "", word); return word + 0 }
+  function check(holds, what) { if (!holds) { print "wrong: " what; failed = 1 } }
+
+  $4 == "accepted:" { ordered += $5; limit[$3] = cents($8) }
+  $4 == "bought:" {
+    bought += $5
+    paid += $5 * cents($7)
+    for (i = 9; i < NF; i += 2) check(cents($7) <= limit[$i], "the price for " $i)
+  }
+  $NF == "unfilled" { finished++; shares += $5; cost += cents($8); unfilled += $9 }
+  $1 == "all" { total_shares = $3; total_cost = cents($4); total_unfilled = $5 }
+
+  END {
+    check(finished == 100000, "the count of finished orders")
+    check(bought > 0 && shares == bought && total_shares == bought, "the shares")
+    check(cost == paid && total_cost == paid, "the cost")
+    check(unfilled == ordered - bought && total_unfilled == unfilled, "the remainder")
+    exit failed
+  }
+' out
