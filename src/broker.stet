@@ -3,7 +3,7 @@ import queue
 import random { Rng }
 import tasks
 import ./block { BlockId, Ending, Fill, Ticket }
-import ./orders { Count, Sgd }
+import ./orders { Count, Price, Sgd }
 
 pub data Settings {
   dealers: Count,
@@ -19,7 +19,7 @@ pub type Pace = Duration where it > 0s, "must be more than 0s"
 // A block's fills are reported in order, and then it's closed, once.
 pub type Report = filled(BlockId, Fill) | closed(BlockId, Ending)
 
-pub shared port Broker = Book { place, cancel, take_ticket, is_canceled, close }
+pub shared port Broker = Book { place, cancel, take_ticket, high_of, is_canceled, close }
 
 const placed = tasks.Notify.new()
 
@@ -29,6 +29,8 @@ pub type Book {
   unstarted: Deque<Ticket> = Deque(),
   // Whether each open block has been asked to cancel.
   open: Map<BlockId, Bool> = Map(),
+  // Each symbol's highest price. There's no market data, so its first block's limit stands in.
+  highs: Map<Text, Price> = Map(),
 }
 
 pub fn Book.new(capacity: Count) -> Book { Book { capacity } }
@@ -37,6 +39,7 @@ pub fn Book.new(capacity: Count) -> Book { Book { capacity } }
 fn Book.place(edit self, take ticket: Ticket) -> Bool {
   if @open.size >= @capacity { return false }
   @open[ticket.id] = false
+  _ = @highs.get_or_insert(ticket.stock.symbol, ticket.limit)
   @unstarted.push_back(ticket)
   placed.wake_all()
   true
@@ -48,6 +51,8 @@ fn Book.cancel(edit self, id: BlockId) {
 }
 
 fn Book.take_ticket(edit self) -> Ticket? { @unstarted.pop_front() }
+
+fn Book.high_of(self, symbol: Str) -> Price { @highs[symbol] }
 
 fn Book.is_canceled(self, id: BlockId) -> Bool { @open.get(id) == true }
 
@@ -71,6 +76,7 @@ fn work_on(
   settings: Settings,
   reports: concurrent fn(take queue.Request<Report>) -> queue.Response<Report>,
 ) {
+  high = Broker.high_of(ticket.stock.symbol)
   var rng = random.stream(settings.seed, Int(ticket.id))
   var unfilled: Int = ticket.lots, age = 0s
   while unfilled > 0 and age < settings.block_life and not Broker.is_canceled(ticket.id) {
@@ -78,7 +84,7 @@ fn work_on(
     if tasks.sleep(pause) is not :woke { return }
     age += pause
 
-    fill = find_piece(edit rng, ticket, unfilled) else continue
+    fill = find_piece(edit rng, ticket, unfilled, high) else continue
     unfilled -= fill.lots
     if not queue.put(reports, :filled(ticket.id, fill)) { return }
   }
@@ -94,14 +100,14 @@ table ending_of(is_filled: Bool, is_out_of_time: Bool) -> Ending {
   false | false => :canceled
 }
 
-// One try in three finds no seller. The others buy up to a quarter of the block, for up to about 1%
-// below its limit.
-fn find_piece(edit rng: Rng, ticket: Ticket, unfilled: Count) -> Fill? {
+// One try in three finds no seller. The others find up to a quarter of the block, at up to about 1%
+// below the symbol's high, and buy it if the limit allows.
+fn find_piece(edit rng: Rng, ticket: Ticket, unfilled: Count, high: Price) -> Fill? {
   claim if result is some(fill) { fill.lots <= unfilled and fill.price <= ticket.limit }
 
   if rng.below(3) == 0 { return none }
   lots = rng.between(1, ticket.lots.ceil_div(4))
-  highest = ticket.limit.units
-  cents = rng.between(max(1, highest - highest.ceil_div(100)), highest)
-  Fill { lots: min(lots, unfilled), price: Sgd.units(cents) }
+  price = Sgd.units(rng.between(max(1, high.units - high.units.ceil_div(100)), high.units))
+  if price > ticket.limit { return none }
+  Fill { lots: min(lots, unfilled), price }
 }

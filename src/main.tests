@@ -34,25 +34,34 @@ test "a cancellation crosses a fill, and a late order gets its own block" with s
       "block 1 closed: canceled",
       "order b canceled: 200 shares, cost 7608.00, 800 unfilled",
       "block 2 sent: 2300 D05, limit 38.50, for a",
-      "block 2 bought: 500 at 38.47, for a 500",
-      "block 2 bought: 400 at 38.17, for a 400",
+      "block 2 bought: 500 at 38.37, for a 500",
+      "block 2 bought: 400 at 38.07, for a 400",
       "block 3 sent: 100 D05, limit 38.50, for late",
-      "block 3 bought: 100 at 38.49, for late 100",
+      "block 3 bought: 100 at 38.39, for late 100",
       "block 3 closed: filled",
-      "order late filled: 100 shares, cost 3849.00, 0 unfilled",
-      "block 2 bought: 100 at 38.42, for a 100",
-      "block 2 bought: 500 at 38.49, for a 500",
-      "block 2 bought: 400 at 38.47, for a 400",
+      "order late filled: 100 shares, cost 3839.00, 0 unfilled",
+      "block 2 bought: 100 at 38.32, for a 100",
+      "block 2 bought: 500 at 38.39, for a 500",
+      "block 2 bought: 400 at 38.37, for a 400",
       "block 2 closed: expired",
-      "order a expired: 2600 shares, cost 99606.00, 400 unfilled",
+      "order a expired: 2600 shares, cost 99416.00, 400 unfilled",
     ]
     expect result.stdout.lines().last_items(5) == [
       "lim             D05        200    7608.00       800",
-      "ong             D05        100    3849.00         0",
-      "tan             D05       2600   99606.00       400",
-      "all portfolios            2900  111063.00      1200",
-      "broker filled             2900  111063.00",
+      "ong             D05        100    3839.00         0",
+      "tan             D05       2600   99416.00       400",
+      "all portfolios            2900  110863.00      1200",
+      "broker filled             2900  110863.00",
     ]
+  })
+}
+
+test "an order far below the market buys nothing, and holds nobody back" with scenarios {
+  with_tool(() => {
+    output =
+      run_command("--life 10s", input: "buy a tan D05 500 38.50\nbuy b lim D05 500 36").stdout
+    expect output.contains("order a filled: 500 shares")
+    expect output.contains("order b expired: 0 shares, cost 0.00, 500 unfilled")
   })
 }
 
