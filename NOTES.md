@@ -15,3 +15,15 @@ SPEC.md is silent on these. Each has the answer that the program gives today.
 5. However a block's fills are cut up, each order is always less than one lot from its exact proportion of them.
 6. No order is lost: every share ordered is reported as filled or unfilled, and one adviser's cancellation doesn't end another's order.
 7. The broker never has more blocks at once than it can handle.
+
+## Other rules
+- An order joins the oldest unsent block that suits it. Blocks go out oldest first, and one that's waiting for a slot keeps taking orders.
+- An order that hasn't been sent is canceled at once. Canceling one that has been sent cancels its whole block, and the others' remainders go out next, as a new block with a full life.
+- Proportions start afresh in each block, so an order that's sent several times can be off by up to a lot for each.
+- An odd lot goes to the order whose next lot falls due soonest, which tends to be a larger one. In a tie, it goes to the earlier order.
+- An order pays the price of each piece that it shares in, not the block's average. There are no fees.
+- When a block expires, its orders end with their remainders unfilled. They aren't sent again.
+- An order that fills completely while its cancellation is pending counts as filled. Canceling a finished order isn't an error, but canceling an unknown one is.
+- An id can be used once in a run. Symbols are put in upper case, while ids and portfolios are compared as written.
+- An order is refused if the run's orders, at their limits, would then be worth 2^63 cents or more.
+- The simulated broker has up to 1,000 slots. It trades each symbol at up to about 1% below the limit of its first block for that symbol, so a later block with a much lower limit buys nothing. It notices a cancellation or an expiry only between tries.
