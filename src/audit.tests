@@ -1,90 +1,138 @@
-// An auditor who knows only the rules in NOTES.md. It works out every order's shares and cost again
-// from what a run printed, and calls none of the program's code.
+// An auditor who knows only the rules in NOTES.md, and calls none of the program's code. It takes
+// the orders from a run's input, and checks each line that the run printed against them.
+import ./sessions { Line, Request, Rules, Session, two_places }
 
-const lot = 100
+data Account { request: Request, shares: Int = 0, cents: Int = 0, is_finished: Bool = false }
 
-data Account {
-  portfolio: Text,
-  symbol: Text,
-  ordered: Int,
-  limit: Int,
-  shares: Int = 0,
-  cents: Int = 0,
-  is_finished: Bool = false,
-}
+// Orders that wait to be sent together, and the earliest time that they may be.
+data Group { ids: List<Text>, due: Int }
 
 // The shares that each order wanted when the block was sent, and has got from it since.
-data OpenBlock { wanted: Map<Text, Int>, got: Map<Text, Int> }
+data OpenBlock { wanted: Map<Text, Int>, got: Map<Text, Int>, limit: Int }
 
 type Audit {
-  slots: Int,
-  canceled_ids: Set<Text>,
-  expired_ids: Set<Text> = Set(),
+  rules: Rules,
+  // The input's orders and cancellations that have had no answer yet.
+  unanswered: Deque<Line>,
+  // The lines that have to be printed next.
+  owed: Deque<Text> = Deque(),
   accounts: Map<Text, Account> = Map(),
+  groups: List<Group> = [],
   blocks: Map<Text, OpenBlock> = Map(),
+  canceled_ids: Set<Text> = Set(),
+  now: Int = 0,
   broker_shares: Int = 0,
   broker_cents: Int = 0,
 }
 
-pub fn check_output(output: Str, slots: Int, order_count: Int, canceled_ids: Set<Text>) {
-  var audit = Audit { slots, canceled_ids }
-  (journal, some(statement)) = output.cut_text("\nPORTFOLIO") else panic("there's no statement")
-  for line in journal.replace(",", "").replace(":", "").lines() {
-    audit.read_event(line.words().list()[1..])
+pub fn check_output(session: Session, output: Str) {
+  var audit = Audit { rules: session.rules, unanswered: Deque() }
+  for line in session.lines {
+    if line is not :wait(_) { audit.unanswered.push_back(line) }
   }
 
-  expect audit.accounts.size == order_count and audit.blocks.is_empty()
+  (journal, some(statement)) = output.cut_text("\nPORTFOLIO") else panic("there's no statement")
+  for line in journal.lines() { audit.read_line(line) }
+
+  expect audit.unanswered.is_empty() and audit.owed.is_empty() and audit.blocks.is_empty()
   expect audit.accounts.all((_, account) => account.is_finished)
   expect statement.lines()[1..].map(line => line.words().list().join(" ")) == audit.statement()
 }
 
-fn Audit.read_event(edit self, words: [Str]) {
+fn Audit.read_line(edit self, line: Str) {
+  (time, some(event)) = line.cut_text("s ") else panic("the line has no time")
+  @now = number(time)
+  if @owed.is_empty() { @follow(event) }
+  expect @owed.pop_front() == event
+}
+
+// The output only says which kind of event came next. This works out what had to be printed for it.
+fn Audit.follow(edit self, event: Str) {
+  words = event.replace(",", "").replace(":", "").words().list().map(word => "{word}")
   match words {
-    ["order", id, "accepted", shares, symbol, "limit", limit, "for", portfolio] => {
-      @accounts[id] = Account { portfolio, symbol, ordered: number(shares), limit: number(limit) }
+    ["order", ..] => match @unanswered.pop_front() {
+      some(:buy(request)) => @accept(request)
+      some(:cancel(id)) => @cancel(id)
+      else => panic("nobody asked for this")
     }
-    ["block", id, "sent", shares, symbol, "limit", _, "for", ..] => {
-      @open(id, number(shares), symbol, words[8..])
-    }
+    ["block", id, "sent", ..] => @send(id)
     ["block", id, "bought", shares, "at", price, "for", ..] => {
       @fill(id, number(shares), number(price), words[7..])
+      @owed.push_back(event)
     }
-    ["block", id, "closed", ending] => {
-      block = @blocks.swap_remove(id) else panic("the block isn't open")
-      if ending == "expired" { @expired_ids.extend(block.wanted.keys()) }
-    }
-    ["order", id, outcome, shares, "shares", "cost", cost, unfilled, "unfilled"] => {
-      @finish(id, outcome, number(shares), number(cost), number(unfilled))
-    }
-    ["order", id, "canceling", _, _, "block", block] => expect @blocks[block].wanted.has(id)
-    ["order", id, "not", "canceled", ..] => expect @accounts[id].is_finished
+    ["block", id, "closed", ending] => @close(id, ending)
     else => panic("an unknown event")
   }
 }
 
-fn Audit.open(edit self, block_id: Str, shares: Int, symbol: Str, order_ids: [Str]) {
-  var block = OpenBlock { wanted: Map(), got: Map() }
-  for id in order_ids {
-    account = @accounts[id]
-    expect account.symbol == symbol and not account.is_finished
-    expect not @blocks.any((_, other) => other.wanted.has(id))
-    block.wanted[id] = account.ordered - account.shares
-    block.got[id] = 0
+fn Audit.accept(edit self, request: Request) {
+  Request { id, portfolio, symbol, shares, limit } = request
+  @accounts[id] = Account { request }
+  if @groups.find_where(group => @can_share_a_block(group.ids + [id])) is some(at) {
+    @groups[at].ids.push(id)
+  } else {
+    // Printed times are rounded, so two of them can seem a millisecond closer than they were.
+    @groups.push(Group { ids: [id], due: @now + @rules.gather - 1 })
   }
 
-  expect block.wanted.values().sum() == shares
-  @blocks[block_id] = block
-  expect @blocks.size <= @slots
+  terms = "{shares} {symbol}, limit {two_places(limit)}"
+  @owed.push_back("order {id} accepted: {terms}, for {portfolio}")
+}
+
+fn Audit.lowest_limit(self, ids: [Text]) -> Int {
+  ids.map(id => @accounts[id].request.limit).min() else panic("there are no orders")
+}
+
+fn Audit.can_share_a_block(self, ids: [Text]) -> Bool {
+  lowest = @lowest_limit(ids)
+  ids.map(id => @accounts[id].request).all(request => {
+    request.symbol == @accounts[ids[0]].request.symbol
+      and request.limit * 10_000 <= lowest * (10_000 + @rules.band)
+  })
+}
+
+fn Audit.cancel(edit self, id: Str) {
+  if @accounts[id].is_finished {
+    @owed.push_back("order {id} not canceled: already finished")
+    return
+  }
+
+  @canceled_ids.add(id)
+  for block_id, block in @blocks {
+    if block.wanted.has(id) {
+      @owed.push_back("order {id} canceling: waiting for block {block_id}")
+      return
+    }
+  }
+
+  for edit group in @groups { group.ids.retain(other => other != id) }
+  @groups.retain(group => not group.ids.is_empty())
+  @finish(id, "canceled")
+}
+
+fn Audit.send(edit self, block_id: Str) {
+  Group { ids, due } = @groups.remove(0)
+  expect @now >= due and @blocks.size < @rules.slots and not @blocks.has(block_id)
+
+  wanted = Map.of(ids, id => (id, @accounts[id].unfilled()))
+  limit = @lowest_limit(ids)
+  @blocks[block_id] = OpenBlock { wanted, got: Map.of(ids, id => (id, 0)), limit }
+
+  terms = "{wanted.values().sum()} {@accounts[ids[0]].request.symbol}, limit {two_places(limit)}"
+  @owed.push_back("block {block_id} sent: {terms}, for {ids.join(", ")}")
 }
 
 // `parts` has each order's id, followed by its shares.
-fn Audit.fill(edit self, block_id: Str, shares: Int, price: Int, parts: [Str]) {
+fn Audit.fill(edit self, block_id: Str, shares: Int, price: Int, parts: [Text]) {
   edit block = @blocks[block_id]
+  expect price <= block.limit
+
   var allocated = 0
   for part in parts.chunks(2) {
     (id, gain) = (part[0], number(part[1]))
     edit account = @accounts[id]
-    expect block.wanted.has(id) and price <= account.limit and gain > 0 and gain % lot == 0
+    expect block.wanted.has(id) and price <= account.request.limit
+    expect 0 < gain <= account.unfilled() and gain % @rules.lot == 0
     account.shares += gain
     account.cents += gain * price
     block.got[id] += gain
@@ -94,40 +142,58 @@ fn Audit.fill(edit self, block_id: Str, shares: Int, price: Int, parts: [Str]) {
   expect allocated == shares
   (whole, filled) = (block.wanted.values().sum(), block.got.values().sum())
   for id, wanted in block.wanted {
-    expect (block.got[id] * whole - wanted * filled).abs() < lot * whole
+    expect (block.got[id] * whole - wanted * filled).abs() < @rules.lot * whole
   }
 
   @broker_shares += shares
   @broker_cents += shares * price
 }
 
-fn Audit.finish(edit self, id: Str, outcome: Str, shares: Int, cents: Int, unfilled: Int) {
-  edit account = @accounts[id]
-  expect not account.is_finished
-  expect shares == account.shares and cents == account.cents
-  expect unfilled >= 0 and shares + unfilled == account.ordered
-  expect (outcome == "filled") == (unfilled == 0)
-  expect outcome != "canceled" or @canceled_ids.has(id)
-  expect outcome != "expired" or @expired_ids.has(id)
-  account.is_finished = true
+fn Audit.close(edit self, block_id: Str, ending: Str) {
+  block = @blocks.swap_remove(block_id) else panic("the block isn't open")
+  expect (ending == "filled") == (block.got == block.wanted)
+  expect ending != "canceled" or block.wanted.any((id, _) => @canceled_ids.has(id))
+  @owed.push_back("block {block_id} closed: {ending}")
+
+  var going_on = List<Text>()
+  for id, _ in block.wanted {
+    if @accounts[id].unfilled() == 0 {
+      @finish(id, "filled")
+    } else if @canceled_ids.has(id) {
+      @finish(id, "canceled")
+    } else if ending == "expired" {
+      @finish(id, "expired")
+    } else {
+      going_on.push(id)
+    }
+  }
+
+  if not going_on.is_empty() { @groups.insert(0, Group { ids: going_on, due: 0 }) }
 }
+
+fn Audit.finish(edit self, id: Str, outcome: Str) {
+  edit account = @accounts[id]
+  account.is_finished = true
+  bought = "{account.shares} shares, cost {two_places(account.cents)}"
+  @owed.push_back("order {id} {outcome}: {bought}, {account.unfilled()} unfilled")
+}
+
+fn Account.unfilled(self) -> Int { @request.shares - @shares }
 
 fn Audit.statement(self) -> List<Text> {
   accounts = @accounts.values()
-  groups = accounts.group_by(account => "{account.portfolio} {account.symbol}")
+  groups = accounts.group_by(account => "{account.request.portfolio} {account.request.symbol}")
   var rows = groups.map((title, group) => row(title, group)).sorted()
   rows.push(row("all portfolios", accounts))
-  rows.push("broker filled {@broker_shares} {dollars(@broker_cents)}")
+  rows.push("broker filled {@broker_shares} {two_places(@broker_cents)}")
   rows
 }
 
 fn row(title: Str, accounts: [Account]) -> Text {
   shares = accounts.sum(account => account.shares)
   cents = accounts.sum(account => account.cents)
-  "{title} {shares} {dollars(cents)} {accounts.sum(account => account.ordered) - shares}"
+  "{title} {shares} {two_places(cents)} {accounts.sum(account => account.unfilled())}"
 }
 
-// Reads a count, or an amount as its cents.
+// Reads a count, an amount as its cents, or a time as its milliseconds.
 fn number(word: Str) -> Int { word.replace(".", "").to_int() else panic("not a number") }
-
-fn dollars(cents: Int) -> Text { "{cents / 100}.{(cents % 100).zero_pad(2)}" }

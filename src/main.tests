@@ -4,6 +4,7 @@ import tasks
 import unix { SignalKind }
 import server/scenarios { CommandResult, becomes_true, run_command, start_command }
 import ./audit
+import ./sessions { Digit, Rules, Session, Step }
 
 fn with_tool(scene: fn()) { scenarios.run(main, autostart: false, scene) }
 
@@ -160,43 +161,27 @@ test "a second signal doesn't wait for a slow broker" with scenarios {
   })
 }
 
-// The ranges are small, so that orders often share a block and cancellations often hit one.
-type Step =
-  | buy(portfolio: Digit, is_bank: Bool, lots: Lots, cents: Digit)
-  | cancel(back: Digit)
-  | wait(ms: u8)
-
-type Digit = Int where 0 <= it <= 9
-type Lots = Int where 1 <= it <= 50
-
-fn run_and_audit(steps: [Step], slots: Int, seed: Int) {
-  var input = "", order_count = 0, canceled_ids = Set<Text>()
-  for step in steps {
-    match step {
-      :buy(portfolio, is_bank, lots, cents) => {
-        order_count += 1
-        symbol = if is_bank { "D05" } else { "Z74" }
-        input.add("buy o{order_count} p{portfolio} {symbol} {lots * 100} 10.0{cents}\n")
-      }
-      :cancel(back) => if back < order_count {
-        canceled_ids.add("o{order_count - back}")
-        input.add("cancel o{order_count - back}\n")
-      }
-      :wait(ms) => input.add("wait {ms}ms\n")
-    }
-  }
-
-  result = run_command("--gather 50ms --slots {slots} --seed={seed}", input: input)
+fn run_and_audit(session: Session) {
+  result = run_command(session.options(), input: session.input())
   expect result.exit_code == 0 and result.stderr == ""
-  audit.check_output(result.stdout, slots, order_count, canceled_ids)
+  audit.check_output(session, result.stdout)
 }
 
-test "any session passes the audit" (steps: List<Step>, extra_slots: Digit, seed: Int)
+data Choices { lot: Lot, band: Band, extra_slots: Digit, gather: u8, life: Life }
+type Lot = Int where 1 <= it <= 1000
+type Band = Int where 0 <= it <= 100  // Limits are at most 0.9% apart.
+type Life = Int where 0 <= it <= 2000
+
+fn Choices.rules(self) -> Rules {
+  Rules { lot: @lot, band: @band, slots: 1 + @extra_slots, gather: @gather, life: @life }
+}
+
+test "any session passes the audit" (steps: List<Step>, choices: Choices, seed: Int)
     with scenarios {
-  with_tool(() => run_and_audit(steps, 1 + extra_slots, seed))
+  with_tool(() => run_and_audit(Session(steps, choices.rules(), seed)))
 }
 
-fn busy_session(seed: Int) -> List<Step> {
+fn busy_steps(seed: Int) -> List<Step> {
   var rng = random.new(seed)
   List.filled_by(120, _ => match rng.below(4) {
     0 => Step.cancel(rng.below(10))
@@ -205,14 +190,21 @@ fn busy_session(seed: Int) -> List<Step> {
   })
 }
 
+// Generated lists are mostly too short to keep a broker busy.
+test "a busy session passes the audit, under any options" (choices: Choices, seed: Int)
+    with scenarios {
+  with_tool(() => run_and_audit(Session(busy_steps(seed), choices.rules(), seed)))
+}
+
 test "a busy session passes the audit, however its tasks take turns" with scenarios {
   seed = each(1..=3)
-  with_tool(() => simulate(only: [], () => run_and_audit(busy_session(seed), 3, seed)))
+  session = Session(busy_steps(seed), Rules {}, seed)
+  with_tool(() => simulate(only: [], () => run_and_audit(session)))
 }
 
 test "a cancellation that comes as its block closes is answered after the result" with scenarios {
   var steps: List<Step> = [:buy(0, false, 1, 0)]
   for ms in [3, 3, 4, each(130..140), 5, 3, 5, 2, 4] { steps.push(:wait(u8(ms))) }
   steps.extend([:cancel(0), :cancel(0)])
-  with_tool(() => run_and_audit(steps, 1, 3))
+  with_tool(() => run_and_audit(Session(steps, Rules { slots: 1 }, 3)))
 }

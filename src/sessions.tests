@@ -1,0 +1,67 @@
+// A run's options and input as plain numbers, which a test gives to the program and to the auditor.
+
+// Times are in milliseconds, and the band is in hundredths of a percent.
+pub data Rules {
+  lot: Int = 100,
+  band: Int = 50,
+  slots: Int = 3,
+  gather: Int = 50,
+  life: Int = 1000,
+}
+
+// The limit is in cents.
+pub data Request { id: Text, portfolio: Text, symbol: Text, shares: Int, limit: Int }
+
+pub type Line = buy(Request) | cancel(id: Text) | wait(ms: Int)
+
+pub data Session { rules: Rules, seed: Int, lines: List<Line> }
+
+// The ranges are small, so that orders often share a block and cancellations often hit one.
+pub type Step =
+  | buy(portfolio: Digit, is_bank: Bool, lots: Lots, cents: Digit)
+  | cancel(back: Digit)
+  | wait(ms: u8)
+
+pub type Digit = Int where 0 <= it <= 9
+pub type Lots = Int where 1 <= it <= 50
+
+pub fn Session.new(steps: [Step], rules: Rules, seed: Int) -> Session {
+  var lines = List<Line>(), order_count = 0
+  for step in steps {
+    match step {
+      :buy(portfolio, is_bank, lots, cents) => {
+        order_count += 1
+        lines.push(:buy(Request {
+          id: "o{order_count}",
+          portfolio: "p{portfolio}",
+          symbol: if is_bank { "D05" } else { "Z74" },
+          shares: lots * rules.lot,
+          limit: 1000 + cents,
+        }))
+      }
+      :cancel(back) => if back < order_count { lines.push(:cancel("o{order_count - back}")) }
+      :wait(ms) => lines.push(:wait(ms))
+    }
+  }
+
+  Session { rules, seed, lines }
+}
+
+pub fn Session.options(self) -> Text {
+  Rules { lot, band, slots, gather, life } = @rules
+  times = "--gather {gather}ms --life {life}ms"
+  "--lot {lot} --band {two_places(band)} --slots {slots} {times} --seed={@seed}"
+}
+
+pub fn Session.input(self) -> Text {
+  texts = @lines.map(line => match line {
+    :buy(Request { id, portfolio, symbol, shares, limit }) =>
+      "buy {id} {portfolio} {symbol} {shares} {two_places(limit)}\n"
+    :cancel(id) => "cancel {id}\n"
+    :wait(ms) => "wait {ms}ms\n"
+  })
+
+  texts.join("")
+}
+
+pub fn two_places(hundredths: Int) -> Text { "{hundredths / 100}.{(hundredths % 100).zero_pad(2)}" }
