@@ -10,8 +10,12 @@ data Group { ids: List<Text>, due: Int }
 // The shares that each order wanted when the block was sent, and has got from it since.
 data OpenBlock { wanted: Map<Text, Int>, got: Map<Text, Int>, limit: Int }
 
+// It's `heard` from the first cancellation that the input didn't ask for.
+type Signal = not_sent | sent | heard
+
 type Audit {
   rules: Rules,
+  signal: Signal,
   // The input's orders and cancellations that have had no answer yet.
   unanswered: Deque<Line>,
   // The lines that have to be printed next.
@@ -25,8 +29,9 @@ type Audit {
   broker_cents: Int = 0,
 }
 
-pub fn check_output(session: Session, output: Str) {
-  var audit = Audit { rules: session.rules, unanswered: Deque() }
+pub fn check_output(session: Session, output: Str, was_signaled: Bool = false) {
+  signal = if was_signaled { Signal.sent } else { :not_sent }
+  var audit = Audit { rules: session.rules, signal, unanswered: Deque() }
   for line in session.lines {
     if line is not :wait(_) { audit.unanswered.push_back(line) }
   }
@@ -34,7 +39,8 @@ pub fn check_output(session: Session, output: Str) {
   (journal, some(statement)) = output.cut_text("\nPORTFOLIO") else panic("there's no statement")
   for line in journal.lines() { audit.read_line(line) }
 
-  expect audit.unanswered.is_empty() and audit.owed.is_empty() and audit.blocks.is_empty()
+  expect was_signaled or audit.unanswered.is_empty()
+  expect audit.owed.is_empty() and audit.blocks.is_empty()
   expect audit.accounts.all((_, account) => account.is_finished)
   expect statement.lines()[1..].map(line => line.words().list().join(" ")) == audit.statement()
 }
@@ -49,11 +55,23 @@ fn Audit.read_line(edit self, line: Str) {
 // The output only says which kind of event came next. This works out what had to be printed for it.
 fn Audit.follow(edit self, event: Str) {
   words = event.replace(",", "").replace(":", "").words().list().map(word => "{word}")
+  if @signal is :heard and words[0] == "block" {
+    expect @accounts.all((id, account) => account.is_finished or @canceled_ids.has(id))
+  }
+
   match words {
-    ["order", ..] => match @unanswered.pop_front() {
-      some(:buy(request)) => @accept(request)
-      some(:cancel(id)) => @cancel(id)
-      else => panic("nobody asked for this")
+    ["order", _, "accepted", ..] => {
+      some(:buy(request)) = @unanswered.pop_front() else panic("nobody ordered this")
+      @accept(request)
+    }
+    ["order", id, ..] => {
+      if @unanswered.first() == Line.cancel(id) {
+        _ = @unanswered.pop_front()
+      } else {
+        @hear_signal()
+      }
+
+      @cancel(id)
     }
     ["block", id, "sent", ..] => @send(id)
     ["block", id, "bought", shares, "at", price, "for", ..] => {
@@ -63,6 +81,13 @@ fn Audit.follow(edit self, event: Str) {
     ["block", id, "closed", ending] => @close(id, ending)
     else => panic("an unknown event")
   }
+}
+
+// Nothing more is taken from the input, and every order is canceled before the next block's event.
+fn Audit.hear_signal(edit self) {
+  expect @signal is not :not_sent
+  @signal = :heard
+  @unanswered = Deque()
 }
 
 fn Audit.accept(edit self, request: Request) {

@@ -1,5 +1,6 @@
 // These tests run the real main on a simulated machine.
 import random
+import sim
 import tasks
 import unix { SignalKind }
 import server/scenarios { CommandResult, becomes_true, run_command, start_command }
@@ -200,6 +201,36 @@ test "a busy session passes the audit, however its tasks take turns" with scenar
   seed = each(1..=3)
   session = Session(busy_steps(seed), Rules {}, seed)
   with_tool(() => simulate(only: [], () => run_and_audit(session)))
+}
+
+// The input stays open, so only the signal can end the run.
+fn stop_and_audit(session: Session, delay: Duration, time_to_stop: Duration) {
+  process = start_command(session.options())
+  process.type_text(session.input())
+  _ = tasks.sleep(delay)
+  process.signal(:int)
+  expect process.wait_for_exit(time_to_stop) == 130 and process.stderr() == ""
+  audit.check_output(session, process.stdout(), was_signaled: true)
+}
+
+type Delay = Int where 1 <= it <= 3000
+
+test "a busy session passes the audit, whenever a signal stops it" (
+  choices: Choices,
+  seed: Int,
+  delay_ms: Delay,
+) with scenarios {
+  session = Session(busy_steps(seed), choices.rules(), seed)
+
+  // If printing takes no time, it only waits for the dealers' current tries, of 150ms at most.
+  (print_time, time_to_stop) = each((0ms, 151ms), (2ms, 1s))
+  sim.set_max_delay(print_time)
+  with_tool(() => stop_and_audit(session, Duration.from_ms(delay_ms), time_to_stop))
+}
+
+test "a stopped session passes the audit, however its tasks take turns" with scenarios {
+  session = Session(busy_steps(4), Rules { life: 60_000 }, 4)
+  with_tool(() => simulate(only: [], () => stop_and_audit(session, 700ms, time_to_stop: 1s)))
 }
 
 test "a cancellation that comes as its block closes is answered after the result" with scenarios {
