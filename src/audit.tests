@@ -1,6 +1,11 @@
 // An auditor who knows only the rules in NOTES.md, and calls none of the program's code. It takes
-// the orders from a run's input, and checks each line that the run printed against them.
+// the orders from a run's input and the fills from the broker, and checks each line that the run
+// printed against them.
 import ./sessions { Line, Request, Rules, Session, two_places }
+
+// A block as the broker got it, and the pieces that it bought. Prices are in cents.
+pub data Dealing { symbol: Text, shares: Int, limit: Int, pieces: List<Piece> }
+pub data Piece { shares: Int, price: Int }
 
 data Account { request: Request, shares: Int = 0, cents: Int = 0, is_finished: Bool = false }
 
@@ -8,7 +13,7 @@ data Account { request: Request, shares: Int = 0, cents: Int = 0, is_finished: B
 data Group { ids: List<Text>, due: Int }
 
 // The shares that each order wanted when the block was sent, and has got from it since.
-data OpenBlock { wanted: Map<Text, Int>, got: Map<Text, Int>, limit: Int }
+data OpenBlock { wanted: Map<Text, Int>, got: Map<Text, Int>, limit: Int, unreported: List<Piece> }
 
 // It's `heard` from the first cancellation that the input didn't ask for.
 type Signal = not_sent | sent | heard
@@ -18,6 +23,8 @@ type Audit {
   signal: Signal,
   // The input's orders and cancellations that have had no answer yet.
   unanswered: Deque<Line>,
+  // The broker's blocks that the output hasn't mentioned yet, by their ids.
+  dealings: Map<Text, Dealing>,
   // The lines that have to be printed next.
   owed: Deque<Text> = Deque(),
   accounts: Map<Text, Account> = Map(),
@@ -25,13 +32,16 @@ type Audit {
   blocks: Map<Text, OpenBlock> = Map(),
   canceled_ids: Set<Text> = Set(),
   now: Int = 0,
-  broker_shares: Int = 0,
-  broker_cents: Int = 0,
 }
 
-pub fn check_output(session: Session, output: Str, was_signaled: Bool = false) {
+pub fn check_output(
+  session: Session,
+  dealings: Map<Text, Dealing>,
+  output: Str,
+  was_signaled: Bool = false,
+) {
   signal = if was_signaled { Signal.sent } else { :not_sent }
-  var audit = Audit { rules: session.rules, signal, unanswered: Deque() }
+  var audit = Audit { rules: session.rules, signal, unanswered: Deque(), dealings }
   for line in session.lines {
     if line is not :wait(_) { audit.unanswered.push_back(line) }
   }
@@ -40,9 +50,12 @@ pub fn check_output(session: Session, output: Str, was_signaled: Bool = false) {
   for line in journal.lines() { audit.read_line(line) }
 
   expect was_signaled or audit.unanswered.is_empty()
-  expect audit.owed.is_empty() and audit.blocks.is_empty()
+  expect audit.owed.is_empty() and audit.blocks.is_empty() and audit.dealings.is_empty()
   expect audit.accounts.all((_, account) => account.is_finished)
-  expect statement.lines()[1..].map(line => line.words().list().join(" ")) == audit.statement()
+
+  pieces = dealings.values().flat_map(dealing => dealing.pieces)
+  expect statement.lines()[1..].map(line => line.words().list().join(" "))
+    == audit.statement(pieces)
 }
 
 fn Audit.read_line(edit self, line: Str) {
@@ -141,16 +154,20 @@ fn Audit.send(edit self, block_id: Str) {
 
   wanted = Map.of(ids, id => (id, @accounts[id].unfilled()))
   limit = @lowest_limit(ids)
-  @blocks[block_id] = OpenBlock { wanted, got: Map.of(ids, id => (id, 0)), limit }
+  (shares, symbol) = (wanted.values().sum(), @accounts[ids[0]].request.symbol)
+  dealing = @dealings.swap_remove(block_id) else panic("the broker never got the block")
+  expect dealing.shares == shares and dealing.symbol == symbol and dealing.limit == limit
 
-  terms = "{wanted.values().sum()} {@accounts[ids[0]].request.symbol}, limit {two_places(limit)}"
+  got = Map.of(ids, id => (id, 0))
+  @blocks[block_id] = OpenBlock { wanted, got, limit, unreported: dealing.pieces }
+  terms = "{shares} {symbol}, limit {two_places(limit)}"
   @owed.push_back("block {block_id} sent: {terms}, for {ids.join(", ")}")
 }
 
 // `parts` has each order's id, followed by its shares.
 fn Audit.fill(edit self, block_id: Str, shares: Int, price: Int, parts: [Text]) {
   edit block = @blocks[block_id]
-  expect price <= block.limit
+  expect block.unreported.remove(0) == Piece { shares, price } and price <= block.limit
 
   var allocated = 0
   for part in parts.chunks(2) {
@@ -169,13 +186,11 @@ fn Audit.fill(edit self, block_id: Str, shares: Int, price: Int, parts: [Text]) 
   for id, wanted in block.wanted {
     expect (block.got[id] * whole - wanted * filled).abs() < @rules.lot * whole
   }
-
-  @broker_shares += shares
-  @broker_cents += shares * price
 }
 
 fn Audit.close(edit self, block_id: Str, ending: Str) {
   block = @blocks.swap_remove(block_id) else panic("the block isn't open")
+  expect block.unreported.is_empty()
   expect (ending == "filled") == (block.got == block.wanted)
   expect ending != "canceled" or block.wanted.any((id, _) => @canceled_ids.has(id))
   @owed.push_back("block {block_id} closed: {ending}")
@@ -205,12 +220,13 @@ fn Audit.finish(edit self, id: Str, outcome: Str) {
 
 fn Account.unfilled(self) -> Int { @request.shares - @shares }
 
-fn Audit.statement(self) -> List<Text> {
+fn Audit.statement(self, pieces: [Piece]) -> List<Text> {
   accounts = @accounts.values()
   groups = accounts.group_by(account => "{account.request.portfolio} {account.request.symbol}")
   var rows = groups.map((title, group) => row(title, group)).sorted()
   rows.push(row("all portfolios", accounts))
-  rows.push("broker filled {@broker_shares} {two_places(@broker_cents)}")
+  cents = pieces.sum(piece => piece.shares * piece.price)
+  rows.push("broker filled {pieces.sum(piece => piece.shares)} {two_places(cents)}")
   rows
 }
 

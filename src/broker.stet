@@ -19,7 +19,19 @@ pub type Pace = Duration where it > 0s, "must be more than 0s"
 // A block's fills are reported in order, and then it's closed, once.
 pub type Report = filled(BlockId, Fill) | closed(BlockId, Ending)
 
-pub shared port Broker = Book { place, cancel, take_ticket, high_of, is_canceled, close }
+// A checksum of the broker's purchases. It would wrap only if the desk sent more than it can count.
+pub data Totals { shares: Int = 0, cents: Int = 0 }
+
+pub shared port Broker = Book {
+  place,
+  cancel,
+  take_ticket,
+  high_of,
+  is_canceled,
+  buy,
+  close,
+  totals,
+}
 
 const placed = tasks.Notify.new()
 
@@ -31,6 +43,8 @@ pub type Book {
   open: Map<BlockId, Bool> = Map(),
   // Each symbol's highest price. There's no market data, so its first block's limit stands in.
   highs: Map<Text, Price> = Map(),
+  // The broker's own record of its purchases, which doesn't depend on their reports arriving.
+  bought: Totals = Totals {},
 }
 
 pub fn Book.new(capacity: Count) -> Book { Book { capacity } }
@@ -55,6 +69,16 @@ fn Book.take_ticket(edit self) -> Ticket? { @unstarted.pop_front() }
 fn Book.high_of(self, symbol: Str) -> Price { @highs[symbol] }
 
 fn Book.is_canceled(self, id: BlockId) -> Bool { @open.get(id) == true }
+
+fn Book.buy(edit self, ticket: Ticket, fill: Fill) {
+  shares = fill.lots *% ticket.stock.lot_size
+  @bought = Totals {
+    shares: @bought.shares +% shares,
+    cents: @bought.cents +% shares *% fill.price.units,
+  }
+}
+
+fn Book.totals(self) -> Totals { @bought }
 
 fn Book.close(edit self, id: BlockId) { _ = @open.swap_remove(id) }
 
@@ -85,6 +109,7 @@ fn work_on(
     age += pause
 
     fill = find_piece(edit rng, ticket, unfilled, high) else continue
+    Broker.buy(ticket, fill)
     unfilled -= fill.lots
     if not queue.put(reports, :filled(ticket.id, fill)) { return }
   }

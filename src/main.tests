@@ -4,7 +4,8 @@ import sim
 import tasks
 import unix { SignalKind }
 import server/scenarios { CommandResult, becomes_true, run_command, start_command }
-import ./audit
+import ./audit { Dealing, Piece }
+import ./broker { Broker }
 import ./sessions { Digit, Rules, Session, Step }
 
 fn with_tool(scene: fn()) { scenarios.run(main, autostart: false, scene) }
@@ -162,10 +163,32 @@ test "a second signal doesn't wait for a slow broker" with scenarios {
   })
 }
 
+// What happened at the broker, taken from the calls that it got and not from anything it reported.
+fn dealings() -> Map<Text, Dealing> {
+  var by_block = Map<Text, Dealing>()
+  for call in Broker.place.calls {
+    ticket = call.args.ticket
+    by_block["{ticket.id}"] = Dealing {
+      symbol: ticket.stock.symbol,
+      shares: ticket.lots * ticket.stock.lot_size,
+      limit: ticket.limit.units,
+      pieces: [],
+    }
+  }
+
+  for call in Broker.buy.calls {
+    (ticket, fill) = (call.args.ticket, call.args.fill)
+    shares = fill.lots * ticket.stock.lot_size
+    by_block["{ticket.id}"].pieces.push(Piece { shares, price: fill.price.units })
+  }
+
+  by_block
+}
+
 fn run_and_audit(session: Session) {
   result = run_command(session.options(), input: session.input())
   expect result.exit_code == 0 and result.stderr == ""
-  audit.check_output(session, result.stdout)
+  audit.check_output(session, dealings(), result.stdout)
 }
 
 data Choices { lot: Lot, band: Band, extra_slots: Digit, gather: u8, life: Life }
@@ -210,7 +233,7 @@ fn stop_and_audit(session: Session, delay: Duration, time_to_stop: Duration) {
   _ = tasks.sleep(delay)
   process.signal(:int)
   expect process.wait_for_exit(time_to_stop) == 130 and process.stderr() == ""
-  audit.check_output(session, process.stdout(), was_signaled: true)
+  audit.check_output(session, dealings(), process.stdout(), was_signaled: true)
 }
 
 type Delay = Int where 1 <= it <= 3000
@@ -231,6 +254,12 @@ test "a busy session passes the audit, whenever a signal stops it" (
 test "a stopped session passes the audit, however its tasks take turns" with scenarios {
   session = Session(busy_steps(4), Rules { life: 60_000 }, 4)
   with_tool(() => simulate(only: [], () => stop_and_audit(session, 700ms, time_to_stop: 1s)))
+}
+
+test "no fill is lost while the dealers report faster than the worker can print" with scenarios {
+  steps = List.filled_by(200, at => Step.buy(at % 10, at % 2 == 0, 50, at % 3))
+  session = Session(steps, Rules { band: 0, gather: 0, slots: 200 }, 1)
+  with_tool(() => run_and_audit(session))
 }
 
 test "a cancellation that comes as its block closes is answered after the result" with scenarios {

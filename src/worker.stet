@@ -43,9 +43,17 @@ pub fn run(input: Path?, settings: Settings, signals: SignalQueue) -> Worker {
         )
       )
     })
+
+    check_against_broker(worker.desk)
   }
 
   worker
+}
+
+// The desk's claims start from the fills that reached it, so they can't see one that went astray.
+fn check_against_broker(desk: Desk) {
+  recorded = broker.Totals { shares: desk.broker_shares, cents: desk.broker_cost.units }
+  if recorded != Broker.totals() { panic("the desk's fills aren't what the broker bought") }
 }
 
 fn Worker.handle_events(edit self, next: fn() -> tasks.Next<(Report?, Message?)>) {
