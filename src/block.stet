@@ -1,5 +1,7 @@
 // A block that has been sent to the broker, and how each of its fills reaches the orders in it.
-import ./orders { Count, Order, Price, Purchase, Sgd, Stock, cents_in, copies_in, shares_in }
+import ./orders {
+  Count, Order, Price, Purchase, Sgd, Stock, cents_in, copies_in, shares_in, shares_of,
+}
 import ./split { Split }
 
 pub type BlockId = distinct Int
@@ -41,10 +43,29 @@ pub spec fn can_form_block(stock: Stock, members: [Purchase]) -> Bool {
   }
 }
 
+// Each allocation names its order and the shares that it gained, and the order pays the piece's
+// price for just those shares.
+pub spec fn is_charged_as_allocated(
+  before: [Purchase],
+  after: [Purchase],
+  price: Price,
+  allocations: [Allocation],
+) -> Bool {
+  after.size == before.size and allocations.size == before.size and every at, part in allocations {
+    after[at].order == before[at].order
+      and part.order_id == before[at].order.id
+      and part.shares >= 0
+      and shares_of(after[at]) == shares_of(before[at]) + part.shares
+      and after[at].cost.units == before[at].cost.units + price.units * part.shares
+  }
+}
+
 // Asks for all that the members still need, at the lowest of their limits.
 pub fn Block.new(id: BlockId, take stock: Stock, take members: List<Purchase>) -> Block {
   proved require can_form_block(stock, members)
   claim result.members == old members and result.split.given == 0
+  claim result.ticket.id == id
+  claim any member in result.members { member.order.limit == result.ticket.limit }
 
   strictest = members.min_by(member => member.order.limit) else panic("a block has a member")
   limit = strictest.order.limit
@@ -64,6 +85,13 @@ pub fn Block.allocate(edit self, fill: Fill) -> List<Allocation> {
   claim every at, member in @members { member.order == (old @members)[at].order }
 
   claim every order: Order { copies_in(@members, order) == copies_in(old @members, order) }
+
+  // So are the proportions that it divides by.
+  claim every at, part in @split.parts { part.wanted == (old @split).parts[at].wanted }
+
+  claim if succeeds {
+    is_charged_as_allocated(old @members, @members, fill.price, result)
+  }
 
   // Together they gain exactly the fill.
   claim if succeeds {
@@ -99,6 +127,7 @@ fn charge(
 
   claim members.size == gains.size
   claim every at, member in members { has_gained((old members)[at], member, gains[at]) }
+  claim is_charged_as_allocated(old members, members, price, result)
   claim shares_in(members) == shares_in(old members) + gains.sum() * lot_size
   claim cents_in(members) == cents_in(old members) + price.units * (gains.sum() * lot_size)
 
@@ -107,6 +136,7 @@ fn charge(
     invariant shares_in(members) == shares_in(old members) + gains[..at].sum() * lot_size
     invariant cents_in(members)
       == cents_in(old members) + price.units * (gains[..at].sum() * lot_size)
+    invariant is_charged_as_allocated((old members)[..at], members[..at], price, allocations)
 
     members[at].add(lots, price)
     allocations.push(Allocation { order_id: members[at].order.id, shares: lots * lot_size })

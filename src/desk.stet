@@ -5,7 +5,9 @@
 // broker can only cancel a whole block, so the orders that are still wanted then move back to a
 // batch.
 import ./batch { Batch, Percent }
-import ./block { Allocation, Block, BlockId, Ending, Fill, Ticket, can_form_block }
+import ./block {
+  Allocation, Block, BlockId, Ending, Fill, Ticket, can_form_block, is_charged_as_allocated,
+}
 import ./orders {
   Count, Finished, Order, Outcome, Purchase, Sgd, cents_in, copies_in, shares_in, shares_of,
 }
@@ -55,6 +57,14 @@ pub type Desk {
   // The broker never has more blocks than it can handle.
   claim @blocks.size <= @policy.max_blocks
   claim every batch in @batches { can_form_block(batch.stock, batch.members) }
+  // Each block has a higher id than all before it, so a fill can't reach a later block's orders.
+  claim every block in @blocks { block.ticket.id <= @last_block_id }
+  claim every second in 0..@blocks.size {
+    every first in 0..second { @blocks[first].ticket.id < @blocks[second].ticket.id }
+  }
+  claim every method {
+    @last_block_id >= old @last_block_id and @policy == old @policy
+  }
 
 // How many times the desk holds this order. Only submitting it changes that, so none is ever lost
 // or doubled.
@@ -108,6 +118,7 @@ pub fn Desk.next_due(self) -> Duration? {
 // Turns the next batch into a block, if it can be sent now.
 pub fn Desk.send_next(edit self, now: Duration) -> Sent? {
   claim (old @blocks).is_prefix_of(@blocks)
+  claim every block in @blocks[(old @blocks).size..] { block.ticket.id > old @last_block_id }
   claim every one: Order { @copies(one) == (old self).copies(one) }
 
   due = try @next_due()
@@ -128,11 +139,21 @@ pub fn Desk.record_fill(edit self, id: BlockId, fill: Fill) -> List<Allocation> 
     and @blocks.size == (old @blocks).size
   claim every place, block in old @blocks { block.ticket.id == id or @blocks[place] == block }
   claim if succeeds {
-    any block in old @blocks {
+    any place, block in old @blocks {
       block.ticket.id == id
         and @broker_shares == old @broker_shares + fill.lots * block.ticket.stock.lot_size
+        and is_charged_as_allocated(block.members, @blocks[place].members, fill.price, result)
     }
   }
+
+  // Any fill that the block's ticket allows is taken, and any other changes nothing.
+  claim succeeds == any block in old @blocks {
+    block.ticket.id == id
+      and fill.price <= block.ticket.limit
+      and fill.lots <= block.unfilled_lots()
+  }
+
+  claim if fails { identical(self, old self) }
 
   claim @broker_cost.units
     == (old @broker_cost).units + fill.price.units * (@broker_shares - old @broker_shares)
