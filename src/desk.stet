@@ -62,8 +62,13 @@ pub type Desk {
   claim every second in 0..@blocks.size {
     every first in 0..second { @blocks[first].ticket.id < @blocks[second].ticket.id }
   }
-  claim every method {
-    @last_block_id >= old @last_block_id and @policy == old @policy
+  claim every method { @last_block_id >= old @last_block_id }
+  claim every method { @policy == old @policy }
+  // A result is final.
+  claim every method { (old @finished).is_prefix_of(@finished) }
+  // Only a fill changes an order's shares or cost.
+  claim every method except [submit, record_fill] {
+    every one: Purchase { @exact_copies(one) == (old self).exact_copies(one) }
   }
 
 // How many times the desk holds this order. Only submitting it changes that, so none is ever lost
@@ -72,6 +77,13 @@ spec fn Desk.copies(self, order: Order) -> Int {
   @batches.sum(batch => copies_in(batch.members, order))
     + @blocks.sum(block => copies_in(block.members, order))
     + @finished.count(done => done.purchase.order == order)
+}
+
+// The same, for an order with just these shares and this cost.
+spec fn Desk.exact_copies(self, purchase: Purchase) -> Int {
+  @batches.sum(batch => batch.members.count(member => member == purchase))
+    + @blocks.sum(block => block.members.count(member => member == purchase))
+    + @finished.count(done => done.purchase == purchase)
 }
 
 pub fn Desk.new(policy: Policy) -> Desk { Desk { policy } }
@@ -91,6 +103,12 @@ pub fn Desk.submit(edit self, take order: Order, now: Duration) {
   claim @blocks == old @blocks
   claim every one: Order {
     @copies(one) == (old self).copies(one) + if succeeds and one == old order { 1 } else { 0 }
+  }
+
+  // It starts with nothing bought, and changes nobody else's shares or cost.
+  claim every one: Purchase {
+    is_new = succeeds and one.order == old order and one.filled_lots == 0 and one.cost == 0
+    @exact_copies(one) == (old self).exact_copies(one) + if is_new { 1 } else { 0 }
   }
 
   if @symbols.has(order.id) { fail Refusal.duplicate_id }
@@ -117,6 +135,19 @@ pub fn Desk.next_due(self) -> Duration? {
 
 // Turns the next batch into a block, if it can be sent now.
 pub fn Desk.send_next(edit self, now: Duration) -> Sent? {
+  // It goes if it's due and the broker has room, with all of its orders.
+  claim (result is not none)
+    == ((old @blocks).size < @policy.max_blocks
+      and (old @batches).first() is some(next)
+      and next.due <= now)
+  claim if result is some(sent) {
+    @blocks.size == (old @blocks).size + 1
+      and sent.ticket == @blocks[@blocks.size - 1].ticket
+      and (old @batches)[0].members == @blocks[@blocks.size - 1].members
+  } else {
+    identical(self, old self)
+  }
+
   claim (old @blocks).is_prefix_of(@blocks)
   claim every block in @blocks[(old @blocks).size..] { block.ticket.id > old @last_block_id }
   claim every one: Order { @copies(one) == (old self).copies(one) }
@@ -235,6 +266,11 @@ fn sort_out(
     invariant every order: Order {
       copies_in(members[..at], order)
         == copies_in(survivors, order) + ended.count(done => done.purchase.order == order)
+    }
+
+    invariant every one: Purchase {
+      members[..at].count(member => member == one)
+        == survivors.count(member => member == one) + ended.count(done => done.purchase == one)
     }
 
     invariant every one in survivors { members.has(one) and one.filled_lots < one.order.lots }
