@@ -1,6 +1,7 @@
 // A block that has been sent to the broker, and how each of its fills reaches the orders in it.
 import ./orders {
-  Count, Order, Price, Purchase, Sgd, Stock, cents_in, copies_in, shares_in, shares_of,
+  Count, Order, Price, Purchase, Sgd, Stock, cents_in, copies_in, count_with_id, shares_in,
+  shares_of,
 }
 import ./split { Split }
 
@@ -85,6 +86,9 @@ pub fn Block.allocate(edit self, fill: Fill) -> List<Allocation> {
   claim every at, member in @members { member.order == (old @members)[at].order }
 
   claim every order: Order { copies_in(@members, order) == copies_in(old @members, order) }
+  claim every id: Text {
+    count_with_id(@members, id) == count_with_id(old @members, id)
+  }
 
   // So are the proportions that it divides by.
   claim every at, part in @split.parts { part.wanted == (old @split).parts[at].wanted }

@@ -4,12 +4,15 @@
 // An order is in exactly one place, and moves from a batch to a block to the finished list. The
 // broker can only cancel a whole block, so the orders that are still wanted then move back to a
 // batch.
+part proofs/desk
+
 import ./batch { Batch, Percent }
 import ./block {
   Allocation, Block, BlockId, Ending, Fill, Ticket, can_form_block, is_charged_as_allocated,
 }
 import ./orders {
-  Count, Finished, Order, Outcome, Purchase, Sgd, cents_in, copies_in, shares_in, shares_of,
+  Count, Finished, Order, Outcome, Purchase, Sgd, cents_in, copies_in, count_with_id, shares_in,
+  shares_of,
 }
 
 pub data Policy { gather_time: Duration, band: Percent, max_blocks: Count }
@@ -57,6 +60,19 @@ pub type Desk {
   // The broker never has more blocks than it can handle.
   claim @blocks.size <= @policy.max_blocks
   claim every batch in @batches { can_form_block(batch.stock, batch.members) }
+  // Each accepted id names one order, which is in one place.
+  claim every id: Text {
+    @waiting_count(id) + @sent_count(id) + @finished_count(id)
+      == if @symbols.has(id) { 1 } else { 0 }
+  }
+  claim every batch in @batches { are_listed(batch.members, @symbols) }
+  claim every block in @blocks { are_listed(block.members, @symbols) }
+  // A cancellation is never forgotten, and its order never waits to be sent again.
+  claim every method {
+    every id in old @canceling { @canceling.has(id) }
+  }
+  claim every method except [cancel] { @canceling == old @canceling }
+  claim every id in @canceling { @symbols.has(id) and @waiting_count(id) == 0 }
   // Each block has a higher id than all before it, so a fill can't reach a later block's orders.
   claim every block in @blocks { block.ticket.id <= @last_block_id }
   claim every second in 0..@blocks.size {
@@ -84,6 +100,22 @@ spec fn Desk.exact_copies(self, purchase: Purchase) -> Int {
   @batches.sum(batch => batch.members.count(member => member == purchase))
     + @blocks.sum(block => block.members.count(member => member == purchase))
     + @finished.count(done => done.purchase == purchase)
+}
+
+spec fn Desk.waiting_count(self, id: Str) -> Int {
+  @batches.sum(batch => count_with_id(batch.members, id))
+}
+
+spec fn Desk.sent_count(self, id: Str) -> Int {
+  @blocks.sum(block => count_with_id(block.members, id))
+}
+
+spec fn Desk.finished_count(self, id: Str) -> Int {
+  @finished.count(done => done.purchase.order.id == id)
+}
+
+spec fn are_listed(members: [Purchase], symbols: Map<Text, Text>) -> Bool {
+  every member in members { symbols.get(member.order.id) == member.order.stock.symbol }
 }
 
 pub fn Desk.new(policy: Policy) -> Desk { Desk { policy } }
@@ -148,12 +180,27 @@ pub fn Desk.send_next(edit self, now: Duration) -> Sent? {
     identical(self, old self)
   }
 
+  // No order is sent once it's canceled or finished.
+  claim if result is not none {
+    every member in @blocks[@blocks.size - 1].members {
+      not @canceling.has(member.order.id) and @finished_count(member.order.id) == 0
+    }
+  }
+
   claim (old @blocks).is_prefix_of(@blocks)
   claim every block in @blocks[(old @blocks).size..] { block.ticket.id > old @last_block_id }
   claim every one: Order { @copies(one) == (old self).copies(one) }
 
   due = try @next_due()
   if due > now { return none }
+
+  prove every member in @batches[0].members {
+    not @canceling.has(member.order.id) and @finished_count(member.order.id) == 0
+  } by {
+    is_in_one_place(self, member.order.id)
+    waiting_count_is_exact(@batches, member.order.id)
+    prove count_with_id(@batches[0].members, member.order.id) > 0
+  }
 
   batch = @batches.remove(0)
   @last_block_id += 1
@@ -202,29 +249,90 @@ pub fn Desk.record_fill(edit self, id: BlockId, fill: Fill) -> List<Allocation> 
 pub fn Desk.cancel(edit self, order_id: Str) -> Cancellation {
   claim @blocks == old @blocks
 
+  // An order that hasn't been sent ends at once.
+  claim if (old self).waiting_count(order_id) > 0 {
+    succeeds
+      and result is :withdrawn
+      and @finished.last() is some(done)
+      and done.purchase.order.id == order_id
+      and done.outcome is :canceled
+  }
+
+  // One that has been sent is marked, and the caller learns which block to cancel.
+  claim every block in @blocks {
+    if count_with_id(block.members, order_id) > 0 {
+      succeeds and result == :ask_broker(block.ticket.id) and @canceling.has(order_id)
+    }
+  }
+
+  claim if (old self).finished_count(order_id) > 0 {
+    succeeds and result is :too_late and identical(self, old self)
+  }
+
+  claim fails == not (old @symbols).has(order_id)
+
   // It touches nobody else's order.
   claim every done in @finished[(old @finished).size..] { done.purchase.order.id == order_id }
   claim every id in @canceling { id == order_id or (old @canceling).has(id) }
   claim every one: Order { @copies(one) == (old self).copies(one) }
 
-  symbol = @symbols.get(order_id) else fail Refusal.unknown_id
+  proof is_in_one_place(self, order_id)
+  proof sent_count_is_exact(@blocks, order_id)
+  if not @symbols.has(order_id) { fail Refusal.unknown_id }
 
-  for block in @blocks {
+  if @find_sent(order_id) is some(id) {
+    @canceling.add(order_id)
+    return :ask_broker(id)
+  }
+
+  (at, place) = @find_waiting(order_id) else return :too_late
+  @finished.push(Finished { purchase: @batches[at].members.remove(place), outcome: :canceled })
+  if @batches[at].members.is_empty() { _ = @batches.remove(at) }
+  :withdrawn
+}
+
+// The block that the order is in.
+fn Desk.find_sent(self, order_id: Str) -> BlockId? {
+  claim (result is not none) == (@sent_count(order_id) > 0)
+  claim every block in @blocks {
+    count_with_id(block.members, order_id) == 0 or result == block.ticket.id
+  }
+
+  proof is_in_one_place(self, order_id)
+  proof sent_count_is_exact(@blocks, order_id)
+  symbol = try @symbols.get(order_id)
+  for at, block in @blocks {
+    invariant every earlier in @blocks[..at] { count_with_id(earlier.members, order_id) == 0 }
+
     if block.ticket.stock.symbol == symbol and find_order(block.members, order_id) is not none {
-      @canceling.add(order_id)
-      return :ask_broker(block.ticket.id)
+      return block.ticket.id
     }
   }
 
-  for at in 0..@batches.size {
-    if @batches[at].stock.symbol != symbol { continue }
-    place = find_order(@batches[at].members, order_id) else continue
-    @finished.push(Finished { purchase: @batches[at].members.remove(place), outcome: :canceled })
-    if @batches[at].members.is_empty() { _ = @batches.remove(at) }
-    return :withdrawn
+  none
+}
+
+// The position of the order's batch, and its place in that.
+fn Desk.find_waiting(self, order_id: Str) -> (Int, Int)? {
+  claim (result is not none) == (@waiting_count(order_id) > 0)
+  claim if result is some((at, place)) {
+    0 <= at < @batches.size
+      and 0 <= place < @batches[at].members.size
+      and @batches[at].members[place].order.id == order_id
   }
 
-  :too_late
+  proof is_in_one_place(self, order_id)
+  proof waiting_count_is_exact(@batches, order_id)
+  symbol = try @symbols.get(order_id)
+  for at, batch in @batches {
+    invariant every earlier in @batches[..at] { count_with_id(earlier.members, order_id) == 0 }
+
+    if batch.stock.symbol == symbol and find_order(batch.members, order_id) is some(place) {
+      return (at, place)
+    }
+  }
+
+  none
 }
 
 fn find_order(members: [Purchase], order_id: Str) -> Int? {
@@ -234,7 +342,23 @@ fn find_order(members: [Purchase], order_id: Str) -> Int? {
 // The broker will fill no more of this block. Any orders that aren't finished go to the front of
 // the line, so they get the room that it leaves.
 pub fn Desk.close_block(edit self, id: BlockId, ending: Ending) {
-  claim every open in @blocks { (old @blocks).has(open) }
+  claim succeeds == any block in old @blocks { block.ticket.id == id }
+  claim every open in @blocks { (old @blocks).has(open) and open.ticket.id != id }
+  claim every open in old @blocks { open.ticket.id == id or @blocks.has(open) }
+
+  // A canceled order ends with its block, and so does every order unless the block was canceled.
+  claim every closed in old @blocks {
+    if closed.ticket.id == id {
+      every member in closed.members {
+        if @canceling.has(member.order.id) or ending is not :canceled {
+          @finished_count(member.order.id) == 1
+        }
+      }
+    }
+  }
+
+  // Each is called filled if it is, and otherwise canceled if its adviser asked.
+  claim every done in @finished[(old @finished).size..] { is_truthful(done, @canceling) }
 
   // Canceling a block ends no order but those that are filled, or whose own adviser asked.
   claim if ending is :canceled {
@@ -246,6 +370,17 @@ pub fn Desk.close_block(edit self, id: BlockId, ending: Ending) {
   block = @blocks.remove(@find_block(id))
   (ended, survivors) = sort_out(block.members, @canceling, ending)
   @finished.append(ended)
+  prove every member in block.members {
+    if @canceling.has(member.order.id) or ending is not :canceled {
+      @finished.count(done => done.purchase.order.id == member.order.id) == 1
+    }
+  } by {
+    is_in_one_place(old self, member.order.id)
+    sent_count_is_exact(old @blocks, member.order.id)
+    prove count_with_id(block.members, member.order.id) == 1
+    prove count_with_id(survivors, member.order.id) == 0
+  }
+
   if survivors.size > 0 {
     @batches.insert(0, Batch { stock: block.ticket.stock, due: 0s, members: survivors })
   }
@@ -273,6 +408,13 @@ fn sort_out(
         == survivors.count(member => member == one) + ended.count(done => done.purchase == one)
     }
 
+    invariant every id: Text {
+      count_with_id(members[..at], id)
+        == count_with_id(survivors, id) + ended.count(done => done.purchase.order.id == id)
+    }
+
+    invariant every one in survivors { ending is :canceled and not canceling.has(one.order.id) }
+    invariant every done in ended { is_truthful(done, canceling) }
     invariant every one in survivors { members.has(one) and one.filled_lots < one.order.lots }
     invariant if ending is :canceled {
       every done in ended { may_end_early(done.purchase, canceling) }
@@ -290,6 +432,12 @@ fn sort_out(
 
 spec fn may_end_early(purchase: Purchase, canceling: Set<Text>) -> Bool {
   purchase.filled_lots == purchase.order.lots or canceling.has(purchase.order.id)
+}
+
+spec fn is_truthful(done: Finished, canceling: Set<Text>) -> Bool {
+  is_filled = done.purchase.filled_lots == done.purchase.order.lots
+  (done.outcome is :filled) == is_filled
+    and (done.outcome is :canceled) == (not is_filled and canceling.has(done.purchase.order.id))
 }
 
 // It's none if the order goes on, because its block was canceled for somebody else.

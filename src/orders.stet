@@ -39,6 +39,10 @@ pub spec fn copies_in(purchases: [Purchase], order: Order) -> Int {
   purchases.count(purchase => purchase.order == order)
 }
 
+pub spec fn count_with_id(purchases: [Purchase], id: Str) -> Int {
+  purchases.count(purchase => purchase.order.id == id)
+}
+
 pub type Outcome = filled | expired | canceled
 
 pub data Finished { purchase: Purchase, outcome: Outcome }

@@ -1,0 +1,34 @@
+// What the desk's counts of an id say about its batches and blocks.
+part of desk
+
+proof fn waiting_count_is_exact(batches: [Batch], id: Str) {
+  spec total = batches.sum(batch => count_with_id(batch.members, id))
+  claim total >= 0
+  claim every batch in batches { 0 <= count_with_id(batch.members, id) <= total }
+  claim total == 0 or any batch in batches { count_with_id(batch.members, id) > 0 }
+
+  if batches.size > 0 { waiting_count_is_exact(batches[..batches.size - 1], id) }
+}
+
+proof fn sent_count_is_exact(blocks: [Block], id: Str) {
+  spec total = blocks.sum(block => count_with_id(block.members, id))
+  claim total >= 0
+  claim every block in blocks { 0 <= count_with_id(block.members, id) <= total }
+  claim total == 0 or any block in blocks { count_with_id(block.members, id) > 0 }
+  claim every second in 0..blocks.size {
+    every first in 0..second {
+      count_with_id(blocks[first].members, id) + count_with_id(blocks[second].members, id) <= total
+    }
+  }
+
+  if blocks.size > 0 { sent_count_is_exact(blocks[..blocks.size - 1], id) }
+}
+
+proof fn is_in_one_place(desk: Desk, id: Str) {
+  claim desk.waiting_count(id) >= 0 and desk.sent_count(id) >= 0 and desk.finished_count(id) >= 0
+  claim desk.waiting_count(id) + desk.sent_count(id) + desk.finished_count(id)
+    == if desk.symbols.has(id) { 1 } else { 0 }
+
+  waiting_count_is_exact(desk.batches, id)
+  sent_count_is_exact(desk.blocks, id)
+}
