@@ -46,6 +46,8 @@ pub type Book {
   // The broker's own record of its purchases, which doesn't depend on their reports arriving.
   bought: Totals = Totals {},
 }
+  claim @open.size <= @capacity
+  claim every method { @capacity == old @capacity }
 
 pub fn Book.new(capacity: Count) -> Book { Book { capacity } }
 
@@ -61,6 +63,9 @@ fn Book.place(edit self, take ticket: Ticket) -> Bool {
 
 // Does nothing if the block has closed, which the caller may not have heard yet.
 fn Book.cancel(edit self, id: BlockId) {
+  claim @is_canceled(id) == (old @open).has(id)
+  claim every other: BlockId { other == id or @open.get(other) == (old @open).get(other) }
+
   if @open.has(id) { @open[id] = true }
 }
 
@@ -100,6 +105,12 @@ fn work_on(
   settings: Settings,
   reports: concurrent fn(take queue.Request<Report>) -> queue.Response<Report>,
 ) {
+  // Each purchase takes a new look, which finds that the block hasn't been canceled.
+  claim before Broker.buy(_, _) {
+    last Broker.is_canceled(ticket.id) returned false
+      and after Broker.buy returned _ { Broker.is_canceled called }
+  }
+
   high = Broker.high_of(ticket.stock.symbol)
   var rng = random.stream(settings.seed, Int(ticket.id))
   var unfilled: Int = ticket.lots, age = 0s

@@ -98,6 +98,10 @@ fn Worker.submit(edit self, order: Order) {
 }
 
 fn Worker.cancel(edit self, order_id: Str) {
+  // The broker is asked to cancel the block that the desk names, and no other.
+  claim after Desk.cancel returned :ask_broker(id) { Broker.cancel(id) called }
+  claim before Broker.cancel(id) { Desk.cancel returned :ask_broker(id) }
+
   match @desk.cancel(order_id) {
     :withdrawn => {}  // It's announced with the other finished orders.
     :ask_broker(id) => {
