@@ -23,6 +23,8 @@ pub type Purchase {
   // Nobody is charged more than their limit allows for the shares that they got.
   claim 0 <= @cost.units <= @order.limit.units * (@filled_lots * @order.stock.lot_size)
 
+pub spec fn ordered_shares(order: Order) -> Int { order.lots * order.stock.lot_size }
+
 pub spec fn shares_of(purchase: Purchase) -> Int {
   purchase.filled_lots * purchase.order.stock.lot_size
 }
