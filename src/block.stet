@@ -1,7 +1,7 @@
 // A block that has been sent to the broker, and how each of its fills reaches the orders in it.
 import ./orders {
   Count, Order, Price, Purchase, Sgd, Stock, cents_in, copies_in, count_with_id, shares_in,
-  shares_of,
+  shares_of, worth_in,
 }
 import ./split { Split }
 
@@ -63,15 +63,29 @@ pub spec fn is_charged_as_allocated(
 
 // Asks for all that the members still need, at the lowest of their limits.
 pub fn Block.new(id: BlockId, take stock: Stock, take members: List<Purchase>) -> Block {
-  proved require can_form_block(stock, members)
+  proved require can_form_block(stock, members) and worth_in(members) <= Int.max_value()
+  claim result.ticket.lots * result.ticket.stock.lot_size <= worth_in(result.members)
   claim result.members == old members and result.split.given == 0
   claim result.ticket.id == id
   claim any member in result.members { member.order.limit == result.ticket.limit }
 
+  proof needs_no_more_than_its_worth(members, stock.lot_size)
   strictest = members.min_by(member => member.order.limit) else panic("a block has a member")
   limit = strictest.order.limit
   split = Split.new(members.map(member => member.unfilled_lots()))
   Block { ticket: Ticket { id, stock, lots: split.wanted, limit }, members, split }
+}
+
+proof fn needs_no_more_than_its_worth(members: [Purchase], lot_size: Count) {
+  require every member in members { member.order.stock.lot_size == lot_size }
+
+  spec lots = members.sum(member => member.order.lots - member.filled_lots)
+  claim 0 <= lots <= lots * lot_size <= worth_in(members)
+
+  if members.size > 0 {
+    orders.is_within_its_worth(members[members.size - 1])
+    needs_no_more_than_its_worth(members[..members.size - 1], lot_size)
+  }
 }
 
 pub fn Block.unfilled_lots(self) -> Int { @split.wanted - @split.given }
@@ -89,6 +103,8 @@ pub fn Block.allocate(edit self, fill: Fill) -> List<Allocation> {
   claim every id: Text {
     count_with_id(@members, id) == count_with_id(old @members, id)
   }
+
+  claim worth_in(@members) == worth_in(old @members)
 
   // So are the proportions that it divides by.
   claim every at, part in @split.parts { part.wanted == (old @split).parts[at].wanted }

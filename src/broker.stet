@@ -71,7 +71,9 @@ fn Book.cancel(edit self, id: BlockId) {
 
 fn Book.take_ticket(edit self) -> Ticket? { @unstarted.pop_front() }
 
-fn Book.high_of(self, symbol: Str) -> Price { @highs[symbol] }
+fn Book.high_of(self, symbol: Str) -> Price {
+  @highs.get(symbol) else panic("placing a block gives its symbol a high")
+}
 
 fn Book.is_canceled(self, id: BlockId) -> Bool { @open.get(id) == true }
 

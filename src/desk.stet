@@ -12,7 +12,7 @@ import ./block {
 }
 import ./orders {
   Count, Finished, Order, Outcome, Purchase, Sgd, cents_in, copies_in, count_with_id, shares_in,
-  shares_of,
+  shares_of, worth_in, worth_of,
 }
 
 pub data Policy { gather_time: Duration, band: Percent, max_blocks: Count }
@@ -43,9 +43,8 @@ pub type Desk {
   pub readonly canceling: Set<Text> = Set(),
   // Each accepted order's symbol, by its id.
   symbols: Map<Text, Text> = Map(),
-  last_block_id: BlockId = 0,
-  // What every accepted order would cost at its limit. As this fits in an Int, so does every total
-  // of cents, shares or lots in the program.
+  last_block_id: Size = 0,
+  // What every accepted order would cost at its limit.
   committed_cents: Int = 0,
 }
   // The orders' shares and cents add up to exactly what the broker filled.
@@ -57,6 +56,11 @@ pub type Desk {
     == @batches.sum(batch => cents_in(batch.members))
       + @blocks.sum(block => cents_in(block.members))
       + @finished.sum(done => done.purchase.cost.units)
+  // As this fits in an Int, so does every total of cents, shares or lots.
+  claim @committed_cents
+    == @batches.sum(batch => worth_in(batch.members))
+      + @blocks.sum(block => worth_in(block.members))
+      + @finished.sum(done => worth_of(done.purchase.order))
   // The broker never has more blocks than it can handle.
   claim @blocks.size <= @policy.max_blocks
   claim every batch in @batches { can_form_block(batch.stock, batch.members) }
@@ -74,7 +78,7 @@ pub type Desk {
   claim every method except [cancel] { @canceling == old @canceling }
   claim every id in @canceling { @symbols.has(id) and @waiting_count(id) == 0 }
   // Each block has a higher id than all before it, so a fill can't reach a later block's orders.
-  claim every block in @blocks { block.ticket.id <= @last_block_id }
+  claim every block in @blocks { Int(block.ticket.id) <= @last_block_id }
   claim every second in 0..@blocks.size {
     every first in 0..second { @blocks[first].ticket.id < @blocks[second].ticket.id }
   }
@@ -131,6 +135,12 @@ fn ids_of(members: [Purchase]) -> List<Text> { members.map(member => member.orde
 
 // Adds the order to the oldest batch that suits it, or starts a new one.
 pub fn Desk.submit(edit self, take order: Order, now: Duration) {
+  // Any order with a new id is accepted, if the run's orders can still be counted.
+  claim succeeds
+    == (not (old @symbols).has((old order).id)
+      and old @committed_cents + worth_of(old order) <= Int.max_value())
+  claim if succeeds { worth_of(old order) <= Int.max_value() } else { identical(self, old self) }
+
   // A block that has been sent never takes in a new order.
   claim @blocks == old @blocks
   claim every one: Order {
@@ -143,6 +153,7 @@ pub fn Desk.submit(edit self, take order: Order, now: Duration) {
     @exact_copies(one) == (old self).exact_copies(one) + if is_new { 1 } else { 0 }
   }
 
+  proof totals_fit(self)
   if @symbols.has(order.id) { fail Refusal.duplicate_id }
   @committed_cents = plus_worst_cost(@committed_cents, order) else fail Refusal.too_large
   @symbols[order.id] = order.stock.symbol
@@ -156,6 +167,14 @@ pub fn Desk.submit(edit self, take order: Order, now: Duration) {
 }
 
 fn plus_worst_cost(cents: Int, order: Order) -> Int? {
+  claim if cents >= 0 {
+    if result is some(sum) {
+      sum == cents + worth_of(order)
+    } else {
+      cents + worth_of(order) > Int.max_value()
+    }
+  }
+
   shares = try order.lots.checked_mul(order.stock.lot_size)
   cents.checked_add(try shares.checked_mul(order.limit.units))
 }
@@ -180,6 +199,10 @@ pub fn Desk.send_next(edit self, now: Duration) -> Sent? {
     identical(self, old self)
   }
 
+  claim if result is some(sent) {
+    sent.ticket.lots * sent.ticket.stock.lot_size <= Int.max_value()
+  }
+
   // No order is sent once it's canceled or finished.
   claim if result is not none {
     every member in @blocks[@blocks.size - 1].members {
@@ -188,7 +211,7 @@ pub fn Desk.send_next(edit self, now: Duration) -> Sent? {
   }
 
   claim (old @blocks).is_prefix_of(@blocks)
-  claim every block in @blocks[(old @blocks).size..] { block.ticket.id > old @last_block_id }
+  claim every block in @blocks[(old @blocks).size..] { Int(block.ticket.id) > old @last_block_id }
   claim every one: Order { @copies(one) == (old self).copies(one) }
 
   due = try @next_due()
@@ -202,9 +225,10 @@ pub fn Desk.send_next(edit self, now: Duration) -> Sent? {
     prove count_with_id(@batches[0].members, member.order.id) > 0
   }
 
+  proof totals_fit(self)
   batch = @batches.remove(0)
   @last_block_id += 1
-  block = Block.new(@last_block_id, batch.stock, batch.members)
+  block = Block.new(BlockId(@last_block_id), batch.stock, batch.members)
   sent = Sent { ticket: block.ticket, order_ids: ids_of(block.members) }
   @blocks.push(block)
   sent
@@ -237,8 +261,14 @@ pub fn Desk.record_fill(edit self, id: BlockId, fill: Fill) -> List<Allocation> 
     == (old @broker_cost).units + fill.price.units * (@broker_shares - old @broker_shares)
   claim every one: Order { @copies(one) == (old self).copies(one) }
 
+  claim @broker_shares >= old @broker_shares >= 0
+
+  proof totals_fit(self)
   at = @find_block(id)
   allocations = @blocks[at].allocate(fill)
+  proof batches_are_within_their_worth(@batches)
+  proof blocks_are_within_their_worth(@blocks)
+  proof orders.results_are_within_their_worth(@finished)
   shares = fill.lots * @blocks[at].ticket.stock.lot_size
   @broker_shares += shares
   @broker_cost += fill.price * shares
@@ -398,6 +428,8 @@ fn sort_out(
       == shares_in(survivors) + ended.sum(done => shares_of(done.purchase))
     invariant cents_in(members[..at])
       == cents_in(survivors) + ended.sum(done => done.purchase.cost.units)
+    invariant worth_in(members[..at])
+      == worth_in(survivors) + ended.sum(done => worth_of(done.purchase.order))
     invariant every order: Order {
       copies_in(members[..at], order)
         == copies_in(survivors, order) + ended.count(done => done.purchase.order == order)

@@ -2,6 +2,8 @@
 //
 // Prints each event as it happens, and a statement once every order is finished. A signal cancels
 // every open order, and the statement still comes, after the broker's last fills.
+must only panic explicitly
+
 import cli
 import io
 import sockets

@@ -6,7 +6,7 @@ import unix { SignalKind }
 import server/scenarios { CommandResult, becomes_true, run_command, start_command }
 import ./audit { Dealing, Piece }
 import ./broker { Broker }
-import ./sessions { Digit, Rules, Session, Step }
+import ./sessions { Digit, Request, Rules, Session, Step }
 
 fn with_tool(scene: fn()) { scenarios.run(main, autostart: false, scene) }
 
@@ -99,6 +99,37 @@ test "a bad line is reported, and the others are carried out" with scenarios {
     ]
     expect events(result.stdout).last() == "order a filled: 10 shares, cost 0.10, 0 unfilled"
   })
+}
+
+test "a run is counted to the last cent that fits, and one more is refused" with scenarios {
+  input = """
+    buy a tan D05 {Int.max_value() - 1} 0.01
+    buy b tan D05 1 0.01
+    buy c lim D05 1 0.01
+    """
+  with_tool(() => {
+    result = run_command("--lot 1 --life 1h", input: input)
+    expect result.exit_code == 1
+    expect result.stderr
+      == "block-orders: line 3: the run's orders would be worth too much to count in cents\n"
+    expect result.stdout.lines().last_items(3) == [
+      "tan             D05     9223372036854775807  92233720368547758.07         0",
+      "all portfolios          9223372036854775807  92233720368547758.07         0",
+      "broker filled           9223372036854775807  92233720368547758.07",
+    ]
+  })
+}
+
+test "the highest limit that fits can be traded" with scenarios {
+  session = Session {
+    rules: Rules { lot: 1, band: 0, life: 60_000 },
+    seed: 1,
+    lines: [
+      :buy(Request { id: "a", portfolio: "tan", symbol: "D05", shares: 1, limit: Int.max_value() }),
+    ],
+  }
+
+  with_tool(() => run_and_audit(session))
 }
 
 test "a bad option or a missing file exits with 2" with scenarios {

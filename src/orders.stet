@@ -11,7 +11,18 @@ pub data Stock { symbol: Text, lot_size: Count }
 
 pub data Order { id: Text, portfolio: Text, stock: Stock, lots: Count, limit: Price }
 
-pub fn Order.shares(self) -> Int { @lots * @stock.lot_size }
+pub fn Order.shares(self) -> Int {
+  proved require worth_of(self) <= Int.max_value()
+
+  @lots * @stock.lot_size
+}
+
+// What the order would cost at its limit, in cents.
+pub spec fn worth_of(order: Order) -> Int {
+  claim 1 <= order.lots <= ordered_shares(order) <= result
+
+  order.limit.units * (order.lots * order.stock.lot_size)
+}
 
 pub type Purchase {
   pub readonly order: Order,
@@ -22,6 +33,7 @@ pub type Purchase {
   claim 0 <= @filled_lots <= @order.lots
   // Nobody is charged more than their limit allows for the shares that they got.
   claim 0 <= @cost.units <= @order.limit.units * (@filled_lots * @order.stock.lot_size)
+  claim worth_of(@order) <= Int.max_value()
 
 pub spec fn ordered_shares(order: Order) -> Int { order.lots * order.stock.lot_size }
 
@@ -37,6 +49,10 @@ pub spec fn cents_in(purchases: [Purchase]) -> Int {
   purchases.sum(purchase => purchase.cost.units)
 }
 
+pub spec fn worth_in(purchases: [Purchase]) -> Int {
+  purchases.sum(purchase => worth_of(purchase.order))
+}
+
 pub spec fn copies_in(purchases: [Purchase], order: Order) -> Int {
   purchases.count(purchase => purchase.order == order)
 }
@@ -49,13 +65,44 @@ pub type Outcome = filled | expired | canceled
 
 pub data Finished { purchase: Purchase, outcome: Outcome }
 
-pub fn Purchase.new(take order: Order) -> Purchase { Purchase { order } }
+pub fn Purchase.new(take order: Order) -> Purchase {
+  proved require worth_of(order) <= Int.max_value()
+
+  Purchase { order }
+}
 
 pub fn Purchase.unfilled_lots(self) -> Int { @order.lots - @filled_lots }
 
 pub fn Purchase.filled_shares(self) -> Int { @filled_lots * @order.stock.lot_size }
 
 pub fn Purchase.unfilled_shares(self) -> Int { @unfilled_lots() * @order.stock.lot_size }
+
+pub proof fn is_within_its_worth(purchase: Purchase) {
+  claim 0 <= shares_of(purchase) <= ordered_shares(purchase.order) <= worth_of(purchase.order)
+  claim 0 <= purchase.cost.units <= worth_of(purchase.order)
+}
+
+pub proof fn are_within_their_worth(purchases: [Purchase]) {
+  claim 0 <= shares_in(purchases) <= worth_in(purchases)
+  claim 0 <= cents_in(purchases) <= worth_in(purchases)
+
+  if purchases.size > 0 {
+    is_within_its_worth(purchases[purchases.size - 1])
+    are_within_their_worth(purchases[..purchases.size - 1])
+  }
+}
+
+pub proof fn results_are_within_their_worth(finished: [Finished]) {
+  spec worth = finished.sum(done => worth_of(done.purchase.order))
+  spec ordered = finished.sum(done => ordered_shares(done.purchase.order))
+  claim 0 <= finished.sum(done => shares_of(done.purchase)) <= ordered <= worth
+  claim 0 <= finished.sum(done => done.purchase.cost.units) <= worth
+
+  if finished.size > 0 {
+    is_within_its_worth(finished[finished.size - 1].purchase)
+    results_are_within_their_worth(finished[..finished.size - 1])
+  }
+}
 
 // This is the only way to charge a portfolio, so a cheap piece can't hide one that's over the
 // limit.

@@ -29,6 +29,7 @@ spec fn can_cover(parts: [Part], filled: Int, whole: Int) -> Bool {
 
 pub fn Split.new(wants: [Int]) -> Split {
   proved require wants.size > 0 and every wanted in wants { wanted > 0 }
+  proved require wants.sum() <= Int.max_value()
   claim result.parts == wants.map(wanted => Part { wanted, given: 0 })
   claim result.wanted == wants.sum() and result.given == 0
 
@@ -81,7 +82,7 @@ pub fn Split.divide(edit self, lots: Int) -> List<Int> {
 
 // Brings each part up to its exact share of `filled`, rounded down.
 fn with_whole_lots(parts: [Part], filled: Int, whole: Int) -> List<Part> {
-  proved require whole > 0
+  proved require 0 <= filled <= whole and whole > 0
   claim got_whole_lots(parts, result, filled, whole)
   claim result.sum(part => part.wanted) == parts.sum(part => part.wanted)
   claim result.sum(part => part.given) == parts.sum(part => least_fair(part, filled, whole))
@@ -154,5 +155,8 @@ fn line_for_odd_lots(parts: [Part], filled: Int, whole: Int) -> List<Int> {
 
 // How many lots the block will have filled when this part's exact share reaches its next lot.
 fn Part.next_lot_due(self, whole: Int) -> i128 {
+  proved require @wanted > 0
+  claim result == due(self, whole)
+
   ((i128(@given) + 1) * whole + @wanted - 1) / @wanted
 }

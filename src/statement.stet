@@ -1,7 +1,7 @@
 // The closing statement: each portfolio's shares, cost and unfilled remainder, by symbol.
 import unicode
-import ./desk { Desk }
-import ./orders { Finished, Sgd, ordered_shares, shares_of }
+import ./desk { Desk, totals_fit }
+import ./orders { Finished, Sgd, ordered_shares, shares_of, worth_of }
 
 data Holding { portfolio: Text, symbol: Text, shares: Int = 0, cost: Sgd = 0, unfilled: Int = 0 }
 
@@ -32,8 +32,22 @@ spec fn is_right(row: Holding, finished: [Finished]) -> Bool {
     and row.shares + row.unfilled == ordered_for(finished, row.portfolio, row.symbol)
 }
 
+proof fn row_is_within_the_totals(finished: [Finished], portfolio: Str, symbol: Str) {
+  spec worth = finished.sum(done => worth_of(done.purchase.order))
+  claim cents_for(finished, portfolio, symbol) <= worth
+  claim ordered_for(finished, portfolio, symbol) <= worth
+
+  if finished.size > 0 {
+    orders.is_within_its_worth(finished[finished.size - 1].purchase)
+    row_is_within_the_totals(finished[..finished.size - 1], portfolio, symbol)
+  }
+}
+
 // Sorted by portfolio, and then by symbol.
 fn holdings_of(finished: [Finished]) -> List<Holding> {
+  proved require finished.sum(done => worth_of(done.purchase.order)) <= Int.max_value()
+  claim every row in result { row.shares >= 0 and row.cost >= 0 and row.unfilled >= 0 }
+
   // Every share and cent of the finished orders is in some row.
   claim result.sum(holding => holding.shares) == finished.sum(done => shares_of(done.purchase))
   claim result.sum(holding => holding.cost.units) == finished.sum(done => done.purchase.cost.units)
@@ -58,6 +72,7 @@ fn holdings_of(finished: [Finished]) -> List<Holding> {
       == finished[..at].sum(done => done.purchase.cost.units)
     invariant holdings.values().sum(row => row.shares + row.unfilled)
       == finished[..at].sum(done => ordered_shares(done.purchase.order))
+    invariant every _, row in holdings { row.shares >= 0 and row.cost >= 0 and row.unfilled >= 0 }
     invariant every key, row in holdings {
       key == (row.portfolio, row.symbol) and is_right(row, finished[..at])
     }
@@ -82,9 +97,16 @@ fn holdings_of(finished: [Finished]) -> List<Holding> {
           and ordered_for(finished[..at], key.0, key.1) == 0)
     }
 
+    proof orders.is_within_its_worth(purchase)
+    proof orders.results_are_within_their_worth(finished[..at + 1])
+    proof orders.results_are_within_their_worth(finished[at + 1..])
     portfolio = purchase.order.portfolio
     symbol = purchase.order.stock.symbol
     edit holding = holdings.get_or_insert((portfolio, symbol), Holding { portfolio, symbol })
+    proof row_is_within_the_totals(finished[..at], portfolio, symbol)
+    prove is_right(holding, finished[..at]) and holding.shares >= 0
+    prove holding.cost.units + purchase.cost.units <= Int.max_value()
+    prove holding.shares + holding.unfilled + ordered_shares(purchase.order) <= Int.max_value()
     holding.shares += purchase.filled_shares()
     holding.cost += purchase.cost
     holding.unfilled += purchase.unfilled_shares()
@@ -98,18 +120,35 @@ pub proof fn rows_match_the_broker(desk: Desk) {
   require desk.is_idle()
   claim holdings_of(desk.finished).sum(holding => holding.shares) == desk.broker_shares
   claim holdings_of(desk.finished).sum(holding => holding.cost.units) == desk.broker_cost.units
+
+  totals_fit(desk)
 }
 
-// The last row comes from the broker's own reports, for a reader to compare with the total.
-pub fn format(desk: Desk) -> Text {
-  var holdings = holdings_of(desk.finished)
-  holdings.push(Holding {
+fn total_of(holdings: [Holding]) -> Holding {
+  proved require every row in holdings { row.shares >= 0 and row.cost >= 0 and row.unfilled >= 0 }
+  proved require holdings.sum(row => row.shares + row.unfilled) <= Int.max_value()
+  proved require holdings.sum(row => row.cost.units) <= Int.max_value()
+  claim result.shares == holdings.sum(row => row.shares)
+  claim result.cost.units == holdings.sum(row => row.cost.units)
+  claim result.unfilled == holdings.sum(row => row.unfilled)
+
+  proof sum_le(holdings, row => row.shares, row => row.shares + row.unfilled)
+  proof sum_le(holdings, row => row.unfilled, row => row.shares + row.unfilled)
+  Holding {
     portfolio: "all portfolios",
     symbol: "",
     shares: holdings.sum(holding => holding.shares),
     cost: holdings.sum(holding => holding.cost),
     unfilled: holdings.sum(holding => holding.unfilled),
-  })
+  }
+}
+
+// The last row comes from the broker's own reports, for a reader to compare with the total.
+pub fn format(desk: Desk) -> Text {
+  proof totals_fit(desk)
+  proof orders.results_are_within_their_worth(desk.finished)
+  var holdings = holdings_of(desk.finished)
+  holdings.push(total_of(holdings))
 
   var rows: List<List<Text>> = [["PORTFOLIO", "SYMBOL", "SHARES", "COST", "UNFILLED"]]
   for Holding { portfolio, symbol, shares, cost, unfilled } in holdings {

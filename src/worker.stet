@@ -21,6 +21,7 @@ pub type Worker {
   started: MonotonicTime,
   announced_count: Size = 0,
 }
+  claim @announced_count <= @desk.finished.size
 
 // A task that gets this far ahead of the worker waits for it.
 const queue_size = 64

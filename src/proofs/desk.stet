@@ -1,4 +1,4 @@
-// What the desk's counts of an id say about its batches and blocks.
+// What the desk's counts of an id say about its batches and blocks, and why its totals fit.
 part of desk
 
 proof fn waiting_count_is_exact(batches: [Batch], id: Str) {
@@ -31,4 +31,37 @@ proof fn is_in_one_place(desk: Desk, id: Str) {
 
   waiting_count_is_exact(desk.batches, id)
   sent_count_is_exact(desk.blocks, id)
+}
+
+proof fn batches_are_within_their_worth(batches: [Batch]) {
+  spec worth = batches.sum(batch => worth_in(batch.members))
+  claim 0 <= batches.sum(batch => shares_in(batch.members)) <= worth
+  claim 0 <= batches.sum(batch => cents_in(batch.members)) <= worth
+  claim every batch in batches { worth_in(batch.members) <= worth }
+
+  if batches.size > 0 {
+    orders.are_within_their_worth(batches[batches.size - 1].members)
+    batches_are_within_their_worth(batches[..batches.size - 1])
+  }
+}
+
+proof fn blocks_are_within_their_worth(blocks: [Block]) {
+  spec worth = blocks.sum(block => worth_in(block.members))
+  claim 0 <= blocks.sum(block => shares_in(block.members)) <= worth
+  claim 0 <= blocks.sum(block => cents_in(block.members)) <= worth
+
+  if blocks.size > 0 {
+    orders.are_within_their_worth(blocks[blocks.size - 1].members)
+    blocks_are_within_their_worth(blocks[..blocks.size - 1])
+  }
+}
+
+pub proof fn totals_fit(desk: Desk) {
+  claim desk.broker_shares >= 0 and desk.broker_cost >= 0 and desk.committed_cents >= 0
+  claim every batch in desk.batches { worth_in(batch.members) <= Int.max_value() }
+  claim desk.finished.sum(done => worth_of(done.purchase.order)) <= Int.max_value()
+
+  batches_are_within_their_worth(desk.batches)
+  blocks_are_within_their_worth(desk.blocks)
+  orders.results_are_within_their_worth(desk.finished)
 }
