@@ -83,7 +83,6 @@ proof fn needs_no_more_than_its_worth(members: [Purchase], lot_size: Count) {
   claim 0 <= lots <= lots * lot_size <= worth_in(members)
 
   if members.size > 0 {
-    orders.is_within_its_worth(members[members.size - 1])
     needs_no_more_than_its_worth(members[..members.size - 1], lot_size)
   }
 }
@@ -156,7 +155,6 @@ fn charge(
     invariant shares_in(members) == shares_in(old members) + gains[..at].sum() * lot_size
     invariant cents_in(members)
       == cents_in(old members) + price.units * (gains[..at].sum() * lot_size)
-    invariant is_charged_as_allocated((old members)[..at], members[..at], price, allocations)
 
     members[at].add(lots, price)
     allocations.push(Allocation { order_id: members[at].order.id, shares: lots * lot_size })

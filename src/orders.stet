@@ -86,10 +86,7 @@ pub proof fn are_within_their_worth(purchases: [Purchase]) {
   claim 0 <= shares_in(purchases) <= worth_in(purchases)
   claim 0 <= cents_in(purchases) <= worth_in(purchases)
 
-  if purchases.size > 0 {
-    is_within_its_worth(purchases[purchases.size - 1])
-    are_within_their_worth(purchases[..purchases.size - 1])
-  }
+  if purchases.size > 0 { are_within_their_worth(purchases[..purchases.size - 1]) }
 }
 
 pub proof fn results_are_within_their_worth(finished: [Finished]) {
@@ -99,7 +96,6 @@ pub proof fn results_are_within_their_worth(finished: [Finished]) {
   claim 0 <= finished.sum(done => done.purchase.cost.units) <= worth
 
   if finished.size > 0 {
-    is_within_its_worth(finished[finished.size - 1].purchase)
     results_are_within_their_worth(finished[..finished.size - 1])
   }
 }

@@ -137,9 +137,6 @@ fn line_for_odd_lots(parts: [Part], filled: Int, whole: Int) -> List<Int> {
   var short = List<Int>()
   for at, part in parts {
     invariant every done in short { 0 <= done < at and is_short(parts[done], filled, whole) }
-    invariant every done in 0..at {
-      if is_short(parts[done], filled, whole) { short.has(done) }
-    }
 
     invariant every second in 0..short.size {
       every first in 0..second { short[first] != short[second] }

@@ -38,7 +38,6 @@ proof fn row_is_within_the_totals(finished: [Finished], portfolio: Str, symbol: 
   claim ordered_for(finished, portfolio, symbol) <= worth
 
   if finished.size > 0 {
-    orders.is_within_its_worth(finished[finished.size - 1].purchase)
     row_is_within_the_totals(finished[..finished.size - 1], portfolio, symbol)
   }
 }
@@ -120,8 +119,6 @@ pub proof fn rows_match_the_broker(desk: Desk) {
   require desk.is_idle()
   claim holdings_of(desk.finished).sum(holding => holding.shares) == desk.broker_shares
   claim holdings_of(desk.finished).sum(holding => holding.cost.units) == desk.broker_cost.units
-
-  totals_fit(desk)
 }
 
 fn total_of(holdings: [Holding]) -> Holding {

@@ -28,9 +28,6 @@ proof fn is_in_one_place(desk: Desk, id: Str) {
   claim desk.waiting_count(id) >= 0 and desk.sent_count(id) >= 0 and desk.finished_count(id) >= 0
   claim desk.waiting_count(id) + desk.sent_count(id) + desk.finished_count(id)
     == if desk.symbols.has(id) { 1 } else { 0 }
-
-  waiting_count_is_exact(desk.batches, id)
-  sent_count_is_exact(desk.blocks, id)
 }
 
 proof fn batches_are_within_their_worth(batches: [Batch]) {
