@@ -1,4 +1,6 @@
 // A block that has been sent to the broker, and how each of its fills reaches the orders in it.
+part proofs/block
+
 import ./orders {
   Count, Order, Price, Purchase, Sgd, Stock, cents_in, copies_in, count_with_id, shares_in,
   shares_of, worth_in,
@@ -74,17 +76,6 @@ pub fn Block.new(id: BlockId, take stock: Stock, take members: List<Purchase>) -
   limit = strictest.order.limit
   split = Split.new(members.map(member => member.unfilled_lots()))
   Block { ticket: Ticket { id, stock, lots: split.wanted, limit }, members, split }
-}
-
-proof fn needs_no_more_than_its_worth(members: [Purchase], lot_size: Count) {
-  require every member in members { member.order.stock.lot_size == lot_size }
-
-  spec lots = members.sum(member => member.order.lots - member.filled_lots)
-  claim 0 <= lots <= lots * lot_size <= worth_in(members)
-
-  if members.size > 0 {
-    needs_no_more_than_its_worth(members[..members.size - 1], lot_size)
-  }
 }
 
 pub fn Block.unfilled_lots(self) -> Int { @split.wanted - @split.given }

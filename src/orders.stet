@@ -1,4 +1,5 @@
 // An adviser's order, and what has been bought for it so far.
+part proofs/orders
 
 pub type Sgd = Decimal(2)
 
@@ -76,29 +77,6 @@ pub fn Purchase.unfilled_lots(self) -> Int { @order.lots - @filled_lots }
 pub fn Purchase.filled_shares(self) -> Int { @filled_lots * @order.stock.lot_size }
 
 pub fn Purchase.unfilled_shares(self) -> Int { @unfilled_lots() * @order.stock.lot_size }
-
-pub proof fn is_within_its_worth(purchase: Purchase) {
-  claim 0 <= shares_of(purchase) <= ordered_shares(purchase.order) <= worth_of(purchase.order)
-  claim 0 <= purchase.cost.units <= worth_of(purchase.order)
-}
-
-pub proof fn are_within_their_worth(purchases: [Purchase]) {
-  claim 0 <= shares_in(purchases) <= worth_in(purchases)
-  claim 0 <= cents_in(purchases) <= worth_in(purchases)
-
-  if purchases.size > 0 { are_within_their_worth(purchases[..purchases.size - 1]) }
-}
-
-pub proof fn results_are_within_their_worth(finished: [Finished]) {
-  spec worth = finished.sum(done => worth_of(done.purchase.order))
-  spec ordered = finished.sum(done => ordered_shares(done.purchase.order))
-  claim 0 <= finished.sum(done => shares_of(done.purchase)) <= ordered <= worth
-  claim 0 <= finished.sum(done => done.purchase.cost.units) <= worth
-
-  if finished.size > 0 {
-    results_are_within_their_worth(finished[..finished.size - 1])
-  }
-}
 
 // This is the only way to charge a portfolio, so a cheap piece can't hide one that's over the
 // limit.

@@ -1,4 +1,6 @@
 // The closing statement: each portfolio's shares, cost and unfilled remainder, by symbol.
+part proofs/statement
+
 import unicode
 import ./desk { Desk, totals_fit }
 import ./orders { Finished, Sgd, ordered_shares, shares_of, worth_of }
@@ -30,16 +32,6 @@ spec fn is_right(row: Holding, finished: [Finished]) -> Bool {
   row.shares == shares_for(finished, row.portfolio, row.symbol)
     and row.cost.units == cents_for(finished, row.portfolio, row.symbol)
     and row.shares + row.unfilled == ordered_for(finished, row.portfolio, row.symbol)
-}
-
-proof fn row_is_within_the_totals(finished: [Finished], portfolio: Str, symbol: Str) {
-  spec worth = finished.sum(done => worth_of(done.purchase.order))
-  claim cents_for(finished, portfolio, symbol) <= worth
-  claim ordered_for(finished, portfolio, symbol) <= worth
-
-  if finished.size > 0 {
-    row_is_within_the_totals(finished[..finished.size - 1], portfolio, symbol)
-  }
 }
 
 // Sorted by portfolio, and then by symbol.
