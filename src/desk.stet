@@ -195,6 +195,7 @@ pub fn Desk.send_next(edit self, now: Duration) -> Sent? {
     @blocks.size == (old @blocks).size + 1
       and sent.ticket == @blocks[@blocks.size - 1].ticket
       and (old @batches)[0].members == @blocks[@blocks.size - 1].members
+      and @blocks[@blocks.size - 1].split.given == 0
   } else {
     identical(self, old self)
   }
@@ -245,6 +246,7 @@ pub fn Desk.record_fill(edit self, id: BlockId, fill: Fill) -> List<Allocation> 
       block.ticket.id == id
         and @broker_shares == old @broker_shares + fill.lots * block.ticket.stock.lot_size
         and is_charged_as_allocated(block.members, @blocks[place].members, fill.price, result)
+        and keeps_its_proportions(block, @blocks[place], fill)
     }
   }
 
@@ -252,7 +254,7 @@ pub fn Desk.record_fill(edit self, id: BlockId, fill: Fill) -> List<Allocation> 
   claim succeeds == any block in old @blocks {
     block.ticket.id == id
       and fill.price <= block.ticket.limit
-      and fill.lots <= block.unfilled_lots()
+      and block.split.given + fill.lots <= block.ticket.lots
   }
 
   claim if fails { identical(self, old self) }
@@ -273,6 +275,14 @@ pub fn Desk.record_fill(edit self, id: BlockId, fill: Fill) -> List<Allocation> 
   @broker_shares += shares
   @broker_cost += fill.price * shares
   allocations
+}
+
+// The one-lot bound is measured from when the block was sent, so no fill may start it afresh.
+spec fn keeps_its_proportions(before: Block, after: Block, fill: Fill) -> Bool {
+  after.ticket == before.ticket
+    and after.split.given == before.split.given + fill.lots
+    and after.split.parts.size == before.split.parts.size
+    and every at, part in after.split.parts { part.wanted == before.split.parts[at].wanted }
 }
 
 // An order that has been sent stays in its block, and shares in its fills, until the block closes.
