@@ -15,6 +15,8 @@ SPEC.md is silent on these. Each has the answer that the program gives today.
 5. However a block's fills are cut up, each order is always less than one lot from its exact proportion of them.
 6. No order is lost: every share ordered is reported as filled or unfilled, and one adviser's cancellation doesn't end another's order.
 7. The broker never has more blocks at once than it can handle.
+8. A cancellation takes effect: the order ends at once or with its block, and is never sent again.
+9. No total overflows once an order has been accepted.
 
 ## Other rules
 - An order joins the oldest unsent block that suits it. Blocks go out oldest first, and one that's waiting for a slot keeps taking orders.

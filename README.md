@@ -38,15 +38,31 @@ The exit code is 1 if a line was refused (the others are still carried out), 2 f
 
 ## What's proved
 These hold in the worker's books for any sequence of orders, cancellations and fills.
-- The orders' shares and cents add up to exactly the fills that were recorded from the broker. Once every order is finished, so do the figures for the statement's rows.
-- No order is charged a price above its own limit, for any piece.
-- A block that has been sent never takes in another order, and its fills reach only its own orders.
+- The orders' shares and cents add up to exactly the fills that were recorded from the broker. A fill is recorded if, and only if, its block is open and its price and size are within the block's.
+- Each order pays a piece's price for just the shares that it gained from that piece, and those gains are the allocations that go to be printed. Nothing else changes an order's shares or cost, and a result is final.
+- No order is charged a price above its own limit, for any piece. A block goes out at the lowest of its orders' limits.
+- A block that has been sent never takes in another order, and its fills reach only its own orders. No two blocks have the same number.
 - Orders get whole lots, and never more than they asked for.
 - After every fill, each order is less than one lot from its exact proportion of what that block has filled. No lot is ever taken back.
-- No order is lost or doubled. When a block closes as canceled, the only orders that end are those that are filled or were themselves canceled.
+- Every order with a new id is accepted, unless the run's orders would then be worth 2^63 cents or more. None is lost or doubled.
+- Canceling an unsent order ends it at once. A sent one ends when its block closes, and is never sent again. When a block closes as canceled, the only orders that end are those that are filled or were themselves canceled.
 - No more blocks are open at once than the broker has slots.
+- The statement's figures have one row for each portfolio and symbol among the finished orders. It has just those orders' shares and cost, and its remainder is the rest of what they ordered. Once every order is finished, the rows add up to the recorded fills.
 
-## What's only tested or checked
-Tests cover which orders are combined, when blocks are sent, that every order finishes, who gets an odd lot, reading the input, which row an order is counted in, the unfilled column, the printed text, the simulated broker, signals, and the tasks that join these together. An auditor (src/audit.tests) works everything out again from the output of generated sessions, with the tasks taking turns in many orders. test/busy_day.sh runs 100,000 orders, in about a second.
+These are proved of the code around the books.
+- Canceling a sent order asks the broker to cancel that order's block. A dealer buys a piece only after a new look that found no cancellation, so one more piece can still fill.
+- No total of shares, lots or cents overflows, and no index is out of range. That leaves out the libraries, three counters that go up by one, and the broker's checksum below, which is allowed to wrap.
 
-Each fill is checked against its block's limit and size as it comes, and the program stops if the broker broke either. Arithmetic is checked for overflow at run time.
+The proofs start at an order that has been parsed and a fill that has reached the worker, and stop at the figures, before they become text. They don't say that anything happens in time, or that a run ends. They trust Stet's libraries.
+
+## What's checked as it runs
+The program stops with a panic if one of these fails, which would take a bug.
+- The broker adds up its own purchases in a checksum. Before the statement is printed, the recorded fills have to match it, in shares and in cents.
+- Each fill is within its block's limit and size, each report names an open block, and the broker has room for each block.
+
+## What's only tested
+Tests cover which orders are combined, when blocks are sent, that every order finishes, who gets an odd lot, reading the input and options, the printed text, the order of the statement's rows, the simulated broker's prices and timing, signals, and the tasks and queues that join these together.
+
+An auditor (src/audit.tests) checks every line that a generated session prints. It takes the orders from the input, and the blocks and pieces from the calls that the broker got, so it sees a fill that's lost, doubled or changed on its way. The sessions vary the lot size, band, slots, gathering time and life. Some are stopped by a signal, and some run with the tasks taking turns in many orders. They have no refused lines, which only examples cover.
+
+test/busy_day.sh runs 100,000 orders through the built program, in a second or two.
