@@ -194,6 +194,32 @@ test "a second signal doesn't wait for a slow broker" with scenarios {
   })
 }
 
+test "a signal that's delivered twice doesn't lose the statement" with scenarios {
+  with_tool(() => {
+    process = start_command("--gather 1h")
+    process.type_text("buy a tan D05 100 1\n")
+    _ = tasks.sleep(1s)
+    process.signal(:int)
+    _ = tasks.sleep(3ms)
+    process.signal(:int)
+    expect process.wait_for_exit(1s) == 130
+    expect process.stdout().ends_with("broker filled                0  0.00\n")
+  })
+}
+
+test "a signal that comes while the statement is being written doesn't lose it" with scenarios {
+  with_tool(() => {
+    process = start_command("--life 0s")
+    process.type_text("buy a tan D05 100 1\n")
+    _ = tasks.sleep(1s)
+    process.close_input()
+    _ = tasks.sleep(1ms)  // A simulated write takes 2ms.
+    process.signal(:term)
+    exit_code = process.wait_for_exit(1s)
+    expect process.stdout().ends_with("broker filled                0  0.00\n") and exit_code == 0
+  })
+}
+
 // What happened at the broker, taken from the calls that it got and not from anything it reported.
 fn dealings() -> Map<Text, Dealing> {
   var by_block = Map<Text, Dealing>()
