@@ -313,6 +313,31 @@ test "a stopped session passes the audit, however its tasks take turns" with sce
   with_tool(() => simulate(only: [], () => stop_and_audit(session, 700ms, time_to_stop: 1s)))
 }
 
+// The signal comes at each millisecond from the run's start until after its end. If the run has
+// nothing left to cancel, it ends as if there had been none.
+test "a request to stop gets a whole statement, whenever it comes and however often it's delivered"
+    with scenarios {
+  steps: List<Step> = [:buy(0, true, 30, 0), :buy(1, true, 10, 1), :buy(2, false, 5, 0)]
+  session = Session(steps, Rules { slots: 2, gather: 10, life: 1 }, 1)
+  (delay_ms, deliveries) = (each(1..=200), each(1, 500))
+  with_tool(() => {
+    process = start_command(session.options())
+    process.type_text(session.input())
+    process.close_input()
+    _ = tasks.sleep(Duration.from_ms(delay_ms))
+    expect delay_ms < 200 or process.exit_code() == 0
+
+    for _ in 0..deliveries {
+      process.signal(:term)
+      if process.wait_for_exit(1ms) is not none { break }
+    }
+
+    exit_code = process.wait_for_exit(1s)
+    expect exit_code is some(0 | 143) and process.stderr() == ""
+    audit.check_output(session, dealings(), process.stdout(), was_signaled: exit_code == 143)
+  })
+}
+
 test "no fill is lost while the dealers report faster than the worker can print" with scenarios {
   steps = List.filled_by(200, at => Step.buy(at % 10, at % 2 == 0, 50, at % 3))
   session = Session(steps, Rules { band: 0, gather: 0, slots: 200 }, 1)
