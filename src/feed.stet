@@ -1,7 +1,6 @@
 // The task that reads the advisers' lines as they arrive, and passes them to the worker.
 import io
 import queue
-import sockets { SignalQueue }
 import tasks
 import unix { SignalKind }
 import ./instructions { Mistake }
@@ -22,31 +21,19 @@ pub type End = complete | unreadable(io.Error)
 pub fn run(
   input: Path?,
   lot_size: Count,
-  signals: SignalQueue,
+  stops: concurrent fn(take queue.Request<SignalKind>) -> queue.Response<SignalKind>,
   inbox: concurrent fn(take queue.Request<Message>) -> queue.Response<Message>,
 ) {
   received = tasks.cancel_when(
-    () => signals.next(),
+    () => queue.pop(stops),
     () => {
       end = forward_lines(input, lot_size, inbox) catch NoAnswer {} { return }
       if queue.put(inbox, :end(end)) { _ = tasks.sleep(forever) }
     },
   )
 
-  signal = received else return
-  _ = tasks.all(() => queue.put(inbox, :stop(signal)), () => exit_at_next_signal(signals))
-}
-
-// This is the way out if the broker is slow or nobody is reading the output. One request to stop is
-// sometimes delivered twice, so a quick repeat doesn't count.
-fn exit_at_next_signal(signals: SignalQueue) {
-  tasks.limit_waits(500ms, () => {
-    while signals.next() is not none {}
-  })
-
-  signal = signals.next() else return
-  Signals.exit_with_signal(signal)
-  tasks.quit(signal.exit_code())
+  :ok(signal) = received else return
+  _ = queue.put(inbox, :stop(signal))
 }
 
 // Fails with NoAnswer if the task is canceled.

@@ -6,12 +6,16 @@ must only panic explicitly
 
 import cli
 import io
+import queue
 import sockets
+import tasks
+import unix { SignalKind }
 import ./batch { Percent }
 import ./broker { Pace }
 import ./desk { Policy }
 import ./orders { Count }
 import ./statement
+import ./stopping
 import ./worker
 
 // Combines portfolios' share orders into blocks for a simulated broker, and divides the fills.
@@ -52,10 +56,17 @@ fn Options.settings(self) -> worker.Settings {
 // Returns the exit code, or fails if output was lost.
 fn run(options: Options) -> u8 {
   done = sockets.receive_signals([:int, :term], signals => {
-    worker.run(options.file?.path(), options.settings(), signals)
+    queue.Queue<SignalKind>.new(1).with_handle(
+      stops => tasks.cancel_when(
+        () => {
+          finished = worker.run(options.file?.path(), options.settings(), stops)
+          io.write_stdout("\n{statement.format(finished.desk)}")
+          finished
+        },
+        () => stopping.watch(signals, stops),
+      )
+    )
   })
-
-  io.write_stdout("\n{statement.format(done.desk)}")
 
   if done.input_end is some(:unreadable(e)) { return io.report(2, "block-orders: {e}") }
   if done.stopped_by is some(signal) { Signals.exit_with_signal(signal) }

@@ -2,7 +2,6 @@
 // clock, so a fill and a cancellation can come in either order but never overlap.
 import io
 import queue
-import sockets { SignalQueue }
 import tasks
 import unix { SignalKind }
 import ./block { BlockId, Fill }
@@ -28,7 +27,11 @@ const queue_size = 64
 
 // Runs the feed, the broker and the worker together, until no more orders can come and every order
 // is finished.
-pub fn run(input: Path?, settings: Settings, signals: SignalQueue) -> Worker {
+pub fn run(
+  input: Path?,
+  settings: Settings,
+  stops: concurrent fn(take queue.Request<SignalKind>) -> queue.Response<SignalKind>,
+) -> Worker {
   var worker = Worker { desk: Desk.new(settings.policy), started: Clock.monotonic() }
   with Broker = broker.Book.new(settings.broker.dealers) {
     queue.Queue<Message>.new(queue_size).with_handle(inbox => {
@@ -37,7 +40,7 @@ pub fn run(input: Path?, settings: Settings, signals: SignalQueue) -> Worker {
           () => worker.handle_events(() => queue.pop_either(reports, inbox)),
           () => {
             _ = tasks.all(
-              () => feed.run(input, settings.lot_size, signals, inbox),
+              () => feed.run(input, settings.lot_size, stops, inbox),
               () => broker.serve(settings.broker, reports),
             )
           },

@@ -1,0 +1,23 @@
+// The task that reads the signals, from the start of the run until the statement has been written.
+import queue
+import sockets { SignalQueue }
+import tasks
+import unix { SignalKind }
+
+// One request to stop is sometimes delivered twice, so a repeat within this time doesn't count.
+const repeat_time = 500ms
+
+// Passes the first signal on. A later one ends the program, which is the way out if the broker is
+// slow or nobody is reading the output. It returns only if the task is canceled.
+pub fn watch(
+  signals: SignalQueue,
+  stops: concurrent fn(take queue.Request<SignalKind>) -> queue.Response<SignalKind>,
+) {
+  first = signals.next() else return
+  if not queue.put(stops, first) or tasks.sleep(repeat_time) is not :woke { return }
+  while signals.next(wait: 0s) is not none {}
+
+  later = signals.next() else return
+  Signals.exit_with_signal(later)
+  tasks.quit(later.exit_code())
+}
