@@ -18,6 +18,16 @@ expect_text() {
   grep -qF -- "$2" "$1" || { echo "expected '$2' in $1, but got: $(cat "$1")"; exit 1; }
 }
 
+# Waits up to 30 seconds for the text to be in the file, and kills the worker if it never is.
+wait_for_text() {
+  for _ in $(seq 300); do
+    if grep -qsF -- "$2" "$1"; then return; fi
+    sleep 0.1
+  done
+  kill -KILL "$worker"
+  expect_text "$1" "$2"
+}
+
 printf 'buy a tan D05 300 0.01\nbuy b lim D05 100 0.01\n' > in
 expect_exit 0 "$PROGRAM" --pace 1ms in
 expect_text out 'order a filled: 300 shares, cost 3.00, 0 unfilled'
@@ -35,11 +45,21 @@ mkfifo live
 worker=$!
 exec 3> live
 echo 'buy a tan D05 300 38.50' >&3
-for _ in $(seq 300); do
-  if grep -qs accepted stopped; then break; fi
-  sleep 0.1
-done
+wait_for_text stopped accepted
 kill -TERM "$worker"
 expect_exit 143 wait "$worker"
 expect_text stopped 'order a canceled: 0 shares, cost 0.00, 300 unfilled'
 expect_text stopped 'broker filled'
+
+# The same, when refusals have filled a standard error that nobody is reading.
+mkfifo unread
+exec 4<> unread
+{ echo 'buy a tan D05 300 38.50'; seq 20000; } > mistakes
+"$PROGRAM" --gather 1h mistakes > stalled 2> unread &
+worker=$!
+wait_for_text stalled accepted
+sleep 1
+kill -TERM "$worker"
+wait_for_text stalled 'broker filled'
+expect_exit 143 wait "$worker"
+expect_text stalled 'order a canceled: 0 shares, cost 0.00, 300 unfilled'
