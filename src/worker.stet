@@ -2,6 +2,7 @@
 // clock, so a fill and a cancellation can come in either order but never overlap.
 import io
 import queue
+import system
 import tasks
 import unix { SignalKind }
 import ./block { BlockId, Fill }
@@ -118,7 +119,7 @@ fn Worker.cancel(edit self, order_id: Str) {
 
 fn Worker.refuse(edit self, line_number: Int, reason: Str) {
   @has_refused = true
-  io.print_error("block-orders: line {line_number}: {reason}")
+  Log.line("block-orders: line {line_number}: {system.unquoted_line(reason)}")
 }
 
 fn Worker.handle_report(edit self, report: Report) {
