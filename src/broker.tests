@@ -4,14 +4,16 @@ fn ticket(id: BlockId, lots: Count = 40) -> Ticket {
   Ticket { id, stock: stock(), lots, limit: 10 }
 }
 
-// Places one block, and returns its fills and its ending.
+// Places one block, and returns its fills and its ending. Handling each fill takes `lag`.
 fn trade(
   lots: Count,
   seed: Int,
   block_life: Duration,
   cancels: Bool = false,
+  pace: Pace = 1s,
+  lag: Duration = 0s,
 ) -> (List<Fill>, Ending) {
-  settings = Settings { dealers: 1, seed, pace: 1s, block_life }
+  settings = Settings { dealers: 1, seed, pace, block_life }
   with Broker = Book.new(1) {
     queue.Queue<Report>.new(1).with_handle(
       reports => tasks.cancel_when(
@@ -26,6 +28,8 @@ fn trade(
               :filled(_, fill) => fills.push(fill)
               :closed(_, ending) => return (fills, ending)
             }
+
+            _ = tasks.sleep(lag)
           }
 
           panic("the block never closed")
@@ -48,6 +52,12 @@ test "a block that runs out of time expires with only some pieces" {
   expect ending is :expired
   expect fills.sum(fill => fill.lots) < 40
   expect fills.any(fill => fill.price != fills[0].price)
+}
+
+test "a block expires on time, though its dealer was kept waiting" {
+  // By the third piece, it has waited for room to report for much longer than the block's life.
+  (fills, ending) = trade(40, 1, 1m, lag: 1h)
+  expect ending is :expired and fills.size == 3
 }
 
 test "a piece sometimes fills after a cancellation" {

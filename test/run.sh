@@ -63,3 +63,10 @@ kill -TERM "$worker"
 wait_for_text stalled 'broker filled'
 expect_exit 143 wait "$worker"
 expect_text stalled 'order a canceled: 0 shares, cost 0.00, 300 unfilled'
+
+# A short sleep overruns many times over, which mustn't add to a block's life. Order b can't fill.
+printf 'buy a tan D05 100 10\nbuy b lim D05 100 5\n' > in
+"$PROGRAM" --pace 1us --life 2s in > expired &
+worker=$!
+wait_for_text expired 'order b expired'
+expect_exit 0 wait "$worker"
