@@ -60,6 +60,26 @@ test "a block expires on time, though its dealer was kept waiting" {
   expect ending is :expired and fills.size == 3
 }
 
+type Millis = Int where 1 <= it <= 10_000
+
+test "a block lasts for its life by the clock, and at most one try more" (
+  lots: Count,
+  seed: Int,
+  life_ms: Millis,
+  pace_ms: Millis,
+  lag_ms: Millis,
+) {
+  (life, pace) = (Duration.from_ms(life_ms), Duration.from_ms(pace_ms))
+  lag = Duration.from_ms(lag_ms)
+  started = Clock.monotonic()
+  (_, ending) = trade(lots, seed, life, pace: pace, lag: lag)
+  heard_after = Clock.monotonic() - started
+
+  // The reader starts 100ms late, and may be three fills behind when the block closes.
+  expect heard_after <= life + pace * 3 / 2 + 100ms + lag * 3
+  expect ending is :filled or (ending is :expired and heard_after >= life)
+}
+
 test "a piece sometimes fills after a cancellation" {
   var late_fill_counts = Set<Int>()
   for seed in 0..20 {
