@@ -115,11 +115,11 @@ fn work_on(
 
   high = Broker.high_of(ticket.stock.symbol)
   var rng = random.stream(settings.seed, Int(ticket.id))
-  var unfilled: Int = ticket.lots, age = 0s
-  while unfilled > 0 and age < settings.block_life and not Broker.is_canceled(ticket.id) {
+  var unfilled: Int = ticket.lots
+  expiry = Clock.monotonic() + settings.block_life
+  while unfilled > 0 and Clock.monotonic() < expiry and not Broker.is_canceled(ticket.id) {
     pause = settings.pace + settings.pace / 100 * rng.between(-50, 50)
     if tasks.sleep(pause) is not :woke { return }
-    age += pause
 
     fill = find_piece(edit rng, ticket, unfilled, high) else continue
     Broker.buy(ticket, fill)
@@ -127,7 +127,7 @@ fn work_on(
     if not queue.put(reports, :filled(ticket.id, fill)) { return }
   }
 
-  ending = ending_of(unfilled == 0, age >= settings.block_life)
+  ending = ending_of(unfilled == 0, Clock.monotonic() >= expiry)
   Broker.close(ticket.id)  // The room has to be free before the desk hears of it.
   _ = queue.put(reports, :closed(ticket.id, ending))
 }
