@@ -220,6 +220,25 @@ test "a signal that comes while the statement is being written doesn't lose it" 
   })
 }
 
+test "a cancellation doesn't wait for the output's reader" with scenarios {
+  with_tool(() => simulate(replay: "slow(Stdout.write_unbuffered, 2, 10s)", () => {
+    process = start_command("--life 1h")
+    process.type_text("buy a tan D05 4000 38.40\n")
+    _ = tasks.sleep(240ms)
+    is_signal = each(false, true)
+    if is_signal { process.signal(:int) } else { process.type_text("cancel a\n") }
+    process.close_input()
+
+    expect process.wait_for_exit(1m) == if is_signal { 130 } else { 0 }
+    expect events(process.stdout())[2..] == [
+      "order a canceling: waiting for block 1",
+      "block 1 bought: 900 at 38.04, for a 900",
+      "block 1 closed: canceled",
+      "order a canceled: 900 shares, cost 34236.00, 3100 unfilled",
+    ]
+  }))
+}
+
 // What happened at the broker, taken from the calls that it got and not from anything it reported.
 fn dealings() -> Map<Text, Dealing> {
   var by_block = Map<Text, Dealing>()
