@@ -62,6 +62,10 @@ fn check_against_broker(desk: Desk) {
 }
 
 fn Worker.handle_events(edit self, next: fn() -> tasks.Next<(Report?, Message?)>) {
+  // A write could wait for its reader, and hold up a cancellation while the broker kept buying.
+  claim never uses Stdout
+  claim never uses Log
+
   while @expects_orders() or not @desk.is_idle() {
     time_left = if @desk.next_due() is some(due) { due - @now() } else { forever }
     if tasks.limit_waits(time_left, next) is :ok((report, message)) {
