@@ -26,6 +26,7 @@ SPEC.md is silent on these. Each has the answer that the program gives today.
 - An order pays the price of each piece that it shares in, not the block's average. There are no fees.
 - When a block expires, its orders end with their remainders unfilled. They aren't sent again.
 - An order that fills completely while its cancellation is pending counts as filled. Canceling a finished order isn't an error, but canceling an unknown one is.
+- Trading goes on while the output waits for its reader, and so do cancellations. Once 100,000 more lines are waiting, no more input is read, but a signal still cancels everything.
 - A signal that comes once the input has ended and every order is finished changes nothing: the statement is printed in full, with the usual exit code.
 - An id can be used once in a run. Symbols are put in upper case, while ids and portfolios are compared as written.
 - An order is refused if the run's orders, at their limits, would then be worth 2^63 cents or more.

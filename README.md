@@ -51,7 +51,7 @@ These hold in the worker's books for any sequence of orders, cancellations and f
 
 These are proved of the code around the books.
 - Canceling a sent order asks the broker to cancel that order's block. A dealer buys a piece only after a new look that found no cancellation, so one more piece can still fill.
-- No total of shares, lots or cents overflows, and no index is out of range. That leaves out the libraries, three counters that go up by one, and the broker's checksum below, which is allowed to wrap.
+- No total of shares, lots or cents overflows, and no index is out of range. That leaves out the libraries, counters that go up by one, and the broker's checksum below, which is allowed to wrap.
 
 The proofs start at an order that has been parsed and a fill that has reached the worker, and stop at the figures, before they become text. They don't say that anything happens in time, or that a run ends. They trust Stet's libraries.
 

@@ -4,6 +4,7 @@ import queue
 import tasks
 import unix { SignalKind }
 import ./instructions { Mistake }
+import ./journal
 import ./orders { Count, Order }
 
 pub type Message =
@@ -45,6 +46,7 @@ fn forward_lines(
   var line_number = 0
   io.reader_or_stdin(input).each_line(line => {
     line_number += 1
+    if not journal.wait_for_room() { fail NoAnswer {} }
     if message_for(line, line_number, lot_size) is some(message) and not queue.put(inbox, message) {
       fail NoAnswer {}
     }

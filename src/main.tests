@@ -357,9 +357,10 @@ test "a request to stop gets a whole statement, whenever it comes and however of
   })
 }
 
-test "no fill is lost while the dealers report faster than the worker can print" with scenarios {
+// At this pace every pause is the same, so the dealers wake together.
+test "no fill is lost while more dealers report at once than their queue holds" with scenarios {
   steps = List.filled_by(200, at => Step.buy(at % 10, at % 2 == 0, 50, at % 3))
-  session = Session(steps, Rules { band: 0, gather: 0, slots: 200 }, 1)
+  session = Session(steps, Rules { band: 0, gather: 0, slots: 200, pace_micros: 50 }, 1)
   with_tool(() => run_and_audit(session))
 }
 

@@ -1,12 +1,13 @@
 // A run's options and input as plain numbers, which a test gives to the program and to the auditor.
 
-// Times are in milliseconds, and the band is in hundredths of a percent.
+// Times are in milliseconds, except for the pace, and the band is in hundredths of a percent.
 pub data Rules {
   lot: Int = 100,
   band: Int = 50,
   slots: Int = 3,
   gather: Int = 50,
   life: Int = 1000,
+  pace_micros: Int = 100_000,
 }
 
 // The limit is in cents.
@@ -48,8 +49,8 @@ pub fn Session.new(steps: [Step], rules: Rules, seed: Int) -> Session {
 }
 
 pub fn Session.options(self) -> Text {
-  Rules { lot, band, slots, gather, life } = @rules
-  times = "--gather {gather}ms --life {life}ms"
+  Rules { lot, band, slots, gather, life, pace_micros } = @rules
+  times = "--gather {gather}ms --life {life}ms --pace {pace_micros}us"
   "--lot {lot} --band {two_places(band)} --slots {slots} {times} --seed={@seed}"
 }
 

@@ -1,14 +1,13 @@
 // The task that owns the desk. It handles one event at a time, from the advisers, the broker or the
 // clock, so a fill and a cancellation can come in either order but never overlap.
-import io
 import queue
-import system
 import tasks
 import unix { SignalKind }
 import ./block { BlockId, Fill }
 import ./broker { Broker, Report }
 import ./desk { Desk, Policy }
 import ./feed { End, Message }
+import ./journal { Journal }
 import ./orders { Count, Finished, Order }
 
 pub data Settings { lot_size: Count, policy: Policy, broker: broker.Settings }
@@ -26,33 +25,48 @@ pub type Worker {
 // A task that gets this far ahead of the worker waits for it.
 const queue_size = 64
 
-// Runs the feed, the broker and the worker together, until no more orders can come and every order
-// is finished.
+// Runs the feed, the broker, the worker and the journal together, until no more orders can come and
+// every order is finished. It fails, and stops them all, if output was lost.
 pub fn run(
   input: Path?,
   settings: Settings,
   stops: concurrent fn(take queue.Request<SignalKind>) -> queue.Response<SignalKind>,
 ) -> Worker {
   var worker = Worker { desk: Desk.new(settings.policy), started: Clock.monotonic() }
-  with Broker = broker.Book.new(settings.broker.dealers) {
-    queue.Queue<Message>.new(queue_size).with_handle(inbox => {
-      queue.Queue<Report>.new(queue_size).with_handle(
-        reports => tasks.cancel_when(
-          () => worker.handle_events(() => queue.pop_either(reports, inbox)),
-          () => {
-            _ = tasks.all(
-              () => feed.run(input, settings.lot_size, stops, inbox),
-              () => broker.serve(settings.broker, reports),
-            )
-          },
-        )
-      )
-    })
+  with Broker = broker.Book.new(settings.broker.dealers), Journal = journal.Backlog.new() {
+    _ = tasks.all(
+      () => {
+        worker.trade(input, settings, stops)
+        Journal.close()
+      },
+      () => journal.print(),
+    )
 
     check_against_broker(worker.desk)
   }
 
   worker
+}
+
+fn Worker.trade(
+  edit self,
+  input: Path?,
+  settings: Settings,
+  stops: concurrent fn(take queue.Request<SignalKind>) -> queue.Response<SignalKind>,
+) {
+  queue.Queue<Message>.new(queue_size).with_handle(inbox => {
+    queue.Queue<Report>.new(queue_size).with_handle(
+      reports => tasks.cancel_when(
+        () => @handle_events(() => queue.pop_either(reports, inbox)),
+        () => {
+          _ = tasks.all(
+            () => feed.run(input, settings.lot_size, stops, inbox),
+            () => broker.serve(settings.broker, reports),
+          )
+        },
+      )
+    )
+  })
 }
 
 // The desk's claims start from the fills that reached it, so they can't see one that went astray.
@@ -66,7 +80,7 @@ fn Worker.handle_events(edit self, next: fn() -> tasks.Next<(Report?, Message?)>
   claim never uses Stdout
   claim never uses Log
 
-  while @expects_orders() or not @desk.is_idle() {
+  while (@expects_orders() or not @desk.is_idle()) and not tasks.is_canceled() {
     time_left = if @desk.next_due() is some(due) { due - @now() } else { forever }
     if tasks.limit_waits(time_left, next) is :ok((report, message)) {
       if report is some(one) { @handle_report(one) }
@@ -123,7 +137,7 @@ fn Worker.cancel(edit self, order_id: Str) {
 
 fn Worker.refuse(edit self, line_number: Int, reason: Str) {
   @has_refused = true
-  Log.line("block-orders: line {line_number}: {system.unquoted_line(reason)}")
+  Journal.add_refusal("block-orders: line {line_number}: {reason}")
 }
 
 fn Worker.handle_report(edit self, report: Report) {
@@ -175,5 +189,5 @@ fn Worker.announce_finished(edit self) {
 fn Worker.now(self) -> Duration { Clock.monotonic() - @started }
 
 fn Worker.log(self, event: Str) {
-  io.write_stdout("{@now().float_seconds().to_fixed(3)}s {event}\n")
+  Journal.add_event("{@now().float_seconds().to_fixed(3)}s {event}")
 }
