@@ -44,13 +44,13 @@ These hold in the worker's books for any sequence of orders, cancellations and f
 - A block that has been sent never takes in another order, and its fills reach only its own orders. No two blocks have the same number.
 - Orders get whole lots, and never more than they asked for.
 - After every fill, each order is less than one lot from its exact proportion of what that block has filled. No lot is ever taken back.
-- Every order with a new id is accepted, unless the run's orders would then be worth 2^63 cents or more. None is lost or doubled.
+- Every order with a new id is accepted, unless the run's orders would then be worth 2^63 cents or more. None is lost or doubled, and none ends until it's canceled or its own block closes.
 - Canceling an unsent order ends it at once. A sent one ends when its block closes, and is never sent again. When a block closes as canceled, the only orders that end are those that are filled or were themselves canceled.
 - No more blocks are open at once than the broker has slots.
 - The statement's figures have one row for each portfolio and symbol among the finished orders. It has just those orders' shares and cost, and its remainder is the rest of what they ordered. Once every order is finished, the rows add up to the recorded fills.
 
 These are proved of the code around the books.
-- Canceling a sent order asks the broker to cancel that order's block. A dealer buys a piece only after a new look that found no cancellation, so one more piece can still fill.
+- Canceling a sent order asks the broker to cancel that order's block, and the broker remembers that until the block closes. A dealer buys a piece only after a new look that found no cancellation, so one more piece can still fill.
 - No total of shares, lots or cents overflows, and no index is out of range. That leaves out the libraries, counters that go up by one, and the broker's checksum below, which is allowed to wrap.
 
 The proofs start at an order that has been parsed and a fill that has reached the worker, and stop at the figures, before they become text. They don't say that anything happens in time, or that a run ends. They trust Stet's libraries.

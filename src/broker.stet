@@ -48,11 +48,17 @@ pub type Book {
 }
   claim @open.size <= @capacity
   claim every method { @capacity == old @capacity }
+  // A cancellation is remembered until its block closes.
+  claim every method except [place, cancel, close] { @open == old @open }
 
 pub fn Book.new(capacity: Count) -> Book { Book { capacity } }
 
 // Returns false if the broker has no room.
 fn Book.place(edit self, take ticket: Ticket) -> Bool {
+  claim every other: BlockId {
+    other == (old ticket).id or @open.get(other) == (old @open).get(other)
+  }
+
   if @open.size >= @capacity { return false }
   @open[ticket.id] = false
   _ = @highs.get_or_insert(ticket.stock.symbol, ticket.limit)
@@ -87,7 +93,11 @@ fn Book.buy(edit self, ticket: Ticket, fill: Fill) {
 
 fn Book.totals(self) -> Totals { @bought }
 
-fn Book.close(edit self, id: BlockId) { _ = @open.swap_remove(id) }
+fn Book.close(edit self, id: BlockId) {
+  claim every other: BlockId { other == id or @open.get(other) == (old @open).get(other) }
+
+  _ = @open.swap_remove(id)
+}
 
 // Works on the blocks that are placed, until the task is canceled.
 pub fn serve(

@@ -86,6 +86,8 @@ pub type Desk {
   claim every method { @policy == old @policy }
   // A result is final.
   claim every method { (old @finished).is_prefix_of(@finished) }
+  // An order ends only when it's canceled or a block closes.
+  claim every method except [cancel, close_block] { @finished == old @finished }
   // Only a fill changes an order's shares or cost.
   claim every method except [submit, record_fill] {
     every one: Purchase { @exact_copies(one) == (old self).exact_copies(one) }
@@ -397,6 +399,13 @@ pub fn Desk.close_block(edit self, id: BlockId, ending: Ending) {
     }
   }
 
+  // No order ends but the block's own.
+  claim every closed in old @blocks {
+    if closed.ticket.id == id {
+      every done in @finished[(old @finished).size..] { closed.members.has(done.purchase) }
+    }
+  }
+
   // Each is called filled if it is, and otherwise canceled if its adviser asked.
   claim every done in @finished[(old @finished).size..] { is_truthful(done, @canceling) }
 
@@ -456,7 +465,7 @@ fn sort_out(
     }
 
     invariant every one in survivors { ending is :canceled and not canceling.has(one.order.id) }
-    invariant every done in ended { is_truthful(done, canceling) }
+    invariant every done in ended { members.has(done.purchase) and is_truthful(done, canceling) }
     invariant every one in survivors { members.has(one) and one.filled_lots < one.order.lots }
     invariant if ending is :canceled {
       every done in ended { may_end_early(done.purchase, canceling) }
