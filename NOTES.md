@@ -1,7 +1,12 @@
 # Notes
 
 ## Open questions
-SPEC.md is silent on these. Each has the answer that the program gives today.
+SPEC.md doesn't settle these. Each has the answer that the program gives today.
+- **Must fairness carry over when a cancellation sends a block again?** It doesn't: proportions start afresh in each block, so an order can be off by up to a lot for each, and usually the same way. With orders for 10,000 and 400 shares, and twelve for 2,000 that were canceled 100ms apart, one run filled 6,700 of the first and none of the second. Carrying the shortfall over would be fairer across blocks, but would loosen rule 5 within each.
+- **May cancellations keep a slot from other orders?** Yes: the remainders go out first, with a full life each time. With one slot and a life of 500ms, seven cancellations kept another symbol waiting for 3s. They could keep their first expiry, or go to the back.
+- **Should canceling an order that already has all its shares cancel its block?** It does, since an order isn't finished until its block closes, and the others are sent again. It could be answered as too late.
+- **Who may cancel an order?** Anyone who names its id. If two advisers choose the same id, the second order is refused, and that adviser's `cancel` ends the first one's. Ids could belong to a portfolio.
+- **Should a closed terminal stop the run as Ctrl-C does?** It doesn't: SIGHUP ends it at once, with no statement.
 - **Are there sales?** It speaks only of paying and of cost, so every order is a purchase.
 - **Which orders are compatible?** Those for one symbol whose limits are all within a band (0.5% by default) of the lowest. The block goes out at that lowest limit, so an order can miss a price that it alone would have taken. `--band 0` combines only equal limits.
 - **Who gets a fill that comes after a cancellation was requested?** Everyone in the block, including the order being canceled. Otherwise an adviser could pass a bad price on to the other portfolios.
@@ -13,21 +18,23 @@ SPEC.md is silent on these. Each has the answer that the program gives today.
 3. An order that arrived after a block was sent gets none of that block.
 4. Shares are given in whole lots, and nobody gets more than they ordered.
 5. However a block's fills are cut up, each order is always less than one lot from its exact proportion of them.
-6. No order is lost: every share ordered is reported as filled or unfilled, and one adviser's cancellation doesn't end another's order.
+6. No order is lost: every share ordered is reported as filled or unfilled, and canceling one order doesn't end another.
 7. The broker never has more blocks at once than it can handle.
 8. A cancellation takes effect: the order ends at once or with its block, and is never sent again.
 9. No total overflows once an order has been accepted.
+10. One request to stop always gets a whole statement, even if it's delivered twice.
 
 ## Other rules
 - An order joins the oldest unsent block that suits it. Blocks go out oldest first, and one that's waiting for a slot keeps taking orders.
 - An order that hasn't been sent is canceled at once. Canceling one that has been sent cancels its whole block, and the others' remainders go out next, as a new block with a full life.
-- Proportions start afresh in each block, so an order that's sent several times can be off by up to a lot for each.
 - An odd lot goes to the order whose next lot falls due soonest, which tends to be a larger one. In a tie, it goes to the earlier order.
 - An order pays the price of each piece that it shares in, not the block's average. There are no fees.
 - When a block expires, its orders end with their remainders unfilled. They aren't sent again.
 - An order that fills completely while its cancellation is pending counts as filled. Canceling a finished order isn't an error, but canceling an unknown one is.
-- Trading goes on while the output waits for its reader, and so do cancellations. Once 100,000 more lines are waiting, no more input is read, but a signal still cancels everything.
+- Trading goes on while the output waits for its reader, and so do cancellations. Once 100,000 more lines are waiting, no more input is read, but a signal still cancels everything. A full standard error pauses the whole program, with its broker.
 - A signal that comes once the input has ended and every order is finished changes nothing: the statement is printed in full, with the usual exit code.
 - An id can be used once in a run. Symbols are put in upper case, while ids and portfolios are compared as written.
-- An order is refused if the run's orders, at their limits, would then be worth 2^63 cents or more.
+- A line ends with LF or CR LF, so a file that uses CR alone is one line, and is skipped if it starts with `#`.
+- A limit may have an exponent, so 3e4 is 30,000.
+- An order is refused if the run's orders, at their limits and counting the finished ones, would then be worth 2^63 cents or more.
 - The simulated broker has up to 1,000 slots. It trades each symbol at up to about 1% below the limit of its first block for that symbol, so a later block with a much lower limit buys nothing. It notices a cancellation or an expiry only between tries.

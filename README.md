@@ -43,7 +43,7 @@ These hold in the worker's books for any sequence of orders, cancellations and f
 - No order is charged a price above its own limit, for any piece. A block goes out at the lowest of its orders' limits.
 - A block that has been sent never takes in another order, and its fills reach only its own orders. No two blocks have the same number.
 - Orders get whole lots, and never more than they asked for.
-- After every fill, each order is less than one lot from its exact proportion of what that block has filled. No lot is ever taken back.
+- After every fill, each order is less than one lot from its exact proportion of what that block has filled. No lot is ever taken back. The bound is for one block: an order that's sent again after someone else's cancellation starts afresh, and can end up several lots short (see NOTES.md).
 - Every order with a new id is accepted, unless the run's orders would then be worth 2^63 cents or more. None is lost or doubled, and none ends until it's canceled or its own block closes.
 - Canceling an unsent order ends it at once. A sent one ends when its block closes, and is never sent again. When a block closes as canceled, the only orders that end are those that are filled or were themselves canceled.
 - No more blocks are open at once than the broker has slots.
@@ -61,8 +61,8 @@ The program stops with a panic if one of these fails, which would take a bug.
 - Each fill is within its block's limit and size, each report names an open block, and the broker has room for each block.
 
 ## What's only tested
-Tests cover which orders are combined, when blocks are sent, that every order finishes, who gets an odd lot, reading the input and options, the printed text, the order of the statement's rows, the simulated broker's prices and timing, signals, and the tasks and queues that join these together.
+Tests cover which orders are combined, when blocks are sent and expire, that every order finishes, who gets an odd lot, reading the input and options, the printed text, the order of the statement's rows, the simulated broker's prices and timing, signals, output that's slow or lost, and the tasks and queues that join these together.
 
-An auditor (src/audit.tests) checks every line that a generated session prints. It takes the orders from the input, and the blocks and pieces from the calls that the broker got, so it sees a fill that's lost, doubled or changed on its way. The sessions vary the lot size, band, slots, gathering time and life. Some are stopped by a signal, and some run with the tasks taking turns in many orders. They have no refused lines, which only examples cover.
+An auditor (src/audit.tests) checks every line that a generated session prints. It takes the orders from the input, and the blocks and pieces from the calls that the broker got, so it sees a fill that's lost, doubled or changed on its way. The sessions vary the lot size, band, slots, gathering time and life. Some are stopped by a signal, which may be repeated, and some run with the tasks taking turns in many orders. They have no refused lines, which only examples cover.
 
 test/busy_day.sh runs 100,000 orders through the built program, in a second or two.
