@@ -4,13 +4,7 @@
 SPEC.md doesn't settle these. Each has the answer that the program gives today.
 - **Must fairness carry over when a cancellation sends a block again?** It doesn't: proportions start afresh in each block, so an order can be off by up to a lot for each, and usually the same way. With orders for 10,000 and 400 shares, and twelve for 2,000 that were canceled 100ms apart, one run filled 6,700 of the first and none of the second. Carrying the shortfall over would be fairer across blocks, but would loosen rule 5 within each.
 - **May cancellations keep a slot from other orders?** Yes: the remainders go out first, with a full life each time. With one slot and a life of 500ms, seven cancellations kept another symbol waiting for 3s. They could keep their first expiry, or go to the back.
-- **Should canceling an order that already has all its shares cancel its block?** It does, since an order isn't finished until its block closes, and the others are sent again. It could be answered as too late.
-- **Who may cancel an order?** Anyone who names its id. If two advisers choose the same id, the second order is refused, and that adviser's `cancel` ends the first one's. Ids could belong to a portfolio.
 - **Should a closed terminal stop the run as Ctrl-C does?** It doesn't: SIGHUP ends it at once, with no statement.
-- **Are there sales?** It speaks only of paying and of cost, so every order is a purchase.
-- **Which orders are compatible?** Those for one symbol whose limits are all within a band (0.5% by default) of the lowest. The block goes out at that lowest limit, so an order can miss a price that it alone would have taken. `--band 0` combines only equal limits.
-- **Who gets a fill that comes after a cancellation was requested?** Everyone in the block, including the order being canceled. Otherwise an adviser could pass a bad price on to the other portfolios.
-- **Is a price ever a fraction of a cent, and do lots differ by symbol?** No: a limit such as 0.205 is refused, and one lot size holds for the whole run.
 
 ## Rules that must always hold
 1. The shares and cents given to portfolios add up to exactly what the broker filled.
@@ -23,10 +17,16 @@ SPEC.md doesn't settle these. Each has the answer that the program gives today.
 8. A cancellation takes effect: the order ends at once or with its block, and is never sent again.
 9. No total overflows once an order has been accepted.
 10. One request to stop always gets a whole statement, even if it's delivered twice.
+11. A cancellation that names the wrong portfolio changes nothing.
 
 ## Other rules
+- Every order is a purchase. Prices are in whole cents, so a limit such as 0.205 is refused, and one lot size holds for the whole run.
+- Orders are compatible if they're for one symbol and their limits are all within a band (0.5% by default) of the lowest. The block goes out at that lowest limit, so an order can miss a price that it alone would have taken. `--band 0` combines only equal limits.
 - An order joins the oldest unsent block that suits it. Blocks go out oldest first, and one that's waiting for a slot keeps taking orders.
 - An order that hasn't been sent is canceled at once. Canceling one that has been sent cancels its whole block, and the others' remainders go out next, as a new block with a full life.
+- An order that's being canceled shares in its block's late fills. Otherwise an adviser could pass a bad price on to the other portfolios.
+- Canceling an order that has all its shares still cancels its block, if that's open.
+- `cancel ID PORTFOLIO` acts as `cancel ID` if the order is that portfolio's. Otherwise it's refused, even if the order has finished. Plain `cancel ID` checks no owner.
 - An odd lot goes to the order whose next lot falls due soonest, which tends to be a larger one. In a tie, it goes to the earlier order.
 - An order pays the price of each piece that it shares in, not the block's average. There are no fees.
 - When a block expires, its orders end with their remainders unfilled. They aren't sent again.
