@@ -32,6 +32,7 @@ data Options {
   pace: Pace = 100ms,    // the broker's average time between tries at a block
   life: Span = 1s,       // how long the broker keeps trying
   seed: Int = 1,         // chooses the broker's pieces and prices
+  no_times: Bool,        // leave the time off each event
 }
 
 Options is cli.Cli {
@@ -48,6 +49,7 @@ type Slots = Int where 1 <= it <= 1000  // SPEC.md says "only a few", and each o
 fn Options.settings(self) -> worker.Settings {
   worker.Settings {
     lot_size: @lot,
+    shows_times: not @no_times,
     policy: Policy { gather_time: @gather, band: @band, max_blocks: @slots },
     broker: broker.Settings { dealers: @slots, seed: @seed, pace: @pace, block_life: @life },
   }

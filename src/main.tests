@@ -59,6 +59,16 @@ test "a cancellation crosses a fill, and a late order gets its own block" with s
   })
 }
 
+test "--no-times leaves the time off each event, and changes nothing else" with scenarios {
+  input = "buy a tan D05 3000 38.50\nbuy b lim D05 1000 38.40\nwait 250ms\ncancel b\n"
+  with_tool(() => {
+    timed = run_command("", input: input).stdout
+    (_, some(statement)) = timed.cut_text("\n\n") else panic("there's no statement")
+    expect run_command("--no-times", input: input)
+      == CommandResult { exit_code: 0, stdout: "{events(timed).join("\n")}\n\n{statement}" }
+  })
+}
+
 test "an order far below the market buys nothing, and holds nobody back" with scenarios {
   with_tool(() => {
     output =

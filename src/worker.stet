@@ -10,7 +10,7 @@ import ./feed { End, Message }
 import ./journal { Journal }
 import ./orders { Count, Finished, Order }
 
-pub data Settings { lot_size: Count, policy: Policy, broker: broker.Settings }
+pub data Settings { lot_size: Count, shows_times: Bool, policy: Policy, broker: broker.Settings }
 
 pub type Worker {
   pub readonly desk: Desk,
@@ -18,6 +18,7 @@ pub type Worker {
   pub readonly stopped_by: SignalKind? = none,
   pub readonly has_refused: Bool = false,
   started: MonotonicTime,
+  shows_times: Bool,
   announced_count: Size = 0,
 }
   claim @announced_count <= @desk.finished.size
@@ -32,7 +33,12 @@ pub fn run(
   settings: Settings,
   stops: concurrent fn(take queue.Request<SignalKind>) -> queue.Response<SignalKind>,
 ) -> Worker {
-  var worker = Worker { desk: Desk.new(settings.policy), started: Clock.monotonic() }
+  var worker = Worker {
+    desk: Desk.new(settings.policy),
+    started: Clock.monotonic(),
+    shows_times: settings.shows_times,
+  }
+
   with Broker = broker.Book.new(settings.broker.dealers), Journal = journal.Backlog.new() {
     _ = tasks.all(
       () => {
@@ -189,5 +195,9 @@ fn Worker.announce_finished(edit self) {
 fn Worker.now(self) -> Duration { Clock.monotonic() - @started }
 
 fn Worker.log(self, event: Str) {
-  Journal.add_event("{@now().float_seconds().to_fixed(3)}s {event}")
+  if @shows_times {
+    Journal.add_event("{@now().float_seconds().to_fixed(3)}s {event}")
+  } else {
+    Journal.add_event(event)
+  }
 }
