@@ -11,7 +11,8 @@ It reads these lines from a file or standard input, and acts on each as it arriv
 | Line | What it does |
 |-|-|
 | `buy ID PORTFOLIO SYMBOL SHARES LIMIT` | Orders whole lots, at no more than LIMIT dollars a share |
-| `cancel ID` | Cancels what's left of that order |
+| `cancel ID PORTFOLIO` | Cancels what's left of that order, and is refused if it's another portfolio's |
+| `cancel ID` | The same, but **it checks no owner**. If your `buy` was refused because its id was taken, this cancels someone else's order |
 | `wait 250ms` | Pauses the input, to replay a session from a file |
 | `# …` | Nothing |
 

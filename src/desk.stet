@@ -21,6 +21,7 @@ pub table Refusal | message: Str {
   duplicate_id    | "an earlier order has that id"
   too_large       | "the run's orders would be worth too much to count in cents"
   unknown_id      | "no order has that id"
+  wrong_portfolio | "that order belongs to another portfolio"
 }
 
 pub type Cancellation = withdrawn | ask_broker(BlockId) | too_late
@@ -29,6 +30,9 @@ pub type Cancellation = withdrawn | ask_broker(BlockId) | too_late
 pub data UnknownBlock {}
 
 pub data Sent { ticket: Ticket, order_ids: List<Text> }
+
+// What's needed to find an order by its id, and to say whose it is.
+data Listing { symbol: Text, portfolio: Text }
 
 pub type Desk {
   pub readonly policy: Policy,
@@ -41,8 +45,8 @@ pub type Desk {
   pub readonly broker_cost: Sgd = 0,
   // The ids of orders that were canceled while they were at the broker.
   pub readonly canceling: Set<Text> = Set(),
-  // Each accepted order's symbol, by its id.
-  symbols: Map<Text, Text> = Map(),
+  // Each accepted order, by its id.
+  listings: Map<Text, Listing> = Map(),
   last_block_id: Size = 0,
   // What every accepted order would cost at its limit.
   committed_cents: Int = 0,
@@ -67,16 +71,19 @@ pub type Desk {
   // Each accepted id names one order, which is in one place.
   claim every id: Text {
     @waiting_count(id) + @sent_count(id) + @finished_count(id)
-      == if @symbols.has(id) { 1 } else { 0 }
+      == if @listings.has(id) { 1 } else { 0 }
   }
-  claim every batch in @batches { are_listed(batch.members, @symbols) }
-  claim every block in @blocks { are_listed(block.members, @symbols) }
+  claim every batch in @batches { are_listed(batch.members, @listings) }
+  claim every block in @blocks { are_listed(block.members, @listings) }
+  claim every order: Order {
+    if @copies(order) > 0 { @listings.get(order.id)?.portfolio == order.portfolio }
+  }
   // A cancellation is never forgotten, and its order never waits to be sent again.
   claim every method {
     every id in old @canceling { @canceling.has(id) }
   }
   claim every method except [cancel] { @canceling == old @canceling }
-  claim every id in @canceling { @symbols.has(id) and @waiting_count(id) == 0 }
+  claim every id in @canceling { @listings.has(id) and @waiting_count(id) == 0 }
   // Each block has a higher id than all before it, so a fill can't reach a later block's orders.
   claim every block in @blocks { Int(block.ticket.id) <= @last_block_id }
   claim every second in 0..@blocks.size {
@@ -120,8 +127,10 @@ spec fn Desk.finished_count(self, id: Str) -> Int {
   @finished.count(done => done.purchase.order.id == id)
 }
 
-spec fn are_listed(members: [Purchase], symbols: Map<Text, Text>) -> Bool {
-  every member in members { symbols.get(member.order.id) == member.order.stock.symbol }
+spec fn are_listed(members: [Purchase], listings: Map<Text, Listing>) -> Bool {
+  every member in members {
+    listings.get(member.order.id)?.symbol == member.order.stock.symbol
+  }
 }
 
 pub fn Desk.new(policy: Policy) -> Desk { Desk { policy } }
@@ -139,7 +148,7 @@ fn ids_of(members: [Purchase]) -> List<Text> { members.map(member => member.orde
 pub fn Desk.submit(edit self, take order: Order, now: Duration) {
   // Any order with a new id is accepted, if the run's orders can still be counted.
   claim succeeds
-    == (not (old @symbols).has((old order).id)
+    == (not (old @listings).has((old order).id)
       and old @committed_cents + worth_of(old order) <= Int.max_value())
   claim if succeeds { worth_of(old order) <= Int.max_value() } else { identical(self, old self) }
 
@@ -156,9 +165,9 @@ pub fn Desk.submit(edit self, take order: Order, now: Duration) {
   }
 
   proof totals_fit(self)
-  if @symbols.has(order.id) { fail Refusal.duplicate_id }
+  if @listings.has(order.id) { fail Refusal.duplicate_id }
   @committed_cents = plus_worst_cost(@committed_cents, order) else fail Refusal.too_large
-  @symbols[order.id] = order.stock.symbol
+  @listings[order.id] = Listing { symbol: order.stock.symbol, portfolio: order.portfolio }
 
   if @batches.find_where(batch => batch.is_compatible(order, @policy.band)) is some(at) {
     @batches[at].members.push(Purchase.new(order))
@@ -288,13 +297,24 @@ spec fn keeps_its_proportions(before: Block, after: Block, fill: Fill) -> Bool {
 }
 
 // An order that has been sent stays in its block, and shares in its fills, until the block closes.
-pub fn Desk.cancel(edit self, order_id: Str) -> Cancellation {
+// If a portfolio is named, the order has to be its own.
+pub fn Desk.cancel(edit self, order_id: Str, portfolio: Str? = none) -> Cancellation {
   claim @blocks == old @blocks
 
+  // It's refused just for an unknown id or the wrong portfolio, and then nothing changes.
+  claim if not (old @listings).has(order_id) { fails }
+  claim every order: Order {
+    if order.id == order_id and (old self).copies(order) > 0 {
+      fails == (portfolio is some(named) and named != order.portfolio)
+    }
+  }
+
+  claim if portfolio is none and (old @listings).has(order_id) { succeeds }
+  claim if fails { identical(self, old self) }
+
   // An order that hasn't been sent ends at once.
-  claim if (old self).waiting_count(order_id) > 0 {
-    succeeds
-      and result is :withdrawn
+  claim if succeeds and (old self).waiting_count(order_id) > 0 {
+    result is :withdrawn
       and @finished.last() is some(done)
       and done.purchase.order.id == order_id
       and done.outcome is :canceled
@@ -302,16 +322,14 @@ pub fn Desk.cancel(edit self, order_id: Str) -> Cancellation {
 
   // One that has been sent is marked, and the caller learns which block to cancel.
   claim every block in @blocks {
-    if count_with_id(block.members, order_id) > 0 {
-      succeeds and result == :ask_broker(block.ticket.id) and @canceling.has(order_id)
+    if succeeds and count_with_id(block.members, order_id) > 0 {
+      result == :ask_broker(block.ticket.id) and @canceling.has(order_id)
     }
   }
 
-  claim if (old self).finished_count(order_id) > 0 {
-    succeeds and result is :too_late and identical(self, old self)
+  claim if succeeds and (old self).finished_count(order_id) > 0 {
+    result is :too_late and identical(self, old self)
   }
-
-  claim fails == not (old @symbols).has(order_id)
 
   // It touches nobody else's order.
   claim every done in @finished[(old @finished).size..] { done.purchase.order.id == order_id }
@@ -320,7 +338,8 @@ pub fn Desk.cancel(edit self, order_id: Str) -> Cancellation {
 
   proof is_in_one_place(self, order_id)
   proof sent_count_is_exact(@blocks, order_id)
-  if not @symbols.has(order_id) { fail Refusal.unknown_id }
+  listing = @listings.get(order_id) else fail Refusal.unknown_id
+  if portfolio is some(named) and named != listing.portfolio { fail Refusal.wrong_portfolio }
 
   if @find_sent(order_id) is some(id) {
     @canceling.add(order_id)
@@ -342,7 +361,7 @@ fn Desk.find_sent(self, order_id: Str) -> BlockId? {
 
   proof is_in_one_place(self, order_id)
   proof sent_count_is_exact(@blocks, order_id)
-  symbol = try @symbols.get(order_id)
+  symbol = try @listings.get(order_id)?.symbol
   for at, block in @blocks {
     invariant every earlier in @blocks[..at] { count_with_id(earlier.members, order_id) == 0 }
 
@@ -365,7 +384,7 @@ fn Desk.find_waiting(self, order_id: Str) -> (Int, Int)? {
 
   proof is_in_one_place(self, order_id)
   proof waiting_count_is_exact(@batches, order_id)
-  symbol = try @symbols.get(order_id)
+  symbol = try @listings.get(order_id)?.symbol
   for at, batch in @batches {
     invariant every earlier in @batches[..at] { count_with_id(earlier.members, order_id) == 0 }
 

@@ -148,4 +148,17 @@ test "a block may expire before its cancellation arrives" {
 test "an order that never came can't be canceled" {
   var desk = desk_with([])
   expect desk.cancel("a") fails :unknown_id
+  expect desk.cancel("a", "tan") fails :unknown_id
+}
+
+test "naming the owner acts as a plain cancellation, and naming anyone else changes nothing" {
+  var desk = desk_with([order("done", 1, 10), order("sent", 1, 20), order("waiting", 1, 30)])
+  _ = desk.send_all(1s)
+  desk.close_block(1, :expired)
+
+  id = each("done", "sent", "waiting")
+  var named = copy desk
+  expect named.cancel(id, each("lim", "Tan")) fails :wrong_portfolio
+  expect named == desk
+  expect named.cancel(id, "tan") == desk.cancel(id) and named == desk
 }

@@ -9,7 +9,7 @@ import ./orders { Count, Order }
 
 pub type Message =
   | buy(line_number: Int, Order)
-  | cancel(line_number: Int, order_id: Text)
+  | cancel(line_number: Int, order_id: Text, portfolio: Text?)
   | mistake(line_number: Int, Mistake)
   | end(End)
   | stop(SignalKind)
@@ -63,7 +63,7 @@ fn message_for(line: [u8], line_number: Int, lot_size: Count) -> Message? {
   instruction = instructions.parse(line, lot_size) catch e { return :mistake(line_number, e) }
   match try instruction {
     :buy(order) => :buy(line_number, order)
-    :cancel(order_id) => :cancel(line_number, order_id)
+    :cancel(order_id, portfolio) => :cancel(line_number, order_id, portfolio)
     :wait(pause) => if tasks.sleep(pause) is :woke { none } else { fail NoAnswer {} }
   }
 }

@@ -2,11 +2,11 @@
 import time
 import ./orders { Count, Order, Price, Sgd, Stock }
 
-pub type Instruction = buy(Order) | cancel(order_id: Text) | wait(Duration)
+pub type Instruction = buy(Order) | cancel(order_id: Text, portfolio: Text?) | wait(Duration)
 
 pub table Mistake | message: Str {
   not_text        | "the line isn't printable UTF-8"
-  unknown_form    | "expected buy ID PORTFOLIO SYMBOL SHARES LIMIT, cancel ID or wait TIME"
+  unknown_form    | "expected buy ID PORTFOLIO SYMBOL SHARES LIMIT, cancel ID [PORTFOLIO] or wait TIME"
   bad_shares      | "the shares must be a whole number above 0"
   odd_lot         | "the shares aren't a whole number of lots"
   bad_limit       | "the limit must be a price above 0 in whole cents, such as 38.50"
@@ -29,7 +29,8 @@ pub fn parse(line: [u8], lot_size: Count) -> Instruction? {
       lots: parse_lots(shares, lot_size),
       limit: parse_price(limit) else fail Mistake.bad_limit,
     })
-    ["cancel", id] => :cancel(id)
+    ["cancel", id] => :cancel(id, none)
+    ["cancel", id, portfolio] => :cancel(id, portfolio)
     ["wait", pause] => :wait(parse_pause(pause))
     else => fail Mistake.unknown_form
   }

@@ -3,7 +3,8 @@ import ./samples { order }
 test "each kind of line is read" {
   expect parse("buy a tan D05 300 38.50", 100) == :buy(order("a", 3, 38.50))
   expect parse("  buy\ta  tan d05 300 38.5 ", 100) == :buy(order("a", 3, 38.50))
-  expect parse("cancel a", 100) == :cancel("a")
+  expect parse("cancel a", 100) == :cancel("a", none)
+  expect parse("cancel a Tan", 100) == :cancel("a", "Tan")
   expect parse("wait 1.5s", 100) == :wait(1500ms)
   expect parse(each("", "  ", " # buy low"), 100) is none
 }
@@ -19,7 +20,7 @@ test "a mistake is named, and nothing is rounded" {
   }
 
   expect parse(each("wait -1s", "wait soon"), 100) fails :bad_time
-  expect parse(each("sell a tan D05 100 1", "cancel", "cancel a b"), 100) fails :unknown_form
+  expect parse(each("sell a tan D05 100 1", "cancel", "cancel a b c"), 100) fails :unknown_form
   expect parse(concat(["cancel ", [each(0xff, 0x1b)]]), 100) fails :not_text
 }
 

@@ -21,7 +21,7 @@ import ./worker
 // Combines portfolios' share orders into blocks for a simulated broker, and divides the fills.
 // It reads these lines from FILE or standard input, as they arrive:
 //   buy ID PORTFOLIO SYMBOL SHARES LIMIT
-//   cancel ID
+//   cancel ID [PORTFOLIO]
 //   wait TIME
 data Options {
   file: cli.FileOrDash?,

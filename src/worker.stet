@@ -106,7 +106,9 @@ fn Worker.handle_message(edit self, message: Message) {
     :buy(line_number, order) => @submit(order) catch desk.Refusal(e) {
       @refuse(line_number, e.message)
     }
-    :cancel(line_number, order_id) => @cancel(order_id) catch desk.Refusal(e) {
+    :cancel(line_number, order_id, portfolio) => @cancel(
+      order_id, portfolio,
+    ) catch desk.Refusal(e) {
       @refuse(line_number, e.message)
     }
     :mistake(line_number, mistake) => @refuse(line_number, mistake.message)
@@ -126,12 +128,12 @@ fn Worker.submit(edit self, order: Order) {
   @log("order {order.id} accepted: {terms}, for {order.portfolio}")
 }
 
-fn Worker.cancel(edit self, order_id: Str) {
+fn Worker.cancel(edit self, order_id: Str, portfolio: Str? = none) {
   // The broker is asked to cancel the block that the desk names, and no other.
   claim after Desk.cancel returned :ask_broker(id) { Broker.cancel(id) called }
   claim before Broker.cancel(id) { Desk.cancel returned :ask_broker(id) }
 
-  match @desk.cancel(order_id) {
+  match @desk.cancel(order_id, portfolio) {
     :withdrawn => {}  // It's announced with the other finished orders.
     :ask_broker(id) => {
       Broker.cancel(id)

@@ -27,7 +27,7 @@ proof fn sent_count_is_exact(blocks: [Block], id: Str) {
 proof fn is_in_one_place(desk: Desk, id: Str) {
   claim desk.waiting_count(id) >= 0 and desk.sent_count(id) >= 0 and desk.finished_count(id) >= 0
   claim desk.waiting_count(id) + desk.sent_count(id) + desk.finished_count(id)
-    == if desk.symbols.has(id) { 1 } else { 0 }
+    == if desk.listings.has(id) { 1 } else { 0 }
 }
 
 proof fn batches_are_within_their_worth(batches: [Batch]) {
