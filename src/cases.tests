@@ -72,3 +72,26 @@ test "a cancellation that names the wrong portfolio leaves the block at work" wi
   refusals: List<Text> = ["line 4: that order belongs to another portfolio"]
   expect_run("--pace 800ms --life 1500ms --seed 3", input, output, refusals)
 }
+
+test "a limit with an exponent is refused" with scenarios {
+  input = """
+    buy a tan D05 100 3e4
+    buy b tan D05 100 3850E-2
+    buy a tan D05 100 38.5
+    cancel a
+    """
+  output = """
+    order a accepted: 100 D05, limit 38.50, for tan
+    order a canceled: 0 shares, cost 0.00, 100 unfilled
+
+    PORTFOLIO       SYMBOL  SHARES  COST  UNFILLED
+    tan             D05          0  0.00       100
+    all portfolios               0  0.00       100
+    broker filled                0  0.00
+    """
+  refusals: List<Text> = [
+    "line 1: the limit must be a price above 0 in whole cents, such as 38.50",
+    "line 2: the limit must be a price above 0 in whole cents, such as 38.50",
+  ]
+  expect_run("--gather 5s", input, output, refusals)
+}
