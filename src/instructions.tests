@@ -29,3 +29,24 @@ type Lots = Int where 1 <= it <= Int.max_value() / 100
 test "an order reads back as it was written" (lots: Lots, limit: Price) {
   expect parse("buy a tan D05 {lots * 100} {limit}", 100) == :buy(order("a", lots, limit))
 }
+
+// What the text says in cents, if it's only digits with at most one point, after an optional +.
+fn cents_as_written(text: Str) -> Int? {
+  (dollars, places) = text.trim_prefix("+").cut('.')
+  cents = (places else "").pad_end(2, '0')
+  if cents[2..].bytes.any(digit => digit != '0') { return none }
+  "{dollars}{cents[..2]}".parse_digits(10)
+}
+
+test "a limit is taken just when it's plain dollars and cents above 0, and at that value" {
+  keys = ["", "0", "3", ".", "+", "-", "e", "E", "x", "_", ","]
+  start = "{each(keys)}{each(keys)}"
+  for third in keys {
+    for fourth in keys {
+      for last in keys {
+        text = "{start}{third}{fourth}{last}"
+        expect (text, parse_price(text)?.units else 0) == (text, cents_as_written(text) else 0)
+      }
+    }
+  }
+}
