@@ -43,7 +43,10 @@ fn parse_lots(text: Str, lot_size: Count) -> Count {
   shares / lot_size
 }
 
-fn parse_price(text: Str) -> Price? { Price.of(try Sgd.read(text)) }
+fn parse_price(text: Str) -> Price? {
+  if text.has('e') or text.has('E') { return none }  // Sgd.read would take 3e4 as 30,000.
+  Price.of(try Sgd.read(text))
+}
 
 fn parse_pause(text: Str) -> Duration {
   pause = time.parse_duration(text) else fail Mistake.bad_time
