@@ -95,3 +95,17 @@ test "a limit with an exponent is refused" with scenarios {
   ]
   expect_run("--gather 5s", input, output, refusals)
 }
+
+test "a comment can't hide orders behind a CR" with scenarios {
+  input = "# a comment\r\n# morning\rbuy a tan D05 100 38.50\r"
+  output = """
+
+    PORTFOLIO       SYMBOL  SHARES  COST  UNFILLED
+    all portfolios               0  0.00         0
+    broker filled                0  0.00
+    """
+  refusals: List<Text> = [
+    "line 2: a comment has more text after a CR, but only LF or CR LF ends a line",
+  ]
+  expect_run("", input, output, refusals)
+}
