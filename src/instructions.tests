@@ -50,3 +50,12 @@ test "a limit is taken just when it's plain dollars and cents above 0, and at th
     }
   }
 }
+
+// An editor shows each part between CRs as a line of its own.
+test "a line is skipped just when it shows as one comment, or as nothing" {
+  parts = ["", " \t", "#", " # note", "cancel a", "buy a tan D05 100 1"]
+  shown = [each(parts), each(parts), each(parts), each(parts)]
+  written = shown.filter(part => not part.is_blank())
+  is_skipped = (parse(shown.join("\r"), 100) is none) catch _ { false }
+  expect is_skipped == (written.size <= 1 and written.all(part => part.has('#')))
+}
