@@ -34,7 +34,7 @@ SPEC.md doesn't settle these. Each has the answer that the program gives today.
 - Trading goes on while the output waits for its reader, and so do cancellations. Once 100,000 more lines are waiting, no more input is read, but a signal still cancels everything. A full standard error pauses the whole program, with its broker.
 - A signal that comes once the input has ended and every order is finished changes nothing: the statement is printed in full, with the usual exit code.
 - An id can be used once in a run. Symbols are put in upper case, while ids and portfolios are compared as written.
-- A line ends with LF or CR LF, so a file that uses CR alone is one line, and is skipped if it starts with `#`.
+- A line ends with LF or CR LF, so a file that uses CR alone is one line. A comment that has more text after a CR is refused.
 - A limit with an exponent, such as 3e4, is refused.
 - An order is refused if the run's orders, at their limits and counting the finished ones, would then be worth 2^63 cents or more.
 - The simulated broker has up to 1,000 slots. It trades each symbol at up to about 1% below the limit of its first block for that symbol, so a later block with a much lower limit buys nothing. It notices a cancellation or an expiry only between tries.

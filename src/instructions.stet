@@ -7,6 +7,7 @@ pub type Instruction = buy(Order) | cancel(order_id: Text, portfolio: Text?) | w
 pub table Mistake | message: Str {
   not_text        | "the line isn't printable UTF-8"
   unknown_form    | "expected buy ID PORTFOLIO SYMBOL SHARES LIMIT, cancel ID [PORTFOLIO] or wait TIME"
+  text_after_cr   | "a comment has more text after a CR, but only LF or CR LF ends a line"
   bad_shares      | "the shares must be a whole number above 0"
   odd_lot         | "the shares aren't a whole number of lots"
   bad_limit       | "the limit must be a price above 0 in whole cents, such as 38.50"
@@ -16,7 +17,11 @@ pub table Mistake | message: Str {
 // Returns none for a blank line or a comment.
 pub fn parse(line: [u8], lot_size: Count) -> Instruction? {
   text = line.utf8() else fail Mistake.not_text
-  if text.is_blank() or text.trim().starts_with("#") { return none }
+  if text.is_blank() { return none }
+  if text.trim().starts_with("#") {
+    if text.trim().has('\r') { fail Mistake.text_after_cr }
+    return none
+  }
 
   words = text.words().list()
   if words.any(word => word.chars.any(c => c.is_unsafe_to_print())) { fail Mistake.not_text }
