@@ -174,7 +174,7 @@ test "a signal cancels every order, and the late fill is still reported" with sc
     }
 
     _ = tasks.sleep(240ms)
-    (signal, exit_code) = each((SignalKind.int, 130), (SignalKind.term, 143))
+    (signal, exit_code) = each((SignalKind.int, 130), (SignalKind.term, 143), (SignalKind.hup, 129))
     process.signal(signal)
     expect process.wait_for_exit(1s) == exit_code
     expect process.stderr() == ""
