@@ -312,13 +312,16 @@ test "a busy session passes the audit, however its tasks take turns" with scenar
   with_tool(() => simulate(only: [], () => run_and_audit(session)))
 }
 
+// Each way that a person or the system asks a program to stop.
+fn each_stop_request() -> SignalKind { each(SignalKind.int, SignalKind.term, SignalKind.hup) }
+
 // The input stays open, so only the signal can end the run.
-fn stop_and_audit(session: Session, delay: Duration, time_to_stop: Duration) {
+fn stop_and_audit(session: Session, signal: SignalKind, delay: Duration, time_to_stop: Duration) {
   process = start_command(session.options())
   process.type_text(session.input())
   _ = tasks.sleep(delay)
-  process.signal(:int)
-  expect process.wait_for_exit(time_to_stop) == 130 and process.stderr() == ""
+  process.signal(signal)
+  expect process.wait_for_exit(time_to_stop) == signal.exit_code() and process.stderr() == ""
   audit.check_output(session, dealings(), process.stdout(), was_signaled: true)
 }
 
@@ -334,12 +337,13 @@ test "a busy session passes the audit, whenever a signal stops it" (
   // If printing takes no time, it only waits for the dealers' current tries, of 150ms at most.
   (print_time, time_to_stop) = each((0ms, 151ms), (2ms, 1s))
   sim.set_max_delay(print_time)
-  with_tool(() => stop_and_audit(session, Duration.from_ms(delay_ms), time_to_stop))
+  signal = each_stop_request()
+  with_tool(() => stop_and_audit(session, signal, Duration.from_ms(delay_ms), time_to_stop))
 }
 
 test "a stopped session passes the audit, however its tasks take turns" with scenarios {
   session = Session(busy_steps(4), Rules { life: 60_000 }, 4)
-  with_tool(() => simulate(only: [], () => stop_and_audit(session, 700ms, time_to_stop: 1s)))
+  with_tool(() => simulate(only: [], () => stop_and_audit(session, :int, 700ms, time_to_stop: 1s)))
 }
 
 // The signal comes at each millisecond from the run's start until after its end. If the run has
@@ -348,7 +352,7 @@ test "a request to stop gets a whole statement, whenever it comes and however of
     with scenarios {
   steps: List<Step> = [:buy(0, true, 30, 0), :buy(1, true, 10, 1), :buy(2, false, 5, 0)]
   session = Session(steps, Rules { slots: 2, gather: 10, life: 1 }, 1)
-  (delay_ms, deliveries) = (each(1..=200), each(1, 500))
+  (signal, delay_ms, deliveries) = (each_stop_request(), each(1..=200), each(1, 500))
   with_tool(() => {
     process = start_command(session.options())
     process.type_text(session.input())
@@ -357,13 +361,14 @@ test "a request to stop gets a whole statement, whenever it comes and however of
     expect delay_ms < 200 or process.exit_code() == 0
 
     for _ in 0..deliveries {
-      process.signal(:term)
+      process.signal(signal)
       if process.wait_for_exit(1ms) is not none { break }
     }
 
     exit_code = process.wait_for_exit(1s)
-    expect exit_code is some(0 | 143) and process.stderr() == ""
-    audit.check_output(session, dealings(), process.stdout(), was_signaled: exit_code == 143)
+    was_signaled = exit_code == signal.exit_code()
+    expect (was_signaled or exit_code == 0) and process.stderr() == ""
+    audit.check_output(session, dealings(), process.stdout(), was_signaled)
   })
 }
 
