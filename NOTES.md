@@ -4,7 +4,6 @@
 SPEC.md doesn't settle these. Each has the answer that the program gives today.
 - **Must fairness carry over when a cancellation sends a block again?** It doesn't: proportions start afresh in each block, so an order can be off by up to a lot for each, and usually the same way. With orders for 10,000 and 400 shares, and twelve for 2,000 that were canceled 100ms apart, one run filled 6,700 of the first and none of the second. Carrying the shortfall over would be fairer across blocks, but would loosen rule 5 within each.
 - **May cancellations keep a slot from other orders?** Yes: the remainders go out first, with a full life each time. With one slot and a life of 500ms, seven cancellations kept another symbol waiting for 3s. They could keep their first expiry, or go to the back.
-- **Should a closed terminal stop the run as Ctrl-C does?** It doesn't: SIGHUP ends it at once, with no statement.
 
 ## Rules that must always hold
 1. The shares and cents given to portfolios add up to exactly what the broker filled.

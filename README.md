@@ -35,7 +35,7 @@ It prints each event as it happens, and a statement when the input has ended and
 
 `--no-times` leaves the time off each event, so that runs can be compared exactly.
 
-Ctrl-C or SIGTERM cancels every open order, waits for the broker's last fills and prints the statement. Another, over half a second later, exits at once. Either can take 5 seconds longer if standard error is full and nobody is reading it. Nothing is saved between runs.
+Ctrl-C, SIGTERM or SIGHUP (a closed terminal) cancels every open order, waits for the broker's last fills and prints the statement. Another, over half a second later, exits at once. Either can take 5 seconds longer if standard error is full and nobody is reading it. Under nohup, SIGHUP is ignored. Nothing is saved between runs.
 
 The exit code is 1 if a line was refused (the others are still carried out), 2 for a bad option or unreadable input, and 3 if output was lost.
 

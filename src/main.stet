@@ -57,7 +57,7 @@ fn Options.settings(self) -> worker.Settings {
 
 // Returns the exit code, or fails if output was lost.
 fn run(options: Options) -> u8 {
-  done = sockets.receive_signals([:int, :term], signals => {
+  done = sockets.receive_signals([:int, :term, :hup], signals => {
     queue.Queue<SignalKind>.new(1).with_handle(
       stops => tasks.cancel_when(
         () => {

@@ -70,3 +70,27 @@ printf 'buy a tan D05 100 10\nbuy b lim D05 100 5\n' > in
 worker=$!
 wait_for_text expired 'order b expired'
 expect_exit 0 wait "$worker"
+
+# SIGHUP stops a run too, unless it's under nohup. Then the order lasts until the input cancels it.
+hang_up() {
+  output=$1
+  shift
+  exec 3>&-
+  "$@" "$PROGRAM" --gather 1h < live > "$output" &
+  worker=$!
+  exec 3> live
+  echo 'buy a tan D05 300 38.50' >&3
+  wait_for_text "$output" accepted
+  kill -HUP "$worker"
+}
+
+hang_up hung_up env --default-signal=HUP
+expect_exit 129 wait "$worker"
+expect_text hung_up 'broker filled'
+
+hang_up ignored nohup
+sleep 0.2
+printf 'buy b lim D05 100 1\ncancel a\ncancel b\n' >&3
+exec 3>&-
+expect_exit 0 wait "$worker"
+expect_text ignored 'order b canceled'
