@@ -109,3 +109,82 @@ test "a comment can't hide orders behind a CR" with scenarios {
   ]
   expect_run("", input, output, refusals)
 }
+
+test "cancellations don't keep a slot from another symbol" with scenarios {
+  input = """
+    buy c1 ong D05 2000 38.50
+    buy c2 ong D05 2000 38.50
+    buy c3 ong D05 2000 38.50
+    buy z lim Z74 100 2.40
+    wait 500ms
+    cancel c1
+    wait 800ms
+    cancel c2
+    """
+  output = """
+    order c1 accepted: 2000 D05, limit 38.50, for ong
+    order c2 accepted: 2000 D05, limit 38.50, for ong
+    order c3 accepted: 2000 D05, limit 38.50, for ong
+    order z accepted: 100 Z74, limit 2.40, for lim
+    block 1 sent: 6000 D05, limit 38.50, for c1, c2, c3
+    order c1 canceling: waiting for block 1
+    block 1 closed: canceled
+    order c1 canceled: 0 shares, cost 0.00, 2000 unfilled
+    block 2 sent: 4000 D05, limit 38.50, for c2, c3
+    order c2 canceling: waiting for block 2
+    block 2 closed: canceled
+    order c2 canceled: 0 shares, cost 0.00, 2000 unfilled
+    block 3 sent: 2000 D05, limit 38.50, for c3
+    block 3 bought: 500 at 38.12, for c3 500
+    block 3 closed: expired
+    order c3 expired: 500 shares, cost 19060.00, 1500 unfilled
+    block 4 sent: 100 Z74, limit 2.40, for z
+    block 4 bought: 100 at 2.38, for z 100
+    block 4 closed: filled
+    order z filled: 100 shares, cost 238.00, 0 unfilled
+
+    PORTFOLIO       SYMBOL  SHARES      COST  UNFILLED
+    lim             Z74        100    238.00         0
+    ong             D05        500  19060.00      5500
+    all portfolios             600  19298.00      5500
+    broker filled              600  19298.00
+    """
+  expect_run("--slots 1 --pace 800ms --life 2s --seed 2", input, output)
+}
+
+test "a late order waits for the remainders, and gets its own block" with scenarios {
+  input = """
+    buy a tan D05 1000 38.50
+    buy b lim D05 1000 38.50
+    wait 400ms
+    cancel b
+    buy late ong D05 100 38.50
+    """
+  output = """
+    order a accepted: 1000 D05, limit 38.50, for tan
+    order b accepted: 1000 D05, limit 38.50, for lim
+    block 1 sent: 2000 D05, limit 38.50, for a, b
+    order b canceling: waiting for block 1
+    order late accepted: 100 D05, limit 38.50, for ong
+    block 1 bought: 500 at 38.14, for a 300, b 200
+    block 1 closed: canceled
+    order b canceled: 200 shares, cost 7628.00, 800 unfilled
+    block 2 sent: 700 D05, limit 38.50, for a
+    block 2 bought: 200 at 38.47, for a 200
+    block 2 bought: 200 at 38.17, for a 200
+    block 2 closed: expired
+    order a expired: 700 shares, cost 26770.00, 300 unfilled
+    block 3 sent: 100 D05, limit 38.50, for late
+    block 3 bought: 100 at 38.49, for late 100
+    block 3 closed: filled
+    order late filled: 100 shares, cost 3849.00, 0 unfilled
+
+    PORTFOLIO       SYMBOL  SHARES      COST  UNFILLED
+    lim             D05        200   7628.00       800
+    ong             D05        100   3849.00         0
+    tan             D05        700  26770.00       300
+    all portfolios            1000  38247.00      1100
+    broker filled             1000  38247.00
+    """
+  expect_run("--slots 1 --pace 800ms --life 1500ms --seed 1", input, output)
+}
