@@ -9,11 +9,18 @@ pub data Piece { shares: Int, price: Int }
 
 data Account { request: Request, shares: Int = 0, cents: Int = 0, is_finished: Bool = false }
 
-// Orders that wait to be sent together, and the earliest time that they may be.
-data Group { ids: List<Text>, due: Int }
+// Orders that wait to be sent together, and the earliest time that they may be. Only remainders
+// have been sent before.
+data Group { ids: List<Text>, due: Int, first_sent: Int? = none }
 
 // The shares that each order wanted when the block was sent, and has got from it since.
-data OpenBlock { wanted: Map<Text, Int>, got: Map<Text, Int>, limit: Int, unreported: List<Piece> }
+data OpenBlock {
+  wanted: Map<Text, Int>,
+  got: Map<Text, Int>,
+  limit: Int,
+  unreported: List<Piece>,
+  first_sent: Int,
+}
 
 // It's `heard` from the first cancellation that the input didn't ask for.
 type Signal = not_sent | sent | heard
@@ -149,7 +156,7 @@ fn Audit.cancel(edit self, id: Str) {
 }
 
 fn Audit.send(edit self, block_id: Str) {
-  Group { ids, due } = @groups.remove(0)
+  Group { ids, due, first_sent } = @groups.remove(0)
   expect @now >= due and @blocks.size < @rules.slots and not @blocks.has(block_id)
 
   wanted = Map.of(ids, id => (id, @accounts[id].unfilled()))
@@ -159,7 +166,14 @@ fn Audit.send(edit self, block_id: Str) {
   expect dealing.shares == shares and dealing.symbol == symbol and dealing.limit == limit
 
   got = Map.of(ids, id => (id, 0))
-  @blocks[block_id] = OpenBlock { wanted, got, limit, unreported: dealing.pieces }
+  @blocks[block_id] = OpenBlock {
+    wanted,
+    got,
+    limit,
+    unreported: dealing.pieces,
+    first_sent: first_sent else @now,
+  }
+
   terms = "{shares} {symbol}, limit {two_places(limit)}"
   @owed.push_back("block {block_id} sent: {terms}, for {ids.join(", ")}")
 }
@@ -193,6 +207,7 @@ fn Audit.close(edit self, block_id: Str, ending: Str) {
   expect block.unreported.is_empty()
   expect (ending == "filled") == (block.got == block.wanted)
   expect ending != "canceled" or block.wanted.any((id, _) => @canceled_ids.has(id))
+  @check_life(@now - block.first_sent, ending)
   @owed.push_back("block {block_id} closed: {ending}")
 
   var going_on = List<Text>()
@@ -208,7 +223,16 @@ fn Audit.close(edit self, block_id: Str, ending: Str) {
     }
   }
 
-  if not going_on.is_empty() { @groups.insert(0, Group { ids: going_on, due: 0 }) }
+  if not going_on.is_empty() {
+    @groups.insert(0, Group { ids: going_on, due: 0, first_sent: block.first_sent })
+  }
+}
+
+// However often orders are sent again, they get their whole life, and at most one try more.
+fn Audit.check_life(self, age: Int, ending: Str) {
+  // Printed times are rounded to a millisecond.
+  expect ending != "expired" or age >= @rules.life - 1
+  expect age <= @rules.life + (@rules.pace_micros * 3 / 2).ceil_div(1000) + 1
 }
 
 fn Audit.finish(edit self, id: Str, outcome: Str) {
