@@ -3,7 +3,6 @@
 ## Open questions
 SPEC.md doesn't settle these. Each has the answer that the program gives today.
 - **Must fairness carry over when a cancellation sends a block again?** It doesn't: proportions start afresh in each block, so an order can be off by up to a lot for each, and usually the same way. With orders for 10,000 and 400 shares, and twelve for 2,000 that were canceled 100ms apart, one run filled 6,700 of the first and none of the second. Carrying the shortfall over would be fairer across blocks, but would loosen rule 5 within each.
-- **May cancellations keep a slot from other orders?** Yes: the remainders go out first, with a full life each time. With one slot and a life of 500ms, seven cancellations kept another symbol waiting for 3s. They could keep their first expiry, or go to the back.
 
 ## Rules that must always hold
 1. The shares and cents given to portfolios add up to exactly what the broker filled.
@@ -17,12 +16,13 @@ SPEC.md doesn't settle these. Each has the answer that the program gives today.
 9. No total overflows once an order has been accepted.
 10. One request to stop always gets a whole statement, even if it's delivered twice.
 11. A cancellation that names the wrong portfolio changes nothing.
+12. Someone else's cancellation never moves an order's expiry.
 
 ## Other rules
 - Every order is a purchase. Prices are in whole cents, so a limit such as 0.205 is refused, and one lot size holds for the whole run.
 - Orders are compatible if they're for one symbol and their limits are all within a band (0.5% by default) of the lowest. The block goes out at that lowest limit, so an order can miss a price that it alone would have taken. `--band 0` combines only equal limits.
 - An order joins the oldest unsent block that suits it. Blocks go out oldest first, and one that's waiting for a slot keeps taking orders.
-- An order that hasn't been sent is canceled at once. Canceling one that has been sent cancels its whole block, and the others' remainders go out next, as a new block with a full life.
+- An order that hasn't been sent is canceled at once. Canceling one that has been sent cancels its whole block, and the others' remainders go out next, as a new block that expires when their first block would have. If that time has just passed, it's sent and expires without a try.
 - An order that's being canceled shares in its block's late fills. Otherwise an adviser could pass a bad price on to the other portfolios.
 - Canceling an order that has all its shares still cancels its block, if that's open.
 - `cancel ID PORTFOLIO` acts as `cancel ID` if the order is that portfolio's. Otherwise it's refused, even if the order has finished. Plain `cancel ID` checks no owner.

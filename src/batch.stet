@@ -1,4 +1,5 @@
 // Orders that are being gathered for one block, and the rule for which may join them.
+import ./block { BlockId }
 import ./orders { Order, Price, Purchase, Stock }
 
 pub type Hundredths = Decimal(2)
@@ -9,6 +10,8 @@ pub data Batch {
   // When its gathering time is over, counted from the start of the run.
   due: Duration,
   members: List<Purchase>,
+  // If they're remainders, the block that they were first sent in.
+  first_id: BlockId? = none,
 }
 
 // A block goes out at its lowest limit, so one order far below the others would keep them all from

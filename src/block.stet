@@ -9,8 +9,9 @@ import ./split { Split }
 
 pub type BlockId = distinct Int
 
-// All that the broker is told about a block.
-pub data Ticket { id: BlockId, stock: Stock, lots: Count, limit: Price }
+// All that the broker is told about a block. `first_id` is the block that its orders were first
+// sent in, whose expiry it keeps. That's its own id, unless it carries remainders.
+pub data Ticket { id: BlockId, first_id: BlockId, stock: Stock, lots: Count, limit: Price }
 
 // One piece of a block, as the broker bought it.
 pub data Fill { lots: Count, price: Price }
@@ -64,18 +65,23 @@ pub spec fn is_charged_as_allocated(
 }
 
 // Asks for all that the members still need, at the lowest of their limits.
-pub fn Block.new(id: BlockId, take stock: Stock, take members: List<Purchase>) -> Block {
+pub fn Block.new(
+  id: BlockId,
+  first_id: BlockId,
+  take stock: Stock,
+  take members: List<Purchase>,
+) -> Block {
   proved require can_form_block(stock, members) and worth_in(members) <= Int.max_value()
   claim result.ticket.lots * result.ticket.stock.lot_size <= worth_in(result.members)
   claim result.members == old members and result.split.given == 0
-  claim result.ticket.id == id
+  claim result.ticket.id == id and result.ticket.first_id == first_id
   claim any member in result.members { member.order.limit == result.ticket.limit }
 
   proof needs_no_more_than_its_worth(members, stock.lot_size)
   strictest = members.min_by(member => member.order.limit) else panic("a block has a member")
   limit = strictest.order.limit
   split = Split.new(members.map(member => member.unfilled_lots()))
-  Block { ticket: Ticket { id, stock, lots: split.wanted, limit }, members, split }
+  Block { ticket: Ticket { id, first_id, stock, lots: split.wanted, limit }, members, split }
 }
 
 pub fn Block.unfilled_lots(self) -> Int { @split.wanted - @split.given }

@@ -1,11 +1,15 @@
 import ./samples { order, stock }
 
 fn sample_block() -> Block {
-  Block.new(1, stock(), [Purchase.new(order("a", 30, 38.50)), Purchase.new(order("b", 10, 38.40))])
+  Block.new(1, 1, stock(), [
+    Purchase.new(order("a", 30, 38.50)),
+    Purchase.new(order("b", 10, 38.40)),
+  ])
 }
 
 test "a block asks for everyone's lots, at the lowest limit" {
-  expect sample_block().ticket == Ticket { id: 1, stock: stock(), lots: 40, limit: 38.40 }
+  expect sample_block().ticket
+    == Ticket { id: 1, first_id: 1, stock: stock(), lots: 40, limit: 38.40 }
 }
 
 test "each order pays each piece's own price" {

@@ -10,7 +10,7 @@ pub data Settings {
   seed: Int,
   // The average time between a dealer's tries at buying a piece.
   pace: Pace,
-  // How long a dealer keeps trying before the block expires.
+  // How long the dealers keep trying for a block's orders, however often they're sent again.
   block_life: Duration,
 }
 
@@ -27,6 +27,7 @@ pub shared port Broker = Book {
   cancel,
   take_ticket,
   high_of,
+  expiry_of,
   is_canceled,
   buy,
   close,
@@ -43,6 +44,8 @@ pub type Book {
   open: Map<BlockId, Bool> = Map(),
   // Each symbol's highest price. There's no market data, so its first block's limit stands in.
   highs: Map<Text, Price> = Map(),
+  // When each block that was sent for the first time expires.
+  expiries: Map<BlockId, MonotonicTime> = Map(),
   // The broker's own record of its purchases, which doesn't depend on their reports arriving.
   bought: Totals = Totals {},
 }
@@ -50,6 +53,10 @@ pub type Book {
   claim every method { @capacity == old @capacity }
   // A cancellation is remembered until its block closes.
   claim every method except [place, cancel, close] { @open == old @open }
+  // An expiry never moves.
+  claim every method {
+    every id, expiry in old @expiries { @expiries.get(id) == expiry }
+  }
 
 pub fn Book.new(capacity: Count) -> Book { Book { capacity } }
 
@@ -79,6 +86,13 @@ fn Book.take_ticket(edit self) -> Ticket? { @unstarted.pop_front() }
 
 fn Book.high_of(self, symbol: Str) -> Price {
   @highs.get(symbol) else panic("placing a block gives its symbol a high")
+}
+
+// The first call for a block sets its expiry.
+fn Book.expiry_of(edit self, first_id: BlockId, if_new: MonotonicTime) -> MonotonicTime {
+  claim result == ((old @expiries).get(first_id) else if_new) and @expiries.get(first_id) == result
+
+  @expiries.get_or_insert(first_id, if_new)
 }
 
 fn Book.is_canceled(self, id: BlockId) -> Bool { @open.get(id) == true }
@@ -126,7 +140,7 @@ fn work_on(
   high = Broker.high_of(ticket.stock.symbol)
   var rng = random.stream(settings.seed, Int(ticket.id))
   var unfilled: Int = ticket.lots
-  expiry = Clock.monotonic() + settings.block_life
+  expiry = Broker.expiry_of(ticket.first_id, if_new: Clock.monotonic() + settings.block_life)
   while unfilled > 0 and Clock.monotonic() < expiry and not Broker.is_canceled(ticket.id) {
     pause = settings.pace + settings.pace / 100 * rng.between(-50, 50)
     if tasks.sleep(pause) is not :woke { return }

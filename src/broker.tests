@@ -1,7 +1,7 @@
 import ./samples { stock }
 
 fn ticket(id: BlockId, lots: Count = 40) -> Ticket {
-  Ticket { id, stock: stock(), lots, limit: 10 }
+  Ticket { id, first_id: id, stock: stock(), lots, limit: 10 }
 }
 
 // Places one block, and returns its fills and its ending. Handling each fill takes `lag`.

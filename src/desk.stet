@@ -90,6 +90,15 @@ pub type Desk {
     every first in 0..second { @blocks[first].ticket.id < @blocks[second].ticket.id }
   }
   claim every method { @last_block_id >= old @last_block_id }
+  // Until it ends, an order that has been sent keeps its first block, and so that block's expiry.
+  claim every method {
+    every first_id: BlockId {
+      every id: Text {
+        (old self).first_sent_count(first_id, id)
+          <= @first_sent_count(first_id, id) + @finished_count(id) - (old self).finished_count(id)
+      }
+    }
+  }
   claim every method { @policy == old @policy }
   // A result is final.
   claim every method { (old @finished).is_prefix_of(@finished) }
@@ -125,6 +134,20 @@ spec fn Desk.sent_count(self, id: Str) -> Int {
 
 spec fn Desk.finished_count(self, id: Str) -> Int {
   @finished.count(done => done.purchase.order.id == id)
+}
+
+// It's 1 if the order is still open, and was first sent in that block.
+spec fn Desk.first_sent_count(self, first_id: BlockId, id: Str) -> Int {
+  @batches.sum(batch => if batch.first_id == first_id {
+    count_with_id(batch.members, id)
+  } else {
+    0
+  })
+    + @blocks.sum(block => if block.ticket.first_id == first_id {
+      count_with_id(block.members, id)
+    } else {
+      0
+    })
 }
 
 spec fn are_listed(members: [Purchase], listings: Map<Text, Listing>) -> Bool {
@@ -205,6 +228,7 @@ pub fn Desk.send_next(edit self, now: Duration) -> Sent? {
   claim if result is some(sent) {
     @blocks.size == (old @blocks).size + 1
       and sent.ticket == @blocks[@blocks.size - 1].ticket
+      and sent.ticket.first_id == ((old @batches)[0].first_id else sent.ticket.id)
       and (old @batches)[0].members == @blocks[@blocks.size - 1].members
       and @blocks[@blocks.size - 1].split.given == 0
   } else {
@@ -240,7 +264,8 @@ pub fn Desk.send_next(edit self, now: Duration) -> Sent? {
   proof totals_fit(self)
   batch = @batches.remove(0)
   @last_block_id += 1
-  block = Block.new(BlockId(@last_block_id), batch.stock, batch.members)
+  id = BlockId(@last_block_id)
+  block = Block.new(id, batch.first_id else id, batch.stock, batch.members)
   sent = Sent { ticket: block.ticket, order_ids: ids_of(block.members) }
   @blocks.push(block)
   sent
@@ -450,7 +475,8 @@ pub fn Desk.close_block(edit self, id: BlockId, ending: Ending) {
   }
 
   if survivors.size > 0 {
-    @batches.insert(0, Batch { stock: block.ticket.stock, due: 0s, members: survivors })
+    Ticket { stock, first_id, .. } = block.ticket
+    @batches.insert(0, Batch { stock, due: 0s, members: survivors, first_id })
   }
 }
 

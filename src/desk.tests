@@ -26,8 +26,10 @@ test "a block is sent when its first order has waited long enough" {
   var desk = desk_with([order("a", 3, 10.05)])
   desk.submit(order("b", 2, 10), 999ms)
   expect desk.send_next(999ms) is none
-  expect desk.send_next(1s)
-    == Sent { ticket: Ticket { id: 1, stock: stock(), lots: 5, limit: 10 }, order_ids: ["a", "b"] }
+  expect desk.send_next(1s) == Sent {
+    ticket: Ticket { id: 1, first_id: 1, stock: stock(), lots: 5, limit: 10 },
+    order_ids: ["a", "b"],
+  }
 }
 
 test "different symbols are never combined" {
@@ -109,7 +111,8 @@ test "an order that's withdrawn before sending no longer sets the limit" {
   expect desk.cancel("alone") is :withdrawn
 
   expect desk.results() == ["a canceled 0 0.00", "alone canceled 0 0.00"]
-  expect desk.send_next(1s)?.ticket == Ticket { id: 1, stock: stock(), lots: 2, limit: 10.05 }
+  expect desk.send_next(1s)?.ticket
+    == Ticket { id: 1, first_id: 1, stock: stock(), lots: 2, limit: 10.05 }
   expect desk.next_due() is none
 }
 
@@ -120,7 +123,8 @@ test "a canceled order shares in late fills, and the others are sent again first
   _ = desk.record_fill(1, Fill { lots: 2, price: 10 })
   desk.close_block(1, :canceled)
 
-  expect desk.send_next(1s)?.ticket == Ticket { id: 2, stock: stock(), lots: 3, limit: 10.05 }
+  expect desk.send_next(1s)?.ticket
+    == Ticket { id: 2, first_id: 1, stock: stock(), lots: 3, limit: 10.05 }
   _ = desk.record_fill(2, Fill { lots: 3, price: 10.05 })
   desk.close_block(2, :filled)
   expect desk.results() == ["a canceled 1 1000.00", "b filled 4 4015.00"]

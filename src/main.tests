@@ -44,17 +44,15 @@ test "a cancellation crosses a fill, and a late order gets its own block" with s
       "block 3 closed: filled",
       "order late filled: 100 shares, cost 3839.00, 0 unfilled",
       "block 2 bought: 100 at 38.32, for a 100",
-      "block 2 bought: 500 at 38.39, for a 500",
-      "block 2 bought: 400 at 38.37, for a 400",
       "block 2 closed: expired",
-      "order a expired: 2600 shares, cost 99416.00, 400 unfilled",
+      "order a expired: 1700 shares, cost 64873.00, 1300 unfilled",
     ]
     expect result.stdout.lines().last_items(5) == [
-      "lim             D05        200    7608.00       800",
-      "ong             D05        100    3839.00         0",
-      "tan             D05       2600   99416.00       400",
-      "all portfolios            2900  110863.00      1200",
-      "broker filled             2900  110863.00",
+      "lim             D05        200   7608.00       800",
+      "ong             D05        100   3839.00         0",
+      "tan             D05       1700  64873.00      1300",
+      "all portfolios            2000  76320.00      2100",
+      "broker filled             2000  76320.00",
     ]
   })
 }
