@@ -130,6 +130,15 @@ test "a canceled order shares in late fills, and the others are sent again first
   expect desk.results() == ["a canceled 1 1000.00", "b filled 4 4015.00"]
 }
 
+test "a new order never joins remainders" {
+  var desk = desk_with([order("a", 4, 10), order("b", 4, 10)])
+  _ = desk.send_all(1s)
+  _ = desk.cancel("a")
+  desk.close_block(1, :canceled)
+  desk.submit(order("late", 1, 10), 1s)
+  expect desk.send_all(2s) == ["b", "late"]
+}
+
 test "a block may fill completely before its cancellation arrives" {
   var desk = desk_with([order("a", 1, 10)])
   _ = desk.send_all(1s)

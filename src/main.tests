@@ -57,6 +57,24 @@ test "a cancellation crosses a fill, and a late order gets its own block" with s
   })
 }
 
+// At this pace every pause is the same, so the order can come just as the dealer wakes.
+test "an order that comes as a canceled block closes doesn't join its remainders" with scenarios {
+  input = """
+    buy a tan D05 100000 38.50
+    buy b lim D05 100000 38.50
+    wait 1010us
+    cancel b
+    wait 40us
+    buy late ong D05 100 38.50
+    """
+  sim.set_max_delay(0s)
+  with_tool(() => {
+    output = simulate(only: [], () => run_command("--gather 1ms --pace 50us", input: input).stdout)
+    sent = events(output).filter(event => event.contains(" sent: "))
+    expect sent.map(event => "{event.cut_text(", for ").1 else ""}") == ["a, b", "a", "late"]
+  })
+}
+
 test "--no-times leaves the time off each event, and changes nothing else" with scenarios {
   input = "buy a tan D05 3000 38.50\nbuy b lim D05 1000 38.40\nwait 250ms\ncancel b\n"
   with_tool(() => {
