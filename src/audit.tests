@@ -113,7 +113,8 @@ fn Audit.hear_signal(edit self) {
 fn Audit.accept(edit self, request: Request) {
   Request { id, portfolio, symbol, shares, limit } = request
   @accounts[id] = Account { request }
-  if @groups.find_where(group => @can_share_a_block(group.ids + [id])) is some(at) {
+  if @groups.find_where(group => group.first_sent is none and @can_share_a_block(group.ids + [id]))
+      is some(at) {
     @groups[at].ids.push(id)
   } else {
     // Printed times are rounded, so two of them can seem a millisecond closer than they were.

@@ -99,6 +99,15 @@ pub type Desk {
       }
     }
   }
+  // No other order ever joins them.
+  claim every method {
+    every first_id: BlockId {
+      every id: Text {
+        Int(first_id) > old @last_block_id
+          or @first_sent_count(first_id, id) <= (old self).first_sent_count(first_id, id)
+      }
+    }
+  }
   claim every method { @policy == old @policy }
   // A result is final.
   claim every method { (old @finished).is_prefix_of(@finished) }
