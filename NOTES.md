@@ -7,7 +7,7 @@ SPEC.md doesn't settle these. Each has the answer that the program gives today.
 ## Rules that must always hold
 1. The shares and cents given to portfolios add up to exactly what the broker filled.
 2. No portfolio pays more than its own limit for any share.
-3. An order that arrived after a block was sent gets none of that block.
+3. An order that arrived after a block was sent gets none of that block, and never joins its remainders.
 4. Shares are given in whole lots, and nobody gets more than they ordered.
 5. However a block's fills are cut up, each order is always less than one lot from its exact proportion of them.
 6. No order is lost: every share ordered is reported as filled or unfilled, and canceling one order doesn't end another.

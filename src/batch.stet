@@ -15,9 +15,11 @@ pub data Batch {
 }
 
 // A block goes out at its lowest limit, so one order far below the others would keep them all from
-// being filled.
+// being filled. Remainders take no new order, which would skip the line and inherit their expiry.
 pub fn Batch.is_compatible(self, order: Order, band: Percent) -> Bool {
-  @stock == order.stock and @members.all(member => are_close(member.order.limit, order.limit, band))
+  @first_id is none
+    and @stock == order.stock
+    and @members.all(member => are_close(member.order.limit, order.limit, band))
 }
 
 fn are_close(a: Price, b: Price, band: Percent) -> Bool {
