@@ -188,3 +188,118 @@ test "a late order waits for the remainders, and gets its own block" with scenar
     """
   expect_run("--slots 1 --pace 800ms --life 1500ms --seed 1", input, output)
 }
+
+test "a run of cancellations doesn't starve a small order" with scenarios {
+  input = """
+    buy big tan D05 10000 38.50
+    buy small lim D05 400 38.50
+    buy c1 ong D05 4000 38.50
+    buy c2 ong D05 4000 38.50
+    buy c3 ong D05 4000 38.50
+    buy c4 ong D05 4000 38.50
+    wait 500ms
+    cancel c1
+    wait 800ms
+    cancel c2
+    wait 800ms
+    cancel c3
+    wait 800ms
+    cancel c4
+    wait 800ms
+    cancel big
+    cancel small
+    """
+  output = """
+    order big accepted: 10000 D05, limit 38.50, for tan
+    order small accepted: 400 D05, limit 38.50, for lim
+    order c1 accepted: 4000 D05, limit 38.50, for ong
+    order c2 accepted: 4000 D05, limit 38.50, for ong
+    order c3 accepted: 4000 D05, limit 38.50, for ong
+    order c4 accepted: 4000 D05, limit 38.50, for ong
+    block 1 sent: 26400 D05, limit 38.50, for big, small, c1, c2, c3, c4
+    order c1 canceling: waiting for block 1
+    block 1 bought: 4700 at 38.25, for big 1800, c1 800, c2 700, c3 700, c4 700
+    block 1 closed: canceled
+    order c1 canceled: 800 shares, cost 30600.00, 3200 unfilled
+    block 2 sent: 18500 D05, limit 38.50, for big, small, c2, c3, c4
+    order c2 canceling: waiting for block 2
+    block 2 bought: 3900 at 38.16, for big 1700, small 100, c2 700, c3 700, c4 700
+    block 2 closed: canceled
+    order c2 canceled: 1400 shares, cost 53487.00, 2600 unfilled
+    block 3 sent: 12000 D05, limit 38.50, for big, small, c3, c4
+    order c3 canceling: waiting for block 3
+    block 3 bought: 2700 at 38.36, for big 1500, small 100, c3 600, c4 500
+    block 3 closed: canceled
+    order c3 canceled: 2000 shares, cost 76503.00, 2000 unfilled
+    block 4 sent: 7300 D05, limit 38.50, for big, small, c4
+    order c4 canceling: waiting for block 4
+    block 4 bought: 1500 at 38.22, for big 1000, c4 500
+    block 4 closed: canceled
+    order c4 canceled: 2400 shares, cost 91777.00, 1600 unfilled
+    block 5 sent: 4200 D05, limit 38.50, for big, small
+    order big canceling: waiting for block 5
+    order small canceling: waiting for block 5
+    block 5 bought: 700 at 38.23, for big 700
+    block 5 closed: canceled
+    order big canceled: 6700 shares, cost 256243.00, 3300 unfilled
+    order small canceled: 200 shares, cost 7652.00, 200 unfilled
+
+    PORTFOLIO       SYMBOL  SHARES       COST  UNFILLED
+    lim             D05        200    7652.00       200
+    ong             D05       6600  252367.00      9400
+    tan             D05       6700  256243.00      3300
+    all portfolios           13500  516262.00     12900
+    broker filled            13500  516262.00
+    """
+  expect_run("--pace 1s --life 1h --seed 914", input, output)
+}
+
+test "an order that's behind catches up, over several pieces" with scenarios {
+  input = """
+    buy a tan D05 4000 38.50
+    buy b lim D05 500 38.50
+    buy c ong D05 500 38.50
+    buy d wee D05 200 38.50
+    buy e goh D05 200 38.50
+    buy f koh D05 200 38.50
+    wait 400ms
+    cancel d
+    cancel e
+    cancel f
+    """
+  output = """
+    order a accepted: 4000 D05, limit 38.50, for tan
+    order b accepted: 500 D05, limit 38.50, for lim
+    order c accepted: 500 D05, limit 38.50, for ong
+    order d accepted: 200 D05, limit 38.50, for wee
+    order e accepted: 200 D05, limit 38.50, for goh
+    order f accepted: 200 D05, limit 38.50, for koh
+    block 1 sent: 5600 D05, limit 38.50, for a, b, c, d, e, f
+    order d canceling: waiting for block 1
+    order e canceling: waiting for block 1
+    order f canceling: waiting for block 1
+    block 1 bought: 1400 at 38.47, for a 1000, b 200, c 200
+    block 1 closed: canceled
+    order d canceled: 0 shares, cost 0.00, 200 unfilled
+    order e canceled: 0 shares, cost 0.00, 200 unfilled
+    order f canceled: 0 shares, cost 0.00, 200 unfilled
+    block 2 sent: 3600 D05, limit 38.50, for a, b, c
+    block 2 bought: 100 at 38.13, for a 100
+    block 2 bought: 800 at 38.31, for a 800
+    block 2 closed: expired
+    order a expired: 1900 shares, cost 72931.00, 2100 unfilled
+    order b expired: 200 shares, cost 7694.00, 300 unfilled
+    order c expired: 200 shares, cost 7694.00, 300 unfilled
+
+    PORTFOLIO       SYMBOL  SHARES      COST  UNFILLED
+    goh             D05          0      0.00       200
+    koh             D05          0      0.00       200
+    lim             D05        200   7694.00       300
+    ong             D05        200   7694.00       300
+    tan             D05       1900  72931.00      2100
+    wee             D05          0      0.00       200
+    all portfolios            2300  88319.00      3300
+    broker filled             2300  88319.00
+    """
+  expect_run("--pace 800ms --life 2s --seed 15", input, output)
+}
