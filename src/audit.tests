@@ -20,6 +20,7 @@ data OpenBlock {
   limit: Int,
   unreported: List<Piece>,
   first_sent: Int,
+  is_resent: Bool,
 }
 
 // It's `heard` from the first cancellation that the input didn't ask for.
@@ -173,6 +174,7 @@ fn Audit.send(edit self, block_id: Str) {
     limit,
     unreported: dealing.pieces,
     first_sent: first_sent else @now,
+    is_resent: first_sent is not none,
   }
 
   terms = "{shares} {symbol}, limit {two_places(limit)}"
@@ -181,6 +183,10 @@ fn Audit.send(edit self, block_id: Str) {
 
 // `parts` has each order's id, followed by its shares.
 fn Audit.fill(edit self, block_id: Str, shares: Int, price: Int, parts: [Text]) {
+  ids = @blocks[block_id].wanted.keys()
+  ordered = ids.map(id => @accounts[id].request.shares / @rules.lot)
+  held = ids.map(id => @accounts[id].shares / @rules.lot)
+
   edit block = @blocks[block_id]
   expect block.unreported.remove(0) == Piece { shares, price } and price <= block.limit
 
@@ -197,10 +203,30 @@ fn Audit.fill(edit self, block_id: Str, shares: Int, price: Int, parts: [Text]) 
   }
 
   expect allocated == shares
-  (whole, filled) = (block.wanted.values().sum(), block.got.values().sum())
-  for id, wanted in block.wanted {
-    expect (block.got[id] * whole - wanted * filled).abs() < @rules.lot * whole
+  if not block.is_resent {
+    (whole, filled) = (block.wanted.values().sum(), block.got.values().sum())
+    for id, wanted in block.wanted {
+      expect (block.got[id] * whole - wanted * filled).abs() < @rules.lot * whole
+    }
   }
+
+  expect ids.map(id => @accounts[id].shares / @rules.lot)
+    == after_piece(ordered, held, shares / @rules.lot)
+}
+
+// The lots that a block's orders hold once a piece has been handed out, one lot at a time.
+pub fn after_piece(ordered: [Int], held: [Int], piece: Int) -> List<Int> {
+  (whole, bought) = (ordered.sum(), held.sum() + piece)
+  var lots = copy held
+  for _ in 0..piece {
+    below =
+      List.filled_by(lots.size, at => at).filter(at => lots[at] * whole < ordered[at] * bought)
+    next = below.min_by(at => (((lots[at] + 1) * whole).ceil_div(ordered[at]), at))
+      else panic("someone is below their share")
+    lots[next] += 1
+  }
+
+  lots
 }
 
 fn Audit.close(edit self, block_id: Str, ending: Str) {

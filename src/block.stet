@@ -64,6 +64,25 @@ pub spec fn is_charged_as_allocated(
   }
 }
 
+// A member's exact share is its part of all that the members ordered, times all that they've
+// bought, in any block. It gets no lot once it has that, and isn't lifted above it while another is
+// a whole lot short.
+pub spec fn is_divided_fairly(before: [Purchase], after: [Purchase]) -> Bool {
+  ordered = after.sum(member => member.order.lots)
+  bought = after.sum(member => member.filled_lots)
+  is_anyone_a_lot_short = any member in after {
+    (member.filled_lots + 1) * ordered <= member.order.lots * bought
+  }
+
+  after.size == before.size and every at, member in after {
+    if member.filled_lots > before[at].filled_lots {
+      (member.filled_lots - 1) * ordered < member.order.lots * bought
+        and not (is_anyone_a_lot_short
+          and member.filled_lots * ordered > member.order.lots * bought)
+    }
+  }
+}
+
 // Asks for all that the members still need, at the lowest of their limits.
 pub fn Block.new(
   id: BlockId,
@@ -108,6 +127,8 @@ pub fn Block.allocate(edit self, fill: Fill) -> List<Allocation> {
   claim if succeeds {
     is_charged_as_allocated(old @members, @members, fill.price, result)
   }
+
+  claim if succeeds { is_divided_fairly(old @members, @members) }
 
   // Together they gain exactly the fill.
   claim if succeeds {

@@ -9,6 +9,7 @@ part proofs/desk
 import ./batch { Batch, Percent }
 import ./block {
   Allocation, Block, BlockId, Ending, Fill, Ticket, can_form_block, is_charged_as_allocated,
+  is_divided_fairly,
 }
 import ./orders {
   Count, Finished, Order, Outcome, Purchase, Sgd, cents_in, copies_in, count_with_id, shares_in,
@@ -291,6 +292,7 @@ pub fn Desk.record_fill(edit self, id: BlockId, fill: Fill) -> List<Allocation> 
       block.ticket.id == id
         and @broker_shares == old @broker_shares + fill.lots * block.ticket.stock.lot_size
         and is_charged_as_allocated(block.members, @blocks[place].members, fill.price, result)
+        and is_divided_fairly(block.members, @blocks[place].members)
         and keeps_its_proportions(block, @blocks[place], fill)
     }
   }
