@@ -1,15 +1,14 @@
 # Notes
 
 ## Open questions
-SPEC.md doesn't settle these. Each has the answer that the program gives today.
-- **Must fairness carry over when a cancellation sends a block again?** It doesn't: proportions start afresh in each block, so an order can be off by up to a lot for each, and usually the same way. With orders for 10,000 and 400 shares, and twelve for 2,000 that were canceled 100ms apart, one run filled 6,700 of the first and none of the second. Carrying the shortfall over would be fairer across blocks, but would loosen rule 5 within each.
+None.
 
 ## Rules that must always hold
 1. The shares and cents given to portfolios add up to exactly what the broker filled.
 2. No portfolio pays more than its own limit for any share.
 3. An order that arrived after a block was sent gets none of that block, and never joins its remainders.
 4. Shares are given in whole lots, and nobody gets more than they ordered.
-5. However a block's fills are cut up, each order is always less than one lot from its exact proportion of them.
+5. No order is given a lot once it has its exact share. If a piece leaves any order a whole lot or more short, that piece has lifted no order above its exact share. In a block that's sent for the first time, each order is always less than one lot from its exact share, however the fills are cut up.
 6. No order is lost: every share ordered is reported as filled or unfilled, and canceling one order doesn't end another.
 7. The broker never has more blocks at once than it can handle.
 8. A cancellation takes effect: the order ends at once or with its block, and is never sent again.
@@ -26,7 +25,8 @@ SPEC.md doesn't settle these. Each has the answer that the program gives today.
 - An order that's being canceled shares in its block's late fills. Otherwise an adviser could pass a bad price on to the other portfolios.
 - Canceling an order that has all its shares still cancels its block, if that's open.
 - `cancel ID PORTFOLIO` acts as `cancel ID` if the order is that portfolio's. Otherwise it's refused, even if the order has finished. Plain `cancel ID` checks no owner.
-- An odd lot goes to the order whose next lot falls due soonest, which tends to be a larger one. In a tie, it goes to the earlier order.
+- An order's exact share is its full ordered size, over the full sizes of all the orders in its present block, times all that those orders have bought, counting earlier blocks and the whole piece being divided. An order that has all its shares isn't sent again, so it no longer counts.
+- Each lot of a piece goes in turn to the order, among those below their exact share, whose next lot falls due soonest, which tends to be a larger one. A lot falls due at the first whole number of lots bought that brings the order's exact share up to it. A tie goes to the earlier order. No lot is taken back, so catching up may take several pieces.
 - An order pays the price of each piece that it shares in, not the block's average. There are no fees.
 - When a block expires, its orders end with their remainders unfilled. They aren't sent again.
 - An order that fills completely while its cancellation is pending counts as filled. Canceling a finished order isn't an error, but canceling an unknown one is.

@@ -5,7 +5,7 @@ import ./orders {
   Count, Order, Price, Purchase, Sgd, Stock, cents_in, copies_in, count_with_id, shares_in,
   shares_of, worth_in,
 }
-import ./split { Split }
+import ./split { Part, Split, is_fair }
 
 pub type BlockId = distinct Int
 
@@ -35,11 +35,16 @@ pub type Block {
   claim every member in @members {
     @ticket.limit <= member.order.limit and member.order.stock == @ticket.stock
   }
-  // The split gives each member just what it still needs.
-  claim @split.parts.size == @members.size and @split.wanted == @ticket.lots
-  claim every at, member in @members {
-    member.order.lots - member.filled_lots == @split.parts[at].wanted - @split.parts[at].given
+  // The split goes by each member's full size and all that it has bought, in any block.
+  claim are_parts_for(@split.parts, @members) and @split.wanted - @split.carried == @ticket.lots
+  // A block that's sent for the first time keeps the split's one-lot bound.
+  claim if @ticket.first_id == @ticket.id { @split.carried == 0 }
+
+spec fn are_parts_for(parts: [Part], members: [Purchase]) -> Bool {
+  parts.size == members.size and every at, member in members {
+    parts[at].wanted == member.order.lots and parts[at].given == member.filled_lots
   }
+}
 
 pub spec fn can_form_block(stock: Stock, members: [Purchase]) -> Bool {
   members.size > 0 and every member in members {
@@ -91,16 +96,23 @@ pub fn Block.new(
   take members: List<Purchase>,
 ) -> Block {
   proved require can_form_block(stock, members) and worth_in(members) <= Int.max_value()
+  proved require first_id != id or every member in members { member.filled_lots == 0 }
   claim result.ticket.lots * result.ticket.stock.lot_size <= worth_in(result.members)
-  claim result.members == old members and result.split.given == 0
+  claim result.members == old members and result.split.given == result.split.carried
   claim result.ticket.id == id and result.ticket.first_id == first_id
   claim any member in result.members { member.order.limit == result.ticket.limit }
 
   proof needs_no_more_than_its_worth(members, stock.lot_size)
   strictest = members.min_by(member => member.order.limit) else panic("a block has a member")
   limit = strictest.order.limit
-  split = Split.new(members.map(member => member.unfilled_lots()))
-  Block { ticket: Ticket { id, first_id, stock, lots: split.wanted, limit }, members, split }
+  parts = members.map(member => Part { wanted: member.order.lots, given: member.filled_lots })
+  proof totals_match(parts, members)
+  split = Split.new(parts)
+  Block {
+    ticket: Ticket { id, first_id, stock, lots: split.wanted - split.given, limit },
+    members,
+    split,
+  }
 }
 
 pub fn Block.unfilled_lots(self) -> Int { @split.wanted - @split.given }
@@ -120,9 +132,6 @@ pub fn Block.allocate(edit self, fill: Fill) -> List<Allocation> {
   }
 
   claim worth_in(@members) == worth_in(old @members)
-
-  // So are the proportions that it divides by.
-  claim every at, part in @split.parts { part.wanted == (old @split).parts[at].wanted }
 
   claim if succeeds {
     is_charged_as_allocated(old @members, @members, fill.price, result)
@@ -146,7 +155,9 @@ pub fn Block.allocate(edit self, fill: Fill) -> List<Allocation> {
   if fill.lots > @unfilled_lots() { fail BadFill.too_many_lots }
 
   gains = @split.divide(fill.lots)
-  charge(edit @members, gains, fill.price, @ticket.stock.lot_size)
+  allocations = charge(edit @members, gains, fill.price, @ticket.stock.lot_size)
+  proof members_are_treated_as_their_parts(old @split, @split, old @members, @members)
+  allocations
 }
 
 fn charge(

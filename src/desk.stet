@@ -69,6 +69,14 @@ pub type Desk {
   // The broker never has more blocks than it can handle.
   claim @blocks.size <= @policy.max_blocks
   claim every batch in @batches { can_form_block(batch.stock, batch.members) }
+  // Only remainders have bought anything, and their first block has been sent.
+  claim every batch in @batches {
+    if batch.first_id is some(first_id) {
+      Int(first_id) <= @last_block_id
+    } else {
+      every member in batch.members { member.filled_lots == 0 }
+    }
+  }
   // Each accepted id names one order, which is in one place.
   claim every id: Text {
     @waiting_count(id) + @sent_count(id) + @finished_count(id)
@@ -86,7 +94,9 @@ pub type Desk {
   claim every method except [cancel] { @canceling == old @canceling }
   claim every id in @canceling { @listings.has(id) and @waiting_count(id) == 0 }
   // Each block has a higher id than all before it, so a fill can't reach a later block's orders.
-  claim every block in @blocks { Int(block.ticket.id) <= @last_block_id }
+  claim every block in @blocks {
+    Int(block.ticket.first_id) <= Int(block.ticket.id) <= @last_block_id
+  }
   claim every second in 0..@blocks.size {
     every first in 0..second { @blocks[first].ticket.id < @blocks[second].ticket.id }
   }
@@ -240,7 +250,7 @@ pub fn Desk.send_next(edit self, now: Duration) -> Sent? {
       and sent.ticket == @blocks[@blocks.size - 1].ticket
       and sent.ticket.first_id == ((old @batches)[0].first_id else sent.ticket.id)
       and (old @batches)[0].members == @blocks[@blocks.size - 1].members
-      and @blocks[@blocks.size - 1].split.given == 0
+      and @blocks[@blocks.size - 1].unfilled_lots() == sent.ticket.lots
   } else {
     identical(self, old self)
   }
@@ -293,7 +303,8 @@ pub fn Desk.record_fill(edit self, id: BlockId, fill: Fill) -> List<Allocation> 
         and @broker_shares == old @broker_shares + fill.lots * block.ticket.stock.lot_size
         and is_charged_as_allocated(block.members, @blocks[place].members, fill.price, result)
         and is_divided_fairly(block.members, @blocks[place].members)
-        and keeps_its_proportions(block, @blocks[place], fill)
+        and @blocks[place].ticket == block.ticket
+        and @blocks[place].split.given == block.split.given + fill.lots
     }
   }
 
@@ -301,7 +312,7 @@ pub fn Desk.record_fill(edit self, id: BlockId, fill: Fill) -> List<Allocation> 
   claim succeeds == any block in old @blocks {
     block.ticket.id == id
       and fill.price <= block.ticket.limit
-      and block.split.given + fill.lots <= block.ticket.lots
+      and block.split.given - block.split.carried + fill.lots <= block.ticket.lots
   }
 
   claim if fails { identical(self, old self) }
@@ -322,14 +333,6 @@ pub fn Desk.record_fill(edit self, id: BlockId, fill: Fill) -> List<Allocation> 
   @broker_shares += shares
   @broker_cost += fill.price * shares
   allocations
-}
-
-// The one-lot bound is measured from when the block was sent, so no fill may start it afresh.
-spec fn keeps_its_proportions(before: Block, after: Block, fill: Fill) -> Bool {
-  after.ticket == before.ticket
-    and after.split.given == before.split.given + fill.lots
-    and after.split.parts.size == before.split.parts.size
-    and every at, part in after.split.parts { part.wanted == before.split.parts[at].wanted }
 }
 
 // An order that has been sent stays in its block, and shares in its fills, until the block closes.

@@ -2,51 +2,83 @@
 //
 // Rounding each piece by itself would let the same order win the odd lot every time. So this rounds
 // the running totals, by Balinski and Young's quota method, which never has to take a lot back.
+//
+// Remainders bring their totals with them. Without the orders that left, some parts may be ahead of
+// their exact shares, and then the others catch up as the pieces allow.
 part proofs/split
 
-// One order's part of a block, in lots.
+// One order's full size and all that it has been given, in lots.
 pub data Part { wanted: Int, given: Int }
 
-pub type Split { pub readonly parts: List<Part>, pub readonly wanted: Int, pub readonly given: Int }
+pub type Split {
+  pub readonly parts: List<Part>,
+  pub readonly wanted: Int,
+  pub readonly given: Int,
+  // How much of `given` came from earlier blocks.
+  pub readonly carried: Int,
+}
   claim @wanted == @parts.sum(part => part.wanted) and @given == @parts.sum(part => part.given)
-  claim 0 <= @given <= @wanted and @wanted > 0
+  claim 0 <= @carried <= @given <= @wanted and @wanted > 0
   claim every part in @parts { 0 <= part.given <= part.wanted and part.wanted > 0 }
-  // Each part is less than one lot from its exact share, part.wanted * @given / @wanted.
-  claim every part in @parts {
-    -@wanted < part.given * @wanted - part.wanted * @given < @wanted
+  // If it began with nothing, each part is less than one lot from its exact share, which is
+  // part.wanted * @given / @wanted.
+  claim if @carried == 0 {
+    every part in @parts {
+      -@wanted < part.given * @wanted - part.wanted * @given < @wanted
+    }
   }
   // That can be kept up, however much more is filled.
-  claim every later in @given..@wanted + 1 { can_cover(@parts, later, @wanted) }
+  claim if @carried == 0 {
+    every later in @given..@wanted + 1 { can_cover(@parts, later, @wanted) }
+  }
 
 // The fewest lots that a part may hold when `filled` of the block's `whole` are filled.
 spec fn least_fair(part: Part, filled: Int, whole: Int) -> Int {
   if whole > 0 { max(part.given, part.wanted * filled / whole) } else { part.given }
 }
 
-spec fn can_cover(parts: [Part], filled: Int, whole: Int) -> Bool {
-  parts.sum(part => least_fair(part, filled, whole)) <= filled
+spec fn least_total(parts: [Part], filled: Int, whole: Int) -> Int {
+  parts.sum(part => least_fair(part, filled, whole))
 }
 
-pub fn Split.new(wants: [Int]) -> Split {
-  proved require wants.size > 0 and every wanted in wants { wanted > 0 }
-  proved require wants.sum() <= Int.max_value()
-  claim result.parts == wants.map(wanted => Part { wanted, given: 0 })
-  claim result.wanted == wants.sum() and result.given == 0
+spec fn can_cover(parts: [Part], filled: Int, whole: Int) -> Bool {
+  least_total(parts, filled, whole) <= filled
+}
 
-  parts = wants.map(wanted => Part { wanted, given: 0 })
-  whole = wants.sum()
-  prove every later in 0..whole + 1 { can_cover(parts, later, whole) } by {
+// No part got a lot once it had its exact share, or went above that while any is a whole lot short.
+pub spec fn is_fair(before: [Part], after: [Part], filled: Int, whole: Int) -> Bool {
+  is_anyone_a_lot_short = any part in after { is_due(part, filled, whole) }
+  after.size == before.size and every at, part in after {
+    if part.given > before[at].given {
+      (part.given - 1) * whole < part.wanted * filled
+        and not (is_anyone_a_lot_short and part.given * whole > part.wanted * filled)
+    }
+  }
+}
+
+pub fn Split.new(take parts: List<Part>) -> Split {
+  proved require parts.size > 0 and every part in parts { 0 <= part.given < part.wanted }
+  proved require parts.sum(part => part.wanted) <= Int.max_value()
+  claim result.parts == old parts and result.carried == result.given < result.wanted
+
+  proof sum_le(parts, part => part.given + 1, part => part.wanted)
+  whole = parts.sum(part => part.wanted)
+  given = parts.sum(part => part.given)
+  prove every later in 0..whole + 1 {
+    if given == 0 { can_cover(parts, later, whole) }
+  } by {
     covered_if_nothing_falls_due(parts, 0, later, whole)
   }
 
-  Split { parts, wanted: whole, given: 0 }
+  Split { parts, wanted: whole, given, carried: given }
 }
 
 // Divides one more piece, and returns how many of its lots each part gets.
 pub fn Split.divide(edit self, lots: Int) -> List<Int> {
   proved require 0 <= lots <= @wanted - @given
   claim result.sum() == lots and @given == old @given + lots and @wanted == old @wanted
-  claim result.size == @parts.size == (old @parts).size
+  claim result.size == @parts.size == (old @parts).size and @carried == old @carried
+  claim is_fair(old @parts, @parts, @given, @wanted)
   claim every at, gain in result {
     gain >= 0
       and @parts[at].given == (old @parts)[at].given + gain
@@ -54,18 +86,14 @@ pub fn Split.divide(edit self, lots: Int) -> List<Int> {
   }
 
   filled = @given + lots
-  var parts = with_whole_lots(@parts, filled, @wanted)
+  level = covered_level(@parts, filled, @wanted)
+  var parts = with_whole_lots(@parts, level, @wanted)
   spec rounded_down = parts
+  proof odd_lots_have_takers(@parts, rounded_down, level, filled, @wanted)
   give_odd_lots(edit parts, filled, @wanted)
-  prove every later in filled..@wanted + 1 { can_cover(parts, later, @wanted) } by {
-    whole_lots_keep_cover(@parts, rounded_down, filled, later, @wanted)
-    odd_lots_keep_cover(rounded_down, parts, filled, later, @wanted)
-  }
-
-  prove every at, part in parts {
-    part.given <= part.wanted and -@wanted < part.given * @wanted - part.wanted * filled < @wanted
-  } by {
-    stays_within_a_lot(@parts[at], rounded_down[at], part, @given, filled, @wanted)
+  proof piece_is_fair(@parts, rounded_down, parts, level, filled, @wanted)
+  proof if @carried == 0 {
+    keeps_the_bound(@parts, rounded_down, parts, @given, filled, @wanted)
   }
 
   var gains = List<Int>()
@@ -80,6 +108,45 @@ pub fn Split.divide(edit self, lots: Int) -> List<Int> {
   gains
 }
 
+// The highest total, up to `filled`, at which `filled` lots can cover all that has fallen due. It's
+// less than `filled` only while some part is catching up. A piece can be far too large to hand out
+// lot by lot, so this searches by halves.
+fn covered_level(parts: [Part], filled: Int, whole: Int) -> Int {
+  proved require are_parts_of(parts, whole) and parts.sum(part => part.given) <= filled <= whole
+  claim is_covered_level(parts, result, filled, whole)
+  claim if can_cover(parts, filled, whole) { result == filled }
+
+  if lots_due(parts, filled, whole) <= filled { return filled }
+
+  var covered = 0, uncovered = filled
+  while uncovered - covered > 1 {
+    invariant 0 <= covered < uncovered <= filled
+    invariant least_total(parts, covered, whole) <= filled < least_total(parts, uncovered, whole)
+
+    middle = covered + (uncovered - covered) / 2
+    if lots_due(parts, middle, whole) <= filled { covered = middle } else { uncovered = middle }
+  }
+
+  covered
+}
+
+fn lots_due(parts: [Part], level: Int, whole: Int) -> Int {
+  proved require are_parts_of(parts, whole) and 0 <= level <= whole
+  claim result == least_total(parts, level, whole)
+
+  prove every part in parts { 0 <= least_fair(part, level, whole) <= part.wanted }
+  proof sum_le(parts, part => least_fair(part, level, whole), part => part.wanted)
+  parts.sum(part => part.lots_due(level, whole))
+}
+
+// Its exact share of `level`, rounded down, or what it has if that's more.
+fn Part.lots_due(self, level: Int, whole: Int) -> Int {
+  proved require 0 <= level <= whole and whole > 0
+  claim result == least_fair(self, level, whole)
+
+  max(@given, Int(i128(@wanted) * level / whole))
+}
+
 // Brings each part up to its exact share of `filled`, rounded down.
 fn with_whole_lots(parts: [Part], filled: Int, whole: Int) -> List<Part> {
   proved require 0 <= filled <= whole and whole > 0
@@ -87,24 +154,17 @@ fn with_whole_lots(parts: [Part], filled: Int, whole: Int) -> List<Part> {
   claim result.sum(part => part.wanted) == parts.sum(part => part.wanted)
   claim result.sum(part => part.given) == parts.sum(part => least_fair(part, filled, whole))
 
-  parts.map(part => Part {
-    ..part,
-    given: max(part.given, Int(i128(part.wanted) * filled / whole)),
-  })
+  parts.map(part => Part { ..part, given: part.lots_due(filled, whole) })
 }
 
 // Gives what rounding down left over to parts that are below their exact share, one lot each. Those
 // whose next lot falls due soonest go first, so that later pieces can always cover what's due.
 fn give_odd_lots(edit parts: List<Part>, filled: Int, whole: Int) {
-  proved require is_rounded_down(parts, filled, whole) and parts.sum(part => part.given) <= filled
+  proved require are_parts_of(parts, whole) and has_takers(parts, filled, whole)
   claim got_odd_lots(old parts, parts, filled, whole)
 
   odd_lots = filled - parts.sum(part => part.given)
   line = line_for_odd_lots(parts, filled, whole)
-
-  // There's always someone to take each one.
-  prove odd_lots <= line.size by { enough_are_short(parts, filled, whole) }
-
   for served in 0..odd_lots {
     invariant parts.sum(part => part.wanted) == whole
     invariant parts.sum(part => part.given) == filled - odd_lots + served
@@ -120,7 +180,7 @@ fn give_odd_lots(edit parts: List<Part>, filled: Int, whole: Int) {
 // The positions of the parts that are below their exact share. In a tie, the earlier order is
 // first.
 fn line_for_odd_lots(parts: [Part], filled: Int, whole: Int) -> List<Int> {
-  proved require is_rounded_down(parts, filled, whole)
+  proved require are_parts_of(parts, whole)
   claim result.size == parts.count(part => is_short(part, filled, whole))
   claim every at in result { 0 <= at < parts.size and is_short(parts[at], filled, whole) }
   claim every at, part in parts {

@@ -1,4 +1,5 @@
-// Why the quota method always has enough lots to keep every part within one of its exact share.
+// Why every piece is divided fairly, and why a split that began with nothing always has enough lots
+// to keep every part within one of its exact share.
 part of split
 
 spec fn is_short(part: Part, filled: Int, whole: Int) -> Bool {
@@ -25,11 +26,23 @@ spec fn owed(part: Part, filled: Int, whole: Int) -> Int {
 spec fn are_parts_of(parts: [Part], whole: Int) -> Bool {
   whole > 0
     and whole == parts.sum(part => part.wanted)
-    and every part in parts { part.given >= 0 and part.wanted > 0 }
+    and every part in parts { 0 <= part.given <= part.wanted and 0 < part.wanted <= whole }
 }
 
 spec fn is_rounded_down(parts: [Part], filled: Int, whole: Int) -> Bool {
   are_parts_of(parts, whole) and every part in parts { not is_due(part, filled, whole) }
+}
+
+spec fn is_covered_level(parts: [Part], level: Int, filled: Int, whole: Int) -> Bool {
+  0 <= level <= filled
+    and least_total(parts, level, whole) <= filled
+    and (level == filled or least_total(parts, level + 1, whole) > filled)
+}
+
+// Each lot that's left over can go to a different part that's short.
+spec fn has_takers(parts: [Part], filled: Int, whole: Int) -> Bool {
+  odd_lots = filled - parts.sum(part => part.given)
+  filled <= whole and 0 <= odd_lots <= parts.count(part => is_short(part, filled, whole))
 }
 
 spec fn got_whole_lots(before: [Part], after: [Part], filled: Int, whole: Int) -> Bool {
@@ -157,5 +170,144 @@ proof fn odd_lots_keep_cover(before: [Part], after: [Part], filled: Int, later: 
     covered_if_nothing_falls_due(after, filled, later, whole)
   } else {
     needs_no_more(before, after, later, whole)
+  }
+}
+
+proof fn keeps_the_bound(
+  before: [Part],
+  rounded_down: [Part],
+  after: [Part],
+  earlier: Int,
+  filled: Int,
+  whole: Int,
+) {
+  require are_parts_of(before, whole), 0 <= earlier <= filled <= whole
+  require every part in before { part.given * whole - part.wanted * earlier < whole }
+  require every later in earlier..whole + 1 { can_cover(before, later, whole) }
+  require got_whole_lots(before, rounded_down, filled, whole),
+    is_rounded_down(rounded_down, filled, whole)
+  require got_odd_lots(rounded_down, after, filled, whole)
+  claim every later in filled..whole + 1 { can_cover(after, later, whole) } by {
+    whole_lots_keep_cover(before, rounded_down, filled, later, whole)
+    odd_lots_keep_cover(rounded_down, after, filled, later, whole)
+  }
+
+  claim every at, part in after { -whole < part.given * whole - part.wanted * filled < whole } by {
+    stays_within_a_lot(before[at], rounded_down[at], part, earlier, filled, whole)
+  }
+}
+
+// If the level is below `filled`, more lots fall due at the next one than are left over.
+proof fn odd_lots_have_takers(before: [Part], after: [Part], level: Int, filled: Int, whole: Int) {
+  require are_parts_of(before, whole),
+    is_covered_level(before, level, filled, whole),
+    filled <= whole
+  require got_whole_lots(before, after, level, whole), after.sum(part => part.wanted) == whole
+  require after.sum(part => part.given) == least_total(before, level, whole)
+  claim is_rounded_down(after, level, whole) and has_takers(after, filled, whole)
+  claim is_covered_level(after, level, filled, whole)
+
+  prove is_rounded_down(after, level, whole)
+
+  sum_same(after, part => least_fair(part, level, whole), part => part.given)
+  if level == filled {
+    enough_are_short(after, filled, whole)
+  } else {
+    needs_no_more(after, before, level + 1, whole)
+    prove every part in after {
+      least_fair(part, level + 1, whole) <= most_fair(part, filled, whole)
+    } by {
+      gains_at_most_one(part, level, filled, whole)
+    }
+
+    sum_le(
+      after,
+      part => least_fair(part, level + 1, whole),
+      part => most_fair(part, filled, whole),
+    )
+  }
+}
+
+proof fn gains_at_most_one(part: Part, level: Int, filled: Int, whole: Int) {
+  require 0 < part.wanted <= whole,
+    part.given >= 0,
+    0 <= level < filled,
+    not is_due(part, level, whole)
+  claim least_fair(part, level + 1, whole)
+    == part.given + if is_due(part, level + 1, whole) { 1 } else { 0 }
+  claim is_due(part, level + 1, whole) == (due(part, whole) <= level + 1)
+  claim if is_due(part, level + 1, whole) {
+    is_due(part, filled, whole) and is_short(part, filled, whole)
+  }
+}
+
+// If an odd lot went to a part that wasn't yet due, that next level would have been covered too.
+proof fn only_due_lots_are_given(
+  before: [Part],
+  after: [Part],
+  level: Int,
+  filled: Int,
+  whole: Int,
+) {
+  require is_rounded_down(before, level, whole), is_covered_level(before, level, filled, whole)
+  require level < filled, got_odd_lots(before, after, filled, whole)
+  claim every at, part in after {
+    part.given == before[at].given or is_due(before[at], filled, whole)
+  }
+
+  prove every part in before {
+    least_fair(part, level + 1, whole)
+        == part.given + (if is_due(part, level + 1, whole) { 1 } else { 0 })
+      and is_due(part, level + 1, whole) == (due(part, whole) <= level + 1)
+      and if is_due(part, level + 1, whole) {
+        is_due(part, filled, whole) and is_short(part, filled, whole)
+      }
+  } by {
+    gains_at_most_one(part, level, filled, whole)
+  }
+
+  if any at, part in after {
+    part.given > before[at].given and not is_due(before[at], level + 1, whole)
+  } {
+    prove every at, part in after { least_fair(before[at], level + 1, whole) <= part.given }
+    covers_the_level(before, after, level + 1, whole)
+  }
+}
+
+proof fn covers_the_level(before: [Part], after: [Part], level: Int, whole: Int) {
+  require after.size == before.size
+  require every at, part in after { least_fair(before[at], level, whole) <= part.given }
+  claim least_total(before, level, whole) <= after.sum(part => part.given)
+
+  if after.size > 0 {
+    covers_the_level(before[..before.size - 1], after[..after.size - 1], level, whole)
+  }
+}
+
+proof fn piece_is_fair(
+  before: [Part],
+  rounded_down: [Part],
+  after: [Part],
+  level: Int,
+  filled: Int,
+  whole: Int,
+) {
+  require are_parts_of(before, whole), got_whole_lots(before, rounded_down, level, whole)
+  require is_rounded_down(rounded_down, level, whole),
+    is_covered_level(rounded_down, level, filled, whole)
+  require got_odd_lots(rounded_down, after, filled, whole)
+  claim is_fair(before, after, filled, whole)
+
+  prove every at, part in rounded_down {
+    part.given == before[at].given or part.given * whole <= part.wanted * filled
+  }
+
+  if level == filled {
+    prove every part in after { not is_due(part, filled, whole) }
+  } else {
+    only_due_lots_are_given(rounded_down, after, level, filled, whole)
+    prove every at, part in after {
+      part.given == before[at].given or part.given * whole <= part.wanted * filled
+    }
   }
 }
