@@ -44,7 +44,7 @@ These hold in the worker's books for any sequence of orders, cancellations and f
 - The orders' shares and cents add up to exactly the fills that were recorded from the broker. A fill is recorded if, and only if, its block is open and its price and size are within the block's.
 - Each order pays a piece's price for just the shares that it gained from that piece, and those gains are the allocations that go to be printed. Nothing else changes an order's shares or cost, and a result is final.
 - No order is charged a price above its own limit, for any piece. A block goes out at the lowest of its orders' limits.
-- A block that has been sent never takes in another order, nor do its remainders, and its fills reach only its own orders. No two blocks have the same number.
+- Neither a block that has been sent nor its remainders ever take in another order, and its fills reach only its own orders. No two blocks have the same number.
 - Orders get whole lots, and never more than they asked for.
 - No order is given a lot once it has its exact share, which goes by the full sizes of its block's orders and all that they've bought, in any block. A piece that leaves any order a whole lot or more short has lifted no order above its exact share. No lot is ever taken back.
 - In a block that's sent for the first time, each order is less than one lot from its exact share after every fill. In one that's sent again, an order can be further off until it has caught up.

@@ -106,7 +106,6 @@ pub fn Block.new(
   strictest = members.min_by(member => member.order.limit) else panic("a block has a member")
   limit = strictest.order.limit
   parts = members.map(member => Part { wanted: member.order.lots, given: member.filled_lots })
-  proof totals_match(parts, members)
   split = Split.new(parts)
   Block {
     ticket: Ticket { id, first_id, stock, lots: split.wanted - split.given, limit },

@@ -12,16 +12,6 @@ proof fn needs_no_more_than_its_worth(members: [Purchase], lot_size: Count) {
   }
 }
 
-proof fn totals_match(parts: [Part], members: [Purchase]) {
-  require are_parts_for(parts, members)
-  claim parts.sum(part => part.wanted) == members.sum(member => member.order.lots)
-  claim parts.sum(part => part.given) == members.sum(member => member.filled_lots)
-
-  if parts.size > 0 {
-    totals_match(parts[..parts.size - 1], members[..members.size - 1])
-  }
-}
-
 proof fn members_are_treated_as_their_parts(
   old_split: Split,
   new_split: Split,
@@ -31,6 +21,4 @@ proof fn members_are_treated_as_their_parts(
   require are_parts_for(old_split.parts, before), are_parts_for(new_split.parts, after)
   require is_fair(old_split.parts, new_split.parts, new_split.given, new_split.wanted)
   claim is_divided_fairly(before, after)
-
-  totals_match(new_split.parts, after)
 }

@@ -216,28 +216,7 @@ proof fn odd_lots_have_takers(before: [Part], after: [Part], level: Int, filled:
     needs_no_more(after, before, level + 1, whole)
     prove every part in after {
       least_fair(part, level + 1, whole) <= most_fair(part, filled, whole)
-    } by {
-      gains_at_most_one(part, level, filled, whole)
     }
-
-    sum_le(
-      after,
-      part => least_fair(part, level + 1, whole),
-      part => most_fair(part, filled, whole),
-    )
-  }
-}
-
-proof fn gains_at_most_one(part: Part, level: Int, filled: Int, whole: Int) {
-  require 0 < part.wanted <= whole,
-    part.given >= 0,
-    0 <= level < filled,
-    not is_due(part, level, whole)
-  claim least_fair(part, level + 1, whole)
-    == part.given + if is_due(part, level + 1, whole) { 1 } else { 0 }
-  claim is_due(part, level + 1, whole) == (due(part, whole) <= level + 1)
-  claim if is_due(part, level + 1, whole) {
-    is_due(part, filled, whole) and is_short(part, filled, whole)
   }
 }
 
@@ -262,25 +241,12 @@ proof fn only_due_lots_are_given(
       and if is_due(part, level + 1, whole) {
         is_due(part, filled, whole) and is_short(part, filled, whole)
       }
-  } by {
-    gains_at_most_one(part, level, filled, whole)
   }
 
   if any at, part in after {
     part.given > before[at].given and not is_due(before[at], level + 1, whole)
   } {
     prove every at, part in after { least_fair(before[at], level + 1, whole) <= part.given }
-    covers_the_level(before, after, level + 1, whole)
-  }
-}
-
-proof fn covers_the_level(before: [Part], after: [Part], level: Int, whole: Int) {
-  require after.size == before.size
-  require every at, part in after { least_fair(before[at], level, whole) <= part.given }
-  claim least_total(before, level, whole) <= after.sum(part => part.given)
-
-  if after.size > 0 {
-    covers_the_level(before[..before.size - 1], after[..after.size - 1], level, whole)
   }
 }
 
@@ -298,16 +264,7 @@ proof fn piece_is_fair(
   require got_odd_lots(rounded_down, after, filled, whole)
   claim is_fair(before, after, filled, whole)
 
-  prove every at, part in rounded_down {
-    part.given == before[at].given or part.given * whole <= part.wanted * filled
-  }
-
-  if level == filled {
-    prove every part in after { not is_due(part, filled, whole) }
-  } else {
+  if level < filled {
     only_due_lots_are_given(rounded_down, after, level, filled, whole)
-    prove every at, part in after {
-      part.given == before[at].given or part.given * whole <= part.wanted * filled
-    }
   }
 }
