@@ -4,8 +4,8 @@
 None.
 
 ## Rules that must always hold
-1. The shares and cents given to portfolios add up to exactly what the broker filled.
-2. No portfolio pays more than its own limit for any share.
+1. The portfolios' shares and costs add up to exactly what the broker filled, and their fees to exactly what it charged.
+2. No order's cost is more than its shares at its own limit, and no piece bought above that limit goes into its average.
 3. An order that arrived after a block was sent gets none of that block, and never joins its remainders.
 4. Shares are given in whole lots, and nobody gets more than they ordered.
 5. No order is given a lot once it has its exact share. If a piece leaves any order a whole lot or more short, that piece has lifted no order above its exact share. In a block that's sent for the first time, each order is always less than one lot from its exact share, however the fills are cut up.
@@ -16,6 +16,7 @@ None.
 10. One request to stop always gets a whole statement, even if it's delivered twice.
 11. A cancellation that names the wrong portfolio changes nothing.
 12. Someone else's cancellation never moves an order's expiry.
+13. Orders that end as the same block closes pay the same for each share. Each one's cost, and each one's fee, is less than a cent from its exact part of what was divided.
 
 ## Other rules
 - Every order is a purchase. Prices are in whole cents, so a limit such as 0.205 is refused, and one lot size holds for the whole run.
@@ -27,7 +28,14 @@ None.
 - `cancel ID PORTFOLIO` acts as `cancel ID` if the order is that portfolio's. Otherwise it's refused, even if the order has finished. Plain `cancel ID` checks no owner.
 - An order's exact share is its full ordered size, over the full sizes of all the orders in its present block, times all that those orders have bought, counting earlier blocks and the whole piece being divided. An order that has all its shares isn't sent again, so it no longer counts.
 - Each lot of a piece goes in turn to the order, among those below their exact share, whose next lot falls due soonest, which tends to be a larger one. A lot falls due at the first whole number of lots bought that brings the order's exact share up to it. A tie goes to the earlier order. No lot is taken back, so catching up may take several pieces.
-- An order pays the price of each piece that it shares in, not the block's average. There are no fees.
+- Whenever a block closes, for any reason, its orders' costs are added up, counting earlier blocks, and divided again in proportion to the shares that each holds. Their earlier fees and the broker's new charge are divided in the same way, separately.
+- In each division, every part is rounded down to a cent. The odd cents go one each to the orders that lost the largest fractions, and a tie goes to the earlier order. An order with no shares pays nothing.
+- An order that ends keeps its cost and fee for good. One that goes on carries them into its next block, or ends with them if it's canceled before that's sent.
+- A first block and every block that carries its remainders are one trade. Separate first blocks are separate trades, even for one symbol.
+- The fee due on a trade is `--fee` percent of all that it has spent, to the nearest cent with a half going up. That's raised to `--min-fee`, and then cut to the amount spent. Whenever a block closes, the broker charges the fee due, less what it has already charged that trade.
+- A limit is on the price alone. The fee comes on top, and is never counted in a cost, an average or what the run's orders are worth.
+- A `priced` line follows a block's `closed` line if its orders hold any shares, even if it bought none itself. Its average has four decimals, to the nearest with a half going up.
+- `--fee` is from 0 to 100 with up to four decimals, and `--min-fee` is 0 or more in whole cents. Any other value, or one with an exponent, is a bad option. They're read as a limit is, so zeros after the last decimal don't count, and an amount has to be under 2^63 cents.
 - When a block expires, its orders end with their remainders unfilled. They aren't sent again.
 - An order that fills completely while its cancellation is pending counts as filled. Canceling a finished order isn't an error, but canceling an unknown one is.
 - Trading goes on while the output waits for its reader, and so do cancellations. Once 100,000 more lines are waiting, no more input is read, but a signal still cancels everything. A full standard error pauses the whole program, with its broker.
