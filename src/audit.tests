@@ -7,7 +7,14 @@ import ./sessions { Line, Request, Rules, Session, two_places }
 pub data Dealing { symbol: Text, shares: Int, limit: Int, pieces: List<Piece> }
 pub data Piece { shares: Int, price: Int }
 
-data Account { request: Request, shares: Int = 0, cents: Int = 0, is_finished: Bool = false }
+data Account {
+  request: Request,
+  shares: Int = 0,
+  cents: Int = 0,
+  // The highest price that has gone into its cost, even from another order's piece.
+  dearest: Int = 0,
+  is_finished: Bool = false,
+}
 
 // Orders that wait to be sent together, and the earliest time that they may be. Only remainders
 // have been sent before.
@@ -198,6 +205,7 @@ fn Audit.fill(edit self, block_id: Str, shares: Int, price: Int, parts: [Text]) 
     expect 0 < gain <= account.unfilled() and gain % @rules.lot == 0
     account.shares += gain
     account.cents += gain * price
+    account.dearest = max(account.dearest, price)
     block.got[id] += gain
     allocated += gain
   }
@@ -236,6 +244,7 @@ fn Audit.close(edit self, block_id: Str, ending: Str) {
   expect ending != "canceled" or block.wanted.any((id, _) => @canceled_ids.has(id))
   @check_life(@now - block.first_sent, ending)
   @owed.push_back("block {block_id} closed: {ending}")
+  @price(block_id, block.wanted.keys())
 
   var going_on = List<Text>()
   for id, _ in block.wanted {
@@ -255,6 +264,37 @@ fn Audit.close(edit self, block_id: Str, ending: Str) {
   }
 }
 
+fn Audit.price(edit self, block_id: Str, ids: [Text]) {
+  held = ids.map(id => @accounts[id].shares)
+  shares = held.sum()
+  if shares == 0 { return }
+
+  cents = ids.sum(id => @accounts[id].cents)
+  dearest = ids.map(id => @accounts[id].dearest).max() else panic("there are no orders")
+  costs = parts_of(cents, held)
+  for at, id in ids {
+    @accounts[id] = Account { ..@accounts[id], cents: costs[at], dearest }
+  }
+
+  average = (i128(cents) * 200 + shares) / (i128(shares) * 2)
+  dollars = "{average / 10_000}.{Int(average % 10_000).zero_pad(4)}"
+  divided = "{shares} shares, cost {two_places(cents)}"
+  @owed.push_back("block {block_id} priced: {divided}, average {dollars}")
+}
+
+// Rounds each order's part down, and then hands out the odd cents one at a time.
+pub fn parts_of(cents: Int, held: [Int]) -> List<Int> {
+  var parts = held.map(shares => Int(i128(cents) * shares / held.sum()))
+  var lost = held.map(shares => Int(i128(cents) * shares % held.sum()))
+  while parts.sum() < cents {
+    next = lost.find_where(fraction => fraction == lost.max()) else panic("there are no orders")
+    parts[next] += 1
+    lost[next] = 0
+  }
+
+  parts
+}
+
 // However often orders are sent again, they get their whole life, and at most one try more.
 fn Audit.check_life(self, age: Int, ending: Str) {
   // Printed times are rounded to a millisecond.
@@ -265,6 +305,9 @@ fn Audit.check_life(self, age: Int, ending: Str) {
 fn Audit.finish(edit self, id: Str, outcome: Str) {
   edit account = @accounts[id]
   account.is_finished = true
+  expect account.dearest <= account.request.limit
+  expect account.cents <= account.shares * account.request.limit
+
   bought = "{account.shares} shares, cost {two_places(account.cents)}"
   @owed.push_back("order {id} {outcome}: {bought}, {account.unfilled()} unfilled")
 }

@@ -2,9 +2,10 @@
 part proofs/block
 
 import ./orders {
-  Count, Order, Price, Purchase, Sgd, Stock, cents_in, copies_in, count_with_id, shares_in,
-  shares_of, worth_in,
+  Count, Order, Price, Purchase, Sgd, Stock, cents_in, copies_in, count_with_id, is_within,
+  shares_in, shares_of, worth_in,
 }
+import ./pricing { Pricing, is_priced, is_total_of }
 import ./split { Part, Split, is_fair }
 
 pub type BlockId = distinct Int
@@ -35,6 +36,8 @@ pub type Block {
   claim every member in @members {
     @ticket.limit <= member.order.limit and member.order.stock == @ticket.stock
   }
+  // So is all that they've bought so far, which makes it safe to average.
+  claim every member in @members { is_within(member, @ticket.limit) }
   // The split goes by each member's full size and all that it has bought, in any block.
   claim are_parts_for(@split.parts, @members) and @split.wanted - @split.carried == @ticket.lots
   // A block that's sent for the first time keeps the split's one-lot bound.
@@ -48,7 +51,9 @@ spec fn are_parts_for(parts: [Part], members: [Purchase]) -> Bool {
 
 pub spec fn can_form_block(stock: Stock, members: [Purchase]) -> Bool {
   members.size > 0 and every member in members {
-    member.order.stock == stock and member.filled_lots < member.order.lots
+    member.order.stock == stock
+      and member.filled_lots < member.order.lots
+      and every other in members { is_within(member, other.order.limit) }
   }
 }
 
@@ -193,4 +198,22 @@ fn charge(
 
 spec fn has_gained(before: Purchase, after: Purchase, lots: Int) -> Bool {
   after.order == before.order and after.filled_lots == before.filled_lots + lots
+}
+
+// Divides the members' costs again by the shares that each holds, and returns what was divided.
+pub fn Block.price(edit self) -> Pricing {
+  proved require worth_in(@members) <= Int.max_value()
+  claim is_total_of(result, old @members) and is_total_of(result, @members)
+  claim every member in @members { is_priced(member, result) }
+
+  // Nobody's shares change.
+  claim @ticket == old @ticket and @members.size == (old @members).size
+  claim every at, member in @members { has_gained((old @members)[at], member, 0) }
+
+  totals = Pricing.new(@members)
+  if totals.shares == 0 { return totals }
+
+  costs = pricing.divide(totals.cost, @members)
+  for at, cost in costs { @members[at].reprice(cost) }
+  totals
 }

@@ -12,7 +12,7 @@ test "a block asks for everyone's lots, at the lowest limit" {
     == Ticket { id: 1, first_id: 1, stock: stock(), lots: 40, limit: 38.40 }
 }
 
-test "each order pays each piece's own price" {
+test "until a block is priced, each order has its own pieces' cost" {
   var block = sample_block()
   expect block.allocate(Fill { lots: 8, price: 38.40 })
     == [Allocation { order_id: "a", shares: 600 }, Allocation { order_id: "b", shares: 200 }]
@@ -27,4 +27,15 @@ test "a fill outside the ticket is refused, and changes nothing" {
   expect block.allocate(Fill { lots: 1, price: 38.41 }) fails :over_limit
   expect block.allocate(Fill { lots: 41, price: 38.40 }) fails :too_many_lots
   expect block == sample_block()
+}
+
+test "pricing gives every share the same cost, whichever piece it came from" {
+  var block = sample_block()
+  expect block.price() == Pricing { shares: 0, cost: 0 } and block == sample_block()
+
+  _ = block.allocate(Fill { lots: 3, price: 38.40 })
+  _ = block.allocate(Fill { lots: 1, price: 38.00 })
+  expect block.members.map(member => member.cost) == [11_520.00, 3800.00]
+  expect block.price() == Pricing { shares: 400, cost: 15_320 }
+  expect block.members.map(member => member.cost) == [11_490.00, 3830.00]
 }

@@ -15,6 +15,7 @@ import ./orders {
   Count, Finished, Order, Outcome, Purchase, Sgd, cents_in, copies_in, count_with_id, shares_in,
   shares_of, worth_in, worth_of,
 }
+import ./pricing { Pricing, is_priced, is_total_of }
 
 pub data Policy { gather_time: Duration, band: Percent, max_blocks: Count }
 
@@ -124,8 +125,8 @@ pub type Desk {
   claim every method { (old @finished).is_prefix_of(@finished) }
   // An order ends only when it's canceled or a block closes.
   claim every method except [cancel, close_block] { @finished == old @finished }
-  // Only a fill changes an order's shares or cost.
-  claim every method except [submit, record_fill] {
+  // Only a fill changes an order's shares, and only that or its block's closing changes its cost.
+  claim every method except [submit, record_fill, close_block] {
     every one: Purchase { @exact_copies(one) == (old self).exact_copies(one) }
   }
 
@@ -439,12 +440,28 @@ fn find_order(members: [Purchase], order_id: Str) -> Int? {
   members.find_where(member => member.order.id == order_id)
 }
 
-// The broker will fill no more of this block. Any orders that aren't finished go to the front of
-// the line, so they get the room that it leaves.
-pub fn Desk.close_block(edit self, id: BlockId, ending: Ending) {
+// The broker will fill no more of this block, so its orders are priced. Any that aren't finished go
+// to the front of the line, so they get the room that it leaves.
+pub fn Desk.close_block(edit self, id: BlockId, ending: Ending) -> Pricing {
   claim succeeds == any block in old @blocks { block.ticket.id == id }
   claim every open in @blocks { (old @blocks).has(open) and open.ticket.id != id }
   claim every open in old @blocks { open.ticket.id == id or @blocks.has(open) }
+  claim if fails { identical(self, old self) }
+
+  // Its orders' totals are divided. Each has its part of them, whether it ends or goes on.
+  claim every closed in old @blocks {
+    if succeeds and closed.ticket.id == id { is_total_of(result, closed.members) }
+  }
+
+  claim if succeeds {
+    every done in @finished[(old @finished).size..] { is_priced(done.purchase, result) }
+  }
+
+  claim if succeeds and @batches != old @batches {
+    @batches.size > 0
+      and @batches[1..] == old @batches
+      and every member in @batches[0].members { is_priced(member, result) }
+  }
 
   // A canceled order ends with its block, and so does every order unless the block was canceled.
   claim every closed in old @blocks {
@@ -457,10 +474,16 @@ pub fn Desk.close_block(edit self, id: BlockId, ending: Ending) {
     }
   }
 
-  // No order ends but the block's own.
+  // No order ends or goes on but the block's own, and each has the shares that it had there.
   claim every closed in old @blocks {
     if closed.ticket.id == id {
-      every done in @finished[(old @finished).size..] { closed.members.has(done.purchase) }
+      every done in @finished[(old @finished).size..] { came_from(done.purchase, closed) }
+    }
+  }
+
+  claim every closed in old @blocks {
+    if closed.ticket.id == id and @batches.size > (old @batches).size {
+      every member in @batches[0].members { came_from(member, closed) }
     }
   }
 
@@ -474,7 +497,8 @@ pub fn Desk.close_block(edit self, id: BlockId, ending: Ending) {
 
   claim every one: Order { @copies(one) == (old self).copies(one) }
 
-  block = @blocks.remove(@find_block(id))
+  var block = @blocks.remove(@find_block(id))
+  totals = block.price()
   (ended, survivors) = sort_out(block.members, @canceling, ending)
   @finished.append(ended)
   prove every member in block.members {
@@ -491,6 +515,14 @@ pub fn Desk.close_block(edit self, id: BlockId, ending: Ending) {
   if survivors.size > 0 {
     Ticket { stock, first_id, .. } = block.ticket
     @batches.insert(0, Batch { stock, due: 0s, members: survivors, first_id })
+  }
+
+  totals
+}
+
+spec fn came_from(purchase: Purchase, block: Block) -> Bool {
+  any member in block.members {
+    member.order == purchase.order and member.filled_lots == purchase.filled_lots
   }
 }
 

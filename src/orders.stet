@@ -42,6 +42,11 @@ pub spec fn shares_of(purchase: Purchase) -> Int {
   purchase.filled_lots * purchase.order.stock.lot_size
 }
 
+// Its shares have cost it no more than this price each.
+pub spec fn is_within(purchase: Purchase, price: Price) -> Bool {
+  purchase.cost.units <= price.units * shares_of(purchase)
+}
+
 pub spec fn shares_in(purchases: [Purchase]) -> Int {
   purchases.sum(purchase => shares_of(purchase))
 }
@@ -78,8 +83,7 @@ pub fn Purchase.filled_shares(self) -> Int { @filled_lots * @order.stock.lot_siz
 
 pub fn Purchase.unfilled_shares(self) -> Int { @unfilled_lots() * @order.stock.lot_size }
 
-// This is the only way to charge a portfolio, so a cheap piece can't hide one that's over the
-// limit.
+// Each piece is checked here by itself, so a cheap one can't hide one that's over the limit.
 pub fn Purchase.add(edit self, lots: Int, price: Price) {
   proved require price <= @order.limit
   proved require 0 <= lots <= @order.lots - @filled_lots
@@ -88,4 +92,11 @@ pub fn Purchase.add(edit self, lots: Int, price: Price) {
 
   @filled_lots += lots
   @cost += price * (lots * @order.stock.lot_size)
+}
+
+pub fn Purchase.reprice(edit self, cost: Sgd) {
+  proved require 0 <= cost.units <= @order.limit.units * shares_of(self)
+  claim @order == old @order and @filled_lots == old @filled_lots and @cost == cost
+
+  @cost = cost
 }

@@ -3,7 +3,7 @@
 import queue
 import tasks
 import unix { SignalKind }
-import ./block { BlockId, Fill }
+import ./block { BlockId, Ending, Fill }
 import ./broker { Broker, Report }
 import ./desk { Desk, Policy }
 import ./feed { End, Message }
@@ -151,13 +151,7 @@ fn Worker.refuse(edit self, line_number: Int, reason: Str) {
 fn Worker.handle_report(edit self, report: Report) {
   match report {
     :filled(id, fill) => @record_fill(id, fill)
-    :closed(id, ending) => {
-      @desk.close_block(id, ending) catch _ {
-        panic("the broker closed a block that it didn't have")
-      }
-
-      @log("block {id} closed: {ending.name}")
-    }
+    :closed(id, ending) => @close_block(id, ending)
   }
 }
 
@@ -171,6 +165,18 @@ fn Worker.record_fill(edit self, id: BlockId, fill: Fill) {
   @log(
     "block {id} bought: {@desk.broker_shares - shares_before} at {fill.price}, for {parts.join(", ")}"
   )
+}
+
+fn Worker.close_block(edit self, id: BlockId, ending: Ending) {
+  pricing = @desk.close_block(id, ending) catch _ {
+    panic("the broker closed a block that it didn't have")
+  }
+
+  @log("block {id} closed: {ending.name}")
+  if pricing.shares > 0 {
+    divided = "{pricing.shares} shares, cost {pricing.cost}"
+    @log("block {id} priced: {divided}, average {pricing.average()}")
+  }
 }
 
 fn Worker.send_due_blocks(edit self) {

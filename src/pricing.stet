@@ -1,0 +1,54 @@
+// Gives a closing block's orders one price, by dividing all that they've paid among them again.
+import ./orders { Purchase, Sgd, cents_in, shares_in, shares_of, worth_in }
+
+// What was divided: all that a block's orders held as it closed, counting earlier blocks.
+pub data Pricing { shares: Int, cost: Sgd }
+
+pub spec fn is_total_of(pricing: Pricing, members: [Purchase]) -> Bool {
+  pricing.shares == shares_in(members) and pricing.cost.units == cents_in(members)
+}
+
+// The order's cost is its part of what was divided.
+pub spec fn is_priced(purchase: Purchase, pricing: Pricing) -> Bool {
+  is_part(purchase.cost.units, pricing.cost.units, shares_of(purchase), pricing.shares)
+}
+
+// It's less than a cent from amount * shares / all_shares, and nothing if there are no shares.
+pub spec fn is_part(part: Int, amount: Int, shares: Int, all_shares: Int) -> Bool {
+  if shares == 0 {
+    part == 0
+  } else {
+    -all_shares < part * all_shares - amount * shares < all_shares
+  }
+}
+
+pub fn Pricing.new(members: [Purchase]) -> Pricing {
+  proved require worth_in(members) <= Int.max_value()
+  claim is_total_of(result, members)
+
+  Pricing {
+    shares: members.sum(member => member.filled_shares()),
+    cost: members.sum(member => member.cost),
+  }
+}
+
+// The cost of one share, to four decimals. A Decimal(4) couldn't hold the highest prices.
+pub fn Pricing.average(self) -> Text {
+  proved require @shares > 0 and @cost >= 0
+
+  units = (i128(@cost.units) * 100).div_round(@shares, :half_up) else panic("there are shares")
+  "{units / 10_000}.{Int(units % 10_000).zero_pad(4)}"
+}
+
+// Divides the amount by the shares that each member holds. The odd cents go to those that lose the
+// largest fractions, and in a tie to the earlier order.
+pub fn divide(amount: Sgd, members: [Purchase]) -> List<Sgd> {
+  proved require shares_in(members) > 0 and amount >= 0
+  claim result.size == members.size and result.sum(part => part.units) == amount.units
+  claim every at, part in result {
+    is_part(part.units, amount.units, shares_of(members[at]), shares_in(members))
+  }
+
+  amount.split_by_weights(members.map(member => member.filled_shares()))
+    else panic("some member has shares")
+}
