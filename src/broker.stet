@@ -3,6 +3,7 @@ import queue
 import random { Rng }
 import tasks
 import ./block { BlockId, Ending, Fill, Ticket }
+import ./fees { Amount, Schedule, Trade }
 import ./orders { Count, Price, Sgd }
 
 pub data Settings {
@@ -12,12 +13,13 @@ pub data Settings {
   pace: Pace,
   // How long the dealers keep trying for a block's orders, however often they're sent again.
   block_life: Duration,
+  fees: Schedule = Schedule {},
 }
 
 pub type Pace = Duration where it > 0s, "must be more than 0s"
 
 // A block's fills are reported in order, and then it's closed, once.
-pub type Report = filled(BlockId, Fill) | closed(BlockId, Ending)
+pub type Report = filled(BlockId, Fill) | closed(BlockId, Ending, charge: Amount)
 
 // A checksum of the broker's purchases. It would wrap only if the desk sent more than it can count.
 pub data Totals { shares: Int = 0, cents: Int = 0 }
@@ -39,6 +41,7 @@ const placed = tasks.Notify.new()
 // The blocks that the broker has.
 pub type Book {
   capacity: Count,
+  fees: Schedule,
   unstarted: Deque<Ticket> = Deque(),
   // Whether each open block has been asked to cancel.
   open: Map<BlockId, Bool> = Map(),
@@ -46,11 +49,13 @@ pub type Book {
   highs: Map<Text, Price> = Map(),
   // When each block that was sent for the first time expires.
   expiries: Map<BlockId, MonotonicTime> = Map(),
+  // Each trade that has bought anything, by its first block.
+  trades: Map<BlockId, Trade> = Map(),
   // The broker's own record of its purchases, which doesn't depend on their reports arriving.
   bought: Totals = Totals {},
 }
   claim @open.size <= @capacity
-  claim every method { @capacity == old @capacity }
+  claim every method { @capacity == old @capacity and @fees == old @fees }
   // A cancellation is remembered until its block closes.
   claim every method except [place, cancel, close] { @open == old @open }
   // An expiry never moves.
@@ -58,7 +63,7 @@ pub type Book {
     every id, expiry in old @expiries { @expiries.get(id) == expiry }
   }
 
-pub fn Book.new(capacity: Count) -> Book { Book { capacity } }
+pub fn Book.new(capacity: Count, fees: Schedule = Schedule {}) -> Book { Book { capacity, fees } }
 
 // Returns false if the broker has no room.
 fn Book.place(edit self, take ticket: Ticket) -> Bool {
@@ -103,14 +108,27 @@ fn Book.buy(edit self, ticket: Ticket, fill: Fill) {
     shares: @bought.shares +% shares,
     cents: @bought.cents +% shares *% fill.price.units,
   }
+
+  cost = cost_of(fill, ticket) else panic("the desk sends no more than it can count")
+  @trades.get_or_insert(ticket.first_id, Trade.new(@fees)).spend(cost)
+}
+
+fn cost_of(fill: Fill, ticket: Ticket) -> Amount? {
+  shares = try fill.lots.checked_mul(ticket.stock.lot_size)
+  Amount.of(Sgd.units(try shares.checked_mul(fill.price.units)))
 }
 
 fn Book.totals(self) -> Totals { @bought }
 
-fn Book.close(edit self, id: BlockId) {
-  claim every other: BlockId { other == id or @open.get(other) == (old @open).get(other) }
+// Returns what it charges for the block.
+fn Book.close(edit self, ticket: Ticket) -> Amount {
+  claim every other: BlockId {
+    other == ticket.id or @open.get(other) == (old @open).get(other)
+  }
 
-  _ = @open.swap_remove(id)
+  _ = @open.swap_remove(ticket.id)
+  edit trade = @trades.get(ticket.first_id) else return 0
+  trade.charge()
 }
 
 // Works on the blocks that are placed, until the task is canceled.
@@ -152,8 +170,8 @@ fn work_on(
   }
 
   ending = ending_of(unfilled == 0, Clock.monotonic() >= expiry)
-  Broker.close(ticket.id)  // The room has to be free before the desk hears of it.
-  _ = queue.put(reports, :closed(ticket.id, ending))
+  charge = Broker.close(ticket)  // The room has to be free before the desk hears of it.
+  _ = queue.put(reports, :closed(ticket.id, ending, charge))
 }
 
 table ending_of(is_filled: Bool, is_out_of_time: Bool) -> Ending {

@@ -1,7 +1,13 @@
+import ./orders { Stock }
 import ./samples { stock }
 
+// The desk refuses orders that are worth 2^63 cents, so any more lots are single shares at a cent.
+const most_lots_at_ten = Int.max_value() / 100_000
+
 fn ticket(id: BlockId, lots: Count = 40) -> Ticket {
-  Ticket { id, first_id: id, stock: stock(), lots, limit: 10 }
+  usual = Ticket { id, first_id: id, stock: stock(), lots, limit: 10 }
+  if lots <= most_lots_at_ten { return usual }
+  Ticket { ..usual, stock: Stock { ..stock(), lot_size: 1 }, limit: 0.01 }
 }
 
 // Places one block, and returns its fills and its ending. Handling each fill takes `lag`.
@@ -26,7 +32,7 @@ fn trade(
           while queue.pop(reports) is :ok(report) {
             match report {
               :filled(_, fill) => fills.push(fill)
-              :closed(_, ending) => return (fills, ending)
+              :closed(_, ending, _) => return (fills, ending)
             }
 
             _ = tasks.sleep(lag)
@@ -44,7 +50,11 @@ test "given time, a block fills exactly, within its limit" (lots: Count, seed: I
   (fills, ending) = trade(lots, seed, 1h)
   expect ending is :filled
   expect fills.sum(fill => fill.lots) == lots
-  expect fills.all(fill => 9.90 <= fill.price <= 10)
+  expect fills.all(fill => if lots <= most_lots_at_ten {
+    9.90 <= fill.price <= 10
+  } else {
+    fill.price == 0.01
+  })
 }
 
 test "a block that runs out of time expires with only some pieces" {
@@ -95,7 +105,20 @@ test "a full broker refuses a block, and a late cancellation takes no room"
     with Broker = Book.new(1) {
   expect Broker.place(ticket(1))
   expect not Broker.place(ticket(2))
-  Broker.close(1)
+  _ = Broker.close(ticket(1))
   Broker.cancel(1)
   expect Broker.place(ticket(2))
+}
+
+test "remainders are part of their first block's trade, and another first block isn't"
+    with Broker = Book.new(2, Schedule { percent: 1, minimum: 25 }) {
+  (first, other, rest) = (ticket(1), ticket(2), Ticket { ..ticket(3), first_id: 1 })
+  Broker.buy(first, Fill { lots: 2, price: 10 })
+  Broker.buy(other, Fill { lots: 1, price: 10 })
+  expect Broker.close(first) == 25
+
+  Broker.buy(rest, Fill { lots: 1, price: 10 })
+  expect Broker.close(rest) == 5
+  expect Broker.close(other) == 25
+  expect Broker.close(ticket(4)) == 0
 }

@@ -39,7 +39,8 @@ pub fn run(
     shows_times: settings.shows_times,
   }
 
-  with Broker = broker.Book.new(settings.broker.dealers), Journal = journal.Backlog.new() {
+  book = broker.Book.new(settings.broker.dealers, settings.broker.fees)
+  with Broker = take book, Journal = journal.Backlog.new() {
     _ = tasks.all(
       () => {
         worker.trade(input, settings, stops)
@@ -151,7 +152,7 @@ fn Worker.refuse(edit self, line_number: Int, reason: Str) {
 fn Worker.handle_report(edit self, report: Report) {
   match report {
     :filled(id, fill) => @record_fill(id, fill)
-    :closed(id, ending) => @close_block(id, ending)
+    :closed(id, ending, _) => @close_block(id, ending)
   }
 }
 
