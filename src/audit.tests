@@ -278,7 +278,7 @@ fn Audit.price(edit self, block_id: Str, ids: [Text]) {
 
   average = (i128(cents) * 200 + shares) / (i128(shares) * 2)
   dollars = "{average / 10_000}.{Int(average % 10_000).zero_pad(4)}"
-  divided = "{shares} shares, cost {two_places(cents)}"
+  divided = "{shares} shares, cost {two_places(cents)}, fee 0.00"
   @owed.push_back("block {block_id} priced: {divided}, average {dollars}")
 }
 
@@ -308,7 +308,7 @@ fn Audit.finish(edit self, id: Str, outcome: Str) {
   expect account.dearest <= account.request.limit
   expect account.cents <= account.shares * account.request.limit
 
-  bought = "{account.shares} shares, cost {two_places(account.cents)}"
+  bought = "{account.shares} shares, cost {two_places(account.cents)}, fee 0.00"
   @owed.push_back("order {id} {outcome}: {bought}, {account.unfilled()} unfilled")
 }
 

@@ -2,7 +2,7 @@
 part proofs/block
 
 import ./orders {
-  Count, Order, Price, Purchase, Sgd, Stock, cents_in, copies_in, count_with_id, is_within,
+  Count, Order, Price, Purchase, Sgd, Stock, cents_in, copies_in, count_with_id, fees_in, is_within,
   shares_in, shares_of, worth_in,
 }
 import ./pricing { Pricing, is_priced, is_total_of }
@@ -25,6 +25,9 @@ pub data Allocation { order_id: Text, shares: Int }
 
 // A fill that the ticket doesn't allow. No division of it could keep every rule.
 pub type BadFill = over_limit | too_many_lots
+
+// A charge that's negative, or more than the block could have spent.
+pub data BadCharge {}
 
 pub type Block {
   pub readonly ticket: Ticket,
@@ -71,6 +74,7 @@ pub spec fn is_charged_as_allocated(
       and part.shares >= 0
       and shares_of(after[at]) == shares_of(before[at]) + part.shares
       and after[at].cost.units == before[at].cost.units + price.units * part.shares
+      and after[at].fee == before[at].fee
   }
 }
 
@@ -135,7 +139,7 @@ pub fn Block.allocate(edit self, fill: Fill) -> List<Allocation> {
     count_with_id(@members, id) == count_with_id(old @members, id)
   }
 
-  claim worth_in(@members) == worth_in(old @members)
+  claim worth_in(@members) == worth_in(old @members) and fees_in(@members) == fees_in(old @members)
 
   claim if succeeds {
     is_charged_as_allocated(old @members, @members, fill.price, result)
@@ -182,6 +186,7 @@ fn charge(
   claim is_charged_as_allocated(old members, members, price, result)
   claim shares_in(members) == shares_in(old members) + gains.sum() * lot_size
   claim cents_in(members) == cents_in(old members) + price.units * (gains.sum() * lot_size)
+  claim fees_in(members) == fees_in(old members)
 
   var allocations = List<Allocation>()
   for at, lots in gains {
@@ -200,20 +205,38 @@ spec fn has_gained(before: Purchase, after: Purchase, lots: Int) -> Bool {
   after.order == before.order and after.filled_lots == before.filled_lots + lots
 }
 
-// Divides the members' costs again by the shares that each holds, and returns what was divided.
-pub fn Block.price(edit self) -> Pricing {
+// It's no more than what this block bought would have cost at its limit.
+pub spec fn may_be_charged(block: Block, amount: Sgd) -> Bool {
+  shares = (block.split.given - block.split.carried) * block.ticket.stock.lot_size
+  0 <= amount.units <= block.ticket.limit.units * shares
+}
+
+// Divides the members' costs again by the shares that each holds, and then their fees with the
+// broker's new charge. Returns what was divided.
+pub fn Block.price(edit self, new_charge: Sgd) -> Pricing {
   proved require worth_in(@members) <= Int.max_value()
-  claim is_total_of(result, old @members) and is_total_of(result, @members)
-  claim every member in @members { is_priced(member, result) }
+  claim succeeds == may_be_charged(old self, new_charge)
+  claim if fails { identical(self, old self) }
+  claim if succeeds {
+    is_total_of(result, old @members, new_charge) and is_total_of(result, @members, 0)
+  }
+
+  claim if succeeds {
+    every member in @members { is_priced(member, result) }
+  }
 
   // Nobody's shares change.
   claim @ticket == old @ticket and @members.size == (old @members).size
   claim every at, member in @members { has_gained((old @members)[at], member, 0) }
 
-  totals = Pricing.new(@members)
+  shares = (@split.given - @split.carried) * @ticket.stock.lot_size
+  if new_charge < 0 or new_charge > @ticket.limit * shares { fail BadCharge {} }
+
+  totals = Pricing.new(@members, new_charge)
   if totals.shares == 0 { return totals }
 
   costs = pricing.divide(totals.cost, @members)
-  for at, cost in costs { @members[at].reprice(cost) }
+  fees = pricing.divide(totals.fee, @members)
+  for at, cost in costs { @members[at].reprice(cost, fees[at]) }
   totals
 }

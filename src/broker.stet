@@ -21,8 +21,9 @@ pub type Pace = Duration where it > 0s, "must be more than 0s"
 // A block's fills are reported in order, and then it's closed, once.
 pub type Report = filled(BlockId, Fill) | closed(BlockId, Ending, charge: Amount)
 
-// A checksum of the broker's purchases. It would wrap only if the desk sent more than it can count.
-pub data Totals { shares: Int = 0, cents: Int = 0 }
+// A checksum of what the broker bought and charged. It would wrap only if the desk sent more than
+// it can count.
+pub data Totals { shares: Int = 0, cents: Int = 0, fee_cents: Int = 0 }
 
 pub shared port Broker = Book {
   place,
@@ -51,7 +52,7 @@ pub type Book {
   expiries: Map<BlockId, MonotonicTime> = Map(),
   // Each trade that has bought anything, by its first block.
   trades: Map<BlockId, Trade> = Map(),
-  // The broker's own record of its purchases, which doesn't depend on their reports arriving.
+  // The broker's own record, which doesn't depend on their reports arriving.
   bought: Totals = Totals {},
 }
   claim @open.size <= @capacity
@@ -105,6 +106,7 @@ fn Book.is_canceled(self, id: BlockId) -> Bool { @open.get(id) == true }
 fn Book.buy(edit self, ticket: Ticket, fill: Fill) {
   shares = fill.lots *% ticket.stock.lot_size
   @bought = Totals {
+    ..@bought,
     shares: @bought.shares +% shares,
     cents: @bought.cents +% shares *% fill.price.units,
   }
@@ -128,7 +130,9 @@ fn Book.close(edit self, ticket: Ticket) -> Amount {
 
   _ = @open.swap_remove(ticket.id)
   edit trade = @trades.get(ticket.first_id) else return 0
-  trade.charge()
+  charge = trade.charge()
+  @bought.fee_cents = @bought.fee_cents +% charge.units
+  charge
 }
 
 // Works on the blocks that are placed, until the task is canceled.

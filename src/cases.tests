@@ -27,8 +27,8 @@ test "a clash of ids doesn't cancel another portfolio's order" with scenarios {
   output = """
     order 1 accepted: 1000 D05, limit 38.50, for tan
     order 2 accepted: 500 Z74, limit 2.40, for lim
-    order 2 canceled: 0 shares, cost 0.00, 500 unfilled
-    order 1 canceled: 0 shares, cost 0.00, 1000 unfilled
+    order 2 canceled: 0 shares, cost 0.00, fee 0.00, 500 unfilled
+    order 1 canceled: 0 shares, cost 0.00, fee 0.00, 1000 unfilled
     order 1 not canceled: already finished
 
     PORTFOLIO       SYMBOL  SHARES  COST  UNFILLED
@@ -60,9 +60,9 @@ test "a cancellation that names the wrong portfolio leaves the block at work" wi
     block 1 bought: 200 at 38.27, for a 100, b 100
     block 1 bought: 100 at 38.31, for a 100
     block 1 closed: expired
-    block 1 priced: 300 shares, cost 11485.00, average 38.2833
-    order a expired: 200 shares, cost 7656.67, 200 unfilled
-    order b expired: 100 shares, cost 3828.33, 300 unfilled
+    block 1 priced: 300 shares, cost 11485.00, fee 0.00, average 38.2833
+    order a expired: 200 shares, cost 7656.67, fee 0.00, 200 unfilled
+    order b expired: 100 shares, cost 3828.33, fee 0.00, 300 unfilled
 
     PORTFOLIO       SYMBOL  SHARES      COST  UNFILLED
     lim             D05        100   3828.33       300
@@ -83,7 +83,7 @@ test "a limit with an exponent is refused" with scenarios {
     """
   output = """
     order a accepted: 100 D05, limit 38.50, for tan
-    order a canceled: 0 shares, cost 0.00, 100 unfilled
+    order a canceled: 0 shares, cost 0.00, fee 0.00, 100 unfilled
 
     PORTFOLIO       SYMBOL  SHARES  COST  UNFILLED
     tan             D05          0  0.00       100
@@ -130,21 +130,21 @@ test "cancellations don't keep a slot from another symbol" with scenarios {
     block 1 sent: 6000 D05, limit 38.50, for c1, c2, c3
     order c1 canceling: waiting for block 1
     block 1 closed: canceled
-    order c1 canceled: 0 shares, cost 0.00, 2000 unfilled
+    order c1 canceled: 0 shares, cost 0.00, fee 0.00, 2000 unfilled
     block 2 sent: 4000 D05, limit 38.50, for c2, c3
     order c2 canceling: waiting for block 2
     block 2 closed: canceled
-    order c2 canceled: 0 shares, cost 0.00, 2000 unfilled
+    order c2 canceled: 0 shares, cost 0.00, fee 0.00, 2000 unfilled
     block 3 sent: 2000 D05, limit 38.50, for c3
     block 3 bought: 500 at 38.12, for c3 500
     block 3 closed: expired
-    block 3 priced: 500 shares, cost 19060.00, average 38.1200
-    order c3 expired: 500 shares, cost 19060.00, 1500 unfilled
+    block 3 priced: 500 shares, cost 19060.00, fee 0.00, average 38.1200
+    order c3 expired: 500 shares, cost 19060.00, fee 0.00, 1500 unfilled
     block 4 sent: 100 Z74, limit 2.40, for z
     block 4 bought: 100 at 2.38, for z 100
     block 4 closed: filled
-    block 4 priced: 100 shares, cost 238.00, average 2.3800
-    order z filled: 100 shares, cost 238.00, 0 unfilled
+    block 4 priced: 100 shares, cost 238.00, fee 0.00, average 2.3800
+    order z filled: 100 shares, cost 238.00, fee 0.00, 0 unfilled
 
     PORTFOLIO       SYMBOL  SHARES      COST  UNFILLED
     lim             Z74        100    238.00         0
@@ -171,19 +171,19 @@ test "a late order waits for the remainders, and gets its own block" with scenar
     order late accepted: 100 D05, limit 38.50, for ong
     block 1 bought: 500 at 38.14, for a 300, b 200
     block 1 closed: canceled
-    block 1 priced: 500 shares, cost 19070.00, average 38.1400
-    order b canceled: 200 shares, cost 7628.00, 800 unfilled
+    block 1 priced: 500 shares, cost 19070.00, fee 0.00, average 38.1400
+    order b canceled: 200 shares, cost 7628.00, fee 0.00, 800 unfilled
     block 2 sent: 700 D05, limit 38.50, for a
     block 2 bought: 200 at 38.47, for a 200
     block 2 bought: 200 at 38.17, for a 200
     block 2 closed: expired
-    block 2 priced: 700 shares, cost 26770.00, average 38.2429
-    order a expired: 700 shares, cost 26770.00, 300 unfilled
+    block 2 priced: 700 shares, cost 26770.00, fee 0.00, average 38.2429
+    order a expired: 700 shares, cost 26770.00, fee 0.00, 300 unfilled
     block 3 sent: 100 D05, limit 38.50, for late
     block 3 bought: 100 at 38.49, for late 100
     block 3 closed: filled
-    block 3 priced: 100 shares, cost 3849.00, average 38.4900
-    order late filled: 100 shares, cost 3849.00, 0 unfilled
+    block 3 priced: 100 shares, cost 3849.00, fee 0.00, average 38.4900
+    order late filled: 100 shares, cost 3849.00, fee 0.00, 0 unfilled
 
     PORTFOLIO       SYMBOL  SHARES      COST  UNFILLED
     lim             D05        200   7628.00       800
@@ -226,34 +226,34 @@ test "a run of cancellations doesn't starve a small order" with scenarios {
     order c1 canceling: waiting for block 1
     block 1 bought: 4700 at 38.25, for big 1800, c1 800, c2 700, c3 700, c4 700
     block 1 closed: canceled
-    block 1 priced: 4700 shares, cost 179775.00, average 38.2500
-    order c1 canceled: 800 shares, cost 30600.00, 3200 unfilled
+    block 1 priced: 4700 shares, cost 179775.00, fee 0.00, average 38.2500
+    order c1 canceled: 800 shares, cost 30600.00, fee 0.00, 3200 unfilled
     block 2 sent: 18500 D05, limit 38.50, for big, small, c2, c3, c4
     order c2 canceling: waiting for block 2
     block 2 bought: 3900 at 38.16, for big 1700, small 100, c2 700, c3 700, c4 700
     block 2 closed: canceled
-    block 2 priced: 7800 shares, cost 297999.00, average 38.2050
-    order c2 canceled: 1400 shares, cost 53487.00, 2600 unfilled
+    block 2 priced: 7800 shares, cost 297999.00, fee 0.00, average 38.2050
+    order c2 canceled: 1400 shares, cost 53487.00, fee 0.00, 2600 unfilled
     block 3 sent: 12000 D05, limit 38.50, for big, small, c3, c4
     order c3 canceling: waiting for block 3
     block 3 bought: 2700 at 38.36, for big 1500, small 100, c3 600, c4 500
     block 3 closed: canceled
-    block 3 priced: 9100 shares, cost 348084.00, average 38.2510
-    order c3 canceled: 2000 shares, cost 76501.98, 2000 unfilled
+    block 3 priced: 9100 shares, cost 348084.00, fee 0.00, average 38.2510
+    order c3 canceled: 2000 shares, cost 76501.98, fee 0.00, 2000 unfilled
     block 4 sent: 7300 D05, limit 38.50, for big, small, c4
     order c4 canceling: waiting for block 4
     block 4 bought: 1500 at 38.22, for big 1000, c4 500
     block 4 closed: canceled
-    block 4 priced: 8600 shares, cost 328912.02, average 38.2456
-    order c4 canceled: 2400 shares, cost 91789.40, 1600 unfilled
+    block 4 priced: 8600 shares, cost 328912.02, fee 0.00, average 38.2456
+    order c4 canceled: 2400 shares, cost 91789.40, fee 0.00, 1600 unfilled
     block 5 sent: 4200 D05, limit 38.50, for big, small
     order big canceling: waiting for block 5
     order small canceling: waiting for block 5
     block 5 bought: 700 at 38.23, for big 700
     block 5 closed: canceled
-    block 5 priced: 6900 shares, cost 263883.62, average 38.2440
-    order big canceled: 6700 shares, cost 256234.82, 3300 unfilled
-    order small canceled: 200 shares, cost 7648.80, 200 unfilled
+    block 5 priced: 6900 shares, cost 263883.62, fee 0.00, average 38.2440
+    order big canceled: 6700 shares, cost 256234.82, fee 0.00, 3300 unfilled
+    order small canceled: 200 shares, cost 7648.80, fee 0.00, 200 unfilled
 
     PORTFOLIO       SYMBOL  SHARES       COST  UNFILLED
     lim             D05        200    7648.80       200
@@ -291,18 +291,18 @@ test "an order that's behind catches up, over several pieces" with scenarios {
     order f canceling: waiting for block 1
     block 1 bought: 1400 at 38.47, for a 1000, b 200, c 200
     block 1 closed: canceled
-    block 1 priced: 1400 shares, cost 53858.00, average 38.4700
-    order d canceled: 0 shares, cost 0.00, 200 unfilled
-    order e canceled: 0 shares, cost 0.00, 200 unfilled
-    order f canceled: 0 shares, cost 0.00, 200 unfilled
+    block 1 priced: 1400 shares, cost 53858.00, fee 0.00, average 38.4700
+    order d canceled: 0 shares, cost 0.00, fee 0.00, 200 unfilled
+    order e canceled: 0 shares, cost 0.00, fee 0.00, 200 unfilled
+    order f canceled: 0 shares, cost 0.00, fee 0.00, 200 unfilled
     block 2 sent: 3600 D05, limit 38.50, for a, b, c
     block 2 bought: 100 at 38.13, for a 100
     block 2 bought: 800 at 38.31, for a 800
     block 2 closed: expired
-    block 2 priced: 2300 shares, cost 88319.00, average 38.3996
-    order a expired: 1900 shares, cost 72959.18, 2100 unfilled
-    order b expired: 200 shares, cost 7679.91, 300 unfilled
-    order c expired: 200 shares, cost 7679.91, 300 unfilled
+    block 2 priced: 2300 shares, cost 88319.00, fee 0.00, average 38.3996
+    order a expired: 1900 shares, cost 72959.18, fee 0.00, 2100 unfilled
+    order b expired: 200 shares, cost 7679.91, fee 0.00, 300 unfilled
+    order c expired: 200 shares, cost 7679.91, fee 0.00, 300 unfilled
 
     PORTFOLIO       SYMBOL  SHARES      COST  UNFILLED
     goh             D05          0      0.00       200

@@ -9,11 +9,11 @@ part proofs/desk
 import ./batch { Batch, Percent }
 import ./block {
   Allocation, Block, BlockId, Ending, Fill, Ticket, can_form_block, is_charged_as_allocated,
-  is_divided_fairly,
+  is_divided_fairly, may_be_charged,
 }
 import ./orders {
-  Count, Finished, Order, Outcome, Purchase, Sgd, cents_in, copies_in, count_with_id, shares_in,
-  shares_of, worth_in, worth_of,
+  Count, Finished, Order, Outcome, Purchase, Sgd, cents_in, copies_in, count_with_id, fees_in,
+  shares_in, shares_of, worth_in, worth_of,
 }
 import ./pricing { Pricing, is_priced, is_total_of }
 
@@ -45,6 +45,7 @@ pub type Desk {
   // What the broker has reported, added up before any of it is divided.
   pub readonly broker_shares: Int = 0,
   pub readonly broker_cost: Sgd = 0,
+  pub readonly broker_fees: Sgd = 0,
   // The ids of orders that were canceled while they were at the broker.
   pub readonly canceling: Set<Text> = Set(),
   // Each accepted order, by its id.
@@ -62,6 +63,12 @@ pub type Desk {
     == @batches.sum(batch => cents_in(batch.members))
       + @blocks.sum(block => cents_in(block.members))
       + @finished.sum(done => done.purchase.cost.units)
+  // Their fees add up to exactly what it charged.
+  claim @broker_fees.units
+    == @batches.sum(batch => fees_in(batch.members))
+      + @blocks.sum(block => fees_in(block.members))
+      + @finished.sum(done => done.purchase.fee.units)
+  claim every method except [close_block] { @broker_fees == old @broker_fees }
   // As this fits in an Int, so does every total of cents, shares or lots.
   claim @committed_cents
     == @batches.sum(batch => worth_in(batch.members))
@@ -125,7 +132,7 @@ pub type Desk {
   claim every method { (old @finished).is_prefix_of(@finished) }
   // An order ends only when it's canceled or a block closes.
   claim every method except [cancel, close_block] { @finished == old @finished }
-  // Only a fill changes an order's shares, and only that or its block's closing changes its cost.
+  // Only a fill changes an order's shares, and only that or its block's closing what it pays.
   claim every method except [submit, record_fill, close_block] {
     every one: Purchase { @exact_copies(one) == (old self).exact_copies(one) }
   }
@@ -138,7 +145,7 @@ spec fn Desk.copies(self, order: Order) -> Int {
     + @finished.count(done => done.purchase.order == order)
 }
 
-// The same, for an order with just these shares and this cost.
+// The same, for an order with just these shares, this cost and this fee.
 spec fn Desk.exact_copies(self, purchase: Purchase) -> Int {
   @batches.sum(batch => batch.members.count(member => member == purchase))
     + @blocks.sum(block => block.members.count(member => member == purchase))
@@ -202,9 +209,13 @@ pub fn Desk.submit(edit self, take order: Order, now: Duration) {
     @copies(one) == (old self).copies(one) + if succeeds and one == old order { 1 } else { 0 }
   }
 
-  // It starts with nothing bought, and changes nobody else's shares or cost.
+  // It starts with nothing bought, and changes nobody else's shares, cost or fee.
   claim every one: Purchase {
-    is_new = succeeds and one.order == old order and one.filled_lots == 0 and one.cost == 0
+    is_new = succeeds
+      and one.order == old order
+      and one.filled_lots == 0
+      and one.cost == 0
+      and one.fee == 0
     @exact_copies(one) == (old self).exact_copies(one) + if is_new { 1 } else { 0 }
   }
 
@@ -442,15 +453,22 @@ fn find_order(members: [Purchase], order_id: Str) -> Int? {
 
 // The broker will fill no more of this block, so its orders are priced. Any that aren't finished go
 // to the front of the line, so they get the room that it leaves.
-pub fn Desk.close_block(edit self, id: BlockId, ending: Ending) -> Pricing {
-  claim succeeds == any block in old @blocks { block.ticket.id == id }
-  claim every open in @blocks { (old @blocks).has(open) and open.ticket.id != id }
+pub fn Desk.close_block(edit self, id: BlockId, ending: Ending, charge: Sgd) -> Pricing {
+  claim succeeds
+    == any block in old @blocks { block.ticket.id == id and may_be_charged(block, charge) }
+  claim if succeeds {
+    every open in @blocks { (old @blocks).has(open) and open.ticket.id != id }
+  }
+
   claim every open in old @blocks { open.ticket.id == id or @blocks.has(open) }
   claim if fails { identical(self, old self) }
+  claim if succeeds {
+    @broker_fees.units == (old @broker_fees).units + charge.units
+  }
 
   // Its orders' totals are divided. Each has its part of them, whether it ends or goes on.
   claim every closed in old @blocks {
-    if succeeds and closed.ticket.id == id { is_total_of(result, closed.members) }
+    if succeeds and closed.ticket.id == id { is_total_of(result, closed.members, charge) }
   }
 
   claim if succeeds {
@@ -465,7 +483,7 @@ pub fn Desk.close_block(edit self, id: BlockId, ending: Ending) -> Pricing {
 
   // A canceled order ends with its block, and so does every order unless the block was canceled.
   claim every closed in old @blocks {
-    if closed.ticket.id == id {
+    if succeeds and closed.ticket.id == id {
       every member in closed.members {
         if @canceling.has(member.order.id) or ending is not :canceled {
           @finished_count(member.order.id) == 1
@@ -497,8 +515,11 @@ pub fn Desk.close_block(edit self, id: BlockId, ending: Ending) -> Pricing {
 
   claim every one: Order { @copies(one) == (old self).copies(one) }
 
-  var block = @blocks.remove(@find_block(id))
-  totals = block.price()
+  proof totals_fit(self)
+  at = @find_block(id)
+  totals = @blocks[at].price(charge)
+  @broker_fees += charge
+  block = @blocks.remove(at)
   (ended, survivors) = sort_out(block.members, @canceling, ending)
   @finished.append(ended)
   prove every member in block.members {
@@ -538,6 +559,8 @@ fn sort_out(
       == shares_in(survivors) + ended.sum(done => shares_of(done.purchase))
     invariant cents_in(members[..at])
       == cents_in(survivors) + ended.sum(done => done.purchase.cost.units)
+    invariant fees_in(members[..at])
+      == fees_in(survivors) + ended.sum(done => done.purchase.fee.units)
     invariant worth_in(members[..at])
       == worth_in(survivors) + ended.sum(done => worth_of(done.purchase.order))
     invariant every order: Order {

@@ -80,7 +80,7 @@ test "a block that expires leaves each order with its part" {
   _ = desk.send_all(1s)
   desk.submit(order("late", 9, 10), 1s)
   _ = desk.record_fill(1, Fill { lots: 3, price: 9.99 })
-  _ = desk.close_block(1, :expired)
+  _ = desk.close_block(1, :expired, charge: 0)
 
   expect desk.results() == ["a expired 2 1998.00", "b expired 1 999.00"]
   expect desk.broker_shares == 300 and desk.broker_cost == 2997
@@ -92,7 +92,7 @@ test "a batch keeps gathering while it waits for room" {
   expect desk.send_all(1s) == ["a"]
   desk.submit(order("c", 1, 20), 5s)
   _ = desk.record_fill(1, Fill { lots: 1, price: 10 })
-  _ = desk.close_block(1, :filled)
+  _ = desk.close_block(1, :filled, charge: 0)
 
   expect desk.results() == ["a filled 1 1000.00"]
   expect desk.send_all(5s) == ["b+c"]
@@ -101,7 +101,7 @@ test "a batch keeps gathering while it waits for room" {
 test "a block takes no fills once it's closed" {
   var desk = desk_with([order("a", 1, 10)])
   _ = desk.send_all(1s)
-  _ = desk.close_block(1, :expired)
+  _ = desk.close_block(1, :expired, charge: 0)
   expect desk.record_fill(1, Fill { lots: 1, price: 10 }) fails UnknownBlock {}
 }
 
@@ -121,12 +121,12 @@ test "a canceled order shares in late fills, and the others are sent again first
   _ = desk.send_all(1s)
   expect desk.cancel("a") == :ask_broker(1)
   _ = desk.record_fill(1, Fill { lots: 2, price: 10 })
-  _ = desk.close_block(1, :canceled)
+  _ = desk.close_block(1, :canceled, charge: 0)
 
   expect desk.send_next(1s)?.ticket
     == Ticket { id: 2, first_id: 1, stock: stock(), lots: 3, limit: 10.05 }
   _ = desk.record_fill(2, Fill { lots: 3, price: 10.05 })
-  _ = desk.close_block(2, :filled)
+  _ = desk.close_block(2, :filled, charge: 0)
   expect desk.results() == ["a canceled 1 1000.00", "b filled 4 4015.00"]
 }
 
@@ -136,20 +136,22 @@ test "an order that's canceled before it's sent again ends with what it carried"
   prices: List<Sgd> = [9.90, 9.90, 9.91]
   for price in prices { _ = desk.record_fill(1, Fill { lots: 1, price }) }
   _ = desk.cancel("c")
-  _ = desk.close_block(1, :canceled)
+  _ = desk.close_block(1, :canceled, charge: 25)
   expect desk.cancel("a") is :withdrawn
 
   _ = desk.send_all(1s)
   _ = desk.record_fill(2, Fill { lots: 1, price: 10 })
-  _ = desk.close_block(2, :filled)
+  _ = desk.close_block(2, :filled, charge: 1)
   expect desk.results() == ["c canceled 1 990.33", "a canceled 1 990.34", "b filled 2 1990.33"]
+  expect desk.finished.map(done => done.purchase.fee) == [8.33, 8.34, 9.33]
+  expect desk.broker_fees == 26
 }
 
 test "a new order never joins remainders" {
   var desk = desk_with([order("a", 4, 10), order("b", 4, 10)])
   _ = desk.send_all(1s)
   _ = desk.cancel("a")
-  _ = desk.close_block(1, :canceled)
+  _ = desk.close_block(1, :canceled, charge: 0)
   desk.submit(order("late", 1, 10), 1s)
   expect desk.send_all(2s) == ["b", "late"]
 }
@@ -159,7 +161,7 @@ test "a block may fill completely before its cancellation arrives" {
   _ = desk.send_all(1s)
   _ = desk.cancel("a")
   _ = desk.record_fill(1, Fill { lots: 1, price: 10 })
-  _ = desk.close_block(1, each(Ending.all))
+  _ = desk.close_block(1, each(Ending.all), charge: 0)
 
   expect desk.results() == ["a filled 1 1000.00"]
   expect desk.cancel("a") is :too_late
@@ -169,7 +171,7 @@ test "a block may expire before its cancellation arrives" {
   var desk = desk_with([order("a", 1, 10), order("b", 1, 10)])
   _ = desk.send_all(1s)
   _ = desk.cancel("a")
-  _ = desk.close_block(1, :expired)
+  _ = desk.close_block(1, :expired, charge: 0)
   expect desk.results() == ["a canceled 0 0.00", "b expired 0 0.00"]
 }
 
@@ -182,7 +184,7 @@ test "an order that never came can't be canceled" {
 test "naming the owner acts as a plain cancellation, and naming anyone else changes nothing" {
   var desk = desk_with([order("done", 1, 10), order("sent", 1, 20), order("waiting", 1, 30)])
   _ = desk.send_all(1s)
-  _ = desk.close_block(1, :expired)
+  _ = desk.close_block(1, :expired, charge: 0)
 
   id = each("done", "sent", "waiting")
   var named = copy desk

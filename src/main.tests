@@ -35,20 +35,20 @@ test "a cancellation crosses a fill, and a late order gets its own block" with s
       "order b canceling: waiting for block 1",
       "block 1 bought: 900 at 38.04, for a 700, b 200",
       "block 1 closed: canceled",
-      "block 1 priced: 900 shares, cost 34236.00, average 38.0400",
-      "order b canceled: 200 shares, cost 7608.00, 800 unfilled",
+      "block 1 priced: 900 shares, cost 34236.00, fee 0.00, average 38.0400",
+      "order b canceled: 200 shares, cost 7608.00, fee 0.00, 800 unfilled",
       "block 2 sent: 2300 D05, limit 38.50, for a",
       "block 2 bought: 500 at 38.37, for a 500",
       "block 2 bought: 400 at 38.07, for a 400",
       "block 3 sent: 100 D05, limit 38.50, for late",
       "block 3 bought: 100 at 38.39, for late 100",
       "block 3 closed: filled",
-      "block 3 priced: 100 shares, cost 3839.00, average 38.3900",
-      "order late filled: 100 shares, cost 3839.00, 0 unfilled",
+      "block 3 priced: 100 shares, cost 3839.00, fee 0.00, average 38.3900",
+      "order late filled: 100 shares, cost 3839.00, fee 0.00, 0 unfilled",
       "block 2 bought: 100 at 38.32, for a 100",
       "block 2 closed: expired",
-      "block 2 priced: 1700 shares, cost 64873.00, average 38.1606",
-      "order a expired: 1700 shares, cost 64873.00, 1300 unfilled",
+      "block 2 priced: 1700 shares, cost 64873.00, fee 0.00, average 38.1606",
+      "order a expired: 1700 shares, cost 64873.00, fee 0.00, 1300 unfilled",
     ]
     expect result.stdout.lines().last_items(5) == [
       "lim             D05        200   7608.00       800",
@@ -93,7 +93,7 @@ test "an order far below the market buys nothing, and holds nobody back" with sc
     output =
       run_command("--life 10s", input: "buy a tan D05 500 38.50\nbuy b lim D05 500 36").stdout
     expect output.contains("order a filled: 500 shares")
-    expect output.contains("order b expired: 0 shares, cost 0.00, 500 unfilled")
+    expect output.contains("order b expired: 0 shares, cost 0.00, fee 0.00, 500 unfilled")
   })
 }
 
@@ -126,7 +126,8 @@ test "a bad line is reported, and the others are carried out" with scenarios {
       "block-orders: line 4: an earlier order has that id",
       "block-orders: line 5: no order has that id",
     ]
-    expect events(result.stdout).last() == "order a filled: 10 shares, cost 0.10, 0 unfilled"
+    expect events(result.stdout).last()
+      == "order a filled: 10 shares, cost 0.10, fee 0.00, 0 unfilled"
   })
 }
 
@@ -199,11 +200,11 @@ test "a signal cancels every order, and the late fill is still reported" with sc
     expect process.stderr() == ""
     expect events(process.stdout())[3..] == [
       "order a canceling: waiting for block 1",
-      "order b canceled: 0 shares, cost 0.00, 500 unfilled",
+      "order b canceled: 0 shares, cost 0.00, fee 0.00, 500 unfilled",
       "block 1 bought: 900 at 38.04, for a 900",
       "block 1 closed: canceled",
-      "block 1 priced: 900 shares, cost 34236.00, average 38.0400",
-      "order a canceled: 900 shares, cost 34236.00, 3100 unfilled",
+      "block 1 priced: 900 shares, cost 34236.00, fee 0.00, average 38.0400",
+      "order a canceled: 900 shares, cost 34236.00, fee 0.00, 3100 unfilled",
     ]
     expect process.stdout().ends_with("broker filled              900  34236.00\n")
   })
@@ -264,8 +265,8 @@ test "a cancellation doesn't wait for the output's reader" with scenarios {
       "order a canceling: waiting for block 1",
       "block 1 bought: 900 at 38.04, for a 900",
       "block 1 closed: canceled",
-      "block 1 priced: 900 shares, cost 34236.00, average 38.0400",
-      "order a canceled: 900 shares, cost 34236.00, 3100 unfilled",
+      "block 1 priced: 900 shares, cost 34236.00, fee 0.00, average 38.0400",
+      "order a canceled: 900 shares, cost 34236.00, fee 0.00, 3100 unfilled",
     ]
   }))
 }

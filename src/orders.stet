@@ -29,11 +29,15 @@ pub type Purchase {
   pub readonly order: Order,
   pub readonly filled_lots: Int = 0,
   pub readonly cost: Sgd = 0,
+  // Its part of the broker's charges, which comes on top of the cost.
+  pub readonly fee: Sgd = 0,
 }
   // Nobody gets more than they ordered.
   claim 0 <= @filled_lots <= @order.lots
-  // Nobody is charged more than their limit allows for the shares that they got.
+  // Nobody's cost is more than their limit allows for the shares that they got.
   claim 0 <= @cost.units <= @order.limit.units * (@filled_lots * @order.stock.lot_size)
+  // A fee is at most 100%, so the same bound keeps every total of fees countable.
+  claim 0 <= @fee.units <= @order.limit.units * (@filled_lots * @order.stock.lot_size)
   claim worth_of(@order) <= Int.max_value()
 
 pub spec fn ordered_shares(order: Order) -> Int { order.lots * order.stock.lot_size }
@@ -42,9 +46,10 @@ pub spec fn shares_of(purchase: Purchase) -> Int {
   purchase.filled_lots * purchase.order.stock.lot_size
 }
 
-// Its shares have cost it no more than this price each.
+// Neither its cost nor its fee is more than its shares at this price.
 pub spec fn is_within(purchase: Purchase, price: Price) -> Bool {
-  purchase.cost.units <= price.units * shares_of(purchase)
+  most = price.units * shares_of(purchase)
+  purchase.cost.units <= most and purchase.fee.units <= most
 }
 
 pub spec fn shares_in(purchases: [Purchase]) -> Int {
@@ -54,6 +59,8 @@ pub spec fn shares_in(purchases: [Purchase]) -> Int {
 pub spec fn cents_in(purchases: [Purchase]) -> Int {
   purchases.sum(purchase => purchase.cost.units)
 }
+
+pub spec fn fees_in(purchases: [Purchase]) -> Int { purchases.sum(purchase => purchase.fee.units) }
 
 pub spec fn worth_in(purchases: [Purchase]) -> Int {
   purchases.sum(purchase => worth_of(purchase.order))
@@ -87,16 +94,18 @@ pub fn Purchase.unfilled_shares(self) -> Int { @unfilled_lots() * @order.stock.l
 pub fn Purchase.add(edit self, lots: Int, price: Price) {
   proved require price <= @order.limit
   proved require 0 <= lots <= @order.lots - @filled_lots
-  claim @order == old @order and @filled_lots == old @filled_lots + lots
+  claim @order == old @order and @filled_lots == old @filled_lots + lots and @fee == old @fee
   claim @cost.units == (old @cost).units + price.units * (lots * @order.stock.lot_size)
 
   @filled_lots += lots
   @cost += price * (lots * @order.stock.lot_size)
 }
 
-pub fn Purchase.reprice(edit self, cost: Sgd) {
+pub fn Purchase.reprice(edit self, cost: Sgd, fee: Sgd) {
   proved require 0 <= cost.units <= @order.limit.units * shares_of(self)
-  claim @order == old @order and @filled_lots == old @filled_lots and @cost == cost
+  proved require 0 <= fee.units <= @order.limit.units * shares_of(self)
+  claim @order == old @order and @filled_lots == old @filled_lots and @cost == cost and @fee == fee
 
   @cost = cost
+  @fee = fee
 }

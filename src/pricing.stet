@@ -1,16 +1,20 @@
-// Gives a closing block's orders one price, by dividing all that they've paid among them again.
-import ./orders { Purchase, Sgd, cents_in, shares_in, shares_of, worth_in }
+// Gives a closing block's orders one price, by dividing their costs and fees among them again.
+import ./orders { Purchase, Sgd, cents_in, fees_in, shares_in, shares_of, worth_in }
 
-// What was divided: all that a block's orders held as it closed, counting earlier blocks.
-pub data Pricing { shares: Int, cost: Sgd }
+// What was divided: all that a block's orders held as it closed, counting earlier blocks, with the
+// broker's new charge added to their fees.
+pub data Pricing { shares: Int, cost: Sgd, fee: Sgd }
 
-pub spec fn is_total_of(pricing: Pricing, members: [Purchase]) -> Bool {
-  pricing.shares == shares_in(members) and pricing.cost.units == cents_in(members)
+pub spec fn is_total_of(pricing: Pricing, members: [Purchase], charge: Sgd) -> Bool {
+  pricing.shares == shares_in(members)
+    and pricing.cost.units == cents_in(members)
+    and pricing.fee.units == fees_in(members) + charge.units
 }
 
-// The order's cost is its part of what was divided.
+// The order's cost and its fee are its parts of what was divided.
 pub spec fn is_priced(purchase: Purchase, pricing: Pricing) -> Bool {
   is_part(purchase.cost.units, pricing.cost.units, shares_of(purchase), pricing.shares)
+    and is_part(purchase.fee.units, pricing.fee.units, shares_of(purchase), pricing.shares)
 }
 
 // It's less than a cent from amount * shares / all_shares, and nothing if there are no shares.
@@ -22,13 +26,15 @@ pub spec fn is_part(part: Int, amount: Int, shares: Int, all_shares: Int) -> Boo
   }
 }
 
-pub fn Pricing.new(members: [Purchase]) -> Pricing {
+pub fn Pricing.new(members: [Purchase], charge: Sgd) -> Pricing {
   proved require worth_in(members) <= Int.max_value()
-  claim is_total_of(result, members)
+  proved require charge >= 0 and fees_in(members) + charge.units <= Int.max_value()
+  claim is_total_of(result, members, charge)
 
   Pricing {
     shares: members.sum(member => member.filled_shares()),
     cost: members.sum(member => member.cost),
+    fee: members.sum(member => member.fee) + charge,
   }
 }
 

@@ -1,5 +1,5 @@
 import ./audit
-import ./orders { Order, Stock }
+import ./orders { Count, Order, Stock }
 
 // Orders that hold these shares, which they bought for a cent each.
 fn holders(shares: [Int]) -> List<Purchase> {
@@ -36,11 +36,12 @@ test "any amount is divided as the auditor divides it" (
   check_division(cents, shares.map(held => held * 1_000_000_007) + [Int(last) + 1])
 }
 
+fn average(shares: Count, cost: Sgd) -> Text { Pricing { shares, cost, fee: 25 }.average() }
+
 test "an average has four decimals, and a half goes up" {
-  expect Pricing { shares: 600, cost: 1432 }.average() == "2.3867"
-  expect Pricing { shares: 200, cost: 2.01 }.average() == "0.0101"
-  expect Pricing { shares: 201, cost: 2.02 }.average() == "0.0100"
-  expect Pricing { shares: 200, cost: 199.99 }.average() == "1.0000"
-  expect Pricing { shares: 1, cost: Sgd.units(Int.max_value()) }.average()
-    == "92233720368547758.0700"
+  expect average(600, 1432) == "2.3867"
+  expect average(200, 2.01) == "0.0101"
+  expect average(201, 2.02) == "0.0100"
+  expect average(200, 199.99) == "1.0000"
+  expect average(1, Sgd.units(Int.max_value())) == "92233720368547758.0700"
 }

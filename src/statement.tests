@@ -10,7 +10,7 @@ test "a portfolio's orders for one symbol are added up" {
   desk.submit(order("d", 5, 3, "C6L", portfolio: "tan"), 0s)
   _ = desk.send_next(0s)
   _ = desk.record_fill(1, Fill { lots: 6, price: 9.95 })
-  _ = desk.close_block(1, :expired)
+  _ = desk.close_block(1, :expired, charge: 0)
   _ = desk.cancel("d")
 
   expect format(desk).lines() == [

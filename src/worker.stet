@@ -8,7 +8,7 @@ import ./broker { Broker, Report }
 import ./desk { Desk, Policy }
 import ./feed { End, Message }
 import ./journal { Journal }
-import ./orders { Count, Finished, Order }
+import ./orders { Count, Finished, Order, Sgd }
 
 pub data Settings { lot_size: Count, shows_times: Bool, policy: Policy, broker: broker.Settings }
 
@@ -78,8 +78,13 @@ fn Worker.trade(
 
 // The desk's claims start from the fills that reached it, so they can't see one that went astray.
 fn check_against_broker(desk: Desk) {
-  recorded = broker.Totals { shares: desk.broker_shares, cents: desk.broker_cost.units }
-  if recorded != Broker.totals() { panic("the desk's fills aren't what the broker bought") }
+  recorded = broker.Totals {
+    shares: desk.broker_shares,
+    cents: desk.broker_cost.units,
+    fee_cents: desk.broker_fees.units,
+  }
+
+  if recorded != Broker.totals() { panic("the desk's totals aren't the broker's") }
 }
 
 fn Worker.handle_events(edit self, next: fn() -> tasks.Next<(Report?, Message?)>) {
@@ -152,7 +157,7 @@ fn Worker.refuse(edit self, line_number: Int, reason: Str) {
 fn Worker.handle_report(edit self, report: Report) {
   match report {
     :filled(id, fill) => @record_fill(id, fill)
-    :closed(id, ending, _) => @close_block(id, ending)
+    :closed(id, ending, charge) => @close_block(id, ending, charge)
   }
 }
 
@@ -168,14 +173,14 @@ fn Worker.record_fill(edit self, id: BlockId, fill: Fill) {
   )
 }
 
-fn Worker.close_block(edit self, id: BlockId, ending: Ending) {
-  pricing = @desk.close_block(id, ending) catch _ {
-    panic("the broker closed a block that it didn't have")
+fn Worker.close_block(edit self, id: BlockId, ending: Ending, charge: Sgd) {
+  pricing = @desk.close_block(id, ending, charge) catch _ {
+    panic("the broker closed a block that it didn't have, or overcharged for it")
   }
 
   @log("block {id} closed: {ending.name}")
   if pricing.shares > 0 {
-    divided = "{pricing.shares} shares, cost {pricing.cost}"
+    divided = "{pricing.shares} shares, cost {pricing.cost}, fee {pricing.fee}"
     @log("block {id} priced: {divided}, average {pricing.average()}")
   }
 }
@@ -193,7 +198,7 @@ fn Worker.send_due_blocks(edit self) {
 
 fn Worker.announce_finished(edit self) {
   for Finished { purchase, outcome } in @desk.finished[@announced_count..] {
-    bought = "{purchase.filled_shares()} shares, cost {purchase.cost}"
+    bought = "{purchase.filled_shares()} shares, cost {purchase.cost}, fee {purchase.fee}"
     unfilled = purchase.unfilled_shares()
     @log("order {purchase.order.id} {outcome.name}: {bought}, {unfilled} unfilled")
   }

@@ -22,7 +22,7 @@ awk '
     paid += $5 * cents($7)
     for (i = 9; i < NF; i += 2) check(cents($7) <= limit[$i], "the price for " $i)
   }
-  $NF == "unfilled" { finished++; shares += $5; cost += cents($8); unfilled += $9 }
+  $NF == "unfilled" { finished++; shares += $5; cost += cents($8); unfilled += $11 }
   $1 == "all" { total_shares = $3; total_cost = cents($4); total_unfilled = $5 }
 
   END {

@@ -30,7 +30,7 @@ wait_for_text() {
 
 printf 'buy a tan D05 300 0.01\nbuy b lim D05 100 0.01\n' > in
 expect_exit 0 "$PROGRAM" --pace 1ms in
-expect_text out 'order a filled: 300 shares, cost 3.00, 0 unfilled'
+expect_text out 'order a filled: 300 shares, cost 3.00, fee 0.00, 0 unfilled'
 expect_text out 'broker filled              400  4.00'
 
 expect_exit 2 "$PROGRAM" missing
@@ -48,7 +48,7 @@ echo 'buy a tan D05 300 38.50' >&3
 wait_for_text stopped accepted
 kill -TERM "$worker"
 expect_exit 143 wait "$worker"
-expect_text stopped 'order a canceled: 0 shares, cost 0.00, 300 unfilled'
+expect_text stopped 'order a canceled: 0 shares, cost 0.00, fee 0.00, 300 unfilled'
 expect_text stopped 'broker filled'
 
 # The same, when refusals have filled a standard error that nobody is reading.
@@ -62,7 +62,7 @@ sleep 1
 kill -TERM "$worker"
 wait_for_text stalled 'broker filled'
 expect_exit 143 wait "$worker"
-expect_text stalled 'order a canceled: 0 shares, cost 0.00, 300 unfilled'
+expect_text stalled 'order a canceled: 0 shares, cost 0.00, fee 0.00, 300 unfilled'
 
 # A short sleep overruns many times over, which mustn't add to a block's life. Order b can't fill.
 printf 'buy a tan D05 100 10\nbuy b lim D05 100 5\n' > in

@@ -34,6 +34,7 @@ proof fn batches_are_within_their_worth(batches: [Batch]) {
   spec worth = batches.sum(batch => worth_in(batch.members))
   claim 0 <= batches.sum(batch => shares_in(batch.members)) <= worth
   claim 0 <= batches.sum(batch => cents_in(batch.members)) <= worth
+  claim 0 <= batches.sum(batch => fees_in(batch.members)) <= worth
   claim every batch in batches { worth_in(batch.members) <= worth }
 
   if batches.size > 0 {
@@ -46,6 +47,8 @@ proof fn blocks_are_within_their_worth(blocks: [Block]) {
   spec worth = blocks.sum(block => worth_in(block.members))
   claim 0 <= blocks.sum(block => shares_in(block.members)) <= worth
   claim 0 <= blocks.sum(block => cents_in(block.members)) <= worth
+  claim 0 <= blocks.sum(block => fees_in(block.members)) <= worth
+  claim every block in blocks { worth_in(block.members) <= worth }
 
   if blocks.size > 0 {
     orders.are_within_their_worth(blocks[blocks.size - 1].members)
@@ -56,6 +59,7 @@ proof fn blocks_are_within_their_worth(blocks: [Block]) {
 pub proof fn totals_fit(desk: Desk) {
   claim desk.broker_shares >= 0 and desk.broker_cost >= 0 and desk.committed_cents >= 0
   claim every batch in desk.batches { worth_in(batch.members) <= Int.max_value() }
+  claim every block in desk.blocks { worth_in(block.members) <= Int.max_value() }
   claim desk.finished.sum(done => worth_of(done.purchase.order)) <= Int.max_value()
 
   batches_are_within_their_worth(desk.batches)
