@@ -320,14 +320,14 @@ fn Audit.statement(self, pieces: [Piece]) -> List<Text> {
   var rows = groups.map((title, group) => row(title, group)).sorted()
   rows.push(row("all portfolios", accounts))
   cents = pieces.sum(piece => piece.shares * piece.price)
-  rows.push("broker filled {pieces.sum(piece => piece.shares)} {two_places(cents)}")
+  rows.push("broker filled {pieces.sum(piece => piece.shares)} {two_places(cents)} 0.00")
   rows
 }
 
 fn row(title: Str, accounts: [Account]) -> Text {
   shares = accounts.sum(account => account.shares)
   cents = accounts.sum(account => account.cents)
-  "{title} {shares} {two_places(cents)} {accounts.sum(account => account.unfilled())}"
+  "{title} {shares} {two_places(cents)} 0.00 {accounts.sum(account => account.unfilled())}"
 }
 
 // Reads a count, an amount as its cents, or a time as its milliseconds.

@@ -31,11 +31,11 @@ test "a clash of ids doesn't cancel another portfolio's order" with scenarios {
     order 1 canceled: 0 shares, cost 0.00, fee 0.00, 1000 unfilled
     order 1 not canceled: already finished
 
-    PORTFOLIO       SYMBOL  SHARES  COST  UNFILLED
-    lim             Z74          0  0.00       500
-    tan             D05          0  0.00      1000
-    all portfolios               0  0.00      1500
-    broker filled                0  0.00
+    PORTFOLIO       SYMBOL  SHARES  COST   FEE  UNFILLED
+    lim             Z74          0  0.00  0.00       500
+    tan             D05          0  0.00  0.00      1000
+    all portfolios               0  0.00  0.00      1500
+    broker filled                0  0.00  0.00
     """
   refusals: List<Text> = [
     "line 2: an earlier order has that id",
@@ -64,11 +64,11 @@ test "a cancellation that names the wrong portfolio leaves the block at work" wi
     order a expired: 200 shares, cost 7656.67, fee 0.00, 200 unfilled
     order b expired: 100 shares, cost 3828.33, fee 0.00, 300 unfilled
 
-    PORTFOLIO       SYMBOL  SHARES      COST  UNFILLED
-    lim             D05        100   3828.33       300
-    tan             D05        200   7656.67       200
-    all portfolios             300  11485.00       500
-    broker filled              300  11485.00
+    PORTFOLIO       SYMBOL  SHARES      COST   FEE  UNFILLED
+    lim             D05        100   3828.33  0.00       300
+    tan             D05        200   7656.67  0.00       200
+    all portfolios             300  11485.00  0.00       500
+    broker filled              300  11485.00  0.00
     """
   refusals: List<Text> = ["line 4: that order belongs to another portfolio"]
   expect_run("--pace 800ms --life 1500ms --seed 3", input, output, refusals)
@@ -85,10 +85,10 @@ test "a limit with an exponent is refused" with scenarios {
     order a accepted: 100 D05, limit 38.50, for tan
     order a canceled: 0 shares, cost 0.00, fee 0.00, 100 unfilled
 
-    PORTFOLIO       SYMBOL  SHARES  COST  UNFILLED
-    tan             D05          0  0.00       100
-    all portfolios               0  0.00       100
-    broker filled                0  0.00
+    PORTFOLIO       SYMBOL  SHARES  COST   FEE  UNFILLED
+    tan             D05          0  0.00  0.00       100
+    all portfolios               0  0.00  0.00       100
+    broker filled                0  0.00  0.00
     """
   refusals: List<Text> = [
     "line 1: the limit must be a price above 0 in whole cents, such as 38.50",
@@ -101,9 +101,9 @@ test "a comment can't hide orders behind a CR" with scenarios {
   input = "# a comment\r\n# morning\rbuy a tan D05 100 38.50\r"
   output = """
 
-    PORTFOLIO       SYMBOL  SHARES  COST  UNFILLED
-    all portfolios               0  0.00         0
-    broker filled                0  0.00
+    PORTFOLIO       SYMBOL  SHARES  COST   FEE  UNFILLED
+    all portfolios               0  0.00  0.00         0
+    broker filled                0  0.00  0.00
     """
   refusals: List<Text> = [
     "line 2: a comment has more text after a CR, but only LF or CR LF ends a line",
@@ -146,11 +146,11 @@ test "cancellations don't keep a slot from another symbol" with scenarios {
     block 4 priced: 100 shares, cost 238.00, fee 0.00, average 2.3800
     order z filled: 100 shares, cost 238.00, fee 0.00, 0 unfilled
 
-    PORTFOLIO       SYMBOL  SHARES      COST  UNFILLED
-    lim             Z74        100    238.00         0
-    ong             D05        500  19060.00      5500
-    all portfolios             600  19298.00      5500
-    broker filled              600  19298.00
+    PORTFOLIO       SYMBOL  SHARES      COST   FEE  UNFILLED
+    lim             Z74        100    238.00  0.00         0
+    ong             D05        500  19060.00  0.00      5500
+    all portfolios             600  19298.00  0.00      5500
+    broker filled              600  19298.00  0.00
     """
   expect_run("--slots 1 --pace 800ms --life 2s --seed 2", input, output)
 }
@@ -185,12 +185,12 @@ test "a late order waits for the remainders, and gets its own block" with scenar
     block 3 priced: 100 shares, cost 3849.00, fee 0.00, average 38.4900
     order late filled: 100 shares, cost 3849.00, fee 0.00, 0 unfilled
 
-    PORTFOLIO       SYMBOL  SHARES      COST  UNFILLED
-    lim             D05        200   7628.00       800
-    ong             D05        100   3849.00         0
-    tan             D05        700  26770.00       300
-    all portfolios            1000  38247.00      1100
-    broker filled             1000  38247.00
+    PORTFOLIO       SYMBOL  SHARES      COST   FEE  UNFILLED
+    lim             D05        200   7628.00  0.00       800
+    ong             D05        100   3849.00  0.00         0
+    tan             D05        700  26770.00  0.00       300
+    all portfolios            1000  38247.00  0.00      1100
+    broker filled             1000  38247.00  0.00
     """
   expect_run("--slots 1 --pace 800ms --life 1500ms --seed 1", input, output)
 }
@@ -255,12 +255,12 @@ test "a run of cancellations doesn't starve a small order" with scenarios {
     order big canceled: 6700 shares, cost 256234.82, fee 0.00, 3300 unfilled
     order small canceled: 200 shares, cost 7648.80, fee 0.00, 200 unfilled
 
-    PORTFOLIO       SYMBOL  SHARES       COST  UNFILLED
-    lim             D05        200    7648.80       200
-    ong             D05       6600  252378.38      9400
-    tan             D05       6700  256234.82      3300
-    all portfolios           13500  516262.00     12900
-    broker filled            13500  516262.00
+    PORTFOLIO       SYMBOL  SHARES       COST   FEE  UNFILLED
+    lim             D05        200    7648.80  0.00       200
+    ong             D05       6600  252378.38  0.00      9400
+    tan             D05       6700  256234.82  0.00      3300
+    all portfolios           13500  516262.00  0.00     12900
+    broker filled            13500  516262.00  0.00
     """
   expect_run("--pace 1s --life 1h --seed 914", input, output)
 }
@@ -304,15 +304,15 @@ test "an order that's behind catches up, over several pieces" with scenarios {
     order b expired: 200 shares, cost 7679.91, fee 0.00, 300 unfilled
     order c expired: 200 shares, cost 7679.91, fee 0.00, 300 unfilled
 
-    PORTFOLIO       SYMBOL  SHARES      COST  UNFILLED
-    goh             D05          0      0.00       200
-    koh             D05          0      0.00       200
-    lim             D05        200   7679.91       300
-    ong             D05        200   7679.91       300
-    tan             D05       1900  72959.18      2100
-    wee             D05          0      0.00       200
-    all portfolios            2300  88319.00      3300
-    broker filled             2300  88319.00
+    PORTFOLIO       SYMBOL  SHARES      COST   FEE  UNFILLED
+    goh             D05          0      0.00  0.00       200
+    koh             D05          0      0.00  0.00       200
+    lim             D05        200   7679.91  0.00       300
+    ong             D05        200   7679.91  0.00       300
+    tan             D05       1900  72959.18  0.00      2100
+    wee             D05          0      0.00  0.00       200
+    all portfolios            2300  88319.00  0.00      3300
+    broker filled             2300  88319.00  0.00
     """
   expect_run("--pace 800ms --life 2s --seed 15", input, output)
 }

@@ -51,11 +51,11 @@ test "a cancellation crosses a fill, and a late order gets its own block" with s
       "order a expired: 1700 shares, cost 64873.00, fee 0.00, 1300 unfilled",
     ]
     expect result.stdout.lines().last_items(5) == [
-      "lim             D05        200   7608.00       800",
-      "ong             D05        100   3839.00         0",
-      "tan             D05       1700  64873.00      1300",
-      "all portfolios            2000  76320.00      2100",
-      "broker filled             2000  76320.00",
+      "lim             D05        200   7608.00  0.00       800",
+      "ong             D05        100   3839.00  0.00         0",
+      "tan             D05       1700  64873.00  0.00      1300",
+      "all portfolios            2000  76320.00  0.00      2100",
+      "broker filled             2000  76320.00  0.00",
     ]
   })
 }
@@ -143,9 +143,9 @@ test "a run is counted to the last cent that fits, and one more is refused" with
     expect result.stderr
       == "block-orders: line 3: the run's orders would be worth too much to count in cents\n"
     expect result.stdout.lines().last_items(3) == [
-      "tan             D05     9223372036854775807  92233720368547758.07         0",
-      "all portfolios          9223372036854775807  92233720368547758.07         0",
-      "broker filled           9223372036854775807  92233720368547758.07",
+      "tan             D05     9223372036854775807  92233720368547758.07  0.00         0",
+      "all portfolios          9223372036854775807  92233720368547758.07  0.00         0",
+      "broker filled           9223372036854775807  92233720368547758.07  0.00",
     ]
   })
 }
@@ -206,7 +206,7 @@ test "a signal cancels every order, and the late fill is still reported" with sc
       "block 1 priced: 900 shares, cost 34236.00, fee 0.00, average 38.0400",
       "order a canceled: 900 shares, cost 34236.00, fee 0.00, 3100 unfilled",
     ]
-    expect process.stdout().ends_with("broker filled              900  34236.00\n")
+    expect process.stdout().ends_with("broker filled              900  34236.00  0.00\n")
   })
 }
 
@@ -234,7 +234,7 @@ test "a signal that's delivered twice doesn't lose the statement" with scenarios
     _ = tasks.sleep(3ms)
     process.signal(:int)
     expect process.wait_for_exit(1s) == 130
-    expect process.stdout().ends_with("broker filled                0  0.00\n")
+    expect process.stdout().ends_with("broker filled                0  0.00  0.00\n")
   })
 }
 
@@ -247,7 +247,8 @@ test "a signal that comes while the statement is being written doesn't lose it" 
     _ = tasks.sleep(1ms)  // A simulated write takes 2ms.
     process.signal(:term)
     exit_code = process.wait_for_exit(1s)
-    expect process.stdout().ends_with("broker filled                0  0.00\n") and exit_code == 0
+    expect process.stdout().ends_with("broker filled                0  0.00  0.00\n")
+      and exit_code == 0
   })
 }
 

@@ -23,7 +23,7 @@ awk '
     for (i = 9; i < NF; i += 2) check(cents($7) <= limit[$i], "the price for " $i)
   }
   $NF == "unfilled" { finished++; shares += $5; cost += cents($8); unfilled += $11 }
-  $1 == "all" { total_shares = $3; total_cost = cents($4); total_unfilled = $5 }
+  $1 == "all" { total_shares = $3; total_cost = cents($4); total_unfilled = $6 }
 
   END {
     check(finished == 100000, "the count of finished orders")

@@ -31,7 +31,7 @@ wait_for_text() {
 printf 'buy a tan D05 300 0.01\nbuy b lim D05 100 0.01\n' > in
 expect_exit 0 "$PROGRAM" --pace 1ms in
 expect_text out 'order a filled: 300 shares, cost 3.00, fee 0.00, 0 unfilled'
-expect_text out 'broker filled              400  4.00'
+expect_text out 'broker filled              400  4.00  0.00'
 
 expect_exit 2 "$PROGRAM" missing
 expect_text err 'no such file or folder'
