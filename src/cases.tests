@@ -316,3 +316,244 @@ test "an order that's behind catches up, over several pieces" with scenarios {
     """
   expect_run("--pace 800ms --life 2s --seed 15", input, output)
 }
+
+test "orders that got different pieces pay one average price" with scenarios {
+  input = """
+    buy a tan D05 2000 38.50
+    buy b lim D05 300 38.50
+    buy c ong D05 700 38.50
+    """
+  output = """
+    order a accepted: 2000 D05, limit 38.50, for tan
+    order b accepted: 300 D05, limit 38.50, for lim
+    order c accepted: 700 D05, limit 38.50, for ong
+    block 1 sent: 3000 D05, limit 38.50, for a, b, c
+    block 1 bought: 600 at 38.27, for a 400, c 200
+    block 1 bought: 400 at 38.31, for a 300, b 100
+    block 1 bought: 100 at 38.49, for a 100
+    block 1 closed: expired
+    block 1 priced: 1100 shares, cost 42135.00, fee 0.00, average 38.3045
+    order a expired: 800 shares, cost 30643.64, fee 0.00, 1200 unfilled
+    order b expired: 100 shares, cost 3830.45, fee 0.00, 200 unfilled
+    order c expired: 200 shares, cost 7660.91, fee 0.00, 500 unfilled
+
+    PORTFOLIO       SYMBOL  SHARES      COST   FEE  UNFILLED
+    lim             D05        100   3830.45  0.00       200
+    ong             D05        200   7660.91  0.00       500
+    tan             D05        800  30643.64  0.00      1200
+    all portfolios            1100  42135.00  0.00      1900
+    broker filled             1100  42135.00  0.00
+    """
+  expect_run("--pace 800ms --life 2s --seed 3", input, output)
+}
+
+test "the minimum fee is shared out, and an order with no shares pays nothing" with scenarios {
+  input = """
+    buy a tan Z74 500 2.40
+    buy b lim Z74 500 2.40
+    buy c ong Z74 500 2.40
+    buy d wee Z74 100 2.40
+    """
+  output = """
+    order a accepted: 500 Z74, limit 2.40, for tan
+    order b accepted: 500 Z74, limit 2.40, for lim
+    order c accepted: 500 Z74, limit 2.40, for ong
+    order d accepted: 100 Z74, limit 2.40, for wee
+    block 1 sent: 1600 Z74, limit 2.40, for a, b, c, d
+    block 1 bought: 300 at 2.38, for a 100, b 100, c 100
+    block 1 bought: 200 at 2.39, for a 100, b 100
+    block 1 bought: 100 at 2.40, for c 100
+    block 1 closed: expired
+    block 1 priced: 600 shares, cost 1432.00, fee 25.00, average 2.3867
+    order a expired: 200 shares, cost 477.34, fee 8.34, 300 unfilled
+    order b expired: 200 shares, cost 477.33, fee 8.33, 300 unfilled
+    order c expired: 200 shares, cost 477.33, fee 8.33, 300 unfilled
+    order d expired: 0 shares, cost 0.00, fee 0.00, 100 unfilled
+
+    PORTFOLIO       SYMBOL  SHARES     COST    FEE  UNFILLED
+    lim             Z74        200   477.33   8.33       300
+    ong             Z74        200   477.33   8.33       300
+    tan             Z74        200   477.34   8.34       300
+    wee             Z74          0     0.00   0.00       100
+    all portfolios             600  1432.00  25.00      1000
+    broker filled              600  1432.00  25.00
+    """
+  expect_run("--pace 800ms --life 2s --fee 0.1 --min-fee 25 --seed 3", input, output)
+}
+
+test "half a cent of fee goes up" with scenarios {
+  input = """
+    buy a tan D05 3000 38.50
+    buy b lim D05 1000 38.45
+    """
+  output = """
+    order a accepted: 3000 D05, limit 38.50, for tan
+    order b accepted: 1000 D05, limit 38.45, for lim
+    block 1 sent: 4000 D05, limit 38.45, for a, b
+    block 1 bought: 1000 at 38.06, for a 800, b 200
+    block 1 bought: 900 at 38.23, for a 700, b 200
+    block 1 bought: 100 at 38.33, for b 100
+    block 1 closed: expired
+    block 1 priced: 2000 shares, cost 76300.00, fee 209.83, average 38.1500
+    order a expired: 1500 shares, cost 57225.00, fee 157.37, 1500 unfilled
+    order b expired: 500 shares, cost 19075.00, fee 52.46, 500 unfilled
+
+    PORTFOLIO       SYMBOL  SHARES      COST     FEE  UNFILLED
+    lim             D05        500  19075.00   52.46       500
+    tan             D05       1500  57225.00  157.37      1500
+    all portfolios            2000  76300.00  209.83      2000
+    broker filled             2000  76300.00  209.83
+    """
+  expect_run("--pace 800ms --life 2s --fee 0.275 --min-fee 25 --seed 65", input, output)
+}
+
+test "a cancellation doesn't bring a second minimum" with scenarios {
+  input = """
+    buy a tan Z74 3000 2.40
+    buy b lim Z74 1000 2.40
+    buy c ong Z74 2000 2.40
+    wait 400ms
+    cancel b lim
+    """
+  output = """
+    order a accepted: 3000 Z74, limit 2.40, for tan
+    order b accepted: 1000 Z74, limit 2.40, for lim
+    order c accepted: 2000 Z74, limit 2.40, for ong
+    block 1 sent: 6000 Z74, limit 2.40, for a, b, c
+    order b canceling: waiting for block 1
+    block 1 bought: 1400 at 2.37, for a 700, b 200, c 500
+    block 1 closed: canceled
+    block 1 priced: 1400 shares, cost 3318.00, fee 25.00, average 2.3700
+    order b canceled: 200 shares, cost 474.00, fee 3.57, 800 unfilled
+    block 2 sent: 3800 Z74, limit 2.40, for a, c
+    block 2 bought: 800 at 2.40, for a 500, c 300
+    block 2 bought: 600 at 2.37, for a 400, c 200
+    block 2 closed: expired
+    block 2 priced: 2600 shares, cost 6186.00, fee 21.43, average 2.3792
+    order a expired: 1600 shares, cost 3806.77, fee 13.19, 1400 unfilled
+    order c expired: 1000 shares, cost 2379.23, fee 8.24, 1000 unfilled
+
+    PORTFOLIO       SYMBOL  SHARES     COST    FEE  UNFILLED
+    lim             Z74        200   474.00   3.57       800
+    ong             Z74       1000  2379.23   8.24      1000
+    tan             Z74       1600  3806.77  13.19      1400
+    all portfolios            2800  6660.00  25.00      3200
+    broker filled             2800  6660.00  25.00
+    """
+  expect_run("--pace 800ms --life 2500ms --fee 0.1 --min-fee 25 --seed 1", input, output)
+}
+
+test "a trade's fee grows past its minimum, over three blocks" with scenarios {
+  input = """
+    buy a tan D05 2000 38.50
+    buy b lim D05 1000 38.50
+    buy c ong D05 700 38.50
+    buy d wee D05 1000 38.50
+    wait 500ms
+    cancel b
+    wait 800ms
+    cancel d
+    """
+  output = """
+    order a accepted: 2000 D05, limit 38.50, for tan
+    order b accepted: 1000 D05, limit 38.50, for lim
+    order c accepted: 700 D05, limit 38.50, for ong
+    order d accepted: 1000 D05, limit 38.50, for wee
+    block 1 sent: 4700 D05, limit 38.50, for a, b, c, d
+    order b canceling: waiting for block 1
+    block 1 bought: 300 at 38.38, for a 200, b 100
+    block 1 closed: canceled
+    block 1 priced: 300 shares, cost 11514.00, fee 80.00, average 38.3800
+    order b canceled: 100 shares, cost 3838.00, fee 26.67, 900 unfilled
+    block 2 sent: 3500 D05, limit 38.50, for a, c, d
+    order d canceling: waiting for block 2
+    block 2 closed: canceled
+    block 2 priced: 200 shares, cost 7676.00, fee 53.33, average 38.3800
+    order d canceled: 0 shares, cost 0.00, fee 0.00, 1000 unfilled
+    block 3 sent: 2500 D05, limit 38.50, for a, c
+    block 3 bought: 500 at 38.47, for a 300, c 200
+    block 3 bought: 600 at 38.48, for a 500, c 100
+    block 3 closed: expired
+    block 3 priced: 1300 shares, cost 49999.00, fee 70.24, average 38.4608
+    order a expired: 1000 shares, cost 38460.77, fee 54.03, 1000 unfilled
+    order c expired: 300 shares, cost 11538.23, fee 16.21, 400 unfilled
+
+    PORTFOLIO       SYMBOL  SHARES      COST    FEE  UNFILLED
+    lim             D05        100   3838.00  26.67       900
+    ong             D05        300  11538.23  16.21       400
+    tan             D05       1000  38460.77  54.03      1000
+    wee             D05          0      0.00   0.00      1000
+    all portfolios            1400  53837.00  96.91      3300
+    broker filled             1400  53837.00  96.91
+    """
+  expect_run("--pace 800ms --life 2500ms --fee 0.18 --min-fee 80 --seed 11", input, output)
+}
+
+test "separate first blocks each pay the minimum, even for one symbol" with scenarios {
+  input = """
+    buy x tan D05 100 38.70
+    buy b lim D05 1000 38.40
+    buy a tan D05 3000 38.50
+    wait 1300ms
+    cancel b
+    """
+  output = """
+    order x accepted: 100 D05, limit 38.70, for tan
+    order b accepted: 1000 D05, limit 38.40, for lim
+    order a accepted: 3000 D05, limit 38.50, for tan
+    block 1 sent: 100 D05, limit 38.70, for x
+    block 1 bought: 100 at 38.46, for x 100
+    block 1 closed: filled
+    block 1 priced: 100 shares, cost 3846.00, fee 25.00, average 38.4600
+    order x filled: 100 shares, cost 3846.00, fee 25.00, 0 unfilled
+    block 2 sent: 4000 D05, limit 38.40, for b, a
+    order b canceling: waiting for block 2
+    block 2 bought: 300 at 38.33, for b 100, a 200
+    block 2 closed: canceled
+    block 2 priced: 300 shares, cost 11499.00, fee 25.00, average 38.3300
+    order b canceled: 100 shares, cost 3833.00, fee 8.33, 900 unfilled
+    block 3 sent: 2800 D05, limit 38.50, for a
+    block 3 bought: 300 at 38.49, for a 300
+    block 3 closed: expired
+    block 3 priced: 500 shares, cost 19213.00, fee 16.67, average 38.4260
+    order a expired: 500 shares, cost 19213.00, fee 16.67, 2500 unfilled
+
+    PORTFOLIO       SYMBOL  SHARES      COST    FEE  UNFILLED
+    lim             D05        100   3833.00   8.33       900
+    tan             D05        600  23059.00  41.67      2500
+    all portfolios             700  26892.00  50.00      3400
+    broker filled              700  26892.00  50.00
+    """
+  expect_run("--slots 1 --pace 800ms --life 2s --min-fee 25 --seed 83", input, output)
+}
+
+test "the fee is cut to the amount spent, and buying nothing is free" with scenarios {
+  input = """
+    buy a tan 5GD 40 0.20
+    buy b lim 5GD 20 0.20
+    buy c ong 5GD 10 0.10
+    """
+  output = """
+    order a accepted: 40 5GD, limit 0.20, for tan
+    order b accepted: 20 5GD, limit 0.20, for lim
+    order c accepted: 10 5GD, limit 0.10, for ong
+    block 1 sent: 60 5GD, limit 0.20, for a, b
+    block 1 bought: 12 at 0.19, for a 8, b 4
+    block 1 bought: 7 at 0.20, for a 5, b 2
+    block 1 closed: expired
+    block 1 priced: 19 shares, cost 3.68, fee 3.68, average 0.1937
+    order a expired: 13 shares, cost 2.52, fee 2.52, 27 unfilled
+    order b expired: 6 shares, cost 1.16, fee 1.16, 14 unfilled
+    block 2 sent: 10 5GD, limit 0.10, for c
+    block 2 closed: expired
+    order c expired: 0 shares, cost 0.00, fee 0.00, 10 unfilled
+
+    PORTFOLIO       SYMBOL  SHARES  COST   FEE  UNFILLED
+    lim             5GD          6  1.16  1.16        14
+    ong             5GD          0  0.00  0.00        10
+    tan             5GD         13  2.52  2.52        27
+    all portfolios              19  3.68  3.68        51
+    broker filled               19  3.68  3.68
+    """
+  expect_run("--slots 1 --lot 1 --pace 800ms --life 1500ms --min-fee 25 --seed 3", input, output)
+}

@@ -48,9 +48,11 @@ fn parse_lots(text: Str, lot_size: Count) -> Count {
   shares / lot_size
 }
 
-fn parse_price(text: Str) -> Price? {
-  if text.has('e') or text.has('E') { return none }  // Sgd.read would take 3e4 as 30,000.
-  Price.of(try Sgd.read(text))
+fn parse_price(text: Str) -> Price? { Price.of(try parse_decimal<Sgd>(text)) }
+
+pub fn parse_decimal<D: Decimal>(text: Str) -> D? {
+  if text.has('e') or text.has('E') { return none }  // D.read would take 3e4 as 30,000.
+  D.read(text)
 }
 
 fn parse_pause(text: Str) -> Duration {

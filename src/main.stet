@@ -13,7 +13,9 @@ import unix { SignalKind }
 import ./batch { Percent }
 import ./broker { Pace }
 import ./desk { Policy }
-import ./orders { Count }
+import ./fees { Schedule, TenThousandths }
+import ./instructions { parse_decimal }
+import ./orders { Count, Sgd }
 import ./statement
 import ./stopping
 import ./worker
@@ -25,14 +27,16 @@ import ./worker
 //   wait TIME
 data Options {
   file: cli.FileOrDash?,
-  gather: Span = 200ms,  // how long a block's first order waits for others
-  band: Percent = 0.5,   // how far above a block's lowest limit the others may be
-  lot: Count = 100,      // the shares in a trading lot
-  slots: Slots = 3,      // how many blocks the broker handles at once
-  pace: Pace = 100ms,    // the broker's average time between tries at a block
-  life: Span = 1s,       // how long the broker keeps trying
-  seed: Int = 1,         // chooses the broker's pieces and prices
-  no_times: Bool,        // leave the time off each event
+  gather: Span = 200ms,         // how long a block's first order waits for others
+  band: Percent = 0.5,          // how far above a block's lowest limit the others may be
+  lot: Count = 100,             // the shares in a trading lot
+  slots: Slots = 3,             // how many blocks the broker handles at once
+  pace: Pace = 100ms,           // the broker's average time between tries at a block
+  life: Span = 1s,              // how long the broker keeps trying
+  seed: Int = 1,                // chooses the broker's pieces and prices
+  fee: Fee = Fee {},            // the broker's commission on what a trade spends
+  min_fee: MinFee = MinFee {},  // the least that the broker charges for a trade
+  no_times: Bool,               // leave the time off each event
 }
 
 Options is cli.Cli {
@@ -41,17 +45,49 @@ Options is cli.Cli {
   band as "--band PERCENT"
   pace as "--pace TIME"
   life as "--life TIME"
+  fee as "--fee PERCENT"
+  min_fee as "--min-fee DOLLARS"
 }
 
 type Span = Duration where it >= 0s, "can't be negative"
 type Slots = Int where 1 <= it <= 1000  // SPEC.md says "only a few", and each one is a task.
+
+// These have readers of their own, as cli would accept a Decimal with an exponent.
+data Fee { percent: fees.Percent = 0 }
+data MinFee { dollars: fees.Amount = 0 }
+
+Fee is Shown, FromText {
+  misfit = "must be from 0 to 100 with up to four decimals, such as 0.275"
+
+  fn text(self) -> Text { "{@percent}" }
+
+  fn read(text: Str) -> Fee? {
+    Fee { percent: try fees.Percent.of(try parse_decimal<TenThousandths>(text)) }
+  }
+}
+
+MinFee is Shown, FromText {
+  misfit = "must be 0 or more in whole cents, such as 25.50"
+
+  fn text(self) -> Text { "{@dollars}" }
+
+  fn read(text: Str) -> MinFee? {
+    MinFee { dollars: try fees.Amount.of(try parse_decimal<Sgd>(text)) }
+  }
+}
 
 fn Options.settings(self) -> worker.Settings {
   worker.Settings {
     lot_size: @lot,
     shows_times: not @no_times,
     policy: Policy { gather_time: @gather, band: @band, max_blocks: @slots },
-    broker: broker.Settings { dealers: @slots, seed: @seed, pace: @pace, block_life: @life },
+    broker: broker.Settings {
+      dealers: @slots,
+      seed: @seed,
+      pace: @pace,
+      block_life: @life,
+      fees: Schedule { percent: @fee.percent, minimum: @min_fee.dollars },
+    },
   }
 }
 

@@ -138,14 +138,16 @@ test "a run is counted to the last cent that fits, and one more is refused" with
     buy c lim D05 1 0.01
     """
   with_tool(() => {
-    result = run_command("--lot 1 --life 1h", input: input)
+    is_free = each(true, false)
+    result = run_command("--lot 1 --life 1h --fee {if is_free { 0 } else { 100 }}", input: input)
+    fee = if is_free { "0.00" } else { "92233720368547758.07" }
     expect result.exit_code == 1
     expect result.stderr
       == "block-orders: line 3: the run's orders would be worth too much to count in cents\n"
     expect result.stdout.lines().last_items(3) == [
-      "tan             D05     9223372036854775807  92233720368547758.07  0.00         0",
-      "all portfolios          9223372036854775807  92233720368547758.07  0.00         0",
-      "broker filled           9223372036854775807  92233720368547758.07  0.00",
+      "tan             D05     9223372036854775807  92233720368547758.07  {fee}         0",
+      "all portfolios          9223372036854775807  92233720368547758.07  {fee}         0",
+      "broker filled           9223372036854775807  92233720368547758.07  {fee}",
     ]
   })
 }
@@ -171,6 +173,26 @@ test "a bad option or a missing file exits with 2" with scenarios {
     result = run_command("x")
     expect result.exit_code == 2
       and result.stderr == "block-orders: \"x\": no such file or folder\n"
+  })
+}
+
+test "a fee that's out of range, too fine or has an exponent is a bad option" with scenarios {
+  with_tool(() => {
+    for percent in ["100.01", "100.0001", "-0.0001", "0.00001", "1e1", "1E-2", "1%", "nan", ""] {
+      result = run_command("--no-times --fee={percent}", input: "buy a tan D05 100 38.50\n")
+      expect result is CommandResult { exit_code: 2, stdout: "", .. }
+      expect result.stderr.contains("--fee")
+    }
+
+    for dollars in ["-0.01", "0.001", "2e1", "2500E-2", "$25", "inf", ""] {
+      result = run_command("--min-fee={dollars}")
+      expect result is CommandResult { exit_code: 2, stdout: "", .. }
+      expect result.stderr.contains("--min-fee")
+    }
+
+    for option in ["--fee 0", "--fee 0.0001", "--fee 100", "--min-fee 0", "--min-fee 0.01"] {
+      expect run_command(option).exit_code == 0
+    }
   })
 }
 
