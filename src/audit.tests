@@ -1,24 +1,28 @@
 // An auditor who knows only the rules in NOTES.md, and calls none of the program's code. It takes
 // the orders from a run's input and the fills from the broker, and checks each line that the run
 // printed against them.
-import ./sessions { Line, Request, Rules, Session, two_places }
+import ./sessions { Line, Request, Rules, Session, four_places, two_places }
 
-// A block as the broker got it, and the pieces that it bought. Prices are in cents.
-pub data Dealing { symbol: Text, shares: Int, limit: Int, pieces: List<Piece> }
+// A block as the broker got it, the pieces that it bought and what it charged. Money is in cents.
+pub data Dealing { symbol: Text, shares: Int, limit: Int, pieces: List<Piece>, charge: Int = 0 }
 pub data Piece { shares: Int, price: Int }
 
 data Account {
   request: Request,
   shares: Int = 0,
   cents: Int = 0,
+  fee: Int = 0,
   // The highest price that has gone into its cost, even from another order's piece.
   dearest: Int = 0,
   is_finished: Bool = false,
 }
 
+// What a first block and its remainders have spent and been charged.
+data Trade { spent: Int = 0, charged: Int = 0 }
+
 // Orders that wait to be sent together, and the earliest time that they may be. Only remainders
 // have been sent before.
-data Group { ids: List<Text>, due: Int, first_sent: Int? = none }
+data Group { ids: List<Text>, due: Int, first_sent: Int? = none, trade: Trade = Trade {} }
 
 // The shares that each order wanted when the block was sent, and has got from it since.
 data OpenBlock {
@@ -28,6 +32,8 @@ data OpenBlock {
   unreported: List<Piece>,
   first_sent: Int,
   is_resent: Bool,
+  trade: Trade,
+  broker_charge: Int,
 }
 
 // It's `heard` from the first cancellation that the input didn't ask for.
@@ -68,9 +74,8 @@ pub fn check_output(
   expect audit.owed.is_empty() and audit.blocks.is_empty() and audit.dealings.is_empty()
   expect audit.accounts.all((_, account) => account.is_finished)
 
-  pieces = dealings.values().flat_map(dealing => dealing.pieces)
   expect statement.lines()[1..].map(line => line.words().list().join(" "))
-    == audit.statement(pieces)
+    == audit.statement(dealings.values())
 }
 
 fn Audit.read_line(edit self, line: Str) {
@@ -165,7 +170,7 @@ fn Audit.cancel(edit self, id: Str) {
 }
 
 fn Audit.send(edit self, block_id: Str) {
-  Group { ids, due, first_sent } = @groups.remove(0)
+  Group { ids, due, first_sent, trade } = @groups.remove(0)
   expect @now >= due and @blocks.size < @rules.slots and not @blocks.has(block_id)
 
   wanted = Map.of(ids, id => (id, @accounts[id].unfilled()))
@@ -182,6 +187,8 @@ fn Audit.send(edit self, block_id: Str) {
     unreported: dealing.pieces,
     first_sent: first_sent else @now,
     is_resent: first_sent is not none,
+    trade,
+    broker_charge: dealing.charge,
   }
 
   terms = "{shares} {symbol}, limit {two_places(limit)}"
@@ -196,6 +203,7 @@ fn Audit.fill(edit self, block_id: Str, shares: Int, price: Int, parts: [Text]) 
 
   edit block = @blocks[block_id]
   expect block.unreported.remove(0) == Piece { shares, price } and price <= block.limit
+  block.trade.spent += shares * price
 
   var allocated = 0
   for part in parts.chunks(2) {
@@ -244,7 +252,10 @@ fn Audit.close(edit self, block_id: Str, ending: Str) {
   expect ending != "canceled" or block.wanted.any((id, _) => @canceled_ids.has(id))
   @check_life(@now - block.first_sent, ending)
   @owed.push_back("block {block_id} closed: {ending}")
-  @price(block_id, block.wanted.keys())
+
+  trade = Trade { ..block.trade, charged: @fee_due(block.trade.spent) }
+  expect block.broker_charge == trade.charged - block.trade.charged
+  @price(block_id, block.wanted.keys(), block.broker_charge)
 
   var going_on = List<Text>()
   for id, _ in block.wanted {
@@ -260,26 +271,35 @@ fn Audit.close(edit self, block_id: Str, ending: Str) {
   }
 
   if not going_on.is_empty() {
-    @groups.insert(0, Group { ids: going_on, due: 0, first_sent: block.first_sent })
+    @groups.insert(0, Group { ids: going_on, due: 0, first_sent: block.first_sent, trade })
   }
 }
 
-fn Audit.price(edit self, block_id: Str, ids: [Text]) {
+fn Audit.fee_due(self, spent: Int) -> Int {
+  exact = i128(spent) * @rules.fee_millionths
+  var fee = Int(exact / 1_000_000)
+  if exact % 1_000_000 >= 500_000 { fee += 1 }
+  if fee < @rules.min_fee_cents { fee = @rules.min_fee_cents }
+  if fee > spent { fee = spent }
+  fee
+}
+
+fn Audit.price(edit self, block_id: Str, ids: [Text], charge: Int) {
   held = ids.map(id => @accounts[id].shares)
   shares = held.sum()
   if shares == 0 { return }
 
   cents = ids.sum(id => @accounts[id].cents)
+  fee = ids.sum(id => @accounts[id].fee) + charge
   dearest = ids.map(id => @accounts[id].dearest).max() else panic("there are no orders")
-  costs = parts_of(cents, held)
+  (costs, fees) = (parts_of(cents, held), parts_of(fee, held))
   for at, id in ids {
-    @accounts[id] = Account { ..@accounts[id], cents: costs[at], dearest }
+    @accounts[id] = Account { ..@accounts[id], cents: costs[at], fee: fees[at], dearest }
   }
 
   average = (i128(cents) * 200 + shares) / (i128(shares) * 2)
-  dollars = "{average / 10_000}.{Int(average % 10_000).zero_pad(4)}"
-  divided = "{shares} shares, cost {two_places(cents)}, fee 0.00"
-  @owed.push_back("block {block_id} priced: {divided}, average {dollars}")
+  divided = "{shares} shares, cost {two_places(cents)}, fee {two_places(fee)}"
+  @owed.push_back("block {block_id} priced: {divided}, average {four_places(average)}")
 }
 
 // Rounds each order's part down, and then hands out the odd cents one at a time.
@@ -308,26 +328,35 @@ fn Audit.finish(edit self, id: Str, outcome: Str) {
   expect account.dearest <= account.request.limit
   expect account.cents <= account.shares * account.request.limit
 
-  bought = "{account.shares} shares, cost {two_places(account.cents)}, fee 0.00"
+  paid = "cost {two_places(account.cents)}, fee {two_places(account.fee)}"
+  bought = "{account.shares} shares, {paid}"
   @owed.push_back("order {id} {outcome}: {bought}, {account.unfilled()} unfilled")
 }
 
 fn Account.unfilled(self) -> Int { @request.shares - @shares }
 
-fn Audit.statement(self, pieces: [Piece]) -> List<Text> {
+fn Audit.statement(self, dealings: [Dealing]) -> List<Text> {
   accounts = @accounts.values()
   groups = accounts.group_by(account => "{account.request.portfolio} {account.request.symbol}")
   var rows = groups.map((title, group) => row(title, group)).sorted()
   rows.push(row("all portfolios", accounts))
+
+  pieces = dealings.flat_map(dealing => dealing.pieces)
+  shares = pieces.sum(piece => piece.shares)
   cents = pieces.sum(piece => piece.shares * piece.price)
-  rows.push("broker filled {pieces.sum(piece => piece.shares)} {two_places(cents)} 0.00")
+  fee = dealings.sum(dealing => dealing.charge)
+  expect accounts.sum(account => account.cents) == cents
+  expect accounts.sum(account => account.fee) == fee
+  rows.push("broker filled {shares} {two_places(cents)} {two_places(fee)}")
   rows
 }
 
 fn row(title: Str, accounts: [Account]) -> Text {
   shares = accounts.sum(account => account.shares)
   cents = accounts.sum(account => account.cents)
-  "{title} {shares} {two_places(cents)} 0.00 {accounts.sum(account => account.unfilled())}"
+  fee = accounts.sum(account => account.fee)
+  unfilled = accounts.sum(account => account.unfilled())
+  "{title} {shares} {two_places(cents)} {two_places(fee)} {unfilled}"
 }
 
 // Reads a count, an amount as its cents, or a time as its milliseconds.

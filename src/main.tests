@@ -313,6 +313,11 @@ fn dealings() -> Map<Text, Dealing> {
     by_block["{ticket.id}"].pieces.push(Piece { shares, price: fill.price.units })
   }
 
+  for call in Broker.close.calls {
+    charge = call.result else panic("the call returned")
+    by_block["{call.args.ticket.id}"].charge = charge.units
+  }
+
   by_block
 }
 
@@ -322,13 +327,32 @@ fn run_and_audit(session: Session) {
   audit.check_output(session, dealings(), result.stdout)
 }
 
-data Choices { lot: Lot, band: Band, extra_slots: Digit, gather: u8, life: Life }
+data Choices {
+  lot: Lot,
+  band: Band,
+  extra_slots: Digit,
+  gather: u8,
+  life: Life,
+  fee: FeeRate,
+  min_fee: MinFeeCents,
+}
+
 type Lot = Int where 1 <= it <= 1000
 type Band = Int where 0 <= it <= 100  // Limits are at most 0.9% apart.
 type Life = Int where 0 <= it <= 2000
+type FeeRate = Int where 0 <= it <= 1_000_000
+type MinFeeCents = Int where 0 <= it <= 10_000_000  // That's more than many blocks spend.
 
 fn Choices.rules(self) -> Rules {
-  Rules { lot: @lot, band: @band, slots: 1 + @extra_slots, gather: @gather, life: @life }
+  Rules {
+    lot: @lot,
+    band: @band,
+    slots: 1 + @extra_slots,
+    gather: @gather,
+    life: @life,
+    fee_millionths: @fee,
+    min_fee_cents: @min_fee,
+  }
 }
 
 test "any session passes the audit" (steps: List<Step>, choices: Choices, seed: Int)

@@ -8,6 +8,8 @@ pub data Rules {
   gather: Int = 50,
   life: Int = 1000,
   pace_micros: Int = 100_000,
+  fee_millionths: Int = 2750,
+  min_fee_cents: Int = 2500,
 }
 
 // The limit is in cents.
@@ -49,9 +51,10 @@ pub fn Session.new(steps: [Step], rules: Rules, seed: Int) -> Session {
 }
 
 pub fn Session.options(self) -> Text {
-  Rules { lot, band, slots, gather, life, pace_micros } = @rules
+  Rules { lot, band, slots, gather, life, pace_micros, fee_millionths, min_fee_cents } = @rules
   times = "--gather {gather}ms --life {life}ms --pace {pace_micros}us"
-  "--lot {lot} --band {two_places(band)} --slots {slots} {times} --seed={@seed}"
+  fees = "--fee {four_places(fee_millionths)} --min-fee {two_places(min_fee_cents)}"
+  "--lot {lot} --band {two_places(band)} --slots {slots} {times} {fees} --seed={@seed}"
 }
 
 pub fn Session.input(self) -> Text {
@@ -66,3 +69,5 @@ pub fn Session.input(self) -> Text {
 }
 
 pub fn two_places(hundredths: Int) -> Text { "{hundredths / 100}.{(hundredths % 100).zero_pad(2)}" }
+
+pub fn four_places(units: i128) -> Text { "{units / 10_000}.{Int(units % 10_000).zero_pad(4)}" }

@@ -10,7 +10,7 @@ awk 'BEGIN {
   }
 }' > in
 
-"$PROGRAM" --gather 2ms --pace 1ms --life 10ms --slots 8 in > out
+"$PROGRAM" --gather 2ms --pace 1ms --life 10ms --slots 8 --fee 0.275 --min-fee 25 in > out
 
 awk '
   function cents(word) { gsub(/[.,]/, "", word); return word + 0 }
@@ -22,13 +22,18 @@ awk '
     paid += $5 * cents($7)
     for (i = 9; i < NF; i += 2) check(cents($7) <= limit[$i], "the price for " $i)
   }
-  $NF == "unfilled" { finished++; shares += $5; cost += cents($8); unfilled += $11 }
-  $1 == "all" { total_shares = $3; total_cost = cents($4); total_unfilled = $6 }
+  $NF == "unfilled" {
+    finished++; shares += $5; cost += cents($8); fee += cents($10); unfilled += $11
+    check(cents($8) <= $5 * limit[$3], "the cost of " $3)
+  }
+  $1 == "all" { total_shares = $3; total_cost = cents($4); total_fee = cents($5); total_unfilled = $6 }
+  $1 == "broker" { charged = cents($5) }
 
   END {
     check(finished == 100000, "the count of finished orders")
     check(bought > 0 && shares == bought && total_shares == bought, "the shares")
     check(cost == paid && total_cost == paid, "the cost")
+    check(charged > 0 && fee == charged && total_fee == charged, "the fee")
     check(unfilled == ordered - bought && total_unfilled == unfilled, "the remainder")
     exit failed
   }
