@@ -26,9 +26,6 @@ pub data Allocation { order_id: Text, shares: Int }
 // A fill that the ticket doesn't allow. No division of it could keep every rule.
 pub type BadFill = over_limit | too_many_lots
 
-// A charge that's negative, or more than the block could have spent.
-pub data BadCharge {}
-
 pub type Block {
   pub readonly ticket: Ticket,
   pub readonly members: List<Purchase>,
@@ -41,6 +38,8 @@ pub type Block {
   }
   // So is all that they've bought so far, which makes it safe to average.
   claim every member in @members { is_within(member, @ticket.limit) }
+  // Their fees are for earlier blocks, as this one is charged only when it closes.
+  claim fees_in(@members) <= @ticket.limit.units * (@split.carried * @ticket.stock.lot_size)
   // The split goes by each member's full size and all that it has bought, in any block.
   claim are_parts_for(@split.parts, @members) and @split.wanted - @split.carried == @ticket.lots
   // A block that's sent for the first time keeps the split's one-lot bound.
@@ -114,6 +113,7 @@ pub fn Block.new(
   proof needs_no_more_than_its_worth(members, stock.lot_size)
   strictest = members.min_by(member => member.order.limit) else panic("a block has a member")
   limit = strictest.order.limit
+  proof totals_are_within(members, limit, stock.lot_size)
   parts = members.map(member => Part { wanted: member.order.lots, given: member.filled_lots })
   split = Split.new(parts)
   Block {
@@ -211,32 +211,56 @@ pub spec fn may_be_charged(block: Block, amount: Sgd) -> Bool {
   0 <= amount.units <= block.ticket.limit.units * shares
 }
 
-// Divides the members' costs again by the shares that each holds, and then their fees with the
-// broker's new charge. Returns what was divided.
-pub fn Block.price(edit self, new_charge: Sgd) -> Pricing {
+pub fn Block.allows_charge(self, amount: Sgd) -> Bool {
   proved require worth_in(@members) <= Int.max_value()
-  claim succeeds == may_be_charged(old self, new_charge)
-  claim if fails { identical(self, old self) }
-  claim if succeeds {
-    is_total_of(result, old @members, new_charge) and is_total_of(result, @members, 0)
-  }
+  claim result == may_be_charged(self, amount)
 
-  claim if succeeds {
-    every member in @members { is_priced(member, result) }
-  }
-
-  // Nobody's shares change.
-  claim @ticket == old @ticket and @members.size == (old @members).size
-  claim every at, member in @members { has_gained((old @members)[at], member, 0) }
-
+  proof holds_no_more_than_its_worth(self)
   shares = (@split.given - @split.carried) * @ticket.stock.lot_size
-  if new_charge < 0 or new_charge > @ticket.limit * shares { fail BadCharge {} }
+  0 <= amount <= @ticket.limit * shares
+}
 
+// Divides the members' costs again by the shares that each holds, and then their fees with the
+// broker's new charge. Returns the members, and what was divided.
+pub fn Block.close(take self, new_charge: Sgd) -> (List<Purchase>, Pricing) {
+  proved require worth_in(@members) <= Int.max_value() and may_be_charged(self, new_charge)
+  claim is_total_of(result.1, old @members, new_charge) and is_total_of(result.1, result.0, 0)
+  claim every member in result.0 { is_priced(member, result.1) }
+  claim every member in result.0 { is_within(member, (old @ticket).limit) }
+  claim have_same_shares(old @members, result.0)
+
+  proof holds_no_more_than_its_worth(self)
   totals = Pricing.new(@members, new_charge)
-  if totals.shares == 0 { return totals }
+  spec limit = @ticket.limit
+  var members = @members
+  if totals.shares == 0 { return (members, totals) }
 
-  costs = pricing.divide(totals.cost, @members)
-  fees = pricing.divide(totals.fee, @members)
-  for at, cost in costs { @members[at].reprice(cost, fees[at]) }
-  totals
+  costs = pricing.divide(totals.cost, members)
+  fees = pricing.divide(totals.fee, members)
+  prove every at, member in members {
+    0 <= costs[at].units <= limit.units * shares_of(member)
+      and 0 <= fees[at].units <= limit.units * shares_of(member)
+  } by {
+    part_is_within(costs[at].units, totals.cost.units, shares_of(member), totals.shares, limit)
+    part_is_within(fees[at].units, totals.fee.units, shares_of(member), totals.shares, limit)
+  }
+
+  for at, cost in costs {
+    invariant have_same_shares(old @members, members)
+    invariant every done in 0..at {
+      members[done].cost == costs[done] and members[done].fee == fees[done]
+    }
+
+    invariant cents_in(members[..at]) == costs[..at].sum(part => part.units)
+    invariant fees_in(members[..at]) == fees[..at].sum(part => part.units)
+
+    members[at].reprice(cost, fees[at])
+  }
+
+  proof totals_are_the_same(old @members, members)
+  (members, totals)
+}
+
+pub spec fn have_same_shares(before: [Purchase], after: [Purchase]) -> Bool {
+  after.size == before.size and every at, member in after { has_gained(before[at], member, 0) }
 }

@@ -29,25 +29,16 @@ test "a fill outside the ticket is refused, and changes nothing" {
   expect block == sample_block()
 }
 
-test "pricing gives every share the same cost, whichever piece it came from" {
+test "closing gives every share the same cost and fee, whichever piece it came from" {
   var block = sample_block()
-  expect block.price(0) == Pricing { shares: 0, cost: 0, fee: 0 } and block == sample_block()
+  expect block.close(0) == (block.members, Pricing { shares: 0, cost: 0, fee: 0 })
 
   _ = block.allocate(Fill { lots: 3, price: 38.40 })
   _ = block.allocate(Fill { lots: 1, price: 38.00 })
   expect block.members.map(member => member.cost) == [11_520.00, 3800.00]
-  expect block.price(25.02) == Pricing { shares: 400, cost: 15_320, fee: 25.02 }
-  expect block.members.map(member => member.cost) == [11_490.00, 3830.00]
-  expect block.members.map(member => member.fee) == [18.77, 6.25]
-}
 
-test "a charge that the block couldn't have run up is refused, and changes nothing" {
-  var block = sample_block()
-  expect block.price(0.01) fails BadCharge {}
-
-  _ = block.allocate(Fill { lots: 1, price: 38.40 })
-  before = copy block
-  expect block.price(-0.01) fails BadCharge {}
-  expect block.price(3840.01) fails BadCharge {}
-  expect block == before and block.price(3840).fee == 3840
+  (members, totals) = block.close(25.02)
+  expect totals == Pricing { shares: 400, cost: 15_320, fee: 25.02 }
+  expect members.map(member => member.cost) == [11_490.00, 3830.00]
+  expect members.map(member => member.fee) == [18.77, 6.25]
 }

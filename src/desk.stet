@@ -9,7 +9,7 @@ part proofs/desk
 import ./batch { Batch, Percent }
 import ./block {
   Allocation, Block, BlockId, Ending, Fill, Ticket, can_form_block, is_charged_as_allocated,
-  is_divided_fairly, may_be_charged,
+  is_divided_fairly, may_be_charged, totals_are_the_same,
 }
 import ./orders {
   Count, Finished, Order, Outcome, Purchase, Sgd, cents_in, copies_in, count_with_id, fees_in,
@@ -30,6 +30,9 @@ pub type Cancellation = withdrawn | ask_broker(BlockId) | too_late
 
 // The broker named a block that it doesn't have.
 pub data UnknownBlock {}
+
+// A charge that's negative, or more than the block could have spent.
+pub data BadCharge {}
 
 pub data Sent { ticket: Ticket, order_ids: List<Text> }
 
@@ -463,7 +466,7 @@ pub fn Desk.close_block(edit self, id: BlockId, ending: Ending, charge: Sgd) -> 
   claim every open in old @blocks { open.ticket.id == id or @blocks.has(open) }
   claim if fails { identical(self, old self) }
   claim if succeeds {
-    @broker_fees.units == (old @broker_fees).units + charge.units
+    result.cost >= 0 and @broker_fees.units == (old @broker_fees).units + charge.units
   }
 
   // Its orders' totals are divided. Each has its part of them, whether it ends or goes on.
@@ -517,11 +520,31 @@ pub fn Desk.close_block(edit self, id: BlockId, ending: Ending, charge: Sgd) -> 
 
   proof totals_fit(self)
   at = @find_block(id)
-  totals = @blocks[at].price(charge)
+  if not @blocks[at].allows_charge(charge) { fail BadCharge {} }
+
+  spec block = @blocks[at]
+  Ticket { stock, first_id, .. } = copy @blocks[at].ticket
+  (members, totals) = @blocks.remove(at).close(charge)
+  prove every closed in old @blocks { closed.ticket.id != id or identical(closed, block) }
+  prove every member in members { came_from(member, block) }
+  proof totals_are_the_same(block.members, members)
+  proof batches_are_within_their_worth(@batches)
+  proof blocks_are_within_their_worth(@blocks)
+  proof orders.results_are_within_their_worth(@finished)
+  proof orders.are_within_their_worth(members)
   @broker_fees += charge
-  block = @blocks.remove(at)
-  (ended, survivors) = sort_out(block.members, @canceling, ending)
+
+  (ended, survivors) = sort_out(members, @canceling, ending)
+  prove every done in ended {
+    came_from(done.purchase, block) and is_priced(done.purchase, totals)
+  }
+
+  prove every one in survivors { came_from(one, block) and is_priced(one, totals) }
+  prove survivors.size == 0 or can_form_block(stock, survivors)
+  prove are_listed(survivors, @listings)
+  spec newly_ended = ended
   @finished.append(ended)
+  prove identical(@finished[(old @finished).size..], newly_ended)
   prove every member in block.members {
     if @canceling.has(member.order.id) or ending is not :canceled {
       @finished.count(done => done.purchase.order.id == member.order.id) == 1
@@ -530,11 +553,11 @@ pub fn Desk.close_block(edit self, id: BlockId, ending: Ending, charge: Sgd) -> 
     is_in_one_place(old self, member.order.id)
     sent_count_is_exact(old @blocks, member.order.id)
     prove count_with_id(block.members, member.order.id) == 1
+    prove count_with_id(members, member.order.id) == 1
     prove count_with_id(survivors, member.order.id) == 0
   }
 
   if survivors.size > 0 {
-    Ticket { stock, first_id, .. } = block.ticket
     @batches.insert(0, Batch { stock, due: 0s, members: survivors, first_id })
   }
 
@@ -553,6 +576,28 @@ fn sort_out(
   canceling: Set<Text>,
   ending: Ending,
 ) -> (List<Finished>, List<Purchase>) {
+  claim shares_in(members) == shares_in(result.1) + result.0.sum(done => shares_of(done.purchase))
+  claim cents_in(members) == cents_in(result.1) + result.0.sum(done => done.purchase.cost.units)
+  claim fees_in(members) == fees_in(result.1) + result.0.sum(done => done.purchase.fee.units)
+  claim worth_in(members)
+    == worth_in(result.1) + result.0.sum(done => worth_of(done.purchase.order))
+  claim every order: Order {
+    copies_in(members, order)
+      == copies_in(result.1, order) + result.0.count(done => done.purchase.order == order)
+  }
+
+  claim every id: Text {
+    count_with_id(members, id)
+      == count_with_id(result.1, id) + result.0.count(done => done.purchase.order.id == id)
+  }
+
+  claim every one in result.1 { ending is :canceled and not canceling.has(one.order.id) }
+  claim every one in result.1 { members.has(one) and one.filled_lots < one.order.lots }
+  claim every done in result.0 { members.has(done.purchase) and is_truthful(done, canceling) }
+  claim if ending is :canceled {
+    every done in result.0 { may_end_early(done.purchase, canceling) }
+  }
+
   var ended = List<Finished>(), survivors = List<Purchase>()
   for at, purchase in members {
     invariant shares_in(members[..at])
@@ -613,5 +658,9 @@ fn outcome_of(purchase: Purchase, is_canceling: Bool, ending: Ending) -> Outcome
 }
 
 fn Desk.find_block(self, id: BlockId) -> Int {
+  claim if succeeds {
+    0 <= result < @blocks.size and @blocks[result].ticket.id == id
+  }
+
   @blocks.find_where(block => block.ticket.id == id) else fail UnknownBlock {}
 }

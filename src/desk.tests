@@ -98,6 +98,18 @@ test "a batch keeps gathering while it waits for room" {
   expect desk.send_all(5s) == ["b+c"]
 }
 
+test "a charge that the block couldn't have run up is refused, and changes nothing" {
+  var desk = desk_with([order("a", 2, 38.40)])
+  _ = desk.send_all(1s)
+  expect desk.close_block(1, :expired, charge: 0.01) fails BadCharge {}
+
+  _ = desk.record_fill(1, Fill { lots: 1, price: 38.40 })
+  before = copy desk
+  expect desk.close_block(1, :expired, charge: -0.01) fails BadCharge {}
+  expect desk.close_block(1, :expired, charge: 3840.01) fails BadCharge {}
+  expect desk == before and desk.close_block(1, :expired, charge: 3840).fee == 3840
+}
+
 test "a block takes no fills once it's closed" {
   var desk = desk_with([order("a", 1, 10)])
   _ = desk.send_all(1s)

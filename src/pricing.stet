@@ -13,6 +13,7 @@ pub spec fn is_total_of(pricing: Pricing, members: [Purchase], charge: Sgd) -> B
 
 // The order's cost and its fee are its parts of what was divided.
 pub spec fn is_priced(purchase: Purchase, pricing: Pricing) -> Bool {
+  opaque
   is_part(purchase.cost.units, pricing.cost.units, shares_of(purchase), pricing.shares)
     and is_part(purchase.fee.units, pricing.fee.units, shares_of(purchase), pricing.shares)
 }
@@ -31,8 +32,15 @@ pub fn Pricing.new(members: [Purchase], charge: Sgd) -> Pricing {
   proved require charge >= 0 and fees_in(members) + charge.units <= Int.max_value()
   claim is_total_of(result, members, charge)
 
+  proof orders.are_within_their_worth(members)
+  prove every member in members { 0 <= shares_of(member) <= Int.max_value() } by {
+    orders.is_within_its_worth(member)
+  }
+
+  shares = members.map(member => member.filled_shares())
+  prove shares.sum() == shares_in(members) and every held in shares { held >= 0 }
   Pricing {
-    shares: members.sum(member => member.filled_shares()),
+    shares: shares.sum(),
     cost: members.sum(member => member.cost),
     fee: members.sum(member => member.fee) + charge,
   }

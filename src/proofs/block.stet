@@ -1,4 +1,5 @@
-// Why a block's size can be counted, and why what's fair for its split is fair for its members.
+// Why a block's size can be counted, why what's fair for its split is fair for its members, and
+// why an average is within every member's limit.
 part of block
 
 proof fn needs_no_more_than_its_worth(members: [Purchase], lot_size: Count) {
@@ -21,4 +22,46 @@ proof fn members_are_treated_as_their_parts(
   require are_parts_for(old_split.parts, before), are_parts_for(new_split.parts, after)
   require is_fair(old_split.parts, new_split.parts, new_split.given, new_split.wanted)
   claim is_divided_fairly(before, after)
+}
+
+proof fn totals_are_within(members: [Purchase], limit: Price, lot_size: Count) {
+  require every member in members {
+    is_within(member, limit)
+      and limit <= member.order.limit
+      and member.order.stock.lot_size == lot_size
+  }
+
+  spec most = limit.units * shares_in(members)
+  claim shares_in(members) == members.sum(member => member.filled_lots) * lot_size
+  claim 0 <= cents_in(members) <= most and 0 <= fees_in(members) <= most
+  claim 0 <= shares_in(members) <= most <= worth_in(members)
+
+  if members.size > 0 {
+    totals_are_within(members[..members.size - 1], limit, lot_size)
+  }
+}
+
+proof fn holds_no_more_than_its_worth(block: Block) {
+  spec shares = shares_in(block.members)
+  claim shares == block.split.given * block.ticket.stock.lot_size
+  claim 0 <= cents_in(block.members) <= block.ticket.limit.units * shares <= worth_in(block.members)
+
+  totals_are_within(block.members, block.ticket.limit, block.ticket.stock.lot_size)
+}
+
+proof fn part_is_within(part: Int, amount: Int, shares: Int, all_shares: Int, limit: Price) {
+  require pricing.is_part(part, amount, shares, all_shares), shares >= 0, all_shares > 0
+  require 0 <= amount <= limit.units * all_shares
+  claim 0 <= part <= limit.units * shares
+}
+
+pub proof fn totals_are_the_same(before: [Purchase], after: [Purchase]) {
+  require have_same_shares(before, after)
+  claim shares_in(after) == shares_in(before) and worth_in(after) == worth_in(before)
+  claim every order: Order { copies_in(after, order) == copies_in(before, order) }
+  claim every id: Text { count_with_id(after, id) == count_with_id(before, id) }
+
+  if after.size > 0 {
+    totals_are_the_same(before[..before.size - 1], after[..after.size - 1])
+  }
 }
