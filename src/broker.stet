@@ -3,7 +3,7 @@ import queue
 import random { Rng }
 import tasks
 import ./block { BlockId, Ending, Fill, Ticket }
-import ./fees { Amount, Schedule, Trade }
+import ./fees { Amount, Schedule, Trade, due_on }
 import ./orders { Count, Price, Sgd }
 
 pub data Settings {
@@ -63,6 +63,16 @@ pub type Book {
   claim every method {
     every id, expiry in old @expiries { @expiries.get(id) == expiry }
   }
+  claim every _, trade in @trades { trade.schedule == @fees }
+  claim every method except [buy, close] { identical(@trades, old @trades) }
+
+spec fn Book.cents_spent(self, first_id: BlockId) -> Int {
+  @trades.get(first_id)?.spent.units else 0
+}
+
+spec fn Book.cents_charged(self, first_id: BlockId) -> Int {
+  @trades.get(first_id)?.charged.units else 0
+}
 
 pub fn Book.new(capacity: Count, fees: Schedule = Schedule {}) -> Book { Book { capacity, fees } }
 
@@ -104,6 +114,18 @@ fn Book.expiry_of(edit self, first_id: BlockId, if_new: MonotonicTime) -> Monoto
 fn Book.is_canceled(self, id: BlockId) -> Bool { @open.get(id) == true }
 
 fn Book.buy(edit self, ticket: Ticket, fill: Fill) {
+  // The piece counts toward its first block's trade, and no other.
+  claim every id: BlockId {
+    cents = if id == ticket.first_id {
+      fill.lots * ticket.stock.lot_size * fill.price.units
+    } else {
+      0
+    }
+
+    @cents_spent(id) == (old self).cents_spent(id) + cents
+      and @cents_charged(id) == (old self).cents_charged(id)
+  }
+
   shares = fill.lots *% ticket.stock.lot_size
   @bought = Totals {
     ..@bought,
@@ -126,6 +148,14 @@ fn Book.totals(self) -> Totals { @bought }
 fn Book.close(edit self, ticket: Ticket) -> Amount {
   claim every other: BlockId {
     other == ticket.id or @open.get(other) == (old @open).get(other)
+  }
+
+  // That's the fee due on the whole trade, less what the trade has been charged already.
+  claim @cents_charged(ticket.first_id) == due_on(@fees, @cents_spent(ticket.first_id))
+  claim every id: BlockId {
+    cents = if id == ticket.first_id { result.units } else { 0 }
+    @cents_charged(id) == (old self).cents_charged(id) + cents
+      and @cents_spent(id) == (old self).cents_spent(id)
   }
 
   _ = @open.swap_remove(ticket.id)
