@@ -164,6 +164,10 @@ pub fn Block.allocate(edit self, fill: Fill) -> List<Allocation> {
 
   gains = @split.divide(fill.lots)
   allocations = charge(edit @members, gains, fill.price, @ticket.stock.lot_size)
+  prove every at, member in @members { is_within(member, @ticket.limit) } by {
+    piece_is_within((old @members)[at], member, fill.price, @ticket.limit)
+  }
+
   proof members_are_treated_as_their_parts(old @split, @split, old @members, @members)
   allocations
 }

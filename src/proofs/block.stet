@@ -49,6 +49,15 @@ proof fn holds_no_more_than_its_worth(block: Block) {
   totals_are_within(block.members, block.ticket.limit, block.ticket.stock.lot_size)
 }
 
+proof fn piece_is_within(before: Purchase, after: Purchase, price: Price, limit: Price) {
+  spec gain = shares_of(after) - shares_of(before)
+
+  require is_within(before, limit), price <= limit, gain >= 0
+  require after.cost.units == before.cost.units + price.units * gain, after.fee == before.fee
+
+  claim is_within(after, limit)
+}
+
 proof fn part_is_within(part: Int, amount: Int, shares: Int, all_shares: Int, limit: Price) {
   require pricing.is_part(part, amount, shares, all_shares), shares >= 0, all_shares > 0
   require 0 <= amount <= limit.units * all_shares
