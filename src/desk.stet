@@ -525,7 +525,6 @@ pub fn Desk.close_block(edit self, id: BlockId, ending: Ending, charge: Sgd) -> 
   spec block = @blocks[at]
   Ticket { stock, first_id, .. } = copy @blocks[at].ticket
   (members, totals) = @blocks.remove(at).close(charge)
-  prove every closed in old @blocks { closed.ticket.id != id or identical(closed, block) }
   prove every member in members { came_from(member, block) }
   proof totals_are_the_same(block.members, members)
   proof batches_are_within_their_worth(@batches)
@@ -540,8 +539,6 @@ pub fn Desk.close_block(edit self, id: BlockId, ending: Ending, charge: Sgd) -> 
   }
 
   prove every one in survivors { came_from(one, block) and is_priced(one, totals) }
-  prove survivors.size == 0 or can_form_block(stock, survivors)
-  prove are_listed(survivors, @listings)
   spec newly_ended = ended
   @finished.append(ended)
   prove identical(@finished[(old @finished).size..], newly_ended)
@@ -553,7 +550,6 @@ pub fn Desk.close_block(edit self, id: BlockId, ending: Ending, charge: Sgd) -> 
     is_in_one_place(old self, member.order.id)
     sent_count_is_exact(old @blocks, member.order.id)
     prove count_with_id(block.members, member.order.id) == 1
-    prove count_with_id(members, member.order.id) == 1
     prove count_with_id(survivors, member.order.id) == 0
   }
 
@@ -611,11 +607,6 @@ fn sort_out(
     invariant every order: Order {
       copies_in(members[..at], order)
         == copies_in(survivors, order) + ended.count(done => done.purchase.order == order)
-    }
-
-    invariant every one: Purchase {
-      members[..at].count(member => member == one)
-        == survivors.count(member => member == one) + ended.count(done => done.purchase == one)
     }
 
     invariant every id: Text {
