@@ -1,9 +1,9 @@
 # Shared Block Orders
 
-A worker that gathers many portfolios' share orders into a few blocks, sends them to a simulated broker, and divides each partial fill in proportion, in whole lots, while more orders and cancellations arrive.
+A worker that gathers many portfolios' share orders into a few blocks, sends them to a simulated broker, and divides each partial fill in proportion, in whole lots, while more orders and cancellations arrive. When a block closes, its orders get one average price, and share the broker's fee.
 
     stet build
-    tmp/main --life 300ms morning.txt
+    tmp/main --life 300ms --fee 0.275 --min-fee 25 morning.txt
     echo 'buy a tan-trust D05 3000 38.50' | tmp/main
 
 It reads these lines from a file or standard input, and acts on each as it arrives. `tmp/main --help` lists the options.
@@ -16,22 +16,25 @@ It reads these lines from a file or standard input, and acts on each as it arriv
 | `wait 250ms` | Pauses the input, to replay a session from a file |
 | `# …` | Nothing |
 
-It prints each event as it happens, and a statement when the input has ended and every order is finished. This is part of what morning.txt gives:
+It prints each event as it happens, and a statement when the input has ended and every order is finished. This is part of what morning.txt gives with the options above:
 
     0.200s block 1 sent: 6000 D05, limit 38.40, for a, b, c
     0.251s order b canceling: waiting for block 1
     0.278s block 1 bought: 1400 at 38.04, for a 700, b 200, c 500
     0.278s block 1 closed: canceled
-    0.278s order b canceled: 200 shares, cost 7608.00, 800 unfilled
+    0.278s block 1 priced: 1400 shares, cost 53256.00, fee 146.45, average 38.0400
+    0.278s order b canceled: 200 shares, cost 7608.00, fee 20.92, 800 unfilled
     0.278s block 3 sent: 3800 D05, limit 38.45, for a, c
 
-    PORTFOLIO       SYMBOL  SHARES       COST  UNFILLED
-    lim-growth      D05        200    7608.00       800
-    ong-income      D05       1300   49573.00       700
-    tan-trust       D05       2000   76286.00      1100
-    wee-bargain     D05          0       0.00       500
-    all portfolios            3500  133467.00      3100
-    broker filled             3500  133467.00
+    PORTFOLIO       SYMBOL  SHARES       COST     FEE  UNFILLED
+    lim-growth      D05        200    7608.00   20.92       800
+    ong-income      D05       1300   49585.25  136.36       700
+    tan-trust       D05       2000   76273.75  224.30      1100
+    wee-bargain     D05          0       0.00    0.00       500
+    all portfolios            3500  133467.00  381.58      3100
+    broker filled             3500  133467.00  381.58
+
+`--fee PERCENT` and `--min-fee DOLLARS` set the broker's commission, and both are 0 by default. It comes on top of the cost. A block and the blocks that carry its remainders are one trade, with one minimum. A `priced` line gives all that the block's orders hold, counting earlier blocks, so those lines can't be added up. NOTES.md says how the cents are rounded.
 
 `--no-times` leaves the time off each event, so that runs can be compared exactly.
 
@@ -40,10 +43,12 @@ Ctrl-C, SIGTERM or SIGHUP (a closed terminal) cancels every open order, waits fo
 The exit code is 1 if a line was refused (the others are still carried out), 2 for a bad option or unreadable input, and 3 if output was lost.
 
 ## What's proved
-These hold in the worker's books for any sequence of orders, cancellations and fills.
-- The orders' shares and cents add up to exactly the fills that were recorded from the broker. A fill is recorded if, and only if, its block is open and its price and size are within the block's.
-- Each order pays a piece's price for just the shares that it gained from that piece, and those gains are the allocations that go to be printed. Nothing else changes an order's shares or cost, and a result is final.
-- No order is charged a price above its own limit, for any piece. A block goes out at the lowest of its orders' limits.
+These hold in the worker's books for any sequence of orders, cancellations, fills and charges.
+- The orders' shares and costs add up to exactly the fills that were recorded from the broker, and their fees to exactly the charges. A fill is recorded if, and only if, its block is open and its price and size are within the block's.
+- A piece adds its price to an order's cost for just the shares that the order gained from it, and those gains are the allocations that go to be printed.
+- When a block closes, what's divided is its orders' costs, and their fees with the new charge. Whether an order ends or goes on, its cost and its fee are each less than a cent from its exact part by shares, and are nothing if it has no shares. Which orders get the odd cents is only tested.
+- Only a fill changes an order's shares, only that or its block's closing changes its cost, and only the closing changes its fee. A result is final.
+- No order's cost is more than its shares at its own limit. A block goes out at the lowest of its orders' limits, so no piece is above the limit of any order that's averaged with it, then or in a later block.
 - Neither a block that has been sent nor its remainders ever take in another order, and its fills reach only its own orders. No two blocks have the same number.
 - Orders get whole lots, and never more than they asked for.
 - No order is given a lot once it has its exact share, which goes by the full sizes of its block's orders and all that they've bought, in any block. A piece that leaves any order a whole lot or more short has lifted no order above its exact share. No lot is ever taken back.
@@ -52,23 +57,25 @@ These hold in the worker's books for any sequence of orders, cancellations and f
 - Canceling an unsent order ends it at once. A sent one ends when its block closes, and is never sent again. When a block closes as canceled, the only orders that end are those that are filled or were themselves canceled.
 - A cancellation that names a portfolio is refused if the order is another's, even a finished one, and then nothing changes. The only other one that's refused is for an unknown id.
 - No more blocks are open at once than the broker has slots.
-- The statement's figures have one row for each portfolio and symbol among the finished orders. It has just those orders' shares and cost, and its remainder is the rest of what they ordered. Once every order is finished, the rows add up to the recorded fills.
+- The statement's figures have one row for each portfolio and symbol among the finished orders. It has just those orders' shares, cost and fee, and its remainder is the rest of what they ordered. Once every order is finished, the rows add up to the recorded fills and charges.
 
 These are proved of the code around the books.
 - Canceling a sent order asks the broker to cancel that order's block, and the broker remembers that until the block closes. A dealer buys a piece only after a new look that found no cancellation, so one more piece can still fill.
 - An order that's sent again still names the block that it was first sent in, and the broker never changes the expiry that it has set for that block. That the dealer stops at this expiry is only tested.
-- No total of shares, lots or cents overflows, and no index is out of range. That leaves out the libraries, counters that go up by one, and the broker's checksum below, which is allowed to wrap.
+- The broker counts each purchase toward the trade of the block that its orders were first sent in. As it closes a block, it charges the fee due on that trade, less what it has charged already. More spending never lowers the fee due, or raises it by more than was spent.
+- No total of shares, lots or cents overflows, and no index is out of range. That leaves out the libraries, counters that go up by one, what a trade has spent, which is checked as it runs, and the broker's checksum below, which is allowed to wrap.
 
-The proofs start at an order that has been parsed and a fill that has reached the worker, and stop at the figures, before they become text. They don't say that anything happens in time, or that a run ends. They trust Stet's libraries.
+The proofs start at an order that has been parsed and a fill or a charge that has reached the worker, and stop at the figures, before they become text. They don't say that anything happens in time, or that a run ends. They trust Stet's libraries.
 
 ## What's checked as it runs
 The program stops with a panic if one of these fails, which would take a bug.
-- The broker adds up its own purchases in a checksum. Before the statement is printed, the recorded fills have to match it, in shares and in cents.
+- The broker adds up its own purchases and charges in a checksum. Before the statement is printed, the worker's totals have to match it, in shares, cost and fees.
 - Each fill is within its block's limit and size, each report names an open block, and the broker has room for each block.
+- No charge is negative or more than its block's purchases at the block's limit, and what a trade has spent can be counted in cents.
 
 ## What's only tested
-Tests cover which orders are combined, when blocks are sent and expire, that every order finishes, which order each lot goes to within the rules above, reading the input and options, the printed text, the order of the statement's rows, the simulated broker's prices and timing, signals, output that's slow or lost, and the tasks and queues that join these together.
+Tests cover which orders are combined, when blocks are sent and expire, that every order finishes, which order each lot and each odd cent goes to within the rules above, the printed average, reading the input and options, the printed text, the order of the statement's rows, the simulated broker's prices and timing, signals, output that's slow or lost, and the tasks and queues that join these together.
 
-An auditor (src/audit.tests) checks every line that a generated session prints. It takes the orders from the input, and the blocks and pieces from the calls that the broker got, so it sees a fill that's lost, doubled or changed on its way. It hands out each piece one lot at a time, and times each order's life from when it was first sent. The sessions vary the lot size, band, slots, gathering time and life. Some are stopped by a signal, which may be repeated, and some run with the tasks taking turns in many orders. They have no refused lines, which only examples cover.
+An auditor (src/audit.tests) checks every line that a generated session prints. It takes the orders from the input, and the blocks, pieces and charges from the calls that the broker got, so it sees a fill that's lost, doubled or changed on its way. It hands out each piece one lot at a time and the odd cents one by one, works out each trade's fee for itself, and times each order's life from when it was first sent. The sessions vary the lot size, band, slots, gathering time, life and fees. Some are stopped by a signal, which may be repeated, and some run with the tasks taking turns in many orders. They have no refused lines, which only examples cover.
 
 test/busy_day.sh runs 100,000 orders through the built program, in a second or two.
