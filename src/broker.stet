@@ -52,7 +52,7 @@ pub type Book {
   expiries: Map<BlockId, MonotonicTime> = Map(),
   // Each trade that has bought anything, by its first block.
   trades: Map<BlockId, Trade> = Map(),
-  // The broker's own record, which doesn't depend on their reports arriving.
+  // The broker's own record, which doesn't depend on its reports arriving.
   bought: Totals = Totals {},
 }
   claim @open.size <= @capacity

@@ -26,7 +26,9 @@ awk '
     finished++; shares += $5; cost += cents($8); fee += cents($10); unfilled += $11
     check(cents($8) <= $5 * limit[$3], "the cost of " $3)
   }
-  $1 == "all" { total_shares = $3; total_cost = cents($4); total_fee = cents($5); total_unfilled = $6 }
+  $1 == "all" {
+    total_shares = $3; total_cost = cents($4); total_fee = cents($5); total_unfilled = $6
+  }
   $1 == "broker" { charged = cents($5) }
 
   END {
