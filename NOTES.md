@@ -1,11 +1,11 @@
 # Notes
 
 ## Open questions
-None.
+Should an adviser be able to lower a sent order's limit below its block's? The ticket for `limit` says "higher or lower", but the broker may fill one more piece at the block's limit after it's asked to cancel, and every order in the block is averaged with that piece. So the order could pay more than its new limit, against SPEC.md and rule 2. For now that change is refused, and the adviser can still cancel. To allow it, rule 2 would have to go by the limit that an order had when each block was sent.
 
 ## Rules that must always hold
 1. The portfolios' shares and costs add up to exactly what the broker filled, and their fees to exactly what it charged.
-2. No order's cost is more than its shares at its own limit, and no piece bought above that limit goes into its average.
+2. No order's cost is more than its shares at its own limit, and no piece bought above that limit goes into its average. That's its latest limit, however often it has changed.
 3. An order that arrived after a block was sent gets none of that block, and never joins its remainders.
 4. Shares are given in whole lots, and nobody gets more than they ordered.
 5. No order is given a lot once it has its exact share. If a piece leaves any order a whole lot or more short, that piece has lifted no order above its exact share. In a block that's sent for the first time, each order is always less than one lot from its exact share, however the fills are cut up.
@@ -17,6 +17,9 @@ None.
 11. A cancellation that names the wrong portfolio changes nothing.
 12. Someone else's cancellation never moves an order's expiry.
 13. Orders that end as the same block closes pay the same for each share. Each one's cost, and each one's fee, is less than a cent from its exact part of what was divided.
+14. A refused change of limit changes nothing.
+15. A block goes out at the lowest of the limits that its orders have at that moment.
+16. Changing a limit never ends an order that still needs shares, or moves the expiry of one that has been sent.
 
 ## Other rules
 - Every order is a purchase. Prices are in whole cents, so a limit such as 0.205 is refused, and one lot size holds for the whole run.
@@ -26,6 +29,10 @@ None.
 - An order that's being canceled shares in its block's late fills. Otherwise an adviser could pass a bad price on to the other portfolios.
 - Canceling an order that has all its shares still cancels its block, if that's open.
 - `cancel ID PORTFOLIO` acts as `cancel ID` if the order is that portfolio's. Otherwise it's refused, even if the order has finished. Plain `cancel ID` checks no owner.
+- `limit ID PORTFOLIO PRICE` is refused for a bad price, an unknown id or another portfolio's order, even a finished one. Otherwise an order that's finished or being canceled keeps its limit, and that's no error.
+- An order that has never been sent keeps its place at a new limit, if it's alone or still compatible with the others there. Otherwise it's gathered as if it had just arrived, so it also counts as the later order in a tie. Those that it leaves keep their time.
+- An order that has been sent stays with its block and that block's remainders at a new limit, whatever the band. If the block is open, and the lowest of its orders' limits then differs from its own, the broker is asked to cancel it, and the remainders go out as after any cancellation. That lowest counts orders that are being canceled or have all their shares. Changing the limit back doesn't take back the request.
+- While an order's block is open, a new limit below the block's is refused, even if the block is being canceled or has bought nothing. In the moment between a block's closing and its remainders' sending, a new limit is refused if it's below a piece that's in the cost of any of those remainders.
 - An order's exact share is its full ordered size, over the full sizes of all the orders in its present block, times all that those orders have bought, counting earlier blocks and the whole piece being divided. An order that has all its shares isn't sent again, so it no longer counts.
 - Each lot of a piece goes in turn to the order, among those below their exact share, whose next lot falls due soonest, which tends to be a larger one. A lot falls due at the first whole number of lots bought that brings the order's exact share up to it. A tie goes to the earlier order. No lot is taken back, so catching up may take several pieces.
 - Whenever a block closes, for any reason, its orders' costs are added up, counting earlier blocks, and divided again in proportion to the shares that each holds. Their earlier fees and the broker's new charge are divided in the same way, separately.
@@ -43,5 +50,5 @@ None.
 - An id can be used once in a run. Symbols are put in upper case, while ids and portfolios are compared as written.
 - A line ends with LF or CR LF, so a file that uses CR alone is one line. A comment that has more text after a CR is refused.
 - A limit with an exponent, such as 3e4, is refused.
-- An order is refused if the run's orders, at their limits and counting the finished ones, would then be worth 2^63 cents or more.
+- An order or a new limit is refused if the run's orders, at their latest limits and counting the finished ones, would then be worth 2^63 cents or more.
 - The simulated broker has up to 1,000 slots. It trades each symbol at up to about 1% below the limit of its first block for that symbol, so a later block with a much lower limit buys nothing. It notices a cancellation or an expiry only between tries.
