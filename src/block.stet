@@ -241,6 +241,7 @@ pub fn Block.close(take self, new_charge: Sgd) -> (List<Purchase>, Pricing) {
 
   costs = pricing.divide(totals.cost, members)
   fees = pricing.divide(totals.fee, members)
+  dearest = members.map(member => member.dearest).max() else panic("a block has a member")
   prove every at, member in members {
     0 <= costs[at].units <= limit.units * shares_of(member)
       and 0 <= fees[at].units <= limit.units * shares_of(member)
@@ -258,7 +259,7 @@ pub fn Block.close(take self, new_charge: Sgd) -> (List<Purchase>, Pricing) {
     invariant cents_in(members[..at]) == costs[..at].sum(part => part.units)
     invariant fees_in(members[..at]) == fees[..at].sum(part => part.units)
 
-    members[at].reprice(cost, fees[at])
+    members[at].reprice(cost, fees[at], dearest)
   }
 
   proof totals_are_the_same(old @members, members)

@@ -42,3 +42,17 @@ test "closing gives every share the same cost and fee, whichever piece it came f
   expect members.map(member => member.cost) == [11_490.00, 3830.00]
   expect members.map(member => member.fee) == [18.77, 6.25]
 }
+
+test "closing puts the dearest piece into the cost of every order that has shares" {
+  var block = Block.new(1, 1, stock(), [
+    Purchase.new(order("a", 30, 38.50)),
+    Purchase.new(order("b", 10, 38.40)),
+    Purchase.new(order("c", 1, 38.40)),
+  ])
+  _ = block.allocate(Fill { lots: 1, price: 38.30 })
+  _ = block.allocate(Fill { lots: 4, price: 38.00 })
+  expect block.members.map(member => member.dearest) == [38.30, 38.00, 0]
+
+  (members, _) = block.close(0)
+  expect members.map(member => member.dearest) == [38.30, 38.30, 0]
+}

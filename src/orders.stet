@@ -31,11 +31,16 @@ pub type Purchase {
   pub readonly cost: Sgd = 0,
   // Its part of the broker's charges, which comes on top of the cost.
   pub readonly fee: Sgd = 0,
+  // The highest price that has gone into its cost, even from another order's piece.
+  pub readonly dearest: Sgd = 0,
 }
   // Nobody gets more than they ordered.
   claim 0 <= @filled_lots <= @order.lots
   // Nobody's cost is more than their limit allows for the shares that they got.
   claim 0 <= @cost.units <= @order.limit.units * (@filled_lots * @order.stock.lot_size)
+  // Nor has any piece above that limit gone into it.
+  claim 0 <= @dearest <= @order.limit
+  claim if @filled_lots == 0 { @dearest == 0 }
   // A fee is at most 100%, so the same bound keeps every total of fees countable.
   claim 0 <= @fee.units <= @order.limit.units * (@filled_lots * @order.stock.lot_size)
   claim worth_of(@order) <= Int.max_value()
@@ -46,10 +51,11 @@ pub spec fn shares_of(purchase: Purchase) -> Int {
   purchase.filled_lots * purchase.order.stock.lot_size
 }
 
-// Neither its cost nor its fee is more than its shares at this price.
+// No piece in its cost was above this price, and neither its cost nor its fee is more than its
+// shares at that.
 pub spec fn is_within(purchase: Purchase, price: Price) -> Bool {
   most = price.units * shares_of(purchase)
-  purchase.cost.units <= most and purchase.fee.units <= most
+  purchase.dearest <= price and purchase.cost.units <= most and purchase.fee.units <= most
 }
 
 pub spec fn shares_in(purchases: [Purchase]) -> Int {
@@ -96,16 +102,22 @@ pub fn Purchase.add(edit self, lots: Int, price: Price) {
   proved require 0 <= lots <= @order.lots - @filled_lots
   claim @order == old @order and @filled_lots == old @filled_lots + lots and @fee == old @fee
   claim @cost.units == (old @cost).units + price.units * (lots * @order.stock.lot_size)
+  claim @dearest == if lots > 0 { max(old @dearest, price) } else { old @dearest }
 
+  if lots > 0 { @dearest = max(@dearest, price) }
   @filled_lots += lots
   @cost += price * (lots * @order.stock.lot_size)
 }
 
-pub fn Purchase.reprice(edit self, cost: Sgd, fee: Sgd) {
+// `dearest` is the highest price in the average that the cost comes from.
+pub fn Purchase.reprice(edit self, cost: Sgd, fee: Sgd, dearest: Sgd) {
   proved require 0 <= cost.units <= @order.limit.units * shares_of(self)
   proved require 0 <= fee.units <= @order.limit.units * shares_of(self)
+  proved require 0 <= dearest <= @order.limit
   claim @order == old @order and @filled_lots == old @filled_lots and @cost == cost and @fee == fee
+  claim @dearest == if @filled_lots > 0 { dearest } else { 0 }
 
   @cost = cost
   @fee = fee
+  if @filled_lots > 0 { @dearest = dearest }
 }
