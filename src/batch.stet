@@ -17,9 +17,17 @@ pub data Batch {
 // A block goes out at its lowest limit, so one order far below the others would keep them all from
 // being filled. Remainders take no new order, which would skip the line and inherit their expiry.
 pub fn Batch.is_compatible(self, order: Order, band: Percent) -> Bool {
-  @first_id is none
-    and @stock == order.stock
-    and @members.all(member => are_close(member.order.limit, order.limit, band))
+  @first_id is none and @stock == order.stock and @is_close_to(order.limit, band)
+}
+
+// Whether the member that has just been given this limit may stay. Remainders stay together,
+// whatever the band.
+pub fn Batch.keeps(self, limit: Price, band: Percent) -> Bool {
+  @first_id is not none or @is_close_to(limit, band)
+}
+
+fn Batch.is_close_to(self, limit: Price, band: Percent) -> Bool {
+  @members.all(member => are_close(member.order.limit, limit, band))
 }
 
 fn are_close(a: Price, b: Price, band: Percent) -> Bool {

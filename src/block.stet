@@ -125,6 +125,14 @@ pub fn Block.new(
 
 pub fn Block.unfilled_lots(self) -> Int { @split.wanted - @split.given }
 
+// The ticket stays as it was sent, so no member's limit can go below it.
+pub fn Block.set_limit(edit self, place: Int, limit: Price) { @members[place].set_limit(limit) }
+
+// Whether the members would now be sent at a higher limit than the block's.
+pub fn Block.is_outdated(self) -> Bool {
+  @members.all(member => member.order.limit > @ticket.limit)
+}
+
 // Divides a fill among the members, and returns what each one got, in their order.
 pub fn Block.allocate(edit self, fill: Fill) -> List<Allocation> {
   claim fails == (fill.price > (old @ticket).limit or fill.lots > (old self).unfilled_lots())

@@ -12,8 +12,8 @@ import ./block {
   is_divided_fairly, may_be_charged, totals_are_the_same,
 }
 import ./orders {
-  Count, Finished, Order, Outcome, Purchase, Sgd, cents_in, copies_in, count_with_id, fees_in,
-  shares_in, shares_of, worth_in, worth_of,
+  Count, Finished, Order, Outcome, Price, Purchase, Sgd, cents_in, copies_in, count_with_id,
+  fees_in, shares_in, shares_of, worth_in, worth_of,
 }
 import ./pricing { Pricing, is_priced, is_total_of }
 
@@ -24,9 +24,14 @@ pub table Refusal | message: Str {
   too_large       | "the run's orders would be worth too much to count in cents"
   unknown_id      | "no order has that id"
   wrong_portfolio | "that order belongs to another portfolio"
+  below_block     | "that's below the limit of the order's block, which the broker may still fill"
+  below_piece     | "that's below a price that the order's block has already paid"
 }
 
 pub type Cancellation = withdrawn | ask_broker(BlockId) | too_late
+
+// With `ask_broker` the limit has changed too, and that block has to be canceled.
+pub type LimitChange = changed | ask_broker(BlockId) | too_late | being_canceled
 
 // The broker named a block that it doesn't have.
 pub data UnknownBlock {}
@@ -136,7 +141,7 @@ pub type Desk {
   // An order ends only when it's canceled or a block closes.
   claim every method except [cancel, close_block] { @finished == old @finished }
   // Only a fill changes an order's shares, and only that or its block's closing what it pays.
-  claim every method except [submit, record_fill, close_block] {
+  claim every method except [submit, record_fill, close_block, change_limit] {
     every one: Purchase { @exact_copies(one) == (old self).exact_copies(one) }
   }
 
@@ -198,7 +203,6 @@ pub fn Desk.open_order_ids(self) -> List<Text> {
 
 fn ids_of(members: [Purchase]) -> List<Text> { members.map(member => member.order.id) }
 
-// Adds the order to the oldest batch that suits it, or starts a new one.
 pub fn Desk.submit(edit self, take order: Order, now: Duration) {
   // Any order with a new id is accepted, if the run's orders can still be counted.
   claim succeeds
@@ -226,12 +230,16 @@ pub fn Desk.submit(edit self, take order: Order, now: Duration) {
   if @listings.has(order.id) { fail Refusal.duplicate_id }
   @committed_cents = plus_worst_cost(@committed_cents, order) else fail Refusal.too_large
   @listings[order.id] = Listing { symbol: order.stock.symbol, portfolio: order.portfolio }
+  gather(edit @batches, Purchase.new(order), @policy, now)
+}
 
-  if @batches.find_where(batch => batch.is_compatible(order, @policy.band)) is some(at) {
-    @batches[at].members.push(Purchase.new(order))
+// Adds the order to the oldest batch that suits it, or starts a new one.
+fn gather(edit batches: List<Batch>, take purchase: Purchase, policy: Policy, now: Duration) {
+  if batches.find_where(batch => batch.is_compatible(purchase.order, policy.band)) is some(at) {
+    batches[at].members.push(purchase)
   } else {
-    due = now + @policy.gather_time
-    @batches.push(Batch { stock: order.stock, due, members: [Purchase.new(order)] })
+    due = now + policy.gather_time
+    batches.push(Batch { stock: purchase.order.stock, due, members: [purchase] })
   }
 }
 
@@ -395,9 +403,9 @@ pub fn Desk.cancel(edit self, order_id: Str, portfolio: Str? = none) -> Cancella
   listing = @listings.get(order_id) else fail Refusal.unknown_id
   if portfolio is some(named) and named != listing.portfolio { fail Refusal.wrong_portfolio }
 
-  if @find_sent(order_id) is some(id) {
+  if @find_sent(order_id) is some((at, _)) {
     @canceling.add(order_id)
-    return :ask_broker(id)
+    return :ask_broker(@blocks[at].ticket.id)
   }
 
   (at, place) = @find_waiting(order_id) else return :too_late
@@ -406,11 +414,55 @@ pub fn Desk.cancel(edit self, order_id: Str, portfolio: Str? = none) -> Cancella
   :withdrawn
 }
 
-// The block that the order is in.
-fn Desk.find_sent(self, order_id: Str) -> BlockId? {
+// Gives an open order a new limit. That can't be below a price that the order has to share in:
+// a piece that its block has bought, or one that the broker may buy before it sees a cancellation.
+pub fn Desk.change_limit(
+  edit self,
+  order_id: Str,
+  portfolio: Str,
+  limit: Price,
+  now: Duration,
+) -> LimitChange {
+  listing = @listings.get(order_id) else fail Refusal.unknown_id
+  if portfolio != listing.portfolio { fail Refusal.wrong_portfolio }
+
+  if @find_sent(order_id) is some((at, place)) {
+    if @canceling.has(order_id) { return :being_canceled }
+    if limit < @blocks[at].ticket.limit { fail Refusal.below_block }
+    @committed_cents =
+      recount(@committed_cents, @blocks[at].members[place].order, limit) else fail Refusal.too_large
+    @blocks[at].set_limit(place, limit)
+    return if @blocks[at].is_outdated() { :ask_broker(@blocks[at].ticket.id) } else { :changed }
+  }
+
+  (at, place) = @find_waiting(order_id) else return :too_late
+  if not @batches[at].members.all(member => member.fits_within(limit)) { fail Refusal.below_piece }
+  @committed_cents =
+    recount(@committed_cents, @batches[at].members[place].order, limit) else fail Refusal.too_large
+  @batches[at].members[place].set_limit(limit)
+  if not @batches[at].keeps(limit, @policy.band) {
+    purchase = @batches[at].members.remove(place)
+    gather(edit @batches, purchase, @policy, now)
+  }
+
+  :changed
+}
+
+// What the run's orders would be worth if this one had that limit.
+fn recount(cents: Int, order: Order, limit: Price) -> Int? {
+  plus_worst_cost(cents - order.shares() * order.limit.units, Order { ..order, limit })
+}
+
+// The position of the order's block, and its place in that.
+fn Desk.find_sent(self, order_id: Str) -> (Int, Int)? {
   claim (result is not none) == (@sent_count(order_id) > 0)
-  claim every block in @blocks {
-    count_with_id(block.members, order_id) == 0 or result == block.ticket.id
+  claim if result is some((at, place)) {
+    0 <= at < @blocks.size
+      and 0 <= place < @blocks[at].members.size
+      and @blocks[at].members[place].order.id == order_id
+      and every other, block in @blocks {
+        other == at or count_with_id(block.members, order_id) == 0
+      }
   }
 
   proof is_in_one_place(self, order_id)
@@ -419,8 +471,8 @@ fn Desk.find_sent(self, order_id: Str) -> BlockId? {
   for at, block in @blocks {
     invariant every earlier in @blocks[..at] { count_with_id(earlier.members, order_id) == 0 }
 
-    if block.ticket.stock.symbol == symbol and find_order(block.members, order_id) is not none {
-      return block.ticket.id
+    if block.ticket.stock.symbol == symbol and find_order(block.members, order_id) is some(place) {
+      return (at, place)
     }
   }
 

@@ -204,3 +204,144 @@ test "naming the owner acts as a plain cancellation, and naming anyone else chan
   expect named == desk
   expect named.cancel(id, "tan") == desk.cancel(id) and named == desk
 }
+
+test "an unsent order keeps its place while it's close to the others, whatever its old limit" {
+  var desk = desk_with([order("a", 1, 9.91), order("b", 1, 10), order("c", 1, 20)])
+  expect desk.change_limit("a", "tan", each(9.91, 10.10), 900ms) is :changed
+  expect desk.send_all(1s) == ["a+b", "c"]
+}
+
+test "an unsent order that's alone keeps its place, even if it could now join others" {
+  var desk = desk_with([order("a", 1, 10), order("b", 1, 20)])
+  expect desk.change_limit("a", "tan", 20, 900ms) is :changed
+  expect desk.send_all(1s) == ["a", "b"]
+  expect desk.blocks.map(block => block.ticket.limit) == [20, 20]
+}
+
+test "an unsent order that no longer suits the others is gathered as if it had just arrived" {
+  var desk = desk_with(
+    [order("a", 1, 10), order("b", 1, 10), order("c", 1, 10), order("d", 1, 20)],
+    max_blocks: 3,
+  )
+  expect desk.change_limit("a", "tan", 20, 900ms) is :changed
+  expect desk.change_limit("b", "tan", each(9.90, 10.11), 900ms) is :changed
+  expect desk.send_all(1899ms) == ["c", "d+a"]
+  expect desk.send_all(1900ms) == ["b"]
+}
+
+test "an order that leaves its batch never joins remainders" {
+  var desk = desk_with([order("a", 1, 10)])
+  _ = desk.send_all(1s)
+  for id in ["b", "c"] { desk.submit(order(id, 1, 20), 1s) }
+  _ = desk.change_limit("a", "tan", 11, 1s)
+  _ = desk.close_block(1, :canceled, charge: 0)
+  _ = desk.change_limit("b", "tan", 11, 1s)
+  expect desk.batches.map(batch => ids_of(batch.members).join("+")) == ["a", "c", "b"]
+}
+
+test "a block is canceled just when its orders' lowest limit is no longer its own" {
+  var desk = desk_with([order("a", 4, 10), order("b", 4, 10.05)])
+  _ = desk.send_all(1s)
+  expect desk.change_limit("b", "tan", each(10, 10.05), 1s) is :changed
+  expect desk.change_limit("b", "tan", 50, 1s) is :changed
+  expect desk.change_limit("a", "tan", 11, 1s) == :ask_broker(1)
+  expect desk.change_limit("a", "tan", 11, 1s) == :ask_broker(1)
+  _ = desk.record_fill(1, Fill { lots: 2, price: 10 })
+  _ = desk.close_block(1, :canceled, charge: 0)
+
+  expect desk.finished.is_empty()
+  expect desk.send_next(1s) == Sent {
+    ticket: Ticket { id: 2, first_id: 1, stock: stock(), lots: 6, limit: 11 },
+    order_ids: ["a", "b"],
+  }
+}
+
+test "a limit can't go below an open block's, even one that's being canceled" {
+  var desk = desk_with([order("a", 4, 10), order("b", 4, 10.05)])
+  _ = desk.send_all(1s)
+  if each(false, true) { _ = desk.change_limit("a", "tan", 11, 1s) }
+  before = copy desk
+  expect desk.change_limit(each("a", "b"), "tan", 9.99, 1s) fails :below_block
+  expect desk == before
+}
+
+// Block 1 bought a lot at 9.50 and one at 9.90, for a and b. Order c got none.
+fn desk_with_remainders() -> Desk {
+  var desk = desk_with([order("a", 9, 10), order("b", 9, 10), order("c", 1, 10), order("x", 1, 10)])
+  _ = desk.send_all(1s)
+  _ = desk.record_fill(1, Fill { lots: 1, price: 9.50 })
+  _ = desk.record_fill(1, Fill { lots: 1, price: 9.90 })
+  _ = desk.cancel("x")
+  _ = desk.close_block(1, :canceled, charge: 1940)
+  desk
+}
+
+test "a remainder's limit can go down to the dearest piece that it'll be averaged with" {
+  var desk = desk_with_remainders()
+  id = each("a", "b", "c")
+  expect desk.change_limit(id, "tan", 9.89, 1s) fails :below_piece
+  expect desk == desk_with_remainders()
+  expect desk.change_limit(id, "tan", 9.90, 1s) is :changed
+  expect desk.send_next(1s)?.ticket.limit == 9.90
+}
+
+test "a piece that has left with its orders holds no limit up" {
+  var desk = desk_with_remainders()
+  for id in ["a", "b"] { _ = desk.cancel(id) }
+  expect desk.change_limit("c", "tan", 0.01, 1s) is :changed
+}
+
+test "remainders stay together, whatever the band" {
+  var desk = desk_with_remainders()
+  expect desk.change_limit("a", "tan", 50, 1s) is :changed
+  expect desk.send_all(1s) == ["a+b+c"]
+}
+
+test "an order that's finished or being canceled keeps its limit" {
+  var desk = desk_with([order("a", 1, 10)])
+  _ = desk.send_all(1s)
+  _ = desk.cancel("a")
+  is_closed = each(false, true)
+  if is_closed { _ = desk.close_block(1, :canceled, charge: 0) }
+
+  before = copy desk
+  expect desk.change_limit("a", "tan", each(1, 11, Sgd.units(Int.max_value())), 1s)
+    == if is_closed { :too_late } else { :being_canceled }
+  expect desk == before
+}
+
+test "only an order's own portfolio can change its limit" {
+  var desk = desk_with([order("done", 1, 10), order("sent", 1, 20), order("waiting", 1, 30)])
+  _ = desk.send_all(1s)
+  _ = desk.close_block(1, :expired, charge: 0)
+
+  before = copy desk
+  expect desk.change_limit("never", "tan", 40, 1s) fails :unknown_id
+  expect desk.change_limit(
+    each("done", "sent", "waiting"),
+    each("lim", "Tan"),
+    40,
+    1s,
+  ) fails :wrong_portfolio
+  expect desk == before
+}
+
+test "the run's orders are counted at their latest limits" {
+  var desk = desk_with([order("a", 1, 0.01), order("b", 1, 0.01)])
+  if each(false, true) { _ = desk.send_all(1s) }
+  most = Int.max_value() / 100 - 1
+
+  before = copy desk
+  expect desk.change_limit(
+    "a",
+    "tan",
+    Sgd.units(each(most + 1, Int.max_value())),
+    1s,
+  ) fails :too_large
+  expect desk == before
+
+  _ = desk.change_limit("a", "tan", Sgd.units(most), 1s)
+  expect desk.submit(order("c", 1, 0.01), 1s) fails :too_large
+  _ = desk.change_limit("a", "tan", Sgd.units(most - 1), 1s)
+  desk.submit(order("c", 1, 0.01), 1s)
+}

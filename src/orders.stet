@@ -96,6 +96,13 @@ pub fn Purchase.filled_shares(self) -> Int { @filled_lots * @order.stock.lot_siz
 
 pub fn Purchase.unfilled_shares(self) -> Int { @unfilled_lots() * @order.stock.lot_size }
 
+pub fn Purchase.fits_within(self, price: Price) -> Bool {
+  most = i128(price.units) * @filled_shares()
+  @dearest <= price and @cost.units <= most and @fee.units <= most
+}
+
+pub fn Purchase.set_limit(edit self, limit: Price) { @order.limit = limit }
+
 // Each piece is checked here by itself, so a cheap one can't hide one that's over the limit.
 pub fn Purchase.add(edit self, lots: Int, price: Price) {
   proved require price <= @order.limit
