@@ -557,3 +557,294 @@ test "the fee is cut to the amount spent, and buying nothing is free" with scena
     """
   expect_run("--slots 1 --lot 1 --pace 800ms --life 1500ms --min-fee 25 --seed 3", input, output)
 }
+
+test "unsent orders keep their places at new limits that are still close" with scenarios {
+  input = """
+    buy a tan D05 1000 38.50
+    buy b lim D05 1000 38.40
+    buy c ong D05 500 38.45
+    limit b lim 38.55
+    limit a tan 38.42
+    limit c ong 38.45
+    """
+  output = """
+    order a accepted: 1000 D05, limit 38.50, for tan
+    order b accepted: 1000 D05, limit 38.40, for lim
+    order c accepted: 500 D05, limit 38.45, for ong
+    order b changed: limit 38.55
+    order a changed: limit 38.42
+    order c changed: limit 38.45
+    block 1 sent: 2500 D05, limit 38.42, for a, b, c
+    block 1 bought: 600 at 38.19, for a 300, b 200, c 100
+    block 1 bought: 300 at 38.23, for a 100, b 200
+    block 1 closed: expired
+    block 1 priced: 900 shares, cost 34383.00, fee 0.00, average 38.2033
+    order a expired: 400 shares, cost 15281.34, fee 0.00, 600 unfilled
+    order b expired: 400 shares, cost 15281.33, fee 0.00, 600 unfilled
+    order c expired: 100 shares, cost 3820.33, fee 0.00, 400 unfilled
+
+    PORTFOLIO       SYMBOL  SHARES      COST   FEE  UNFILLED
+    lim             D05        400  15281.33  0.00       600
+    ong             D05        100   3820.33  0.00       400
+    tan             D05        400  15281.34  0.00       600
+    all portfolios             900  34383.00  0.00      1600
+    broker filled              900  34383.00  0.00
+    """
+  expect_run("--pace 800ms --life 1500ms --seed 3", input, output)
+}
+
+test "an unsent order whose new limit is too far off is gathered again" with scenarios {
+  input = """
+    buy a tan D05 400 38.50
+    buy b lim D05 400 38.50
+    buy c ong D05 400 39.00
+    buy d wee D05 400 38.50
+    limit a tan 39.10
+    limit d wee 38
+    """
+  output = """
+    order a accepted: 400 D05, limit 38.50, for tan
+    order b accepted: 400 D05, limit 38.50, for lim
+    order c accepted: 400 D05, limit 39.00, for ong
+    order d accepted: 400 D05, limit 38.50, for wee
+    order a changed: limit 39.10
+    order d changed: limit 38.00
+    block 1 sent: 400 D05, limit 38.50, for b
+    block 1 bought: 100 at 38.14, for b 100
+    block 1 closed: expired
+    block 1 priced: 100 shares, cost 3814.00, fee 0.00, average 38.1400
+    order b expired: 100 shares, cost 3814.00, fee 0.00, 300 unfilled
+    block 2 sent: 800 D05, limit 39.00, for c, a
+    block 2 bought: 200 at 38.47, for c 100, a 100
+    block 2 closed: expired
+    block 2 priced: 200 shares, cost 7694.00, fee 0.00, average 38.4700
+    order c expired: 100 shares, cost 3847.00, fee 0.00, 300 unfilled
+    order a expired: 100 shares, cost 3847.00, fee 0.00, 300 unfilled
+    block 3 sent: 400 D05, limit 38.00, for d
+    block 3 closed: expired
+    order d expired: 0 shares, cost 0.00, fee 0.00, 400 unfilled
+
+    PORTFOLIO       SYMBOL  SHARES      COST   FEE  UNFILLED
+    lim             D05        100   3814.00  0.00       300
+    ong             D05        100   3847.00  0.00       300
+    tan             D05        100   3847.00  0.00       300
+    wee             D05          0      0.00  0.00       400
+    all portfolios             300  11508.00  0.00      1300
+    broker filled              300  11508.00  0.00
+    """
+  expect_run("--pace 800ms --slots 1 --life 300ms --seed 1", input, output)
+}
+
+test "a raised limit sends a block again, and it expires when it would have" with scenarios {
+  input = """
+    buy x lim D05 100 38.50
+    buy a tan D05 400 38.00
+    wait 2s
+    limit a tan 38.60
+    """
+  output = """
+    order x accepted: 100 D05, limit 38.50, for lim
+    order a accepted: 400 D05, limit 38.00, for tan
+    block 1 sent: 100 D05, limit 38.50, for x
+    block 1 bought: 100 at 38.33, for x 100
+    block 1 closed: filled
+    block 1 priced: 100 shares, cost 3833.00, fee 0.00, average 38.3300
+    order x filled: 100 shares, cost 3833.00, fee 0.00, 0 unfilled
+    block 2 sent: 400 D05, limit 38.00, for a
+    order a changed: limit 38.60, waiting for block 2
+    block 2 closed: canceled
+    block 3 sent: 400 D05, limit 38.60, for a
+    block 3 bought: 100 at 38.38, for a 100
+    block 3 closed: expired
+    block 3 priced: 100 shares, cost 3838.00, fee 0.00, average 38.3800
+    order a expired: 100 shares, cost 3838.00, fee 0.00, 300 unfilled
+
+    PORTFOLIO       SYMBOL  SHARES     COST   FEE  UNFILLED
+    lim             D05        100  3833.00  0.00         0
+    tan             D05        100  3838.00  0.00       300
+    all portfolios             200  7671.00  0.00       300
+    broker filled              200  7671.00  0.00
+    """
+  expect_run("--pace 800ms --slots 1 --life 2500ms --seed 6", input, output)
+}
+
+test "a block that's sent again at a new limit is the same trade" with scenarios {
+  input = """
+    buy a tan Z74 3000 2.41
+    buy b lim Z74 1000 2.40
+    buy c ong Z74 2000 2.41
+    wait 500ms
+    limit b lim 2.50
+    """
+  output = """
+    order a accepted: 3000 Z74, limit 2.41, for tan
+    order b accepted: 1000 Z74, limit 2.40, for lim
+    order c accepted: 2000 Z74, limit 2.41, for ong
+    block 1 sent: 6000 Z74, limit 2.40, for a, b, c
+    order b changed: limit 2.50, waiting for block 1
+    block 1 bought: 1400 at 2.37, for a 700, b 200, c 500
+    block 1 closed: canceled
+    block 1 priced: 1400 shares, cost 3318.00, fee 25.00, average 2.3700
+    block 2 sent: 4600 Z74, limit 2.41, for a, b, c
+    block 2 bought: 900 at 2.40, for a 500, b 200, c 200
+    block 2 bought: 700 at 2.37, for a 300, b 100, c 300
+    block 2 closed: expired
+    block 2 priced: 3000 shares, cost 7137.00, fee 25.00, average 2.3790
+    order a expired: 1500 shares, cost 3568.50, fee 12.50, 1500 unfilled
+    order b expired: 500 shares, cost 1189.50, fee 4.17, 500 unfilled
+    order c expired: 1000 shares, cost 2379.00, fee 8.33, 1000 unfilled
+
+    PORTFOLIO       SYMBOL  SHARES     COST    FEE  UNFILLED
+    lim             Z74        500  1189.50   4.17       500
+    ong             Z74       1000  2379.00   8.33      1000
+    tan             Z74       1500  3568.50  12.50      1500
+    all portfolios            3000  7137.00  25.00      3000
+    broker filled             3000  7137.00  25.00
+    """
+  expect_run("--pace 800ms --life 2500ms --fee 0.1 --min-fee 25 --seed 1", input, output)
+}
+
+test "a new limit that leaves the lowest alone asks nothing of the broker" with scenarios {
+  input = """
+    buy a tan D05 1000 38.50
+    buy b lim D05 1000 38.40
+    wait 500ms
+    limit a tan 40
+    wait 800ms
+    limit a tan 38.45
+    """
+  output = """
+    order a accepted: 1000 D05, limit 38.50, for tan
+    order b accepted: 1000 D05, limit 38.40, for lim
+    block 1 sent: 2000 D05, limit 38.40, for a, b
+    order a changed: limit 40.00
+    block 1 bought: 400 at 38.17, for a 200, b 200
+    order a changed: limit 38.45
+    block 1 bought: 300 at 38.21, for a 200, b 100
+    block 1 bought: 100 at 38.39, for b 100
+    block 1 closed: expired
+    block 1 priced: 800 shares, cost 30570.00, fee 0.00, average 38.2125
+    order a expired: 400 shares, cost 15285.00, fee 0.00, 600 unfilled
+    order b expired: 400 shares, cost 15285.00, fee 0.00, 600 unfilled
+
+    PORTFOLIO       SYMBOL  SHARES      COST   FEE  UNFILLED
+    lim             D05        400  15285.00  0.00       600
+    tan             D05        400  15285.00  0.00       600
+    all portfolios             800  30570.00  0.00      1200
+    broker filled              800  30570.00  0.00
+    """
+  expect_run("--pace 800ms --life 2s --seed 3", input, output)
+}
+
+test "an order that's finished or being canceled keeps its limit" with scenarios {
+  input = """
+    buy a tan D05 1000 38.50
+    buy b lim D05 500 38.50
+    buy c ong D05 500 38.50
+    cancel c
+    limit c ong 38.55
+    wait 500ms
+    cancel b
+    limit b lim 38.55
+    limit a tan 38.55
+    """
+  output = """
+    order a accepted: 1000 D05, limit 38.50, for tan
+    order b accepted: 500 D05, limit 38.50, for lim
+    order c accepted: 500 D05, limit 38.50, for ong
+    order c canceled: 0 shares, cost 0.00, fee 0.00, 500 unfilled
+    order c not changed: already finished
+    block 1 sent: 1500 D05, limit 38.50, for a, b
+    order b canceling: waiting for block 1
+    order b not changed: being canceled
+    order a changed: limit 38.55
+    block 1 bought: 400 at 38.14, for a 300, b 100
+    block 1 closed: canceled
+    block 1 priced: 400 shares, cost 15256.00, fee 0.00, average 38.1400
+    order b canceled: 100 shares, cost 3814.00, fee 0.00, 400 unfilled
+    block 2 sent: 700 D05, limit 38.55, for a
+    block 2 bought: 200 at 38.47, for a 200
+    block 2 bought: 200 at 38.17, for a 200
+    block 2 closed: expired
+    block 2 priced: 700 shares, cost 26770.00, fee 0.00, average 38.2429
+    order a expired: 700 shares, cost 26770.00, fee 0.00, 300 unfilled
+
+    PORTFOLIO       SYMBOL  SHARES      COST   FEE  UNFILLED
+    lim             D05        100   3814.00  0.00       400
+    ong             D05          0      0.00  0.00       500
+    tan             D05        700  26770.00  0.00       300
+    all portfolios             800  30584.00  0.00      1200
+    broker filled              800  30584.00  0.00
+    """
+  expect_run("--pace 800ms --life 1500ms --seed 1", input, output)
+}
+
+test "a limit can change again while its block is being canceled" with scenarios {
+  input = """
+    buy a tan D05 1000 38.50
+    wait 500ms
+    limit a tan 38.60
+    limit a tan 38.50
+    limit a tan 38.70
+    """
+  output = """
+    order a accepted: 1000 D05, limit 38.50, for tan
+    block 1 sent: 1000 D05, limit 38.50, for a
+    order a changed: limit 38.60, waiting for block 1
+    order a changed: limit 38.50
+    order a changed: limit 38.70, waiting for block 1
+    block 1 closed: canceled
+    block 2 sent: 1000 D05, limit 38.70, for a
+    block 2 bought: 200 at 38.45, for a 200
+    block 2 closed: expired
+    block 2 priced: 200 shares, cost 7690.00, fee 0.00, average 38.4500
+    order a expired: 200 shares, cost 7690.00, fee 0.00, 800 unfilled
+
+    PORTFOLIO       SYMBOL  SHARES     COST   FEE  UNFILLED
+    tan             D05        200  7690.00  0.00       800
+    all portfolios             200  7690.00  0.00       800
+    broker filled              200  7690.00  0.00
+    """
+  expect_run("--pace 800ms --life 1500ms --seed 2", input, output)
+}
+
+test "a bad change of limit is refused" with scenarios {
+  input = """
+    buy a tan D05 400 38.50
+    buy b lim D05 400 38.50
+    cancel b
+    limit z tan 38.55
+    limit a lim 38.55
+    limit b tan 38.55
+    limit a tan 38.555
+    limit a tan 4e1
+    limit a tan 0
+    limit a 38.55
+    """
+  output = """
+    order a accepted: 400 D05, limit 38.50, for tan
+    order b accepted: 400 D05, limit 38.50, for lim
+    order b canceled: 0 shares, cost 0.00, fee 0.00, 400 unfilled
+    block 1 sent: 400 D05, limit 38.50, for a
+    block 1 bought: 100 at 38.14, for a 100
+    block 1 closed: expired
+    block 1 priced: 100 shares, cost 3814.00, fee 0.00, average 38.1400
+    order a expired: 100 shares, cost 3814.00, fee 0.00, 300 unfilled
+
+    PORTFOLIO       SYMBOL  SHARES     COST   FEE  UNFILLED
+    lim             D05          0     0.00  0.00       400
+    tan             D05        100  3814.00  0.00       300
+    all portfolios             100  3814.00  0.00       700
+    broker filled              100  3814.00  0.00
+    """
+  refusals: List<Text> = [
+    "line 4: no order has that id",
+    "line 5: that order belongs to another portfolio",
+    "line 6: that order belongs to another portfolio",
+    "line 7: the limit must be a price above 0 in whole cents, such as 38.50",
+    "line 8: the limit must be a price above 0 in whole cents, such as 38.50",
+    "line 9: the limit must be a price above 0 in whole cents, such as 38.50",
+    "line 10: expected limit ID PORTFOLIO PRICE",
+  ]
+  expect_run("--pace 800ms --life 300ms --seed 1", input, output, refusals)
+}

@@ -3,13 +3,14 @@ import io
 import queue
 import tasks
 import unix { SignalKind }
-import ./instructions { Mistake }
+import ./instructions { Mistake, NewLimit }
 import ./journal
 import ./orders { Count, Order }
 
 pub type Message =
   | buy(line_number: Int, Order)
   | cancel(line_number: Int, order_id: Text, portfolio: Text?)
+  | limit(line_number: Int, NewLimit)
   | mistake(line_number: Int, Mistake)
   | end(End)
   | stop(SignalKind)
@@ -64,6 +65,7 @@ fn message_for(line: [u8], line_number: Int, lot_size: Count) -> Message? {
   match try instruction {
     :buy(order) => :buy(line_number, order)
     :cancel(order_id, portfolio) => :cancel(line_number, order_id, portfolio)
+    :limit(change) => :limit(line_number, change)
     :wait(pause) => if tasks.sleep(pause) is :woke { none } else { fail NoAnswer {} }
   }
 }

@@ -2,11 +2,18 @@
 import time
 import ./orders { Count, Order, Price, Sgd, Stock }
 
-pub type Instruction = buy(Order) | cancel(order_id: Text, portfolio: Text?) | wait(Duration)
+pub type Instruction =
+  | buy(Order)
+  | cancel(order_id: Text, portfolio: Text?)
+  | limit(NewLimit)
+  | wait(Duration)
+
+pub data NewLimit { order_id: Text, portfolio: Text, price: Price }
 
 pub table Mistake | message: Str {
   not_text        | "the line isn't printable UTF-8"
   unknown_form    | "expected buy ID PORTFOLIO SYMBOL SHARES LIMIT, cancel ID [PORTFOLIO] or wait TIME"
+  limit_form      | "expected limit ID PORTFOLIO PRICE"
   text_after_cr   | "a comment has more text after a CR, but only LF or CR LF ends a line"
   bad_shares      | "the shares must be a whole number above 0"
   odd_lot         | "the shares aren't a whole number of lots"
@@ -36,6 +43,12 @@ pub fn parse(line: [u8], lot_size: Count) -> Instruction? {
     })
     ["cancel", id] => :cancel(id, none)
     ["cancel", id, portfolio] => :cancel(id, portfolio)
+    ["limit", order_id, portfolio, price] => :limit(NewLimit {
+      order_id,
+      portfolio,
+      price: parse_price(price) else fail Mistake.bad_limit,
+    })
+    ["limit", ..] => fail Mistake.limit_form
     ["wait", pause] => :wait(parse_pause(pause))
     else => fail Mistake.unknown_form
   }

@@ -5,6 +5,8 @@ test "each kind of line is read" {
   expect parse("  buy\ta  tan d05 300 38.5 ", 100) == :buy(order("a", 3, 38.50))
   expect parse("cancel a", 100) == :cancel("a", none)
   expect parse("cancel a Tan", 100) == :cancel("a", "Tan")
+  expect parse("limit a Tan 38.6", 100)
+    == :limit(NewLimit { order_id: "a", portfolio: "Tan", price: 38.60 })
   expect parse("wait 1.5s", 100) == :wait(1500ms)
   expect parse(each("", "  ", " # buy low"), 100) is none
 }
@@ -17,10 +19,12 @@ test "a mistake is named, and nothing is rounded" {
 
   for limit in ["0", "-1", "0.205", "market", "100000000000000000"] {
     expect parse("buy a tan D05 100 {limit}", 100) fails :bad_limit
+    expect parse("limit a tan {limit}", 100) fails :bad_limit
   }
 
   expect parse(each("wait -1s", "wait soon"), 100) fails :bad_time
   expect parse(each("sell a tan D05 100 1", "cancel", "cancel a b c"), 100) fails :unknown_form
+  expect parse(each("limit", "limit a 38.50", "limit a tan 38.50 now"), 100) fails :limit_form
   expect parse(concat(["cancel ", [each(0xff, 0x1b)]]), 100) fails :not_text
 }
 

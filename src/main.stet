@@ -24,6 +24,7 @@ import ./worker
 // It reads these lines from FILE or standard input, as they arrive:
 //   buy ID PORTFOLIO SYMBOL SHARES LIMIT
 //   cancel ID [PORTFOLIO]
+//   limit ID PORTFOLIO PRICE
 //   wait TIME
 data Options {
   file: cli.FileOrDash?,

@@ -78,6 +78,19 @@ test "an order that comes as a canceled block closes doesn't join its remainders
   })
 }
 
+test "a limit that a late fill could break is refused, and the run goes on as without it"
+    with scenarios {
+  orders = "buy a tan D05 3000 38.50\nbuy b lim D05 1000 38.40\nwait 250ms\n"
+  with_tool(() => {
+    output = run_command("--no-times", input: orders).stdout
+    expect output.contains("block 1 bought: 900 at 38.04")
+
+    reason = "that's below the limit of the order's block, which the broker may still fill"
+    expect run_command("--no-times", input: "{orders}limit a tan 38\n")
+      == CommandResult { exit_code: 1, stdout: output, stderr: "block-orders: line 4: {reason}\n" }
+  })
+}
+
 test "--no-times leaves the time off each event, and changes nothing else" with scenarios {
   input = "buy a tan D05 3000 38.50\nbuy b lim D05 1000 38.40\nwait 250ms\ncancel b\n"
   with_tool(() => {

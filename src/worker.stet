@@ -7,6 +7,7 @@ import ./block { BlockId, Ending, Fill }
 import ./broker { Broker, Report }
 import ./desk { Desk, Policy }
 import ./feed { End, Message }
+import ./instructions { NewLimit }
 import ./journal { Journal }
 import ./orders { Count, Finished, Order, Sgd }
 
@@ -117,6 +118,9 @@ fn Worker.handle_message(edit self, message: Message) {
     ) catch desk.Refusal(e) {
       @refuse(line_number, e.message)
     }
+    :limit(line_number, change) => @change_limit(change) catch desk.Refusal(e) {
+      @refuse(line_number, e.message)
+    }
     :mistake(line_number, mistake) => @refuse(line_number, mistake.message)
     :end(end) => @input_end = end
     :stop(signal) => {
@@ -146,6 +150,23 @@ fn Worker.cancel(edit self, order_id: Str, portfolio: Str? = none) {
       @log("order {order_id} canceling: waiting for block {id}")
     }
     :too_late => @log("order {order_id} not canceled: already finished")
+  }
+}
+
+fn Worker.change_limit(edit self, change: NewLimit) {
+  // The broker is asked to cancel the block that the desk names, and no other.
+  claim after Desk.change_limit returned :ask_broker(id) { Broker.cancel(id) called }
+  claim before Broker.cancel(id) { Desk.change_limit returned :ask_broker(id) }
+
+  NewLimit { order_id, portfolio, price } = change
+  match @desk.change_limit(order_id, portfolio, price, @now()) {
+    :changed => @log("order {order_id} changed: limit {price}")
+    :ask_broker(id) => {
+      Broker.cancel(id)
+      @log("order {order_id} changed: limit {price}, waiting for block {id}")
+    }
+    :too_late => @log("order {order_id} not changed: already finished")
+    :being_canceled => @log("order {order_id} not changed: being canceled")
   }
 }
 

@@ -38,6 +38,7 @@ expect_text err 'no such file or folder'
 
 expect_exit 0 "$PROGRAM" --help
 expect_text out usage
+expect_text out 'limit ID PORTFOLIO PRICE'
 
 # SIGTERM while the input is still open: the order is canceled, and the statement still comes.
 mkfifo live
