@@ -4,10 +4,19 @@
 import ./sessions { Line, Request, Rules, Session, four_places, two_places }
 
 // A block as the broker got it, the pieces that it bought and what it charged. Money is in cents.
-pub data Dealing { symbol: Text, shares: Int, limit: Int, pieces: List<Piece>, charge: Int = 0 }
+pub data Dealing {
+  symbol: Text,
+  shares: Int,
+  limit: Int,
+  pieces: List<Piece>,
+  charge: Int = 0,
+  was_asked_to_cancel: Bool = false,
+}
+
 pub data Piece { shares: Int, price: Int }
 
 data Account {
+  // It has the order's latest limit.
   request: Request,
   shares: Int = 0,
   cents: Int = 0,
@@ -34,7 +43,13 @@ data OpenBlock {
   is_resent: Bool,
   trade: Trade,
   broker_charge: Int,
+  was_asked_to_cancel: Bool,
+  // Whether a new limit has called for its cancellation.
+  is_recalled: Bool = false,
 }
+
+// A line of the input, and the reason that standard error gave if it was refused.
+data Question { line: Line, refusal: Text? }
 
 // It's `heard` from the first cancellation that the input didn't ask for.
 type Signal = not_sent | sent | heard
@@ -42,8 +57,8 @@ type Signal = not_sent | sent | heard
 type Audit {
   rules: Rules,
   signal: Signal,
-  // The input's orders and cancellations that have had no answer yet.
-  unanswered: Deque<Line>,
+  // The input's lines that have had no answer yet.
+  unanswered: Deque<Question>,
   // The broker's blocks that the output hasn't mentioned yet, by their ids.
   dealings: Map<Text, Dealing>,
   // The lines that have to be printed next.
@@ -59,18 +74,26 @@ pub fn check_output(
   session: Session,
   dealings: Map<Text, Dealing>,
   output: Str,
+  errors: Str,
   was_signaled: Bool = false,
 ) {
   signal = if was_signaled { Signal.sent } else { :not_sent }
   var audit = Audit { rules: session.rules, signal, unanswered: Deque(), dealings }
-  for line in session.lines {
-    if line is not :wait(_) { audit.unanswered.push_back(line) }
+  var refusals = errors.lines().reversed()
+  for at, line in session.lines {
+    if line is :wait(_) { continue }
+    refusal = refusals.last()?.strip_prefix("block-orders: line {at + 1}: ")
+    audit.unanswered.push_back(Question { line, refusal })
+    if refusal is not none { _ = refusals.pop() }
   }
+
+  expect refusals.is_empty()
 
   (journal, some(statement)) = output.cut_text("\nPORTFOLIO") else panic("there's no statement")
   for line in journal.lines() { audit.read_line(line) }
 
   expect was_signaled or audit.unanswered.is_empty()
+  expect audit.unanswered.all(question => question.refusal is none)
   expect audit.owed.is_empty() and audit.blocks.is_empty() and audit.dealings.is_empty()
   expect audit.accounts.all((_, account) => account.is_finished)
 
@@ -83,6 +106,21 @@ fn Audit.read_line(edit self, line: Str) {
   @now = number(time)
   if @owed.is_empty() { @follow(event) }
   expect @owed.pop_front() == event
+  if @owed.is_empty() { @pass_refusals() }
+}
+
+// A refusal has no time, so it has to be right at some point between the answers on either side.
+fn Audit.pass_refusals(edit self) {
+  while @unanswered.first() is some(Question { line: :limit(id, _, cents), refusal: some(reason) })
+      and @reason_to_refuse(id, cents) == reason {
+    _ = @unanswered.pop_front()
+  }
+}
+
+fn Audit.next_line(edit self) -> Line {
+  question = @unanswered.pop_front() else panic("nobody asked for this")
+  expect question.refusal is none
+  question.line
 }
 
 // The output only says which kind of event came next. This works out what had to be printed for it.
@@ -94,15 +132,15 @@ fn Audit.follow(edit self, event: Str) {
 
   match words {
     ["order", _, "accepted", ..] => {
-      some(:buy(request)) = @unanswered.pop_front() else panic("nobody ordered this")
+      :buy(request) = @next_line() else panic("nobody ordered this")
       @accept(request)
     }
+    ["order", _, "changed", ..] | ["order", _, "not", "changed", ..] => {
+      :limit(id, _, cents) = @next_line() else panic("nobody asked for a new limit")
+      @change_limit(id, cents)
+    }
     ["order", id, ..] => {
-      if @unanswered.first() == Line.cancel(id) {
-        _ = @unanswered.pop_front()
-      } else {
-        @hear_signal()
-      }
+      if @unanswered.first()?.line == Line.cancel(id) { _ = @next_line() } else { @hear_signal() }
 
       @cancel(id)
     }
@@ -118,7 +156,7 @@ fn Audit.follow(edit self, event: Str) {
 
 // Nothing more is taken from the input, and every order is canceled before the next block's event.
 fn Audit.hear_signal(edit self) {
-  expect @signal is not :not_sent
+  expect @signal is not :not_sent and @unanswered.all(question => question.refusal is none)
   @signal = :heard
   @unanswered = Deque()
 }
@@ -126,6 +164,13 @@ fn Audit.hear_signal(edit self) {
 fn Audit.accept(edit self, request: Request) {
   Request { id, portfolio, symbol, shares, limit } = request
   @accounts[id] = Account { request }
+  @gather(id)
+
+  terms = "{shares} {symbol}, limit {two_places(limit)}"
+  @owed.push_back("order {id} accepted: {terms}, for {portfolio}")
+}
+
+fn Audit.gather(edit self, id: Text) {
   if @groups.find_where(group => group.first_sent is none and @can_share_a_block(group.ids + [id]))
       is some(at) {
     @groups[at].ids.push(id)
@@ -133,9 +178,6 @@ fn Audit.accept(edit self, request: Request) {
     // Printed times are rounded, so two of them can seem a millisecond closer than they were.
     @groups.push(Group { ids: [id], due: @now + @rules.gather - 1 })
   }
-
-  terms = "{shares} {symbol}, limit {two_places(limit)}"
-  @owed.push_back("order {id} accepted: {terms}, for {portfolio}")
 }
 
 fn Audit.lowest_limit(self, ids: [Text]) -> Int {
@@ -169,6 +211,43 @@ fn Audit.cancel(edit self, id: Str) {
   @finish(id, "canceled")
 }
 
+fn Audit.reason_to_refuse(self, id: Text, limit: Int) -> Str? {
+  if @accounts[id].is_finished or @canceled_ids.has(id) { return none }
+  if @blocks.any((_, block) => block.wanted.has(id) and limit < block.limit) {
+    return "that's below the limit of the order's block, which the broker may still fill"
+  }
+
+  group = try @groups.first_where(group => group.ids.has(id))
+  if group.ids.all(other => @accounts[other].dearest <= limit) { return none }
+  "that's below a price that the order's block has already paid"
+}
+
+fn Audit.change_limit(edit self, id: Text, limit: Int) {
+  expect @reason_to_refuse(id, limit) is none
+  if @accounts[id].is_finished or @canceled_ids.has(id) {
+    why = if @accounts[id].is_finished { "already finished" } else { "being canceled" }
+    @owed.push_back("order {id} not changed: {why}")
+    return
+  }
+
+  @accounts[id].request.limit = limit
+  var answer = "order {id} changed: limit {two_places(limit)}"
+  for block_id in @blocks.keys() {
+    ids = @blocks[block_id].wanted.keys()
+    if ids.has(id) and @lowest_limit(ids) != @blocks[block_id].limit {
+      @blocks[block_id].is_recalled = true
+      answer.add(", waiting for block {block_id}")
+    }
+  }
+
+  @owed.push_back(answer)
+  at = @groups.find_where(group => group.ids.has(id) and group.first_sent is none) else return
+  if not @can_share_a_block(@groups[at].ids) {
+    @groups[at].ids.retain(other => other != id)
+    @gather(id)
+  }
+}
+
 fn Audit.send(edit self, block_id: Str) {
   Group { ids, due, first_sent, trade } = @groups.remove(0)
   expect @now >= due and @blocks.size < @rules.slots and not @blocks.has(block_id)
@@ -189,6 +268,7 @@ fn Audit.send(edit self, block_id: Str) {
     is_resent: first_sent is not none,
     trade,
     broker_charge: dealing.charge,
+    was_asked_to_cancel: dealing.was_asked_to_cancel,
   }
 
   terms = "{shares} {symbol}, limit {two_places(limit)}"
@@ -249,7 +329,9 @@ fn Audit.close(edit self, block_id: Str, ending: Str) {
   block = @blocks.swap_remove(block_id) else panic("the block isn't open")
   expect block.unreported.is_empty()
   expect (ending == "filled") == (block.got == block.wanted)
-  expect ending != "canceled" or block.wanted.any((id, _) => @canceled_ids.has(id))
+  expect block.was_asked_to_cancel
+    == (block.is_recalled or block.wanted.any((id, _) => @canceled_ids.has(id)))
+  expect ending != "canceled" or block.was_asked_to_cancel
   @check_life(@now - block.first_sent, ending)
   @owed.push_back("block {block_id} closed: {ending}")
 
@@ -294,7 +376,8 @@ fn Audit.price(edit self, block_id: Str, ids: [Text], charge: Int) {
   dearest = ids.map(id => @accounts[id].dearest).max() else panic("there are no orders")
   (costs, fees) = (parts_of(cents, held), parts_of(fee, held))
   for at, id in ids {
-    @accounts[id] = Account { ..@accounts[id], cents: costs[at], fee: fees[at], dearest }
+    @accounts[id] = Account { ..@accounts[id], cents: costs[at], fee: fees[at] }
+    if held[at] > 0 { @accounts[id].dearest = dearest }
   }
 
   average = (i128(cents) * 200 + shares) / (i128(shares) * 2)

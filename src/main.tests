@@ -78,6 +78,30 @@ test "an order that comes as a canceled block closes doesn't join its remainders
   })
 }
 
+// At this pace the first change comes with the block's last fill, and the second between its
+// closing and its remainder's sending.
+test "a remainder's limit may go down to its dearest piece, and no further" with scenarios {
+  too_soon = "block-orders: line 6: that's below the limit of the order's block, which the broker may still fill\n"
+  too_low = "block-orders: line 7: that's below a price that the order's block has already paid\n"
+  (limit, sent_at, errors) =
+    each(("38.43", "38.43", too_soon), ("38.42", "38.50", too_soon + too_low))
+  input = """
+    buy a tan D05 100000 38.50
+    buy b lim D05 100000 38.50
+    wait 1010us
+    cancel b
+    wait 40us
+    limit a tan {limit}
+    limit a tan {limit}
+    """
+  sim.set_max_delay(0s)
+  with_tool(() => {
+    result = run_command("--gather 1ms --pace 50us", input: input)
+    expect result.stderr == errors and result.stdout.contains("block 1 bought: 4700 at 38.43")
+    expect result.stdout.contains("block 2 sent: 75200 D05, limit {sent_at}, for a")
+  })
+}
+
 test "a limit that a late fill could break is refused, and the run goes on as without it"
     with scenarios {
   orders = "buy a tan D05 3000 38.50\nbuy b lim D05 1000 38.40\nwait 250ms\n"
@@ -326,6 +350,8 @@ fn dealings() -> Map<Text, Dealing> {
     by_block["{ticket.id}"].pieces.push(Piece { shares, price: fill.price.units })
   }
 
+  for call in Broker.cancel.calls { by_block["{call.args.id}"].was_asked_to_cancel = true }
+
   for call in Broker.close.calls {
     charge = call.result else panic("the call returned")
     by_block["{call.args.ticket.id}"].charge = charge.units
@@ -336,8 +362,8 @@ fn dealings() -> Map<Text, Dealing> {
 
 fn run_and_audit(session: Session) {
   result = run_command(session.options(), input: session.input())
-  expect result.exit_code == 0 and result.stderr == ""
-  audit.check_output(session, dealings(), result.stdout)
+  expect result.exit_code == if result.stderr == "" { 0 } else { 1 }
+  audit.check_output(session, dealings(), result.stdout, result.stderr)
 }
 
 data Choices {
@@ -375,9 +401,10 @@ test "any session passes the audit" (steps: List<Step>, choices: Choices, seed: 
 
 fn busy_steps(seed: Int) -> List<Step> {
   var rng = random.new(seed)
-  List.filled_by(120, _ => match rng.below(4) {
+  List.filled_by(150, _ => match rng.below(5) {
     0 => Step.cancel(rng.below(10))
     1 => Step.wait(u8(rng.below(100)))
+    2 => Step.limit(rng.below(10), rng.between(-10, 20))
     else => Step.buy(rng.below(10), rng.chance(0.7), rng.between(1, 50), rng.below(10))
   })
 }
@@ -386,6 +413,17 @@ fn busy_steps(seed: Int) -> List<Step> {
 test "a busy session passes the audit, under any options" (choices: Choices, seed: Int)
     with scenarios {
   with_tool(() => run_and_audit(Session(busy_steps(seed), choices.rules(), seed)))
+}
+
+// The dealer wakes on a whole millisecond, so one of the lower limits comes between the first
+// block's closing and its remainders' sending.
+test "limits that change as their block closes pass the audit" with scenarios {
+  var steps: List<Step> = [:buy(0, true, 50, 0), :buy(1, true, 1, 0), :wait(250)]
+  steps.extend([:limit(0, 5), :limit(1, 5)])
+  lower = Step.limit(each(0, 1), each(-10..0))
+  for _ in 0..150 { steps.extend([:wait(1), lower, lower]) }
+  sim.set_max_delay(0s)
+  with_tool(() => run_and_audit(Session(steps, Rules {}, 1)))
 }
 
 test "a busy session passes the audit, however its tasks take turns" with scenarios {
@@ -403,8 +441,8 @@ fn stop_and_audit(session: Session, signal: SignalKind, delay: Duration, time_to
   process.type_text(session.input())
   _ = tasks.sleep(delay)
   process.signal(signal)
-  expect process.wait_for_exit(time_to_stop) == signal.exit_code() and process.stderr() == ""
-  audit.check_output(session, dealings(), process.stdout(), was_signaled: true)
+  expect process.wait_for_exit(time_to_stop) == signal.exit_code()
+  audit.check_output(session, dealings(), process.stdout(), process.stderr(), was_signaled: true)
 }
 
 type Delay = Int where 1 <= it <= 3000
@@ -450,7 +488,7 @@ test "a request to stop gets a whole statement, whenever it comes and however of
     exit_code = process.wait_for_exit(1s)
     was_signaled = exit_code == signal.exit_code()
     expect (was_signaled or exit_code == 0) and process.stderr() == ""
-    audit.check_output(session, dealings(), process.stdout(), was_signaled)
+    audit.check_output(session, dealings(), process.stdout(), process.stderr(), was_signaled)
   })
 }
 

@@ -15,7 +15,11 @@ pub data Rules {
 // The limit is in cents.
 pub data Request { id: Text, portfolio: Text, symbol: Text, shares: Int, limit: Int }
 
-pub type Line = buy(Request) | cancel(id: Text) | wait(ms: Int)
+pub type Line =
+  | buy(Request)
+  | cancel(id: Text)
+  | limit(id: Text, portfolio: Text, cents: Int)
+  | wait(ms: Int)
 
 pub data Session { rules: Rules, seed: Int, lines: List<Line> }
 
@@ -23,17 +27,20 @@ pub data Session { rules: Rules, seed: Int, lines: List<Line> }
 pub type Step =
   | buy(portfolio: Digit, is_bank: Bool, lots: Lots, cents: Digit)
   | cancel(back: Digit)
+  | limit(back: Digit, cents: Move)
   | wait(ms: u8)
 
 pub type Digit = Int where 0 <= it <= 9
+pub type Move = Int where -10 <= it <= 20  // From the cheapest pieces to outside any band.
 pub type Lots = Int where 1 <= it <= 50
 
 pub fn Session.new(steps: [Step], rules: Rules, seed: Int) -> Session {
-  var lines = List<Line>(), order_count = 0
+  var lines = List<Line>(), order_count = 0, owners = List<Text>()
   for step in steps {
     match step {
       :buy(portfolio, is_bank, lots, cents) => {
         order_count += 1
+        owners.push("p{portfolio}")
         lines.push(:buy(Request {
           id: "o{order_count}",
           portfolio: "p{portfolio}",
@@ -43,6 +50,9 @@ pub fn Session.new(steps: [Step], rules: Rules, seed: Int) -> Session {
         }))
       }
       :cancel(back) => if back < order_count { lines.push(:cancel("o{order_count - back}")) }
+      :limit(back, cents) => if back < order_count {
+        lines.push(:limit("o{order_count - back}", owners[order_count - back - 1], 1000 + cents))
+      }
       :wait(ms) => lines.push(:wait(ms))
     }
   }
@@ -62,6 +72,7 @@ pub fn Session.input(self) -> Text {
     :buy(Request { id, portfolio, symbol, shares, limit }) =>
       "buy {id} {portfolio} {symbol} {shares} {two_places(limit)}\n"
     :cancel(id) => "cancel {id}\n"
+    :limit(id, portfolio, cents) => "limit {id} {portfolio} {two_places(cents)}\n"
     :wait(ms) => "wait {ms}ms\n"
   })
 
