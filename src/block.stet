@@ -2,8 +2,8 @@
 part proofs/block
 
 import ./orders {
-  Count, Order, Price, Purchase, Sgd, Stock, cents_in, copies_in, count_with_id, fees_in, is_within,
-  shares_in, shares_of, worth_in,
+  Count, Order, Price, Purchase, Sgd, Stock, cents_in, copies_in, count_with_id, fees_in,
+  is_same_but_for_limit, is_within, shares_in, shares_of, worth_at, worth_in,
 }
 import ./pricing { Pricing, is_priced, is_total_of }
 import ./split { Part, Split, is_fair }
@@ -74,6 +74,8 @@ pub spec fn is_charged_as_allocated(
       and shares_of(after[at]) == shares_of(before[at]) + part.shares
       and after[at].cost.units == before[at].cost.units + price.units * part.shares
       and after[at].fee == before[at].fee
+      and after[at].dearest
+        == if part.shares > 0 { max(before[at].dearest, price) } else { before[at].dearest }
   }
 }
 
@@ -126,10 +128,20 @@ pub fn Block.new(
 pub fn Block.unfilled_lots(self) -> Int { @split.wanted - @split.given }
 
 // The ticket stays as it was sent, so no member's limit can go below it.
-pub fn Block.set_limit(edit self, place: Int, limit: Price) { @members[place].set_limit(limit) }
+pub fn Block.set_limit(edit self, place: Int, limit: Price) {
+  proved require 0 <= place < @members.size and limit >= @ticket.limit
+  proved require worth_at(@members[place].order, limit) <= Int.max_value()
+  claim @ticket == old @ticket and @members == (old @members).with_item_at(place, @members[place])
+  claim @members[place].order.limit == limit
+  claim is_same_but_for_limit(@members[place], (old @members)[place])
+
+  @members[place].set_limit(limit)
+}
 
 // Whether the members would now be sent at a higher limit than the block's.
 pub fn Block.is_outdated(self) -> Bool {
+  claim result == every member in @members { member.order.limit != @ticket.limit }
+
   @members.all(member => member.order.limit > @ticket.limit)
 }
 
@@ -240,6 +252,7 @@ pub fn Block.close(take self, new_charge: Sgd) -> (List<Purchase>, Pricing) {
   claim every member in result.0 { is_priced(member, result.1) }
   claim every member in result.0 { is_within(member, (old @ticket).limit) }
   claim have_same_shares(old @members, result.0)
+  claim every member in result.0 { has_dearest_of(member, old @members) }
 
   proof holds_no_more_than_its_worth(self)
   totals = Pricing.new(@members, new_charge)
@@ -250,6 +263,7 @@ pub fn Block.close(take self, new_charge: Sgd) -> (List<Purchase>, Pricing) {
   costs = pricing.divide(totals.cost, members)
   fees = pricing.divide(totals.fee, members)
   dearest = members.map(member => member.dearest).max() else panic("a block has a member")
+  prove 0 <= dearest <= limit and every member in members { member.dearest <= dearest }
   prove every at, member in members {
     0 <= costs[at].units <= limit.units * shares_of(member)
       and 0 <= fees[at].units <= limit.units * shares_of(member)
@@ -261,7 +275,9 @@ pub fn Block.close(take self, new_charge: Sgd) -> (List<Purchase>, Pricing) {
   for at, cost in costs {
     invariant have_same_shares(old @members, members)
     invariant every done in 0..at {
-      members[done].cost == costs[done] and members[done].fee == fees[done]
+      members[done].cost == costs[done]
+        and members[done].fee == fees[done]
+        and members[done].dearest == if members[done].filled_lots > 0 { dearest } else { 0 }
     }
 
     invariant cents_in(members[..at]) == costs[..at].sum(part => part.units)
@@ -272,6 +288,11 @@ pub fn Block.close(take self, new_charge: Sgd) -> (List<Purchase>, Pricing) {
 
   proof totals_are_the_same(old @members, members)
   (members, totals)
+}
+
+// If it has shares, it counts every piece that any of the members did.
+pub spec fn has_dearest_of(purchase: Purchase, members: [Purchase]) -> Bool {
+  purchase.filled_lots == 0 or every member in members { member.dearest <= purchase.dearest }
 }
 
 pub spec fn have_same_shares(before: [Purchase], after: [Purchase]) -> Bool {

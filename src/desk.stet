@@ -8,12 +8,12 @@ part proofs/desk
 
 import ./batch { Batch, Percent }
 import ./block {
-  Allocation, Block, BlockId, Ending, Fill, Ticket, can_form_block, is_charged_as_allocated,
-  is_divided_fairly, may_be_charged, totals_are_the_same,
+  Allocation, Block, BlockId, Ending, Fill, Ticket, can_form_block, has_dearest_of,
+  is_charged_as_allocated, is_divided_fairly, may_be_charged, totals_are_the_same,
 }
 import ./orders {
   Count, Finished, Order, Outcome, Price, Purchase, Sgd, cents_in, copies_in, count_with_id,
-  fees_in, shares_in, shares_of, worth_in, worth_of,
+  fees_in, is_same_but_for_limit, is_within, shares_in, shares_of, worth_at, worth_in, worth_of,
 }
 import ./pricing { Pricing, is_priced, is_total_of }
 
@@ -140,8 +140,16 @@ pub type Desk {
   claim every method { (old @finished).is_prefix_of(@finished) }
   // An order ends only when it's canceled or a block closes.
   claim every method except [cancel, close_block] { @finished == old @finished }
-  // Only a fill changes an order's shares, and only that or its block's closing what it pays.
-  claim every method except [submit, record_fill, close_block, change_limit] {
+  // Only a fill changes an order's shares, and only that or its block's closing what it pays. The
+  // last three claim that they change one limit, and nothing else.
+  claim every method except [
+    submit,
+    record_fill,
+    close_block,
+    change_limit,
+    set_sent_limit,
+    set_waiting_limit,
+  ] {
     every one: Purchase { @exact_copies(one) == (old self).exact_copies(one) }
   }
 
@@ -158,6 +166,18 @@ spec fn Desk.exact_copies(self, purchase: Purchase) -> Int {
   @batches.sum(batch => batch.members.count(member => member == purchase))
     + @blocks.sum(block => block.members.count(member => member == purchase))
     + @finished.count(done => done.purchase == purchase)
+}
+
+// It holds just what it did before, except that this order has that limit.
+spec fn Desk.has_changed_limit(self, before: Desk, was: Purchase, limit: Price) -> Bool {
+  every one: Purchase {
+    is_new = one.order.limit == limit and is_same_but_for_limit(one, was)
+    @exact_copies(one) == before.exact_copies(one) - Int(one == was) + Int(is_new)
+  }
+}
+
+spec fn Desk.can_count(self, order: Order, limit: Price) -> Bool {
+  @committed_cents - worth_of(order) + worth_at(order, limit) <= Int.max_value()
 }
 
 spec fn Desk.waiting_count(self, id: Str) -> Int {
@@ -234,7 +254,12 @@ pub fn Desk.submit(edit self, take order: Order, now: Duration) {
 }
 
 // Adds the order to the oldest batch that suits it, or starts a new one.
-fn gather(edit batches: List<Batch>, take purchase: Purchase, policy: Policy, now: Duration) {
+inline fn gather(
+  edit batches: List<Batch>,
+  take purchase: Purchase,
+  policy: Policy,
+  now: Duration,
+) {
   if batches.find_where(batch => batch.is_compatible(purchase.order, policy.band)) is some(at) {
     batches[at].members.push(purchase)
   } else {
@@ -280,6 +305,13 @@ pub fn Desk.send_next(edit self, now: Duration) -> Sent? {
 
   claim if result is some(sent) {
     sent.ticket.lots * sent.ticket.stock.lot_size <= Int.max_value()
+  }
+
+  // It goes at the lowest of the limits that its orders have now.
+  claim if result is some(sent) {
+    members = @blocks[@blocks.size - 1].members
+    (any member in members { member.order.limit == sent.ticket.limit })
+      and every member in members { member.order.limit >= sent.ticket.limit }
   }
 
   // No order is sent once it's canceled or finished.
@@ -423,33 +455,133 @@ pub fn Desk.change_limit(
   limit: Price,
   now: Duration,
 ) -> LimitChange {
+  spec is_owner = (old @listings).get(order_id)?.portfolio == portfolio
+  spec is_changed = succeeds and result is :changed | :ask_broker(_)
+
+  // Unless the limit is taken, nothing changes at all.
+  claim is_changed or identical(self, old self)
+
+  claim if not is_owner { fails }
+  claim if is_owner and (old self).finished_count(order_id) > 0 { succeeds and result is :too_late }
+  claim if is_owner and (old self).sent_count(order_id) > 0 and @canceling.has(order_id) {
+    succeeds and result is :being_canceled
+  }
+
+  // Any other is changed, unless it could then pay more than its limit or couldn't be counted.
+  claim every block in old @blocks {
+    every member in block.members {
+      if is_owner and member.order.id == order_id and not @canceling.has(order_id) {
+        succeeds == (limit >= block.ticket.limit and (old self).can_count(member.order, limit))
+          and if succeeds { is_changed and @has_changed_limit(old self, member, limit) }
+      }
+    }
+  }
+
+  claim every batch in old @batches {
+    every member in batch.members {
+      if is_owner and member.order.id == order_id {
+        succeeds == (are_within(batch.members, limit) and (old self).can_count(member.order, limit))
+          and if succeeds {
+            result is :changed and @has_changed_limit(old self, member, limit)
+          }
+      }
+    }
+  }
+
+  // Its block is to be canceled just if none of its orders still has the block's limit.
+  claim have_same_tickets(old @blocks, @blocks)
+  claim every at, block in old @blocks {
+    if is_changed and count_with_id(block.members, order_id) > 0 {
+      is_kept = any member in @blocks[at].members { member.order.limit == block.ticket.limit }
+      result == if is_kept { :changed } else { :ask_broker(block.ticket.id) }
+    }
+  }
+
+  proof is_in_one_place(self, order_id)
+  proof sent_count_is_exact(@blocks, order_id)
+  proof waiting_count_is_exact(@batches, order_id)
   listing = @listings.get(order_id) else fail Refusal.unknown_id
   if portfolio != listing.portfolio { fail Refusal.wrong_portfolio }
 
   if @find_sent(order_id) is some((at, place)) {
+    proof sent_order_is_the_only_one(self, at, place, order_id)
     if @canceling.has(order_id) { return :being_canceled }
-    if limit < @blocks[at].ticket.limit { fail Refusal.below_block }
-    @committed_cents =
-      recount(@committed_cents, @blocks[at].members[place].order, limit) else fail Refusal.too_large
-    @blocks[at].set_limit(place, limit)
+    @set_sent_limit(at, place, limit)
     return if @blocks[at].is_outdated() { :ask_broker(@blocks[at].ticket.id) } else { :changed }
   }
 
   (at, place) = @find_waiting(order_id) else return :too_late
-  if not @batches[at].members.all(member => member.fits_within(limit)) { fail Refusal.below_piece }
-  @committed_cents =
-    recount(@committed_cents, @batches[at].members[place].order, limit) else fail Refusal.too_large
-  @batches[at].members[place].set_limit(limit)
-  if not @batches[at].keeps(limit, @policy.band) {
-    purchase = @batches[at].members.remove(place)
-    gather(edit @batches, purchase, @policy, now)
+  proof waiting_order_is_the_only_one(self, at, place, order_id)
+  @set_waiting_limit(at, place, limit)
+  if not @batches[at].keeps(limit, @policy.band) { @gather_again(at, place, now) }
+  prove @has_changed_limit(old self, (old @batches)[at].members[place], limit)
+  :changed
+}
+
+spec fn are_within(members: [Purchase], limit: Price) -> Bool {
+  every member in members { is_within(member, limit) }
+}
+
+spec fn have_same_tickets(before: [Block], after: [Block]) -> Bool {
+  after.size == before.size and every at, block in after { block.ticket == before[at].ticket }
+}
+
+fn Desk.set_sent_limit(edit self, at: Int, place: Int, limit: Price) {
+  proved require 0 <= at < @blocks.size and 0 <= place < @blocks[at].members.size
+  spec was = (old @blocks)[at].members[place]
+  claim succeeds
+    == (limit >= (old @blocks)[at].ticket.limit and (old self).can_count(was.order, limit))
+  claim if succeeds { @has_changed_limit(old self, was, limit) } else { identical(self, old self) }
+  claim have_same_tickets(old @blocks, @blocks)
+
+  proof sent_order_is_counted(self, at, place)
+  if limit < @blocks[at].ticket.limit { fail Refusal.below_block }
+  order = @blocks[at].members[place].order
+  @committed_cents = recount(@committed_cents, order, limit) else fail Refusal.too_large
+  @blocks[at].set_limit(place, limit)
+}
+
+fn Desk.set_waiting_limit(edit self, at: Int, place: Int, limit: Price) {
+  proved require 0 <= at < @batches.size and 0 <= place < @batches[at].members.size
+  spec members = (old @batches)[at].members
+  claim succeeds
+    == (are_within(members, limit) and (old self).can_count(members[place].order, limit))
+  claim if succeeds {
+    @has_changed_limit(old self, members[place], limit)
+  } else {
+    identical(self, old self)
   }
 
-  :changed
+  claim if succeeds {
+    @batches.size == (old @batches).size
+      and @batches[at].members.size == members.size
+      and @batches[at].members[place].order.limit == limit
+  }
+
+  proof waiting_order_is_counted(self, at, place)
+  if not @batches[at].members.all(member => member.fits_within(limit)) { fail Refusal.below_piece }
+  order = @batches[at].members[place].order
+  @committed_cents = recount(@committed_cents, order, limit) else fail Refusal.too_large
+  @batches[at].members[place].set_limit(limit)
+}
+
+fn Desk.gather_again(edit self, at: Int, place: Int, now: Duration) {
+  proved require 0 <= at < @batches.size and 0 <= place < @batches[at].members.size
+  proved require @batches[at].first_id is none and @batches[at].members.size > 1
+
+  purchase = @batches[at].members.remove(place)
+  gather(edit @batches, purchase, @policy, now)
 }
 
 // What the run's orders would be worth if this one had that limit.
 fn recount(cents: Int, order: Order, limit: Price) -> Int? {
+  proved require worth_of(order) <= cents
+  claim if result is some(sum) {
+    sum == cents - worth_of(order) + worth_at(order, limit)
+  } else {
+    cents - worth_of(order) + worth_at(order, limit) > Int.max_value()
+  }
+
   plus_worst_cost(cents - order.shares() * order.limit.units, Order { ..order, limit })
 }
 
@@ -547,7 +679,8 @@ pub fn Desk.close_block(edit self, id: BlockId, ending: Ending, charge: Sgd) -> 
     }
   }
 
-  // No order ends or goes on but the block's own, and each has the shares that it had there.
+  // No order ends or goes on but the block's own. Each has the shares that it had there, and
+  // remembers the dearest piece in their average.
   claim every closed in old @blocks {
     if closed.ticket.id == id {
       every done in @finished[(old @finished).size..] { came_from(done.purchase, closed) }
@@ -615,7 +748,7 @@ pub fn Desk.close_block(edit self, id: BlockId, ending: Ending, charge: Sgd) -> 
 spec fn came_from(purchase: Purchase, block: Block) -> Bool {
   any member in block.members {
     member.order == purchase.order and member.filled_lots == purchase.filled_lots
-  }
+  } and has_dearest_of(purchase, block.members)
 }
 
 // Separates a closed block's members into those that end with it and those that go on.

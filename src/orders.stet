@@ -25,6 +25,10 @@ pub spec fn worth_of(order: Order) -> Int {
   order.limit.units * (order.lots * order.stock.lot_size)
 }
 
+pub spec fn worth_at(order: Order, limit: Price) -> Int {
+  limit.units * (order.lots * order.stock.lot_size)
+}
+
 pub type Purchase {
   pub readonly order: Order,
   pub readonly filled_lots: Int = 0,
@@ -56,6 +60,14 @@ pub spec fn shares_of(purchase: Purchase) -> Int {
 pub spec fn is_within(purchase: Purchase, price: Price) -> Bool {
   most = price.units * shares_of(purchase)
   purchase.dearest <= price and purchase.cost.units <= most and purchase.fee.units <= most
+}
+
+pub spec fn is_same_but_for_limit(a: Purchase, b: Purchase) -> Bool {
+  a.order == Order { ..b.order, limit: a.order.limit }
+    and a.filled_lots == b.filled_lots
+    and a.cost == b.cost
+    and a.fee == b.fee
+    and a.dearest == b.dearest
 }
 
 pub spec fn shares_in(purchases: [Purchase]) -> Int {
@@ -96,12 +108,20 @@ pub fn Purchase.filled_shares(self) -> Int { @filled_lots * @order.stock.lot_siz
 
 pub fn Purchase.unfilled_shares(self) -> Int { @unfilled_lots() * @order.stock.lot_size }
 
+// The dearest piece decides this, as the broker's fee is never more than was spent.
 pub fn Purchase.fits_within(self, price: Price) -> Bool {
+  claim result == is_within(self, price)
+
   most = i128(price.units) * @filled_shares()
   @dearest <= price and @cost.units <= most and @fee.units <= most
 }
 
-pub fn Purchase.set_limit(edit self, limit: Price) { @order.limit = limit }
+pub fn Purchase.set_limit(edit self, limit: Price) {
+  proved require is_within(self, limit) and worth_at(@order, limit) <= Int.max_value()
+  claim @order.limit == limit and is_same_but_for_limit(self, old self)
+
+  @order.limit = limit
+}
 
 // Each piece is checked here by itself, so a cheap one can't hide one that's over the limit.
 pub fn Purchase.add(edit self, lots: Int, price: Price) {

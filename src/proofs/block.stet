@@ -54,6 +54,7 @@ proof fn piece_is_within(before: Purchase, after: Purchase, price: Price, limit:
 
   require is_within(before, limit), price <= limit, gain >= 0
   require after.cost.units == before.cost.units + price.units * gain, after.fee == before.fee
+  require after.dearest <= max(before.dearest, price)
 
   claim is_within(after, limit)
 }

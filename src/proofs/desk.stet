@@ -6,6 +6,12 @@ proof fn waiting_count_is_exact(batches: [Batch], id: Str) {
   claim total >= 0
   claim every batch in batches { 0 <= count_with_id(batch.members, id) <= total }
   claim total == 0 or any batch in batches { count_with_id(batch.members, id) > 0 }
+  claim every second in 0..batches.size {
+    every first in 0..second {
+      count_with_id(batches[first].members, id) + count_with_id(batches[second].members, id)
+        <= total
+    }
+  }
 
   if batches.size > 0 { waiting_count_is_exact(batches[..batches.size - 1], id) }
 }
@@ -28,6 +34,55 @@ proof fn is_in_one_place(desk: Desk, id: Str) {
   claim desk.waiting_count(id) >= 0 and desk.sent_count(id) >= 0 and desk.finished_count(id) >= 0
   claim desk.waiting_count(id) + desk.sent_count(id) + desk.finished_count(id)
     == if desk.listings.has(id) { 1 } else { 0 }
+}
+
+proof fn id_count_is_exact(members: [Purchase], id: Str) {
+  claim every second in 0..members.size {
+    every first in 0..second {
+      members[first].order.id != id
+        or members[second].order.id != id
+        or count_with_id(members, id) > 1
+    }
+  }
+
+  if members.size > 0 { id_count_is_exact(members[..members.size - 1], id) }
+}
+
+// No order but the one in this place has its id.
+proof fn waiting_order_is_the_only_one(desk: Desk, at: Int, place: Int, id: Str) {
+  require 0 <= at < desk.batches.size, 0 <= place < desk.batches[at].members.size
+  require desk.batches[at].members[place].order.id == id
+  claim every block in desk.blocks {
+    every member in block.members { member.order.id != id }
+  }
+
+  claim every other, batch in desk.batches {
+    every spot, member in batch.members { member.order.id != id or (other == at and spot == place) }
+  }
+
+  is_in_one_place(desk, id)
+  waiting_count_is_exact(desk.batches, id)
+  sent_count_is_exact(desk.blocks, id)
+  id_count_is_exact(desk.batches[at].members, id)
+  prove count_with_id(desk.batches[at].members, id) == 1
+}
+
+proof fn sent_order_is_the_only_one(desk: Desk, at: Int, place: Int, id: Str) {
+  require 0 <= at < desk.blocks.size, 0 <= place < desk.blocks[at].members.size
+  require desk.blocks[at].members[place].order.id == id
+  claim every batch in desk.batches {
+    every member in batch.members { member.order.id != id }
+  }
+
+  claim every other, block in desk.blocks {
+    every spot, member in block.members { member.order.id != id or (other == at and spot == place) }
+  }
+
+  is_in_one_place(desk, id)
+  waiting_count_is_exact(desk.batches, id)
+  sent_count_is_exact(desk.blocks, id)
+  id_count_is_exact(desk.blocks[at].members, id)
+  prove count_with_id(desk.blocks[at].members, id) == 1
 }
 
 proof fn batches_are_within_their_worth(batches: [Batch]) {
@@ -65,4 +120,30 @@ pub proof fn totals_fit(desk: Desk) {
   batches_are_within_their_worth(desk.batches)
   blocks_are_within_their_worth(desk.blocks)
   orders.results_are_within_their_worth(desk.finished)
+}
+
+proof fn waiting_order_is_counted(desk: Desk, at: Int, place: Int) {
+  require 0 <= at < desk.batches.size, 0 <= place < desk.batches[at].members.size
+
+  spec order = desk.batches[at].members[place].order
+  claim worth_of(order) <= desk.committed_cents and desk.copies(order) > 0
+  claim desk.listings.get(order.id)?.portfolio == order.portfolio
+
+  batches_are_within_their_worth(desk.batches)
+  blocks_are_within_their_worth(desk.blocks)
+  orders.results_are_within_their_worth(desk.finished)
+  prove copies_in(desk.batches[at].members, order) > 0
+}
+
+proof fn sent_order_is_counted(desk: Desk, at: Int, place: Int) {
+  require 0 <= at < desk.blocks.size, 0 <= place < desk.blocks[at].members.size
+
+  spec order = desk.blocks[at].members[place].order
+  claim worth_of(order) <= desk.committed_cents and desk.copies(order) > 0
+  claim desk.listings.get(order.id)?.portfolio == order.portfolio
+
+  batches_are_within_their_worth(desk.batches)
+  blocks_are_within_their_worth(desk.blocks)
+  orders.results_are_within_their_worth(desk.finished)
+  prove copies_in(desk.blocks[at].members, order) > 0
 }
