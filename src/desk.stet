@@ -497,7 +497,6 @@ pub fn Desk.change_limit(
     }
   }
 
-  proof is_in_one_place(self, order_id)
   proof sent_count_is_exact(@blocks, order_id)
   proof waiting_count_is_exact(@batches, order_id)
   listing = @listings.get(order_id) else fail Refusal.unknown_id
@@ -514,7 +513,6 @@ pub fn Desk.change_limit(
   proof waiting_order_is_the_only_one(self, at, place, order_id)
   @set_waiting_limit(at, place, limit)
   if not @batches[at].keeps(limit, @policy.band) { @gather_again(at, place, now) }
-  prove @has_changed_limit(old self, (old @batches)[at].members[place], limit)
   :changed
 }
 

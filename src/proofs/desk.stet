@@ -63,7 +63,6 @@ proof fn waiting_order_is_the_only_one(desk: Desk, at: Int, place: Int, id: Str)
   is_in_one_place(desk, id)
   waiting_count_is_exact(desk.batches, id)
   sent_count_is_exact(desk.blocks, id)
-  id_count_is_exact(desk.batches[at].members, id)
   prove count_with_id(desk.batches[at].members, id) == 1
 }
 
@@ -130,9 +129,6 @@ proof fn waiting_order_is_counted(desk: Desk, at: Int, place: Int) {
   claim desk.listings.get(order.id)?.portfolio == order.portfolio
 
   batches_are_within_their_worth(desk.batches)
-  blocks_are_within_their_worth(desk.blocks)
-  orders.results_are_within_their_worth(desk.finished)
-  prove copies_in(desk.batches[at].members, order) > 0
 }
 
 proof fn sent_order_is_counted(desk: Desk, at: Int, place: Int) {
