@@ -286,6 +286,13 @@ pub fn Block.close(take self, new_charge: Sgd) -> (List<Purchase>, Pricing) {
     members[at].reprice(cost, fees[at], dearest)
   }
 
+  // Without this, the proof needs a long search.
+  prove every at, member in members { is_priced(member, totals) } by {
+    prove shares_of(member) == shares_of((old @members)[at])
+    prove member.cost == costs[at] and member.fee == fees[at]
+    unfold is_priced(member, totals)
+  }
+
   proof totals_are_the_same(old @members, members)
   (members, totals)
 }
