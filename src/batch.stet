@@ -17,17 +17,22 @@ pub data Batch {
 // A block goes out at its lowest limit, so one order far below the others would keep them all from
 // being filled. Remainders take no new order, which would skip the line and inherit their expiry.
 pub fn Batch.is_compatible(self, order: Order, band: Percent) -> Bool {
-  @first_id is none and @stock == order.stock and @is_close_to(order.limit, band)
+  claim if result { @first_id is none and @stock == order.stock }
+
+  if @first_id is not none or @stock != order.stock { return false }
+  for member in @members {
+    // The members are all close to each other, so the rest are close to this limit too.
+    if member.order.limit == order.limit { return true }
+    if not are_close(member.order.limit, order.limit, band) { return false }
+  }
+
+  true
 }
 
 // Whether the member that has just been given this limit may stay. Remainders stay together,
 // whatever the band.
 pub fn Batch.keeps(self, limit: Price, band: Percent) -> Bool {
-  @first_id is not none or @is_close_to(limit, band)
-}
-
-fn Batch.is_close_to(self, limit: Price, band: Percent) -> Bool {
-  @members.all(member => are_close(member.order.limit, limit, band))
+  @first_id is not none or @members.all(member => are_close(member.order.limit, limit, band))
 }
 
 fn are_close(a: Price, b: Price, band: Percent) -> Bool {
