@@ -1,6 +1,6 @@
 # Shared Block Orders
 
-A worker that gathers many portfolios' share orders into a few blocks, sends them to a simulated broker, and divides each partial fill in proportion, in whole lots, while more orders and cancellations arrive. When a block closes, its orders get one average price, and share the broker's fee.
+A worker that gathers many portfolios' share orders into a few blocks, sends them to a simulated broker, and divides each partial fill in proportion, in whole lots, while more orders, cancellations and new limits arrive. When a block closes, its orders get one average price, and share the broker's fee.
 
     stet build
     tmp/main --life 300ms --fee 0.275 --min-fee 25 morning.txt
@@ -13,6 +13,7 @@ It reads these lines from a file or standard input, and acts on each as it arriv
 | `buy ID PORTFOLIO SYMBOL SHARES LIMIT` | Orders whole lots, at no more than LIMIT dollars a share |
 | `cancel ID PORTFOLIO` | Cancels what's left of that order, and is refused if it's another portfolio's |
 | `cancel ID` | The same, but **it checks no owner**. If your `buy` was refused because its id was taken, this cancels someone else's order |
+| `limit ID PORTFOLIO PRICE` | Gives that portfolio's open order a new limit. Once the order is sent, it **can't go below its open block's limit** |
 | `wait 250ms` | Pauses the input, to replay a session from a file |
 | `# …` | Nothing |
 
@@ -36,6 +37,8 @@ It prints each event as it happens, and a statement when the input has ended and
 
 `--fee PERCENT` and `--min-fee DOLLARS` set the broker's commission, and both are 0 by default. It comes on top of the cost. A block and the blocks that carry its remainders are one trade, with one minimum. A `priced` line gives all that the block's orders hold, counting earlier blocks, so those lines can't be added up. NOTES.md says how the cents are rounded.
 
+An unsent order keeps its place at a new limit, unless it no longer suits the orders that it's waiting with. A sent one stays with its block. If that block's lowest limit has risen, the block is canceled and its remainders go out again, in the same trade and with the same expiry. A limit below an open block's is refused, because the broker may fill one more piece at the old one. To stop buying at that price, cancel the order.
+
 `--no-times` leaves the time off each event, so that runs can be compared exactly.
 
 Ctrl-C, SIGTERM or SIGHUP (a closed terminal) cancels every open order, waits for the broker's last fills and prints the statement. Another, over half a second later, exits at once. Either can take 5 seconds longer if standard error is full and nobody is reading it. Under nohup, SIGHUP is ignored. Nothing is saved between runs.
@@ -43,12 +46,12 @@ Ctrl-C, SIGTERM or SIGHUP (a closed terminal) cancels every open order, waits fo
 The exit code is 1 if a line was refused (the others are still carried out), 2 for a bad option or unreadable input, and 3 if output was lost.
 
 ## What's proved
-These hold in the worker's books for any sequence of orders, cancellations, fills and charges.
+These hold in the worker's books for any sequence of orders, cancellations, new limits, fills and charges.
 - The orders' shares and costs add up to exactly the fills that were recorded from the broker, and their fees to exactly the charges. A fill is recorded if, and only if, its block is open and its price and size are within the block's.
 - A piece adds its price to an order's cost for just the shares that the order gained from it, and those gains are the allocations that go to be printed.
 - When a block closes, what's divided is its orders' costs, and their fees with the new charge. Whether an order ends or goes on, its cost and its fee are each less than a cent from its exact part by shares, and are nothing if it has no shares. Which orders get the odd cents is only tested.
 - Only a fill changes an order's shares, only that or its block's closing changes its cost, and only the closing changes its fee. A result is final.
-- No order's cost is more than its shares at its own limit. A block goes out at the lowest of its orders' limits, so no piece is above the limit of any order that's averaged with it, then or in a later block.
+- No order's cost is more than its shares at its latest limit, and no piece that has gone into its average, in any block, is above that limit. A block goes out at the lowest of the limits that its orders have at that moment.
 - Neither a block that has been sent nor its remainders ever take in another order, and its fills reach only its own orders. No two blocks have the same number.
 - Orders get whole lots, and never more than they asked for.
 - No order is given a lot once it has its exact share, which goes by the full sizes of its block's orders and all that they've bought, in any block. A piece that leaves any order a whole lot or more short has lifted no order above its exact share. No lot is ever taken back.
@@ -56,11 +59,14 @@ These hold in the worker's books for any sequence of orders, cancellations, fill
 - Every order with a new id is accepted, unless the run's orders would then be worth 2^63 cents or more. None is lost or doubled, and none ends until it's canceled or its own block closes.
 - Canceling an unsent order ends it at once. A sent one ends when its block closes, and is never sent again. When a block closes as canceled, the only orders that end are those that are filled or were themselves canceled.
 - A cancellation that names a portfolio is refused if the order is another's, even a finished one, and then nothing changes. The only other one that's refused is for an unknown id.
+- A change of limit changes no order's shares, cost or fee, and no other order's limit. It ends no order, and a sent one stays with its first block's orders. Where an unsent one then waits is only tested.
+- It's refused for an unknown id or another portfolio, and an order that's finished or being canceled keeps its limit. Any other is changed, unless the limit is below its open block's, is too low for what the orders that it's waiting with have already paid, or would make the run's orders worth 2^63 cents or more. Unless the limit is taken, nothing changes at all.
 - No more blocks are open at once than the broker has slots.
 - The statement's figures have one row for each portfolio and symbol among the finished orders. It has just those orders' shares, cost and fee, and its remainder is the rest of what they ordered. Once every order is finished, the rows add up to the recorded fills and charges.
 
 These are proved of the code around the books.
 - Canceling a sent order asks the broker to cancel that order's block, and the broker remembers that until the block closes. A dealer buys a piece only after a new look that found no cancellation, so one more piece can still fill.
+- A new limit asks the broker to cancel the order's block if, and only if, none of its orders still has the block's limit.
 - An order that's sent again still names the block that it was first sent in, and the broker never changes the expiry that it has set for that block. That the dealer stops at this expiry is only tested.
 - The broker counts each purchase toward the trade of the block that its orders were first sent in. As it closes a block, it charges the fee due on that trade, less what it has charged already. More spending never lowers the fee due, or raises it by more than was spent.
 - No total of shares, lots or cents overflows, and no index is out of range. That leaves out the libraries, counters that go up by one, what a trade has spent, which is checked as it runs, and the broker's checksum below, which is allowed to wrap.
@@ -76,6 +82,6 @@ The program stops with a panic if one of these fails, which would take a bug.
 ## What's only tested
 Tests cover which orders are combined, when blocks are sent and expire, that every order finishes, which order each lot and each odd cent goes to within the rules above, the printed average, reading the input and options, the printed text, the order of the statement's rows, the simulated broker's prices and timing, signals, output that's slow or lost, and the tasks and queues that join these together.
 
-An auditor (src/audit.tests) checks every line that a generated session prints. It takes the orders from the input, and the blocks, pieces and charges from the calls that the broker got, so it sees a fill that's lost, doubled or changed on its way. It hands out each piece one lot at a time and the odd cents one by one, works out each trade's fee for itself, and times each order's life from when it was first sent. The sessions vary the lot size, band, slots, gathering time, life and fees. Some are stopped by a signal, which may be repeated, and some run with the tasks taking turns in many orders. They have no refused lines, which only examples cover.
+An auditor (src/audit.tests) checks every line that a generated session prints. It takes the orders from the input, and the blocks, pieces and charges from the calls that the broker got, so it sees a fill that's lost, doubled or changed on its way. It hands out each piece one lot at a time and the odd cents one by one, works out each trade's fee for itself, and times each order's life from when it was first sent. The sessions vary the lot size, band, slots, gathering time, life and fees. Some are stopped by a signal, which may be repeated, and some run with the tasks taking turns in many orders. They change limits too, and the auditor checks which blocks the broker was asked to cancel. Their only refused lines are limits that are too low, and the other refusals have only examples.
 
-test/busy_day.sh runs 100,000 orders through the built program, in a second or two.
+test/busy_day.sh runs 100,000 orders, with cancellations and raised limits, through the built program in a few seconds.
