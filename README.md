@@ -46,32 +46,36 @@ Ctrl-C, SIGTERM or SIGHUP (a closed terminal) cancels every open order, waits fo
 The exit code is 1 if a line was refused (the others are still carried out), 2 for a bad option or unreadable input, and 3 if output was lost.
 
 ## What's proved
-These hold in the worker's books for any sequence of orders, cancellations, new limits, fills and charges.
+These hold in the books, which are the worker's record of every order, for any sequence of orders, cancellations, new limits, fills and charges. A fill, or piece, is one purchase by the broker.
 - The orders' shares and costs add up to exactly the fills that were recorded from the broker, and their fees to exactly the charges. A fill is recorded if, and only if, its block is open and its price and size are within the block's.
-- A piece adds its price to an order's cost for just the shares that the order gained from it, and those gains are the allocations that go to be printed.
-- When a block closes, what's divided is its orders' costs, and their fees with the new charge. Whether an order ends or goes on, its cost and its fee are each less than a cent from its exact part by shares, and are nothing if it has no shares. Which orders get the odd cents is only tested.
+- A piece adds to an order's cost just the shares that the order got from it, at that piece's price.
+- When a block closes, its orders' costs are added up and divided again by the shares that each holds. So are their fees, with the new charge. Whether an order ends or goes on, its cost and its fee are each less than a cent from its exact part, and are nothing if it has no shares. Which orders get the odd cents is only tested.
 - Only a fill changes an order's shares, only that or its block's closing changes its cost, and only the closing changes its fee. A result is final.
 - No order's cost is more than its shares at its latest limit, and no piece that has gone into its average, in any block, is above that limit. A block goes out at the lowest of the limits that its orders have at that moment.
 - Neither a block that has been sent nor its remainders ever take in another order, and its fills reach only its own orders. No two blocks have the same number.
 - Orders get whole lots, and never more than they asked for.
-- No order is given a lot once it has its exact share, which goes by the full sizes of its block's orders and all that they've bought, in any block. A piece that leaves any order a whole lot or more short has lifted no order above its exact share. No lot is ever taken back.
-- In a block that's sent for the first time, each order is less than one lot from its exact share after every fill. In one that's sent again, an order can be further off until it has caught up.
+- An order's exact share is its part, by the sizes ordered, of all that its block's orders have bought, counting earlier blocks. No order is given a lot once it has its exact share. A piece that leaves any order a whole lot or more short has lifted no order above its exact share. No lot is ever taken back.
+- In a block that's sent for the first time, each order is less than one lot from its exact share after every fill. In one that's sent again, an order can be further off, and may end that way.
 - Every order with a new id is accepted, unless the run's orders would then be worth 2^63 cents or more. None is lost or doubled, and none ends until it's canceled or its own block closes.
-- Canceling an unsent order ends it at once. A sent one ends when its block closes, and is never sent again. When a block closes as canceled, the only orders that end are those that are filled or were themselves canceled.
+- Canceling an order that's waiting to be sent ends it at once. One that's at the broker ends when its block closes, and is never sent again. When a block closes as canceled, the only orders that end are those that are filled or were themselves canceled.
 - A cancellation that names a portfolio is refused if the order is another's, even a finished one, and then nothing changes. The only other one that's refused is for an unknown id.
 - A change of limit changes no order's shares, cost or fee, and no other order's limit. It ends no order, and a sent one stays with its first block's orders. Where an unsent one then waits is only tested.
-- It's refused for an unknown id or another portfolio, and an order that's finished or being canceled keeps its limit. Any other is changed, unless the limit is below its open block's, is too low for what the orders that it's waiting with have already paid, or would make the run's orders worth 2^63 cents or more. Unless the limit is taken, nothing changes at all.
+- A new limit is refused for an unknown id or another portfolio's order, and an order that's finished or being canceled keeps its old one. Otherwise it's taken, unless it's below the limit of the order's open block, or would make the run's orders worth 2^63 cents or more, or the order is waiting to be sent again and the limit is too low for what it or the others there have already paid. A limit that isn't taken changes nothing in the books.
 - No more blocks are open at once than the broker has slots.
 - The statement's figures have one row for each portfolio and symbol among the finished orders. It has just those orders' shares, cost and fee, and its remainder is the rest of what they ordered. Once every order is finished, the rows add up to the recorded fills and charges.
 
 These are proved of the code around the books.
 - Canceling a sent order asks the broker to cancel that order's block, and the broker remembers that until the block closes. A dealer buys a piece only after a new look that found no cancellation, so one more piece can still fill.
-- A new limit asks the broker to cancel the order's block if, and only if, none of its orders still has the block's limit.
+- When an order in an open block gets a new limit, the broker is asked to cancel that block if, and only if, none of its orders still has the block's limit. That counts orders that already have all their shares, so one of those can keep a raise from taking effect.
 - An order that's sent again still names the block that it was first sent in, and the broker never changes the expiry that it has set for that block. That the dealer stops at this expiry is only tested.
 - The broker counts each purchase toward the trade of the block that its orders were first sent in. As it closes a block, it charges the fee due on that trade, less what it has charged already. More spending never lowers the fee due, or raises it by more than was spent.
 - No total of shares, lots or cents overflows, and no index is out of range. That leaves out the libraries, counters that go up by one, what a trade has spent, which is checked as it runs, and the broker's checksum below, which is allowed to wrap.
 
-The proofs start at an order that has been parsed and a fill or a charge that has reached the worker, and stop at the figures, before they become text. They don't say that anything happens in time, or that a run ends. They trust Stet's libraries.
+The proofs start where an instruction, a fill or a charge is entered in the books, and stop at the figures, before they become text. So the rules above also rely on these, which are only tested:
+- Each line and option is passed on as it was written, and each block reaches the broker with the size and limit that the books gave it.
+- The broker gives the true reason for closing a block. That's what keeps a new limit, or someone else's cancellation, from ending your order: a block that's reported as expired ends all of its orders.
+
+The proofs don't say that anything happens in time, or that a run ends. They trust Stet's libraries.
 
 ## What's checked as it runs
 The program stops with a panic if one of these fails, which would take a bug.
