@@ -29,3 +29,24 @@ README.md or NOTES.md allows each of these, but each could hurt someone. A `/` s
 5. **A file that's cut short can cancel someone else's order.** If its last line, `cancel a1 lim`, is cut to `cancel a`, tan's order a is canceled with no warning, as plain `cancel` checks no owner.
 6. **The first order to leave can pay the whole minimum fee.** With `--min-fee 25`: `buy a tan D05 100 38.50 / buy b lim D05 100 38.50 / wait 250ms / cancel a tan`. Each gets 100 shares in one trade, but a's fee is 25.00 and b's is 0.00.
 7. **A piece can be bought well after the expiry.** With `--life 10ms --pace 2s`, one came 1.5 s late. A standard error that was full of refusals for 3 s held up the broker too: a block with a life of 1 s got one try, 1.8 s after its expiry.
+
+## 2027-01-08, second review, at fa377c7
+I looked where the review above didn't, and found no new bug. The code hasn't changed since, so its bug and its seven questions still stand.
+
+### What I tried
+- The moment between a block's closing and its resending, in 2,000 random sessions that were flooded with new limits. There, 2,902 limits were taken (1,015 of them below the closed block's), and 2,035 were refused for a price that's already paid. About half of the sessions were stopped by a signal, sometimes doubled, and fees went up to 100%. Each of those answers, each block's size and limit, each order's cost and fee, and the statement's totals matched a separate model, which took each piece's division from the output.
+- A real terminal: Ctrl-C in the middle of a line, Ctrl-S while canceling, and hanging up. Also suspending and resuming, a socket that's fed a byte at a time, nonblocking pipes, and standard input or error closed.
+- One signal with a broker that took 46 s to answer, or with a reader that paused for 40 s. The run waited for both.
+- Endless comments, blank lines, `wait 0s`, new limits and bad lines. None held up sending or buying.
+- Thirty advisers writing to one pipe at once, with the same ids. Also names that look alike, and repeated or misspelled options.
+- README.md's example, whose lines came as shown. With `--no-times`, 60 runs of it were the same.
+- A million orders (3.5 s, 317 MB), and 5,000 cancellations, one by one, out of one block.
+
+### For the owner to decide
+As above, these are allowed but could hurt, and a `/` separates lines of input.
+
+8. **Someone else's cancellation can leave a large order several lots short.** With `--seed 14`: `buy big tan D05 4000 38.50`, then 40 orders of 100 shares at 38.50, then `buy z wee D05 100 38.50 / wait 650ms / cancel z`. The trade buys 5,100 of the 8,100 shares, so big's part is 2,519, but it gets 2,100. The small orders that were already filled stop counting when the block is sent again, which makes big look ahead. It ended a lot or more short in 109 of 200 runs, with 100 seeds and a wait of 450 or 650 ms. Should an order's share go by the whole trade?
+9. **Ctrl-C loses the statement when the output is piped, as in `tmp/main | tee log`.** It stops `tee` too, so the program says "output was lost" and exits with 3. The log has the earlier pieces, but no order's final cost or fee. Closing the terminal that it prints to also gives 3 and no statement, though README.md names a closed terminal as a way to get one. With `> log`, the statement survived the terminal's closing. Should it be saved somewhere else too?
+10. **One adviser's low bids can hold up everyone, and an unsent order never expires.** After `buy x wee D05 100 38.50 / wait 600ms`, wee bids for 100 D05 at each of 1, 2, … 30 dollars. Each bid holds a slot for its whole life, so `buy a tan O39 1000 15` is then sent 10.6 s after it arrived, though a block's life is 1 s.
+11. **After a refused `buy`, a `limit` can reach the same portfolio's older order, for another symbol.** In `buy a tan Z74 1000 3.10 / buy a tan D05 1000 38.50 / limit a tan 38.60`, the second line is refused for its id. The third raises the Z74 order, which sets the simulated market as in item 4, and pays 38,346.00 instead of at most 3,100.00.
+12. **A canceled typo can lock everyone out for the rest of the run.** After `buy a tan D05 100 922337203685477.58 / cancel a`, even `buy b lim D05 100 1` is refused as too much to count, since finished orders still count. It takes an order that's worth almost exactly 2^63 cents, so it's likelier to be mischief than a slip.
