@@ -848,3 +848,290 @@ test "a bad change of limit is refused" with scenarios {
   ]
   expect_run("--pace 800ms --life 300ms --seed 1", input, output, refusals)
 }
+
+test "someone else's cancellation doesn't leave a large order short" with scenarios {
+  input = """
+    buy big tan D05 1600 38.50
+    buy s1 lim D05 100 38.50
+    buy s2 lim D05 100 38.50
+    buy s3 lim D05 100 38.50
+    buy s4 lim D05 100 38.50
+    buy s5 lim D05 100 38.50
+    buy s6 lim D05 100 38.50
+    buy s7 lim D05 100 38.50
+    buy s8 lim D05 100 38.50
+    buy s9 lim D05 100 38.50
+    buy s10 lim D05 100 38.50
+    buy s11 lim D05 100 38.50
+    buy s12 lim D05 100 38.50
+    buy s13 lim D05 100 38.50
+    buy s14 lim D05 100 38.50
+    buy s15 lim D05 100 38.50
+    buy s16 lim D05 100 38.50
+    buy z wee D05 100 38.50
+    wait 2300ms
+    cancel z wee
+    """
+  output = """
+    order big accepted: 1600 D05, limit 38.50, for tan
+    order s1 accepted: 100 D05, limit 38.50, for lim
+    order s2 accepted: 100 D05, limit 38.50, for lim
+    order s3 accepted: 100 D05, limit 38.50, for lim
+    order s4 accepted: 100 D05, limit 38.50, for lim
+    order s5 accepted: 100 D05, limit 38.50, for lim
+    order s6 accepted: 100 D05, limit 38.50, for lim
+    order s7 accepted: 100 D05, limit 38.50, for lim
+    order s8 accepted: 100 D05, limit 38.50, for lim
+    order s9 accepted: 100 D05, limit 38.50, for lim
+    order s10 accepted: 100 D05, limit 38.50, for lim
+    order s11 accepted: 100 D05, limit 38.50, for lim
+    order s12 accepted: 100 D05, limit 38.50, for lim
+    order s13 accepted: 100 D05, limit 38.50, for lim
+    order s14 accepted: 100 D05, limit 38.50, for lim
+    order s15 accepted: 100 D05, limit 38.50, for lim
+    order s16 accepted: 100 D05, limit 38.50, for lim
+    order z accepted: 100 D05, limit 38.50, for wee
+    block 1 sent: 3300 D05, limit 38.50, for big, s1, s2, s3, s4, s5, s6, s7, s8, s9, s10, s11, s12, s13, s14, s15, s16, z
+    block 1 bought: 900 at 38.14, for big 500, s1 100, s2 100, s3 100, s4 100
+    block 1 bought: 100 at 38.43, for s5 100
+    order z canceling: waiting for block 1
+    block 1 closed: canceled
+    block 1 priced: 1000 shares, cost 38169.00, fee 0.00, average 38.1690
+    order s1 filled: 100 shares, cost 3816.90, fee 0.00, 0 unfilled
+    order s2 filled: 100 shares, cost 3816.90, fee 0.00, 0 unfilled
+    order s3 filled: 100 shares, cost 3816.90, fee 0.00, 0 unfilled
+    order s4 filled: 100 shares, cost 3816.90, fee 0.00, 0 unfilled
+    order s5 filled: 100 shares, cost 3816.90, fee 0.00, 0 unfilled
+    order z canceled: 0 shares, cost 0.00, fee 0.00, 100 unfilled
+    block 2 sent: 2200 D05, limit 38.50, for big, s6, s7, s8, s9, s10, s11, s12, s13, s14, s15, s16
+    block 2 bought: 500 at 38.47, for big 300, s6 100, s7 100
+    block 2 closed: expired
+    block 2 priced: 1000 shares, cost 38319.50, fee 0.00, average 38.3195
+    order big expired: 800 shares, cost 30655.60, fee 0.00, 800 unfilled
+    order s6 filled: 100 shares, cost 3831.95, fee 0.00, 0 unfilled
+    order s7 filled: 100 shares, cost 3831.95, fee 0.00, 0 unfilled
+    order s8 expired: 0 shares, cost 0.00, fee 0.00, 100 unfilled
+    order s9 expired: 0 shares, cost 0.00, fee 0.00, 100 unfilled
+    order s10 expired: 0 shares, cost 0.00, fee 0.00, 100 unfilled
+    order s11 expired: 0 shares, cost 0.00, fee 0.00, 100 unfilled
+    order s12 expired: 0 shares, cost 0.00, fee 0.00, 100 unfilled
+    order s13 expired: 0 shares, cost 0.00, fee 0.00, 100 unfilled
+    order s14 expired: 0 shares, cost 0.00, fee 0.00, 100 unfilled
+    order s15 expired: 0 shares, cost 0.00, fee 0.00, 100 unfilled
+    order s16 expired: 0 shares, cost 0.00, fee 0.00, 100 unfilled
+
+    PORTFOLIO       SYMBOL  SHARES      COST   FEE  UNFILLED
+    lim             D05        700  26748.40  0.00       900
+    tan             D05        800  30655.60  0.00       800
+    wee             D05          0      0.00  0.00       100
+    all portfolios            1500  57404.00  0.00      1800
+    broker filled             1500  57404.00  0.00
+    """
+  expect_run("--pace 800ms --life 3500ms --seed 1", input, output)
+}
+
+test "filled orders count in every later block, and one that left short doesn't" with scenarios {
+  input = """
+    buy big tan D05 1200 38.50
+    buy s1 lim D05 100 38.50
+    buy s2 lim D05 100 38.50
+    buy s3 lim D05 100 38.50
+    buy s4 lim D05 100 38.50
+    buy s5 lim D05 100 38.50
+    buy s6 lim D05 100 38.50
+    buy s7 lim D05 100 38.50
+    buy s8 lim D05 100 38.50
+    buy s9 lim D05 100 38.50
+    buy s10 lim D05 100 38.50
+    buy s11 lim D05 100 38.50
+    buy s12 lim D05 100 38.50
+    buy y ong D05 600 38.50
+    buy z wee D05 100 38.50
+    wait 1800ms
+    cancel y ong
+    wait 900ms
+    cancel z wee
+    """
+  output = """
+    order big accepted: 1200 D05, limit 38.50, for tan
+    order s1 accepted: 100 D05, limit 38.50, for lim
+    order s2 accepted: 100 D05, limit 38.50, for lim
+    order s3 accepted: 100 D05, limit 38.50, for lim
+    order s4 accepted: 100 D05, limit 38.50, for lim
+    order s5 accepted: 100 D05, limit 38.50, for lim
+    order s6 accepted: 100 D05, limit 38.50, for lim
+    order s7 accepted: 100 D05, limit 38.50, for lim
+    order s8 accepted: 100 D05, limit 38.50, for lim
+    order s9 accepted: 100 D05, limit 38.50, for lim
+    order s10 accepted: 100 D05, limit 38.50, for lim
+    order s11 accepted: 100 D05, limit 38.50, for lim
+    order s12 accepted: 100 D05, limit 38.50, for lim
+    order y accepted: 600 D05, limit 38.50, for ong
+    order z accepted: 100 D05, limit 38.50, for wee
+    block 1 sent: 3100 D05, limit 38.50, for big, s1, s2, s3, s4, s5, s6, s7, s8, s9, s10, s11, s12, y, z
+    block 1 bought: 800 at 38.14, for big 400, s1 100, s2 100, y 200
+    block 1 bought: 100 at 38.43, for s3 100
+    order y canceling: waiting for block 1
+    block 1 closed: canceled
+    block 1 priced: 900 shares, cost 34355.00, fee 94.48, average 38.1722
+    order s1 filled: 100 shares, cost 3817.22, fee 10.50, 0 unfilled
+    order s2 filled: 100 shares, cost 3817.22, fee 10.50, 0 unfilled
+    order s3 filled: 100 shares, cost 3817.22, fee 10.50, 0 unfilled
+    order y canceled: 200 shares, cost 7634.45, fee 20.99, 400 unfilled
+    block 2 sent: 1800 D05, limit 38.50, for big, s4, s5, s6, s7, s8, s9, s10, s11, s12, z
+    order z canceling: waiting for block 2
+    block 2 bought: 400 at 38.47, for big 200, s4 100, s5 100
+    block 2 closed: canceled
+    block 2 priced: 800 shares, cost 30656.89, fee 84.30, average 38.3211
+    order s4 filled: 100 shares, cost 3832.11, fee 10.54, 0 unfilled
+    order s5 filled: 100 shares, cost 3832.11, fee 10.54, 0 unfilled
+    order z canceled: 0 shares, cost 0.00, fee 0.00, 100 unfilled
+    block 3 sent: 1300 D05, limit 38.50, for big, s6, s7, s8, s9, s10, s11, s12
+    block 3 bought: 300 at 38.49, for big 100, s6 100, s7 100
+    block 3 bought: 200 at 38.22, for big 100, s8 100
+    block 3 closed: expired
+    block 3 priced: 1100 shares, cost 42183.67, fee 116.00, average 38.3488
+    order big expired: 800 shares, cost 30679.03, fee 84.36, 400 unfilled
+    order s6 filled: 100 shares, cost 3834.88, fee 10.55, 0 unfilled
+    order s7 filled: 100 shares, cost 3834.88, fee 10.55, 0 unfilled
+    order s8 filled: 100 shares, cost 3834.88, fee 10.54, 0 unfilled
+    order s9 expired: 0 shares, cost 0.00, fee 0.00, 100 unfilled
+    order s10 expired: 0 shares, cost 0.00, fee 0.00, 100 unfilled
+    order s11 expired: 0 shares, cost 0.00, fee 0.00, 100 unfilled
+    order s12 expired: 0 shares, cost 0.00, fee 0.00, 100 unfilled
+
+    PORTFOLIO       SYMBOL  SHARES      COST     FEE  UNFILLED
+    lim             D05        800  30620.52   84.22       400
+    ong             D05        200   7634.45   20.99       400
+    tan             D05        800  30679.03   84.36       400
+    wee             D05          0      0.00    0.00       100
+    all portfolios            1800  68934.00  189.57      1300
+    broker filled             1800  68934.00  189.57
+    """
+  expect_run("--pace 800ms --life 4200ms --fee 0.275 --min-fee 25 --seed 1", input, output)
+}
+
+test "filled orders still count when a raised limit sends a block again" with scenarios {
+  input = """
+    buy big tan D05 1200 38.40
+    buy s1 lim D05 100 38.50
+    buy s2 lim D05 100 38.50
+    buy s3 lim D05 100 38.50
+    buy s4 lim D05 100 38.50
+    buy s5 lim D05 100 38.50
+    buy s6 lim D05 100 38.50
+    buy s7 lim D05 100 38.50
+    buy s8 lim D05 100 38.50
+    buy s9 lim D05 100 38.50
+    buy s10 lim D05 100 38.50
+    buy s11 lim D05 100 38.50
+    buy s12 lim D05 100 38.50
+    wait 2300ms
+    limit big tan 38.60
+    """
+  output = """
+    order big accepted: 1200 D05, limit 38.40, for tan
+    order s1 accepted: 100 D05, limit 38.50, for lim
+    order s2 accepted: 100 D05, limit 38.50, for lim
+    order s3 accepted: 100 D05, limit 38.50, for lim
+    order s4 accepted: 100 D05, limit 38.50, for lim
+    order s5 accepted: 100 D05, limit 38.50, for lim
+    order s6 accepted: 100 D05, limit 38.50, for lim
+    order s7 accepted: 100 D05, limit 38.50, for lim
+    order s8 accepted: 100 D05, limit 38.50, for lim
+    order s9 accepted: 100 D05, limit 38.50, for lim
+    order s10 accepted: 100 D05, limit 38.50, for lim
+    order s11 accepted: 100 D05, limit 38.50, for lim
+    order s12 accepted: 100 D05, limit 38.50, for lim
+    block 1 sent: 2400 D05, limit 38.40, for big, s1, s2, s3, s4, s5, s6, s7, s8, s9, s10, s11, s12
+    block 1 bought: 600 at 38.04, for big 300, s1 100, s2 100, s3 100
+    block 1 bought: 100 at 38.33, for big 100
+    order big changed: limit 38.60, waiting for block 1
+    block 1 closed: canceled
+    block 1 priced: 700 shares, cost 26657.00, fee 0.00, average 38.0814
+    order s1 filled: 100 shares, cost 3808.15, fee 0.00, 0 unfilled
+    order s2 filled: 100 shares, cost 3808.14, fee 0.00, 0 unfilled
+    order s3 filled: 100 shares, cost 3808.14, fee 0.00, 0 unfilled
+    block 2 sent: 1700 D05, limit 38.50, for big, s4, s5, s6, s7, s8, s9, s10, s11, s12
+    block 2 bought: 400 at 38.37, for big 200, s4 100, s5 100
+    block 2 closed: expired
+    block 2 priced: 800 shares, cost 30580.57, fee 0.00, average 38.2257
+    order big expired: 600 shares, cost 22935.43, fee 0.00, 600 unfilled
+    order s4 filled: 100 shares, cost 3822.57, fee 0.00, 0 unfilled
+    order s5 filled: 100 shares, cost 3822.57, fee 0.00, 0 unfilled
+    order s6 expired: 0 shares, cost 0.00, fee 0.00, 100 unfilled
+    order s7 expired: 0 shares, cost 0.00, fee 0.00, 100 unfilled
+    order s8 expired: 0 shares, cost 0.00, fee 0.00, 100 unfilled
+    order s9 expired: 0 shares, cost 0.00, fee 0.00, 100 unfilled
+    order s10 expired: 0 shares, cost 0.00, fee 0.00, 100 unfilled
+    order s11 expired: 0 shares, cost 0.00, fee 0.00, 100 unfilled
+    order s12 expired: 0 shares, cost 0.00, fee 0.00, 100 unfilled
+
+    PORTFOLIO       SYMBOL  SHARES      COST   FEE  UNFILLED
+    lim             D05        500  19069.57  0.00       700
+    tan             D05        600  22935.43  0.00       600
+    all portfolios            1100  42005.00  0.00      1300
+    broker filled             1100  42005.00  0.00
+    """
+  expect_run("--pace 800ms --life 3500ms --seed 1", input, output)
+}
+
+test "an order that was filled as it was canceled still counts" with scenarios {
+  input = """
+    buy big tan D05 1000 38.50
+    buy s1 lim D05 100 38.50
+    buy s2 lim D05 100 38.50
+    buy s3 lim D05 100 38.50
+    buy s4 lim D05 100 38.50
+    buy s5 lim D05 100 38.50
+    buy s6 lim D05 100 38.50
+    buy s7 lim D05 100 38.50
+    buy s8 lim D05 100 38.50
+    buy s9 lim D05 100 38.50
+    buy s10 lim D05 100 38.50
+    wait 1500ms
+    cancel s1 lim
+    """
+  output = """
+    order big accepted: 1000 D05, limit 38.50, for tan
+    order s1 accepted: 100 D05, limit 38.50, for lim
+    order s2 accepted: 100 D05, limit 38.50, for lim
+    order s3 accepted: 100 D05, limit 38.50, for lim
+    order s4 accepted: 100 D05, limit 38.50, for lim
+    order s5 accepted: 100 D05, limit 38.50, for lim
+    order s6 accepted: 100 D05, limit 38.50, for lim
+    order s7 accepted: 100 D05, limit 38.50, for lim
+    order s8 accepted: 100 D05, limit 38.50, for lim
+    order s9 accepted: 100 D05, limit 38.50, for lim
+    order s10 accepted: 100 D05, limit 38.50, for lim
+    block 1 sent: 2000 D05, limit 38.50, for big, s1, s2, s3, s4, s5, s6, s7, s8, s9, s10
+    block 1 bought: 500 at 38.35, for big 300, s1 100, s2 100
+    order s1 canceling: waiting for block 1
+    block 1 bought: 200 at 38.45, for big 100, s3 100
+    block 1 closed: canceled
+    block 1 priced: 700 shares, cost 26865.00, fee 0.00, average 38.3786
+    order s1 filled: 100 shares, cost 3837.86, fee 0.00, 0 unfilled
+    order s2 filled: 100 shares, cost 3837.86, fee 0.00, 0 unfilled
+    order s3 filled: 100 shares, cost 3837.85, fee 0.00, 0 unfilled
+    block 2 sent: 1300 D05, limit 38.50, for big, s4, s5, s6, s7, s8, s9, s10
+    block 2 bought: 100 at 38.36, for s4 100
+    block 2 bought: 300 at 38.18, for big 200, s5 100
+    block 2 closed: expired
+    block 2 priced: 800 shares, cost 30641.43, fee 0.00, average 38.3018
+    order big expired: 600 shares, cost 22981.07, fee 0.00, 400 unfilled
+    order s4 filled: 100 shares, cost 3830.18, fee 0.00, 0 unfilled
+    order s5 filled: 100 shares, cost 3830.18, fee 0.00, 0 unfilled
+    order s6 expired: 0 shares, cost 0.00, fee 0.00, 100 unfilled
+    order s7 expired: 0 shares, cost 0.00, fee 0.00, 100 unfilled
+    order s8 expired: 0 shares, cost 0.00, fee 0.00, 100 unfilled
+    order s9 expired: 0 shares, cost 0.00, fee 0.00, 100 unfilled
+    order s10 expired: 0 shares, cost 0.00, fee 0.00, 100 unfilled
+
+    PORTFOLIO       SYMBOL  SHARES      COST   FEE  UNFILLED
+    lim             D05        500  19173.93  0.00       500
+    tan             D05        600  22981.07  0.00       400
+    all portfolios            1100  42155.00  0.00       900
+    broker filled             1100  42155.00  0.00
+    """
+  expect_run("--pace 800ms --life 3500ms --seed 14", input, output)
+}
