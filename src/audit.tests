@@ -26,12 +26,12 @@ data Account {
   is_finished: Bool = false,
 }
 
-// What a first block and its remainders have spent and been charged.
-data Trade { spent: Int = 0, charged: Int = 0 }
+// A first block's orders, and what it and its remainders have spent and been charged.
+data Trade { ids: List<Text>, spent: Int = 0, charged: Int = 0 }
 
 // Orders that wait to be sent together, and the earliest time that they may be. Only remainders
 // have been sent before.
-data Group { ids: List<Text>, due: Int, first_sent: Int? = none, trade: Trade = Trade {} }
+data Group { ids: List<Text>, due: Int, first_sent: Int? = none, trade: Trade? = none }
 
 // The shares that each order wanted when the block was sent, and has got from it since.
 data OpenBlock {
@@ -40,7 +40,6 @@ data OpenBlock {
   limit: Int,
   unreported: List<Piece>,
   first_sent: Int,
-  is_resent: Bool,
   trade: Trade,
   broker_charge: Int,
   was_asked_to_cancel: Bool,
@@ -265,8 +264,7 @@ fn Audit.send(edit self, block_id: Str) {
     limit,
     unreported: dealing.pieces,
     first_sent: first_sent else @now,
-    is_resent: first_sent is not none,
-    trade,
+    trade: trade else Trade { ids },
     broker_charge: dealing.charge,
     was_asked_to_cancel: dealing.was_asked_to_cancel,
   }
@@ -277,7 +275,7 @@ fn Audit.send(edit self, block_id: Str) {
 
 // `parts` has each order's id, followed by its shares.
 fn Audit.fill(edit self, block_id: Str, shares: Int, price: Int, parts: [Text]) {
-  ids = @blocks[block_id].wanted.keys()
+  ids = @blocks[block_id].trade.ids.filter(id => not @accounts[id].has_ended_short())
   ordered = ids.map(id => @accounts[id].request.shares / @rules.lot)
   held = ids.map(id => @accounts[id].shares / @rules.lot)
 
@@ -299,18 +297,18 @@ fn Audit.fill(edit self, block_id: Str, shares: Int, price: Int, parts: [Text]) 
   }
 
   expect allocated == shares
-  if not block.is_resent {
-    (whole, filled) = (block.wanted.values().sum(), block.got.values().sum())
-    for id, wanted in block.wanted {
-      expect (block.got[id] * whole - wanted * filled).abs() < @rules.lot * whole
-    }
+  holding = ids.map(id => @accounts[id].shares / @rules.lot)
+
+  // Until an order leaves the trade short, each is less than a lot from its part of all of it.
+  if ids == block.trade.ids {
+    (whole, bought) = (ordered.sum(), holding.sum())
+    for at, lots in holding { expect (lots * whole - ordered[at] * bought).abs() < whole }
   }
 
-  expect ids.map(id => @accounts[id].shares / @rules.lot)
-    == after_piece(ordered, held, shares / @rules.lot)
+  expect holding == after_piece(ordered, held, shares / @rules.lot)
 }
 
-// The lots that a block's orders hold once a piece has been handed out, one lot at a time.
+// The lots that a trade's orders hold once a piece has been handed out, one lot at a time.
 pub fn after_piece(ordered: [Int], held: [Int], piece: Int) -> List<Int> {
   (whole, bought) = (ordered.sum(), held.sum() + piece)
   var lots = copy held
@@ -417,6 +415,8 @@ fn Audit.finish(edit self, id: Str, outcome: Str) {
 }
 
 fn Account.unfilled(self) -> Int { @request.shares - @shares }
+
+fn Account.has_ended_short(self) -> Bool { @is_finished and @unfilled() > 0 }
 
 fn Audit.statement(self, dealings: [Dealing]) -> List<Text> {
   accounts = @accounts.values()

@@ -159,6 +159,32 @@ test "an order that's canceled before it's sent again ends with what it carried"
   expect desk.broker_fees == 26
 }
 
+type Few = Int where 1 <= it <= 12
+
+// Each piece comes with whether the block is then canceled. Small orders fill long before the end.
+test "sending remainders again doesn't change who gets a piece's lots" (
+  large: Few,
+  others: List<Few>,
+  pieces: List<(Few, Bool)>,
+) {
+  var sizes: List<Count> = [large * 10]
+  for lots in others { sizes.push(lots) }
+  sizes.grow_by(large * 2, 1)
+  var steady = desk_with(List.filled_by(sizes.size, at => order("o{at}", sizes[at], 10)))
+  _ = steady.send_all(1s)
+  var resent = copy steady, id = BlockId(1)
+  for (lots, is_canceled) in pieces {
+    if lots >= steady.blocks[0].unfilled_lots() { return }
+    fill = Fill { lots, price: 10 }
+    expect resent.record_fill(id, fill).filter(part => part.shares > 0)
+      == steady.record_fill(1, fill).filter(part => part.shares > 0)
+    if is_canceled {
+      _ = resent.close_block(id, :canceled, charge: 0)
+      id = resent.send_next(1s)?.ticket.id else panic("there are remainders")
+    }
+  }
+}
+
 test "a new order never joins remainders" {
   var desk = desk_with([order("a", 4, 10), order("b", 4, 10)])
   _ = desk.send_all(1s)

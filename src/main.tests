@@ -415,6 +415,19 @@ test "a busy session passes the audit, under any options" (choices: Choices, see
   with_tool(() => run_and_audit(Session(busy_steps(seed), choices.rules(), seed)))
 }
 
+// Small orders fill long before their trade ends, and cancellations and raises then send it again.
+test "a large order among many small ones passes the audit" (seed: Int) with scenarios {
+  var rng = random.new(seed)
+  var steps = List.filled_by(30, _ => Step.buy(rng.below(10), true, rng.between(1, 2), 1))
+  steps.push(:buy(0, true, 50, 0))
+  for _ in 0..6 {
+    steps.push(:wait(u8(rng.below(250))))
+    steps.push(if rng.chance(0.5) { :limit(0, 5) } else { :cancel(rng.between(1, 9)) })
+  }
+
+  with_tool(() => run_and_audit(Session(steps, Rules {}, seed)))
+}
+
 // The dealer wakes on a whole millisecond, so one of the lower limits comes between the first
 // block's closing and its remainders' sending.
 test "limits that change as their block closes pass the audit" with scenarios {
