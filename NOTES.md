@@ -8,7 +8,7 @@ Should an adviser be able to lower a sent order's limit below its block's? The t
 2. No order's cost is more than its shares at its own limit, and no piece bought above that limit goes into its average. That's its latest limit, however often it has changed.
 3. An order that arrived after a block was sent gets none of that block, and never joins its remainders.
 4. Shares are given in whole lots, and nobody gets more than they ordered.
-5. No order is given a lot once it has its exact share. If a piece leaves any order a whole lot or more short, that piece has lifted no order above its exact share. In a block that's sent for the first time, each order is always less than one lot from its exact share, however the fills are cut up.
+5. No order is given a lot once it has its exact share. If a piece leaves any order a whole lot or more short, that piece has lifted no order above its exact share. Until an order has left its trade short, each of the trade's orders is always less than one lot from its exact share, however the fills are cut up.
 6. No order is lost: every share ordered is reported as filled or unfilled, and canceling one order doesn't end another.
 7. The broker never has more blocks at once than it can handle.
 8. A cancellation takes effect: the order ends at once or with its block, and is never sent again.
@@ -20,6 +20,7 @@ Should an adviser be able to lower a sent order's limit below its block's? The t
 14. A refused change of limit changes nothing.
 15. A block goes out at the lowest of the limits that its orders have at that moment.
 16. Changing a limit never ends an order that still needs shares, or moves the expiry of one that has been sent.
+17. Sending remainders again doesn't change who gets a piece's lots, unless an order has left the trade short.
 
 ## Other rules
 - Every order is a purchase. Prices are in whole cents, so a limit such as 0.205 is refused, and one lot size holds for the whole run.
@@ -33,7 +34,7 @@ Should an adviser be able to lower a sent order's limit below its block's? The t
 - An order that has never been sent keeps its place at a new limit, if it's alone or still compatible with the others there. Otherwise it's gathered as if it had just arrived, so it also counts as the later order in a tie. Those that it leaves keep their time.
 - An order that has been sent stays with its block and that block's remainders at a new limit, whatever the band. If the block is open, and the lowest of its orders' limits then differs from its own, the broker is asked to cancel it, and the remainders go out as after any cancellation. That lowest counts orders that are being canceled or have all their shares. Changing the limit back doesn't take back the request.
 - While an order's block is open, a new limit below the block's is refused, even if the block is being canceled or has bought nothing. In the moment between a block's closing and its remainders' sending, a new limit is refused if it's below a piece that's in the cost of any of those remainders.
-- An order's exact share is its full ordered size, over the full sizes of all the orders in its present block, times all that those orders have bought, counting earlier blocks and the whole piece being divided. An order that has all its shares isn't sent again, so it no longer counts.
+- An order's exact share is its full ordered size, over the full sizes of all the orders that count in its trade, times all that those orders have bought, in any block and with the whole piece being divided. An order that has ended with all its shares still counts, even if it was being canceled. One that ended short doesn't.
 - Each lot of a piece goes in turn to the order, among those below their exact share, whose next lot falls due soonest, which tends to be a larger one. A lot falls due at the first whole number of lots bought that brings the order's exact share up to it. A tie goes to the earlier order. No lot is taken back, so catching up may take several pieces.
 - Whenever a block closes, for any reason, its orders' costs are added up, counting earlier blocks, and divided again in proportion to the shares that each holds. Their earlier fees and the broker's new charge are divided in the same way, separately.
 - In each division, every part is rounded down to a cent. The odd cents go one each to the orders that lost the largest fractions, and a tie goes to the earlier order. An order with no shares pays nothing.

@@ -5,21 +5,29 @@ import ./orders { Order, Price, Purchase, Stock }
 pub type Hundredths = Decimal(2)
 pub type Percent = Hundredths where it >= 0
 
+// What remainders bring with them from their trade's earlier blocks.
+pub data History {
+  // The block that they were first sent in.
+  first_id: BlockId,
+  // The lots of the trade's orders that have ended with all their shares.
+  completed_lots: Int,
+}
+
 pub data Batch {
   stock: Stock,
   // When its gathering time is over, counted from the start of the run.
   due: Duration,
   members: List<Purchase>,
-  // If they're remainders, the block that they were first sent in.
-  first_id: BlockId? = none,
+  // Only remainders have one.
+  history: History? = none,
 }
 
 // A block goes out at its lowest limit, so one order far below the others would keep them all from
 // being filled. Remainders take no new order, which would skip the line and inherit their expiry.
 pub fn Batch.is_compatible(self, order: Order, band: Percent) -> Bool {
-  claim if result { @first_id is none and @stock == order.stock }
+  claim if result { @history is none and @stock == order.stock }
 
-  if @first_id is not none or @stock != order.stock { return false }
+  if @history is not none or @stock != order.stock { return false }
   for member in @members {
     // The members are all close to each other, so the rest are close to this limit too.
     if member.order.limit == order.limit { return true }
@@ -32,7 +40,7 @@ pub fn Batch.is_compatible(self, order: Order, band: Percent) -> Bool {
 // Whether the member that has just been given this limit may stay. Remainders stay together,
 // whatever the band.
 pub fn Batch.keeps(self, limit: Price, band: Percent) -> Bool {
-  @first_id is not none or @members.all(member => are_close(member.order.limit, limit, band))
+  @history is not none or @members.all(member => are_close(member.order.limit, limit, band))
 }
 
 fn are_close(a: Price, b: Price, band: Percent) -> Bool {

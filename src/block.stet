@@ -2,8 +2,8 @@
 part proofs/block
 
 import ./orders {
-  Count, Order, Price, Purchase, Sgd, Stock, cents_in, copies_in, count_with_id, fees_in,
-  is_same_but_for_limit, is_within, shares_in, shares_of, worth_at, worth_in,
+  Count, Order, Price, Purchase, Sgd, Stock, cents_in, completed_in, copies_in, count_with_id,
+  fees_in, is_same_but_for_limit, is_within, lots_in, shares_in, shares_of, worth_at, worth_in,
 }
 import ./pricing { Pricing, is_priced, is_total_of }
 import ./split { Part, Split, is_fair }
@@ -29,7 +29,9 @@ pub type BadFill = over_limit | too_many_lots
 pub type Block {
   pub readonly ticket: Ticket,
   pub readonly members: List<Purchase>,
-  // It has one part for each member, in the same order.
+  // The lots of the trade's orders that ended with all their shares before this block was sent.
+  pub readonly completed_lots: Int,
+  // It has one part for each member, in the same order, and then one for any completed lots.
   pub readonly split: Split,
 }
   // Any price that the broker may pay is within every member's own limit.
@@ -39,16 +41,22 @@ pub type Block {
   // So is all that they've bought so far, which makes it safe to average.
   claim every member in @members { is_within(member, @ticket.limit) }
   // Their fees are for earlier blocks, as this one is charged only when it closes.
-  claim fees_in(@members) <= @ticket.limit.units * (@split.carried * @ticket.stock.lot_size)
+  claim fees_in(@members)
+    <= @ticket.limit.units * ((@split.carried - @completed_lots) * @ticket.stock.lot_size)
   // The split goes by each member's full size and all that it has bought, in any block.
-  claim are_parts_for(@split.parts, @members) and @split.wanted - @split.carried == @ticket.lots
+  claim are_parts_for(@split.parts, @members, @completed_lots)
+  claim @split.wanted - @split.carried == @ticket.lots and 0 <= @completed_lots <= @split.carried
   // A block that's sent for the first time keeps the split's one-lot bound.
   claim if @ticket.first_id == @ticket.id { @split.carried == 0 }
 
-spec fn are_parts_for(parts: [Part], members: [Purchase]) -> Bool {
-  parts.size == members.size and every at, member in members {
-    parts[at].wanted == member.order.lots and parts[at].given == member.filled_lots
-  }
+spec fn are_parts_for(parts: [Part], members: [Purchase], completed_lots: Int) -> Bool {
+  parts.size == members.size + Int(completed_lots > 0)
+    and (every part in parts[members.size..] {
+      part.wanted == completed_lots and part.given == completed_lots
+    })
+    and every at, member in members {
+      parts[at].wanted == member.order.lots and parts[at].given == member.filled_lots
+    }
 }
 
 pub spec fn can_form_block(stock: Stock, members: [Purchase]) -> Bool {
@@ -79,12 +87,12 @@ pub spec fn is_charged_as_allocated(
   }
 }
 
-// A member's exact share is its part of all that the members ordered, times all that they've
-// bought, in any block. It gets no lot once it has that, and isn't lifted above it while another is
-// a whole lot short.
-pub spec fn is_divided_fairly(before: [Purchase], after: [Purchase]) -> Bool {
-  ordered = after.sum(member => member.order.lots)
-  bought = after.sum(member => member.filled_lots)
+// A member's exact share is its part of all that the members and the trade's completed orders
+// ordered, times all that they've bought, in any block. It gets no lot once it has that, and isn't
+// lifted above it while another is a whole lot short.
+pub spec fn is_divided_fairly(before: [Purchase], after: [Purchase], completed_lots: Int) -> Bool {
+  ordered = lots_in(after) + completed_lots
+  bought = after.sum(member => member.filled_lots) + completed_lots
   is_anyone_a_lot_short = any member in after {
     (member.filled_lots + 1) * ordered <= member.order.lots * bought
   }
@@ -104,35 +112,55 @@ pub fn Block.new(
   first_id: BlockId,
   take stock: Stock,
   take members: List<Purchase>,
+  completed_lots: Int = 0,
 ) -> Block {
   proved require can_form_block(stock, members) and worth_in(members) <= Int.max_value()
-  proved require first_id != id or every member in members { member.filled_lots == 0 }
+  proved require 0 <= completed_lots <= Int.max_value() - lots_in(members)
+  proved require first_id != id
+    or (completed_lots == 0 and every member in members { member.filled_lots == 0 })
   claim result.ticket.lots * result.ticket.stock.lot_size <= worth_in(result.members)
   claim result.members == old members and result.split.given == result.split.carried
   claim result.ticket.id == id and result.ticket.first_id == first_id
+  claim result.completed_lots == completed_lots
   claim any member in result.members { member.order.limit == result.ticket.limit }
 
   proof needs_no_more_than_its_worth(members, stock.lot_size)
   strictest = members.min_by(member => member.order.limit) else panic("a block has a member")
   limit = strictest.order.limit
   proof totals_are_within(members, limit, stock.lot_size)
-  parts = members.map(member => Part { wanted: member.order.lots, given: member.filled_lots })
+  var parts = members.map(member => Part { wanted: member.order.lots, given: member.filled_lots })
+  if completed_lots > 0 {
+    parts.push(Part { wanted: completed_lots, given: completed_lots })
+  }
+
   split = Split.new(parts)
   Block {
     ticket: Ticket { id, first_id, stock, lots: split.wanted - split.given, limit },
     members,
+    completed_lots,
     split,
   }
 }
 
 pub fn Block.unfilled_lots(self) -> Int { @split.wanted - @split.given }
 
+// The trade's completed lots, if the block were to close now.
+pub fn Block.completed_lots_at_close(self) -> Int {
+  claim result == @completed_lots + completed_in(@members)
+  claim 0 <= result <= @completed_lots + lots_in(@members) <= Int.max_value()
+
+  proof parts_add_up(@split.parts, @members, @completed_lots)
+  proof orders.completed_are_among_them(@members)
+  @completed_lots
+    + @members.sum(member => if member.unfilled_lots() == 0 { member.order.lots } else { 0 })
+}
+
 // The ticket stays as it was sent, so no member's limit can go below it.
 pub fn Block.set_limit(edit self, place: Int, limit: Price) {
   proved require 0 <= place < @members.size and limit >= @ticket.limit
   proved require worth_at(@members[place].order, limit) <= Int.max_value()
   claim @ticket == old @ticket and @members == (old @members).with_item_at(place, @members[place])
-  claim @members[place].order.limit == limit
+  claim @members[place].order.limit == limit and @completed_lots == old @completed_lots
   claim is_same_but_for_limit(@members[place], (old @members)[place])
 
   @members[place].set_limit(limit)
@@ -152,6 +180,7 @@ pub fn Block.allocate(edit self, fill: Fill) -> List<Allocation> {
 
   // The members are those that it was sent with.
   claim @ticket == old @ticket and @members.size == (old @members).size
+  claim @completed_lots == old @completed_lots
   claim every at, member in @members { member.order == (old @members)[at].order }
 
   claim every order: Order { copies_in(@members, order) == copies_in(old @members, order) }
@@ -165,7 +194,7 @@ pub fn Block.allocate(edit self, fill: Fill) -> List<Allocation> {
     is_charged_as_allocated(old @members, @members, fill.price, result)
   }
 
-  claim if succeeds { is_divided_fairly(old @members, @members) }
+  claim if succeeds { is_divided_fairly(old @members, @members, @completed_lots) }
 
   // Together they gain exactly the fill.
   claim if succeeds {
@@ -183,12 +212,18 @@ pub fn Block.allocate(edit self, fill: Fill) -> List<Allocation> {
   if fill.lots > @unfilled_lots() { fail BadFill.too_many_lots }
 
   gains = @split.divide(fill.lots)
-  allocations = charge(edit @members, gains, fill.price, @ticket.stock.lot_size)
+  allocations = charge(edit @members, gains[..@members.size], fill.price, @ticket.stock.lot_size)
   prove every at, member in @members { is_within(member, @ticket.limit) } by {
     piece_is_within((old @members)[at], member, fill.price, @ticket.limit)
   }
 
-  proof members_are_treated_as_their_parts(old @split, @split, old @members, @members)
+  proof members_are_treated_as_their_parts(
+    old @split,
+    @split,
+    old @members,
+    @members,
+    @completed_lots,
+  )
   allocations
 }
 

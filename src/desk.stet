@@ -6,14 +6,15 @@
 // batch.
 part proofs/desk
 
-import ./batch { Batch, Percent }
+import ./batch { Batch, History, Percent }
 import ./block {
   Allocation, Block, BlockId, Ending, Fill, Ticket, can_form_block, has_dearest_of,
   is_charged_as_allocated, is_divided_fairly, may_be_charged, totals_are_the_same,
 }
 import ./orders {
-  Count, Finished, Order, Outcome, Price, Purchase, Sgd, cents_in, copies_in, count_with_id,
-  fees_in, is_same_but_for_limit, is_within, shares_in, shares_of, worth_at, worth_in, worth_of,
+  Count, Finished, Order, Outcome, Price, Purchase, Sgd, cents_in, completed_in, copies_in,
+  count_with_id, fees_in, is_same_but_for_limit, is_within, lots_in, shares_in, shares_of, worth_at,
+  worth_in, worth_of,
 }
 import ./pricing { Pricing, is_priced, is_total_of }
 
@@ -87,8 +88,9 @@ pub type Desk {
   claim every batch in @batches { can_form_block(batch.stock, batch.members) }
   // Only remainders have bought anything, and their first block has been sent.
   claim every batch in @batches {
-    if batch.first_id is some(first_id) {
-      Int(first_id) <= @last_block_id
+    if batch.history is some(history) {
+      Int(history.first_id) <= @last_block_id
+        and 0 <= history.completed_lots <= Int.max_value() - lots_in(batch.members)
     } else {
       every member in batch.members { member.filled_lots == 0 }
     }
@@ -133,6 +135,12 @@ pub type Desk {
         Int(first_id) > old @last_block_id
           or @first_sent_count(first_id, id) <= (old self).first_sent_count(first_id, id)
       }
+    }
+  }
+  // Remainders keep the history that their block's closing gave them.
+  claim every method except [close_block] {
+    every batch in @batches {
+      batch.history is none or any was in old @batches { was.history == batch.history }
     }
   }
   claim every method { @policy == old @policy }
@@ -194,7 +202,7 @@ spec fn Desk.finished_count(self, id: Str) -> Int {
 
 // It's 1 if the order is still open, and was first sent in that block.
 spec fn Desk.first_sent_count(self, first_id: BlockId, id: Str) -> Int {
-  @batches.sum(batch => if batch.first_id == first_id {
+  @batches.sum(batch => if batch.history?.first_id == first_id {
     count_with_id(batch.members, id)
   } else {
     0
@@ -296,7 +304,9 @@ pub fn Desk.send_next(edit self, now: Duration) -> Sent? {
   claim if result is some(sent) {
     @blocks.size == (old @blocks).size + 1
       and sent.ticket == @blocks[@blocks.size - 1].ticket
-      and sent.ticket.first_id == ((old @batches)[0].first_id else sent.ticket.id)
+      and sent.ticket.first_id == ((old @batches)[0].history?.first_id else sent.ticket.id)
+      and @blocks[@blocks.size - 1].completed_lots
+        == ((old @batches)[0].history?.completed_lots else 0)
       and (old @batches)[0].members == @blocks[@blocks.size - 1].members
       and @blocks[@blocks.size - 1].unfilled_lots() == sent.ticket.lots
   } else {
@@ -340,7 +350,8 @@ pub fn Desk.send_next(edit self, now: Duration) -> Sent? {
   batch = @batches.remove(0)
   @last_block_id += 1
   id = BlockId(@last_block_id)
-  block = Block.new(id, batch.first_id else id, batch.stock, batch.members)
+  completed_lots = batch.history?.completed_lots else 0
+  block = Block.new(id, batch.history?.first_id else id, batch.stock, batch.members, completed_lots)
   sent = Sent { ticket: block.ticket, order_ids: ids_of(block.members) }
   @blocks.push(block)
   sent
@@ -357,8 +368,9 @@ pub fn Desk.record_fill(edit self, id: BlockId, fill: Fill) -> List<Allocation> 
       block.ticket.id == id
         and @broker_shares == old @broker_shares + fill.lots * block.ticket.stock.lot_size
         and is_charged_as_allocated(block.members, @blocks[place].members, fill.price, result)
-        and is_divided_fairly(block.members, @blocks[place].members)
+        and is_divided_fairly(block.members, @blocks[place].members, block.completed_lots)
         and @blocks[place].ticket == block.ticket
+        and @blocks[place].completed_lots == block.completed_lots
         and @blocks[place].split.given == block.split.given + fill.lots
     }
   }
@@ -489,7 +501,7 @@ pub fn Desk.change_limit(
   }
 
   // Its block is to be canceled just if none of its orders still has the block's limit.
-  claim have_same_tickets(old @blocks, @blocks)
+  claim have_same_terms(old @blocks, @blocks)
   claim every at, block in old @blocks {
     if is_changed and count_with_id(block.members, order_id) > 0 {
       is_kept = any member in @blocks[at].members { member.order.limit == block.ticket.limit }
@@ -520,8 +532,10 @@ spec fn are_within(members: [Purchase], limit: Price) -> Bool {
   every member in members { is_within(member, limit) }
 }
 
-spec fn have_same_tickets(before: [Block], after: [Block]) -> Bool {
-  after.size == before.size and every at, block in after { block.ticket == before[at].ticket }
+spec fn have_same_terms(before: [Block], after: [Block]) -> Bool {
+  after.size == before.size and every at, block in after {
+    block.ticket == before[at].ticket and block.completed_lots == before[at].completed_lots
+  }
 }
 
 fn Desk.set_sent_limit(edit self, at: Int, place: Int, limit: Price) {
@@ -530,7 +544,7 @@ fn Desk.set_sent_limit(edit self, at: Int, place: Int, limit: Price) {
   claim succeeds
     == (limit >= (old @blocks)[at].ticket.limit and (old self).can_count(was.order, limit))
   claim if succeeds { @has_changed_limit(old self, was, limit) } else { identical(self, old self) }
-  claim have_same_tickets(old @blocks, @blocks)
+  claim have_same_terms(old @blocks, @blocks)
 
   proof sent_order_is_counted(self, at, place)
   if limit < @blocks[at].ticket.limit { fail Refusal.below_block }
@@ -565,7 +579,7 @@ fn Desk.set_waiting_limit(edit self, at: Int, place: Int, limit: Price) {
 
 fn Desk.gather_again(edit self, at: Int, place: Int, now: Duration) {
   proved require 0 <= at < @batches.size and 0 <= place < @batches[at].members.size
-  proved require @batches[at].first_id is none and @batches[at].members.size > 1
+  proved require @batches[at].history is none and @batches[at].members.size > 1
 
   purchase = @batches[at].members.remove(place)
   gather(edit @batches, purchase, @policy, now)
@@ -691,6 +705,15 @@ pub fn Desk.close_block(edit self, id: BlockId, ending: Ending, charge: Sgd) -> 
     }
   }
 
+  // Those with all their shares count toward the remainders' exact shares, as earlier ones still
+  // do.
+  claim every closed in old @blocks {
+    if closed.ticket.id == id and @batches.size > (old @batches).size {
+      @batches[0].history is some(history)
+        and history.completed_lots == closed.completed_lots + completed_in(closed.members)
+    }
+  }
+
   // Each is called filled if it is, and otherwise canceled if its adviser asked.
   claim every done in @finished[(old @finished).size..] { is_truthful(done, @canceling) }
 
@@ -707,6 +730,7 @@ pub fn Desk.close_block(edit self, id: BlockId, ending: Ending, charge: Sgd) -> 
 
   spec block = @blocks[at]
   Ticket { stock, first_id, .. } = copy @blocks[at].ticket
+  history = History { first_id, completed_lots: @blocks[at].completed_lots_at_close() }
   (members, totals) = @blocks.remove(at).close(charge)
   prove every member in members { came_from(member, block) }
   proof totals_are_the_same(block.members, members)
@@ -737,7 +761,7 @@ pub fn Desk.close_block(edit self, id: BlockId, ending: Ending, charge: Sgd) -> 
   }
 
   if survivors.size > 0 {
-    @batches.insert(0, Batch { stock, due: 0s, members: survivors, first_id })
+    @batches.insert(0, Batch { stock, due: 0s, members: survivors, history })
   }
 
   totals
@@ -760,6 +784,7 @@ fn sort_out(
   claim fees_in(members) == fees_in(result.1) + result.0.sum(done => done.purchase.fee.units)
   claim worth_in(members)
     == worth_in(result.1) + result.0.sum(done => worth_of(done.purchase.order))
+  claim lots_in(result.1) <= lots_in(members) - completed_in(members)
   claim every order: Order {
     copies_in(members, order)
       == copies_in(result.1, order) + result.0.count(done => done.purchase.order == order)
@@ -787,6 +812,7 @@ fn sort_out(
       == fees_in(survivors) + ended.sum(done => done.purchase.fee.units)
     invariant worth_in(members[..at])
       == worth_in(survivors) + ended.sum(done => worth_of(done.purchase.order))
+    invariant lots_in(survivors) <= lots_in(members[..at]) - completed_in(members[..at])
     invariant every order: Order {
       copies_in(members[..at], order)
         == copies_in(survivors, order) + ended.count(done => done.purchase.order == order)

@@ -70,6 +70,17 @@ pub spec fn is_same_but_for_limit(a: Purchase, b: Purchase) -> Bool {
     and a.dearest == b.dearest
 }
 
+pub spec fn lots_in(purchases: [Purchase]) -> Int { purchases.sum(purchase => purchase.order.lots) }
+
+// The lots of those that have all their shares.
+pub spec fn completed_in(purchases: [Purchase]) -> Int {
+  purchases.sum(purchase => if purchase.filled_lots == purchase.order.lots {
+    purchase.order.lots
+  } else {
+    0
+  })
+}
+
 pub spec fn shares_in(purchases: [Purchase]) -> Int {
   purchases.sum(purchase => shares_of(purchase))
 }

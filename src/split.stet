@@ -3,7 +3,7 @@
 // Rounding each piece by itself would let the same order win the odd lot every time. So this rounds
 // the running totals, by Balinski and Young's quota method, which never has to take a lot back.
 //
-// Remainders bring their totals with them. Without the orders that left, some parts may be ahead of
+// Remainders bring their totals with them. Once an order has left short, some parts may be ahead of
 // their exact shares, and then the others catch up as the pieces allow.
 part proofs/split
 
@@ -57,11 +57,10 @@ pub spec fn is_fair(before: [Part], after: [Part], filled: Int, whole: Int) -> B
 }
 
 pub fn Split.new(take parts: List<Part>) -> Split {
-  proved require parts.size > 0 and every part in parts { 0 <= part.given < part.wanted }
-  proved require parts.sum(part => part.wanted) <= Int.max_value()
+  proved require every part in parts { 0 <= part.given <= part.wanted and part.wanted > 0 }
+  proved require parts.sum(part => part.given) < parts.sum(part => part.wanted) <= Int.max_value()
   claim result.parts == old parts and result.carried == result.given < result.wanted
 
-  proof sum_le(parts, part => part.given + 1, part => part.wanted)
   whole = parts.sum(part => part.wanted)
   given = parts.sum(part => part.given)
   prove every later in 0..whole + 1 {

@@ -18,10 +18,23 @@ proof fn members_are_treated_as_their_parts(
   new_split: Split,
   before: [Purchase],
   after: [Purchase],
+  completed_lots: Int,
 ) {
-  require are_parts_for(old_split.parts, before), are_parts_for(new_split.parts, after)
+  require are_parts_for(old_split.parts, before, completed_lots), completed_lots >= 0
+  require are_parts_for(new_split.parts, after, completed_lots)
   require is_fair(old_split.parts, new_split.parts, new_split.given, new_split.wanted)
-  claim is_divided_fairly(before, after)
+  claim is_divided_fairly(before, after, completed_lots)
+
+  parts_add_up(new_split.parts, after, completed_lots)
+}
+
+proof fn parts_add_up(parts: [Part], members: [Purchase], completed_lots: Int) {
+  require are_parts_for(parts, members, completed_lots), completed_lots >= 0
+  claim parts.sum(part => part.wanted) == lots_in(members) + completed_lots
+  claim parts.sum(part => part.given) == members.sum(member => member.filled_lots) + completed_lots
+
+  prove parts[..members.size].sum(part => part.wanted) == lots_in(members)
+  prove parts[..members.size].sum(part => part.given) == members.sum(member => member.filled_lots)
 }
 
 proof fn totals_are_within(members: [Purchase], limit: Price, lot_size: Count) {
@@ -43,9 +56,10 @@ proof fn totals_are_within(members: [Purchase], limit: Price, lot_size: Count) {
 
 proof fn holds_no_more_than_its_worth(block: Block) {
   spec shares = shares_in(block.members)
-  claim shares == block.split.given * block.ticket.stock.lot_size
+  claim shares == (block.split.given - block.completed_lots) * block.ticket.stock.lot_size
   claim 0 <= cents_in(block.members) <= block.ticket.limit.units * shares <= worth_in(block.members)
 
+  parts_add_up(block.split.parts, block.members, block.completed_lots)
   totals_are_within(block.members, block.ticket.limit, block.ticket.stock.lot_size)
 }
 
@@ -68,6 +82,7 @@ proof fn part_is_within(part: Int, amount: Int, shares: Int, all_shares: Int, li
 pub proof fn totals_are_the_same(before: [Purchase], after: [Purchase]) {
   require have_same_shares(before, after)
   claim shares_in(after) == shares_in(before) and worth_in(after) == worth_in(before)
+  claim lots_in(after) == lots_in(before) and completed_in(after) == completed_in(before)
   claim every order: Order { copies_in(after, order) == copies_in(before, order) }
   claim every id: Text { count_with_id(after, id) == count_with_id(before, id) }
 

@@ -26,3 +26,9 @@ pub proof fn results_are_within_their_worth(finished: [Finished]) {
     results_are_within_their_worth(finished[..finished.size - 1])
   }
 }
+
+pub proof fn completed_are_among_them(purchases: [Purchase]) {
+  claim 0 <= completed_in(purchases) <= lots_in(purchases)
+
+  if purchases.size > 0 { completed_are_among_them(purchases[..purchases.size - 1]) }
+}
