@@ -242,6 +242,24 @@ test "lost output stops every task, and exits with 3" with scenarios {
   })
 }
 
+test "the statement goes to standard error if Ctrl-C stops the output's reader too" with scenarios {
+  with_tool(() => {
+    process = start_command("--life 5s")
+    process.type_text("buy a tan D05 100000 38.50\n")
+    _ = tasks.sleep(600ms)
+    process.close_output()
+    process.signal(:int)
+    expect process.wait_for_exit(1s) == 3
+    expect process.stderr().lines() == [
+      `block-orders: output was lost: "standard output": it's closed`,
+      "PORTFOLIO       SYMBOL  SHARES       COST   FEE  UNFILLED",
+      "tan             D05      24900  950382.00  0.00     75100",
+      "all portfolios           24900  950382.00  0.00     75100",
+      "broker filled            24900  950382.00  0.00",
+    ]
+  })
+}
+
 test "a signal cancels every order, and the late fill is still reported" with scenarios {
   with_tool(() => {
     process = start_command("--slots 1")
