@@ -3,9 +3,10 @@ import random
 import sim
 import tasks
 import unix { SignalKind }
-import server/scenarios { CommandResult, becomes_true, run_command, start_command }
+import server/scenarios { CommandResult, HostProcess, becomes_true, run_command, start_command }
 import ./audit { Dealing, Piece }
 import ./broker { Broker }
+import ./journal { Journal }
 import ./sessions { Digit, Request, Rules, Session, Step }
 
 fn with_tool(scene: fn()) { scenarios.run(main, autostart: false, scene) }
@@ -520,6 +521,84 @@ test "a request to stop gets a whole statement, whenever it comes and however of
     was_signaled = exit_code == signal.exit_code()
     expect (was_signaled or exit_code == 0) and process.stderr() == ""
     audit.check_output(session, dealings(), process.stdout(), process.stderr(), was_signaled)
+  })
+}
+
+// The events are taken from the journal, as the output has only those that came before its loss.
+fn audit_lost_output(session: Session, process: HostProcess) {
+  lost = "block-orders: output was lost: \"standard output\": it's closed\n"
+  (refusals, some(statement)) = process.stderr().cut_text(lost) else panic("no loss was reported")
+  journal = Journal.add_event.calls.map(call => "{call.args.line}\n").join("")
+  expect journal.starts_with(process.stdout())
+  audit.check_output(session, dealings(), "{journal}\n{statement}", refusals, was_signaled: true)
+}
+
+// The input stays open, and its last line makes sure that there's something to print.
+test "a busy session passes the audit, whenever its output is lost" (
+  choices: Choices,
+  seed: Int,
+  delay_ms: Delay,
+) with scenarios {
+  var session = Session(busy_steps(seed), choices.rules(), seed)
+  session.lines.extend([:wait(3100), :cancel("o1")])
+  is_signaled = each(false, true)
+  with_tool(() => {
+    process = start_command(session.options())
+    process.type_text(session.input())
+    _ = tasks.sleep(Duration.from_ms(delay_ms))
+    process.close_output()
+    if is_signaled { process.signal(:int) }
+
+    // Once a write has failed, it waits only for the dealers' current tries.
+    expect becomes_true(
+      10s,
+      () => Journal.add_event.calls.size > process.stdout().count("\n") or is_signaled,
+    )
+    expect process.wait_for_exit(1s) == 3
+    audit_lost_output(session, process)
+  })
+}
+
+// The reader goes at each millisecond from the run's start until after its end.
+test "there's a whole statement on one stream or the other, whenever the reader goes"
+    with scenarios {
+  steps: List<Step> = [:buy(0, true, 30, 0), :buy(1, true, 10, 1), :buy(2, false, 5, 0)]
+  session = Session(steps, Rules { slots: 2, gather: 10, life: 1 }, 1)
+  delay_ms = each(0..=200)
+  with_tool(() => {
+    process = start_command(session.options())
+    process.type_text(session.input())
+    process.close_input()
+    _ = tasks.sleep(Duration.from_ms(delay_ms))
+    process.close_output()
+    exit_code = process.wait_for_exit(1s)
+    if process.stdout().contains("PORTFOLIO") {
+      expect exit_code == 0 and process.stderr() == ""
+      audit.check_output(session, dealings(), process.stdout(), "")
+    } else {
+      expect exit_code == 3 and delay_ms < 200
+      audit_lost_output(session, process)
+    }
+  })
+}
+
+test "lost output doesn't count as the first signal, but a second one still exits at once"
+    with scenarios {
+  with_tool(() => {
+    process = start_command("--pace 1h")
+    process.type_text("buy a tan D05 100 1\n")
+    _ = tasks.sleep(100ms)
+    process.close_output()
+    _ = tasks.sleep(1s)
+    process.signal(:int)
+    expect process.wait_for_exit(5s) is none
+
+    if each(false, true) {
+      process.signal(:int)
+      expect process.wait_for_exit(1s) == 130
+    } else {
+      expect process.wait_for_exit(2h) == 3 and process.stderr().contains("\nbroker filled")
+    }
   })
 }
 
