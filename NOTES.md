@@ -21,6 +21,7 @@ Should an adviser be able to lower a sent order's limit below its block's? The t
 15. A block goes out at the lowest of the limits that its orders have at that moment.
 16. Changing a limit never ends an order that still needs shares, or moves the expiry of one that has been sent.
 17. Sending remainders again doesn't change who gets a piece's lots, unless an order has left the trade short.
+18. A run that loses its standard output still gives a whole statement, if standard error can take it.
 
 ## Other rules
 - Every order is a purchase. Prices are in whole cents, so a limit such as 0.205 is refused, and one lot size holds for the whole run.
@@ -48,6 +49,7 @@ Should an adviser be able to lower a sent order's limit below its block's? The t
 - An order that fills completely while its cancellation is pending counts as filled. Canceling a finished order isn't an error, but canceling an unknown one is.
 - Trading goes on while the output waits for its reader, and so do cancellations. Once 100,000 more lines are waiting, no more input is read, but a signal still cancels everything. A full standard error pauses the whole program, with its broker.
 - A signal that comes once the input has ended and every order is finished changes nothing: the statement is printed in full, with the usual exit code.
+- The loss of standard output is noticed at the next write to it. Later events aren't printed anywhere, though refusals still are. The loss doesn't count as a signal, so it still takes two of those to exit at once.
 - An id can be used once in a run. Symbols are put in upper case, while ids and portfolios are compared as written.
 - A line ends with LF or CR LF, so a file that uses CR alone is one line. A comment that has more text after a CR is refused.
 - A limit with an exponent, such as 3e4, is refused.

@@ -43,7 +43,9 @@ An unsent order keeps its place at a new limit, unless it no longer suits the or
 
 Ctrl-C, SIGTERM or SIGHUP (a closed terminal) cancels every open order, waits for the broker's last fills and prints the statement. Another, over half a second later, exits at once. Either can take 5 seconds longer if standard error is full and nobody is reading it. Under nohup, SIGHUP is ignored. Nothing is saved between runs.
 
-The exit code is 1 if a line was refused (the others are still carried out), 2 for a bad option or unreadable input, and 3 if output was lost.
+If standard output is lost, as when Ctrl-C also stops the `tee` in `tmp/main | tee log`, the run stops as it would at a signal. It then prints "output was lost" and the whole statement on standard error. **If both are gone, there's no statement.** That happens when you close the terminal that it prints to, or press Ctrl-C on `2>&1 | tee log`. To be sure of keeping one, send either to a file, with `> log` or `2> errors`.
+
+The exit code is 1 if a line was refused (the others are still carried out), 2 for a bad option or unreadable input, and 3 if output was lost, even after a signal.
 
 ## What's proved
 These hold in the books, which are the worker's record of every order, for any sequence of orders, cancellations, new limits, fills and charges. A fill, or piece, is one purchase by the broker.
@@ -86,6 +88,6 @@ The program stops with a panic if one of these fails, which would take a bug.
 ## What's only tested
 Tests cover which orders are combined, when blocks are sent and expire, that every order finishes, which order each lot and each odd cent goes to within the rules above, that sending remainders again changes nobody's lots unless an order has left short, the printed average, reading the input and options, the printed text, the order of the statement's rows, the simulated broker's prices and timing, signals, output that's slow or lost, and the tasks and queues that join these together.
 
-An auditor (src/audit.tests) checks every line that a generated session prints. It takes the orders from the input, and the blocks, pieces and charges from the calls that the broker got, so it sees a fill that's lost, doubled or changed on its way. It hands out each piece one lot at a time and the odd cents one by one, works out each trade's fee for itself, and times each order's life from when it was first sent. The sessions vary the lot size, band, slots, gathering time, life and fees. Some are stopped by a signal, which may be repeated, and some run with the tasks taking turns in many orders. They change limits too, and the auditor checks which blocks the broker was asked to cancel. Their only refused lines are limits that are too low, and the other refusals have only examples.
+An auditor (src/audit.tests) checks every line that a generated session prints. It takes the orders from the input, and the blocks, pieces and charges from the calls that the broker got, so it sees a fill that's lost, doubled or changed on its way. It hands out each piece one lot at a time and the odd cents one by one, works out each trade's fee for itself, and times each order's life from when it was first sent. The sessions vary the lot size, band, slots, gathering time, life and fees. Some are stopped by a signal, which may be repeated, some lose their output, and some run with the tasks taking turns in many orders. They change limits too, and the auditor checks which blocks the broker was asked to cancel. Their only refused lines are limits that are too low, and the other refusals have only examples.
 
 test/busy_day.sh runs 100,000 orders, with cancellations and raised limits, through the built program in a few seconds.

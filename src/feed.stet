@@ -2,10 +2,10 @@
 import io
 import queue
 import tasks
-import unix { SignalKind }
 import ./instructions { Mistake, NewLimit }
 import ./journal
 import ./orders { Count, Order }
+import ./stopping { Cause }
 
 pub type Message =
   | buy(line_number: Int, Order)
@@ -13,17 +13,17 @@ pub type Message =
   | limit(line_number: Int, NewLimit)
   | mistake(line_number: Int, Mistake)
   | end(End)
-  | stop(SignalKind)
+  | stop(Cause)
 
 // Why no more lines will come.
 pub type End = complete | unreadable(io.Error)
 
-// Reads standard input if there's no path. A signal may come after the input's end too, and nothing
-// follows its `stop`.
+// Reads standard input if there's no path. A `stop` may come after the input's end too, and nothing
+// follows it.
 pub fn run(
   input: Path?,
   lot_size: Count,
-  stops: concurrent fn(take queue.Request<SignalKind>) -> queue.Response<SignalKind>,
+  stops: concurrent fn(take queue.Request<Cause>) -> queue.Response<Cause>,
   inbox: concurrent fn(take queue.Request<Message>) -> queue.Response<Message>,
 ) {
   received = tasks.cancel_when(
@@ -34,8 +34,8 @@ pub fn run(
     },
   )
 
-  :ok(signal) = received else return
-  _ = queue.put(inbox, :stop(signal))
+  :ok(cause) = received else return
+  _ = queue.put(inbox, :stop(cause))
 }
 
 // Fails with NoAnswer if the task is canceled.

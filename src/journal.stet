@@ -50,15 +50,24 @@ fn Backlog.has_room(self) -> Bool { @line_count < @max_lines }
 // Returns false if the task is canceled first.
 pub fn wait_for_room() -> Bool { changed.wait_until(() => Journal.has_room()) }
 
-// Returns once all that came before `close` has been printed, or fails if output was lost.
-pub fn print() {
+// Returns once all that came before `close` has been printed. If standard output is lost, it calls
+// `on_loss`, goes on with just the refusals, and returns the reason at the end.
+pub fn print(on_loss: fn()) -> io.Error? {
+  var loss: io.Error? = none
   while changed.wait_for_item(() => Journal.take_entries()) is :ok(entries) {
     for entry in entries {
       match entry {
-        :events(text) => io.write_stdout(text)
+        :events(text) => if loss is none {
+          io.write_stdout(text) catch e {
+            loss = e
+            on_loss()
+          }
+        }
         :refusal(line) => Log.line("{system.unquoted_line(line)}")
-        :end => return
+        :end => return loss
       }
     }
   }
+
+  loss
 }

@@ -10,6 +10,6 @@ test "a full backlog still takes lines, and has room again once they're printed"
   Journal.close()
   expect not tasks.limit_waits(1h, () => wait_for_room())
 
-  (has_room, _) = tasks.all(() => wait_for_room(), () => print())
+  (has_room, _) = tasks.all(() => wait_for_room(), () => print(() => {}))
   expect has_room and Stdout.out.utf8() == "one\ntwo\nthree\n"
 }

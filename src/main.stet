@@ -1,15 +1,18 @@
 // block-orders [OPTIONS] [FILE]
 //
 // Prints each event as it happens, and a statement once every order is finished. A signal cancels
-// every open order, and the statement still comes, after the broker's last fills.
+// every open order, and the statement still comes, after the broker's last fills. So does the loss
+// of standard output, and the statement then goes to standard error.
 must only panic explicitly
 
 import cli
+import exec { Exec }
 import io
+import net { Net }
 import queue
 import sockets
+import system
 import tasks
-import unix { SignalKind }
 import ./batch { Percent }
 import ./broker { Pace }
 import ./desk { Policy }
@@ -17,7 +20,7 @@ import ./fees { Schedule, TenThousandths }
 import ./instructions { parse_decimal }
 import ./orders { Count, Sgd }
 import ./statement
-import ./stopping
+import ./stopping { Cause }
 import ./worker
 
 // Combines portfolios' share orders into blocks for a simulated broker, and divides the fills.
@@ -92,27 +95,46 @@ fn Options.settings(self) -> worker.Settings {
   }
 }
 
-// Returns the exit code, or fails if output was lost.
-fn run(options: Options) -> u8 {
-  done = sockets.receive_signals([:int, :term, :hup], signals => {
-    queue.Queue<SignalKind>.new(1).with_handle(
+// Returns false if standard output was lost, now or earlier.
+fn print_statement(done: worker.Worker) -> Bool {
+  text = statement.format(done.desk)
+  {
+    if done.output_loss is some(e) { fail e }
+    io.write_stdout("\n{text}")
+    true
+  } catch e {
+    print_to_stderr("block-orders: output was lost: {e}\n{text}")
+    false
+  }
+}
+
+// A stream waits for a slow reader while signals are still watched. The log holds up every task,
+// and gives up soon after a signal, so it's only for a system that can't open one.
+fn print_to_stderr(text: Str) {
+  if Exec.standard_stream(:error) is :ok(stream) {
+    _ = Net.write(stream, text)  // If this is gone too, there's nobody left to tell.
+  } else {
+    for line in text.lines() { Log.line(system.unquoted_line(line)) }
+  }
+}
+
+fn main() -> u8 {
+  options = cli.read<Options>("block-orders") catch e { return cli.report(e) }
+  (done, was_printed) = sockets.receive_signals([:int, :term, :hup], signals => {
+    queue.Queue<Cause>.new(1).with_handle(
       stops => tasks.cancel_when(
         () => {
           finished = worker.run(options.file?.path(), options.settings(), stops)
-          io.write_stdout("\n{statement.format(finished.desk)}")
-          finished
+          has_output = print_statement(finished)
+          (finished, has_output)
         },
         () => stopping.watch(signals, stops),
       )
     )
   })
 
+  if not was_printed { return 3 }
   if done.input_end is some(:unreadable(e)) { return io.report(2, "block-orders: {e}") }
-  if done.stopped_by is some(signal) { Signals.exit_with_signal(signal) }
+  if done.stopped_by is some(:signal(signal)) { Signals.exit_with_signal(signal) }
   if done.has_refused { 1 } else { 0 }
-}
-
-fn main() -> u8 {
-  options = cli.read<Options>("block-orders") catch e { return cli.report(e) }
-  run(options) catch e { io.report(3, "block-orders: output was lost: {e}") }
 }

@@ -4,6 +4,17 @@ import sockets { SignalQueue }
 import tasks
 import unix { SignalKind }
 
+// Why every open order is to be canceled, and no more input read.
+pub type Cause = signal(SignalKind) | lost_output
+
+// It never waits. If the queue is full, the run has already been asked to stop.
+pub fn request(
+  stops: concurrent fn(take queue.Request<Cause>) -> queue.Response<Cause>,
+  cause: Cause,
+) {
+  _ = queue.try_put(stops, cause)
+}
+
 // One request to stop is sometimes delivered twice, so a repeat within this time doesn't count.
 const repeat_time = 500ms
 
@@ -11,10 +22,11 @@ const repeat_time = 500ms
 // slow or nobody is reading the output. It returns only if the task is canceled.
 pub fn watch(
   signals: SignalQueue,
-  stops: concurrent fn(take queue.Request<SignalKind>) -> queue.Response<SignalKind>,
+  stops: concurrent fn(take queue.Request<Cause>) -> queue.Response<Cause>,
 ) {
   first = signals.next() else return
-  if not queue.put(stops, first) or tasks.sleep(repeat_time) is not :woke { return }
+  request(stops, :signal(first))
+  if tasks.sleep(repeat_time) is not :woke { return }
   while signals.next(wait: 0s) is not none {}
 
   later = signals.next() else return

@@ -1,8 +1,8 @@
 // The task that owns the desk. It handles one event at a time, from the advisers, the broker or the
 // clock, so a fill and a cancellation can come in either order but never overlap.
+import io
 import queue
 import tasks
-import unix { SignalKind }
 import ./block { BlockId, Ending, Fill }
 import ./broker { Broker, Report }
 import ./desk { Desk, Policy }
@@ -10,13 +10,15 @@ import ./feed { End, Message }
 import ./instructions { NewLimit }
 import ./journal { Journal }
 import ./orders { Count, Finished, Order, Sgd }
+import ./stopping { Cause }
 
 pub data Settings { lot_size: Count, shows_times: Bool, policy: Policy, broker: broker.Settings }
 
 pub type Worker {
   pub readonly desk: Desk,
   pub readonly input_end: End? = none,
-  pub readonly stopped_by: SignalKind? = none,
+  pub readonly stopped_by: Cause? = none,
+  pub readonly output_loss: io.Error? = none,
   pub readonly has_refused: Bool = false,
   started: MonotonicTime,
   shows_times: Bool,
@@ -28,11 +30,11 @@ pub type Worker {
 const queue_size = 64
 
 // Runs the feed, the broker, the worker and the journal together, until no more orders can come and
-// every order is finished. It fails, and stops them all, if output was lost.
+// every order is finished. If output is lost, the run stops as it does at a signal.
 pub fn run(
   input: Path?,
   settings: Settings,
-  stops: concurrent fn(take queue.Request<SignalKind>) -> queue.Response<SignalKind>,
+  stops: concurrent fn(take queue.Request<Cause>) -> queue.Response<Cause>,
 ) -> Worker {
   var worker = Worker {
     desk: Desk.new(settings.policy),
@@ -42,14 +44,15 @@ pub fn run(
 
   book = broker.Book.new(settings.broker.dealers, settings.broker.fees)
   with Broker = take book, Journal = journal.Backlog.new() {
-    _ = tasks.all(
+    (_, loss) = tasks.all(
       () => {
         worker.trade(input, settings, stops)
         Journal.close()
       },
-      () => journal.print(),
+      () => journal.print(() => stopping.request(stops, :lost_output)),
     )
 
+    worker.output_loss = loss
     check_against_broker(worker.desk)
   }
 
@@ -60,7 +63,7 @@ fn Worker.trade(
   edit self,
   input: Path?,
   settings: Settings,
-  stops: concurrent fn(take queue.Request<SignalKind>) -> queue.Response<SignalKind>,
+  stops: concurrent fn(take queue.Request<Cause>) -> queue.Response<Cause>,
 ) {
   queue.Queue<Message>.new(queue_size).with_handle(inbox => {
     queue.Queue<Report>.new(queue_size).with_handle(
@@ -123,8 +126,8 @@ fn Worker.handle_message(edit self, message: Message) {
     }
     :mistake(line_number, mistake) => @refuse(line_number, mistake.message)
     :end(end) => @input_end = end
-    :stop(signal) => {
-      @stopped_by = signal
+    :stop(cause) => {
+      @stopped_by = cause
       for order_id in @desk.open_order_ids() {
         @cancel(order_id) catch desk.Refusal(_) { panic("the desk knows its open orders") }
       }
