@@ -261,6 +261,21 @@ test "the statement goes to standard error if Ctrl-C stops the output's reader t
   })
 }
 
+// With nothing at the broker, there's no last fill to wait for.
+test "the statement isn't left in the pipe of a reader that the same signal is stopping"
+    with scenarios {
+  (options, delay_ms) = (each("--gather 1h", "--pace 1ms"), each(0..100))
+  with_tool(() => {
+    process = start_command(options)
+    process.type_text("buy a tan D05 100 38.50\n")
+    _ = tasks.sleep(1s)
+    process.signal(:int)
+    _ = tasks.sleep(Duration.from_ms(delay_ms))
+    process.close_output()
+    expect process.wait_for_exit(1s) == 3 and process.stderr().contains("\nbroker filled")
+  })
+}
+
 test "a signal cancels every order, and the late fill is still reported" with scenarios {
   with_tool(() => {
     process = start_command("--slots 1")
