@@ -50,6 +50,7 @@ Should an adviser be able to lower a sent order's limit below its block's? The t
 - Trading goes on while the output waits for its reader, and so do cancellations. Once 100,000 more lines are waiting, no more input is read, but a signal still cancels everything. A full standard error pauses the whole program, with its broker.
 - A signal that comes once the input has ended and every order is finished changes nothing: the statement is printed in full, with the usual exit code.
 - The loss of standard output is noticed at the next write to it. Later events aren't printed anywhere, though refusals still are. The loss doesn't count as a signal, so it still takes two of those to exit at once.
+- The statement comes no sooner than 0.1 s after a signal that stops the run, so that a reader that got the same signal has gone. What a pipe has taken counts as printed, even if its reader then exits without reading it.
 - An id can be used once in a run. Symbols are put in upper case, while ids and portfolios are compared as written.
 - A line ends with LF or CR LF, so a file that uses CR alone is one line. A comment that has more text after a CR is refused.
 - A limit with an exponent, such as 3e4, is refused.

@@ -97,6 +97,7 @@ fn Options.settings(self) -> worker.Settings {
 
 // Returns false if standard output was lost, now or earlier.
 fn print_statement(done: worker.Worker) -> Bool {
+  if done.stopped_by is some(cause) { stopping.wait_for_reader_to_exit(cause) }
   text = statement.format(done.desk)
   {
     if done.output_loss is some(e) { fail e }
@@ -135,6 +136,6 @@ fn main() -> u8 {
 
   if not was_printed { return 3 }
   if done.input_end is some(:unreadable(e)) { return io.report(2, "block-orders: {e}") }
-  if done.stopped_by is some(:signal(signal)) { Signals.exit_with_signal(signal) }
+  if done.stopped_by is some(:signal(signal, _)) { Signals.exit_with_signal(signal) }
   if done.has_refused { 1 } else { 0 }
 }

@@ -5,7 +5,7 @@ import tasks
 import unix { SignalKind }
 
 // Why every open order is to be canceled, and no more input read.
-pub type Cause = signal(SignalKind) | lost_output
+pub type Cause = signal(SignalKind, at: MonotonicTime) | lost_output
 
 // It never waits. If the queue is full, the run has already been asked to stop.
 pub fn request(
@@ -25,11 +25,19 @@ pub fn watch(
   stops: concurrent fn(take queue.Request<Cause>) -> queue.Response<Cause>,
 ) {
   first = signals.next() else return
-  request(stops, :signal(first))
+  request(stops, :signal(first, Clock.monotonic()))
   if tasks.sleep(repeat_time) is not :woke { return }
   while signals.next(wait: 0s) is not none {}
 
   later = signals.next() else return
   Signals.exit_with_signal(later)
   tasks.quit(later.exit_code())
+}
+
+// Ctrl-C stops a reader such as `tee` too, but its pipe takes writes until it has exited.
+const reader_exit_time = 100ms
+
+// After this, writing to a reader that got the same signal fails, and isn't lost unnoticed.
+pub fn wait_for_reader_to_exit(cause: Cause) {
+  if cause is :signal(_, at) { _ = tasks.sleep(at + reader_exit_time - Clock.monotonic()) }
 }
