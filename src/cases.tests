@@ -1135,3 +1135,42 @@ test "an order that was filled as it was canceled still counts" with scenarios {
     """
   expect_run("--pace 800ms --life 3500ms --seed 14", input, output)
 }
+
+test "a limit can't go below that of the block that was sent again" with scenarios {
+  input = """
+    buy a tan D05 1000 38.40
+    buy b lim D05 1000 38.50
+    wait 400ms
+    limit a tan 38.60
+    wait 900ms
+    limit a tan 38.45
+    limit a tan 38.50
+    """
+  output = """
+    order a accepted: 1000 D05, limit 38.40, for tan
+    order b accepted: 1000 D05, limit 38.50, for lim
+    block 1 sent: 2000 D05, limit 38.40, for a, b
+    order a changed: limit 38.60, waiting for block 1
+    block 1 bought: 500 at 38.04, for a 300, b 200
+    block 1 closed: canceled
+    block 1 priced: 500 shares, cost 19020.00, fee 0.00, average 38.0400
+    block 2 sent: 1500 D05, limit 38.50, for a, b
+    order a changed: limit 38.50
+    block 2 bought: 300 at 38.37, for a 100, b 200
+    block 2 bought: 300 at 38.07, for a 200, b 100
+    block 2 closed: expired
+    block 2 priced: 1100 shares, cost 41952.00, fee 0.00, average 38.1382
+    order a expired: 600 shares, cost 22882.91, fee 0.00, 400 unfilled
+    order b expired: 500 shares, cost 19069.09, fee 0.00, 500 unfilled
+
+    PORTFOLIO       SYMBOL  SHARES      COST   FEE  UNFILLED
+    lim             D05        500  19069.09  0.00       500
+    tan             D05        600  22882.91  0.00       400
+    all portfolios            1100  41952.00  0.00       900
+    broker filled             1100  41952.00  0.00
+    """
+  refusals: List<Text> = [
+    "line 6: that's below the limit of the order's block, which the broker may still fill",
+  ]
+  expect_run("--pace 800ms --life 2500ms --seed 1", input, output, refusals)
+}

@@ -103,6 +103,26 @@ test "a remainder's limit may go down to its dearest piece, and no further" with
   })
 }
 
+// One of the retries comes between the block's closing and its remainders' sending.
+test "retrying a refused limit doesn't stop the others from buying" with scenarios {
+  input = """
+    buy x wee D05 100 38.50
+    buy a tan D05 1000 38.00
+    buy b lim D05 1000 38.00
+    wait 10ms
+    limit a tan 38.50
+    limit b lim 38.50
+    """
+  retries = "wait 20us\nlimit b lim 1\nlimit b lim 1\n".repeat(200)
+  sim.set_max_delay(0s)
+  with_tool(() => {
+    options = "--gather 5ms --pace 2ms --life 200ms --seed 0"
+    result = run_command(options, input: "{input}\n{retries}")
+    expect result.stdout.contains("block 3 sent: 2000 D05, limit 38.50, for a, b")
+    expect result.stdout.contains("order a filled") and result.stderr.lines().size == 400
+  })
+}
+
 test "a limit that a late fill could break is refused, and the run goes on as without it"
     with scenarios {
   orders = "buy a tan D05 3000 38.50\nbuy b lim D05 1000 38.40\nwait 250ms\n"
