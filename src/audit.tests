@@ -26,8 +26,9 @@ data Account {
   is_finished: Bool = false,
 }
 
-// A first block's orders, and what it and its remainders have spent and been charged.
-data Trade { ids: List<Text>, spent: Int = 0, charged: Int = 0 }
+// A first block's orders, the latest limit that it or its remainders were sent at, and what they
+// have spent and been charged.
+data Trade { ids: List<Text>, limit: Int, spent: Int = 0, charged: Int = 0 }
 
 // Orders that wait to be sent together, and the earliest time that they may be. Only remainders
 // have been sent before.
@@ -256,6 +257,7 @@ fn Audit.send(edit self, block_id: Str) {
   (shares, symbol) = (wanted.values().sum(), @accounts[ids[0]].request.symbol)
   dealing = @dealings.swap_remove(block_id) else panic("the broker never got the block")
   expect dealing.shares == shares and dealing.symbol == symbol and dealing.limit == limit
+  if trade is some(earlier) { expect limit >= earlier.limit }
 
   got = Map.of(ids, id => (id, 0))
   @blocks[block_id] = OpenBlock {
@@ -264,7 +266,7 @@ fn Audit.send(edit self, block_id: Str) {
     limit,
     unreported: dealing.pieces,
     first_sent: first_sent else @now,
-    trade: trade else Trade { ids },
+    trade: Trade { ..(trade else Trade { ids, limit }), limit },
     broker_charge: dealing.charge,
     was_asked_to_cancel: dealing.was_asked_to_cancel,
   }

@@ -9,6 +9,8 @@ pub type Percent = Hundredths where it >= 0
 pub data History {
   // The block that they were first sent in.
   first_id: BlockId,
+  // The limit of their latest block.
+  limit: Price,
   // The lots of the trade's orders that have ended with all their shares.
   completed_lots: Int,
 }

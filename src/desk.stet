@@ -95,6 +95,12 @@ pub type Desk {
       every member in batch.members { member.filled_lots == 0 }
     }
   }
+  // The limits of a trade's blocks never go down, as no remainder's is below its latest block's.
+  claim every batch in @batches {
+    if batch.history is some(history) {
+      every member in batch.members { member.order.limit >= history.limit }
+    }
+  }
   // Each accepted id names one order, which is in one place.
   claim every id: Text {
     @waiting_count(id) + @sent_count(id) + @finished_count(id)
@@ -322,6 +328,11 @@ pub fn Desk.send_next(edit self, now: Duration) -> Sent? {
     members = @blocks[@blocks.size - 1].members
     (any member in members { member.order.limit == sent.ticket.limit })
       and every member in members { member.order.limit >= sent.ticket.limit }
+  }
+
+  // That's never below the limit of the trade's block before it.
+  claim if result is some(sent) and (old @batches)[0].history is some(history) {
+    sent.ticket.limit >= history.limit
   }
 
   // No order is sent once it's canceled or finished.
@@ -705,11 +716,12 @@ pub fn Desk.close_block(edit self, id: BlockId, ending: Ending, charge: Sgd) -> 
     }
   }
 
-  // Those with all their shares count toward the remainders' exact shares, as earlier ones still
-  // do.
+  // The remainders remember its limit. Its filled orders count toward their exact shares, with
+  // those of earlier blocks.
   claim every closed in old @blocks {
     if closed.ticket.id == id and @batches.size > (old @batches).size {
       @batches[0].history is some(history)
+        and history.limit == closed.ticket.limit
         and history.completed_lots == closed.completed_lots + completed_in(closed.members)
     }
   }
@@ -729,8 +741,8 @@ pub fn Desk.close_block(edit self, id: BlockId, ending: Ending, charge: Sgd) -> 
   if not @blocks[at].allows_charge(charge) { fail BadCharge {} }
 
   spec block = @blocks[at]
-  Ticket { stock, first_id, .. } = copy @blocks[at].ticket
-  history = History { first_id, completed_lots: @blocks[at].completed_lots_at_close() }
+  Ticket { stock, first_id, limit, .. } = copy @blocks[at].ticket
+  history = History { first_id, limit, completed_lots: @blocks[at].completed_lots_at_close() }
   (members, totals) = @blocks.remove(at).close(charge)
   prove every member in members { came_from(member, block) }
   proof totals_are_the_same(block.members, members)
