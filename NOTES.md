@@ -1,7 +1,7 @@
 # Notes
 
 ## Open questions
-Should an adviser be able to lower a sent order's limit below its block's? The ticket for `limit` says "higher or lower", but the broker may fill one more piece at the block's limit after it's asked to cancel, and every order in the block is averaged with that piece. So the order could pay more than its new limit, against SPEC.md and rule 2. For now that change is refused, and the adviser can still cancel. To allow it, rule 2 would have to go by the limit that an order had when each block was sent.
+None.
 
 ## Rules that must always hold
 1. The portfolios' shares and costs add up to exactly what the broker filled, and their fees to exactly what it charged.
@@ -22,6 +22,7 @@ Should an adviser be able to lower a sent order's limit below its block's? The t
 16. Changing a limit never ends an order that still needs shares, or moves the expiry of one that has been sent.
 17. Sending remainders again doesn't change who gets a piece's lots, unless an order has left the trade short.
 18. A run that loses its standard output still gives a whole statement, if standard error can take it.
+19. The limits of a trade's blocks never go down.
 
 ## Other rules
 - Every order is a purchase. Prices are in whole cents, so a limit such as 0.205 is refused, and one lot size holds for the whole run.
@@ -34,7 +35,7 @@ Should an adviser be able to lower a sent order's limit below its block's? The t
 - `limit ID PORTFOLIO PRICE` is refused for a bad price, an unknown id or another portfolio's order, even a finished one. Otherwise an order that's finished or being canceled keeps its limit, and that's no error.
 - An order that has never been sent keeps its place at a new limit, if it's alone or still compatible with the others there. Otherwise it's gathered as if it had just arrived, so it also counts as the later order in a tie. Those that it leaves keep their time.
 - An order that has been sent stays with its block and that block's remainders at a new limit, whatever the band. If the block is open, and the lowest of its orders' limits then differs from its own, the broker is asked to cancel it, and the remainders go out as after any cancellation. That lowest counts orders that are being canceled or have all their shares. Changing the limit back doesn't take back the request.
-- While an order's block is open, a new limit below the block's is refused, even if the block is being canceled or has bought nothing. In the moment between a block's closing and its remainders' sending, a new limit is refused if it's below a piece that's in the cost of any of those remainders.
+- Once an order has been sent, a new limit below its latest block's is refused, even if that block has bought nothing, is being canceled, or has closed and the remainders haven't gone out yet.
 - An order's exact share is its full ordered size, over the full sizes of all the orders that count in its trade, times all that those orders have bought, in any block and with the whole piece being divided. An order that has ended with all its shares still counts, even if it was being canceled. One that ended short doesn't.
 - Each lot of a piece goes in turn to the order, among those below their exact share, whose next lot falls due soonest, which tends to be a larger one. A lot falls due at the first whole number of lots bought that brings the order's exact share up to it. A tie goes to the earlier order. No lot is taken back, so catching up may take several pieces.
 - Whenever a block closes, for any reason, its orders' costs are added up, counting earlier blocks, and divided again in proportion to the shares that each holds. Their earlier fees and the broker's new charge are divided in the same way, separately.

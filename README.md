@@ -13,7 +13,7 @@ It reads these lines from a file or standard input, and acts on each as it arriv
 | `buy ID PORTFOLIO SYMBOL SHARES LIMIT` | Orders whole lots, at no more than LIMIT dollars a share |
 | `cancel ID PORTFOLIO` | Cancels what's left of that order, and is refused if it's another portfolio's |
 | `cancel ID` | The same, but **it checks no owner**. If your `buy` was refused because its id was taken, this cancels someone else's order |
-| `limit ID PORTFOLIO PRICE` | Gives that portfolio's open order a new limit. Once the order is sent, it **can't go below its open block's limit** |
+| `limit ID PORTFOLIO PRICE` | Gives that portfolio's open order a new limit. Once the order is sent, it **can't go below its latest block's limit** |
 | `wait 250ms` | Pauses the input, to replay a session from a file |
 | `# …` | Nothing |
 
@@ -37,7 +37,7 @@ It prints each event as it happens, and a statement when the input has ended and
 
 `--fee PERCENT` and `--min-fee DOLLARS` set the broker's commission, and both are 0 by default. It comes on top of the cost. A block and the blocks that carry its remainders are one trade, with one minimum. A `priced` line gives all that the block's orders hold, counting earlier blocks, so those lines can't be added up. NOTES.md says how the cents are rounded.
 
-An unsent order keeps its place at a new limit, unless it no longer suits the orders that it's waiting with. A sent one stays with its block. If that block's lowest limit has risen, the block is canceled and its remainders go out again, in the same trade and with the same expiry. A limit below an open block's is refused, because the broker may fill one more piece at the old one. To stop buying at that price, cancel the order.
+An unsent order keeps its place at a new limit, unless it no longer suits the orders that it's waiting with. A sent one stays with its block. If that block's lowest limit has risen, the block is canceled and its remainders go out again, in the same trade and with the same expiry. A limit below the order's latest block's is refused, even between two blocks, because the broker may fill one more piece at the old one, and the other orders would be sent again at the new one. To stop buying at that price, cancel the order.
 
 `--no-times` leaves the time off each event, so that runs can be compared exactly.
 
@@ -53,7 +53,7 @@ These hold in the books, which are the worker's record of every order, for any s
 - A piece adds to an order's cost just the shares that the order got from it, at that piece's price.
 - When a block closes, its orders' costs are added up and divided again by the shares that each holds. So are their fees, with the new charge. Whether an order ends or goes on, its cost and its fee are each less than a cent from its exact part, and are nothing if it has no shares. Which orders get the odd cents is only tested.
 - Only a fill changes an order's shares, only that or its block's closing changes its cost, and only the closing changes its fee. A result is final.
-- No order's cost is more than its shares at its latest limit, and no piece that has gone into its average, in any block, is above that limit. A block goes out at the lowest of the limits that its orders have at that moment.
+- No order's cost is more than its shares at its latest limit, and no piece that has gone into its average, in any block, is above that limit. A block goes out at the lowest of the limits that its orders have at that moment, and never below the limit of its trade's block before it.
 - Neither a block that has been sent nor its remainders ever take in another order, and its fills reach only its own orders. No two blocks have the same number.
 - Orders get whole lots, and never more than they asked for.
 - An order's exact share is its part, by the sizes ordered, of all that its trade's orders have bought, in any block. That counts the orders that have ended with all their shares, and not those that ended short. No order is given a lot once it has its exact share. A piece that leaves any order a whole lot or more short has lifted no order above its exact share. No lot is ever taken back.
@@ -62,7 +62,7 @@ These hold in the books, which are the worker's record of every order, for any s
 - Canceling an order that's waiting to be sent ends it at once. One that's at the broker ends when its block closes, and is never sent again. When a block closes as canceled, the only orders that end are those that are filled or were themselves canceled.
 - A cancellation that names a portfolio is refused if the order is another's, even a finished one, and then nothing changes. The only other one that's refused is for an unknown id.
 - A change of limit changes no order's shares, cost or fee, and no other order's limit. It ends no order, and a sent one stays with its first block's orders. Where an unsent one then waits is only tested.
-- A new limit is refused for an unknown id or another portfolio's order, and an order that's finished or being canceled keeps its old one. Otherwise it's taken, unless it's below the limit of the order's open block, or would make the run's orders worth 2^63 cents or more, or the order is waiting to be sent again and the limit is too low for what it or the others there have already paid. A limit that isn't taken changes nothing in the books.
+- A new limit is refused for an unknown id or another portfolio's order, and an order that's finished or being canceled keeps its old one. Otherwise it's taken, unless it's below the limit of the order's latest block, whether that's open or has closed, or would make the run's orders worth 2^63 cents or more. A limit that isn't taken changes nothing in the books.
 - No more blocks are open at once than the broker has slots.
 - The statement's figures have one row for each portfolio and symbol among the finished orders. It has just those orders' shares, cost and fee, and its remainder is the rest of what they ordered. Once every order is finished, the rows add up to the recorded fills and charges.
 

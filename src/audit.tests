@@ -217,9 +217,9 @@ fn Audit.reason_to_refuse(self, id: Text, limit: Int) -> Str? {
     return "that's below the limit of the order's block, which the broker may still fill"
   }
 
-  group = try @groups.first_where(group => group.ids.has(id))
-  if group.ids.all(other => @accounts[other].dearest <= limit) { return none }
-  "that's below a price that the order's block has already paid"
+  trade = try @groups.first_where(group => group.ids.has(id))?.trade
+  if limit >= trade.limit { return none }
+  "that's below the limit of the block that the order was last sent in"
 }
 
 fn Audit.change_limit(edit self, id: Text, limit: Int) {

@@ -26,7 +26,7 @@ pub table Refusal | message: Str {
   unknown_id      | "no order has that id"
   wrong_portfolio | "that order belongs to another portfolio"
   below_block     | "that's below the limit of the order's block, which the broker may still fill"
-  below_piece     | "that's below a price that the order's block has already paid"
+  below_last      | "that's below the limit of the block that the order was last sent in"
 }
 
 pub type Cancellation = withdrawn | ask_broker(BlockId) | too_late
@@ -96,9 +96,12 @@ pub type Desk {
     }
   }
   // The limits of a trade's blocks never go down, as no remainder's is below its latest block's.
+  // Nothing that they've bought is above that.
   claim every batch in @batches {
     if batch.history is some(history) {
-      every member in batch.members { member.order.limit >= history.limit }
+      every member in batch.members {
+        member.order.limit >= history.limit and is_within(member, history.limit)
+      }
     }
   }
   // Each accepted id names one order, which is in one place.
@@ -469,8 +472,8 @@ pub fn Desk.cancel(edit self, order_id: Str, portfolio: Str? = none) -> Cancella
   :withdrawn
 }
 
-// Gives an open order a new limit. That can't be below a price that the order has to share in:
-// a piece that its block has bought, or one that the broker may buy before it sees a cancellation.
+// Gives an open order a new limit. Once it has been sent, that can't be below its latest block's.
+// The order has to share in all that the block buys, and the others are sent again with it.
 pub fn Desk.change_limit(
   edit self,
   order_id: Str,
@@ -490,7 +493,7 @@ pub fn Desk.change_limit(
     succeeds and result is :being_canceled
   }
 
-  // Any other is changed, unless it could then pay more than its limit or couldn't be counted.
+  // Any other is changed, unless that's below its latest block's limit or couldn't be counted.
   claim every block in old @blocks {
     every member in block.members {
       if is_owner and member.order.id == order_id and not @canceling.has(order_id) {
@@ -503,7 +506,7 @@ pub fn Desk.change_limit(
   claim every batch in old @batches {
     every member in batch.members {
       if is_owner and member.order.id == order_id {
-        succeeds == (are_within(batch.members, limit) and (old self).can_count(member.order, limit))
+        succeeds == (is_high_enough(limit, batch) and (old self).can_count(member.order, limit))
           and if succeeds {
             result is :changed and @has_changed_limit(old self, member, limit)
           }
@@ -539,8 +542,8 @@ pub fn Desk.change_limit(
   :changed
 }
 
-spec fn are_within(members: [Purchase], limit: Price) -> Bool {
-  every member in members { is_within(member, limit) }
+spec fn is_high_enough(limit: Price, batch: Batch) -> Bool {
+  if batch.history is some(history) { limit >= history.limit } else { true }
 }
 
 spec fn have_same_terms(before: [Block], after: [Block]) -> Bool {
@@ -568,7 +571,8 @@ fn Desk.set_waiting_limit(edit self, at: Int, place: Int, limit: Price) {
   proved require 0 <= at < @batches.size and 0 <= place < @batches[at].members.size
   spec members = (old @batches)[at].members
   claim succeeds
-    == (are_within(members, limit) and (old self).can_count(members[place].order, limit))
+    == (is_high_enough(limit, (old @batches)[at])
+      and (old self).can_count(members[place].order, limit))
   claim if succeeds {
     @has_changed_limit(old self, members[place], limit)
   } else {
@@ -582,7 +586,7 @@ fn Desk.set_waiting_limit(edit self, at: Int, place: Int, limit: Price) {
   }
 
   proof waiting_order_is_counted(self, at, place)
-  if not @batches[at].members.all(member => member.fits_within(limit)) { fail Refusal.below_piece }
+  if @batches[at].history is some(history) and limit < history.limit { fail Refusal.below_last }
   order = @batches[at].members[place].order
   @committed_cents = recount(@committed_cents, order, limit) else fail Refusal.too_large
   @batches[at].members[place].set_limit(limit)

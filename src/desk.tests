@@ -302,19 +302,21 @@ fn desk_with_remainders() -> Desk {
   desk
 }
 
-test "a remainder's limit can go down to the dearest piece that it'll be averaged with" {
+test "a remainder's limit can go down to its latest block's, and no further" {
   var desk = desk_with_remainders()
+  for id in ["a", "b", "c"] { _ = desk.change_limit(id, "tan", 11, 1s) }
+  before = copy desk
   id = each("a", "b", "c")
-  expect desk.change_limit(id, "tan", 9.89, 1s) fails :below_piece
-  expect desk == desk_with_remainders()
-  expect desk.change_limit(id, "tan", 9.90, 1s) is :changed
-  expect desk.send_next(1s)?.ticket.limit == 9.90
+  expect desk.change_limit(id, "tan", each(9.89, 9.99), 1s) fails :below_last
+  expect desk == before
+  expect desk.change_limit(id, "tan", 10, 1s) is :changed
+  expect desk.send_next(1s)?.ticket.limit == 10
 }
 
-test "a piece that has left with its orders holds no limit up" {
+test "that holds even for a remainder that's alone and has bought nothing" {
   var desk = desk_with_remainders()
   for id in ["a", "b"] { _ = desk.cancel(id) }
-  expect desk.change_limit("c", "tan", 0.01, 1s) is :changed
+  expect desk.change_limit("c", "tan", each(0.01, 9.99), 1s) fails :below_last
 }
 
 test "remainders stay together, whatever the band" {

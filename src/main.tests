@@ -81,18 +81,19 @@ test "an order that comes as a canceled block closes doesn't join its remainders
 
 // At this pace the first change comes with the block's last fill, and the second between its
 // closing and its remainder's sending.
-test "a remainder's limit may go down to its dearest piece, and no further" with scenarios {
+test "a remainder's limit may go down to its latest block's, and no further" with scenarios {
   too_soon = "block-orders: line 6: that's below the limit of the order's block, which the broker may still fill\n"
-  too_low = "block-orders: line 7: that's below a price that the order's block has already paid\n"
+  too_low =
+    "block-orders: line 7: that's below the limit of the block that the order was last sent in\n"
   (limit, sent_at, errors) =
-    each(("38.43", "38.43", too_soon), ("38.42", "38.50", too_soon + too_low))
+    each(("38.50", "38.50", too_soon), ("38.49", "38.60", too_soon + too_low))
   input = """
-    buy a tan D05 100000 38.50
+    buy a tan D05 100000 38.60
     buy b lim D05 100000 38.50
     wait 1010us
     cancel b
     wait 40us
-    limit a tan {limit}
+    limit a tan 38.49
     limit a tan {limit}
     """
   sim.set_max_delay(0s)
@@ -119,7 +120,8 @@ test "retrying a refused limit doesn't stop the others from buying" with scenari
     options = "--gather 5ms --pace 2ms --life 200ms --seed 0"
     result = run_command(options, input: "{input}\n{retries}")
     expect result.stdout.contains("block 3 sent: 2000 D05, limit 38.50, for a, b")
-    expect result.stdout.contains("order a filled") and result.stderr.lines().size == 400
+    expect result.stdout.contains("order a filled") and result.stderr.count("last sent in") == 1
+    expect result.stderr.count("that's below") + result.stdout.count("already finished") == 400
   })
 }
 
@@ -487,7 +489,7 @@ test "a large order among many small ones passes the audit" (seed: Int) with sce
 test "limits that change as their block closes pass the audit" with scenarios {
   var steps: List<Step> = [:buy(0, true, 50, 0), :buy(1, true, 1, 0), :wait(250)]
   steps.extend([:limit(0, 5), :limit(1, 5)])
-  lower = Step.limit(each(0, 1), each(-10..0))
+  lower = Step.limit(each(0, 1), each(-10..5))
   for _ in 0..150 { steps.extend([:wait(1), lower, lower]) }
   sim.set_max_delay(0s)
   with_tool(() => run_and_audit(Session(steps, Rules {}, 1)))

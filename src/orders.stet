@@ -35,7 +35,8 @@ pub type Purchase {
   pub readonly cost: Sgd = 0,
   // Its part of the broker's charges, which comes on top of the cost.
   pub readonly fee: Sgd = 0,
-  // The highest price that has gone into its cost, even from another order's piece.
+  // The highest price that has gone into its cost, even from another order's piece. The claim that
+  // no piece was above its limit rests on this.
   pub readonly dearest: Sgd = 0,
 }
   // Nobody gets more than they ordered.
@@ -118,14 +119,6 @@ pub fn Purchase.unfilled_lots(self) -> Int { @order.lots - @filled_lots }
 pub fn Purchase.filled_shares(self) -> Int { @filled_lots * @order.stock.lot_size }
 
 pub fn Purchase.unfilled_shares(self) -> Int { @unfilled_lots() * @order.stock.lot_size }
-
-// The dearest piece decides this, as the broker's fee is never more than was spent.
-pub fn Purchase.fits_within(self, price: Price) -> Bool {
-  claim result == is_within(self, price)
-
-  most = i128(price.units) * @filled_shares()
-  @dearest <= price and @cost.units <= most and @fee.units <= most
-}
 
 pub fn Purchase.set_limit(edit self, limit: Price) {
   proved require is_within(self, limit) and worth_at(@order, limit) <= Int.max_value()
