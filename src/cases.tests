@@ -1174,3 +1174,86 @@ test "a limit can't go below that of the block that was sent again" with scenari
   ]
   expect_run("--pace 800ms --life 2500ms --seed 1", input, output, refusals)
 }
+
+test "an order with all its shares doesn't hold back another's raise" with scenarios {
+  input = """
+    buy x wee D05 100 38.50
+    buy a tan D05 100 38.20
+    buy b lim D05 100 38.25
+    wait 1800ms
+    limit b lim 39
+    """
+  output = """
+    order x accepted: 100 D05, limit 38.50, for wee
+    order a accepted: 100 D05, limit 38.20, for tan
+    order b accepted: 100 D05, limit 38.25, for lim
+    block 1 sent: 100 D05, limit 38.50, for x
+    block 1 bought: 100 at 38.14, for x 100
+    block 1 closed: filled
+    block 1 priced: 100 shares, cost 3814.00, fee 0.00, average 38.1400
+    order x filled: 100 shares, cost 3814.00, fee 0.00, 0 unfilled
+    block 2 sent: 200 D05, limit 38.20, for a, b
+    block 2 bought: 100 at 38.17, for a 100
+    order b changed: limit 39.00, waiting for block 2
+    block 2 closed: canceled
+    block 2 priced: 100 shares, cost 3817.00, fee 0.00, average 38.1700
+    order a filled: 100 shares, cost 3817.00, fee 0.00, 0 unfilled
+    block 3 sent: 100 D05, limit 39.00, for b
+    block 3 bought: 100 at 38.49, for b 100
+    block 3 closed: filled
+    block 3 priced: 100 shares, cost 3849.00, fee 0.00, average 38.4900
+    order b filled: 100 shares, cost 3849.00, fee 0.00, 0 unfilled
+
+    PORTFOLIO       SYMBOL  SHARES      COST   FEE  UNFILLED
+    lim             D05        100   3849.00  0.00         0
+    tan             D05        100   3817.00  0.00         0
+    wee             D05        100   3814.00  0.00         0
+    all portfolios             300  11480.00  0.00         0
+    broker filled              300  11480.00  0.00
+    """
+  expect_run("--slots 1 --pace 600ms --life 3500ms --seed 1", input, output)
+}
+
+test "a piece alone cancels no block, so a raise that was held back is repeated" with scenarios {
+  input = """
+    buy a tan D05 100 38.40
+    buy b lim D05 100 38.40
+    buy c ong D05 100 38.50
+    buy d wee D05 100 38.50
+    wait 1200ms
+    limit c ong 39
+    wait 700ms
+    limit c ong 39
+    """
+  output = """
+    order a accepted: 100 D05, limit 38.40, for tan
+    order b accepted: 100 D05, limit 38.40, for lim
+    order c accepted: 100 D05, limit 38.50, for ong
+    order d accepted: 100 D05, limit 38.50, for wee
+    block 1 sent: 400 D05, limit 38.40, for a, b, c, d
+    block 1 bought: 100 at 38.04, for a 100
+    order c changed: limit 39.00
+    block 1 bought: 100 at 38.33, for b 100
+    order c changed: limit 39.00, waiting for block 1
+    block 1 closed: canceled
+    block 1 priced: 200 shares, cost 7637.00, fee 0.00, average 38.1850
+    order a filled: 100 shares, cost 3818.50, fee 0.00, 0 unfilled
+    order b filled: 100 shares, cost 3818.50, fee 0.00, 0 unfilled
+    block 2 sent: 200 D05, limit 38.50, for c, d
+    block 2 bought: 100 at 38.37, for c 100
+    block 2 bought: 100 at 38.07, for d 100
+    block 2 closed: filled
+    block 2 priced: 200 shares, cost 7644.00, fee 0.00, average 38.2200
+    order c filled: 100 shares, cost 3822.00, fee 0.00, 0 unfilled
+    order d filled: 100 shares, cost 3822.00, fee 0.00, 0 unfilled
+
+    PORTFOLIO       SYMBOL  SHARES      COST   FEE  UNFILLED
+    lim             D05        100   3818.50  0.00         0
+    ong             D05        100   3822.00  0.00         0
+    tan             D05        100   3818.50  0.00         0
+    wee             D05        100   3822.00  0.00         0
+    all portfolios             400  15281.00  0.00         0
+    broker filled              400  15281.00  0.00
+    """
+  expect_run("--pace 800ms --life 5s --seed 1", input, output)
+}
