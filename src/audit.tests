@@ -234,7 +234,8 @@ fn Audit.change_limit(edit self, id: Text, limit: Int) {
   var answer = "order {id} changed: limit {two_places(limit)}"
   for block_id in @blocks.keys() {
     ids = @blocks[block_id].wanted.keys()
-    if ids.has(id) and @lowest_limit(ids) != @blocks[block_id].limit {
+    in_need = ids.filter(other => @accounts[other].unfilled() > 0)
+    if ids.has(id) and in_need.size > 0 and @lowest_limit(in_need) > @blocks[block_id].limit {
       @blocks[block_id].is_recalled = true
       answer.add(", waiting for block {block_id}")
     }

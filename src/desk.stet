@@ -514,12 +514,12 @@ pub fn Desk.change_limit(
     }
   }
 
-  // Its block is to be canceled just if none of its orders still has the block's limit.
+  // Its block is to be canceled just if its remainders would then go out at a higher limit.
   claim have_same_terms(old @blocks, @blocks)
   claim every at, block in old @blocks {
     if is_changed and count_with_id(block.members, order_id) > 0 {
-      is_kept = any member in @blocks[at].members { member.order.limit == block.ticket.limit }
-      result == if is_kept { :changed } else { :ask_broker(block.ticket.id) }
+      is_raised = would_go_out_higher(@blocks[at].members, block.ticket.limit)
+      result == if is_raised { :ask_broker(block.ticket.id) } else { :changed }
     }
   }
 
@@ -540,6 +540,13 @@ pub fn Desk.change_limit(
   @set_waiting_limit(at, place, limit)
   if not @batches[at].keeps(limit, @policy.band) { @gather_again(at, place, now) }
   :changed
+}
+
+// Some of them still need shares, and none of those is held to that limit.
+spec fn would_go_out_higher(members: [Purchase], limit: Price) -> Bool {
+  (any member in members { member.filled_lots < member.order.lots }) and every member in members {
+    member.filled_lots == member.order.lots or member.order.limit > limit
+  }
 }
 
 spec fn is_high_enough(limit: Price, batch: Batch) -> Bool {

@@ -282,6 +282,19 @@ test "a block is canceled just when its orders' lowest limit is no longer its ow
   }
 }
 
+// Each order has one lot, and its limit is so many cents above 10. The earliest are filled first.
+test "a new limit cancels a block just when sending it again would raise its limit" {
+  cents: List<Int> = [each(0, 1), each(0, 1), each(0, 1)]
+  var desk = desk_with(List.filled_by(3, at => order("o{at}", 1, Sgd.units(1000 + cents[at]))))
+  limit = desk.send_next(1s)?.ticket.limit else panic("the block is due")
+  for _ in 0..each(0..=3) { _ = desk.record_fill(1, Fill { lots: 1, price: 10 }) }
+
+  answer = desk.change_limit("o{each(0..3)}", "tan", each(limit, 11), 1s)
+  _ = desk.close_block(1, :canceled, charge: 0)
+  is_raised = desk.send_next(1s) is some(sent) and sent.ticket.limit > limit
+  expect answer == if is_raised { :ask_broker(1) } else { :changed }
+}
+
 test "a limit can't go below an open block's, even one that's being canceled" {
   var desk = desk_with([order("a", 4, 10), order("b", 4, 10.05)])
   _ = desk.send_all(1s)
