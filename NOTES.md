@@ -34,7 +34,7 @@ None.
 - `cancel ID PORTFOLIO` acts as `cancel ID` if the order is that portfolio's. Otherwise it's refused, even if the order has finished. Plain `cancel ID` checks no owner.
 - `limit ID PORTFOLIO PRICE` is refused for a bad price, an unknown id or another portfolio's order, even a finished one. Otherwise an order that's finished or being canceled keeps its limit, and that's no error.
 - An order that has never been sent keeps its place at a new limit, if it's alone or still compatible with the others there. Otherwise it's gathered as if it had just arrived, so it also counts as the later order in a tie. Those that it leaves keep their time.
-- An order that has been sent stays with its block and that block's remainders at a new limit, whatever the band. If the block is open, and the lowest of its orders' limits then differs from its own, the broker is asked to cancel it, and the remainders go out as after any cancellation. That lowest counts orders that are being canceled or have all their shares. Changing the limit back doesn't take back the request.
+- An order that has been sent stays with its block and that block's remainders at a new limit, whatever the band. If the block is open, some of its orders still need shares, and all of those then have limits above the block's, the broker is asked to cancel it, and the remainders go out as after any cancellation. That counts an order that's being canceled, if it needs shares. It's decided at each new limit that's taken, even the same one again, or one for an order that has all its shares. Changing the limit back doesn't take back the request.
 - Once an order has been sent, a new limit below its latest block's is refused, even if that block has bought nothing, is being canceled, or has closed and the remainders haven't gone out yet.
 - An order's exact share is its full ordered size, over the full sizes of all the orders that count in its trade, times all that those orders have bought, in any block and with the whole piece being divided. An order that has ended with all its shares still counts, even if it was being canceled. One that ended short doesn't.
 - Each lot of a piece goes in turn to the order, among those below their exact share, whose next lot falls due soonest, which tends to be a larger one. A lot falls due at the first whole number of lots bought that brings the order's exact share up to it. A tie goes to the earlier order. No lot is taken back, so catching up may take several pieces.

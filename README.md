@@ -37,7 +37,7 @@ It prints each event as it happens, and a statement when the input has ended and
 
 `--fee PERCENT` and `--min-fee DOLLARS` set the broker's commission, and both are 0 by default. It comes on top of the cost. A block and the blocks that carry its remainders are one trade, with one minimum. A `priced` line gives all that the block's orders hold, counting earlier blocks, so those lines can't be added up. NOTES.md says how the cents are rounded.
 
-An unsent order keeps its place at a new limit, unless it no longer suits the orders that it's waiting with. A sent one stays with its block. If that block's lowest limit has risen, the block is canceled and its remainders go out again, in the same trade and with the same expiry. A limit below the order's latest block's is refused, even between two blocks, because the broker may fill one more piece at the old one, and the other orders would be sent again at the new one. To stop buying at that price, cancel the order.
+An unsent order keeps its place at a new limit, unless it no longer suits the orders that it's waiting with. A sent one stays with its block. If all the orders there that still need shares then have limits above the block's, it's canceled and its remainders go out again, in the same trade and with the same expiry. A piece alone never cancels a block. So if another order held your raise back and has since got all its shares, **repeat your `limit` line**. A limit below the order's latest block's is refused, even between two blocks, because the broker may fill one more piece at the old one, and the other orders would be sent again at the new one. To stop buying at that price, cancel the order.
 
 `--no-times` leaves the time off each event, so that runs can be compared exactly.
 
@@ -68,7 +68,7 @@ These hold in the books, which are the worker's record of every order, for any s
 
 These are proved of the code around the books.
 - Canceling a sent order asks the broker to cancel that order's block, and the broker remembers that until the block closes. A dealer buys a piece only after a new look that found no cancellation, so one more piece can still fill.
-- When an order in an open block gets a new limit, the broker is asked to cancel that block if, and only if, none of its orders still has the block's limit. That counts orders that already have all their shares, so one of those can keep a raise from taking effect.
+- When an order in an open block gets a new limit, the broker is asked to cancel that block if, and only if, some of its orders still need shares and all of those have limits above the block's.
 - An order that's sent again still names the block that it was first sent in, and the broker never changes the expiry that it has set for that block. That the dealer stops at this expiry is only tested.
 - The broker counts each purchase toward the trade of the block that its orders were first sent in. As it closes a block, it charges the fee due on that trade, less what it has charged already. More spending never lowers the fee due, or raises it by more than was spent.
 - No total of shares, lots or cents overflows, and no index is out of range. That leaves out the libraries, counters that go up by one, what a trade has spent, which is checked as it runs, and the broker's checksum below, which is allowed to wrap.

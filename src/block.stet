@@ -166,11 +166,19 @@ pub fn Block.set_limit(edit self, place: Int, limit: Price) {
   @members[place].set_limit(limit)
 }
 
-// Whether the members would now be sent at a higher limit than the block's.
-pub fn Block.is_outdated(self) -> Bool {
-  claim result == every member in @members { member.order.limit != @ticket.limit }
+// Some of them still need shares, and none of those is held to that limit.
+pub spec fn would_go_out_higher(members: [Purchase], limit: Price) -> Bool {
+  (any member in members { member.filled_lots < member.order.lots }) and every member in members {
+    member.filled_lots == member.order.lots or member.order.limit > limit
+  }
+}
 
-  @members.all(member => member.order.limit > @ticket.limit)
+// Whether the remainders would now be sent at a higher limit than the block's.
+pub fn Block.is_outdated(self) -> Bool {
+  claim result == would_go_out_higher(@members, @ticket.limit)
+
+  @members.all(member => member.unfilled_lots() == 0 or member.order.limit > @ticket.limit)
+    and @members.any(member => member.unfilled_lots() > 0)
 }
 
 // Divides a fill among the members, and returns what each one got, in their order.

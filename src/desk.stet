@@ -10,6 +10,7 @@ import ./batch { Batch, History, Percent }
 import ./block {
   Allocation, Block, BlockId, Ending, Fill, Ticket, can_form_block, has_dearest_of,
   is_charged_as_allocated, is_divided_fairly, may_be_charged, totals_are_the_same,
+  would_go_out_higher,
 }
 import ./orders {
   Count, Finished, Order, Outcome, Price, Purchase, Sgd, cents_in, completed_in, copies_in,
@@ -540,13 +541,6 @@ pub fn Desk.change_limit(
   @set_waiting_limit(at, place, limit)
   if not @batches[at].keeps(limit, @policy.band) { @gather_again(at, place, now) }
   :changed
-}
-
-// Some of them still need shares, and none of those is held to that limit.
-spec fn would_go_out_higher(members: [Purchase], limit: Price) -> Bool {
-  (any member in members { member.filled_lots < member.order.lots }) and every member in members {
-    member.filled_lots == member.order.lots or member.order.limit > limit
-  }
 }
 
 spec fn is_high_enough(limit: Price, batch: Batch) -> Bool {

@@ -265,7 +265,7 @@ test "an order that leaves its batch never joins remainders" {
   expect desk.batches.map(batch => ids_of(batch.members).join("+")) == ["a", "c", "b"]
 }
 
-test "a block is canceled just when its orders' lowest limit is no longer its own" {
+test "a block is canceled once every order that needs shares has a higher limit" {
   var desk = desk_with([order("a", 4, 10), order("b", 4, 10.05)])
   _ = desk.send_all(1s)
   expect desk.change_limit("b", "tan", each(10, 10.05), 1s) is :changed
