@@ -1,0 +1,50 @@
+#!/bin/sh
+# Stops the built program while it has 100,000 open orders, and times that against a whole run.
+set -eu
+
+fail() { echo "$case: $1"; exit 1; }
+now_ms() { date +%s%3N; }
+
+# Starts the worker with these options, and waits up to a minute for it to print a match.
+start() {
+  text=$1
+  shift
+  : > out
+  "$PROGRAM" "$@" in > out &
+  worker=$!
+  for _ in $(seq 600); do
+    if grep -q -- "$text" out; then return; fi
+    sleep 0.1
+  done
+  kill -KILL "$worker"
+  fail "it never printed '$text'"
+}
+
+# Waits for the worker to end with this code, at most this many milliseconds after $stopped.
+expect_exit() {
+  code=0
+  wait "$worker" || code=$?
+  took=$(($(now_ms) - stopped))
+  [ "$code" = "$1" ] || fail "expected exit code $1, but got $code"
+  [ "$took" -le "$2" ] || fail "it took $took ms, and a whole run takes $whole_run"
+}
+
+expect_prompt_statement() {
+  stopped=$(now_ms)
+  kill -TERM "$worker"
+  expect_exit 143 $((2 * whole_run))
+  [ "$(grep -c ' unfilled$' out)" = 100000 ] || fail "some orders have no result"
+  tail -n 1 out | grep -q '^broker filled' || fail "there's no statement"
+}
+
+seq 100000 | sed 's/.*/buy o& tan D05 1000 38.50/' > in
+started=$(now_ms)
+"$PROGRAM" in > out
+whole_run=$(($(now_ms) - started))
+
+# The first order sets a market that's too high for the others, so they stay open.
+sed -i '1s/38.50/50/' in
+
+case="one block at the broker"
+start 'sent: .* o100000$' --gather 1s --life 1h --slots 1000
+expect_prompt_statement
