@@ -2,7 +2,7 @@
 # Stops the built program while it has 100,000 open orders, and times that against a whole run.
 set -eu
 
-fail() { echo "$case: $1"; exit 1; }
+fail() { echo "$case: $1"; has_failed=1; }
 now_ms() { date +%s%3N; }
 
 # Starts the worker with these options, and waits up to a minute for it to print a match.
@@ -17,7 +17,8 @@ start() {
     sleep 0.1
   done
   kill -KILL "$worker"
-  fail "it never printed '$text'"
+  echo "$case: it never printed '$text'"
+  exit 1
 }
 
 # Waits for the worker to end with this code, at most this many milliseconds after $stopped.
@@ -48,3 +49,22 @@ sed -i '1s/38.50/50/' in
 case="one block at the broker"
 start 'sent: .* o100000$' --gather 1s --life 1h --slots 1000
 expect_prompt_statement
+
+case="all still being gathered"
+start 'o100000 accepted' --gather 1h
+expect_prompt_statement
+
+case="a later signal, while the broker is slow"
+start 'sent: .* o100000$' --gather 1s --life 1h --slots 1000 --pace 30s
+kill -TERM "$worker"
+sleep 1
+stopped=$(now_ms)
+kill -TERM "$worker"
+expect_exit 143 "$whole_run"
+
+case="hundreds of blocks, some at the broker and some waiting for room"
+awk '{ $6 = NR == 1 ? 5000 : 1 + NR % 200; print }' in > spread && mv spread in
+start 'o100000 accepted' --life 1h --slots 100 --band 0
+expect_prompt_statement
+
+exit "${has_failed:-0}"
