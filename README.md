@@ -60,6 +60,7 @@ These hold in the books, which are the worker's record of every order, for any s
 - In a block that's sent for the first time, each order is less than one lot from its exact share after every fill. That this lasts through later blocks is only tested. Once an order has left the trade short, the others can be further off, and may end that way.
 - Every order with a new id is accepted, unless the run's orders would then be worth 2^63 cents or more. None is lost or doubled, and none ends until it's canceled or its own block closes.
 - Canceling an order that's waiting to be sent ends it at once. One that's at the broker ends when its block closes, and is never sent again. When a block closes as canceled, the only orders that end are those that are filled or were themselves canceled.
+- Canceling all orders at once, as a stop does, has that effect on each of them.
 - A cancellation that names a portfolio is refused if the order is another's, even a finished one, and then nothing changes. The only other one that's refused is for an unknown id.
 - A change of limit changes no order's shares, cost or fee, and no other order's limit. It ends no order, and a sent one stays with its first block's orders. Where an unsent one then waits is only tested.
 - A new limit is refused for an unknown id or another portfolio's order, and an order that's finished or being canceled keeps its old one. Otherwise it's taken, unless it's below the limit of the order's latest block, whether that's open or has closed, or would make the run's orders worth 2^63 cents or more. A limit that isn't taken changes nothing in the books.
@@ -67,7 +68,7 @@ These hold in the books, which are the worker's record of every order, for any s
 - The statement's figures have one row for each portfolio and symbol among the finished orders. It has just those orders' shares, cost and fee, and its remainder is the rest of what they ordered. Once every order is finished, the rows add up to the recorded fills and charges.
 
 These are proved of the code around the books.
-- Canceling a sent order asks the broker to cancel that order's block, and the broker remembers that until the block closes. A dealer buys a piece only after a new look that found no cancellation, so one more piece can still fill.
+- Canceling a sent order asks the broker to cancel that order's block, and canceling all orders asks that for every open block. The broker remembers that until the block closes. A dealer buys a piece only after a new look that found no cancellation, so one more piece can still fill.
 - When an order in an open block gets a new limit, the broker is asked to cancel that block if, and only if, some of its orders still need shares and all of those have limits above the block's.
 - An order that's sent again still names the block that it was first sent in, and the broker never changes the expiry that it has set for that block. That the dealer stops at this expiry is only tested.
 - The broker counts each purchase toward the trade of the block that its orders were first sent in. As it closes a block, it charges the fee due on that trade, less what it has charged already. More spending never lowers the fee due, or raises it by more than was spent.
@@ -90,4 +91,4 @@ Tests cover which orders are combined, when blocks are sent and expire, that eve
 
 An auditor (src/audit.tests) checks every line that a generated session prints. It takes the orders from the input, and the blocks, pieces and charges from the calls that the broker got, so it sees a fill that's lost, doubled or changed on its way. It hands out each piece one lot at a time and the odd cents one by one, works out each trade's fee for itself, and times each order's life from when it was first sent. The sessions vary the lot size, band, slots, gathering time, life and fees. Some are stopped by a signal, which may be repeated, some lose their output, and some run with the tasks taking turns in many orders. They change limits too, and the auditor checks which blocks the broker was asked to cancel. Their only refused lines are limits that are too low, and the other refusals have only examples.
 
-test/busy_day.sh runs 100,000 orders, with cancellations and raised limits, through the built program in a few seconds.
+test/busy_day.sh runs 100,000 orders, with cancellations and raised limits, through the built program in a few seconds. test/large_stop.sh times stopping that many, and test/lost_output.sh takes real pipes away.

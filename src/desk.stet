@@ -119,7 +119,7 @@ pub type Desk {
   claim every method {
     every id in old @canceling { @canceling.has(id) }
   }
-  claim every method except [cancel] { @canceling == old @canceling }
+  claim every method except [cancel, cancel_all] { @canceling == old @canceling }
   claim every id in @canceling { @listings.has(id) and @waiting_count(id) == 0 }
   // Each block has a higher id than all before it, so a fill can't reach a later block's orders.
   claim every block in @blocks {
@@ -157,7 +157,7 @@ pub type Desk {
   // A result is final.
   claim every method { (old @finished).is_prefix_of(@finished) }
   // An order ends only when it's canceled or a block closes.
-  claim every method except [cancel, close_block] { @finished == old @finished }
+  claim every method except [cancel, cancel_all, close_block] { @finished == old @finished }
   // Only a fill changes an order's shares, and only that or its block's closing what it pays. The
   // last three claim that they change one limit, and nothing else.
   claim every method except [
@@ -233,11 +233,6 @@ spec fn are_listed(members: [Purchase], listings: Map<Text, Listing>) -> Bool {
 pub fn Desk.new(policy: Policy) -> Desk { Desk { policy } }
 
 pub fn Desk.is_idle(self) -> Bool { @batches.is_empty() and @blocks.is_empty() }
-
-pub fn Desk.open_order_ids(self) -> List<Text> {
-  @blocks.flat_map(block => ids_of(block.members))
-    + @batches.flat_map(batch => ids_of(batch.members))
-}
 
 fn ids_of(members: [Purchase]) -> List<Text> { members.map(member => member.order.id) }
 
@@ -471,6 +466,70 @@ pub fn Desk.cancel(edit self, order_id: Str, portfolio: Str? = none) -> Cancella
   @finished.push(Finished { purchase: @batches[at].members.remove(place), outcome: :canceled })
   if @batches[at].members.is_empty() { _ = @batches.remove(at) }
   :withdrawn
+}
+
+// Cancels every open order, with no search for each. The caller has to ask the broker to cancel all
+// the blocks.
+pub fn Desk.cancel_all(edit self) {
+  claim @blocks == old @blocks and @batches.is_empty()
+  claim every block in @blocks {
+    every member in block.members { @canceling.has(member.order.id) }
+  }
+
+  claim every done in @finished[(old @finished).size..] { done.outcome is :canceled }
+  claim every one: Order { @copies(one) == (old self).copies(one) }
+
+  add_ids(edit @canceling, @blocks)
+  @finished.append(withdraw_all(@batches))
+  @batches = []
+}
+
+fn add_ids(edit ids: Set<Text>, blocks: [Block]) {
+  claim every id: Text {
+    ids.has(id) == ((old ids).has(id) or blocks.sum(block => count_with_id(block.members, id)) > 0)
+  }
+
+  claim every block in blocks {
+    every member in block.members { ids.has(member.order.id) }
+  }
+
+  for block in blocks {
+    for member in block.members { ids.add(member.order.id) }
+  }
+}
+
+fn withdraw_all(batches: [Batch]) -> List<Finished> {
+  claim have_same_orders(result, batches)
+  claim every done in result { done.outcome is :canceled }
+
+  var ended = List<Finished>()
+  for at, batch in batches {
+    invariant have_same_orders(ended, batches[..at])
+
+    ended.append(batch.members.map(purchase => Finished { purchase, outcome: :canceled }))
+  }
+
+  ended
+}
+
+spec fn have_same_orders(ended: [Finished], batches: [Batch]) -> Bool {
+  ended.sum(done => shares_of(done.purchase)) == batches.sum(batch => shares_in(batch.members))
+    and ended.sum(done => done.purchase.cost.units) == batches.sum(batch => cents_in(batch.members))
+    and ended.sum(done => done.purchase.fee.units) == batches.sum(batch => fees_in(batch.members))
+    and ended.sum(done => worth_of(done.purchase.order))
+      == batches.sum(batch => worth_in(batch.members))
+    and (every order: Order {
+      ended.count(done => done.purchase.order == order)
+        == batches.sum(batch => copies_in(batch.members, order))
+    })
+    and (every id: Text {
+      ended.count(done => done.purchase.order.id == id)
+        == batches.sum(batch => count_with_id(batch.members, id))
+    })
+    and every one: Purchase {
+      ended.count(done => done.purchase == one)
+        == batches.sum(batch => batch.members.count(member => member == one))
+    }
 }
 
 // Gives an open order a new limit. Once it has been sent, that can't be below its latest block's.

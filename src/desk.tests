@@ -213,6 +213,18 @@ test "a block may expire before its cancellation arrives" {
   expect desk.results() == ["a canceled 0 0.00", "b expired 0 0.00"]
 }
 
+test "canceling all orders at once is the same as canceling each in turn" {
+  var desk = desk_with_remainders()
+  for id in ["d", "e"] { desk.submit(order(id, 1, 20), 1s) }
+  desk.submit(order("f", 1, 30), 1s)
+  for _ in 0..each(0..=2) { _ = desk.send_next(2s) }
+
+  var in_turn = copy desk
+  for id in ["a", "b", "c", "d", "e", "f"] { _ = in_turn.cancel(id) }
+  desk.cancel_all()
+  expect desk == in_turn
+}
+
 test "an order that never came can't be canceled" {
   var desk = desk_with([])
   expect desk.cancel("a") fails :unknown_id

@@ -128,9 +128,7 @@ fn Worker.handle_message(edit self, message: Message) {
     :end(end) => @input_end = end
     :stop(cause) => {
       @stopped_by = cause
-      for order_id in @desk.open_order_ids() {
-        @cancel(order_id) catch desk.Refusal(_) { panic("the desk knows its open orders") }
-      }
+      @cancel_all()
     }
   }
 }
@@ -141,7 +139,7 @@ fn Worker.submit(edit self, order: Order) {
   @log("order {order.id} accepted: {terms}, for {order.portfolio}")
 }
 
-fn Worker.cancel(edit self, order_id: Str, portfolio: Str? = none) {
+fn Worker.cancel(edit self, order_id: Str, portfolio: Str?) {
   // The broker is asked to cancel the block that the desk names, and no other.
   claim after Desk.cancel returned :ask_broker(id) { Broker.cancel(id) called }
   claim before Broker.cancel(id) { Desk.cancel returned :ask_broker(id) }
@@ -150,10 +148,24 @@ fn Worker.cancel(edit self, order_id: Str, portfolio: Str? = none) {
     :withdrawn => {}  // It's announced with the other finished orders.
     :ask_broker(id) => {
       Broker.cancel(id)
-      @log("order {order_id} canceling: waiting for block {id}")
+      @announce_canceling(order_id, id)
     }
     :too_late => @log("order {order_id} not canceled: already finished")
   }
+}
+
+fn Worker.cancel_all(edit self) {
+  claim every block in @desk.blocks { Broker.cancel(block.ticket.id) called }
+
+  @desk.cancel_all()
+  for block in @desk.blocks { Broker.cancel(block.ticket.id) }
+  for block in @desk.blocks {
+    for member in block.members { @announce_canceling(member.order.id, block.ticket.id) }
+  }
+}
+
+fn Worker.announce_canceling(self, order_id: Str, id: BlockId) {
+  @log("order {order_id} canceling: waiting for block {id}")
 }
 
 fn Worker.change_limit(edit self, change: NewLimit) {
