@@ -1257,3 +1257,24 @@ test "a piece alone cancels no block, so a raise that was held back is repeated"
     """
   expect_run("--pace 800ms --life 5s --seed 1", input, output)
 }
+
+test "a misspelled line is told every kind that there is" with scenarios {
+  input = """
+    buy a tan D05 100 38.50
+    limt a tan 39
+    cancel a tan
+    """
+  output = """
+    order a accepted: 100 D05, limit 38.50, for tan
+    order a canceled: 0 shares, cost 0.00, fee 0.00, 100 unfilled
+
+    PORTFOLIO       SYMBOL  SHARES  COST   FEE  UNFILLED
+    tan             D05          0  0.00  0.00       100
+    all portfolios               0  0.00  0.00       100
+    broker filled                0  0.00  0.00
+    """
+  refusals: List<Text> = [
+    "line 2: expected buy ID PORTFOLIO SYMBOL SHARES LIMIT, cancel ID [PORTFOLIO], limit ID PORTFOLIO PRICE or wait TIME",
+  ]
+  expect_run("--gather 2s", input, output, refusals)
+}
