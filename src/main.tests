@@ -191,6 +191,17 @@ test "a bad line is reported, and the others are carried out" with scenarios {
   })
 }
 
+test "an unknown line is told each kind of line that --help lists" with scenarios {
+  with_tool(() => {
+    (_, some(rest)) =
+      run_command("--help").stdout.cut_text("as they arrive:\n") else panic("the help has no list")
+    forms = rest.cut_text("\n  --").0.lines()
+    refusal = run_command("", input: "sell a\n").stderr
+    expect forms.size >= 4
+    for form in forms { expect refusal.contains(form) }
+  })
+}
+
 test "a run is counted to the last cent that fits, and one more is refused" with scenarios {
   input = """
     buy a tan D05 {Int.max_value() - 1} 0.01
