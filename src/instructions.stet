@@ -12,7 +12,7 @@ pub data NewLimit { order_id: Text, portfolio: Text, price: Price }
 
 pub table Mistake | message: Str {
   not_text        | "the line isn't printable UTF-8"
-  unknown_form    | "expected buy ID PORTFOLIO SYMBOL SHARES LIMIT, cancel ID [PORTFOLIO] or wait TIME"
+  unknown_form    | "expected buy ID PORTFOLIO SYMBOL SHARES LIMIT, cancel ID [PORTFOLIO], limit ID PORTFOLIO PRICE or wait TIME"
   limit_form      | "expected limit ID PORTFOLIO PRICE"
   text_after_cr   | "a comment has more text after a CR, but only LF or CR LF ends a line"
   bad_shares      | "the shares must be a whole number above 0"
