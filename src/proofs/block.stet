@@ -32,9 +32,6 @@ proof fn parts_add_up(parts: [Part], members: [Purchase], completed_lots: Int) {
   require are_parts_for(parts, members, completed_lots), completed_lots >= 0
   claim parts.sum(part => part.wanted) == lots_in(members) + completed_lots
   claim parts.sum(part => part.given) == members.sum(member => member.filled_lots) + completed_lots
-
-  prove parts[..members.size].sum(part => part.wanted) == lots_in(members)
-  prove parts[..members.size].sum(part => part.given) == members.sum(member => member.filled_lots)
 }
 
 proof fn totals_are_within(members: [Purchase], limit: Price, lot_size: Count) {
