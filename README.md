@@ -57,7 +57,7 @@ These hold in the books, which are the worker's record of every order, for any s
 - Neither a block that has been sent nor its remainders ever take in another order, and its fills reach only its own orders. No two blocks have the same number.
 - Orders get whole lots, and never more than they asked for.
 - An order's exact share is its part, by the sizes ordered, of all that its trade's orders have bought, in any block. That counts the orders that have ended with all their shares, and not those that ended short. No order is given a lot once it has its exact share. A piece that leaves any order a whole lot or more short has lifted no order above its exact share. No lot is ever taken back.
-- In a block that's sent for the first time, each order is less than one lot from its exact share after every fill. That this lasts through later blocks is only tested. Once an order has left the trade short, the others can be further off, and may end that way.
+- In a block that's sent for the first time, each order is less than one lot from its exact share after every fill. In one that's sent again, that's only tested, and holds only until an order has left the trade short. After that, an order can be further off, and may end that way.
 - Every order with a new id is accepted, unless the run's orders would then be worth 2^63 cents or more. None is lost or doubled, and none ends until it's canceled or its own block closes.
 - Canceling an order that's waiting to be sent ends it at once. One that's at the broker ends when its block closes, and is never sent again. When a block closes as canceled, the only orders that end are those that are filled or were themselves canceled.
 - Canceling all orders at once, as a stop does, has that effect on each of them.
@@ -91,4 +91,4 @@ Tests cover which orders are combined, when blocks are sent and expire, that eve
 
 An auditor (src/audit.tests) checks every line that a generated session prints. It takes the orders from the input, and the blocks, pieces and charges from the calls that the broker got, so it sees a fill that's lost, doubled or changed on its way. It hands out each piece one lot at a time and the odd cents one by one, works out each trade's fee for itself, and times each order's life from when it was first sent. The sessions vary the lot size, band, slots, gathering time, life and fees. Some are stopped by a signal, which may be repeated, some lose their output, and some run with the tasks taking turns in many orders. They change limits too, and the auditor checks which blocks the broker was asked to cancel. Their only refused lines are limits that are too low, and the other refusals have only examples.
 
-test/busy_day.sh runs 100,000 orders, with cancellations and raised limits, through the built program in a few seconds. test/large_stop.sh times stopping that many, and test/lost_output.sh takes real pipes away.
+test/busy_day.sh runs 100,000 orders, with cancellations and raised limits, through the built program in a few seconds. test/large_stop.sh times stopping that many, and test/lost_output.sh takes real pipes away. Only that script reaches the stream that carries a statement to standard error, as the simulated machine falls back on the log.
