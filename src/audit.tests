@@ -403,7 +403,7 @@ pub fn parts_of(cents: Int, held: [Int]) -> List<Int> {
 fn Audit.check_life(self, age: Int, ending: Str) {
   // Printed times are rounded to a millisecond.
   expect ending != "expired" or age >= @rules.life - 1
-  expect age <= @rules.life + (@rules.pace_micros * 3 / 2).ceil_div(1000) + 1
+  expect age <= @rules.life + (@rules.pace_micros * 3 / 2).ceil_div(1000) + 1 + @rules.lateness
 }
 
 fn Audit.finish(edit self, id: Str, outcome: Str) {

@@ -506,9 +506,12 @@ test "limits that change as their block closes pass the audit" with scenarios {
   with_tool(() => run_and_audit(Session(steps, Rules {}, 1)))
 }
 
+// A simulation resumes tasks up to 3ms late, and a block's life spans several such waits. So that's
+// timed exactly only in the runs without them.
 test "a busy session passes the audit, however its tasks take turns" with scenarios {
-  seed = each(1..=3)
-  session = Session(busy_steps(seed), Rules {}, seed)
+  (seed, lateness) = (each(1..=3), each(0, 20))
+  if lateness == 0 { sim.set_max_delay(0s) }
+  session = Session(busy_steps(seed), Rules { lateness }, seed)
   with_tool(() => simulate(only: [], () => run_and_audit(session)))
 }
 
