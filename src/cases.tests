@@ -1,5 +1,5 @@
 // The owner's worked examples, each with all that it prints.
-import server/scenarios { CommandResult, run_command }
+import server/scenarios { CommandResult, run_command, write_file }
 import ./main
 
 fn expect_run(options: Str, input: Str, output: Str, refusals: [Text] = []) {
@@ -1277,4 +1277,252 @@ test "a misspelled line is told every kind that there is" with scenarios {
     "line 2: expected buy ID PORTFOLIO SYMBOL SHARES LIMIT, cancel ID [PORTFOLIO], limit ID PORTFOLIO PRICE or wait TIME",
   ]
   expect_run("--gather 2s", input, output, refusals)
+}
+
+test "a block takes limits up to the edge of its band, and no further" with scenarios {
+  input = """
+    buy a tan D05 400 40.10
+    buy b lim D05 400 40.00
+    buy c ong D05 400 40.20
+    buy d wee D05 400 40.21
+    buy e goh D05 400 39.99
+    """
+  output = """
+    order a accepted: 400 D05, limit 40.10, for tan
+    order b accepted: 400 D05, limit 40.00, for lim
+    order c accepted: 400 D05, limit 40.20, for ong
+    order d accepted: 400 D05, limit 40.21, for wee
+    order e accepted: 400 D05, limit 39.99, for goh
+    block 1 sent: 1200 D05, limit 40.00, for a, b, c
+    block 1 bought: 300 at 39.63, for a 100, b 100, c 100
+    block 1 closed: expired
+    block 1 priced: 300 shares, cost 11889.00, fee 0.00, average 39.6300
+    order a expired: 100 shares, cost 3963.00, fee 0.00, 300 unfilled
+    order b expired: 100 shares, cost 3963.00, fee 0.00, 300 unfilled
+    order c expired: 100 shares, cost 3963.00, fee 0.00, 300 unfilled
+    block 2 sent: 400 D05, limit 40.21, for d
+    block 2 bought: 100 at 39.97, for d 100
+    block 2 closed: expired
+    block 2 priced: 100 shares, cost 3997.00, fee 0.00, average 39.9700
+    order d expired: 100 shares, cost 3997.00, fee 0.00, 300 unfilled
+    block 3 sent: 400 D05, limit 39.99, for e
+    block 3 bought: 100 at 39.99, for e 100
+    block 3 closed: expired
+    block 3 priced: 100 shares, cost 3999.00, fee 0.00, average 39.9900
+    order e expired: 100 shares, cost 3999.00, fee 0.00, 300 unfilled
+
+    PORTFOLIO       SYMBOL  SHARES      COST   FEE  UNFILLED
+    goh             D05        100   3999.00  0.00       300
+    lim             D05        100   3963.00  0.00       300
+    ong             D05        100   3963.00  0.00       300
+    tan             D05        100   3963.00  0.00       300
+    wee             D05        100   3997.00  0.00       300
+    all portfolios             500  19885.00  0.00      1500
+    broker filled              500  19885.00  0.00
+    """
+  expect_run("--slots 1 --pace 800ms --life 300ms --seed 1", input, output)
+}
+
+test "a block that's waiting for a slot keeps taking orders, and a band of 0 takes only equal limits"
+    with scenarios {
+  input = """
+    buy a tan D05 400 38.50
+    buy b lim D05 400 38.51
+    wait 500ms
+    buy c ong D05 400 38.51
+    """
+  output = """
+    order a accepted: 400 D05, limit 38.50, for tan
+    order b accepted: 400 D05, limit 38.51, for lim
+    block 1 sent: 400 D05, limit 38.50, for a
+    order c accepted: 400 D05, limit 38.51, for ong
+    block 1 bought: 100 at 38.14, for a 100
+    block 1 closed: expired
+    block 1 priced: 100 shares, cost 3814.00, fee 0.00, average 38.1400
+    order a expired: 100 shares, cost 3814.00, fee 0.00, 300 unfilled
+    block 2 sent: 800 D05, limit 38.51, for b, c
+    block 2 bought: 200 at 38.47, for b 100, c 100
+    block 2 closed: expired
+    block 2 priced: 200 shares, cost 7694.00, fee 0.00, average 38.4700
+    order b expired: 100 shares, cost 3847.00, fee 0.00, 300 unfilled
+    order c expired: 100 shares, cost 3847.00, fee 0.00, 300 unfilled
+
+    PORTFOLIO       SYMBOL  SHARES      COST   FEE  UNFILLED
+    lim             D05        100   3847.00  0.00       300
+    ong             D05        100   3847.00  0.00       300
+    tan             D05        100   3814.00  0.00       300
+    all portfolios             300  11508.00  0.00       900
+    broker filled              300  11508.00  0.00
+    """
+  expect_run("--band 0 --slots 1 --pace 800ms --life 300ms --seed 1", input, output)
+}
+
+test "a file may have CR LF, tabs and no last line ending, and only its symbols ignore case"
+    with scenarios {
+  text = "# Monday\r\nbuy a tan z74 300 2.4\r\n\r\nbuy A tan Z74 200 2.40\r\n  buy b Tan\tZ74 200 2.41\r\nbuy c tan d05 100 38.50"
+  output = """
+    order a accepted: 300 Z74, limit 2.40, for tan
+    order A accepted: 200 Z74, limit 2.40, for tan
+    order b accepted: 200 Z74, limit 2.41, for Tan
+    order c accepted: 100 D05, limit 38.50, for tan
+    block 1 sent: 700 Z74, limit 2.40, for a, A, b
+    block 1 bought: 200 at 2.39, for a 100, A 100
+    block 1 bought: 100 at 2.39, for b 100
+    block 1 closed: expired
+    block 1 priced: 300 shares, cost 717.00, fee 1.97, average 2.3900
+    order a expired: 100 shares, cost 239.00, fee 0.66, 200 unfilled
+    order A expired: 100 shares, cost 239.00, fee 0.66, 100 unfilled
+    order b expired: 100 shares, cost 239.00, fee 0.65, 100 unfilled
+    block 2 sent: 100 D05, limit 38.50, for c
+    block 2 bought: 100 at 38.25, for c 100
+    block 2 closed: filled
+    block 2 priced: 100 shares, cost 3825.00, fee 10.52, average 38.2500
+    order c filled: 100 shares, cost 3825.00, fee 10.52, 0 unfilled
+
+    PORTFOLIO       SYMBOL  SHARES     COST    FEE  UNFILLED
+    Tan             Z74        100   239.00   0.65       100
+    tan             D05        100  3825.00  10.52         0
+    tan             Z74        200   478.00   1.32       300
+    all portfolios             400  4542.00  12.49       400
+    broker filled              400  4542.00  12.49
+    """
+  scenarios.run(main.main, autostart: false, () => {
+    write_file("monday.txt", text)
+    options = "--no-times --slots 1 --pace 800ms --life 1500ms --fee 0.275 --seed 5"
+    expect run_command("{options} monday.txt")
+      == CommandResult { exit_code: 0, stdout: "{output}\n" }
+  })
+}
+
+test "the first order to leave can pay the whole minimum fee" with scenarios {
+  input = """
+    buy a tan D05 100 38.50
+    buy b lim D05 100 38.50
+    wait 500ms
+    cancel a tan
+    """
+  output = """
+    order a accepted: 100 D05, limit 38.50, for tan
+    order b accepted: 100 D05, limit 38.50, for lim
+    block 1 sent: 200 D05, limit 38.50, for a, b
+    order a canceling: waiting for block 1
+    block 1 bought: 100 at 38.14, for a 100
+    block 1 closed: canceled
+    block 1 priced: 100 shares, cost 3814.00, fee 25.00, average 38.1400
+    order a filled: 100 shares, cost 3814.00, fee 25.00, 0 unfilled
+    block 2 sent: 100 D05, limit 38.50, for b
+    block 2 bought: 100 at 38.47, for b 100
+    block 2 closed: filled
+    block 2 priced: 100 shares, cost 3847.00, fee 0.00, average 38.4700
+    order b filled: 100 shares, cost 3847.00, fee 0.00, 0 unfilled
+
+    PORTFOLIO       SYMBOL  SHARES     COST    FEE  UNFILLED
+    lim             D05        100  3847.00   0.00         0
+    tan             D05        100  3814.00  25.00         0
+    all portfolios             200  7661.00  25.00         0
+    broker filled              200  7661.00  25.00
+    """
+  expect_run("--pace 800ms --life 3s --min-fee 25 --seed 1", input, output)
+}
+
+test "a block that expires as it's being canceled ends all of its orders" with scenarios {
+  input = """
+    buy a tan D05 1000 38.50
+    buy b lim D05 1000 38.50
+    wait 350ms
+    cancel a
+    cancel a tan
+    """
+  output = """
+    order a accepted: 1000 D05, limit 38.50, for tan
+    order b accepted: 1000 D05, limit 38.50, for lim
+    block 1 sent: 2000 D05, limit 38.50, for a, b
+    order a canceling: waiting for block 1
+    order a canceling: waiting for block 1
+    block 1 bought: 300 at 38.19, for a 200, b 100
+    block 1 closed: expired
+    block 1 priced: 300 shares, cost 11457.00, fee 0.00, average 38.1900
+    order a canceled: 200 shares, cost 7638.00, fee 0.00, 800 unfilled
+    order b expired: 100 shares, cost 3819.00, fee 0.00, 900 unfilled
+
+    PORTFOLIO       SYMBOL  SHARES      COST   FEE  UNFILLED
+    lim             D05        100   3819.00  0.00       900
+    tan             D05        200   7638.00  0.00       800
+    all portfolios             300  11457.00  0.00      1700
+    broker filled              300  11457.00  0.00
+    """
+  expect_run("--pace 800ms --life 300ms --seed 7", input, output)
+}
+
+test "a refused order doesn't use up its id" with scenarios {
+  input = """
+    buy a tan D05 15 38.50
+    buy a tan D05 0 38.50
+    buy a tan D05 20 0.205
+    wait soon
+    cancel a
+    buy a tan D05 20 38.50
+    """
+  output = """
+    order a accepted: 20 D05, limit 38.50, for tan
+    block 1 sent: 20 D05, limit 38.50, for a
+    block 1 closed: expired
+    order a expired: 0 shares, cost 0.00, fee 0.00, 20 unfilled
+
+    PORTFOLIO       SYMBOL  SHARES  COST   FEE  UNFILLED
+    tan             D05          0  0.00  0.00        20
+    all portfolios               0  0.00  0.00        20
+    broker filled                0  0.00  0.00
+    """
+  refusals: List<Text> = [
+    "line 1: the shares aren't a whole number of lots",
+    "line 2: the shares must be a whole number above 0",
+    "line 3: the limit must be a price above 0 in whole cents, such as 38.50",
+    "line 4: expected a time such as 250ms or 2s",
+    "line 5: no order has that id",
+  ]
+  expect_run("--lot 10 --life 0s", input, output, refusals)
+}
+
+test "a canceled order still counts toward what the run's orders are worth" with scenarios {
+  input = """
+    buy a tan D05 1 92233720368547758.06
+    cancel a
+    buy b lim D05 1 0.02
+    buy b lim D05 1 0.01
+    limit b lim 0.02
+    cancel b
+    """
+  output = """
+    order a accepted: 1 D05, limit 92233720368547758.06, for tan
+    order a canceled: 0 shares, cost 0.00, fee 0.00, 1 unfilled
+    order b accepted: 1 D05, limit 0.01, for lim
+    order b canceled: 0 shares, cost 0.00, fee 0.00, 1 unfilled
+
+    PORTFOLIO       SYMBOL  SHARES  COST   FEE  UNFILLED
+    lim             D05          0  0.00  0.00         1
+    tan             D05          0  0.00  0.00         1
+    all portfolios               0  0.00  0.00         2
+    broker filled                0  0.00  0.00
+    """
+  refusals: List<Text> = [
+    "line 3: the run's orders would be worth too much to count in cents",
+    "line 5: the run's orders would be worth too much to count in cents",
+  ]
+  expect_run("--lot 1 --gather 5s", input, output, refusals)
+}
+
+test "a missing file still gets an empty statement" with scenarios {
+  statement = """
+    PORTFOLIO       SYMBOL  SHARES  COST   FEE  UNFILLED
+    all portfolios               0  0.00  0.00         0
+    broker filled                0  0.00  0.00
+    """
+  scenarios.run(main.main, autostart: false, () => {
+    expect run_command("--no-times missing.txt") == CommandResult {
+      exit_code: 2,
+      stdout: "\n{statement}\n",
+      stderr: "block-orders: \"missing.txt\": no such file or folder\n",
+    }
+  })
 }
