@@ -3,7 +3,9 @@ import ./block { BlockId }
 import ./orders { Order, Price, Purchase, Stock }
 
 pub type Hundredths = Decimal(2)
-pub type Percent = Hundredths where it >= 0
+
+// How far above a block's lowest limit the others may be, in percent.
+pub type Band = Hundredths where it >= 0
 
 // What remainders bring with them from their trade's earlier blocks.
 pub data History {
@@ -26,7 +28,7 @@ pub data Batch {
 
 // A block goes out at its lowest limit, so one order far below the others would keep them all from
 // being filled. Remainders take no new order, which would skip the line and inherit their expiry.
-pub fn Batch.is_compatible(self, order: Order, band: Percent) -> Bool {
+pub fn Batch.is_compatible(self, order: Order, band: Band) -> Bool {
   claim if result { @history is none and @stock == order.stock }
 
   if @history is not none or @stock != order.stock { return false }
@@ -41,11 +43,11 @@ pub fn Batch.is_compatible(self, order: Order, band: Percent) -> Bool {
 
 // Whether the member that has just been given this limit may stay. Remainders stay together,
 // whatever the band.
-pub fn Batch.keeps(self, limit: Price, band: Percent) -> Bool {
+pub fn Batch.keeps(self, limit: Price, band: Band) -> Bool {
   @history is not none or @members.all(member => are_close(member.order.limit, limit, band))
 }
 
-fn are_close(a: Price, b: Price, band: Percent) -> Bool {
+fn are_close(a: Price, b: Price, band: Band) -> Bool {
   gap = (a.units - b.units).abs()
   i128(gap) * 10_000 <= i128(min(a.units, b.units)) * band.units
 }

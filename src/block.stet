@@ -69,7 +69,7 @@ pub spec fn can_form_block(stock: Stock, members: [Purchase]) -> Bool {
 
 // Each allocation names its order and the shares that it gained, and the order pays the piece's
 // price for just those shares.
-pub spec fn is_charged_as_allocated(
+pub spec fn has_paid_as_allocated(
   before: [Purchase],
   after: [Purchase],
   price: Price,
@@ -199,7 +199,7 @@ pub fn Block.allocate(edit self, fill: Fill) -> List<Allocation> {
   claim worth_in(@members) == worth_in(old @members) and fees_in(@members) == fees_in(old @members)
 
   claim if succeeds {
-    is_charged_as_allocated(old @members, @members, fill.price, result)
+    has_paid_as_allocated(old @members, @members, fill.price, result)
   }
 
   claim if succeeds { is_divided_fairly(old @members, @members, @completed_lots) }
@@ -220,7 +220,7 @@ pub fn Block.allocate(edit self, fill: Fill) -> List<Allocation> {
   if fill.lots > @unfilled_lots() { fail BadFill.too_many_lots }
 
   gains = @split.divide(fill.lots)
-  allocations = charge(edit @members, gains[..@members.size], fill.price, @ticket.stock.lot_size)
+  allocations = add_gains(edit @members, gains[..@members.size], fill.price, @ticket.stock.lot_size)
   prove every at, member in @members { is_within(member, @ticket.limit) } by {
     piece_is_within((old @members)[at], member, fill.price, @ticket.limit)
   }
@@ -235,7 +235,7 @@ pub fn Block.allocate(edit self, fill: Fill) -> List<Allocation> {
   allocations
 }
 
-fn charge(
+fn add_gains(
   edit members: List<Purchase>,
   gains: [Int],
   price: Price,
@@ -250,7 +250,7 @@ fn charge(
 
   claim members.size == gains.size
   claim every at, member in members { has_gained((old members)[at], member, gains[at]) }
-  claim is_charged_as_allocated(old members, members, price, result)
+  claim has_paid_as_allocated(old members, members, price, result)
   claim shares_in(members) == shares_in(old members) + gains.sum() * lot_size
   claim cents_in(members) == cents_in(old members) + price.units * (gains.sum() * lot_size)
   claim fees_in(members) == fees_in(old members)

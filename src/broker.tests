@@ -11,7 +11,7 @@ fn ticket(id: BlockId, lots: Count = 40) -> Ticket {
 }
 
 // Places one block, and returns its fills and its ending. Handling each fill takes `lag`.
-fn trade(
+fn work_block(
   lots: Count,
   seed: Int,
   block_life: Duration,
@@ -47,7 +47,7 @@ fn trade(
 }
 
 test "given time, a block fills exactly, within its limit" (lots: Count, seed: Int) {
-  (fills, ending) = trade(lots, seed, 1h)
+  (fills, ending) = work_block(lots, seed, 1h)
   expect ending is :filled
   expect fills.sum(fill => fill.lots) == lots
   expect fills.all(fill => if lots <= most_lots_at_ten {
@@ -58,7 +58,7 @@ test "given time, a block fills exactly, within its limit" (lots: Count, seed: I
 }
 
 test "a block that runs out of time expires with only some pieces" {
-  (fills, ending) = trade(40, 1, 5s)
+  (fills, ending) = work_block(40, 1, 5s)
   expect ending is :expired
   expect fills.sum(fill => fill.lots) < 40
   expect fills.any(fill => fill.price != fills[0].price)
@@ -66,7 +66,7 @@ test "a block that runs out of time expires with only some pieces" {
 
 test "a block expires on time, though its dealer was kept waiting" {
   // By the third piece, it has waited for room to report for much longer than the block's life.
-  (fills, ending) = trade(40, 1, 1m, lag: 1h)
+  (fills, ending) = work_block(40, 1, 1m, lag: 1h)
   expect ending is :expired and fills.size == 3
 }
 
@@ -82,7 +82,7 @@ test "a block lasts for its life by the clock, and at most one try more" (
   (life, pace) = (Duration.from_ms(life_ms), Duration.from_ms(pace_ms))
   lag = Duration.from_ms(lag_ms)
   started = Clock.monotonic()
-  (_, ending) = trade(lots, seed, life, pace: pace, lag: lag)
+  (_, ending) = work_block(lots, seed, life, pace: pace, lag: lag)
   heard_after = Clock.monotonic() - started
 
   // The reader starts 100ms late, and may be three fills behind when the block closes.
@@ -93,7 +93,7 @@ test "a block lasts for its life by the clock, and at most one try more" (
 test "a piece sometimes fills after a cancellation" {
   var late_fill_counts = Set<Int>()
   for seed in 0..20 {
-    (fills, ending) = trade(40, seed, 1h, cancels: true)
+    (fills, ending) = work_block(40, seed, 1h, cancels: true)
     expect ending is :canceled
     late_fill_counts.add(fills.size)
   }

@@ -6,10 +6,10 @@
 // batch.
 part proofs/desk
 
-import ./batch { Batch, History, Percent }
+import ./batch { Band, Batch, History }
 import ./block {
   Allocation, Block, BlockId, Ending, Fill, Ticket, can_form_block, has_dearest_of,
-  is_charged_as_allocated, is_divided_fairly, may_be_charged, totals_are_the_same,
+  has_paid_as_allocated, is_divided_fairly, may_be_charged, totals_are_the_same,
   would_go_out_higher,
 }
 import ./orders {
@@ -19,7 +19,7 @@ import ./orders {
 }
 import ./pricing { Pricing, is_priced, is_total_of }
 
-pub data Policy { gather_time: Duration, band: Percent, max_blocks: Count }
+pub data Policy { gather_time: Duration, band: Band, max_blocks: Count }
 
 pub table Refusal | message: Str {
   duplicate_id    | "an earlier order has that id"
@@ -377,7 +377,7 @@ pub fn Desk.record_fill(edit self, id: BlockId, fill: Fill) -> List<Allocation> 
     any place, block in old @blocks {
       block.ticket.id == id
         and @broker_shares == old @broker_shares + fill.lots * block.ticket.stock.lot_size
-        and is_charged_as_allocated(block.members, @blocks[place].members, fill.price, result)
+        and has_paid_as_allocated(block.members, @blocks[place].members, fill.price, result)
         and is_divided_fairly(block.members, @blocks[place].members, block.completed_lots)
         and @blocks[place].ticket == block.ticket
         and @blocks[place].completed_lots == block.completed_lots

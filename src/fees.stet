@@ -2,12 +2,15 @@
 import ./orders { Sgd }
 
 pub type TenThousandths = Decimal(4)
-pub type Percent = TenThousandths where 0 <= it <= 100
+
+// The commission, in percent of what a trade spends.
+pub type Rate = TenThousandths where 0 <= it <= 100
+
 pub type Amount = Sgd where it >= 0
 
-pub data Schedule { percent: Percent = 0, minimum: Amount = 0 }
+pub data Schedule { percent: Rate = 0, minimum: Amount = 0 }
 
-// 100%, in a Percent's units.
+// 100%, in a Rate's units.
 const whole = 1_000_000
 
 // The percentage to the nearest cent, raised to the minimum and then cut to the cents spent.

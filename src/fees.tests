@@ -1,5 +1,5 @@
 // What a trade is charged for each of its blocks, if they spend these amounts.
-fn charges(percent: Percent, minimum: Amount, blocks: [Amount]) -> List<Amount> {
+fn charges(percent: Rate, minimum: Amount, blocks: [Amount]) -> List<Amount> {
   var trade = Trade.new(Schedule { percent, minimum })
   blocks.map(spent => {
     trade.spend(spent)

@@ -13,7 +13,7 @@ import queue
 import sockets
 import system
 import tasks
-import ./batch { Percent }
+import ./batch { Band }
 import ./broker { Pace }
 import ./desk { Policy }
 import ./fees { Schedule, TenThousandths }
@@ -32,7 +32,7 @@ import ./worker
 data Options {
   file: cli.FileOrDash?,
   gather: Span = 200ms,         // how long a block's first order waits for others
-  band: Percent = 0.5,          // how far above a block's lowest limit the others may be
+  band: Band = 0.5,             // how far above a block's lowest limit the others may be
   lot: Count = 100,             // the shares in a trading lot
   slots: Slots = 3,             // how many blocks the broker handles at once
   pace: Pace = 100ms,           // the broker's average time between tries at a block
@@ -57,7 +57,7 @@ type Span = Duration where it >= 0s, "can't be negative"
 type Slots = Int where 1 <= it <= 1000  // SPEC.md says "only a few", and each one is a task.
 
 // These have readers of their own, as cli would accept a Decimal with an exponent.
-data Fee { percent: fees.Percent = 0 }
+data Fee { percent: fees.Rate = 0 }
 data MinFee { dollars: fees.Amount = 0 }
 
 Fee is Shown, FromText {
@@ -66,7 +66,7 @@ Fee is Shown, FromText {
   fn text(self) -> Text { "{@percent}" }
 
   fn read(text: Str) -> Fee? {
-    Fee { percent: try fees.Percent.of(try parse_decimal<TenThousandths>(text)) }
+    Fee { percent: try fees.Rate.of(try parse_decimal<TenThousandths>(text)) }
   }
 }
 

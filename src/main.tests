@@ -435,7 +435,7 @@ fn run_and_audit(session: Session) {
 
 data Choices {
   lot: Lot,
-  band: Band,
+  band: BandHundredths,
   extra_slots: Digit,
   gather: u8,
   life: Life,
@@ -444,7 +444,7 @@ data Choices {
 }
 
 type Lot = Int where 1 <= it <= 1000
-type Band = Int where 0 <= it <= 100  // Limits are at most 0.9% apart.
+type BandHundredths = Int where 0 <= it <= 100  // Limits are at most 0.9% apart.
 type Life = Int where 0 <= it <= 2000
 type FeeRate = Int where 0 <= it <= 1_000_000
 type MinFeeCents = Int where 0 <= it <= 10_000_000  // That's more than many blocks spend.

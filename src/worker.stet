@@ -46,7 +46,7 @@ pub fn run(
   with Broker = take book, Journal = journal.Backlog.new() {
     (_, loss) = tasks.all(
       () => {
-        worker.trade(input, settings, stops)
+        worker.run_tasks(input, settings, stops)
         Journal.close()
       },
       () => journal.print(() => stopping.request(stops, :lost_output)),
@@ -59,7 +59,7 @@ pub fn run(
   worker
 }
 
-fn Worker.trade(
+fn Worker.run_tasks(
   edit self,
   input: Path?,
   settings: Settings,
