@@ -1,6 +1,6 @@
 // Orders that are being gathered for one block, and the rule for which may join them.
 import ./block { BlockId }
-import ./orders { Order, Price, Purchase, Stock }
+import ./orders { Holding, Order, Price, Stock }
 
 pub type Hundredths = Decimal(2)
 
@@ -21,7 +21,7 @@ pub data Batch {
   stock: Stock,
   // When its gathering time is over, counted from the start of the run.
   due: Duration,
-  members: List<Purchase>,
+  members: List<Holding>,
   // Only remainders have one.
   history: History? = none,
 }

@@ -2,7 +2,7 @@
 part proofs/block
 
 import ./orders {
-  Count, Order, Price, Purchase, Sgd, Stock, cents_in, completed_in, copies_in, count_with_id,
+  Count, Holding, Order, Price, Sgd, Stock, cents_in, completed_in, copies_in, count_with_id,
   fees_in, is_same_but_for_limit, is_within, lots_in, shares_in, shares_of, worth_at, worth_in,
 }
 import ./pricing { Pricing, is_priced, is_total_of }
@@ -28,7 +28,7 @@ pub type BadFill = over_limit | too_many_lots
 
 pub type Block {
   pub readonly ticket: Ticket,
-  pub readonly members: List<Purchase>,
+  pub readonly members: List<Holding>,
   // The lots of the trade's orders that ended with all their shares before this block was sent.
   pub readonly completed_lots: Int,
   // It has one part for each member, in the same order, and then one for any completed lots.
@@ -49,7 +49,7 @@ pub type Block {
   // A block that's sent for the first time keeps the split's one-lot bound.
   claim if @ticket.first_id == @ticket.id { @split.carried == 0 }
 
-spec fn are_parts_for(parts: [Part], members: [Purchase], completed_lots: Int) -> Bool {
+spec fn are_parts_for(parts: [Part], members: [Holding], completed_lots: Int) -> Bool {
   parts.size == members.size + Int(completed_lots > 0)
     and (every part in parts[members.size..] {
       part.wanted == completed_lots and part.given == completed_lots
@@ -59,7 +59,7 @@ spec fn are_parts_for(parts: [Part], members: [Purchase], completed_lots: Int) -
     }
 }
 
-pub spec fn can_form_block(stock: Stock, members: [Purchase]) -> Bool {
+pub spec fn can_form_block(stock: Stock, members: [Holding]) -> Bool {
   members.size > 0 and every member in members {
     member.order.stock == stock
       and member.filled_lots < member.order.lots
@@ -70,8 +70,8 @@ pub spec fn can_form_block(stock: Stock, members: [Purchase]) -> Bool {
 // Each allocation names its order and the shares that it gained, and the order pays the piece's
 // price for just those shares.
 pub spec fn has_paid_as_allocated(
-  before: [Purchase],
-  after: [Purchase],
+  before: [Holding],
+  after: [Holding],
   price: Price,
   allocations: [Allocation],
 ) -> Bool {
@@ -90,7 +90,7 @@ pub spec fn has_paid_as_allocated(
 // A member's exact share is its part of all that the members and the trade's completed orders
 // ordered, times all that they've bought, in any block. It gets no lot once it has that, and isn't
 // lifted above it while another is a whole lot short.
-pub spec fn is_divided_fairly(before: [Purchase], after: [Purchase], completed_lots: Int) -> Bool {
+pub spec fn is_divided_fairly(before: [Holding], after: [Holding], completed_lots: Int) -> Bool {
   ordered = lots_in(after) + completed_lots
   bought = after.sum(member => member.filled_lots) + completed_lots
   is_anyone_a_lot_short = any member in after {
@@ -111,7 +111,7 @@ pub fn Block.new(
   id: BlockId,
   first_id: BlockId,
   take stock: Stock,
-  take members: List<Purchase>,
+  take members: List<Holding>,
   completed_lots: Int = 0,
 ) -> Block {
   proved require can_form_block(stock, members) and worth_in(members) <= Int.max_value()
@@ -167,7 +167,7 @@ pub fn Block.set_limit(edit self, place: Int, limit: Price) {
 }
 
 // Some of them still need shares, and none of those is held to that limit.
-pub spec fn would_go_out_higher(members: [Purchase], limit: Price) -> Bool {
+pub spec fn would_go_out_higher(members: [Holding], limit: Price) -> Bool {
   (any member in members { member.filled_lots < member.order.lots }) and every member in members {
     member.filled_lots == member.order.lots or member.order.limit > limit
   }
@@ -236,7 +236,7 @@ pub fn Block.allocate(edit self, fill: Fill) -> List<Allocation> {
 }
 
 fn add_gains(
-  edit members: List<Purchase>,
+  edit members: List<Holding>,
   gains: [Int],
   price: Price,
   lot_size: Count,
@@ -268,7 +268,7 @@ fn add_gains(
   allocations
 }
 
-spec fn has_gained(before: Purchase, after: Purchase, lots: Int) -> Bool {
+spec fn has_gained(before: Holding, after: Holding, lots: Int) -> Bool {
   after.order == before.order and after.filled_lots == before.filled_lots + lots
 }
 
@@ -289,7 +289,7 @@ pub fn Block.allows_charge(self, amount: Sgd) -> Bool {
 
 // Divides the members' costs again by the shares that each holds, and then their fees with the
 // broker's new charge. Returns the members, and what was divided.
-pub fn Block.close(take self, new_charge: Sgd) -> (List<Purchase>, Pricing) {
+pub fn Block.close(take self, new_charge: Sgd) -> (List<Holding>, Pricing) {
   proved require worth_in(@members) <= Int.max_value() and may_be_charged(self, new_charge)
   claim is_total_of(result.1, old @members, new_charge) and is_total_of(result.1, result.0, 0)
   claim every member in result.0 { is_priced(member, result.1) }
@@ -341,10 +341,10 @@ pub fn Block.close(take self, new_charge: Sgd) -> (List<Purchase>, Pricing) {
 }
 
 // If it has shares, it counts every piece that any of the members did.
-pub spec fn has_dearest_of(purchase: Purchase, members: [Purchase]) -> Bool {
-  purchase.filled_lots == 0 or every member in members { member.dearest <= purchase.dearest }
+pub spec fn has_dearest_of(holding: Holding, members: [Holding]) -> Bool {
+  holding.filled_lots == 0 or every member in members { member.dearest <= holding.dearest }
 }
 
-pub spec fn have_same_shares(before: [Purchase], after: [Purchase]) -> Bool {
+pub spec fn have_same_shares(before: [Holding], after: [Holding]) -> Bool {
   after.size == before.size and every at, member in after { has_gained(before[at], member, 0) }
 }

@@ -13,7 +13,7 @@ import ./block {
   would_go_out_higher,
 }
 import ./orders {
-  Count, Finished, Order, Outcome, Price, Purchase, Sgd, cents_in, completed_in, copies_in,
+  Count, Finished, Holding, Order, Outcome, Price, Sgd, cents_in, completed_in, copies_in,
   count_with_id, fees_in, is_same_but_for_limit, is_within, lots_in, shares_in, shares_of, worth_at,
   worth_in, worth_of,
 }
@@ -68,22 +68,22 @@ pub type Desk {
   claim @broker_shares
     == @batches.sum(batch => shares_in(batch.members))
       + @blocks.sum(block => shares_in(block.members))
-      + @finished.sum(done => shares_of(done.purchase))
+      + @finished.sum(done => shares_of(done.holding))
   claim @broker_cost.units
     == @batches.sum(batch => cents_in(batch.members))
       + @blocks.sum(block => cents_in(block.members))
-      + @finished.sum(done => done.purchase.cost.units)
+      + @finished.sum(done => done.holding.cost.units)
   // Their fees add up to exactly what it charged.
   claim @broker_fees.units
     == @batches.sum(batch => fees_in(batch.members))
       + @blocks.sum(block => fees_in(block.members))
-      + @finished.sum(done => done.purchase.fee.units)
+      + @finished.sum(done => done.holding.fee.units)
   claim every method except [close_block] { @broker_fees == old @broker_fees }
   // As this fits in an Int, so does every total of cents, shares or lots.
   claim @committed_cents
     == @batches.sum(batch => worth_in(batch.members))
       + @blocks.sum(block => worth_in(block.members))
-      + @finished.sum(done => worth_of(done.purchase.order))
+      + @finished.sum(done => worth_of(done.holding.order))
   // The broker never has more blocks than it can handle.
   claim @blocks.size <= @policy.max_blocks
   claim every batch in @batches { can_form_block(batch.stock, batch.members) }
@@ -168,7 +168,7 @@ pub type Desk {
     set_sent_limit,
     set_waiting_limit,
   ] {
-    every one: Purchase { @exact_copies(one) == (old self).exact_copies(one) }
+    every one: Holding { @exact_copies(one) == (old self).exact_copies(one) }
   }
 
 // How many times the desk holds this order. Only submitting it changes that, so none is ever lost
@@ -176,19 +176,19 @@ pub type Desk {
 spec fn Desk.copies(self, order: Order) -> Int {
   @batches.sum(batch => copies_in(batch.members, order))
     + @blocks.sum(block => copies_in(block.members, order))
-    + @finished.count(done => done.purchase.order == order)
+    + @finished.count(done => done.holding.order == order)
 }
 
 // The same, for an order with just these shares, this cost and this fee.
-spec fn Desk.exact_copies(self, purchase: Purchase) -> Int {
-  @batches.sum(batch => batch.members.count(member => member == purchase))
-    + @blocks.sum(block => block.members.count(member => member == purchase))
-    + @finished.count(done => done.purchase == purchase)
+spec fn Desk.exact_copies(self, holding: Holding) -> Int {
+  @batches.sum(batch => batch.members.count(member => member == holding))
+    + @blocks.sum(block => block.members.count(member => member == holding))
+    + @finished.count(done => done.holding == holding)
 }
 
 // It holds just what it did before, except that this order has that limit.
-spec fn Desk.has_changed_limit(self, before: Desk, was: Purchase, limit: Price) -> Bool {
-  every one: Purchase {
+spec fn Desk.has_changed_limit(self, before: Desk, was: Holding, limit: Price) -> Bool {
+  every one: Holding {
     is_new = one.order.limit == limit and is_same_but_for_limit(one, was)
     @exact_copies(one) == before.exact_copies(one) - Int(one == was) + Int(is_new)
   }
@@ -207,7 +207,7 @@ spec fn Desk.sent_count(self, id: Str) -> Int {
 }
 
 spec fn Desk.finished_count(self, id: Str) -> Int {
-  @finished.count(done => done.purchase.order.id == id)
+  @finished.count(done => done.holding.order.id == id)
 }
 
 // It's 1 if the order is still open, and was first sent in that block.
@@ -224,7 +224,7 @@ spec fn Desk.first_sent_count(self, first_id: BlockId, id: Str) -> Int {
     })
 }
 
-spec fn are_listed(members: [Purchase], listings: Map<Text, Listing>) -> Bool {
+spec fn are_listed(members: [Holding], listings: Map<Text, Listing>) -> Bool {
   every member in members {
     listings.get(member.order.id)?.symbol == member.order.stock.symbol
   }
@@ -234,7 +234,7 @@ pub fn Desk.new(policy: Policy) -> Desk { Desk { policy } }
 
 pub fn Desk.is_idle(self) -> Bool { @batches.is_empty() and @blocks.is_empty() }
 
-fn ids_of(members: [Purchase]) -> List<Text> { members.map(member => member.order.id) }
+fn ids_of(members: [Holding]) -> List<Text> { members.map(member => member.order.id) }
 
 pub fn Desk.submit(edit self, take order: Order, now: Duration) {
   // Any order with a new id is accepted, if the run's orders can still be counted.
@@ -250,7 +250,7 @@ pub fn Desk.submit(edit self, take order: Order, now: Duration) {
   }
 
   // It starts with nothing bought, and changes nobody else's shares, cost or fee.
-  claim every one: Purchase {
+  claim every one: Holding {
     is_new = succeeds
       and one.order == old order
       and one.filled_lots == 0
@@ -263,21 +263,16 @@ pub fn Desk.submit(edit self, take order: Order, now: Duration) {
   if @listings.has(order.id) { fail Refusal.duplicate_id }
   @committed_cents = plus_worst_cost(@committed_cents, order) else fail Refusal.too_large
   @listings[order.id] = Listing { symbol: order.stock.symbol, portfolio: order.portfolio }
-  gather(edit @batches, Purchase.new(order), @policy, now)
+  gather(edit @batches, Holding.new(order), @policy, now)
 }
 
 // Adds the order to the oldest batch that suits it, or starts a new one.
-inline fn gather(
-  edit batches: List<Batch>,
-  take purchase: Purchase,
-  policy: Policy,
-  now: Duration,
-) {
-  if batches.find_where(batch => batch.is_compatible(purchase.order, policy.band)) is some(at) {
-    batches[at].members.push(purchase)
+inline fn gather(edit batches: List<Batch>, take holding: Holding, policy: Policy, now: Duration) {
+  if batches.find_where(batch => batch.is_compatible(holding.order, policy.band)) is some(at) {
+    batches[at].members.push(holding)
   } else {
     due = now + policy.gather_time
-    batches.push(Batch { stock: purchase.order.stock, due, members: [purchase] })
+    batches.push(Batch { stock: holding.order.stock, due, members: [holding] })
   }
 }
 
@@ -432,7 +427,7 @@ pub fn Desk.cancel(edit self, order_id: Str, portfolio: Str? = none) -> Cancella
   claim if succeeds and (old self).waiting_count(order_id) > 0 {
     result is :withdrawn
       and @finished.last() is some(done)
-      and done.purchase.order.id == order_id
+      and done.holding.order.id == order_id
       and done.outcome is :canceled
   }
 
@@ -448,7 +443,7 @@ pub fn Desk.cancel(edit self, order_id: Str, portfolio: Str? = none) -> Cancella
   }
 
   // It touches nobody else's order.
-  claim every done in @finished[(old @finished).size..] { done.purchase.order.id == order_id }
+  claim every done in @finished[(old @finished).size..] { done.holding.order.id == order_id }
   claim every id in @canceling { id == order_id or (old @canceling).has(id) }
   claim every one: Order { @copies(one) == (old self).copies(one) }
 
@@ -463,7 +458,7 @@ pub fn Desk.cancel(edit self, order_id: Str, portfolio: Str? = none) -> Cancella
   }
 
   (at, place) = @find_waiting(order_id) else return :too_late
-  @finished.push(Finished { purchase: @batches[at].members.remove(place), outcome: :canceled })
+  @finished.push(Finished { holding: @batches[at].members.remove(place), outcome: :canceled })
   if @batches[at].members.is_empty() { _ = @batches.remove(at) }
   :withdrawn
 }
@@ -506,28 +501,28 @@ fn withdraw_all(batches: [Batch]) -> List<Finished> {
   for at, batch in batches {
     invariant have_same_orders(ended, batches[..at])
 
-    ended.append(batch.members.map(purchase => Finished { purchase, outcome: :canceled }))
+    ended.append(batch.members.map(holding => Finished { holding, outcome: :canceled }))
   }
 
   ended
 }
 
 spec fn have_same_orders(ended: [Finished], batches: [Batch]) -> Bool {
-  ended.sum(done => shares_of(done.purchase)) == batches.sum(batch => shares_in(batch.members))
-    and ended.sum(done => done.purchase.cost.units) == batches.sum(batch => cents_in(batch.members))
-    and ended.sum(done => done.purchase.fee.units) == batches.sum(batch => fees_in(batch.members))
-    and ended.sum(done => worth_of(done.purchase.order))
+  ended.sum(done => shares_of(done.holding)) == batches.sum(batch => shares_in(batch.members))
+    and ended.sum(done => done.holding.cost.units) == batches.sum(batch => cents_in(batch.members))
+    and ended.sum(done => done.holding.fee.units) == batches.sum(batch => fees_in(batch.members))
+    and ended.sum(done => worth_of(done.holding.order))
       == batches.sum(batch => worth_in(batch.members))
     and (every order: Order {
-      ended.count(done => done.purchase.order == order)
+      ended.count(done => done.holding.order == order)
         == batches.sum(batch => copies_in(batch.members, order))
     })
     and (every id: Text {
-      ended.count(done => done.purchase.order.id == id)
+      ended.count(done => done.holding.order.id == id)
         == batches.sum(batch => count_with_id(batch.members, id))
     })
-    and every one: Purchase {
-      ended.count(done => done.purchase == one)
+    and every one: Holding {
+      ended.count(done => done.holding == one)
         == batches.sum(batch => batch.members.count(member => member == one))
     }
 }
@@ -656,8 +651,8 @@ fn Desk.gather_again(edit self, at: Int, place: Int, now: Duration) {
   proved require 0 <= at < @batches.size and 0 <= place < @batches[at].members.size
   proved require @batches[at].history is none and @batches[at].members.size > 1
 
-  purchase = @batches[at].members.remove(place)
-  gather(edit @batches, purchase, @policy, now)
+  holding = @batches[at].members.remove(place)
+  gather(edit @batches, holding, @policy, now)
 }
 
 // What the run's orders would be worth if this one had that limit.
@@ -721,7 +716,7 @@ fn Desk.find_waiting(self, order_id: Str) -> (Int, Int)? {
   none
 }
 
-fn find_order(members: [Purchase], order_id: Str) -> Int? {
+fn find_order(members: [Holding], order_id: Str) -> Int? {
   members.find_where(member => member.order.id == order_id)
 }
 
@@ -746,7 +741,7 @@ pub fn Desk.close_block(edit self, id: BlockId, ending: Ending, charge: Sgd) -> 
   }
 
   claim if succeeds {
-    every done in @finished[(old @finished).size..] { is_priced(done.purchase, result) }
+    every done in @finished[(old @finished).size..] { is_priced(done.holding, result) }
   }
 
   claim if succeeds and @batches != old @batches {
@@ -770,7 +765,7 @@ pub fn Desk.close_block(edit self, id: BlockId, ending: Ending, charge: Sgd) -> 
   // remembers the dearest piece in their average.
   claim every closed in old @blocks {
     if closed.ticket.id == id {
-      every done in @finished[(old @finished).size..] { came_from(done.purchase, closed) }
+      every done in @finished[(old @finished).size..] { came_from(done.holding, closed) }
     }
   }
 
@@ -795,7 +790,7 @@ pub fn Desk.close_block(edit self, id: BlockId, ending: Ending, charge: Sgd) -> 
 
   // Canceling a block ends no order but those that are filled, or whose own adviser asked.
   claim if ending is :canceled {
-    every done in @finished[(old @finished).size..] { may_end_early(done.purchase, old @canceling) }
+    every done in @finished[(old @finished).size..] { may_end_early(done.holding, old @canceling) }
   }
 
   claim every one: Order { @copies(one) == (old self).copies(one) }
@@ -818,7 +813,7 @@ pub fn Desk.close_block(edit self, id: BlockId, ending: Ending, charge: Sgd) -> 
 
   (ended, survivors) = sort_out(members, @canceling, ending)
   prove every done in ended {
-    came_from(done.purchase, block) and is_priced(done.purchase, totals)
+    came_from(done.holding, block) and is_priced(done.holding, totals)
   }
 
   prove every one in survivors { came_from(one, block) and is_priced(one, totals) }
@@ -827,7 +822,7 @@ pub fn Desk.close_block(edit self, id: BlockId, ending: Ending, charge: Sgd) -> 
   prove identical(@finished[(old @finished).size..], newly_ended)
   prove every member in block.members {
     if @canceling.has(member.order.id) or ending is not :canceled {
-      @finished.count(done => done.purchase.order.id == member.order.id) == 1
+      @finished.count(done => done.holding.order.id == member.order.id) == 1
     }
   } by {
     is_in_one_place(old self, member.order.id)
@@ -843,92 +838,91 @@ pub fn Desk.close_block(edit self, id: BlockId, ending: Ending, charge: Sgd) -> 
   totals
 }
 
-spec fn came_from(purchase: Purchase, block: Block) -> Bool {
+spec fn came_from(holding: Holding, block: Block) -> Bool {
   any member in block.members {
-    member.order == purchase.order and member.filled_lots == purchase.filled_lots
-  } and has_dearest_of(purchase, block.members)
+    member.order == holding.order and member.filled_lots == holding.filled_lots
+  } and has_dearest_of(holding, block.members)
 }
 
 // Separates a closed block's members into those that end with it and those that go on.
 fn sort_out(
-  members: [Purchase],
+  members: [Holding],
   canceling: Set<Text>,
   ending: Ending,
-) -> (List<Finished>, List<Purchase>) {
-  claim shares_in(members) == shares_in(result.1) + result.0.sum(done => shares_of(done.purchase))
-  claim cents_in(members) == cents_in(result.1) + result.0.sum(done => done.purchase.cost.units)
-  claim fees_in(members) == fees_in(result.1) + result.0.sum(done => done.purchase.fee.units)
-  claim worth_in(members)
-    == worth_in(result.1) + result.0.sum(done => worth_of(done.purchase.order))
+) -> (List<Finished>, List<Holding>) {
+  claim shares_in(members) == shares_in(result.1) + result.0.sum(done => shares_of(done.holding))
+  claim cents_in(members) == cents_in(result.1) + result.0.sum(done => done.holding.cost.units)
+  claim fees_in(members) == fees_in(result.1) + result.0.sum(done => done.holding.fee.units)
+  claim worth_in(members) == worth_in(result.1) + result.0.sum(done => worth_of(done.holding.order))
   claim lots_in(result.1) <= lots_in(members) - completed_in(members)
   claim every order: Order {
     copies_in(members, order)
-      == copies_in(result.1, order) + result.0.count(done => done.purchase.order == order)
+      == copies_in(result.1, order) + result.0.count(done => done.holding.order == order)
   }
 
   claim every id: Text {
     count_with_id(members, id)
-      == count_with_id(result.1, id) + result.0.count(done => done.purchase.order.id == id)
+      == count_with_id(result.1, id) + result.0.count(done => done.holding.order.id == id)
   }
 
   claim every one in result.1 { ending is :canceled and not canceling.has(one.order.id) }
   claim every one in result.1 { members.has(one) and one.filled_lots < one.order.lots }
-  claim every done in result.0 { members.has(done.purchase) and is_truthful(done, canceling) }
+  claim every done in result.0 { members.has(done.holding) and is_truthful(done, canceling) }
   claim if ending is :canceled {
-    every done in result.0 { may_end_early(done.purchase, canceling) }
+    every done in result.0 { may_end_early(done.holding, canceling) }
   }
 
-  var ended = List<Finished>(), survivors = List<Purchase>()
-  for at, purchase in members {
+  var ended = List<Finished>(), survivors = List<Holding>()
+  for at, holding in members {
     invariant shares_in(members[..at])
-      == shares_in(survivors) + ended.sum(done => shares_of(done.purchase))
+      == shares_in(survivors) + ended.sum(done => shares_of(done.holding))
     invariant cents_in(members[..at])
-      == cents_in(survivors) + ended.sum(done => done.purchase.cost.units)
+      == cents_in(survivors) + ended.sum(done => done.holding.cost.units)
     invariant fees_in(members[..at])
-      == fees_in(survivors) + ended.sum(done => done.purchase.fee.units)
+      == fees_in(survivors) + ended.sum(done => done.holding.fee.units)
     invariant worth_in(members[..at])
-      == worth_in(survivors) + ended.sum(done => worth_of(done.purchase.order))
+      == worth_in(survivors) + ended.sum(done => worth_of(done.holding.order))
     invariant lots_in(survivors) <= lots_in(members[..at]) - completed_in(members[..at])
     invariant every order: Order {
       copies_in(members[..at], order)
-        == copies_in(survivors, order) + ended.count(done => done.purchase.order == order)
+        == copies_in(survivors, order) + ended.count(done => done.holding.order == order)
     }
 
     invariant every id: Text {
       count_with_id(members[..at], id)
-        == count_with_id(survivors, id) + ended.count(done => done.purchase.order.id == id)
+        == count_with_id(survivors, id) + ended.count(done => done.holding.order.id == id)
     }
 
     invariant every one in survivors { ending is :canceled and not canceling.has(one.order.id) }
-    invariant every done in ended { members.has(done.purchase) and is_truthful(done, canceling) }
+    invariant every done in ended { members.has(done.holding) and is_truthful(done, canceling) }
     invariant every one in survivors { members.has(one) and one.filled_lots < one.order.lots }
     invariant if ending is :canceled {
-      every done in ended { may_end_early(done.purchase, canceling) }
+      every done in ended { may_end_early(done.holding, canceling) }
     }
 
-    if outcome_of(purchase, canceling.has(purchase.order.id), ending) is some(outcome) {
-      ended.push(Finished { purchase, outcome })
+    if outcome_of(holding, canceling.has(holding.order.id), ending) is some(outcome) {
+      ended.push(Finished { holding, outcome })
     } else {
-      survivors.push(purchase)
+      survivors.push(holding)
     }
   }
 
   (ended, survivors)
 }
 
-spec fn may_end_early(purchase: Purchase, canceling: Set<Text>) -> Bool {
-  purchase.filled_lots == purchase.order.lots or canceling.has(purchase.order.id)
+spec fn may_end_early(holding: Holding, canceling: Set<Text>) -> Bool {
+  holding.filled_lots == holding.order.lots or canceling.has(holding.order.id)
 }
 
 spec fn is_truthful(done: Finished, canceling: Set<Text>) -> Bool {
-  is_filled = done.purchase.filled_lots == done.purchase.order.lots
+  is_filled = done.holding.filled_lots == done.holding.order.lots
   (done.outcome is :filled) == is_filled
-    and (done.outcome is :canceled) == (not is_filled and canceling.has(done.purchase.order.id))
+    and (done.outcome is :canceled) == (not is_filled and canceling.has(done.holding.order.id))
 }
 
 // It's none if the order goes on, because its block was canceled for somebody else.
-fn outcome_of(purchase: Purchase, is_canceling: Bool, ending: Ending) -> Outcome? {
-  if purchase.unfilled_lots() == 0 { return :filled }
+fn outcome_of(holding: Holding, is_canceling: Bool, ending: Ending) -> Outcome? {
+  if holding.unfilled_lots() == 0 { return :filled }
   if is_canceling { return :canceled }
   if ending is :canceled { none } else { :expired }
 }

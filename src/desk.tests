@@ -17,8 +17,8 @@ fn Desk.send_all(edit self, now: Duration) -> List<Text> {
 // Each finished order's id, outcome, filled lots and cost.
 fn Desk.results(self) -> List<Text> {
   @finished.map(done => {
-    purchase = done.purchase
-    "{purchase.order.id} {done.outcome.name} {purchase.filled_lots} {purchase.cost}"
+    holding = done.holding
+    "{holding.order.id} {done.outcome.name} {holding.filled_lots} {holding.cost}"
   })
 }
 
@@ -155,7 +155,7 @@ test "an order that's canceled before it's sent again ends with what it carried"
   _ = desk.record_fill(2, Fill { lots: 1, price: 10 })
   _ = desk.close_block(2, :filled, charge: 1)
   expect desk.results() == ["c canceled 1 990.33", "a canceled 1 990.34", "b filled 2 1990.33"]
-  expect desk.finished.map(done => done.purchase.fee) == [8.33, 8.34, 9.33]
+  expect desk.finished.map(done => done.holding.fee) == [8.33, 8.34, 9.33]
   expect desk.broker_fees == 26
 }
 

@@ -29,7 +29,8 @@ pub spec fn worth_at(order: Order, limit: Price) -> Int {
   limit.units * (order.lots * order.stock.lot_size)
 }
 
-pub type Purchase {
+// An order, with the shares that it holds so far and what it pays for them.
+pub type Holding {
   pub readonly order: Order,
   pub readonly filled_lots: Int = 0,
   pub readonly cost: Sgd = 0,
@@ -52,18 +53,18 @@ pub type Purchase {
 
 pub spec fn ordered_shares(order: Order) -> Int { order.lots * order.stock.lot_size }
 
-pub spec fn shares_of(purchase: Purchase) -> Int {
-  purchase.filled_lots * purchase.order.stock.lot_size
+pub spec fn shares_of(holding: Holding) -> Int {
+  holding.filled_lots * holding.order.stock.lot_size
 }
 
 // No piece in its cost was above this price, and neither its cost nor its fee is more than its
 // shares at that.
-pub spec fn is_within(purchase: Purchase, price: Price) -> Bool {
-  most = price.units * shares_of(purchase)
-  purchase.dearest <= price and purchase.cost.units <= most and purchase.fee.units <= most
+pub spec fn is_within(holding: Holding, price: Price) -> Bool {
+  most = price.units * shares_of(holding)
+  holding.dearest <= price and holding.cost.units <= most and holding.fee.units <= most
 }
 
-pub spec fn is_same_but_for_limit(a: Purchase, b: Purchase) -> Bool {
+pub spec fn is_same_but_for_limit(a: Holding, b: Holding) -> Bool {
   a.order == Order { ..b.order, limit: a.order.limit }
     and a.filled_lots == b.filled_lots
     and a.cost == b.cost
@@ -71,56 +72,52 @@ pub spec fn is_same_but_for_limit(a: Purchase, b: Purchase) -> Bool {
     and a.dearest == b.dearest
 }
 
-pub spec fn lots_in(purchases: [Purchase]) -> Int { purchases.sum(purchase => purchase.order.lots) }
+pub spec fn lots_in(holdings: [Holding]) -> Int { holdings.sum(holding => holding.order.lots) }
 
 // The lots of those that have all their shares.
-pub spec fn completed_in(purchases: [Purchase]) -> Int {
-  purchases.sum(purchase => if purchase.filled_lots == purchase.order.lots {
-    purchase.order.lots
+pub spec fn completed_in(holdings: [Holding]) -> Int {
+  holdings.sum(holding => if holding.filled_lots == holding.order.lots {
+    holding.order.lots
   } else {
     0
   })
 }
 
-pub spec fn shares_in(purchases: [Purchase]) -> Int {
-  purchases.sum(purchase => shares_of(purchase))
+pub spec fn shares_in(holdings: [Holding]) -> Int { holdings.sum(holding => shares_of(holding)) }
+
+pub spec fn cents_in(holdings: [Holding]) -> Int { holdings.sum(holding => holding.cost.units) }
+
+pub spec fn fees_in(holdings: [Holding]) -> Int { holdings.sum(holding => holding.fee.units) }
+
+pub spec fn worth_in(holdings: [Holding]) -> Int {
+  holdings.sum(holding => worth_of(holding.order))
 }
 
-pub spec fn cents_in(purchases: [Purchase]) -> Int {
-  purchases.sum(purchase => purchase.cost.units)
+pub spec fn copies_in(holdings: [Holding], order: Order) -> Int {
+  holdings.count(holding => holding.order == order)
 }
 
-pub spec fn fees_in(purchases: [Purchase]) -> Int { purchases.sum(purchase => purchase.fee.units) }
-
-pub spec fn worth_in(purchases: [Purchase]) -> Int {
-  purchases.sum(purchase => worth_of(purchase.order))
-}
-
-pub spec fn copies_in(purchases: [Purchase], order: Order) -> Int {
-  purchases.count(purchase => purchase.order == order)
-}
-
-pub spec fn count_with_id(purchases: [Purchase], id: Str) -> Int {
-  purchases.count(purchase => purchase.order.id == id)
+pub spec fn count_with_id(holdings: [Holding], id: Str) -> Int {
+  holdings.count(holding => holding.order.id == id)
 }
 
 pub type Outcome = filled | expired | canceled
 
-pub data Finished { purchase: Purchase, outcome: Outcome }
+pub data Finished { holding: Holding, outcome: Outcome }
 
-pub fn Purchase.new(take order: Order) -> Purchase {
+pub fn Holding.new(take order: Order) -> Holding {
   proved require worth_of(order) <= Int.max_value()
 
-  Purchase { order }
+  Holding { order }
 }
 
-pub fn Purchase.unfilled_lots(self) -> Int { @order.lots - @filled_lots }
+pub fn Holding.unfilled_lots(self) -> Int { @order.lots - @filled_lots }
 
-pub fn Purchase.filled_shares(self) -> Int { @filled_lots * @order.stock.lot_size }
+pub fn Holding.filled_shares(self) -> Int { @filled_lots * @order.stock.lot_size }
 
-pub fn Purchase.unfilled_shares(self) -> Int { @unfilled_lots() * @order.stock.lot_size }
+pub fn Holding.unfilled_shares(self) -> Int { @unfilled_lots() * @order.stock.lot_size }
 
-pub fn Purchase.set_limit(edit self, limit: Price) {
+pub fn Holding.set_limit(edit self, limit: Price) {
   proved require is_within(self, limit) and worth_at(@order, limit) <= Int.max_value()
   claim @order.limit == limit and is_same_but_for_limit(self, old self)
 
@@ -128,7 +125,7 @@ pub fn Purchase.set_limit(edit self, limit: Price) {
 }
 
 // Each piece is checked here by itself, so a cheap one can't hide one that's over the limit.
-pub fn Purchase.add(edit self, lots: Int, price: Price) {
+pub fn Holding.add(edit self, lots: Int, price: Price) {
   proved require price <= @order.limit
   proved require 0 <= lots <= @order.lots - @filled_lots
   claim @order == old @order and @filled_lots == old @filled_lots + lots and @fee == old @fee
@@ -141,7 +138,7 @@ pub fn Purchase.add(edit self, lots: Int, price: Price) {
 }
 
 // `dearest` is the highest price in the average that the cost comes from.
-pub fn Purchase.reprice(edit self, cost: Sgd, fee: Sgd, dearest: Sgd) {
+pub fn Holding.reprice(edit self, cost: Sgd, fee: Sgd, dearest: Sgd) {
   proved require 0 <= cost.units <= @order.limit.units * shares_of(self)
   proved require 0 <= fee.units <= @order.limit.units * shares_of(self)
   proved require 0 <= dearest <= @order.limit

@@ -1,21 +1,21 @@
 // Gives a closing block's orders one price, by dividing their costs and fees among them again.
-import ./orders { Purchase, Sgd, cents_in, fees_in, shares_in, shares_of, worth_in }
+import ./orders { Holding, Sgd, cents_in, fees_in, shares_in, shares_of, worth_in }
 
 // What was divided: all that a block's orders held as it closed, counting earlier blocks, with the
 // broker's new charge added to their fees.
 pub data Pricing { shares: Int, cost: Sgd, fee: Sgd }
 
-pub spec fn is_total_of(pricing: Pricing, members: [Purchase], charge: Sgd) -> Bool {
+pub spec fn is_total_of(pricing: Pricing, members: [Holding], charge: Sgd) -> Bool {
   pricing.shares == shares_in(members)
     and pricing.cost.units == cents_in(members)
     and pricing.fee.units == fees_in(members) + charge.units
 }
 
 // The order's cost and its fee are its parts of what was divided.
-pub spec fn is_priced(purchase: Purchase, pricing: Pricing) -> Bool {
+pub spec fn is_priced(holding: Holding, pricing: Pricing) -> Bool {
   opaque
-  is_part(purchase.cost.units, pricing.cost.units, shares_of(purchase), pricing.shares)
-    and is_part(purchase.fee.units, pricing.fee.units, shares_of(purchase), pricing.shares)
+  is_part(holding.cost.units, pricing.cost.units, shares_of(holding), pricing.shares)
+    and is_part(holding.fee.units, pricing.fee.units, shares_of(holding), pricing.shares)
 }
 
 // It's less than a cent from amount * shares / all_shares, and nothing if there are no shares.
@@ -27,7 +27,7 @@ pub spec fn is_part(part: Int, amount: Int, shares: Int, all_shares: Int) -> Boo
   }
 }
 
-pub fn Pricing.new(members: [Purchase], charge: Sgd) -> Pricing {
+pub fn Pricing.new(members: [Holding], charge: Sgd) -> Pricing {
   proved require worth_in(members) <= Int.max_value()
   proved require charge >= 0 and fees_in(members) + charge.units <= Int.max_value()
   claim is_total_of(result, members, charge)
@@ -56,7 +56,7 @@ pub fn Pricing.average(self) -> Text {
 
 // Divides the amount by the shares that each member holds. The odd cents go to those that lose the
 // largest fractions, and in a tie to the earlier order.
-pub fn divide(amount: Sgd, members: [Purchase]) -> List<Sgd> {
+pub fn divide(amount: Sgd, members: [Holding]) -> List<Sgd> {
   proved require shares_in(members) > 0 and amount >= 0
   claim result.size == members.size and result.sum(part => part.units) == amount.units
   claim every at, part in result {

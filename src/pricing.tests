@@ -2,10 +2,10 @@ import ./audit
 import ./orders { Count, Order, Stock }
 
 // Orders that hold these shares, which they bought for a cent each.
-fn holders(shares: [Int]) -> List<Purchase> {
+fn holders(shares: [Int]) -> List<Holding> {
   stock = Stock { symbol: "D05", lot_size: 1 }
   shares.map(held => {
-    var one = Purchase.new(Order { id: "a", portfolio: "tan", stock, lots: held + 1, limit: 0.01 })
+    var one = Holding.new(Order { id: "a", portfolio: "tan", stock, lots: held + 1, limit: 0.01 })
     one.add(held, 0.01)
     one
   })

@@ -233,10 +233,10 @@ fn Worker.send_due_blocks(edit self) {
 }
 
 fn Worker.announce_finished(edit self) {
-  for Finished { purchase, outcome } in @desk.finished[@announced_count..] {
-    bought = "{purchase.filled_shares()} shares, cost {purchase.cost}, fee {purchase.fee}"
-    unfilled = purchase.unfilled_shares()
-    @log("order {purchase.order.id} {outcome.name}: {bought}, {unfilled} unfilled")
+  for Finished { holding, outcome } in @desk.finished[@announced_count..] {
+    bought = "{holding.filled_shares()} shares, cost {holding.cost}, fee {holding.fee}"
+    unfilled = holding.unfilled_shares()
+    @log("order {holding.order.id} {outcome.name}: {bought}, {unfilled} unfilled")
   }
 
   @announced_count = @desk.finished.size

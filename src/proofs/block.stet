@@ -2,7 +2,7 @@
 // why an average is within every member's limit.
 part of block
 
-proof fn needs_no_more_than_its_worth(members: [Purchase], lot_size: Count) {
+proof fn needs_no_more_than_its_worth(members: [Holding], lot_size: Count) {
   require every member in members { member.order.stock.lot_size == lot_size }
 
   spec lots = members.sum(member => member.order.lots)
@@ -16,8 +16,8 @@ proof fn needs_no_more_than_its_worth(members: [Purchase], lot_size: Count) {
 proof fn members_are_treated_as_their_parts(
   old_split: Split,
   new_split: Split,
-  before: [Purchase],
-  after: [Purchase],
+  before: [Holding],
+  after: [Holding],
   completed_lots: Int,
 ) {
   require are_parts_for(old_split.parts, before, completed_lots), completed_lots >= 0
@@ -28,13 +28,13 @@ proof fn members_are_treated_as_their_parts(
   parts_add_up(new_split.parts, after, completed_lots)
 }
 
-proof fn parts_add_up(parts: [Part], members: [Purchase], completed_lots: Int) {
+proof fn parts_add_up(parts: [Part], members: [Holding], completed_lots: Int) {
   require are_parts_for(parts, members, completed_lots), completed_lots >= 0
   claim parts.sum(part => part.wanted) == lots_in(members) + completed_lots
   claim parts.sum(part => part.given) == members.sum(member => member.filled_lots) + completed_lots
 }
 
-proof fn totals_are_within(members: [Purchase], limit: Price, lot_size: Count) {
+proof fn totals_are_within(members: [Holding], limit: Price, lot_size: Count) {
   require every member in members {
     is_within(member, limit)
       and limit <= member.order.limit
@@ -60,7 +60,7 @@ proof fn holds_no_more_than_its_worth(block: Block) {
   totals_are_within(block.members, block.ticket.limit, block.ticket.stock.lot_size)
 }
 
-proof fn piece_is_within(before: Purchase, after: Purchase, price: Price, limit: Price) {
+proof fn piece_is_within(before: Holding, after: Holding, price: Price, limit: Price) {
   spec gain = shares_of(after) - shares_of(before)
 
   require is_within(before, limit), price <= limit, gain >= 0
@@ -76,7 +76,7 @@ proof fn part_is_within(part: Int, amount: Int, shares: Int, all_shares: Int, li
   claim 0 <= part <= limit.units * shares
 }
 
-pub proof fn totals_are_the_same(before: [Purchase], after: [Purchase]) {
+pub proof fn totals_are_the_same(before: [Holding], after: [Holding]) {
   require have_same_shares(before, after)
   claim shares_in(after) == shares_in(before) and worth_in(after) == worth_in(before)
   claim lots_in(after) == lots_in(before) and completed_in(after) == completed_in(before)

@@ -36,7 +36,7 @@ proof fn is_in_one_place(desk: Desk, id: Str) {
     == if desk.listings.has(id) { 1 } else { 0 }
 }
 
-proof fn id_count_is_exact(members: [Purchase], id: Str) {
+proof fn id_count_is_exact(members: [Holding], id: Str) {
   claim every second in 0..members.size {
     every first in 0..second {
       members[first].order.id != id
@@ -114,7 +114,7 @@ pub proof fn totals_fit(desk: Desk) {
   claim desk.broker_shares >= 0 and desk.broker_cost >= 0 and desk.committed_cents >= 0
   claim every batch in desk.batches { worth_in(batch.members) <= Int.max_value() }
   claim every block in desk.blocks { worth_in(block.members) <= Int.max_value() }
-  claim desk.finished.sum(done => worth_of(done.purchase.order)) <= Int.max_value()
+  claim desk.finished.sum(done => worth_of(done.holding.order)) <= Int.max_value()
 
   batches_are_within_their_worth(desk.batches)
   blocks_are_within_their_worth(desk.blocks)
