@@ -61,8 +61,8 @@ pub type Desk {
   // Each accepted order, by its id.
   listings: Map<Text, Listing> = Map(),
   last_block_id: Size = 0,
-  // What every accepted order would cost at its limit.
-  committed_cents: Int = 0,
+  // The worth of every accepted order, finished or not.
+  total_worth: Int = 0,
 }
   // The orders' shares and cents add up to exactly what the broker filled.
   claim @broker_shares
@@ -80,7 +80,7 @@ pub type Desk {
       + @finished.sum(done => done.holding.fee.units)
   claim every method except [close_block] { @broker_fees == old @broker_fees }
   // As this fits in an Int, so does every total of cents, shares or lots.
-  claim @committed_cents
+  claim @total_worth
     == @batches.sum(batch => worth_in(batch.members))
       + @blocks.sum(block => worth_in(block.members))
       + @finished.sum(done => worth_of(done.holding.order))
@@ -195,7 +195,7 @@ spec fn Desk.has_changed_limit(self, before: Desk, was: Holding, limit: Price) -
 }
 
 spec fn Desk.can_count(self, order: Order, limit: Price) -> Bool {
-  @committed_cents - worth_of(order) + worth_at(order, limit) <= Int.max_value()
+  @total_worth - worth_of(order) + worth_at(order, limit) <= Int.max_value()
 }
 
 spec fn Desk.waiting_count(self, id: Str) -> Int {
@@ -240,7 +240,7 @@ pub fn Desk.submit(edit self, take order: Order, now: Duration) {
   // Any order with a new id is accepted, if the run's orders can still be counted.
   claim succeeds
     == (not (old @listings).has((old order).id)
-      and old @committed_cents + worth_of(old order) <= Int.max_value())
+      and old @total_worth + worth_of(old order) <= Int.max_value())
   claim if succeeds { worth_of(old order) <= Int.max_value() } else { identical(self, old self) }
 
   // A block that has been sent never takes in a new order.
@@ -261,7 +261,7 @@ pub fn Desk.submit(edit self, take order: Order, now: Duration) {
 
   proof totals_fit(self)
   if @listings.has(order.id) { fail Refusal.duplicate_id }
-  @committed_cents = plus_worst_cost(@committed_cents, order) else fail Refusal.too_large
+  @total_worth = orders.plus_worth(@total_worth, order) else fail Refusal.too_large
   @listings[order.id] = Listing { symbol: order.stock.symbol, portfolio: order.portfolio }
   gather(edit @batches, Holding.new(order), @policy, now)
 }
@@ -274,19 +274,6 @@ inline fn gather(edit batches: List<Batch>, take holding: Holding, policy: Polic
     due = now + policy.gather_time
     batches.push(Batch { stock: holding.order.stock, due, members: [holding] })
   }
-}
-
-fn plus_worst_cost(cents: Int, order: Order) -> Int? {
-  claim if cents >= 0 {
-    if result is some(sum) {
-      sum == cents + worth_of(order)
-    } else {
-      cents + worth_of(order) > Int.max_value()
-    }
-  }
-
-  shares = try order.lots.checked_mul(order.stock.lot_size)
-  cents.checked_add(try shares.checked_mul(order.limit.units))
 }
 
 // When the next block can be sent. It's none if nothing is waiting, or if the broker has no room.
@@ -618,7 +605,7 @@ fn Desk.set_sent_limit(edit self, at: Int, place: Int, limit: Price) {
   proof sent_order_is_counted(self, at, place)
   if limit < @blocks[at].ticket.limit { fail Refusal.below_block }
   order = @blocks[at].members[place].order
-  @committed_cents = recount(@committed_cents, order, limit) else fail Refusal.too_large
+  @total_worth = orders.recount_worth(@total_worth, order, limit) else fail Refusal.too_large
   @blocks[at].set_limit(place, limit)
 }
 
@@ -643,7 +630,7 @@ fn Desk.set_waiting_limit(edit self, at: Int, place: Int, limit: Price) {
   proof waiting_order_is_counted(self, at, place)
   if @batches[at].history is some(history) and limit < history.limit { fail Refusal.below_last }
   order = @batches[at].members[place].order
-  @committed_cents = recount(@committed_cents, order, limit) else fail Refusal.too_large
+  @total_worth = orders.recount_worth(@total_worth, order, limit) else fail Refusal.too_large
   @batches[at].members[place].set_limit(limit)
 }
 
@@ -653,18 +640,6 @@ fn Desk.gather_again(edit self, at: Int, place: Int, now: Duration) {
 
   holding = @batches[at].members.remove(place)
   gather(edit @batches, holding, @policy, now)
-}
-
-// What the run's orders would be worth if this one had that limit.
-fn recount(cents: Int, order: Order, limit: Price) -> Int? {
-  proved require worth_of(order) <= cents
-  claim if result is some(sum) {
-    sum == cents - worth_of(order) + worth_at(order, limit)
-  } else {
-    cents - worth_of(order) + worth_at(order, limit) > Int.max_value()
-  }
-
-  plus_worst_cost(cents - order.shares() * order.limit.units, Order { ..order, limit })
 }
 
 // The position of the order's block, and its place in that.

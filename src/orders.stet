@@ -18,7 +18,7 @@ pub fn Order.shares(self) -> Int {
   @lots * @stock.lot_size
 }
 
-// What the order would cost at its limit, in cents.
+// An order's worth is what it would cost at its limit, in cents.
 pub spec fn worth_of(order: Order) -> Int {
   claim 1 <= order.lots <= ordered_shares(order) <= result
 
@@ -27,6 +27,32 @@ pub spec fn worth_of(order: Order) -> Int {
 
 pub spec fn worth_at(order: Order, limit: Price) -> Int {
   limit.units * (order.lots * order.stock.lot_size)
+}
+
+// Adds the order's worth to a total. It's none if that couldn't be counted.
+pub fn plus_worth(total: Int, order: Order) -> Int? {
+  claim if total >= 0 {
+    if result is some(sum) {
+      sum == total + worth_of(order)
+    } else {
+      total + worth_of(order) > Int.max_value()
+    }
+  }
+
+  shares = try order.lots.checked_mul(order.stock.lot_size)
+  total.checked_add(try shares.checked_mul(order.limit.units))
+}
+
+// What a total that includes the order would be, if the order had that limit.
+pub fn recount_worth(total: Int, order: Order, limit: Price) -> Int? {
+  proved require worth_of(order) <= total
+  claim if result is some(sum) {
+    sum == total - worth_of(order) + worth_at(order, limit)
+  } else {
+    total - worth_of(order) + worth_at(order, limit) > Int.max_value()
+  }
+
+  plus_worth(total - order.shares() * order.limit.units, Order { ..order, limit })
 }
 
 // An order, with the shares that it holds so far and what it pays for them.

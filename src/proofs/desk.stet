@@ -111,7 +111,7 @@ proof fn blocks_are_within_their_worth(blocks: [Block]) {
 }
 
 pub proof fn totals_fit(desk: Desk) {
-  claim desk.broker_shares >= 0 and desk.broker_cost >= 0 and desk.committed_cents >= 0
+  claim desk.broker_shares >= 0 and desk.broker_cost >= 0 and desk.total_worth >= 0
   claim every batch in desk.batches { worth_in(batch.members) <= Int.max_value() }
   claim every block in desk.blocks { worth_in(block.members) <= Int.max_value() }
   claim desk.finished.sum(done => worth_of(done.holding.order)) <= Int.max_value()
@@ -125,7 +125,7 @@ proof fn waiting_order_is_counted(desk: Desk, at: Int, place: Int) {
   require 0 <= at < desk.batches.size, 0 <= place < desk.batches[at].members.size
 
   spec order = desk.batches[at].members[place].order
-  claim worth_of(order) <= desk.committed_cents and desk.copies(order) > 0
+  claim worth_of(order) <= desk.total_worth and desk.copies(order) > 0
   claim desk.listings.get(order.id)?.portfolio == order.portfolio
 
   batches_are_within_their_worth(desk.batches)
@@ -135,7 +135,7 @@ proof fn sent_order_is_counted(desk: Desk, at: Int, place: Int) {
   require 0 <= at < desk.blocks.size, 0 <= place < desk.blocks[at].members.size
 
   spec order = desk.blocks[at].members[place].order
-  claim worth_of(order) <= desk.committed_cents and desk.copies(order) > 0
+  claim worth_of(order) <= desk.total_worth and desk.copies(order) > 0
   claim desk.listings.get(order.id)?.portfolio == order.portfolio
 
   batches_are_within_their_worth(desk.batches)
