@@ -1,21 +1,11 @@
 // Orders that are being gathered for one block, and the rule for which may join them.
-import ./block { BlockId }
+import ./block { History }
 import ./orders { Holding, Order, Price, Stock }
 
 pub type Hundredths = Decimal(2)
 
 // How far above a block's lowest limit the others may be, in percent.
 pub type Band = Hundredths where it >= 0
-
-// What remainders bring with them from their trade's earlier blocks.
-pub data History {
-  // The block that they were first sent in.
-  first_id: BlockId,
-  // The limit of their latest block.
-  limit: Price,
-  // The lots of the trade's orders that have ended with all their shares.
-  completed_lots: Int,
-}
 
 pub data Batch {
   stock: Stock,

@@ -14,6 +14,18 @@ pub type BlockId = distinct Int
 // sent in, whose expiry it keeps. That's its own id, unless it carries remainders.
 pub data Ticket { id: BlockId, first_id: BlockId, stock: Stock, lots: Count, limit: Price }
 
+// What remainders bring with them from their trade's earlier blocks.
+pub data History {
+  // The block that they were first sent in.
+  first_id: BlockId,
+  // The limit of their latest block.
+  limit: Price,
+  // The lots of the trade's orders that have ended with all their shares.
+  completed_lots: Int,
+}
+
+pub spec fn completed_before(history: History?) -> Int { history?.completed_lots else 0 }
+
 // One piece of a block, as the broker bought it.
 pub data Fill { lots: Count, price: Price }
 
@@ -29,8 +41,8 @@ pub type BadFill = over_limit | too_many_lots
 pub type Block {
   pub readonly ticket: Ticket,
   pub readonly members: List<Holding>,
-  // The lots of the trade's orders that ended with all their shares before this block was sent.
-  pub readonly completed_lots: Int,
+  // Only remainders have one. It's as their batch had it.
+  pub readonly history: History?,
   // It has one part for each member, in the same order, and then one for any completed lots.
   pub readonly split: Split,
 }
@@ -42,10 +54,13 @@ pub type Block {
   claim every member in @members { is_within(member, @ticket.limit) }
   // Their fees are for earlier blocks, as this one is charged only when it closes.
   claim fees_in(@members)
-    <= @ticket.limit.units * ((@split.carried - @completed_lots) * @ticket.stock.lot_size)
+    <= @ticket.limit.units
+      * ((@split.carried - completed_before(@history)) * @ticket.stock.lot_size)
   // The split goes by each member's full size and all that it has bought, in any block.
-  claim are_parts_for(@split.parts, @members, @completed_lots)
-  claim @split.wanted - @split.carried == @ticket.lots and 0 <= @completed_lots <= @split.carried
+  claim are_parts_for(@split.parts, @members, completed_before(@history))
+  claim @split.wanted - @split.carried == @ticket.lots
+  claim 0 <= completed_before(@history) <= @split.carried
+  claim @ticket.first_id == (@history?.first_id else @ticket.id)
   // A block that's sent for the first time keeps the split's one-lot bound.
   claim if @ticket.first_id == @ticket.id { @split.carried == 0 }
 
@@ -109,50 +124,65 @@ pub spec fn is_divided_fairly(before: [Holding], after: [Holding], completed_lot
 // Asks for all that the members still need, at the lowest of their limits.
 pub fn Block.new(
   id: BlockId,
-  first_id: BlockId,
   take stock: Stock,
   take members: List<Holding>,
-  completed_lots: Int = 0,
+  history: History? = none,
 ) -> Block {
   proved require can_form_block(stock, members) and worth_in(members) <= Int.max_value()
-  proved require 0 <= completed_lots <= Int.max_value() - lots_in(members)
-  proved require first_id != id
-    or (completed_lots == 0 and every member in members { member.filled_lots == 0 })
+  proved require 0 <= completed_before(history) <= Int.max_value() - lots_in(members)
+  proved require history?.first_id != id
+  proved require history is not none or every member in members { member.filled_lots == 0 }
   claim result.ticket.lots * result.ticket.stock.lot_size <= worth_in(result.members)
   claim result.members == old members and result.split.given == result.split.carried
-  claim result.ticket.id == id and result.ticket.first_id == first_id
-  claim result.completed_lots == completed_lots
+  claim result.ticket.id == id and result.history == history
   claim any member in result.members { member.order.limit == result.ticket.limit }
 
   proof needs_no_more_than_its_worth(members, stock.lot_size)
   strictest = members.min_by(member => member.order.limit) else panic("a block has a member")
   limit = strictest.order.limit
   proof totals_are_within(members, limit, stock.lot_size)
-  var parts = members.map(member => Part { wanted: member.order.lots, given: member.filled_lots })
-  if completed_lots > 0 {
-    parts.push(Part { wanted: completed_lots, given: completed_lots })
-  }
-
+  parts = parts_for(members, history)
+  proof parts_add_up(parts, members, completed_before(history))
   split = Split.new(parts)
+  first_id = history?.first_id else id
   Block {
     ticket: Ticket { id, first_id, stock, lots: split.wanted - split.given, limit },
     members,
-    completed_lots,
+    history,
     split,
   }
 }
 
+// The trade's completed orders have left, but they still count toward the members' exact shares.
+// Otherwise sending remainders again would change who gets a piece's lots. So one last part stands
+// for all of them.
+fn parts_for(members: [Holding], history: History?) -> List<Part> {
+  claim are_parts_for(result, members, completed_before(history))
+
+  var parts = members.map(member => Part { wanted: member.order.lots, given: member.filled_lots })
+  if history is some(History { completed_lots, .. }) and completed_lots > 0 {
+    parts.push(Part { wanted: completed_lots, given: completed_lots })
+  }
+
+  parts
+}
+
 pub fn Block.unfilled_lots(self) -> Int { @split.wanted - @split.given }
 
-// The trade's completed lots, if the block were to close now.
-pub fn Block.completed_lots_at_close(self) -> Int {
-  claim result == @completed_lots + completed_in(@members)
-  claim 0 <= result <= @completed_lots + lots_in(@members) <= Int.max_value()
+// What its remainders would take with them, if the block were to close now.
+pub fn Block.history_at_close(self) -> History {
+  claim result.first_id == @ticket.first_id and result.limit == @ticket.limit
+  claim result.completed_lots == completed_before(@history) + completed_in(@members)
+  spec all_lots = completed_before(@history) + lots_in(@members)
+  claim 0 <= result.completed_lots <= all_lots <= Int.max_value()
 
-  proof parts_add_up(@split.parts, @members, @completed_lots)
+  proof parts_add_up(@split.parts, @members, completed_before(@history))
   proof orders.completed_are_among_them(@members)
-  @completed_lots
-    + @members.sum(member => if member.unfilled_lots() == 0 { member.order.lots } else { 0 })
+  prove 0 <= completed_in(@members) <= Int.max_value()
+  var completed_lots =
+    @members.sum(member => if member.unfilled_lots() == 0 { member.order.lots } else { 0 })
+  if @history is some(earlier) { completed_lots += earlier.completed_lots }
+  History { first_id: @ticket.first_id, limit: @ticket.limit, completed_lots }
 }
 
 // The ticket stays as it was sent, so no member's limit can go below it.
@@ -160,7 +190,7 @@ pub fn Block.set_limit(edit self, place: Int, limit: Price) {
   proved require 0 <= place < @members.size and limit >= @ticket.limit
   proved require worth_at(@members[place].order, limit) <= Int.max_value()
   claim @ticket == old @ticket and @members == (old @members).with_item_at(place, @members[place])
-  claim @members[place].order.limit == limit and @completed_lots == old @completed_lots
+  claim @members[place].order.limit == limit and @history == old @history
   claim is_same_but_for_limit(@members[place], (old @members)[place])
 
   @members[place].set_limit(limit)
@@ -188,7 +218,7 @@ pub fn Block.allocate(edit self, fill: Fill) -> List<Allocation> {
 
   // The members are those that it was sent with.
   claim @ticket == old @ticket and @members.size == (old @members).size
-  claim @completed_lots == old @completed_lots
+  claim @history == old @history
   claim every at, member in @members { member.order == (old @members)[at].order }
 
   claim every order: Order { copies_in(@members, order) == copies_in(old @members, order) }
@@ -202,7 +232,9 @@ pub fn Block.allocate(edit self, fill: Fill) -> List<Allocation> {
     has_paid_as_allocated(old @members, @members, fill.price, result)
   }
 
-  claim if succeeds { is_divided_fairly(old @members, @members, @completed_lots) }
+  claim if succeeds {
+    is_divided_fairly(old @members, @members, completed_before(@history))
+  }
 
   // Together they gain exactly the fill.
   claim if succeeds {
@@ -219,6 +251,7 @@ pub fn Block.allocate(edit self, fill: Fill) -> List<Allocation> {
   if fill.price > @ticket.limit { fail BadFill.over_limit }
   if fill.lots > @unfilled_lots() { fail BadFill.too_many_lots }
 
+  // A part after the members' stands for completed orders. It's full, so it gains nothing.
   gains = @split.divide(fill.lots)
   allocations = add_gains(edit @members, gains[..@members.size], fill.price, @ticket.stock.lot_size)
   prove every at, member in @members { is_within(member, @ticket.limit) } by {
@@ -230,7 +263,7 @@ pub fn Block.allocate(edit self, fill: Fill) -> List<Allocation> {
     @split,
     old @members,
     @members,
-    @completed_lots,
+    completed_before(@history),
   )
   allocations
 }

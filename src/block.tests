@@ -1,7 +1,7 @@
 import ./samples { order, stock }
 
 fn sample_block() -> Block {
-  Block.new(1, 1, stock(), [Holding.new(order("a", 30, 38.50)), Holding.new(order("b", 10, 38.40))])
+  Block.new(1, stock(), [Holding.new(order("a", 30, 38.50)), Holding.new(order("b", 10, 38.40))])
 }
 
 test "a block asks for everyone's lots, at the lowest limit" {
@@ -41,7 +41,7 @@ test "closing gives every share the same cost and fee, whichever piece it came f
 }
 
 test "closing puts the dearest piece into the cost of every order that has shares" {
-  var block = Block.new(1, 1, stock(), [
+  var block = Block.new(1, stock(), [
     Holding.new(order("a", 30, 38.50)),
     Holding.new(order("b", 10, 38.40)),
     Holding.new(order("c", 1, 38.40)),

@@ -6,10 +6,10 @@
 // batch.
 part proofs/desk
 
-import ./batch { Band, Batch, History }
+import ./batch { Band, Batch }
 import ./block {
-  Allocation, Block, BlockId, Ending, Fill, Ticket, can_form_block, has_dearest_of,
-  has_paid_as_allocated, is_divided_fairly, may_be_charged, totals_are_the_same,
+  Allocation, Block, BlockId, Ending, Fill, Ticket, can_form_block, completed_before,
+  has_dearest_of, has_paid_as_allocated, is_divided_fairly, may_be_charged, totals_are_the_same,
   would_go_out_higher,
 }
 import ./orders {
@@ -292,8 +292,7 @@ pub fn Desk.send_next(edit self, now: Duration) -> Sent? {
     @blocks.size == (old @blocks).size + 1
       and sent.ticket == @blocks[@blocks.size - 1].ticket
       and sent.ticket.first_id == ((old @batches)[0].history?.first_id else sent.ticket.id)
-      and @blocks[@blocks.size - 1].completed_lots
-        == ((old @batches)[0].history?.completed_lots else 0)
+      and @blocks[@blocks.size - 1].history == (old @batches)[0].history
       and (old @batches)[0].members == @blocks[@blocks.size - 1].members
       and @blocks[@blocks.size - 1].unfilled_lots() == sent.ticket.lots
   } else {
@@ -342,8 +341,7 @@ pub fn Desk.send_next(edit self, now: Duration) -> Sent? {
   batch = @batches.remove(0)
   @last_block_id += 1
   id = BlockId(@last_block_id)
-  completed_lots = batch.history?.completed_lots else 0
-  block = Block.new(id, batch.history?.first_id else id, batch.stock, batch.members, completed_lots)
+  block = Block.new(id, batch.stock, batch.members, batch.history)
   sent = Sent { ticket: block.ticket, order_ids: ids_of(block.members) }
   @blocks.push(block)
   sent
@@ -360,9 +358,13 @@ pub fn Desk.record_fill(edit self, id: BlockId, fill: Fill) -> List<Allocation> 
       block.ticket.id == id
         and @broker_shares == old @broker_shares + fill.lots * block.ticket.stock.lot_size
         and has_paid_as_allocated(block.members, @blocks[place].members, fill.price, result)
-        and is_divided_fairly(block.members, @blocks[place].members, block.completed_lots)
+        and is_divided_fairly(
+          block.members,
+          @blocks[place].members,
+          completed_before(block.history),
+        )
         and @blocks[place].ticket == block.ticket
-        and @blocks[place].completed_lots == block.completed_lots
+        and @blocks[place].history == block.history
         and @blocks[place].split.given == block.split.given + fill.lots
     }
   }
@@ -590,7 +592,7 @@ spec fn is_high_enough(limit: Price, batch: Batch) -> Bool {
 
 spec fn have_same_terms(before: [Block], after: [Block]) -> Bool {
   after.size == before.size and every at, block in after {
-    block.ticket == before[at].ticket and block.completed_lots == before[at].completed_lots
+    block.ticket == before[at].ticket and block.history == before[at].history
   }
 }
 
@@ -756,7 +758,8 @@ pub fn Desk.close_block(edit self, id: BlockId, ending: Ending, charge: Sgd) -> 
     if closed.ticket.id == id and @batches.size > (old @batches).size {
       @batches[0].history is some(history)
         and history.limit == closed.ticket.limit
-        and history.completed_lots == closed.completed_lots + completed_in(closed.members)
+        and history.completed_lots
+          == completed_before(closed.history) + completed_in(closed.members)
     }
   }
 
@@ -775,8 +778,8 @@ pub fn Desk.close_block(edit self, id: BlockId, ending: Ending, charge: Sgd) -> 
   if not @blocks[at].allows_charge(charge) { fail BadCharge {} }
 
   spec block = @blocks[at]
-  Ticket { stock, first_id, limit, .. } = copy @blocks[at].ticket
-  history = History { first_id, limit, completed_lots: @blocks[at].completed_lots_at_close() }
+  stock = copy @blocks[at].ticket.stock
+  history = @blocks[at].history_at_close()
   (members, totals) = @blocks.remove(at).close(charge)
   prove every member in members { came_from(member, block) }
   proof totals_are_the_same(block.members, members)

@@ -1,17 +1,20 @@
-// Divides a block's lots among its orders, piece by piece, in proportion to what each one wants.
+// Divides a trade's lots among its orders, piece by piece, in proportion to what each one wants.
 //
 // Rounding each piece by itself would let the same order win the odd lot every time. So this rounds
 // the running totals, by Balinski and Young's quota method, which never has to take a lot back.
 //
-// Remainders bring their totals with them. Once an order has left short, some parts may be ahead of
-// their exact shares, and then the others catch up as the pieces allow.
+// Each block has a split of its own, which starts from what its trade's earlier blocks bought. An
+// order that has left short no longer counts, so some parts may then be ahead of their exact
+// shares, and the others catch up as the pieces allow.
 part proofs/split
 
-// One order's full size and all that it has been given, in lots.
+// A full size and all that it has been given, in lots. It's one open order's, or else that of all
+// the trade's completed orders together.
 pub data Part { wanted: Int, given: Int }
 
 pub type Split {
   pub readonly parts: List<Part>,
+  // The parts' totals. They're the trade's, and so can be more than this block asks for or buys.
   pub readonly wanted: Int,
   pub readonly given: Int,
   // How much of `given` came from earlier blocks.
@@ -32,7 +35,7 @@ pub type Split {
     every later in @given..@wanted + 1 { can_cover(@parts, later, @wanted) }
   }
 
-// The fewest lots that a part may hold when `filled` of the block's `whole` are filled.
+// The fewest lots that a part may hold when `filled` of the trade's `whole` are filled.
 spec fn least_fair(part: Part, filled: Int, whole: Int) -> Int {
   if whole > 0 { max(part.given, part.wanted * filled / whole) } else { part.given }
 }
@@ -209,7 +212,7 @@ fn line_for_odd_lots(parts: [Part], filled: Int, whole: Int) -> List<Int> {
   short
 }
 
-// How many lots the block will have filled when this part's exact share reaches its next lot.
+// How many lots the trade will have filled when this part's exact share reaches its next lot.
 fn Part.next_lot_due(self, whole: Int) -> i128 {
   proved require @wanted > 0
   claim result == due(self, whole)

@@ -53,10 +53,11 @@ proof fn totals_are_within(members: [Holding], limit: Price, lot_size: Count) {
 
 proof fn holds_no_more_than_its_worth(block: Block) {
   spec shares = shares_in(block.members)
-  claim shares == (block.split.given - block.completed_lots) * block.ticket.stock.lot_size
+  claim shares
+    == (block.split.given - completed_before(block.history)) * block.ticket.stock.lot_size
   claim 0 <= cents_in(block.members) <= block.ticket.limit.units * shares <= worth_in(block.members)
 
-  parts_add_up(block.split.parts, block.members, block.completed_lots)
+  parts_add_up(block.split.parts, block.members, completed_before(block.history))
   totals_are_within(block.members, block.ticket.limit, block.ticket.stock.lot_size)
 }
 
