@@ -1,0 +1,108 @@
+// The terms that the desk's claims use. None of this runs.
+part of desk
+
+// How many times the desk holds this order. Only submitting it changes that, so none is ever lost
+// or doubled.
+spec fn Desk.copies(self, order: Order) -> Int {
+  @batches.sum(batch => copies_in(batch.members, order))
+    + @blocks.sum(block => copies_in(block.members, order))
+    + @finished.count(done => done.holding.order == order)
+}
+
+// The same, for an order with just these shares, this cost and this fee.
+spec fn Desk.exact_copies(self, holding: Holding) -> Int {
+  @batches.sum(batch => batch.members.count(member => member == holding))
+    + @blocks.sum(block => block.members.count(member => member == holding))
+    + @finished.count(done => done.holding == holding)
+}
+
+spec fn Desk.waiting_count(self, id: Str) -> Int {
+  @batches.sum(batch => count_with_id(batch.members, id))
+}
+
+spec fn Desk.sent_count(self, id: Str) -> Int {
+  @blocks.sum(block => count_with_id(block.members, id))
+}
+
+spec fn Desk.finished_count(self, id: Str) -> Int {
+  @finished.count(done => done.holding.order.id == id)
+}
+
+// It's 1 if the order is still open, and was first sent in that block. Only `every method` claims
+// use it, so check would call it unused if it were private.
+internal spec fn Desk.first_sent_count(self, first_id: BlockId, id: Str) -> Int {
+  @batches.sum(batch => if batch.history?.first_id == first_id {
+    count_with_id(batch.members, id)
+  } else {
+    0
+  })
+    + @blocks.sum(block => if block.ticket.first_id == first_id {
+      count_with_id(block.members, id)
+    } else {
+      0
+    })
+}
+
+spec fn are_listed(members: [Holding], listings: Map<Text, Listing>) -> Bool {
+  every member in members {
+    listings.get(member.order.id)?.symbol == member.order.stock.symbol
+  }
+}
+
+spec fn have_same_orders(ended: [Finished], batches: [Batch]) -> Bool {
+  ended.sum(done => shares_of(done.holding)) == batches.sum(batch => shares_in(batch.members))
+    and ended.sum(done => done.holding.cost.units) == batches.sum(batch => cents_in(batch.members))
+    and ended.sum(done => done.holding.fee.units) == batches.sum(batch => fees_in(batch.members))
+    and ended.sum(done => worth_of(done.holding.order))
+      == batches.sum(batch => worth_in(batch.members))
+    and (every order: Order {
+      ended.count(done => done.holding.order == order)
+        == batches.sum(batch => copies_in(batch.members, order))
+    })
+    and (every id: Text {
+      ended.count(done => done.holding.order.id == id)
+        == batches.sum(batch => count_with_id(batch.members, id))
+    })
+    and every one: Holding {
+      ended.count(done => done.holding == one)
+        == batches.sum(batch => batch.members.count(member => member == one))
+    }
+}
+
+// It holds just what it did before, except that this order has that limit.
+spec fn Desk.has_changed_limit(self, before: Desk, was: Holding, limit: Price) -> Bool {
+  every one: Holding {
+    is_new = one.order.limit == limit and is_same_but_for_limit(one, was)
+    @exact_copies(one) == before.exact_copies(one) - Int(one == was) + Int(is_new)
+  }
+}
+
+spec fn Desk.can_count(self, order: Order, limit: Price) -> Bool {
+  @total_worth - worth_of(order) + worth_at(order, limit) <= Int.max_value()
+}
+
+spec fn is_high_enough(limit: Price, batch: Batch) -> Bool {
+  if batch.history is some(history) { limit >= history.limit } else { true }
+}
+
+spec fn have_same_terms(before: [Block], after: [Block]) -> Bool {
+  after.size == before.size and every at, block in after {
+    block.ticket == before[at].ticket and block.history == before[at].history
+  }
+}
+
+spec fn came_from(holding: Holding, block: Block) -> Bool {
+  any member in block.members {
+    member.order == holding.order and member.filled_lots == holding.filled_lots
+  } and has_dearest_of(holding, block.members)
+}
+
+spec fn may_end_early(holding: Holding, canceling: Set<Text>) -> Bool {
+  holding.filled_lots == holding.order.lots or canceling.has(holding.order.id)
+}
+
+spec fn is_truthful(done: Finished, canceling: Set<Text>) -> Bool {
+  is_filled = done.holding.filled_lots == done.holding.order.lots
+  (done.outcome is :filled) == is_filled
+    and (done.outcome is :canceled) == (not is_filled and canceling.has(done.holding.order.id))
+}
