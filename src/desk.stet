@@ -148,15 +148,8 @@ pub type Desk {
   // An order ends only when it's canceled or a block closes.
   claim every method except [cancel, cancel_all, close_block] { @finished == old @finished }
   // Only a fill changes an order's shares, and only that or its block's closing what it pays. The
-  // last three claim that they change one limit, and nothing else.
-  claim every method except [
-    submit,
-    record_fill,
-    close_block,
-    change_limit,
-    set_sent_limit,
-    set_waiting_limit,
-  ] {
+  // last two claim that they change one limit, and nothing else.
+  claim every method except [submit, record_fill, close_block, change_limit, set_limit] {
     every one: Holding { @exact_copies(one) == (old self).exact_copies(one) }
   }
 

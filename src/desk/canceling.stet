@@ -45,18 +45,19 @@ pub fn Desk.cancel(edit self, order_id: Str, portfolio: Str? = none) -> Cancella
 
   proof is_in_one_place(self, order_id)
   proof sent_count_is_exact(@blocks, order_id)
-  listing = @listings.get(order_id) else fail Refusal.unknown_id
-  if portfolio is some(named) and named != listing.portfolio { fail Refusal.wrong_portfolio }
-
-  if @find_sent(order_id) is some((at, _)) {
-    @canceling.add(order_id)
-    return :ask_broker(@blocks[at].ticket.id)
+  proof waiting_count_is_exact(@batches, order_id)
+  spot = @locate(order_id, portfolio) else return :too_late
+  match spot {
+    :sent(at, _) => {
+      @canceling.add(order_id)
+      :ask_broker(@blocks[at].ticket.id)
+    }
+    :waiting(at, place) => {
+      @finished.push(Finished { holding: @batches[at].members.remove(place), outcome: :canceled })
+      if @batches[at].members.is_empty() { _ = @batches.remove(at) }
+      :withdrawn
+    }
   }
-
-  (at, place) = @find_waiting(order_id) else return :too_late
-  @finished.push(Finished { holding: @batches[at].members.remove(place), outcome: :canceled })
-  if @batches[at].members.is_empty() { _ = @batches.remove(at) }
-  :withdrawn
 }
 
 // Cancels every open order, with no search for each. The caller has to ask the broker to cancel all

@@ -57,61 +57,51 @@ pub fn Desk.change_limit(
 
   proof sent_count_is_exact(@blocks, order_id)
   proof waiting_count_is_exact(@batches, order_id)
-  listing = @listings.get(order_id) else fail Refusal.unknown_id
-  if portfolio != listing.portfolio { fail Refusal.wrong_portfolio }
-
-  if @find_sent(order_id) is some((at, place)) {
-    proof sent_order_is_the_only_one(self, at, place, order_id)
-    if @canceling.has(order_id) { return :being_canceled }
-    @set_sent_limit(at, place, limit)
-    return if @blocks[at].is_outdated() { :ask_broker(@blocks[at].ticket.id) } else { :changed }
+  proof is_in_one_place(self, order_id)
+  spot = @locate(order_id, portfolio) else return :too_late
+  match spot {
+    :sent(at, place) => {
+      proof sent_order_is_the_only_one(self, at, place, order_id)
+      if @canceling.has(order_id) { return :being_canceled }
+      if limit < @blocks[at].ticket.limit { fail Refusal.below_block }
+      @set_limit(spot, limit)
+      if @blocks[at].is_outdated() { :ask_broker(@blocks[at].ticket.id) } else { :changed }
+    }
+    :waiting(at, place) => {
+      proof waiting_order_is_the_only_one(self, at, place, order_id)
+      if @batches[at].history is some(history) and limit < history.limit { fail Refusal.below_last }
+      @set_limit(spot, limit)
+      if not @batches[at].keeps(limit, @policy.band) { @gather_again(at, place, now) }
+      :changed
+    }
   }
-
-  (at, place) = @find_waiting(order_id) else return :too_late
-  proof waiting_order_is_the_only_one(self, at, place, order_id)
-  @set_waiting_limit(at, place, limit)
-  if not @batches[at].keeps(limit, @policy.band) { @gather_again(at, place, now) }
-  :changed
 }
 
-fn Desk.set_sent_limit(edit self, at: Int, place: Int, limit: Price) {
-  proved require 0 <= at < @blocks.size and 0 <= place < @blocks[at].members.size
-  spec was = (old @blocks)[at].members[place]
-  claim succeeds
-    == (limit >= (old @blocks)[at].ticket.limit and (old self).can_count(was.order, limit))
+// Leaves the order where it is. It fails if the run's orders couldn't then be counted.
+fn Desk.set_limit(edit self, spot: Spot, limit: Price) {
+  proved require @has_spot(spot)
+  proved require match spot {
+    :sent(at, _) => limit >= @blocks[at].ticket.limit
+    :waiting(at, _) => is_high_enough(limit, @batches[at])
+  }
+
+  spec was = (old self).holding_at(spot)
+  claim succeeds == (old self).can_count(was.order, limit)
   claim if succeeds { @has_changed_limit(old self, was, limit) } else { identical(self, old self) }
   claim have_same_terms(old @blocks, @blocks)
-
-  proof sent_order_is_counted(self, at, place)
-  if limit < @blocks[at].ticket.limit { fail Refusal.below_block }
-  order = @blocks[at].members[place].order
-  @total_worth = orders.recount_worth(@total_worth, order, limit) else fail Refusal.too_large
-  @blocks[at].set_limit(place, limit)
-}
-
-fn Desk.set_waiting_limit(edit self, at: Int, place: Int, limit: Price) {
-  proved require 0 <= at < @batches.size and 0 <= place < @batches[at].members.size
-  spec members = (old @batches)[at].members
-  claim succeeds
-    == (is_high_enough(limit, (old @batches)[at])
-      and (old self).can_count(members[place].order, limit))
-  claim if succeeds {
-    @has_changed_limit(old self, members[place], limit)
-  } else {
-    identical(self, old self)
-  }
-
-  claim if succeeds {
+  claim if succeeds and spot is :waiting(at, place) {
     @batches.size == (old @batches).size
-      and @batches[at].members.size == members.size
+      and @batches[at].members.size == (old @batches)[at].members.size
       and @batches[at].members[place].order.limit == limit
   }
 
-  proof waiting_order_is_counted(self, at, place)
-  if @batches[at].history is some(history) and limit < history.limit { fail Refusal.below_last }
-  order = @batches[at].members[place].order
+  proof order_is_counted(self, spot)
+  order = @holding_at(spot).order
   @total_worth = orders.recount_worth(@total_worth, order, limit) else fail Refusal.too_large
-  @batches[at].members[place].set_limit(limit)
+  match spot {
+    :sent(at, place) => @blocks[at].set_limit(place, limit)
+    :waiting(at, place) => @batches[at].members[place].set_limit(limit)
+  }
 }
 
 fn Desk.gather_again(edit self, at: Int, place: Int, now: Duration) {

@@ -43,6 +43,13 @@ internal spec fn Desk.first_sent_count(self, first_id: BlockId, id: Str) -> Int 
     })
 }
 
+spec fn Desk.has_spot(self, spot: Spot) -> Bool {
+  match spot {
+    :waiting(at, place) => 0 <= at < @batches.size and 0 <= place < @batches[at].members.size
+    :sent(at, place) => 0 <= at < @blocks.size and 0 <= place < @blocks[at].members.size
+  }
+}
+
 spec fn are_listed(members: [Holding], listings: Map<Text, Listing>) -> Bool {
   every member in members {
     listings.get(member.order.id)?.symbol == member.order.stock.symbol

@@ -121,25 +121,15 @@ pub proof fn totals_fit(desk: Desk) {
   orders.results_are_within_their_worth(desk.finished)
 }
 
-proof fn waiting_order_is_counted(desk: Desk, at: Int, place: Int) {
-  require 0 <= at < desk.batches.size, 0 <= place < desk.batches[at].members.size
+proof fn order_is_counted(desk: Desk, spot: Spot) {
+  require desk.has_spot(spot)
 
-  spec order = desk.batches[at].members[place].order
-  claim worth_of(order) <= desk.total_worth and desk.copies(order) > 0
-  claim desk.listings.get(order.id)?.portfolio == order.portfolio
-
-  batches_are_within_their_worth(desk.batches)
-}
-
-proof fn sent_order_is_counted(desk: Desk, at: Int, place: Int) {
-  require 0 <= at < desk.blocks.size, 0 <= place < desk.blocks[at].members.size
-
-  spec order = desk.blocks[at].members[place].order
+  spec order = desk.holding_at(spot).order
   claim worth_of(order) <= desk.total_worth and desk.copies(order) > 0
   claim desk.listings.get(order.id)?.portfolio == order.portfolio
 
   batches_are_within_their_worth(desk.batches)
   blocks_are_within_their_worth(desk.blocks)
   orders.results_are_within_their_worth(desk.finished)
-  prove copies_in(desk.blocks[at].members, order) > 0
+  if spot is :sent(at, _) { prove copies_in(desk.blocks[at].members, order) > 0 }
 }
