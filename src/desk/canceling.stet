@@ -91,12 +91,12 @@ fn add_ids(edit ids: Set<Text>, blocks: [Block]) {
 }
 
 fn withdraw_all(batches: [Batch]) -> List<Finished> {
-  claim have_same_orders(result, batches)
+  claim are_regrouped(members_of(batches), [], result)
   claim every done in result { done.outcome is :canceled }
 
   var ended = List<Finished>()
   for at, batch in batches {
-    invariant have_same_orders(ended, batches[..at])
+    invariant are_regrouped(members_of(batches[..at]), [], ended)
 
     ended.append(batch.members.map(holding => Finished { holding, outcome: :canceled }))
   }

@@ -181,21 +181,8 @@ fn sort_out(
   canceling: Set<Text>,
   ending: Ending,
 ) -> (List<Finished>, List<Holding>) {
-  claim shares_in(members) == shares_in(result.1) + result.0.sum(done => shares_of(done.holding))
-  claim cents_in(members) == cents_in(result.1) + result.0.sum(done => done.holding.cost.units)
-  claim fees_in(members) == fees_in(result.1) + result.0.sum(done => done.holding.fee.units)
-  claim worth_in(members) == worth_in(result.1) + result.0.sum(done => worth_of(done.holding.order))
+  claim are_regrouped([members], result.1, result.0)
   claim lots_in(result.1) <= lots_in(members) - completed_in(members)
-  claim every order: Order {
-    copies_in(members, order)
-      == copies_in(result.1, order) + result.0.count(done => done.holding.order == order)
-  }
-
-  claim every id: Text {
-    count_with_id(members, id)
-      == count_with_id(result.1, id) + result.0.count(done => done.holding.order.id == id)
-  }
-
   claim every one in result.1 { ending is :canceled and not canceling.has(one.order.id) }
   claim every one in result.1 { members.has(one) and one.filled_lots < one.order.lots }
   claim every done in result.0 { members.has(done.holding) and is_truthful(done, canceling) }
@@ -205,25 +192,8 @@ fn sort_out(
 
   var ended = List<Finished>(), survivors = List<Holding>()
   for at, holding in members {
-    invariant shares_in(members[..at])
-      == shares_in(survivors) + ended.sum(done => shares_of(done.holding))
-    invariant cents_in(members[..at])
-      == cents_in(survivors) + ended.sum(done => done.holding.cost.units)
-    invariant fees_in(members[..at])
-      == fees_in(survivors) + ended.sum(done => done.holding.fee.units)
-    invariant worth_in(members[..at])
-      == worth_in(survivors) + ended.sum(done => worth_of(done.holding.order))
+    invariant are_regrouped([members[..at]], survivors, ended)
     invariant lots_in(survivors) <= lots_in(members[..at]) - completed_in(members[..at])
-    invariant every order: Order {
-      copies_in(members[..at], order)
-        == copies_in(survivors, order) + ended.count(done => done.holding.order == order)
-    }
-
-    invariant every id: Text {
-      count_with_id(members[..at], id)
-        == count_with_id(survivors, id) + ended.count(done => done.holding.order.id == id)
-    }
-
     invariant every one in survivors { ending is :canceled and not canceling.has(one.order.id) }
     invariant every done in ended { members.has(done.holding) and is_truthful(done, canceling) }
     invariant every one in survivors { members.has(one) and one.filled_lots < one.order.lots }

@@ -56,25 +56,31 @@ spec fn are_listed(members: [Holding], listings: Map<Text, Listing>) -> Bool {
   }
 }
 
-spec fn have_same_orders(ended: [Finished], batches: [Batch]) -> Bool {
-  ended.sum(done => shares_of(done.holding)) == batches.sum(batch => shares_in(batch.members))
-    and ended.sum(done => done.holding.cost.units) == batches.sum(batch => cents_in(batch.members))
-    and ended.sum(done => done.holding.fee.units) == batches.sum(batch => fees_in(batch.members))
-    and ended.sum(done => worth_of(done.holding.order))
-      == batches.sum(batch => worth_in(batch.members))
+// `kept` and `ended` together hold just what the groups did, by each total in the desk's claims.
+spec fn are_regrouped(groups: [[Holding]], kept: [Holding], ended: [Finished]) -> Bool {
+  groups.sum(group => shares_in(group))
+      == shares_in(kept) + ended.sum(done => shares_of(done.holding))
+    and groups.sum(group => cents_in(group))
+      == cents_in(kept) + ended.sum(done => done.holding.cost.units)
+    and groups.sum(group => fees_in(group))
+      == fees_in(kept) + ended.sum(done => done.holding.fee.units)
+    and groups.sum(group => worth_in(group))
+      == worth_in(kept) + ended.sum(done => worth_of(done.holding.order))
     and (every order: Order {
-      ended.count(done => done.holding.order == order)
-        == batches.sum(batch => copies_in(batch.members, order))
+      groups.sum(group => copies_in(group, order))
+        == copies_in(kept, order) + ended.count(done => done.holding.order == order)
     })
     and (every id: Text {
-      ended.count(done => done.holding.order.id == id)
-        == batches.sum(batch => count_with_id(batch.members, id))
+      groups.sum(group => count_with_id(group, id))
+        == count_with_id(kept, id) + ended.count(done => done.holding.order.id == id)
     })
     and every one: Holding {
-      ended.count(done => done.holding == one)
-        == batches.sum(batch => batch.members.count(member => member == one))
+      groups.sum(group => group.count(member => member == one))
+        == kept.count(member => member == one) + ended.count(done => done.holding == one)
     }
 }
+
+spec fn members_of(batches: [Batch]) -> [[Holding]] { batches.map(batch => batch.members[..]) }
 
 // It holds just what it did before, except that this order has that limit.
 spec fn Desk.has_changed_limit(self, before: Desk, was: Holding, limit: Price) -> Bool {
