@@ -136,38 +136,18 @@ pub fn Desk.close_block(edit self, id: BlockId, ending: Ending, charge: Sgd) -> 
   at = @find_block(id)
   if not @blocks[at].allows_charge(charge) { fail BadCharge {} }
 
-  spec block = @blocks[at]
-  stock = copy @blocks[at].ticket.stock
-  history = @blocks[at].history_at_close()
-  (members, totals) = @blocks.remove(at).close(charge)
-  prove every member in members { came_from(member, block) }
-  proof totals_are_the_same(block.members, members)
-  proof batches_are_within_their_worth(@batches)
-  proof blocks_are_within_their_worth(@blocks)
-  proof orders.results_are_within_their_worth(@finished)
-  proof orders.are_within_their_worth(members)
-  @broker_fees += charge
-
+  block = @blocks.remove(at)
+  stock = copy block.ticket.stock
+  history = block.history_at_close()
+  (members, totals) = block.close(charge)
   (ended, survivors) = sort_out(members, @canceling, ending)
-  prove every done in ended {
-    came_from(done.holding, block) and is_priced(done.holding, totals)
-  }
+  proof totals_are_the_same((old @blocks)[at].members, members)
+  proof closing_is_accounted_for(old self, at, ending, charge, members, totals, ended, survivors)
 
-  prove every one in survivors { came_from(one, block) and is_priced(one, totals) }
+  @broker_fees += charge
   spec newly_ended = ended
   @finished.append(ended)
   prove identical(@finished[(old @finished).size..], newly_ended)
-  prove every member in block.members {
-    if @canceling.has(member.order.id) or ending is not :canceled {
-      @finished.count(done => done.holding.order.id == member.order.id) == 1
-    }
-  } by {
-    is_in_one_place(old self, member.order.id)
-    sent_count_is_exact(old @blocks, member.order.id)
-    prove count_with_id(block.members, member.order.id) == 1
-    prove count_with_id(survivors, member.order.id) == 0
-  }
-
   if survivors.size > 0 {
     @batches.insert(0, Batch { stock, due: 0s, members: survivors, history })
   }
@@ -181,25 +161,11 @@ fn sort_out(
   canceling: Set<Text>,
   ending: Ending,
 ) -> (List<Finished>, List<Holding>) {
-  claim are_regrouped([members], result.1, result.0)
-  claim lots_in(result.1) <= lots_in(members) - completed_in(members)
-  claim every one in result.1 { ending is :canceled and not canceling.has(one.order.id) }
-  claim every one in result.1 { members.has(one) and one.filled_lots < one.order.lots }
-  claim every done in result.0 { members.has(done.holding) and is_truthful(done, canceling) }
-  claim if ending is :canceled {
-    every done in result.0 { may_end_early(done.holding, canceling) }
-  }
+  claim is_sorted_out(members, canceling, ending, result.0, result.1)
 
   var ended = List<Finished>(), survivors = List<Holding>()
   for at, holding in members {
-    invariant are_regrouped([members[..at]], survivors, ended)
-    invariant lots_in(survivors) <= lots_in(members[..at]) - completed_in(members[..at])
-    invariant every one in survivors { ending is :canceled and not canceling.has(one.order.id) }
-    invariant every done in ended { members.has(done.holding) and is_truthful(done, canceling) }
-    invariant every one in survivors { members.has(one) and one.filled_lots < one.order.lots }
-    invariant if ending is :canceled {
-      every done in ended { may_end_early(done.holding, canceling) }
-    }
+    invariant is_sorted_out(members[..at], canceling, ending, ended, survivors)
 
     if outcome_of(holding, canceling.has(holding.order.id), ending) is some(outcome) {
       ended.push(Finished { holding, outcome })

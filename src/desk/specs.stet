@@ -110,6 +110,25 @@ spec fn came_from(holding: Holding, block: Block) -> Bool {
   } and has_dearest_of(holding, block.members)
 }
 
+// Each of a closed block's members has either ended, for its true reason, or goes on because the
+// block was canceled for somebody else.
+spec fn is_sorted_out(
+  members: [Holding],
+  canceling: Set<Text>,
+  ending: Ending,
+  ended: [Finished],
+  survivors: [Holding],
+) -> Bool {
+  are_regrouped([members], survivors, ended)
+    and lots_in(survivors) <= lots_in(members) - completed_in(members)
+    and (every one in survivors { ending is :canceled and not canceling.has(one.order.id) })
+    and (every one in survivors { members.has(one) and one.filled_lots < one.order.lots })
+    and (every done in ended { members.has(done.holding) and is_truthful(done, canceling) })
+    and if ending is :canceled {
+      every done in ended { may_end_early(done.holding, canceling) }
+    }
+}
+
 spec fn may_end_early(holding: Holding, canceling: Set<Text>) -> Bool {
   holding.filled_lots == holding.order.lots or canceling.has(holding.order.id)
 }

@@ -133,3 +133,52 @@ proof fn order_is_counted(desk: Desk, spot: Spot) {
   orders.results_are_within_their_worth(desk.finished)
   if spot is :sent(at, _) { prove copies_in(desk.blocks[at].members, order) > 0 }
 }
+
+// What the desk needs to know of a block's members, once they've been priced and sorted out.
+proof fn closing_is_accounted_for(
+  desk: Desk,
+  at: Int,
+  ending: Ending,
+  charge: Sgd,
+  members: [Holding],
+  totals: Pricing,
+  ended: [Finished],
+  survivors: [Holding],
+) {
+  require 0 <= at < desk.blocks.size
+
+  spec closed = desk.blocks[at]
+
+  require block.have_same_shares(closed.members, members)
+  require is_total_of(totals, closed.members, charge), is_total_of(totals, members, 0)
+  require every member in members {
+    is_priced(member, totals) and has_dearest_of(member, closed.members)
+  }
+
+  require is_sorted_out(members, desk.canceling, ending, ended, survivors)
+
+  claim totals.cost >= 0 and 0 <= desk.broker_fees.units + charge.units <= Int.max_value()
+  claim every done in ended {
+    came_from(done.holding, closed) and is_priced(done.holding, totals)
+  }
+
+  claim every one in survivors { came_from(one, closed) and is_priced(one, totals) }
+  claim every member in closed.members {
+    if desk.canceling.has(member.order.id) or ending is not :canceled {
+      desk.finished_count(member.order.id) == 0
+        and ended.count(done => done.holding.order.id == member.order.id) == 1
+    }
+  } by {
+    is_in_one_place(desk, member.order.id)
+    sent_count_is_exact(desk.blocks, member.order.id)
+    prove count_with_id(closed.members, member.order.id) == 1
+    prove count_with_id(survivors, member.order.id) == 0
+  }
+
+  prove every member in members { came_from(member, closed) }
+  totals_are_the_same(closed.members, members)
+  batches_are_within_their_worth(desk.batches)
+  blocks_are_within_their_worth(desk.blocks.without(at))
+  orders.results_are_within_their_worth(desk.finished)
+  orders.are_within_their_worth(members)
+}
