@@ -5,6 +5,7 @@ import tasks
 import ./block { BlockId, Ending, Fill, Ticket }
 import ./fees { Amount, Schedule, Trade, due_on }
 import ./orders { Count, Price, Sgd }
+import ./queues { Handle }
 
 pub data Settings {
   dealers: Count,
@@ -166,10 +167,7 @@ fn Book.close(edit self, ticket: Ticket) -> Amount {
 }
 
 // Works on the blocks that are placed, until the task is canceled.
-pub fn serve(
-  settings: Settings,
-  reports: concurrent fn(take queue.Request<Report>) -> queue.Response<Report>,
-) {
+pub fn serve(settings: Settings, reports: Handle<Report>) {
   tasks.each_index(settings.dealers, _ => {
     while placed.wait_for_item(() => Broker.take_ticket()) is :ok(ticket) {
       work_on(ticket, settings, reports)
@@ -178,11 +176,7 @@ pub fn serve(
 }
 
 // A dealer sees a cancellation only between tries, so the one that's under way may still fill.
-fn work_on(
-  ticket: Ticket,
-  settings: Settings,
-  reports: concurrent fn(take queue.Request<Report>) -> queue.Response<Report>,
-) {
+fn work_on(ticket: Ticket, settings: Settings, reports: Handle<Report>) {
   // Each purchase takes a new look, which finds that the block hasn't been canceled.
   claim before Broker.buy(_, _) {
     last Broker.is_canceled(ticket.id) returned false

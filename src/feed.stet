@@ -5,6 +5,7 @@ import tasks
 import ./instructions { Mistake, NewLimit }
 import ./journal
 import ./orders { Count, Order }
+import ./queues { Handle }
 import ./stopping { Cause }
 
 pub type Message =
@@ -20,12 +21,7 @@ pub type End = complete | unreadable(io.Error)
 
 // Reads standard input if there's no path. A `stop` may come after the input's end too, and nothing
 // follows it.
-pub fn run(
-  input: Path?,
-  lot_size: Count,
-  stops: concurrent fn(take queue.Request<Cause>) -> queue.Response<Cause>,
-  inbox: concurrent fn(take queue.Request<Message>) -> queue.Response<Message>,
-) {
+pub fn run(input: Path?, lot_size: Count, stops: Handle<Cause>, inbox: Handle<Message>) {
   received = tasks.cancel_when(
     () => queue.pop(stops),
     () => {
@@ -39,11 +35,7 @@ pub fn run(
 }
 
 // Fails with NoAnswer if the task is canceled.
-fn forward_lines(
-  input: Path?,
-  lot_size: Count,
-  inbox: concurrent fn(take queue.Request<Message>) -> queue.Response<Message>,
-) -> End {
+fn forward_lines(input: Path?, lot_size: Count, inbox: Handle<Message>) -> End {
   var line_number = 0
   io.reader_or_stdin(input).each_line(line => {
     line_number += 1

@@ -3,27 +3,20 @@ import queue
 import sockets { SignalQueue }
 import tasks
 import unix { SignalKind }
+import ./queues { Handle }
 
 // Why every open order is to be canceled, and no more input read.
 pub type Cause = signal(SignalKind, at: MonotonicTime) | lost_output
 
 // It never waits. If the queue is full, the run has already been asked to stop.
-pub fn request(
-  stops: concurrent fn(take queue.Request<Cause>) -> queue.Response<Cause>,
-  cause: Cause,
-) {
-  _ = queue.try_put(stops, cause)
-}
+pub fn request(stops: Handle<Cause>, cause: Cause) { _ = queue.try_put(stops, cause) }
 
 // One request to stop is sometimes delivered twice, so a repeat within this time doesn't count.
 const repeat_time = 500ms
 
 // Passes the first signal on. A later one ends the program, which is the way out if the broker is
 // slow or nobody is reading the output. It returns only if the task is canceled.
-pub fn watch(
-  signals: SignalQueue,
-  stops: concurrent fn(take queue.Request<Cause>) -> queue.Response<Cause>,
-) {
+pub fn watch(signals: SignalQueue, stops: Handle<Cause>) {
   first = signals.next() else return
   request(stops, :signal(first, Clock.monotonic()))
   if tasks.sleep(repeat_time) is not :woke { return }

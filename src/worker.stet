@@ -10,6 +10,7 @@ import ./feed { End, Message }
 import ./instructions { NewLimit }
 import ./journal { Journal }
 import ./orders { Count, Finished, Order, Sgd }
+import ./queues { Handle }
 import ./stopping { Cause }
 
 pub data Settings { lot_size: Count, shows_times: Bool, policy: Policy, broker: broker.Settings }
@@ -31,11 +32,7 @@ const queue_size = 64
 
 // Runs the feed, the broker, the worker and the journal together, until no more orders can come and
 // every order is finished. If output is lost, the run stops as it does at a signal.
-pub fn run(
-  input: Path?,
-  settings: Settings,
-  stops: concurrent fn(take queue.Request<Cause>) -> queue.Response<Cause>,
-) -> Worker {
+pub fn run(input: Path?, settings: Settings, stops: Handle<Cause>) -> Worker {
   var worker = Worker {
     desk: Desk.new(settings.policy),
     started: Clock.monotonic(),
@@ -59,12 +56,7 @@ pub fn run(
   worker
 }
 
-fn Worker.run_tasks(
-  edit self,
-  input: Path?,
-  settings: Settings,
-  stops: concurrent fn(take queue.Request<Cause>) -> queue.Response<Cause>,
-) {
+fn Worker.run_tasks(edit self, input: Path?, settings: Settings, stops: Handle<Cause>) {
   queue.Queue<Message>.new(queue_size).with_handle(inbox => {
     queue.Queue<Report>.new(queue_size).with_handle(
       reports => tasks.cancel_when(
