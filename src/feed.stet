@@ -21,9 +21,9 @@ pub type End = complete | unreadable(io.Error)
 
 // Reads standard input if there's no path. A `stop` may come after the input's end too, and nothing
 // follows it.
-pub fn run(input: Path?, lot_size: Count, stops: Handle<Cause>, inbox: Handle<Message>) {
+pub fn run(input: Path?, lot_size: Count, inbox: Handle<Message>) {
   received = tasks.cancel_when(
-    () => queue.pop(stops),
+    () => stopping.wait_for_request(),
     () => {
       end = forward_lines(input, lot_size, inbox) catch NoAnswer {} { return }
       if queue.put(inbox, :end(end)) { _ = tasks.sleep(forever) }

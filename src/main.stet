@@ -20,8 +20,8 @@ import ./fees { Schedule, TenThousandths }
 import ./instructions { parse_decimal }
 import ./orders { Count, Sgd }
 import ./statement
-import ./stopping { Cause }
-import ./worker
+import ./stopping { Cause, Stops }
+import ./worker { Worker }
 
 // Combines portfolios' share orders into blocks for a simulated broker, and divides the fills.
 // It reads these lines from FILE or standard input, as they arrive:
@@ -95,18 +95,27 @@ fn Options.settings(self) -> worker.Settings {
   }
 }
 
-// Returns false if standard output was lost, now or earlier.
-fn print_statement(done: worker.Worker) -> Bool {
+// Where the statement went. That's standard error only if standard output was lost.
+type Destination = stdout | stderr
+
+fn print_statement(done: Worker) -> Destination {
   if done.stopped_by is some(cause) { stopping.wait_for_reader_to_exit(cause) }
   text = statement.format(done.desk)
-  {
-    if done.output_loss is some(e) { fail e }
-    io.write_stdout("\n{text}")
-    true
-  } catch e {
-    print_to_stderr("block-orders: output was lost: {e}\n{text}")
-    false
+
+  // Once a write has failed, nothing more is written to standard output.
+  loss = done.output_loss else print_to_stdout("\n{text}")
+  if loss is some(reason) {
+    print_to_stderr("block-orders: output was lost: {reason}\n{text}")
+    return :stderr
   }
+
+  :stdout
+}
+
+// Returns the reason if the output was lost.
+fn print_to_stdout(text: Str) -> io.Error? {
+  io.write_stdout(text) catch e { return e }
+  none
 }
 
 // A stream waits for a slow reader while signals are still watched. The log holds up every task,
@@ -119,22 +128,26 @@ fn print_to_stderr(text: Str) {
   }
 }
 
+fn run_and_print(options: Options) -> (Worker, Destination) {
+  done = worker.run(options.file?.path(), options.settings())
+  destination = print_statement(done)
+  (done, destination)
+}
+
+// Signals are watched until the statement has been written, so that the first can't cut it short.
+fn run_with_signals(options: Options) -> (Worker, Destination) {
+  with Stops = queue.Queue<Cause>.new(1) {
+    sockets.receive_signals([:int, :term, :hup], signals => {
+      tasks.cancel_when(() => run_and_print(options), () => stopping.watch(signals))
+    })
+  }
+}
+
 fn main() -> u8 {
   options = cli.read<Options>("block-orders") catch e { return cli.report(e) }
-  (done, was_printed) = sockets.receive_signals([:int, :term, :hup], signals => {
-    queue.Queue<Cause>.new(1).with_handle(
-      stops => tasks.cancel_when(
-        () => {
-          finished = worker.run(options.file?.path(), options.settings(), stops)
-          has_output = print_statement(finished)
-          (finished, has_output)
-        },
-        () => stopping.watch(signals, stops),
-      )
-    )
-  })
+  (done, destination) = run_with_signals(options)
 
-  if not was_printed { return 3 }
+  if destination is :stderr { return 3 }
   if done.input_end is some(:unreadable(e)) { return io.report(2, "block-orders: {e}") }
   if done.stopped_by is some(:signal(signal, _)) { Signals.exit_with_signal(signal) }
   if done.has_refused { 1 } else { 0 }

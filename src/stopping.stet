@@ -1,24 +1,31 @@
-// The task that reads the signals, from the start of the run until the statement has been written.
+// How a run is asked to stop, by a signal or by the loss of its output. One task reads the signals,
+// from the start of the run until the statement has been written.
 import queue
 import sockets { SignalQueue }
 import tasks
 import unix { SignalKind }
-import ./queues { Handle }
 
 // Why every open order is to be canceled, and no more input read.
 pub type Cause = signal(SignalKind, at: MonotonicTime) | lost_output
 
+// The first request to stop waits here for the feed, which passes it on to the worker.
+pub shared port Stops = queue.Queue<Cause> { handle }
+
+fn stops(take call: queue.Request<Cause>) -> queue.Response<Cause> { Stops.handle(call) }
+
 // It never waits. If the queue is full, the run has already been asked to stop.
-pub fn request(stops: Handle<Cause>, cause: Cause) { _ = queue.try_put(stops, cause) }
+pub fn request(cause: Cause) { _ = queue.try_put(stops, cause) }
+
+pub fn wait_for_request() -> tasks.Next<Cause> { queue.pop(stops) }
 
 // One request to stop is sometimes delivered twice, so a repeat within this time doesn't count.
 const repeat_time = 500ms
 
 // Passes the first signal on. A later one ends the program, which is the way out if the broker is
 // slow or nobody is reading the output. It returns only if the task is canceled.
-pub fn watch(signals: SignalQueue, stops: Handle<Cause>) {
+pub fn watch(signals: SignalQueue) {
   first = signals.next() else return
-  request(stops, :signal(first, Clock.monotonic()))
+  request(:signal(first, Clock.monotonic()))
   if tasks.sleep(repeat_time) is not :woke { return }
   while signals.next(wait: 0s) is not none {}
 

@@ -10,7 +10,6 @@ import ./feed { End, Message }
 import ./instructions { NewLimit }
 import ./journal { Journal }
 import ./orders { Count, Finished, Order, Sgd }
-import ./queues { Handle }
 import ./stopping { Cause }
 
 pub data Settings { lot_size: Count, shows_times: Bool, policy: Policy, broker: broker.Settings }
@@ -32,7 +31,7 @@ const queue_size = 64
 
 // Runs the feed, the broker, the worker and the journal together, until no more orders can come and
 // every order is finished. If output is lost, the run stops as it does at a signal.
-pub fn run(input: Path?, settings: Settings, stops: Handle<Cause>) -> Worker {
+pub fn run(input: Path?, settings: Settings) -> Worker {
   var worker = Worker {
     desk: Desk.new(settings.policy),
     started: Clock.monotonic(),
@@ -43,10 +42,10 @@ pub fn run(input: Path?, settings: Settings, stops: Handle<Cause>) -> Worker {
   with Broker = take book, Journal = journal.Backlog.new() {
     (_, loss) = tasks.all(
       () => {
-        worker.run_tasks(input, settings, stops)
+        worker.run_tasks(input, settings)
         Journal.close()
       },
-      () => journal.print(() => stopping.request(stops, :lost_output)),
+      () => journal.print(() => stopping.request(:lost_output)),
     )
 
     worker.output_loss = loss
@@ -56,14 +55,14 @@ pub fn run(input: Path?, settings: Settings, stops: Handle<Cause>) -> Worker {
   worker
 }
 
-fn Worker.run_tasks(edit self, input: Path?, settings: Settings, stops: Handle<Cause>) {
+fn Worker.run_tasks(edit self, input: Path?, settings: Settings) {
   queue.Queue<Message>.new(queue_size).with_handle(inbox => {
     queue.Queue<Report>.new(queue_size).with_handle(
       reports => tasks.cancel_when(
         () => @handle_events(() => queue.pop_either(reports, inbox)),
         () => {
           _ = tasks.all(
-            () => feed.run(input, settings.lot_size, stops, inbox),
+            () => feed.run(input, settings.lot_size, inbox),
             () => broker.serve(settings.broker, reports),
           )
         },
