@@ -1,6 +1,6 @@
-// An auditor who knows only the rules in NOTES.md, and calls none of the program's code. It takes
-// the orders from a run's input and the fills from the broker, and checks each line that the run
-// printed against them.
+// An auditor who knows only the rules in README.md and NOTES.md, and calls none of the program's
+// code. It takes the orders from a run's input and the fills from the broker, and checks each line
+// that the run printed against them.
 import ./sessions { Line, Request, Rules, Session, four_places, two_places }
 
 // A block as the broker got it, the pieces that it bought and what it charged. Money is in cents.
@@ -51,12 +51,15 @@ data OpenBlock {
 // A line of the input, and the reason that standard error gave if it was refused.
 data Question { line: Line, refusal: Text? }
 
-// It's `heard` from the first cancellation that the input didn't ask for.
-type Signal = not_sent | sent | heard
+// A signal or the loss of standard output stops a run. That has `begun` from the first cancellation
+// that the input didn't ask for.
+type Stop = not_requested | requested | begun
 
 type Audit {
   rules: Rules,
-  signal: Signal,
+  // How many milliseconds a simulation's late resumptions may add to a block's life.
+  lateness: Int,
+  stop: Stop,
   // The input's lines that have had no answer yet.
   unanswered: Deque<Question>,
   // The broker's blocks that the output hasn't mentioned yet, by their ids.
@@ -75,10 +78,11 @@ pub fn check_output(
   dealings: Map<Text, Dealing>,
   output: Str,
   errors: Str,
-  was_signaled: Bool = false,
+  was_stopped: Bool = false,
+  lateness: Int = 0,
 ) {
-  signal = if was_signaled { Signal.sent } else { :not_sent }
-  var audit = Audit { rules: session.rules, signal, unanswered: Deque(), dealings }
+  stop = if was_stopped { Stop.requested } else { :not_requested }
+  var audit = Audit { rules: session.rules, lateness, stop, unanswered: Deque(), dealings }
   var refusals = errors.lines().reversed()
   for at, line in session.lines {
     if line is :wait(_) { continue }
@@ -92,7 +96,7 @@ pub fn check_output(
   (journal, some(statement)) = output.cut_text("\nPORTFOLIO") else panic("there's no statement")
   for line in journal.lines() { audit.read_line(line) }
 
-  expect was_signaled or audit.unanswered.is_empty()
+  expect was_stopped or audit.unanswered.is_empty()
   expect audit.unanswered.all(question => question.refusal is none)
   expect audit.owed.is_empty() and audit.blocks.is_empty() and audit.dealings.is_empty()
   expect audit.accounts.all((_, account) => account.is_finished)
@@ -126,7 +130,7 @@ fn Audit.next_line(edit self) -> Line {
 // The output only says which kind of event came next. This works out what had to be printed for it.
 fn Audit.follow(edit self, event: Str) {
   words = event.replace(",", "").replace(":", "").words().list().map(word => "{word}")
-  if @signal is :heard and words[0] == "block" {
+  if @stop is :begun and words[0] == "block" {
     expect @accounts.all((id, account) => account.is_finished or @canceled_ids.has(id))
   }
 
@@ -140,7 +144,7 @@ fn Audit.follow(edit self, event: Str) {
       @change_limit(id, cents)
     }
     ["order", id, ..] => {
-      if @unanswered.first()?.line == Line.cancel(id) { _ = @next_line() } else { @hear_signal() }
+      if @unanswered.first()?.line == Line.cancel(id) { _ = @next_line() } else { @begin_stop() }
 
       @cancel(id)
     }
@@ -155,9 +159,9 @@ fn Audit.follow(edit self, event: Str) {
 }
 
 // Nothing more is taken from the input, and every order is canceled before the next block's event.
-fn Audit.hear_signal(edit self) {
-  expect @signal is not :not_sent and @unanswered.all(question => question.refusal is none)
-  @signal = :heard
+fn Audit.begin_stop(edit self) {
+  expect @stop is not :not_requested and @unanswered.all(question => question.refusal is none)
+  @stop = :begun
   @unanswered = Deque()
 }
 
@@ -403,7 +407,7 @@ pub fn parts_of(cents: Int, held: [Int]) -> List<Int> {
 fn Audit.check_life(self, age: Int, ending: Str) {
   // Printed times are rounded to a millisecond.
   expect ending != "expired" or age >= @rules.life - 1
-  expect age <= @rules.life + (@rules.pace_micros * 3 / 2).ceil_div(1000) + 1 + @rules.lateness
+  expect age <= @rules.life + (@rules.pace_micros * 3 / 2).ceil_div(1000) + 1 + @lateness
 }
 
 fn Audit.finish(edit self, id: Str, outcome: Str) {

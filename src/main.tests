@@ -427,10 +427,10 @@ fn dealings() -> Map<Text, Dealing> {
   by_block
 }
 
-fn run_and_audit(session: Session) {
+fn run_and_audit(session: Session, lateness: Int = 0) {
   result = run_command(session.options(), input: session.input())
   expect result.exit_code == if result.stderr == "" { 0 } else { 1 }
-  audit.check_output(session, dealings(), result.stdout, result.stderr)
+  audit.check_output(session, dealings(), result.stdout, result.stderr, lateness: lateness)
 }
 
 data Choices {
@@ -511,8 +511,8 @@ test "limits that change as their block closes pass the audit" with scenarios {
 test "a busy session passes the audit, however its tasks take turns" with scenarios {
   (seed, lateness) = (each(1..=3), each(0, 20))
   if lateness == 0 { sim.set_max_delay(0s) }
-  session = Session(busy_steps(seed), Rules { lateness }, seed)
-  with_tool(() => simulate(only: [], () => run_and_audit(session)))
+  session = Session(busy_steps(seed), Rules {}, seed)
+  with_tool(() => simulate(only: [], () => run_and_audit(session, lateness)))
 }
 
 // Each way that a person or the system asks a program to stop.
@@ -525,7 +525,7 @@ fn stop_and_audit(session: Session, signal: SignalKind, delay: Duration, time_to
   _ = tasks.sleep(delay)
   process.signal(signal)
   expect process.wait_for_exit(time_to_stop) == signal.exit_code()
-  audit.check_output(session, dealings(), process.stdout(), process.stderr(), was_signaled: true)
+  audit.check_output(session, dealings(), process.stdout(), process.stderr(), was_stopped: true)
 }
 
 type Delay = Int where 1 <= it <= 3000
@@ -569,9 +569,9 @@ test "a request to stop gets a whole statement, whenever it comes and however of
     }
 
     exit_code = process.wait_for_exit(1s)
-    was_signaled = exit_code == signal.exit_code()
-    expect (was_signaled or exit_code == 0) and process.stderr() == ""
-    audit.check_output(session, dealings(), process.stdout(), process.stderr(), was_signaled)
+    was_stopped = exit_code == signal.exit_code()
+    expect (was_stopped or exit_code == 0) and process.stderr() == ""
+    audit.check_output(session, dealings(), process.stdout(), process.stderr(), was_stopped)
   })
 }
 
@@ -581,7 +581,7 @@ fn audit_lost_output(session: Session, process: HostProcess) {
   (refusals, some(statement)) = process.stderr().cut_text(lost) else panic("no loss was reported")
   journal = Journal.add_event.calls.map(call => "{call.args.line}\n").join("")
   expect journal.starts_with(process.stdout())
-  audit.check_output(session, dealings(), "{journal}\n{statement}", refusals, was_signaled: true)
+  audit.check_output(session, dealings(), "{journal}\n{statement}", refusals, was_stopped: true)
 }
 
 // The input stays open, and its last line makes sure that there's something to print.

@@ -10,8 +10,6 @@ pub data Rules {
   pace_micros: Int = 100_000,
   fee_millionths: Int = 2750,
   min_fee_cents: Int = 2500,
-  // Not an option: how much a simulation's late resumptions may add to a block's life.
-  lateness: Int = 0,
 }
 
 // The limit is in cents.
@@ -63,7 +61,7 @@ pub fn Session.new(steps: [Step], rules: Rules, seed: Int) -> Session {
 }
 
 pub fn Session.options(self) -> Text {
-  Rules { lot, band, slots, gather, life, pace_micros, fee_millionths, min_fee_cents, .. } = @rules
+  Rules { lot, band, slots, gather, life, pace_micros, fee_millionths, min_fee_cents } = @rules
   times = "--gather {gather}ms --life {life}ms --pace {pace_micros}us"
   fees = "--fee {four_places(fee_millionths)} --min-fee {two_places(min_fee_cents)}"
   "--lot {lot} --band {two_places(band)} --slots {slots} {times} {fees} --seed={@seed}"
