@@ -1,6 +1,7 @@
 // Makes up sessions, runs them, and gives the auditor what was printed and what the broker did.
 import random
-import server/scenarios { run_command }
+import tasks
+import server/scenarios { HostProcess, run_command, start_command }
 import ./audit { Dealing, Piece }
 import ./broker { Broker }
 import ./sessions { Digit, Rules, Session, Step }
@@ -43,6 +44,21 @@ pub fn busy_steps(seed: Int) -> List<Step> {
     2 => Step.limit(rng.below(10), rng.between(-10, 20))
     else => Step.buy(rng.below(10), rng.chance(0.7), rng.between(1, 50), rng.below(10))
   })
+}
+
+// Three orders in two blocks, with so short a life that the run is over within 200ms.
+pub fn short_session() -> Session {
+  steps: List<Step> = [:buy(0, true, 30, 0), :buy(1, true, 10, 1), :buy(2, false, 5, 0)]
+  Session(steps, Rules { slots: 2, gather: 10, life: 1 }, 1)
+}
+
+// Gives the program the session's whole input, closes that, and lets it run for a while.
+pub fn start_with_closed_input(session: Session, run_for: Duration) -> HostProcess {
+  process = start_command(session.options())
+  process.type_text(session.input())
+  process.close_input()
+  _ = tasks.sleep(run_for)
+  process
 }
 
 // What happened at the broker, taken from the calls that it got and not from anything it reported.

@@ -2,16 +2,14 @@
 import tasks
 import server/scenarios { HostProcess, becomes_true, start_command }
 import ./audit
-import ./commands { events, with_tool }
-import ./harness { Choices, Delay, busy_steps, dealings }
+import ./commands { events, start_with, with_tool }
+import ./harness { Choices, Delay, busy_steps, dealings, short_session, start_with_closed_input }
 import ./journal { Journal }
-import ./sessions { Rules, Session, Step }
+import ./sessions { Session }
 
 test "a cancellation doesn't wait for the output's reader" with scenarios {
   with_tool(() => simulate(replay: "slow(Stdout.write_unbuffered, 2, 10s)", () => {
-    process = start_command("--life 1h")
-    process.type_text("buy a tan D05 4000 38.40\n")
-    _ = tasks.sleep(240ms)
+    process = start_with("--life 1h", "buy a tan D05 4000 38.40\n", run_for: 240ms)
     is_signal = each(false, true)
     if is_signal { process.signal(:int) } else { process.type_text("cancel a\n") }
     process.close_input()
@@ -38,9 +36,7 @@ test "lost output stops every task, and exits with 3" with scenarios {
 
 test "the statement goes to standard error if Ctrl-C stops the output's reader too" with scenarios {
   with_tool(() => {
-    process = start_command("--life 5s")
-    process.type_text("buy a tan D05 100000 38.50\n")
-    _ = tasks.sleep(600ms)
+    process = start_with("--life 5s", "buy a tan D05 100000 38.50\n", run_for: 600ms)
     process.close_output()
     process.signal(:int)
     expect process.wait_for_exit(1s) == 3
@@ -59,9 +55,7 @@ test "the statement isn't left in the pipe of a reader that the same signal is s
     with scenarios {
   (options, delay_ms) = (each("--gather 1h", "--pace 1ms"), each(0..100))
   with_tool(() => {
-    process = start_command(options)
-    process.type_text("buy a tan D05 100 38.50\n")
-    _ = tasks.sleep(1s)
+    process = start_with(options, "buy a tan D05 100 38.50\n", run_for: 1s)
     process.signal(:int)
     _ = tasks.sleep(Duration.from_ms(delay_ms))
     process.close_output()
@@ -72,9 +66,7 @@ test "the statement isn't left in the pipe of a reader that the same signal is s
 test "lost output doesn't count as the first signal, but a second one still exits at once"
     with scenarios {
   with_tool(() => {
-    process = start_command("--pace 1h")
-    process.type_text("buy a tan D05 100 1\n")
-    _ = tasks.sleep(100ms)
+    process = start_with("--pace 1h", "buy a tan D05 100 1\n", run_for: 100ms)
     process.close_output()
     _ = tasks.sleep(1s)
     process.signal(:int)
@@ -108,9 +100,7 @@ test "a busy session passes the audit, whenever its output is lost" (
   session.lines.extend([:wait(3100), :cancel("o1")])
   is_signaled = each(false, true)
   with_tool(() => {
-    process = start_command(session.options())
-    process.type_text(session.input())
-    _ = tasks.sleep(Duration.from_ms(delay_ms))
+    process = start_with(session.options(), session.input(), run_for: Duration.from_ms(delay_ms))
     process.close_output()
     if is_signaled { process.signal(:int) }
 
@@ -127,14 +117,10 @@ test "a busy session passes the audit, whenever its output is lost" (
 // The reader goes at each millisecond from the run's start until after its end.
 test "there's a whole statement on one stream or the other, whenever the reader goes"
     with scenarios {
-  steps: List<Step> = [:buy(0, true, 30, 0), :buy(1, true, 10, 1), :buy(2, false, 5, 0)]
-  session = Session(steps, Rules { slots: 2, gather: 10, life: 1 }, 1)
+  session = short_session()
   delay_ms = each(0..=200)
   with_tool(() => {
-    process = start_command(session.options())
-    process.type_text(session.input())
-    process.close_input()
-    _ = tasks.sleep(Duration.from_ms(delay_ms))
+    process = start_with_closed_input(session, run_for: Duration.from_ms(delay_ms))
     process.close_output()
     exit_code = process.wait_for_exit(1s)
     if process.stdout().contains("PORTFOLIO") {

@@ -2,9 +2,9 @@
 import sim
 import server/scenarios { start_command }
 import ./audit
-import ./commands { each_stop_request, events, with_tool }
-import ./harness { Choices, Delay, busy_steps, dealings }
-import ./sessions { Rules, Session, Step }
+import ./commands { each_stop_request, events, start_with, with_tool }
+import ./harness { Choices, Delay, busy_steps, dealings, short_session, start_with_closed_input }
+import ./sessions { Rules, Session }
 
 test "a signal cancels every order, and the late fill is still reported" with scenarios {
   with_tool(() => {
@@ -17,7 +17,7 @@ test "a signal cancels every order, and the late fill is still reported" with sc
     }
 
     _ = tasks.sleep(240ms)
-    (signal, exit_code) = each((SignalKind.int, 130), (SignalKind.term, 143), (SignalKind.hup, 129))
+    (signal, exit_code) = each_stop_request()
     process.signal(signal)
     expect process.wait_for_exit(1s) == exit_code
     expect process.stderr() == ""
@@ -35,9 +35,7 @@ test "a signal cancels every order, and the late fill is still reported" with sc
 
 test "a second signal doesn't wait for a slow broker" with scenarios {
   with_tool(() => {
-    process = start_command("--pace 1h")
-    process.type_text("buy a tan D05 100 1\n")
-    _ = tasks.sleep(1s)
+    process = start_with("--pace 1h", "buy a tan D05 100 1\n", run_for: 1s)
     process.signal(:int)
     _ = tasks.sleep(10ms)
     process.signal(:int)
@@ -50,9 +48,7 @@ test "a second signal doesn't wait for a slow broker" with scenarios {
 
 test "a signal that's delivered twice doesn't lose the statement" with scenarios {
   with_tool(() => {
-    process = start_command("--gather 1h")
-    process.type_text("buy a tan D05 100 1\n")
-    _ = tasks.sleep(1s)
+    process = start_with("--gather 1h", "buy a tan D05 100 1\n", run_for: 1s)
     process.signal(:int)
     _ = tasks.sleep(3ms)
     process.signal(:int)
@@ -63,9 +59,7 @@ test "a signal that's delivered twice doesn't lose the statement" with scenarios
 
 test "a signal that comes while the statement is being written doesn't lose it" with scenarios {
   with_tool(() => {
-    process = start_command("--life 0s")
-    process.type_text("buy a tan D05 100 1\n")
-    _ = tasks.sleep(1s)
+    process = start_with("--life 0s", "buy a tan D05 100 1\n", run_for: 1s)
     process.close_input()
     _ = tasks.sleep(1ms)  // A simulated write takes 2ms.
     process.signal(:term)
@@ -77,9 +71,7 @@ test "a signal that comes while the statement is being written doesn't lose it" 
 
 // The input stays open, so only the signal can end the run.
 fn stop_and_audit(session: Session, signal: SignalKind, delay: Duration, time_to_stop: Duration) {
-  process = start_command(session.options())
-  process.type_text(session.input())
-  _ = tasks.sleep(delay)
+  process = start_with(session.options(), session.input(), run_for: delay)
   process.signal(signal)
   expect process.wait_for_exit(time_to_stop) == signal.exit_code()
   audit.check_output(session, dealings(), process.stdout(), process.stderr(), was_stopped: true)
@@ -95,7 +87,7 @@ test "a busy session passes the audit, whenever a signal stops it" (
   // If printing takes no time, it only waits for the dealers' current tries, of 150ms at most.
   (print_time, time_to_stop) = each((0ms, 151ms), (2ms, 1s))
   sim.set_max_delay(print_time)
-  signal = each_stop_request()
+  (signal, _) = each_stop_request()
   with_tool(() => stop_and_audit(session, signal, Duration.from_ms(delay_ms), time_to_stop))
 }
 
@@ -108,14 +100,10 @@ test "a stopped session passes the audit, however its tasks take turns" with sce
 // nothing left to cancel, it ends as if there had been none.
 test "a request to stop gets a whole statement, whenever it comes and however often it's delivered"
     with scenarios {
-  steps: List<Step> = [:buy(0, true, 30, 0), :buy(1, true, 10, 1), :buy(2, false, 5, 0)]
-  session = Session(steps, Rules { slots: 2, gather: 10, life: 1 }, 1)
-  (signal, delay_ms, deliveries) = (each_stop_request(), each(1..=200), each(1, 500))
+  session = short_session()
+  (signal, delay_ms, deliveries) = (each_stop_request().0, each(1..=200), each(1, 500))
   with_tool(() => {
-    process = start_command(session.options())
-    process.type_text(session.input())
-    process.close_input()
-    _ = tasks.sleep(Duration.from_ms(delay_ms))
+    process = start_with_closed_input(session, run_for: Duration.from_ms(delay_ms))
     expect delay_ms < 200 or process.exit_code() == 0
 
     for _ in 0..deliveries {
