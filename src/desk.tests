@@ -7,6 +7,17 @@ fn desk_with(orders: [Order], max_blocks: Count = 2) -> Desk {
   desk
 }
 
+// Block 1 bought a lot at 9.50 and one at 9.90, for a and b. Order c got none.
+fn desk_with_remainders() -> Desk {
+  var desk = desk_with([order("a", 9, 10), order("b", 9, 10), order("c", 1, 10), order("x", 1, 10)])
+  _ = desk.send_all(1s)
+  _ = desk.record_fill(1, Fill { lots: 1, price: 9.50 })
+  _ = desk.record_fill(1, Fill { lots: 1, price: 9.90 })
+  _ = desk.cancel("x")
+  _ = desk.close_block(1, :canceled, charge: 1940)
+  desk
+}
+
 // Sends all that can be sent, and returns each block's orders as a word such as "a+b".
 fn Desk.send_all(edit self, now: Duration) -> List<Text> {
   var blocks = List<Text>()
@@ -21,6 +32,8 @@ fn Desk.results(self) -> List<Text> {
     "{holding.order.id} {done.outcome.name} {holding.filled_lots} {holding.cost}"
   })
 }
+
+// Gathering and sending
 
 test "a block is sent when its first order has waited long enough" {
   var desk = desk_with([order("a", 3, 10.05)])
@@ -75,6 +88,28 @@ test "an order is refused if the totals couldn't be counted" {
   expect desk.submit(order("b", each(1, Int.max_value()), 0.01), 0s) fails :too_large
 }
 
+test "a batch keeps gathering while it waits for room" {
+  var desk = desk_with([order("a", 1, 10), order("b", 1, 20)], max_blocks: 1)
+  expect desk.send_all(1s) == ["a"]
+  desk.submit(order("c", 1, 20), 5s)
+  _ = desk.record_fill(1, Fill { lots: 1, price: 10 })
+  _ = desk.close_block(1, :filled, charge: 0)
+
+  expect desk.results() == ["a filled 1 1000.00"]
+  expect desk.send_all(5s) == ["b+c"]
+}
+
+test "a new order never joins remainders" {
+  var desk = desk_with([order("a", 4, 10), order("b", 4, 10)])
+  _ = desk.send_all(1s)
+  _ = desk.cancel("a")
+  _ = desk.close_block(1, :canceled, charge: 0)
+  desk.submit(order("late", 1, 10), 1s)
+  expect desk.send_all(2s) == ["b", "late"]
+}
+
+// Fills and closing
+
 test "a block that expires leaves each order with its part" {
   var desk = desk_with([order("a", 6, 10), order("b", 3, 10)])
   _ = desk.send_all(1s)
@@ -85,17 +120,6 @@ test "a block that expires leaves each order with its part" {
   expect desk.results() == ["a expired 2 1998.00", "b expired 1 999.00"]
   expect desk.broker_shares == 300 and desk.broker_cost == 2997
   expect desk.send_next(2s)?.ticket.lots == 9
-}
-
-test "a batch keeps gathering while it waits for room" {
-  var desk = desk_with([order("a", 1, 10), order("b", 1, 20)], max_blocks: 1)
-  expect desk.send_all(1s) == ["a"]
-  desk.submit(order("c", 1, 20), 5s)
-  _ = desk.record_fill(1, Fill { lots: 1, price: 10 })
-  _ = desk.close_block(1, :filled, charge: 0)
-
-  expect desk.results() == ["a filled 1 1000.00"]
-  expect desk.send_all(5s) == ["b+c"]
 }
 
 test "a charge that the block couldn't have run up is refused, and changes nothing" {
@@ -116,6 +140,34 @@ test "a block takes no fills once it's closed" {
   _ = desk.close_block(1, :expired, charge: 0)
   expect desk.record_fill(1, Fill { lots: 1, price: 10 }) fails UnknownBlock {}
 }
+
+type Few = Int where 1 <= it <= 12
+
+// Each piece comes with whether the block is then canceled. Small orders fill long before the end.
+test "sending remainders again doesn't change who gets a piece's lots" (
+  large: Few,
+  others: List<Few>,
+  pieces: List<(Few, Bool)>,
+) {
+  var sizes: List<Count> = [large * 10]
+  for lots in others { sizes.push(lots) }
+  sizes.grow_by(large * 2, 1)
+  var steady = desk_with(List.filled_by(sizes.size, at => order("o{at}", sizes[at], 10)))
+  _ = steady.send_all(1s)
+  var resent = copy steady, id = BlockId(1)
+  for (lots, is_canceled) in pieces {
+    if lots >= steady.blocks[0].unfilled_lots() { return }
+    fill = Fill { lots, price: 10 }
+    expect resent.record_fill(id, fill).filter(part => part.shares > 0)
+      == steady.record_fill(1, fill).filter(part => part.shares > 0)
+    if is_canceled {
+      _ = resent.close_block(id, :canceled, charge: 0)
+      id = resent.send_next(1s)?.ticket.id else panic("there are remainders")
+    }
+  }
+}
+
+// Canceling
 
 test "an order that's withdrawn before sending no longer sets the limit" {
   var desk = desk_with([order("a", 1, 10), order("b", 2, 10.05), order("alone", 1, 20)])
@@ -157,41 +209,6 @@ test "an order that's canceled before it's sent again ends with what it carried"
   expect desk.results() == ["c canceled 1 990.33", "a canceled 1 990.34", "b filled 2 1990.33"]
   expect desk.finished.map(done => done.holding.fee) == [8.33, 8.34, 9.33]
   expect desk.broker_fees == 26
-}
-
-type Few = Int where 1 <= it <= 12
-
-// Each piece comes with whether the block is then canceled. Small orders fill long before the end.
-test "sending remainders again doesn't change who gets a piece's lots" (
-  large: Few,
-  others: List<Few>,
-  pieces: List<(Few, Bool)>,
-) {
-  var sizes: List<Count> = [large * 10]
-  for lots in others { sizes.push(lots) }
-  sizes.grow_by(large * 2, 1)
-  var steady = desk_with(List.filled_by(sizes.size, at => order("o{at}", sizes[at], 10)))
-  _ = steady.send_all(1s)
-  var resent = copy steady, id = BlockId(1)
-  for (lots, is_canceled) in pieces {
-    if lots >= steady.blocks[0].unfilled_lots() { return }
-    fill = Fill { lots, price: 10 }
-    expect resent.record_fill(id, fill).filter(part => part.shares > 0)
-      == steady.record_fill(1, fill).filter(part => part.shares > 0)
-    if is_canceled {
-      _ = resent.close_block(id, :canceled, charge: 0)
-      id = resent.send_next(1s)?.ticket.id else panic("there are remainders")
-    }
-  }
-}
-
-test "a new order never joins remainders" {
-  var desk = desk_with([order("a", 4, 10), order("b", 4, 10)])
-  _ = desk.send_all(1s)
-  _ = desk.cancel("a")
-  _ = desk.close_block(1, :canceled, charge: 0)
-  desk.submit(order("late", 1, 10), 1s)
-  expect desk.send_all(2s) == ["b", "late"]
 }
 
 test "a block may fill completely before its cancellation arrives" {
@@ -242,6 +259,8 @@ test "naming the owner acts as a plain cancellation, and naming anyone else chan
   expect named == desk
   expect named.cancel(id, "tan") == desk.cancel(id) and named == desk
 }
+
+// New limits
 
 test "an unsent order keeps its place while it's close to the others, whatever its old limit" {
   var desk = desk_with([order("a", 1, 9.91), order("b", 1, 10), order("c", 1, 20)])
@@ -316,17 +335,6 @@ test "a limit can't go below an open block's, even one that's being canceled" {
   expect desk == before
 }
 
-// Block 1 bought a lot at 9.50 and one at 9.90, for a and b. Order c got none.
-fn desk_with_remainders() -> Desk {
-  var desk = desk_with([order("a", 9, 10), order("b", 9, 10), order("c", 1, 10), order("x", 1, 10)])
-  _ = desk.send_all(1s)
-  _ = desk.record_fill(1, Fill { lots: 1, price: 9.50 })
-  _ = desk.record_fill(1, Fill { lots: 1, price: 9.90 })
-  _ = desk.cancel("x")
-  _ = desk.close_block(1, :canceled, charge: 1940)
-  desk
-}
-
 test "a remainder's limit can go down to its latest block's, and no further" {
   var desk = desk_with_remainders()
   for id in ["a", "b", "c"] { _ = desk.change_limit(id, "tan", 11, 1s) }
@@ -338,7 +346,7 @@ test "a remainder's limit can go down to its latest block's, and no further" {
   expect desk.send_next(1s)?.ticket.limit == 10
 }
 
-test "that holds even for a remainder that's alone and has bought nothing" {
+test "a remainder that's alone and has bought nothing can't go below its latest block's limit" {
   var desk = desk_with_remainders()
   for id in ["a", "b"] { _ = desk.cancel(id) }
   expect desk.change_limit("c", "tan", each(0.01, 9.99), 1s) fails :below_last
