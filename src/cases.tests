@@ -12,6 +12,298 @@ fn expect_run(options: Str, input: Str, output: Str, refusals: [Text] = []) {
   })
 }
 
+// Reading the input
+
+test "a limit with an exponent is refused" with scenarios {
+  input = """
+    buy a tan D05 100 3e4
+    buy b tan D05 100 3850E-2
+    buy a tan D05 100 38.5
+    cancel a
+    """
+  output = """
+    order a accepted: 100 D05, limit 38.50, for tan
+    order a canceled: 0 shares, cost 0.00, fee 0.00, 100 unfilled
+
+    PORTFOLIO       SYMBOL  SHARES  COST   FEE  UNFILLED
+    tan             D05          0  0.00  0.00       100
+    all portfolios               0  0.00  0.00       100
+    broker filled                0  0.00  0.00
+    """
+  refusals: List<Text> = [
+    "line 1: the limit must be a price above 0 in whole cents, such as 38.50",
+    "line 2: the limit must be a price above 0 in whole cents, such as 38.50",
+  ]
+  expect_run("--gather 5s", input, output, refusals)
+}
+
+test "a comment can't hide orders behind a CR" with scenarios {
+  input = "# a comment\r\n# morning\rbuy a tan D05 100 38.50\r"
+  output = """
+
+    PORTFOLIO       SYMBOL  SHARES  COST   FEE  UNFILLED
+    all portfolios               0  0.00  0.00         0
+    broker filled                0  0.00  0.00
+    """
+  refusals: List<Text> = [
+    "line 2: a comment has more text after a CR, but only LF or CR LF ends a line",
+  ]
+  expect_run("", input, output, refusals)
+}
+
+test "a misspelled line is told every kind that there is" with scenarios {
+  input = """
+    buy a tan D05 100 38.50
+    limt a tan 39
+    cancel a tan
+    """
+  output = """
+    order a accepted: 100 D05, limit 38.50, for tan
+    order a canceled: 0 shares, cost 0.00, fee 0.00, 100 unfilled
+
+    PORTFOLIO       SYMBOL  SHARES  COST   FEE  UNFILLED
+    tan             D05          0  0.00  0.00       100
+    all portfolios               0  0.00  0.00       100
+    broker filled                0  0.00  0.00
+    """
+  refusals: List<Text> = [
+    "line 2: expected buy ID PORTFOLIO SYMBOL SHARES LIMIT, cancel ID [PORTFOLIO], limit ID PORTFOLIO PRICE or wait TIME",
+  ]
+  expect_run("--gather 2s", input, output, refusals)
+}
+
+test "a file may have CR LF, tabs and no last line ending, and only its symbols ignore case"
+    with scenarios {
+  text = "# Monday\r\nbuy a tan z74 300 2.4\r\n\r\nbuy A tan Z74 200 2.40\r\n  buy b Tan\tZ74 200 2.41\r\nbuy c tan d05 100 38.50"
+  output = """
+    order a accepted: 300 Z74, limit 2.40, for tan
+    order A accepted: 200 Z74, limit 2.40, for tan
+    order b accepted: 200 Z74, limit 2.41, for Tan
+    order c accepted: 100 D05, limit 38.50, for tan
+    block 1 sent: 700 Z74, limit 2.40, for a, A, b
+    block 1 bought: 200 at 2.39, for a 100, A 100
+    block 1 bought: 100 at 2.39, for b 100
+    block 1 closed: expired
+    block 1 priced: 300 shares, cost 717.00, fee 1.97, average 2.3900
+    order a expired: 100 shares, cost 239.00, fee 0.66, 200 unfilled
+    order A expired: 100 shares, cost 239.00, fee 0.66, 100 unfilled
+    order b expired: 100 shares, cost 239.00, fee 0.65, 100 unfilled
+    block 2 sent: 100 D05, limit 38.50, for c
+    block 2 bought: 100 at 38.25, for c 100
+    block 2 closed: filled
+    block 2 priced: 100 shares, cost 3825.00, fee 10.52, average 38.2500
+    order c filled: 100 shares, cost 3825.00, fee 10.52, 0 unfilled
+
+    PORTFOLIO       SYMBOL  SHARES     COST    FEE  UNFILLED
+    Tan             Z74        100   239.00   0.65       100
+    tan             D05        100  3825.00  10.52         0
+    tan             Z74        200   478.00   1.32       300
+    all portfolios             400  4542.00  12.49       400
+    broker filled              400  4542.00  12.49
+    """
+  scenarios.run(main.main, autostart: false, () => {
+    write_file("monday.txt", text)
+    options = "--no-times --slots 1 --pace 800ms --life 1500ms --fee 0.275 --seed 5"
+    expect run_command("{options} monday.txt")
+      == CommandResult { exit_code: 0, stdout: "{output}\n" }
+  })
+}
+
+test "a refused order doesn't use up its id" with scenarios {
+  input = """
+    buy a tan D05 15 38.50
+    buy a tan D05 0 38.50
+    buy a tan D05 20 0.205
+    wait soon
+    cancel a
+    buy a tan D05 20 38.50
+    """
+  output = """
+    order a accepted: 20 D05, limit 38.50, for tan
+    block 1 sent: 20 D05, limit 38.50, for a
+    block 1 closed: expired
+    order a expired: 0 shares, cost 0.00, fee 0.00, 20 unfilled
+
+    PORTFOLIO       SYMBOL  SHARES  COST   FEE  UNFILLED
+    tan             D05          0  0.00  0.00        20
+    all portfolios               0  0.00  0.00        20
+    broker filled                0  0.00  0.00
+    """
+  refusals: List<Text> = [
+    "line 1: the shares aren't a whole number of lots",
+    "line 2: the shares must be a whole number above 0",
+    "line 3: the limit must be a price above 0 in whole cents, such as 38.50",
+    "line 4: expected a time such as 250ms or 2s",
+    "line 5: no order has that id",
+  ]
+  expect_run("--lot 10 --life 0s", input, output, refusals)
+}
+
+test "a canceled order still counts toward what the run's orders are worth" with scenarios {
+  input = """
+    buy a tan D05 1 92233720368547758.06
+    cancel a
+    buy b lim D05 1 0.02
+    buy b lim D05 1 0.01
+    limit b lim 0.02
+    cancel b
+    """
+  output = """
+    order a accepted: 1 D05, limit 92233720368547758.06, for tan
+    order a canceled: 0 shares, cost 0.00, fee 0.00, 1 unfilled
+    order b accepted: 1 D05, limit 0.01, for lim
+    order b canceled: 0 shares, cost 0.00, fee 0.00, 1 unfilled
+
+    PORTFOLIO       SYMBOL  SHARES  COST   FEE  UNFILLED
+    lim             D05          0  0.00  0.00         1
+    tan             D05          0  0.00  0.00         1
+    all portfolios               0  0.00  0.00         2
+    broker filled                0  0.00  0.00
+    """
+  refusals: List<Text> = [
+    "line 3: the run's orders would be worth too much to count in cents",
+    "line 5: the run's orders would be worth too much to count in cents",
+  ]
+  expect_run("--lot 1 --gather 5s", input, output, refusals)
+}
+
+test "a missing file still gets an empty statement" with scenarios {
+  statement = """
+    PORTFOLIO       SYMBOL  SHARES  COST   FEE  UNFILLED
+    all portfolios               0  0.00  0.00         0
+    broker filled                0  0.00  0.00
+    """
+  scenarios.run(main.main, autostart: false, () => {
+    expect run_command("--no-times missing.txt") == CommandResult {
+      exit_code: 2,
+      stdout: "\n{statement}\n",
+      stderr: "block-orders: \"missing.txt\": no such file or folder\n",
+    }
+  })
+}
+
+// Gathering and sending
+
+test "a block takes limits up to the edge of its band, and no further" with scenarios {
+  input = """
+    buy a tan D05 400 40.10
+    buy b lim D05 400 40.00
+    buy c ong D05 400 40.20
+    buy d wee D05 400 40.21
+    buy e goh D05 400 39.99
+    """
+  output = """
+    order a accepted: 400 D05, limit 40.10, for tan
+    order b accepted: 400 D05, limit 40.00, for lim
+    order c accepted: 400 D05, limit 40.20, for ong
+    order d accepted: 400 D05, limit 40.21, for wee
+    order e accepted: 400 D05, limit 39.99, for goh
+    block 1 sent: 1200 D05, limit 40.00, for a, b, c
+    block 1 bought: 300 at 39.63, for a 100, b 100, c 100
+    block 1 closed: expired
+    block 1 priced: 300 shares, cost 11889.00, fee 0.00, average 39.6300
+    order a expired: 100 shares, cost 3963.00, fee 0.00, 300 unfilled
+    order b expired: 100 shares, cost 3963.00, fee 0.00, 300 unfilled
+    order c expired: 100 shares, cost 3963.00, fee 0.00, 300 unfilled
+    block 2 sent: 400 D05, limit 40.21, for d
+    block 2 bought: 100 at 39.97, for d 100
+    block 2 closed: expired
+    block 2 priced: 100 shares, cost 3997.00, fee 0.00, average 39.9700
+    order d expired: 100 shares, cost 3997.00, fee 0.00, 300 unfilled
+    block 3 sent: 400 D05, limit 39.99, for e
+    block 3 bought: 100 at 39.99, for e 100
+    block 3 closed: expired
+    block 3 priced: 100 shares, cost 3999.00, fee 0.00, average 39.9900
+    order e expired: 100 shares, cost 3999.00, fee 0.00, 300 unfilled
+
+    PORTFOLIO       SYMBOL  SHARES      COST   FEE  UNFILLED
+    goh             D05        100   3999.00  0.00       300
+    lim             D05        100   3963.00  0.00       300
+    ong             D05        100   3963.00  0.00       300
+    tan             D05        100   3963.00  0.00       300
+    wee             D05        100   3997.00  0.00       300
+    all portfolios             500  19885.00  0.00      1500
+    broker filled              500  19885.00  0.00
+    """
+  expect_run("--slots 1 --pace 800ms --life 300ms --seed 1", input, output)
+}
+
+test "a block that's waiting for a slot keeps taking orders, and a band of 0 takes only equal limits"
+    with scenarios {
+  input = """
+    buy a tan D05 400 38.50
+    buy b lim D05 400 38.51
+    wait 500ms
+    buy c ong D05 400 38.51
+    """
+  output = """
+    order a accepted: 400 D05, limit 38.50, for tan
+    order b accepted: 400 D05, limit 38.51, for lim
+    block 1 sent: 400 D05, limit 38.50, for a
+    order c accepted: 400 D05, limit 38.51, for ong
+    block 1 bought: 100 at 38.14, for a 100
+    block 1 closed: expired
+    block 1 priced: 100 shares, cost 3814.00, fee 0.00, average 38.1400
+    order a expired: 100 shares, cost 3814.00, fee 0.00, 300 unfilled
+    block 2 sent: 800 D05, limit 38.51, for b, c
+    block 2 bought: 200 at 38.47, for b 100, c 100
+    block 2 closed: expired
+    block 2 priced: 200 shares, cost 7694.00, fee 0.00, average 38.4700
+    order b expired: 100 shares, cost 3847.00, fee 0.00, 300 unfilled
+    order c expired: 100 shares, cost 3847.00, fee 0.00, 300 unfilled
+
+    PORTFOLIO       SYMBOL  SHARES      COST   FEE  UNFILLED
+    lim             D05        100   3847.00  0.00       300
+    ong             D05        100   3847.00  0.00       300
+    tan             D05        100   3814.00  0.00       300
+    all portfolios             300  11508.00  0.00       900
+    broker filled              300  11508.00  0.00
+    """
+  expect_run("--band 0 --slots 1 --pace 800ms --life 300ms --seed 1", input, output)
+}
+
+test "a late order waits for the remainders, and gets its own block" with scenarios {
+  input = """
+    buy a tan D05 1000 38.50
+    buy b lim D05 1000 38.50
+    wait 400ms
+    cancel b
+    buy late ong D05 100 38.50
+    """
+  output = """
+    order a accepted: 1000 D05, limit 38.50, for tan
+    order b accepted: 1000 D05, limit 38.50, for lim
+    block 1 sent: 2000 D05, limit 38.50, for a, b
+    order b canceling: waiting for block 1
+    order late accepted: 100 D05, limit 38.50, for ong
+    block 1 bought: 500 at 38.14, for a 300, b 200
+    block 1 closed: canceled
+    block 1 priced: 500 shares, cost 19070.00, fee 0.00, average 38.1400
+    order b canceled: 200 shares, cost 7628.00, fee 0.00, 800 unfilled
+    block 2 sent: 700 D05, limit 38.50, for a
+    block 2 bought: 200 at 38.47, for a 200
+    block 2 bought: 200 at 38.17, for a 200
+    block 2 closed: expired
+    block 2 priced: 700 shares, cost 26770.00, fee 0.00, average 38.2429
+    order a expired: 700 shares, cost 26770.00, fee 0.00, 300 unfilled
+    block 3 sent: 100 D05, limit 38.50, for late
+    block 3 bought: 100 at 38.49, for late 100
+    block 3 closed: filled
+    block 3 priced: 100 shares, cost 3849.00, fee 0.00, average 38.4900
+    order late filled: 100 shares, cost 3849.00, fee 0.00, 0 unfilled
+
+    PORTFOLIO       SYMBOL  SHARES      COST   FEE  UNFILLED
+    lim             D05        200   7628.00  0.00       800
+    ong             D05        100   3849.00  0.00         0
+    tan             D05        700  26770.00  0.00       300
+    all portfolios            1000  38247.00  0.00      1100
+    broker filled             1000  38247.00  0.00
+    """
+  expect_run("--slots 1 --pace 800ms --life 1500ms --seed 1", input, output)
+}
+
+// Canceling
+
 test "a clash of ids doesn't cancel another portfolio's order" with scenarios {
   input = """
     buy 1 tan D05 1000 38.50
@@ -74,43 +366,6 @@ test "a cancellation that names the wrong portfolio leaves the block at work" wi
   expect_run("--pace 800ms --life 1500ms --seed 3", input, output, refusals)
 }
 
-test "a limit with an exponent is refused" with scenarios {
-  input = """
-    buy a tan D05 100 3e4
-    buy b tan D05 100 3850E-2
-    buy a tan D05 100 38.5
-    cancel a
-    """
-  output = """
-    order a accepted: 100 D05, limit 38.50, for tan
-    order a canceled: 0 shares, cost 0.00, fee 0.00, 100 unfilled
-
-    PORTFOLIO       SYMBOL  SHARES  COST   FEE  UNFILLED
-    tan             D05          0  0.00  0.00       100
-    all portfolios               0  0.00  0.00       100
-    broker filled                0  0.00  0.00
-    """
-  refusals: List<Text> = [
-    "line 1: the limit must be a price above 0 in whole cents, such as 38.50",
-    "line 2: the limit must be a price above 0 in whole cents, such as 38.50",
-  ]
-  expect_run("--gather 5s", input, output, refusals)
-}
-
-test "a comment can't hide orders behind a CR" with scenarios {
-  input = "# a comment\r\n# morning\rbuy a tan D05 100 38.50\r"
-  output = """
-
-    PORTFOLIO       SYMBOL  SHARES  COST   FEE  UNFILLED
-    all portfolios               0  0.00  0.00         0
-    broker filled                0  0.00  0.00
-    """
-  refusals: List<Text> = [
-    "line 2: a comment has more text after a CR, but only LF or CR LF ends a line",
-  ]
-  expect_run("", input, output, refusals)
-}
-
 test "cancellations don't keep a slot from another symbol" with scenarios {
   input = """
     buy c1 ong D05 2000 38.50
@@ -155,45 +410,36 @@ test "cancellations don't keep a slot from another symbol" with scenarios {
   expect_run("--slots 1 --pace 800ms --life 2s --seed 2", input, output)
 }
 
-test "a late order waits for the remainders, and gets its own block" with scenarios {
+test "a block that expires as it's being canceled ends all of its orders" with scenarios {
   input = """
     buy a tan D05 1000 38.50
     buy b lim D05 1000 38.50
-    wait 400ms
-    cancel b
-    buy late ong D05 100 38.50
+    wait 350ms
+    cancel a
+    cancel a tan
     """
   output = """
     order a accepted: 1000 D05, limit 38.50, for tan
     order b accepted: 1000 D05, limit 38.50, for lim
     block 1 sent: 2000 D05, limit 38.50, for a, b
-    order b canceling: waiting for block 1
-    order late accepted: 100 D05, limit 38.50, for ong
-    block 1 bought: 500 at 38.14, for a 300, b 200
-    block 1 closed: canceled
-    block 1 priced: 500 shares, cost 19070.00, fee 0.00, average 38.1400
-    order b canceled: 200 shares, cost 7628.00, fee 0.00, 800 unfilled
-    block 2 sent: 700 D05, limit 38.50, for a
-    block 2 bought: 200 at 38.47, for a 200
-    block 2 bought: 200 at 38.17, for a 200
-    block 2 closed: expired
-    block 2 priced: 700 shares, cost 26770.00, fee 0.00, average 38.2429
-    order a expired: 700 shares, cost 26770.00, fee 0.00, 300 unfilled
-    block 3 sent: 100 D05, limit 38.50, for late
-    block 3 bought: 100 at 38.49, for late 100
-    block 3 closed: filled
-    block 3 priced: 100 shares, cost 3849.00, fee 0.00, average 38.4900
-    order late filled: 100 shares, cost 3849.00, fee 0.00, 0 unfilled
+    order a canceling: waiting for block 1
+    order a canceling: waiting for block 1
+    block 1 bought: 300 at 38.19, for a 200, b 100
+    block 1 closed: expired
+    block 1 priced: 300 shares, cost 11457.00, fee 0.00, average 38.1900
+    order a canceled: 200 shares, cost 7638.00, fee 0.00, 800 unfilled
+    order b expired: 100 shares, cost 3819.00, fee 0.00, 900 unfilled
 
     PORTFOLIO       SYMBOL  SHARES      COST   FEE  UNFILLED
-    lim             D05        200   7628.00  0.00       800
-    ong             D05        100   3849.00  0.00         0
-    tan             D05        700  26770.00  0.00       300
-    all portfolios            1000  38247.00  0.00      1100
-    broker filled             1000  38247.00  0.00
+    lim             D05        100   3819.00  0.00       900
+    tan             D05        200   7638.00  0.00       800
+    all portfolios             300  11457.00  0.00      1700
+    broker filled              300  11457.00  0.00
     """
-  expect_run("--slots 1 --pace 800ms --life 1500ms --seed 1", input, output)
+  expect_run("--pace 800ms --life 300ms --seed 7", input, output)
 }
+
+// Dividing the shares
 
 test "a run of cancellations doesn't starve a small order" with scenarios {
   input = """
@@ -316,6 +562,295 @@ test "an order that's behind catches up, over several pieces" with scenarios {
     """
   expect_run("--pace 800ms --life 2s --seed 15", input, output)
 }
+
+test "someone else's cancellation doesn't leave a large order short" with scenarios {
+  input = """
+    buy big tan D05 1600 38.50
+    buy s1 lim D05 100 38.50
+    buy s2 lim D05 100 38.50
+    buy s3 lim D05 100 38.50
+    buy s4 lim D05 100 38.50
+    buy s5 lim D05 100 38.50
+    buy s6 lim D05 100 38.50
+    buy s7 lim D05 100 38.50
+    buy s8 lim D05 100 38.50
+    buy s9 lim D05 100 38.50
+    buy s10 lim D05 100 38.50
+    buy s11 lim D05 100 38.50
+    buy s12 lim D05 100 38.50
+    buy s13 lim D05 100 38.50
+    buy s14 lim D05 100 38.50
+    buy s15 lim D05 100 38.50
+    buy s16 lim D05 100 38.50
+    buy z wee D05 100 38.50
+    wait 2300ms
+    cancel z wee
+    """
+  output = """
+    order big accepted: 1600 D05, limit 38.50, for tan
+    order s1 accepted: 100 D05, limit 38.50, for lim
+    order s2 accepted: 100 D05, limit 38.50, for lim
+    order s3 accepted: 100 D05, limit 38.50, for lim
+    order s4 accepted: 100 D05, limit 38.50, for lim
+    order s5 accepted: 100 D05, limit 38.50, for lim
+    order s6 accepted: 100 D05, limit 38.50, for lim
+    order s7 accepted: 100 D05, limit 38.50, for lim
+    order s8 accepted: 100 D05, limit 38.50, for lim
+    order s9 accepted: 100 D05, limit 38.50, for lim
+    order s10 accepted: 100 D05, limit 38.50, for lim
+    order s11 accepted: 100 D05, limit 38.50, for lim
+    order s12 accepted: 100 D05, limit 38.50, for lim
+    order s13 accepted: 100 D05, limit 38.50, for lim
+    order s14 accepted: 100 D05, limit 38.50, for lim
+    order s15 accepted: 100 D05, limit 38.50, for lim
+    order s16 accepted: 100 D05, limit 38.50, for lim
+    order z accepted: 100 D05, limit 38.50, for wee
+    block 1 sent: 3300 D05, limit 38.50, for big, s1, s2, s3, s4, s5, s6, s7, s8, s9, s10, s11, s12, s13, s14, s15, s16, z
+    block 1 bought: 900 at 38.14, for big 500, s1 100, s2 100, s3 100, s4 100
+    block 1 bought: 100 at 38.43, for s5 100
+    order z canceling: waiting for block 1
+    block 1 closed: canceled
+    block 1 priced: 1000 shares, cost 38169.00, fee 0.00, average 38.1690
+    order s1 filled: 100 shares, cost 3816.90, fee 0.00, 0 unfilled
+    order s2 filled: 100 shares, cost 3816.90, fee 0.00, 0 unfilled
+    order s3 filled: 100 shares, cost 3816.90, fee 0.00, 0 unfilled
+    order s4 filled: 100 shares, cost 3816.90, fee 0.00, 0 unfilled
+    order s5 filled: 100 shares, cost 3816.90, fee 0.00, 0 unfilled
+    order z canceled: 0 shares, cost 0.00, fee 0.00, 100 unfilled
+    block 2 sent: 2200 D05, limit 38.50, for big, s6, s7, s8, s9, s10, s11, s12, s13, s14, s15, s16
+    block 2 bought: 500 at 38.47, for big 300, s6 100, s7 100
+    block 2 closed: expired
+    block 2 priced: 1000 shares, cost 38319.50, fee 0.00, average 38.3195
+    order big expired: 800 shares, cost 30655.60, fee 0.00, 800 unfilled
+    order s6 filled: 100 shares, cost 3831.95, fee 0.00, 0 unfilled
+    order s7 filled: 100 shares, cost 3831.95, fee 0.00, 0 unfilled
+    order s8 expired: 0 shares, cost 0.00, fee 0.00, 100 unfilled
+    order s9 expired: 0 shares, cost 0.00, fee 0.00, 100 unfilled
+    order s10 expired: 0 shares, cost 0.00, fee 0.00, 100 unfilled
+    order s11 expired: 0 shares, cost 0.00, fee 0.00, 100 unfilled
+    order s12 expired: 0 shares, cost 0.00, fee 0.00, 100 unfilled
+    order s13 expired: 0 shares, cost 0.00, fee 0.00, 100 unfilled
+    order s14 expired: 0 shares, cost 0.00, fee 0.00, 100 unfilled
+    order s15 expired: 0 shares, cost 0.00, fee 0.00, 100 unfilled
+    order s16 expired: 0 shares, cost 0.00, fee 0.00, 100 unfilled
+
+    PORTFOLIO       SYMBOL  SHARES      COST   FEE  UNFILLED
+    lim             D05        700  26748.40  0.00       900
+    tan             D05        800  30655.60  0.00       800
+    wee             D05          0      0.00  0.00       100
+    all portfolios            1500  57404.00  0.00      1800
+    broker filled             1500  57404.00  0.00
+    """
+  expect_run("--pace 800ms --life 3500ms --seed 1", input, output)
+}
+
+test "filled orders count in every later block, and one that left short doesn't" with scenarios {
+  input = """
+    buy big tan D05 1200 38.50
+    buy s1 lim D05 100 38.50
+    buy s2 lim D05 100 38.50
+    buy s3 lim D05 100 38.50
+    buy s4 lim D05 100 38.50
+    buy s5 lim D05 100 38.50
+    buy s6 lim D05 100 38.50
+    buy s7 lim D05 100 38.50
+    buy s8 lim D05 100 38.50
+    buy s9 lim D05 100 38.50
+    buy s10 lim D05 100 38.50
+    buy s11 lim D05 100 38.50
+    buy s12 lim D05 100 38.50
+    buy y ong D05 600 38.50
+    buy z wee D05 100 38.50
+    wait 1800ms
+    cancel y ong
+    wait 900ms
+    cancel z wee
+    """
+  output = """
+    order big accepted: 1200 D05, limit 38.50, for tan
+    order s1 accepted: 100 D05, limit 38.50, for lim
+    order s2 accepted: 100 D05, limit 38.50, for lim
+    order s3 accepted: 100 D05, limit 38.50, for lim
+    order s4 accepted: 100 D05, limit 38.50, for lim
+    order s5 accepted: 100 D05, limit 38.50, for lim
+    order s6 accepted: 100 D05, limit 38.50, for lim
+    order s7 accepted: 100 D05, limit 38.50, for lim
+    order s8 accepted: 100 D05, limit 38.50, for lim
+    order s9 accepted: 100 D05, limit 38.50, for lim
+    order s10 accepted: 100 D05, limit 38.50, for lim
+    order s11 accepted: 100 D05, limit 38.50, for lim
+    order s12 accepted: 100 D05, limit 38.50, for lim
+    order y accepted: 600 D05, limit 38.50, for ong
+    order z accepted: 100 D05, limit 38.50, for wee
+    block 1 sent: 3100 D05, limit 38.50, for big, s1, s2, s3, s4, s5, s6, s7, s8, s9, s10, s11, s12, y, z
+    block 1 bought: 800 at 38.14, for big 400, s1 100, s2 100, y 200
+    block 1 bought: 100 at 38.43, for s3 100
+    order y canceling: waiting for block 1
+    block 1 closed: canceled
+    block 1 priced: 900 shares, cost 34355.00, fee 94.48, average 38.1722
+    order s1 filled: 100 shares, cost 3817.22, fee 10.50, 0 unfilled
+    order s2 filled: 100 shares, cost 3817.22, fee 10.50, 0 unfilled
+    order s3 filled: 100 shares, cost 3817.22, fee 10.50, 0 unfilled
+    order y canceled: 200 shares, cost 7634.45, fee 20.99, 400 unfilled
+    block 2 sent: 1800 D05, limit 38.50, for big, s4, s5, s6, s7, s8, s9, s10, s11, s12, z
+    order z canceling: waiting for block 2
+    block 2 bought: 400 at 38.47, for big 200, s4 100, s5 100
+    block 2 closed: canceled
+    block 2 priced: 800 shares, cost 30656.89, fee 84.30, average 38.3211
+    order s4 filled: 100 shares, cost 3832.11, fee 10.54, 0 unfilled
+    order s5 filled: 100 shares, cost 3832.11, fee 10.54, 0 unfilled
+    order z canceled: 0 shares, cost 0.00, fee 0.00, 100 unfilled
+    block 3 sent: 1300 D05, limit 38.50, for big, s6, s7, s8, s9, s10, s11, s12
+    block 3 bought: 300 at 38.49, for big 100, s6 100, s7 100
+    block 3 bought: 200 at 38.22, for big 100, s8 100
+    block 3 closed: expired
+    block 3 priced: 1100 shares, cost 42183.67, fee 116.00, average 38.3488
+    order big expired: 800 shares, cost 30679.03, fee 84.36, 400 unfilled
+    order s6 filled: 100 shares, cost 3834.88, fee 10.55, 0 unfilled
+    order s7 filled: 100 shares, cost 3834.88, fee 10.55, 0 unfilled
+    order s8 filled: 100 shares, cost 3834.88, fee 10.54, 0 unfilled
+    order s9 expired: 0 shares, cost 0.00, fee 0.00, 100 unfilled
+    order s10 expired: 0 shares, cost 0.00, fee 0.00, 100 unfilled
+    order s11 expired: 0 shares, cost 0.00, fee 0.00, 100 unfilled
+    order s12 expired: 0 shares, cost 0.00, fee 0.00, 100 unfilled
+
+    PORTFOLIO       SYMBOL  SHARES      COST     FEE  UNFILLED
+    lim             D05        800  30620.52   84.22       400
+    ong             D05        200   7634.45   20.99       400
+    tan             D05        800  30679.03   84.36       400
+    wee             D05          0      0.00    0.00       100
+    all portfolios            1800  68934.00  189.57      1300
+    broker filled             1800  68934.00  189.57
+    """
+  expect_run("--pace 800ms --life 4200ms --fee 0.275 --min-fee 25 --seed 1", input, output)
+}
+
+test "filled orders still count when a raised limit sends a block again" with scenarios {
+  input = """
+    buy big tan D05 1200 38.40
+    buy s1 lim D05 100 38.50
+    buy s2 lim D05 100 38.50
+    buy s3 lim D05 100 38.50
+    buy s4 lim D05 100 38.50
+    buy s5 lim D05 100 38.50
+    buy s6 lim D05 100 38.50
+    buy s7 lim D05 100 38.50
+    buy s8 lim D05 100 38.50
+    buy s9 lim D05 100 38.50
+    buy s10 lim D05 100 38.50
+    buy s11 lim D05 100 38.50
+    buy s12 lim D05 100 38.50
+    wait 2300ms
+    limit big tan 38.60
+    """
+  output = """
+    order big accepted: 1200 D05, limit 38.40, for tan
+    order s1 accepted: 100 D05, limit 38.50, for lim
+    order s2 accepted: 100 D05, limit 38.50, for lim
+    order s3 accepted: 100 D05, limit 38.50, for lim
+    order s4 accepted: 100 D05, limit 38.50, for lim
+    order s5 accepted: 100 D05, limit 38.50, for lim
+    order s6 accepted: 100 D05, limit 38.50, for lim
+    order s7 accepted: 100 D05, limit 38.50, for lim
+    order s8 accepted: 100 D05, limit 38.50, for lim
+    order s9 accepted: 100 D05, limit 38.50, for lim
+    order s10 accepted: 100 D05, limit 38.50, for lim
+    order s11 accepted: 100 D05, limit 38.50, for lim
+    order s12 accepted: 100 D05, limit 38.50, for lim
+    block 1 sent: 2400 D05, limit 38.40, for big, s1, s2, s3, s4, s5, s6, s7, s8, s9, s10, s11, s12
+    block 1 bought: 600 at 38.04, for big 300, s1 100, s2 100, s3 100
+    block 1 bought: 100 at 38.33, for big 100
+    order big changed: limit 38.60, waiting for block 1
+    block 1 closed: canceled
+    block 1 priced: 700 shares, cost 26657.00, fee 0.00, average 38.0814
+    order s1 filled: 100 shares, cost 3808.15, fee 0.00, 0 unfilled
+    order s2 filled: 100 shares, cost 3808.14, fee 0.00, 0 unfilled
+    order s3 filled: 100 shares, cost 3808.14, fee 0.00, 0 unfilled
+    block 2 sent: 1700 D05, limit 38.50, for big, s4, s5, s6, s7, s8, s9, s10, s11, s12
+    block 2 bought: 400 at 38.37, for big 200, s4 100, s5 100
+    block 2 closed: expired
+    block 2 priced: 800 shares, cost 30580.57, fee 0.00, average 38.2257
+    order big expired: 600 shares, cost 22935.43, fee 0.00, 600 unfilled
+    order s4 filled: 100 shares, cost 3822.57, fee 0.00, 0 unfilled
+    order s5 filled: 100 shares, cost 3822.57, fee 0.00, 0 unfilled
+    order s6 expired: 0 shares, cost 0.00, fee 0.00, 100 unfilled
+    order s7 expired: 0 shares, cost 0.00, fee 0.00, 100 unfilled
+    order s8 expired: 0 shares, cost 0.00, fee 0.00, 100 unfilled
+    order s9 expired: 0 shares, cost 0.00, fee 0.00, 100 unfilled
+    order s10 expired: 0 shares, cost 0.00, fee 0.00, 100 unfilled
+    order s11 expired: 0 shares, cost 0.00, fee 0.00, 100 unfilled
+    order s12 expired: 0 shares, cost 0.00, fee 0.00, 100 unfilled
+
+    PORTFOLIO       SYMBOL  SHARES      COST   FEE  UNFILLED
+    lim             D05        500  19069.57  0.00       700
+    tan             D05        600  22935.43  0.00       600
+    all portfolios            1100  42005.00  0.00      1300
+    broker filled             1100  42005.00  0.00
+    """
+  expect_run("--pace 800ms --life 3500ms --seed 1", input, output)
+}
+
+test "an order that was filled as it was canceled still counts" with scenarios {
+  input = """
+    buy big tan D05 1000 38.50
+    buy s1 lim D05 100 38.50
+    buy s2 lim D05 100 38.50
+    buy s3 lim D05 100 38.50
+    buy s4 lim D05 100 38.50
+    buy s5 lim D05 100 38.50
+    buy s6 lim D05 100 38.50
+    buy s7 lim D05 100 38.50
+    buy s8 lim D05 100 38.50
+    buy s9 lim D05 100 38.50
+    buy s10 lim D05 100 38.50
+    wait 1500ms
+    cancel s1 lim
+    """
+  output = """
+    order big accepted: 1000 D05, limit 38.50, for tan
+    order s1 accepted: 100 D05, limit 38.50, for lim
+    order s2 accepted: 100 D05, limit 38.50, for lim
+    order s3 accepted: 100 D05, limit 38.50, for lim
+    order s4 accepted: 100 D05, limit 38.50, for lim
+    order s5 accepted: 100 D05, limit 38.50, for lim
+    order s6 accepted: 100 D05, limit 38.50, for lim
+    order s7 accepted: 100 D05, limit 38.50, for lim
+    order s8 accepted: 100 D05, limit 38.50, for lim
+    order s9 accepted: 100 D05, limit 38.50, for lim
+    order s10 accepted: 100 D05, limit 38.50, for lim
+    block 1 sent: 2000 D05, limit 38.50, for big, s1, s2, s3, s4, s5, s6, s7, s8, s9, s10
+    block 1 bought: 500 at 38.35, for big 300, s1 100, s2 100
+    order s1 canceling: waiting for block 1
+    block 1 bought: 200 at 38.45, for big 100, s3 100
+    block 1 closed: canceled
+    block 1 priced: 700 shares, cost 26865.00, fee 0.00, average 38.3786
+    order s1 filled: 100 shares, cost 3837.86, fee 0.00, 0 unfilled
+    order s2 filled: 100 shares, cost 3837.86, fee 0.00, 0 unfilled
+    order s3 filled: 100 shares, cost 3837.85, fee 0.00, 0 unfilled
+    block 2 sent: 1300 D05, limit 38.50, for big, s4, s5, s6, s7, s8, s9, s10
+    block 2 bought: 100 at 38.36, for s4 100
+    block 2 bought: 300 at 38.18, for big 200, s5 100
+    block 2 closed: expired
+    block 2 priced: 800 shares, cost 30641.43, fee 0.00, average 38.3018
+    order big expired: 600 shares, cost 22981.07, fee 0.00, 400 unfilled
+    order s4 filled: 100 shares, cost 3830.18, fee 0.00, 0 unfilled
+    order s5 filled: 100 shares, cost 3830.18, fee 0.00, 0 unfilled
+    order s6 expired: 0 shares, cost 0.00, fee 0.00, 100 unfilled
+    order s7 expired: 0 shares, cost 0.00, fee 0.00, 100 unfilled
+    order s8 expired: 0 shares, cost 0.00, fee 0.00, 100 unfilled
+    order s9 expired: 0 shares, cost 0.00, fee 0.00, 100 unfilled
+    order s10 expired: 0 shares, cost 0.00, fee 0.00, 100 unfilled
+
+    PORTFOLIO       SYMBOL  SHARES      COST   FEE  UNFILLED
+    lim             D05        500  19173.93  0.00       500
+    tan             D05        600  22981.07  0.00       400
+    all portfolios            1100  42155.00  0.00       900
+    broker filled             1100  42155.00  0.00
+    """
+  expect_run("--pace 800ms --life 3500ms --seed 14", input, output)
+}
+
+// Costs and fees
 
 test "orders that got different pieces pay one average price" with scenarios {
   input = """
@@ -557,6 +1092,39 @@ test "the fee is cut to the amount spent, and buying nothing is free" with scena
     """
   expect_run("--slots 1 --lot 1 --pace 800ms --life 1500ms --min-fee 25 --seed 3", input, output)
 }
+
+test "the first order to leave can pay the whole minimum fee" with scenarios {
+  input = """
+    buy a tan D05 100 38.50
+    buy b lim D05 100 38.50
+    wait 500ms
+    cancel a tan
+    """
+  output = """
+    order a accepted: 100 D05, limit 38.50, for tan
+    order b accepted: 100 D05, limit 38.50, for lim
+    block 1 sent: 200 D05, limit 38.50, for a, b
+    order a canceling: waiting for block 1
+    block 1 bought: 100 at 38.14, for a 100
+    block 1 closed: canceled
+    block 1 priced: 100 shares, cost 3814.00, fee 25.00, average 38.1400
+    order a filled: 100 shares, cost 3814.00, fee 25.00, 0 unfilled
+    block 2 sent: 100 D05, limit 38.50, for b
+    block 2 bought: 100 at 38.47, for b 100
+    block 2 closed: filled
+    block 2 priced: 100 shares, cost 3847.00, fee 0.00, average 38.4700
+    order b filled: 100 shares, cost 3847.00, fee 0.00, 0 unfilled
+
+    PORTFOLIO       SYMBOL  SHARES     COST    FEE  UNFILLED
+    lim             D05        100  3847.00   0.00         0
+    tan             D05        100  3814.00  25.00         0
+    all portfolios             200  7661.00  25.00         0
+    broker filled              200  7661.00  25.00
+    """
+  expect_run("--pace 800ms --life 3s --min-fee 25 --seed 1", input, output)
+}
+
+// New limits
 
 test "unsent orders keep their places at new limits that are still close" with scenarios {
   input = """
@@ -849,293 +1417,6 @@ test "a bad change of limit is refused" with scenarios {
   expect_run("--pace 800ms --life 300ms --seed 1", input, output, refusals)
 }
 
-test "someone else's cancellation doesn't leave a large order short" with scenarios {
-  input = """
-    buy big tan D05 1600 38.50
-    buy s1 lim D05 100 38.50
-    buy s2 lim D05 100 38.50
-    buy s3 lim D05 100 38.50
-    buy s4 lim D05 100 38.50
-    buy s5 lim D05 100 38.50
-    buy s6 lim D05 100 38.50
-    buy s7 lim D05 100 38.50
-    buy s8 lim D05 100 38.50
-    buy s9 lim D05 100 38.50
-    buy s10 lim D05 100 38.50
-    buy s11 lim D05 100 38.50
-    buy s12 lim D05 100 38.50
-    buy s13 lim D05 100 38.50
-    buy s14 lim D05 100 38.50
-    buy s15 lim D05 100 38.50
-    buy s16 lim D05 100 38.50
-    buy z wee D05 100 38.50
-    wait 2300ms
-    cancel z wee
-    """
-  output = """
-    order big accepted: 1600 D05, limit 38.50, for tan
-    order s1 accepted: 100 D05, limit 38.50, for lim
-    order s2 accepted: 100 D05, limit 38.50, for lim
-    order s3 accepted: 100 D05, limit 38.50, for lim
-    order s4 accepted: 100 D05, limit 38.50, for lim
-    order s5 accepted: 100 D05, limit 38.50, for lim
-    order s6 accepted: 100 D05, limit 38.50, for lim
-    order s7 accepted: 100 D05, limit 38.50, for lim
-    order s8 accepted: 100 D05, limit 38.50, for lim
-    order s9 accepted: 100 D05, limit 38.50, for lim
-    order s10 accepted: 100 D05, limit 38.50, for lim
-    order s11 accepted: 100 D05, limit 38.50, for lim
-    order s12 accepted: 100 D05, limit 38.50, for lim
-    order s13 accepted: 100 D05, limit 38.50, for lim
-    order s14 accepted: 100 D05, limit 38.50, for lim
-    order s15 accepted: 100 D05, limit 38.50, for lim
-    order s16 accepted: 100 D05, limit 38.50, for lim
-    order z accepted: 100 D05, limit 38.50, for wee
-    block 1 sent: 3300 D05, limit 38.50, for big, s1, s2, s3, s4, s5, s6, s7, s8, s9, s10, s11, s12, s13, s14, s15, s16, z
-    block 1 bought: 900 at 38.14, for big 500, s1 100, s2 100, s3 100, s4 100
-    block 1 bought: 100 at 38.43, for s5 100
-    order z canceling: waiting for block 1
-    block 1 closed: canceled
-    block 1 priced: 1000 shares, cost 38169.00, fee 0.00, average 38.1690
-    order s1 filled: 100 shares, cost 3816.90, fee 0.00, 0 unfilled
-    order s2 filled: 100 shares, cost 3816.90, fee 0.00, 0 unfilled
-    order s3 filled: 100 shares, cost 3816.90, fee 0.00, 0 unfilled
-    order s4 filled: 100 shares, cost 3816.90, fee 0.00, 0 unfilled
-    order s5 filled: 100 shares, cost 3816.90, fee 0.00, 0 unfilled
-    order z canceled: 0 shares, cost 0.00, fee 0.00, 100 unfilled
-    block 2 sent: 2200 D05, limit 38.50, for big, s6, s7, s8, s9, s10, s11, s12, s13, s14, s15, s16
-    block 2 bought: 500 at 38.47, for big 300, s6 100, s7 100
-    block 2 closed: expired
-    block 2 priced: 1000 shares, cost 38319.50, fee 0.00, average 38.3195
-    order big expired: 800 shares, cost 30655.60, fee 0.00, 800 unfilled
-    order s6 filled: 100 shares, cost 3831.95, fee 0.00, 0 unfilled
-    order s7 filled: 100 shares, cost 3831.95, fee 0.00, 0 unfilled
-    order s8 expired: 0 shares, cost 0.00, fee 0.00, 100 unfilled
-    order s9 expired: 0 shares, cost 0.00, fee 0.00, 100 unfilled
-    order s10 expired: 0 shares, cost 0.00, fee 0.00, 100 unfilled
-    order s11 expired: 0 shares, cost 0.00, fee 0.00, 100 unfilled
-    order s12 expired: 0 shares, cost 0.00, fee 0.00, 100 unfilled
-    order s13 expired: 0 shares, cost 0.00, fee 0.00, 100 unfilled
-    order s14 expired: 0 shares, cost 0.00, fee 0.00, 100 unfilled
-    order s15 expired: 0 shares, cost 0.00, fee 0.00, 100 unfilled
-    order s16 expired: 0 shares, cost 0.00, fee 0.00, 100 unfilled
-
-    PORTFOLIO       SYMBOL  SHARES      COST   FEE  UNFILLED
-    lim             D05        700  26748.40  0.00       900
-    tan             D05        800  30655.60  0.00       800
-    wee             D05          0      0.00  0.00       100
-    all portfolios            1500  57404.00  0.00      1800
-    broker filled             1500  57404.00  0.00
-    """
-  expect_run("--pace 800ms --life 3500ms --seed 1", input, output)
-}
-
-test "filled orders count in every later block, and one that left short doesn't" with scenarios {
-  input = """
-    buy big tan D05 1200 38.50
-    buy s1 lim D05 100 38.50
-    buy s2 lim D05 100 38.50
-    buy s3 lim D05 100 38.50
-    buy s4 lim D05 100 38.50
-    buy s5 lim D05 100 38.50
-    buy s6 lim D05 100 38.50
-    buy s7 lim D05 100 38.50
-    buy s8 lim D05 100 38.50
-    buy s9 lim D05 100 38.50
-    buy s10 lim D05 100 38.50
-    buy s11 lim D05 100 38.50
-    buy s12 lim D05 100 38.50
-    buy y ong D05 600 38.50
-    buy z wee D05 100 38.50
-    wait 1800ms
-    cancel y ong
-    wait 900ms
-    cancel z wee
-    """
-  output = """
-    order big accepted: 1200 D05, limit 38.50, for tan
-    order s1 accepted: 100 D05, limit 38.50, for lim
-    order s2 accepted: 100 D05, limit 38.50, for lim
-    order s3 accepted: 100 D05, limit 38.50, for lim
-    order s4 accepted: 100 D05, limit 38.50, for lim
-    order s5 accepted: 100 D05, limit 38.50, for lim
-    order s6 accepted: 100 D05, limit 38.50, for lim
-    order s7 accepted: 100 D05, limit 38.50, for lim
-    order s8 accepted: 100 D05, limit 38.50, for lim
-    order s9 accepted: 100 D05, limit 38.50, for lim
-    order s10 accepted: 100 D05, limit 38.50, for lim
-    order s11 accepted: 100 D05, limit 38.50, for lim
-    order s12 accepted: 100 D05, limit 38.50, for lim
-    order y accepted: 600 D05, limit 38.50, for ong
-    order z accepted: 100 D05, limit 38.50, for wee
-    block 1 sent: 3100 D05, limit 38.50, for big, s1, s2, s3, s4, s5, s6, s7, s8, s9, s10, s11, s12, y, z
-    block 1 bought: 800 at 38.14, for big 400, s1 100, s2 100, y 200
-    block 1 bought: 100 at 38.43, for s3 100
-    order y canceling: waiting for block 1
-    block 1 closed: canceled
-    block 1 priced: 900 shares, cost 34355.00, fee 94.48, average 38.1722
-    order s1 filled: 100 shares, cost 3817.22, fee 10.50, 0 unfilled
-    order s2 filled: 100 shares, cost 3817.22, fee 10.50, 0 unfilled
-    order s3 filled: 100 shares, cost 3817.22, fee 10.50, 0 unfilled
-    order y canceled: 200 shares, cost 7634.45, fee 20.99, 400 unfilled
-    block 2 sent: 1800 D05, limit 38.50, for big, s4, s5, s6, s7, s8, s9, s10, s11, s12, z
-    order z canceling: waiting for block 2
-    block 2 bought: 400 at 38.47, for big 200, s4 100, s5 100
-    block 2 closed: canceled
-    block 2 priced: 800 shares, cost 30656.89, fee 84.30, average 38.3211
-    order s4 filled: 100 shares, cost 3832.11, fee 10.54, 0 unfilled
-    order s5 filled: 100 shares, cost 3832.11, fee 10.54, 0 unfilled
-    order z canceled: 0 shares, cost 0.00, fee 0.00, 100 unfilled
-    block 3 sent: 1300 D05, limit 38.50, for big, s6, s7, s8, s9, s10, s11, s12
-    block 3 bought: 300 at 38.49, for big 100, s6 100, s7 100
-    block 3 bought: 200 at 38.22, for big 100, s8 100
-    block 3 closed: expired
-    block 3 priced: 1100 shares, cost 42183.67, fee 116.00, average 38.3488
-    order big expired: 800 shares, cost 30679.03, fee 84.36, 400 unfilled
-    order s6 filled: 100 shares, cost 3834.88, fee 10.55, 0 unfilled
-    order s7 filled: 100 shares, cost 3834.88, fee 10.55, 0 unfilled
-    order s8 filled: 100 shares, cost 3834.88, fee 10.54, 0 unfilled
-    order s9 expired: 0 shares, cost 0.00, fee 0.00, 100 unfilled
-    order s10 expired: 0 shares, cost 0.00, fee 0.00, 100 unfilled
-    order s11 expired: 0 shares, cost 0.00, fee 0.00, 100 unfilled
-    order s12 expired: 0 shares, cost 0.00, fee 0.00, 100 unfilled
-
-    PORTFOLIO       SYMBOL  SHARES      COST     FEE  UNFILLED
-    lim             D05        800  30620.52   84.22       400
-    ong             D05        200   7634.45   20.99       400
-    tan             D05        800  30679.03   84.36       400
-    wee             D05          0      0.00    0.00       100
-    all portfolios            1800  68934.00  189.57      1300
-    broker filled             1800  68934.00  189.57
-    """
-  expect_run("--pace 800ms --life 4200ms --fee 0.275 --min-fee 25 --seed 1", input, output)
-}
-
-test "filled orders still count when a raised limit sends a block again" with scenarios {
-  input = """
-    buy big tan D05 1200 38.40
-    buy s1 lim D05 100 38.50
-    buy s2 lim D05 100 38.50
-    buy s3 lim D05 100 38.50
-    buy s4 lim D05 100 38.50
-    buy s5 lim D05 100 38.50
-    buy s6 lim D05 100 38.50
-    buy s7 lim D05 100 38.50
-    buy s8 lim D05 100 38.50
-    buy s9 lim D05 100 38.50
-    buy s10 lim D05 100 38.50
-    buy s11 lim D05 100 38.50
-    buy s12 lim D05 100 38.50
-    wait 2300ms
-    limit big tan 38.60
-    """
-  output = """
-    order big accepted: 1200 D05, limit 38.40, for tan
-    order s1 accepted: 100 D05, limit 38.50, for lim
-    order s2 accepted: 100 D05, limit 38.50, for lim
-    order s3 accepted: 100 D05, limit 38.50, for lim
-    order s4 accepted: 100 D05, limit 38.50, for lim
-    order s5 accepted: 100 D05, limit 38.50, for lim
-    order s6 accepted: 100 D05, limit 38.50, for lim
-    order s7 accepted: 100 D05, limit 38.50, for lim
-    order s8 accepted: 100 D05, limit 38.50, for lim
-    order s9 accepted: 100 D05, limit 38.50, for lim
-    order s10 accepted: 100 D05, limit 38.50, for lim
-    order s11 accepted: 100 D05, limit 38.50, for lim
-    order s12 accepted: 100 D05, limit 38.50, for lim
-    block 1 sent: 2400 D05, limit 38.40, for big, s1, s2, s3, s4, s5, s6, s7, s8, s9, s10, s11, s12
-    block 1 bought: 600 at 38.04, for big 300, s1 100, s2 100, s3 100
-    block 1 bought: 100 at 38.33, for big 100
-    order big changed: limit 38.60, waiting for block 1
-    block 1 closed: canceled
-    block 1 priced: 700 shares, cost 26657.00, fee 0.00, average 38.0814
-    order s1 filled: 100 shares, cost 3808.15, fee 0.00, 0 unfilled
-    order s2 filled: 100 shares, cost 3808.14, fee 0.00, 0 unfilled
-    order s3 filled: 100 shares, cost 3808.14, fee 0.00, 0 unfilled
-    block 2 sent: 1700 D05, limit 38.50, for big, s4, s5, s6, s7, s8, s9, s10, s11, s12
-    block 2 bought: 400 at 38.37, for big 200, s4 100, s5 100
-    block 2 closed: expired
-    block 2 priced: 800 shares, cost 30580.57, fee 0.00, average 38.2257
-    order big expired: 600 shares, cost 22935.43, fee 0.00, 600 unfilled
-    order s4 filled: 100 shares, cost 3822.57, fee 0.00, 0 unfilled
-    order s5 filled: 100 shares, cost 3822.57, fee 0.00, 0 unfilled
-    order s6 expired: 0 shares, cost 0.00, fee 0.00, 100 unfilled
-    order s7 expired: 0 shares, cost 0.00, fee 0.00, 100 unfilled
-    order s8 expired: 0 shares, cost 0.00, fee 0.00, 100 unfilled
-    order s9 expired: 0 shares, cost 0.00, fee 0.00, 100 unfilled
-    order s10 expired: 0 shares, cost 0.00, fee 0.00, 100 unfilled
-    order s11 expired: 0 shares, cost 0.00, fee 0.00, 100 unfilled
-    order s12 expired: 0 shares, cost 0.00, fee 0.00, 100 unfilled
-
-    PORTFOLIO       SYMBOL  SHARES      COST   FEE  UNFILLED
-    lim             D05        500  19069.57  0.00       700
-    tan             D05        600  22935.43  0.00       600
-    all portfolios            1100  42005.00  0.00      1300
-    broker filled             1100  42005.00  0.00
-    """
-  expect_run("--pace 800ms --life 3500ms --seed 1", input, output)
-}
-
-test "an order that was filled as it was canceled still counts" with scenarios {
-  input = """
-    buy big tan D05 1000 38.50
-    buy s1 lim D05 100 38.50
-    buy s2 lim D05 100 38.50
-    buy s3 lim D05 100 38.50
-    buy s4 lim D05 100 38.50
-    buy s5 lim D05 100 38.50
-    buy s6 lim D05 100 38.50
-    buy s7 lim D05 100 38.50
-    buy s8 lim D05 100 38.50
-    buy s9 lim D05 100 38.50
-    buy s10 lim D05 100 38.50
-    wait 1500ms
-    cancel s1 lim
-    """
-  output = """
-    order big accepted: 1000 D05, limit 38.50, for tan
-    order s1 accepted: 100 D05, limit 38.50, for lim
-    order s2 accepted: 100 D05, limit 38.50, for lim
-    order s3 accepted: 100 D05, limit 38.50, for lim
-    order s4 accepted: 100 D05, limit 38.50, for lim
-    order s5 accepted: 100 D05, limit 38.50, for lim
-    order s6 accepted: 100 D05, limit 38.50, for lim
-    order s7 accepted: 100 D05, limit 38.50, for lim
-    order s8 accepted: 100 D05, limit 38.50, for lim
-    order s9 accepted: 100 D05, limit 38.50, for lim
-    order s10 accepted: 100 D05, limit 38.50, for lim
-    block 1 sent: 2000 D05, limit 38.50, for big, s1, s2, s3, s4, s5, s6, s7, s8, s9, s10
-    block 1 bought: 500 at 38.35, for big 300, s1 100, s2 100
-    order s1 canceling: waiting for block 1
-    block 1 bought: 200 at 38.45, for big 100, s3 100
-    block 1 closed: canceled
-    block 1 priced: 700 shares, cost 26865.00, fee 0.00, average 38.3786
-    order s1 filled: 100 shares, cost 3837.86, fee 0.00, 0 unfilled
-    order s2 filled: 100 shares, cost 3837.86, fee 0.00, 0 unfilled
-    order s3 filled: 100 shares, cost 3837.85, fee 0.00, 0 unfilled
-    block 2 sent: 1300 D05, limit 38.50, for big, s4, s5, s6, s7, s8, s9, s10
-    block 2 bought: 100 at 38.36, for s4 100
-    block 2 bought: 300 at 38.18, for big 200, s5 100
-    block 2 closed: expired
-    block 2 priced: 800 shares, cost 30641.43, fee 0.00, average 38.3018
-    order big expired: 600 shares, cost 22981.07, fee 0.00, 400 unfilled
-    order s4 filled: 100 shares, cost 3830.18, fee 0.00, 0 unfilled
-    order s5 filled: 100 shares, cost 3830.18, fee 0.00, 0 unfilled
-    order s6 expired: 0 shares, cost 0.00, fee 0.00, 100 unfilled
-    order s7 expired: 0 shares, cost 0.00, fee 0.00, 100 unfilled
-    order s8 expired: 0 shares, cost 0.00, fee 0.00, 100 unfilled
-    order s9 expired: 0 shares, cost 0.00, fee 0.00, 100 unfilled
-    order s10 expired: 0 shares, cost 0.00, fee 0.00, 100 unfilled
-
-    PORTFOLIO       SYMBOL  SHARES      COST   FEE  UNFILLED
-    lim             D05        500  19173.93  0.00       500
-    tan             D05        600  22981.07  0.00       400
-    all portfolios            1100  42155.00  0.00       900
-    broker filled             1100  42155.00  0.00
-    """
-  expect_run("--pace 800ms --life 3500ms --seed 14", input, output)
-}
-
 test "a limit can't go below that of the block that was sent again" with scenarios {
   input = """
     buy a tan D05 1000 38.40
@@ -1256,273 +1537,4 @@ test "a piece alone cancels no block, so a raise that was held back is repeated"
     broker filled              400  15281.00  0.00
     """
   expect_run("--pace 800ms --life 5s --seed 1", input, output)
-}
-
-test "a misspelled line is told every kind that there is" with scenarios {
-  input = """
-    buy a tan D05 100 38.50
-    limt a tan 39
-    cancel a tan
-    """
-  output = """
-    order a accepted: 100 D05, limit 38.50, for tan
-    order a canceled: 0 shares, cost 0.00, fee 0.00, 100 unfilled
-
-    PORTFOLIO       SYMBOL  SHARES  COST   FEE  UNFILLED
-    tan             D05          0  0.00  0.00       100
-    all portfolios               0  0.00  0.00       100
-    broker filled                0  0.00  0.00
-    """
-  refusals: List<Text> = [
-    "line 2: expected buy ID PORTFOLIO SYMBOL SHARES LIMIT, cancel ID [PORTFOLIO], limit ID PORTFOLIO PRICE or wait TIME",
-  ]
-  expect_run("--gather 2s", input, output, refusals)
-}
-
-test "a block takes limits up to the edge of its band, and no further" with scenarios {
-  input = """
-    buy a tan D05 400 40.10
-    buy b lim D05 400 40.00
-    buy c ong D05 400 40.20
-    buy d wee D05 400 40.21
-    buy e goh D05 400 39.99
-    """
-  output = """
-    order a accepted: 400 D05, limit 40.10, for tan
-    order b accepted: 400 D05, limit 40.00, for lim
-    order c accepted: 400 D05, limit 40.20, for ong
-    order d accepted: 400 D05, limit 40.21, for wee
-    order e accepted: 400 D05, limit 39.99, for goh
-    block 1 sent: 1200 D05, limit 40.00, for a, b, c
-    block 1 bought: 300 at 39.63, for a 100, b 100, c 100
-    block 1 closed: expired
-    block 1 priced: 300 shares, cost 11889.00, fee 0.00, average 39.6300
-    order a expired: 100 shares, cost 3963.00, fee 0.00, 300 unfilled
-    order b expired: 100 shares, cost 3963.00, fee 0.00, 300 unfilled
-    order c expired: 100 shares, cost 3963.00, fee 0.00, 300 unfilled
-    block 2 sent: 400 D05, limit 40.21, for d
-    block 2 bought: 100 at 39.97, for d 100
-    block 2 closed: expired
-    block 2 priced: 100 shares, cost 3997.00, fee 0.00, average 39.9700
-    order d expired: 100 shares, cost 3997.00, fee 0.00, 300 unfilled
-    block 3 sent: 400 D05, limit 39.99, for e
-    block 3 bought: 100 at 39.99, for e 100
-    block 3 closed: expired
-    block 3 priced: 100 shares, cost 3999.00, fee 0.00, average 39.9900
-    order e expired: 100 shares, cost 3999.00, fee 0.00, 300 unfilled
-
-    PORTFOLIO       SYMBOL  SHARES      COST   FEE  UNFILLED
-    goh             D05        100   3999.00  0.00       300
-    lim             D05        100   3963.00  0.00       300
-    ong             D05        100   3963.00  0.00       300
-    tan             D05        100   3963.00  0.00       300
-    wee             D05        100   3997.00  0.00       300
-    all portfolios             500  19885.00  0.00      1500
-    broker filled              500  19885.00  0.00
-    """
-  expect_run("--slots 1 --pace 800ms --life 300ms --seed 1", input, output)
-}
-
-test "a block that's waiting for a slot keeps taking orders, and a band of 0 takes only equal limits"
-    with scenarios {
-  input = """
-    buy a tan D05 400 38.50
-    buy b lim D05 400 38.51
-    wait 500ms
-    buy c ong D05 400 38.51
-    """
-  output = """
-    order a accepted: 400 D05, limit 38.50, for tan
-    order b accepted: 400 D05, limit 38.51, for lim
-    block 1 sent: 400 D05, limit 38.50, for a
-    order c accepted: 400 D05, limit 38.51, for ong
-    block 1 bought: 100 at 38.14, for a 100
-    block 1 closed: expired
-    block 1 priced: 100 shares, cost 3814.00, fee 0.00, average 38.1400
-    order a expired: 100 shares, cost 3814.00, fee 0.00, 300 unfilled
-    block 2 sent: 800 D05, limit 38.51, for b, c
-    block 2 bought: 200 at 38.47, for b 100, c 100
-    block 2 closed: expired
-    block 2 priced: 200 shares, cost 7694.00, fee 0.00, average 38.4700
-    order b expired: 100 shares, cost 3847.00, fee 0.00, 300 unfilled
-    order c expired: 100 shares, cost 3847.00, fee 0.00, 300 unfilled
-
-    PORTFOLIO       SYMBOL  SHARES      COST   FEE  UNFILLED
-    lim             D05        100   3847.00  0.00       300
-    ong             D05        100   3847.00  0.00       300
-    tan             D05        100   3814.00  0.00       300
-    all portfolios             300  11508.00  0.00       900
-    broker filled              300  11508.00  0.00
-    """
-  expect_run("--band 0 --slots 1 --pace 800ms --life 300ms --seed 1", input, output)
-}
-
-test "a file may have CR LF, tabs and no last line ending, and only its symbols ignore case"
-    with scenarios {
-  text = "# Monday\r\nbuy a tan z74 300 2.4\r\n\r\nbuy A tan Z74 200 2.40\r\n  buy b Tan\tZ74 200 2.41\r\nbuy c tan d05 100 38.50"
-  output = """
-    order a accepted: 300 Z74, limit 2.40, for tan
-    order A accepted: 200 Z74, limit 2.40, for tan
-    order b accepted: 200 Z74, limit 2.41, for Tan
-    order c accepted: 100 D05, limit 38.50, for tan
-    block 1 sent: 700 Z74, limit 2.40, for a, A, b
-    block 1 bought: 200 at 2.39, for a 100, A 100
-    block 1 bought: 100 at 2.39, for b 100
-    block 1 closed: expired
-    block 1 priced: 300 shares, cost 717.00, fee 1.97, average 2.3900
-    order a expired: 100 shares, cost 239.00, fee 0.66, 200 unfilled
-    order A expired: 100 shares, cost 239.00, fee 0.66, 100 unfilled
-    order b expired: 100 shares, cost 239.00, fee 0.65, 100 unfilled
-    block 2 sent: 100 D05, limit 38.50, for c
-    block 2 bought: 100 at 38.25, for c 100
-    block 2 closed: filled
-    block 2 priced: 100 shares, cost 3825.00, fee 10.52, average 38.2500
-    order c filled: 100 shares, cost 3825.00, fee 10.52, 0 unfilled
-
-    PORTFOLIO       SYMBOL  SHARES     COST    FEE  UNFILLED
-    Tan             Z74        100   239.00   0.65       100
-    tan             D05        100  3825.00  10.52         0
-    tan             Z74        200   478.00   1.32       300
-    all portfolios             400  4542.00  12.49       400
-    broker filled              400  4542.00  12.49
-    """
-  scenarios.run(main.main, autostart: false, () => {
-    write_file("monday.txt", text)
-    options = "--no-times --slots 1 --pace 800ms --life 1500ms --fee 0.275 --seed 5"
-    expect run_command("{options} monday.txt")
-      == CommandResult { exit_code: 0, stdout: "{output}\n" }
-  })
-}
-
-test "the first order to leave can pay the whole minimum fee" with scenarios {
-  input = """
-    buy a tan D05 100 38.50
-    buy b lim D05 100 38.50
-    wait 500ms
-    cancel a tan
-    """
-  output = """
-    order a accepted: 100 D05, limit 38.50, for tan
-    order b accepted: 100 D05, limit 38.50, for lim
-    block 1 sent: 200 D05, limit 38.50, for a, b
-    order a canceling: waiting for block 1
-    block 1 bought: 100 at 38.14, for a 100
-    block 1 closed: canceled
-    block 1 priced: 100 shares, cost 3814.00, fee 25.00, average 38.1400
-    order a filled: 100 shares, cost 3814.00, fee 25.00, 0 unfilled
-    block 2 sent: 100 D05, limit 38.50, for b
-    block 2 bought: 100 at 38.47, for b 100
-    block 2 closed: filled
-    block 2 priced: 100 shares, cost 3847.00, fee 0.00, average 38.4700
-    order b filled: 100 shares, cost 3847.00, fee 0.00, 0 unfilled
-
-    PORTFOLIO       SYMBOL  SHARES     COST    FEE  UNFILLED
-    lim             D05        100  3847.00   0.00         0
-    tan             D05        100  3814.00  25.00         0
-    all portfolios             200  7661.00  25.00         0
-    broker filled              200  7661.00  25.00
-    """
-  expect_run("--pace 800ms --life 3s --min-fee 25 --seed 1", input, output)
-}
-
-test "a block that expires as it's being canceled ends all of its orders" with scenarios {
-  input = """
-    buy a tan D05 1000 38.50
-    buy b lim D05 1000 38.50
-    wait 350ms
-    cancel a
-    cancel a tan
-    """
-  output = """
-    order a accepted: 1000 D05, limit 38.50, for tan
-    order b accepted: 1000 D05, limit 38.50, for lim
-    block 1 sent: 2000 D05, limit 38.50, for a, b
-    order a canceling: waiting for block 1
-    order a canceling: waiting for block 1
-    block 1 bought: 300 at 38.19, for a 200, b 100
-    block 1 closed: expired
-    block 1 priced: 300 shares, cost 11457.00, fee 0.00, average 38.1900
-    order a canceled: 200 shares, cost 7638.00, fee 0.00, 800 unfilled
-    order b expired: 100 shares, cost 3819.00, fee 0.00, 900 unfilled
-
-    PORTFOLIO       SYMBOL  SHARES      COST   FEE  UNFILLED
-    lim             D05        100   3819.00  0.00       900
-    tan             D05        200   7638.00  0.00       800
-    all portfolios             300  11457.00  0.00      1700
-    broker filled              300  11457.00  0.00
-    """
-  expect_run("--pace 800ms --life 300ms --seed 7", input, output)
-}
-
-test "a refused order doesn't use up its id" with scenarios {
-  input = """
-    buy a tan D05 15 38.50
-    buy a tan D05 0 38.50
-    buy a tan D05 20 0.205
-    wait soon
-    cancel a
-    buy a tan D05 20 38.50
-    """
-  output = """
-    order a accepted: 20 D05, limit 38.50, for tan
-    block 1 sent: 20 D05, limit 38.50, for a
-    block 1 closed: expired
-    order a expired: 0 shares, cost 0.00, fee 0.00, 20 unfilled
-
-    PORTFOLIO       SYMBOL  SHARES  COST   FEE  UNFILLED
-    tan             D05          0  0.00  0.00        20
-    all portfolios               0  0.00  0.00        20
-    broker filled                0  0.00  0.00
-    """
-  refusals: List<Text> = [
-    "line 1: the shares aren't a whole number of lots",
-    "line 2: the shares must be a whole number above 0",
-    "line 3: the limit must be a price above 0 in whole cents, such as 38.50",
-    "line 4: expected a time such as 250ms or 2s",
-    "line 5: no order has that id",
-  ]
-  expect_run("--lot 10 --life 0s", input, output, refusals)
-}
-
-test "a canceled order still counts toward what the run's orders are worth" with scenarios {
-  input = """
-    buy a tan D05 1 92233720368547758.06
-    cancel a
-    buy b lim D05 1 0.02
-    buy b lim D05 1 0.01
-    limit b lim 0.02
-    cancel b
-    """
-  output = """
-    order a accepted: 1 D05, limit 92233720368547758.06, for tan
-    order a canceled: 0 shares, cost 0.00, fee 0.00, 1 unfilled
-    order b accepted: 1 D05, limit 0.01, for lim
-    order b canceled: 0 shares, cost 0.00, fee 0.00, 1 unfilled
-
-    PORTFOLIO       SYMBOL  SHARES  COST   FEE  UNFILLED
-    lim             D05          0  0.00  0.00         1
-    tan             D05          0  0.00  0.00         1
-    all portfolios               0  0.00  0.00         2
-    broker filled                0  0.00  0.00
-    """
-  refusals: List<Text> = [
-    "line 3: the run's orders would be worth too much to count in cents",
-    "line 5: the run's orders would be worth too much to count in cents",
-  ]
-  expect_run("--lot 1 --gather 5s", input, output, refusals)
-}
-
-test "a missing file still gets an empty statement" with scenarios {
-  statement = """
-    PORTFOLIO       SYMBOL  SHARES  COST   FEE  UNFILLED
-    all portfolios               0  0.00  0.00         0
-    broker filled                0  0.00  0.00
-    """
-  scenarios.run(main.main, autostart: false, () => {
-    expect run_command("--no-times missing.txt") == CommandResult {
-      exit_code: 2,
-      stdout: "\n{statement}\n",
-      stderr: "block-orders: \"missing.txt\": no such file or folder\n",
-    }
-  })
 }
