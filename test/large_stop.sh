@@ -1,8 +1,8 @@
 #!/bin/sh
 # Stops the built program while it has 100,000 open orders, and times that against a whole run.
 set -eu
+. "$(dirname "$0")/helpers.sh"
 
-fail() { echo "$case: $1"; has_failed=1; }
 now_ms() { date +%s%3N; }
 
 # Starts the worker with these options, and waits up to a minute for it to print a match.
@@ -17,23 +17,20 @@ start() {
     sleep 0.1
   done
   kill -KILL "$worker"
-  echo "$case: it never printed '$text'"
-  exit 1
+  fail "it never printed '$text'"
 }
 
-# Waits for the worker to end with this code, at most this many milliseconds after $stopped.
-expect_exit() {
-  code=0
-  wait "$worker" || code=$?
+# Sends SIGTERM, and expects that to end the worker within this many milliseconds.
+expect_stop_within() {
+  stopped=$(now_ms)
+  kill -TERM "$worker"
+  expect_exit 143
   took=$(($(now_ms) - stopped))
-  [ "$code" = "$1" ] || fail "expected exit code $1, but got $code"
-  [ "$took" -le "$2" ] || fail "it took $took ms, and a whole run takes $whole_run"
+  [ "$took" -le "$1" ] || fail "it took $took ms, and a whole run takes $whole_run"
 }
 
 expect_prompt_statement() {
-  stopped=$(now_ms)
-  kill -TERM "$worker"
-  expect_exit 143 $((2 * whole_run))
+  expect_stop_within $((2 * whole_run))
   [ "$(grep -c ' unfilled$' out)" = 100000 ] || fail "some orders have no result"
   tail -n 1 out | grep -q '^broker filled' || fail "there's no statement"
 }
@@ -58,13 +55,9 @@ case="a later signal, while the broker is slow"
 start 'sent: .* o100000$' --gather 1s --life 1h --slots 1000 --pace 30s
 kill -TERM "$worker"
 sleep 1
-stopped=$(now_ms)
-kill -TERM "$worker"
-expect_exit 143 "$whole_run"
+expect_stop_within "$whole_run"
 
 case="hundreds of blocks, some at the broker and some waiting for room"
 awk '{ $6 = NR == 1 ? 5000 : 1 + NR % 200; print }' in > spread && mv spread in
 start 'o100000 accepted' --life 1h --slots 100 --band 0
 expect_prompt_statement
-
-exit "${has_failed:-0}"

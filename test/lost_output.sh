@@ -1,20 +1,13 @@
 #!/bin/sh
 # Takes standard output away from the built program, and looks for the statement on standard error.
 set -eu
-
-fail() { echo "$1"; exit 1; }
-
-expect_exit() {
-  code=0
-  wait "$worker" || code=$?
-  [ "$code" = "$1" ] || fail "$case: expected exit code $1, but got $code"
-}
+. "$(dirname "$0")/helpers.sh"
 
 # The file err has the line about the loss, and then a statement with this many portfolios.
 expect_statement() {
   sed -n '/^block-orders: output was lost: /,$p' err > lost
   [ "$(wc -l < lost)" -eq $(($1 + 4)) ] && tail -n 1 lost | grep -q '^broker filled' \
-    || fail "$case: there's no whole statement: $(head -c 500 err)"
+    || fail "there's no whole statement: $(head -c 500 err)"
 }
 
 mkfifo out errors
@@ -34,8 +27,8 @@ printf 'oops\nbuy a %s D05 100 38.50\n' "$name" > in
 worker=$!
 expect_exit 3
 expect_statement 1
-head -n 1 err | grep -q '^block-orders: line 1: ' || fail "$case: the refusal was overwritten"
-grep -q "^$name  D05 .* 100\$" err || fail "$case: the row was cut short"
+head -n 1 err | grep -q '^block-orders: line 1: ' || fail "the refusal was overwritten"
+grep -q "^$name  D05 .* 100\$" err || fail "the row was cut short"
 
 case="both streams gone"
 "$PROGRAM" --life 1h in > out 2>&1 &
@@ -68,4 +61,4 @@ sleep 3
 started=$(date +%s)
 kill -TERM "$worker"
 expect_exit 143
-[ $(($(date +%s) - started)) -le 3 ] || fail "$case: it didn't exit at once"
+[ $(($(date +%s) - started)) -le 3 ] || fail "it didn't exit at once"
